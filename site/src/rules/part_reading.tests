@@ -1,0 +1,65 @@
+fn resistor(value: Str, ratings: Str = "") -> Reading {
+  read(Cells { value, package: "0402", ratings }, :resistor)
+}
+
+fn capacitor(cells: Cells) -> Part { read(cells, :capacitor).part }
+
+test "one resistor is the same part however its row is written" {
+  reading = each(
+    resistor("4k7", ratings: "1% 1/10W"),
+    resistor("4.7 kOhm ±1% 0.1W"),
+    resistor("4,700/1%/1/10W"),
+    resistor("RES 0402 4K7 +/- 1 %", ratings: "100mW, 1%"),
+  )
+  expect reading.part.text() == "4.7 kΩ · 0402 · 1%, 100 mW" and reading.doubts.is_empty()
+  expect reading.part == resistor("4700", ratings: "0.1W 1%").part
+}
+
+test "a rating that's missing, different or unknown makes another part" {
+  other = each(resistor("10k"), resistor("10k 5%"), resistor("10k 1% AEC-Q200"))
+  expect other.part != resistor("10k 1%").part
+}
+
+test "so does a part number" {
+  expect capacitor(Cells { value: "1u", number: "a" }) != capacitor(Cells { value: "1u" })
+  expect capacitor(Cells { value: "1u", number: "N/A" }) == capacitor(Cells { value: "1u" })
+}
+
+expect capacitor(Cells { value: "22p NP0" }) == capacitor(Cells { value: "22pF", ratings: "c0g" })
+
+test "a description fills in ratings, and doesn't override them" {
+  expect capacitor(Cells { value: "1u", description: "Bulk cap 16V X5R 0603" }).text()
+    == "1 µF · 0603 · 16 V, X5R"
+  expect capacitor(Cells { value: "1u 16V", description: "for the 3.3V rail" }).text()
+    == "1 µF · 16 V"
+  expect capacitor(Cells { description: "CAP 1uF 16V 0603" }).text() == "1 µF · 0603 · 16 V"
+}
+
+test "a description tells two parts with one name apart" {
+  expect read(Cells { value: "LED", description: "red" }, :diode).part.text() == "LED · RED"
+}
+
+test "a value that can't be read is doubted" {
+  expect read(Cells { value: "104" }, :capacitor).doubts
+    == ["“104” can't be read as one capacitor value."]
+  expect resistor("10k/22k").doubts == ["“10k 22k” can't be read as one resistor value."]
+  expect resistor("TBD").doubts == ["The row has no value or part number."]
+  expect resistor("10k 0603").doubts == ["The row gives both 0603 and 0402 as its package."]
+}
+
+test "a part number says enough by itself" {
+  expect read(Cells { value: "104", number: "GRM155R71C104" }, :capacitor).doubts.is_empty()
+  expect read(Cells { number: "GRM155R71C104" }, :capacitor).doubts.is_empty()
+}
+
+expect resistor("1210").part.name() == "1.21 kΩ"
+expect read(Cells { value: "stm32g031  k8" }, :circuit).part.name() == "STM32G031 K8"
+
+test "NC strikes a part out, unless it's a switch" {
+  expect resistor("NC/10k").is_struck_out and resistor("NC/10k").part == resistor("10k").part
+  expect read(Cells { value: "BAT54 (DNP)" }, :diode).is_struck_out
+  expect not resistor("10k").is_struck_out
+  expect not read(Cells { value: "SPST NC" }, :switch).is_struck_out
+}
+
+test "no cells make it panic" (cells: Cells, kind: Kind) { _ = read(cells, kind) }

@@ -1,0 +1,86 @@
+// A Part is a thing to buy. Everything in it is in one tidy form, so two rows call for the same
+// thing just when their Parts are `==`.
+import json { Json }
+import ./amounts { Amount, Unit }
+import ./labels
+
+// `unit` is none for a kind whose value is a name, such as BAT54.
+pub table Kind | title: Str   | unit: Unit? {
+  resistor     | "Resistor"   | :ohm
+  capacitor    | "Capacitor"  | :farad
+  inductor     | "Inductor"   | :henry
+  ferrite      | "Ferrite"    | none
+  crystal      | "Crystal"    | :hertz
+  diode        | "Diode"      | none
+  transistor   | "Transistor" | none
+  circuit      | "IC"         | none
+  connector    | "Connector"  | none
+  switch       | "Switch"     | none
+  other        | "Part"       | none
+}
+
+pub fn kind_of(label: Str) -> Kind { kind_with(labels.prefix_of(label)) }
+
+table kind_with(prefix: Str) -> Kind {
+  "R"                                         => :resistor
+  "C" or "CE" or "EC"                         => :capacitor
+  "L"                                         => :inductor
+  "FB"                                        => :ferrite
+  "Y" or "XTAL"                               => :crystal
+  "D" or "LED" or "ZD" or "TVS"               => :diode
+  "Q"                                         => :transistor
+  "U" or "IC"                                 => :circuit
+  "J" or "P" or "CN" or "CON"                 => :connector
+  "SW" or "S" or "K" or "RL" or "RY" or "RLY" => :switch
+  else                                        => :other
+}
+
+// A value or a rating. It's a number where one could be read, and otherwise words in capitals.
+pub type Figure = amount(Amount) | words(Text)
+
+pub fn Figure.text(self) -> Text {
+  match self {
+    :amount(amount) => amount.text()
+    :words(words) => words
+  }
+}
+
+// This puts 470 Ω before 10 kΩ, and a tolerance before a dielectric.
+pub fn Figure.sort_key(self) -> (Int, Int, Text) {
+  match self {
+    :amount(amount) =>
+      (if amount.unit == :percent { -1 } else { Int(amount.unit) }, amount.steps, "")
+    :words(words) => (Unit.all.size, 0, words)
+  }
+}
+
+// `ratings` are sorted and have no repeats. `number` is the maker's part number, or is empty.
+pub data Part {
+  kind: Kind,
+  value: Figure,
+  package: Text,
+  ratings: List<Figure> = [],
+  number: Text = "",
+}
+
+Kind is Json
+Figure is Json
+Part is Json
+
+// Whether there's enough here to ask a supplier for.
+pub fn Part.is_named(self) -> Bool { @value != :words("") or @number != "" }
+
+pub fn Part.name(self) -> Text {
+  if @value == :words("") { @number } else { @value.text() }
+}
+
+pub fn Part.ratings_text(self) -> Text { @ratings.map(rating => rating.text()).join(", ") }
+
+// Everything about it on one line, such as "4.7 kΩ · 0402 · 1%".
+pub fn Part.text(self) -> Text {
+  [@value.text(), @package, @ratings_text(), @number].filter(each => each != "").join(" · ")
+}
+
+pub fn Part.sort_key(self) -> (Int, (Int, Int, Text), Text) {
+  (Int(@kind), @value.sort_key(), @text())
+}
