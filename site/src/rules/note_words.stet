@@ -1,0 +1,147 @@
+// Splits a note into the words that matter to it. Chinese has no spaces, so it goes by the longest
+// phrase that it knows at each place.
+import unicode
+import ./amounts { Unit }
+import ./labels
+import ./variants { Variant }
+
+pub type Meaning =
+  | omit
+  | negation
+  | fit
+  | only
+  | except
+  | model      // A word such as "version", which shows that a note is about variants.
+  | condition  // A word such as "unless", which a person has to weigh.
+  | filler
+  | comma
+  | stop
+  | variant
+  | label
+  | value
+  | unknown
+
+// `variant_id` is for a :variant, and `labels` for a :label.
+pub data Word { text: Text, meaning: Meaning, variant_id: Int = 0, labels: List<Text> = [] }
+
+fn phrases_for(meaning: Meaning) -> List<Str> {
+  match meaning {
+    :omit => [
+      "omit", "omitted", "dnp", "dni", "dnf", "dnm", "nc", "n/c", "nm", "nopop", "no pop", "skip",
+      "remove", "removed", "exclude", "excluded", "empty", "leave off", "leave out", "leave empty",
+      "unpopulated", "unfitted", "depopulate", "不上件", "不上", "不焊", "不貼", "不打", "不裝",
+      "不插", "空貼", "省略", "不贴",
+    ]
+    :negation => ["not", "no", "don't", "don’t", "never", "不", "無"]
+    :fit => [
+      "fit", "fitted", "populate", "populated", "install", "installed", "mount", "mounted", "place",
+      "placed", "stuff", "load", "上件",
+    ]
+    :only => ["only", "僅", "僅限", "只有", "只", "限", "專用"]
+    :except => ["except", "除外", "以外"]
+    :model => [
+      "model", "models", "variant", "variants", "version", "versions", "sku", "build", "builds",
+      "版", "版本", "機種", "型",
+    ]
+    :condition => [
+      "if", "unless", "when", "without", "option", "optional", "instead", "maybe", "tbd",
+      "reserved", "預留", "選配", "若", "如果",
+    ]
+    :filler => [
+      "on", "in", "for", "from", "the", "and", "or", "do", "is", "are", "use", "used", "to",
+      "change", "all", "all models", "all variants", "於", "在", "和", "與", "及", "用", "改",
+      "改用", "為",
+    ]
+    :comma => [",", "、"]
+    :stop => [";", ".", "。", "\n"]
+    :unknown => [
+      "no substitute", "no substitutes", "no substitution", "do not substitute", "no-clean",
+      "不可替代",
+    ]
+    else => []
+  }
+}
+
+const phrases: List<Word> = known_phrases()
+const gaps = ascii_set(" \t\r:-/&+=()[]\"")
+const word_bytes = ascii_set_where(c => c is 'a'..='z' | '0'..='9')
+
+fn known_phrases() -> List<Word> {
+  var words = List<Word>()
+  for meaning in Meaning.all {
+    for text in phrases_for(meaning) { words.push(Word { text, meaning }) }
+  }
+
+  for verb in phrases_for(:fit) {
+    for negation in ["not", "no", "don't"] {
+      words.push(Word { text: "{negation} {verb}", meaning: :omit })
+    }
+  }
+
+  words
+}
+
+// Only the row's own labels count as labels, so "close to U1" stays a remark.
+pub fn split(note: Str, variants: [Variant], row_labels: [Text]) -> List<Word> {
+  names = variants.map(variant => Word {
+    text: variant.word(),
+    meaning: :variant,
+    variant_id: variant.id,
+  })
+
+  text =
+    unicode.nfkc(note).replace("–", "-").replace("—", "-").replace("~", "-").replace(" - ", "-")
+  var words = List<Word>(), rest = text.trim_start_chars(gaps)
+  while rest != "" {
+    word = next_word(rest, names, row_labels)
+    rest = rest.trim_prefix(word.text).trim_start_chars(gaps)
+    words.push(word)
+  }
+
+  words
+}
+
+fn next_word(rest: Str, names: [Word], row_labels: [Text]) -> Word {
+  lower = rest.lower_ascii()
+  name = longest_at_start(lower, names)
+  phrase = longest_at_start(lower, phrases)
+  known = if (name?.text.size else 0) >= (phrase?.text.size else 0) { name } else { phrase }
+  if known is some(word) {
+    return Word { ..word, text: rest.first_bytes(word.text.size) }
+  }
+
+  range = run_of(rest, "-.")
+  named = labels.expand(range)
+  if named.problems.is_empty()
+      and not named.labels.is_empty()
+      and named.labels.all(label => row_labels.has(label)) {
+    return Word { text: range, meaning: :label, labels: named.labels }
+  }
+
+  text = run_of(rest, ".μΩ")
+  if text == "" { return Word { text: rest.first_chars(1), meaning: :unknown } }
+
+  // A bare number may be a count, as in "2 on pro".
+  is_value = text.to_float() is none and Unit.all.any(unit => amounts.read(text, unit) is not none)
+  Word { text, meaning: if is_value { :value } else { :unknown } }
+}
+
+fn longest_at_start(lower: Str, words: [Word]) -> Word? {
+  words.filter(word => starts_with_word(lower, word.text)).max_by(word => word.text.size)
+}
+
+// "probe" doesn't start with the word "pro", but "pro版" does.
+fn starts_with_word(text: Str, word: Str) -> Bool {
+  word != ""
+    and text.starts_with(word)
+    and not (word_bytes.has(word[word.size - 1]) and word_bytes.has(text.get(word.size) else ' '))
+}
+
+// The letters and digits at the start of a text, with any of the characters in `also` among them.
+fn run_of(text: Str, also: Str) -> Str {
+  (run, _) = unicode.split_prefix_where(
+    text,
+    char => char is 'a'..='z' | 'A'..='Z' | '0'..='9' or also.contains("{char}"),
+  )
+  run.trim_end_chars(ascii_set("-."))
+}

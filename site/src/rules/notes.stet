@@ -1,0 +1,160 @@
+// Reads notes such as "omit on basic model". A note that seems to be about fitting is either
+// understood to the last word or reported as unclear, since a guess would build the wrong board.
+import ./note_words { Meaning, Word }
+import ./variants { Variant }
+
+pub type Action = omit | only | fit | use(value: Text)
+
+// With no `variant_ids` it's about every variant, and with no `labels` about the whole row.
+pub data Instruction { action: Action, variant_ids: List<Int>, labels: List<Text> }
+
+// `unclear` has a sentence for each thing that wasn't understood. Plain remarks leave no trace.
+pub data Note { instructions: List<Instruction> = [], unclear: List<Text> = [] }
+
+// What a note means for one label in one variant.
+pub type Effect =
+  | fit                        // It has nothing to say.
+  | fit_by_name(value: Text?)  // It names this variant, and perhaps another value to use there.
+  | omit
+  | elsewhere  // The row is only for other variants.
+  | unclear(why: Text)
+
+pub fn read(text: Str, variants: [Variant], row_labels: [Text]) -> Note {
+  var note = Note {}
+  for clause in clauses(note_words.split(text, variants, row_labels)) {
+    if not clause.any(word => is_about_fitting(word.meaning)) { continue }
+    if instruction(clause) is some(understood) {
+      note.instructions.push(understood)
+    } else if clause.any(word => word.meaning == :unknown) {
+      note.unclear.push(
+        "The note “{text}” isn't clear: {unknown_words(clause)} isn't a variant, or a label in its row."
+      )
+    } else {
+      note.unclear.push("The note “{text}” doesn't clearly say where the part is fitted.")
+    }
+  }
+
+  note
+}
+
+// For a cell that isn't meant for notes, where a word such as "no" means nothing by itself.
+pub fn may_be_note(text: Str, variants: [Variant]) -> Bool {
+  note_words.split(text, variants, []).any(word => word.meaning is :variant | :omit)
+}
+
+fn is_about_fitting(meaning: Meaning) -> Bool {
+  meaning is :omit | :negation | :only | :except | :model | :condition | :variant
+}
+
+fn unknown_words(clause: [Word]) -> Text {
+  "“{clause.filter(word => word.meaning == :unknown).map(word => word.text).join(" ")}”"
+}
+
+fn clauses(words: [Word]) -> List<List<Word>> {
+  var found = List<List<Word>>()
+  for sentence in words.split_where(word => word.meaning == :stop) {
+    first = found.size
+    for piece in sentence.split_where(word => word.meaning == :comma) {
+      if piece.is_empty() { continue }
+      if found.size > first and continues(found[found.size - 1], piece) {
+        found[found.size - 1].extend(piece)
+      } else {
+        found.push(piece.list())
+      }
+    }
+  }
+
+  found
+}
+
+// Whether a comma is inside a list, as in "omit on basic, lite", and not between two clauses.
+fn continues(clause: [Word], piece: [Word]) -> Bool {
+  before = clause.last_where(word => word.meaning != :model)?.meaning
+  after = piece.first_where(word => word.meaning != :filler)?.meaning
+
+  // A lone word after a variant may be another that's misspelled.
+  if before == :variant and after == :unknown and piece.size == 1 { return true }
+  before == after
+    and before is some(:variant | :label)
+    and (is_bare_list(clause) or is_bare_list(piece))
+}
+
+fn is_bare_list(words: [Word]) -> Bool {
+  words.all(word => word.meaning is :variant | :label | :filler | :model)
+}
+
+fn instruction(clause: [Word]) -> Instruction? {
+  var order = clause.map(word => word.meaning).filter(meaning => meaning is not :filler | :model)
+  verbs = order.filter(meaning => meaning is not :variant | :label)
+  variant_ids = clause.filter(word => word.meaning == :variant).map(word => word.variant_id)
+  labels = clause.flat_map(word => word.labels)
+
+  // Two lists of a kind, as in "omit R1 on basic and R2 on pro", are two clauses run together.
+  order.dedup()
+  if order.count(each => each == :variant) > 1 or order.count(each => each == :label) > 1 {
+    return none
+  }
+
+  if variant_ids.is_empty() {
+    is_everywhere = verbs == [:omit] and not clause.any(word => word.meaning == :model)
+    return if is_everywhere { Instruction { action: :omit, variant_ids, labels } } else { none }
+  }
+
+  // In "omit on basic except R8" the exception isn't a variant.
+  if verbs.has(:except) and not labels.is_empty() { return none }
+  action: Action = match verbs {
+    [:omit] | [:negation] | [:omit, :only] | [:except] | [:fit, :except] => :omit
+    [:only] | [:only, :fit] | [:fit, :only] | [:omit, :except] => :only
+    [:fit] => :fit
+    [:value] | [:fit, :value] => :use((try clause.first_where(word => word.meaning == :value)).text)
+    else => return none
+  }
+
+  Instruction { action, variant_ids, labels }
+}
+
+fn Instruction.is_for(self, label: Text) -> Bool { @labels.is_empty() or @labels.has(label) }
+
+fn Instruction.omits(self, variant: Variant) -> Bool {
+  @action == :omit and (@variant_ids.is_empty() or @variant_ids.has(variant.id))
+}
+
+pub fn Note.effect(self, label: Text, variant: Variant) -> Effect {
+  // A part is never fitted against an instruction to omit it, or on the strength of half a note.
+  claim if result is :fit | :fit_by_name(_) {
+    @unclear.is_empty()
+      and (every each in @instructions { not (each.is_for(label) and each.omits(variant)) })
+  }
+
+  // Nor is one left off unless an instruction says so.
+  claim if result is :omit {
+    any each in @instructions { each.is_for(label) and each.omits(variant) }
+  }
+
+  claim if result is :elsewhere {
+    any each in @instructions { each.is_for(label) and each.action == :only }
+  }
+
+  claim if @instructions.is_empty() and @unclear.is_empty() { result == :fit }
+
+  if @unclear.first() is some(why) { return :unclear(why) }
+  own = @instructions.filter(each => each.is_for(label))
+  naming = own.filter(each => each.action != :omit and each.variant_ids.has(variant.id))
+  if own.any(each => each.omits(variant)) {
+    return if naming.is_empty() {
+      :omit
+    } else {
+      :unclear("The note says both to fit it and to omit it.")
+    }
+  }
+
+  values = naming.filter_map(each => if each.action is :use(value) { value } else { none })
+  if values.size > 1 { return :unclear("The note gives it more than one value.") }
+  if not naming.is_empty() { return :fit_by_name(values.first()) }
+  if own.any(each => each.action == :only) { return :elsewhere }
+  if own.any(each => each.action == :fit) {
+    return :unclear("The note says to fit it on another variant, but not “only” there.")
+  }
+
+  :fit
+}
