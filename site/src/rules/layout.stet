@@ -1,0 +1,161 @@
+// Reads the layout's table of positions.
+import ./labels
+import ./packages
+import ./sheet { Column, Sheet, Snag }
+
+pub type Millimeters = Decimal(4)
+pub type Degrees = Decimal(2)
+
+pub table Side | title: Str {
+  top          | "Top"
+  bottom       | "Bottom"
+}
+
+// `rotation` is none if the table has no column for it.
+pub data Place { x: Millimeters, y: Millimeters, rotation: Degrees?, side: Side }
+
+// One row of the table. `place` is none if it couldn't be read. `footprint` is tidy, and it and
+// `value` are empty if the table doesn't give them.
+pub data Spot { label: Text, line: Size, place: Place?, footprint: Text = "", value: Text = "" }
+
+pub data Layout { columns: List<Column> = [], spots: List<Spot> = [], snags: List<Snag> = [] }
+
+type Role = label | x | y | rotation | side | footprint | value
+
+table LengthUnit | millimeters: F64 {
+  mm             | 1.0
+  mil            | 0.0254
+  inch           | 25.4
+}
+
+fn role_of(key: Str) -> Role? {
+  if sheet.label_headings.has(key) { return :label }
+  match key {
+    "x" | "posx" | "midx" | "centerx" | "centrex" | "xpos" | "symx" | "x座標" | "x坐標" => :x
+    "y" | "posy" | "midy" | "centery" | "centrey" | "ypos" | "symy" | "y座標" | "y坐標" => :y
+    "rot" | "rotation" | "angle" | "orientation" | "symrotate" | "角度" => :rotation
+    "side" | "layer" | "tb" | "mirror" | "symmirror" | "層" | "板面" | "面" => :side
+    "footprint" | "package" | "pattern" | "symname" | "封裝" => :footprint
+    "val" | "value" | "comment" | "compvalue" | "數值" => :value
+    else => none
+  }
+}
+
+pub fn read(text: Str) -> Layout {
+  if text.is_blank() { return Layout {} }
+  found = sheet.read(text, key => role_of(key) == :x, may_be_spaced: true)
+  table = found else return without_headings(1)
+  if column_of(table, :y) is none { return without_headings(table.heading_line) }
+
+  columns = Columns(table)
+  var layout = Layout { columns: columns.describe(table), snags: table.snags }
+  for row in table.rows {
+    label = labels.tidy(row.cell(columns.at(:label)))
+    if label == "" {
+      layout.snags.push(Snag { line: row.line, why: "It has no label." })
+      continue
+    }
+
+    footprint = packages.tidy(row.cell(columns.at(:footprint)))
+    value = row.cell(columns.at(:value))
+    layout.spots.push(Spot {
+      label,
+      line: row.line,
+      place: columns.place_in(row),
+      footprint,
+      value,
+    })
+  }
+
+  layout
+}
+
+fn without_headings(line: Size) -> Layout {
+  Layout {
+    snags: [
+      Snag {
+        line,
+        why: "The table needs a row of headings, such as Ref, X, Y, Rotation and Side.",
+      },
+    ],
+  }
+}
+
+fn column_of(table: Sheet, role: Role) -> Size? {
+  table.headings.find_where(heading => role_of(sheet.heading_key(heading)) == role)
+}
+
+// `is_mirror` is for a side column that says YES for the bottom, and is blank or NO for the top.
+type Columns { by_role: List<Size?>, unit: LengthUnit, is_mirror: Bool }
+
+fn Columns.new(table: Sheet) -> Columns {
+  Columns {
+    by_role: Role.all.map(role => column_of(table, role)),
+    unit: unit_named_in(heading_of(table, :x)) else unit_in_preamble(table.preamble) else :mm,
+    is_mirror: sheet.heading_key(heading_of(table, :side)).ends_with("mirror"),
+  }
+}
+
+fn heading_of(table: Sheet, role: Role) -> Text {
+  table.headings[column_of(table, role) else return ""]
+}
+
+fn Columns.at(self, role: Role) -> Size? { @by_role[Int(role)] }
+
+fn Columns.describe(self, table: Sheet) -> List<Column> {
+  var columns = table.headings.map(heading => Column { heading, use: none })
+  for role in Role.all {
+    at = @at(role) else continue
+    columns[at].use = if role is :x | :y { "{role.name} in {@unit.name}" } else { Text(role.name) }
+  }
+
+  columns
+}
+
+// KiCad writes "## Unit = mm", and Altium "Units used: mil".
+fn unit_in_preamble(preamble: Str) -> LengthUnit? {
+  unit_named_in(try preamble.lines().first_where(line => line.lower_ascii().contains("unit")))
+}
+
+fn unit_named_in(text: Str) -> LengthUnit? {
+  text.lower_ascii().split_in(ascii_set(" \t()=:,;\"")).filter_map(unit_named).first()
+}
+
+table unit_named(word: Str) -> LengthUnit? {
+  "mm" or "millimeters"      => :mm
+  "mil" or "mils" or "thou"  => :mil
+  "in" or "inch" or "inches" => :inch
+  else                       => none
+}
+
+fn Columns.place_in(self, row: sheet.Row) -> Place? {
+  if row.is_misaligned { return none }
+  Place {
+    x: try read_length(row.cell(@at(:x)), @unit),
+    y: try read_length(row.cell(@at(:y)), @unit),
+    rotation: if @at(:rotation) is none { none } else { try read_angle(row.cell(@at(:rotation))) },
+    side: if @at(:side) is none { :top } else { try read_side(row.cell(@at(:side)), @is_mirror) },
+  }
+}
+
+fn read_length(cell: Str, usual_unit: LengthUnit) -> Millimeters? {
+  lower = cell.lower_ascii()
+  number = lower.trim_end_chars(ascii_set_where(c => c is 'a'..='z' | ' '))
+  suffix = lower.trim_prefix(number).trim()
+  unit = if suffix == "" { usual_unit } else { try unit_named(suffix) }
+  Millimeters.from_float((try number.to_float()) * unit.millimeters, :half_even)
+}
+
+fn read_angle(cell: Str) -> Degrees? {
+  Degrees.from_float(try cell.trim_suffix("°").to_float(), :half_even)
+}
+
+fn read_side(cell: Str, is_mirror: Bool) -> Side? {
+  match sheet.heading_key(cell) {
+    "top" | "t" | "toplayer" | "front" | "f" | "fcu" | "正面" | "頂層" => :top
+    "bottom" | "b" | "bot" | "bottomlayer" | "back" | "bcu" | "背面" | "反面" | "底層" => :bottom
+    "" | "no" if is_mirror => :top
+    "m" | "yes" if is_mirror => :bottom
+    else => none
+  }
+}
