@@ -120,13 +120,18 @@ fn rating_of(word: Str) -> Figure {
 }
 
 // On a switch or a relay, NC means normally closed.
-pub fn strikes_out(word: Str, kind: Kind) -> Bool {
+fn strikes_out(word: Str, kind: Kind) -> Bool {
   strike_words.has(word.upper_ascii()) and not (kind == :switch and word.upper_ascii() == "NC")
+}
+
+// A value's cell without any word such as NC, which `read` has already taken in.
+pub fn without_strikes(value: Str) -> Text {
+  words_of(value).filter(word => not strike_words.has(word.upper_ascii())).join(" ")
 }
 
 fn is_size(word: Str) -> Bool { packages.chip_in(word.upper_ascii()) is not none }
 
-fn is_empty(cell: Str) -> Bool { empty_words.has(cell.trim().upper_ascii()) }
+pub fn is_empty(cell: Str) -> Bool { empty_words.has(cell.trim().upper_ascii()) }
 
 fn tidy_blank(cell: Str) -> Str {
   if is_empty(cell) { "" } else { cell }
@@ -137,7 +142,7 @@ fn tidy(cell: Str) -> Text {
 }
 
 // Splits a cell at spaces and punctuation, but keeps 4,700 and 1/10W and "50 V" in one piece.
-pub fn words_of(cell: Str) -> List<Text> {
+fn words_of(cell: Str) -> List<Text> {
   chars = unicode.nfkc(cell).replace("+/-", "±").replace("±", " ±").char_list()
   var spaced = ""
   for at, char in chars {

@@ -1,0 +1,226 @@
+// Reads the parts list into rows, and expands each row's labels.
+import ./labels
+import ./notes
+import ./part_reading { Cells }
+import ./sheet { Column, Sheet, Snag }
+import ./ticks
+import ./variants { Variant }
+
+pub type ReelSize = Int where 1 <= it <= 1_000_000, "A reel holds from 1 to 1,000,000 parts."
+
+// `doubts` are reasons for a person to look before any of the row's labels is fitted.
+pub data Row {
+  key line: Size,
+  labels_cell: Text,
+  labels: List<Text>,
+  quantity: Text,
+  cells: Cells,
+  note: Text,
+  reel: ReelSize?,
+  doubts: List<Text>,
+}
+
+pub data PartsList { columns: List<Column> = [], rows: List<Row> = [], snags: List<Snag> = [] }
+
+type Role =
+  | labels
+  | quantity
+  | value
+  | package
+  | ratings
+  | number
+  | description
+  | note
+  | reel
+  | fitted
+  | not_fitted
+  | variant(name: Text)
+  | unused
+
+fn role_of(key: Str) -> Role {
+  if sheet.label_headings.has(key) { return :labels }
+  match key {
+    "qty" | "quantity" | "count" | "數量" | "用量" => :quantity
+    "value" | "val" | "part" | "comment" | "數值" | "值" | "規格" => :value
+    "package" | "pkg" | "footprint" | "pcbfootprint" | "case" | "size" | "封裝" => :package
+    "rating" | "ratings" | "spec" | "tolerance" | "tol" | "voltage" | "power" | "current" =>
+      :ratings
+    "dielectric" | "color" | "colour" | "額定" | "誤差" | "精度" | "耐壓" | "功率" | "材質"
+      | "顏色" => :ratings
+    "mpn" | "pn" | "partno" | "partnumber" | "mfrpart" | "mfrpn" | "manufacturerpartnumber" =>
+      :number
+    "lcsc" | "lcscpart" | "料號" | "型號" | "原廠料號" => :number
+    "description" | "desc" | "描述" | "說明" | "品名" | "品名規格" => :description
+    "note" | "notes" | "remark" | "remarks" | "comments" | "variant" | "variants" | "備註"
+      | "備注" => :note
+    "reel" | "reelsize" | "reelqty" | "spq" | "包裝數量" | "每捲" => :reel
+    "fit" | "fitted" | "populate" | "上件" => :fitted
+    "dnp" | "dni" | "donotpopulate" | "不上件" => :not_fitted
+    else => :unused
+  }
+}
+
+fn Role.text(self) -> Text? {
+  match self {
+    :labels => "labels"
+    :quantity => "quantity"
+    :value => "value"
+    :package => "package"
+    :ratings => "ratings"
+    :number => "part number"
+    :description => "description"
+    :note | :fitted | :not_fitted | :variant(_) => "variant notes"
+    :reel => "reel size"
+    :unused => none
+  }
+}
+
+// Only the first column with one of these roles is used.
+fn Role.is_single(self) -> Bool { self is :labels | :quantity | :value | :package | :reel }
+
+fn roles_of(headings: [Text], variants: [Variant]) -> List<Role> {
+  keys = headings.map(sheet.heading_key)
+  has_value = keys.any(key => key != "comment" and role_of(key) == :value)
+  var roles = List<Role>()
+  for key in keys {
+    var role = role_of(key)
+
+    // Altium calls the value "Comment", and everyone else means a note by that.
+    if key == "comment" and has_value { role = :note }
+    if role == :unused
+        and variants.first_where(each => sheet.heading_key(each.name) == key) is some(variant) {
+      role = :variant(variant.name)
+    }
+
+    roles.push(if role.is_single() and roles.has(role) { :unused } else { role })
+  }
+
+  roles
+}
+
+pub fn read(text: Str, variants: [Variant]) -> PartsList {
+  if text.is_blank() { return PartsList {} }
+  found =
+    sheet.read(text, key => role_of(key) is :value | :number | :description, may_be_spaced: false)
+  table = found else {
+    why = "The list needs a row of headings, such as Ref, Value, Package and Note, with tabs or commas between them."
+    return PartsList { snags: [Snag { line: 1, why }] }
+  }
+
+  reader = Reader(table, variants)
+  var list = PartsList { columns: reader.columns(), snags: table.snags }
+  for written in reader.unwrapped_rows() {
+    expansion = labels.expand(reader.cell(written, :labels))
+    for why in expansion.problems { list.snags.push(Snag { line: written.line, why }) }
+    if not expansion.labels.is_empty() {
+      list.rows.push(reader.row(written, expansion.labels))
+    } else if expansion.problems.is_empty() {
+      list.snags.push(Snag {
+        line: written.line,
+        why: "It has no labels, so nothing is ordered for it.",
+      })
+    }
+  }
+
+  list
+}
+
+// `blanks` says what a blank cell means in each column, if that's a column of ticks.
+type Reader { table: Sheet, variants: List<Variant>, roles: List<Role>, blanks: List<ticks.Tick> }
+
+fn Reader.new(table: Sheet, variants: [Variant]) -> Reader {
+  roles = roles_of(table.headings, variants)
+  blanks = List.filled_by(roles.size, column => {
+    ticks.meaning_of_blank(table.rows.map(row => ticks.read(row.cell(column))))
+  })
+
+  Reader { table, variants, roles, blanks }
+}
+
+fn Reader.columns(self) -> List<Column> {
+  List.filled_by(@roles.size, at => Column { heading: @table.headings[at], use: @roles[at].text() })
+}
+
+// The cells of every column that has a role, joined.
+fn Reader.cell(self, row: sheet.Row, role: Role) -> Text {
+  var found = List<Text>()
+  for at, each in @roles {
+    if each == role and not part_reading.is_empty(row.cell(at)) { found.push(row.cell(at)) }
+  }
+
+  found.join(" ")
+}
+
+// OrCAD ends a long run of labels with a comma, and carries on in a row that has nothing else.
+fn Reader.unwrapped_rows(self) -> List<sheet.Row> {
+  column = @roles.find(:labels) else panic("a sheet has a column of labels")
+  var rows = List<sheet.Row>()
+  for row in @table.rows {
+    has_only_labels = row.cells.count(cell => cell != "") == 1 and row.cell(column) != ""
+    if edit rows.last() is some(above) and has_only_labels and above.cell(column).ends_with(",") {
+      above.cells[column].add(row.cell(column))
+    } else {
+      rows.push(row)
+    }
+  }
+
+  rows
+}
+
+fn Reader.row(self, written: sheet.Row, row_labels: List<Text>) -> Row {
+  cells = Cells {
+    value: @cell(written, :value),
+    package: @cell(written, :package),
+    ratings: @cell(written, :ratings),
+    number: @cell(written, :number),
+    description: @cell(written, :description),
+  }
+
+  quantity = @cell(written, :quantity)
+  var doubts = List<Text>()
+  if written.is_misaligned {
+    doubts.push("The row has more cells than there are headings.")
+  }
+
+  if quantity != "" and quantity.to_float() != F64(row_labels.size) {
+    doubts.push(
+      "The row's quantity is {quantity}, but it has {row_labels.size.with_noun("label", "labels")}."
+    )
+  }
+
+  for cell in [part_reading.without_strikes(cells.value), cells.package, cells.ratings] {
+    if notes.may_be_note(cell, @variants) {
+      doubts.push("“{cell}” may hold a variant note, which belongs in a Note column.")
+    }
+  }
+
+  Row {
+    line: written.line,
+    labels_cell: @cell(written, :labels),
+    labels: row_labels,
+    quantity,
+    cells,
+    note: @note(written, row_labels.size),
+    reel: ReelSize.of(@cell(written, :reel).replace(",", "").to_int() else 0),
+    doubts,
+  }
+}
+
+// Everything that the row says about where it's fitted, whichever column that's in.
+fn Reader.note(self, row: sheet.Row, label_count: Size) -> Text {
+  var pieces = List<Text>()
+  for at, role in @roles {
+    cell = row.cell(at)
+    tick = if cell == "" { @blanks[at] } else { ticks.read_for_row(cell, label_count) }
+    pieces.push(match role {
+      :note => cell
+      :variant(name) => ticks.note_for_variant(name, tick, cell)
+      :fitted => ticks.note_for_fitted(tick, cell)
+      :not_fitted => ticks.note_for_not_fitted(cell)
+      :description | :unused if notes.may_be_note(cell, @variants) => cell
+      else => ""
+    })
+  }
+
+  pieces.filter(piece => piece != "").join("; ")
+}

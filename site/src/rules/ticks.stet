@@ -1,0 +1,51 @@
+// Some lists say what's fitted with a column of ticks, headed "Fitted", "DNP" or a variant's name.
+// Each cell of one is put into words here, and then read along with the row's note.
+import unicode
+
+pub type Tick = yes | no | blank | unclear
+
+// An X means yes in some offices and no in others.
+pub fn read(cell: Str) -> Tick {
+  match unicode.nfkc(cell).lower_ascii() {
+    "" => :blank
+    "y" | "yes" | "true" | "fit" | "fitted" | "v" | "o" | "✓" | "✔" | "●" | "是" | "上件" => :yes
+    "n" | "no" | "false" | "0" | "-" | "dnp" | "nc" | "not fitted" | "否" | "不上件" => :no
+    else => if cell.to_int() is none { :unclear } else { :yes }
+  }
+}
+
+// A column may give quantities. One that covers only some of a row's labels doesn't say which.
+pub fn read_for_row(cell: Str, label_count: Size) -> Tick {
+  is_partial = cell.to_int() is some(count) and count != 0 and count != label_count
+  if is_partial { :unclear } else { read(cell) }
+}
+
+// A blank means the opposite of whichever tick the column uses, and is unclear if it uses both.
+pub fn meaning_of_blank(column: [Tick]) -> Tick {
+  if not column.has(:yes) { :yes } else if not column.has(:no) { :no } else { :unclear }
+}
+
+pub fn note_for_variant(name: Str, tick: Tick, cell: Str) -> Text {
+  match tick {
+    :yes => "fit on {name}"
+    :no => "omit on {name}"
+    :blank | :unclear => "{name}: {cell}?"
+  }
+}
+
+pub fn note_for_fitted(tick: Tick, cell: Str) -> Text {
+  match tick {
+    :yes => ""
+    :no => "DNP"
+    :blank | :unclear => "DNP if “{cell}”?"
+  }
+}
+
+// In a column headed "DNP", any mark but a plain no is one, and longer text is a note.
+pub fn note_for_not_fitted(cell: Str) -> Text {
+  match cell.lower_ascii() {
+    "" | "n" | "no" | "false" | "0" | "-" | "否" => ""
+    "y" | "yes" | "true" | "1" | "x" | "v" | "✓" | "是" | "dnp" | "nc" | "不上件" => "DNP"
+    else => "DNP {cell}"
+  }
+}
