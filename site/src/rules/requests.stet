@@ -1,0 +1,94 @@
+// Applies each row's note, to find what the row asks for at each of its labels in one variant.
+import ./amounts
+import ./layout { Spot }
+import ./notes { Note }
+import ./part_reading { Reading }
+import ./parts { Kind, Part }
+import ./parts_list { Row }
+import ./variants { Variant }
+
+// A row with its value and note read. A row that mixes kinds of label has a Reading for each.
+pub data Entry { row: Row, note: Note, readings: Map<Kind, Reading> }
+
+// `is_by_name` if the note names this variant, and `is_swapped` if it gives another value for it.
+pub data Offer {
+  part: Part,
+  is_by_name: Bool = false,
+  is_swapped: Bool = false,
+  doubts: List<Text> = [],
+}
+
+// A row that's only for other variants says `elsewhere`, which leaves the position to another row.
+pub type Wish = fit(Offer) | omit | elsewhere
+
+pub data Request { label: Text, line: Size, wish: Wish }
+
+pub fn Request.offer(self) -> Offer? {
+  if @wish is :fit(offer) { offer } else { none }
+}
+
+pub fn Entry.new(row: Row, variants: [Variant]) -> Entry {
+  var readings = Map<Kind, Reading>()
+  for label in row.labels {
+    kind = parts.kind_of(label)
+    if not readings.has(kind) { readings[kind] = part_reading.read(row.cells, kind) }
+  }
+
+  Entry { row, note: notes.read(row.note, variants, row.labels), readings }
+}
+
+pub fn for_variant(entries: [Entry], spots: [Spot], variant: Variant) -> List<Request> {
+  // Every label of every row is asked about.
+  claim result.map(request => request.label) == entries.flat_map(entry => entry.row.labels)
+
+  footprints = Map.of(spots, spot => (spot.label, spot.footprint))
+  entries.flat_map(entry => entry.row.labels.map(label => {
+    Request {
+      label,
+      line: entry.row.line,
+      wish: entry.wish(label, footprints.get(label) else "", variant),
+    }
+  }))
+}
+
+pub fn Entry.wish(self, label: Text, footprint: Str, variant: Variant) -> Wish {
+  reading = @readings[parts.kind_of(label)]
+  var offer = Offer { part: reading.part, doubts: @row.doubts + reading.doubts }
+  match @note.effect(label, variant) {
+    :omit => return :omit
+    :elsewhere => return :elsewhere
+    :fit => if reading.is_struck_out { return :omit }
+    :unclear(why) => offer.doubts.push(why)
+    :fit_by_name(value) => {
+      offer.is_by_name = true
+      if reading.is_struck_out {
+        offer.doubts.push("The value says to omit it, and the note to fit it.")
+      }
+
+      if value is some(other) { offer.swap_value(other) }
+    }
+  }
+
+  offer.fill_in_package(footprint)
+  :fit(offer)
+}
+
+// The package and ratings stay, but the part number was for the other value.
+fn Offer.swap_value(edit self, value: Str) {
+  found = if @part.kind.unit is some(unit) { amounts.read(value, unit) } else { none }
+  amount = found else {
+    @doubts.push("The note's “{value}” isn't a value that this kind of part can have.")
+    return
+  }
+
+  if @part.value != :amount(amount) { @part = Part { ..@part, value: :amount(amount), number: "" } }
+  @is_swapped = true
+}
+
+// Without a package, a 0402 and a 0805 of one value would be bought as one part.
+fn Offer.fill_in_package(edit self, footprint: Str) {
+  if @part.package == "" { @part.package = footprint }
+  if @part.package == "" and @part.number == "" and @part.value is :amount(_) {
+    @doubts.push("Neither the list nor the layout gives its package.")
+  }
+}
