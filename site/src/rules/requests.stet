@@ -42,13 +42,23 @@ pub fn for_variant(entries: [Entry], spots: [Spot], variant: Variant) -> List<Re
   claim result.map(request => request.label) == entries.flat_map(entry => entry.row.labels)
 
   footprints = Map.of(spots, spot => (spot.label, spot.footprint))
-  entries.flat_map(entry => entry.row.labels.map(label => {
-    Request {
-      label,
-      line: entry.row.line,
-      wish: entry.wish(label, footprints.get(label) else "", variant),
-    }
-  }))
+  var requests = List<Request>()
+  for at, entry in entries {
+    invariant requests.map(request => request.label)
+      == entries[..at].flat_map(each => each.row.labels)
+
+    requests.append(entry.requests(footprints, variant))
+  }
+
+  requests
+}
+
+fn Entry.requests(self, footprints: Map<Text, Text>, variant: Variant) -> List<Request> {
+  claim result.map(request => request.label) == @row.labels
+
+  @row.labels.map(label => {
+    Request { label, line: @row.line, wish: @wish(label, footprints.get(label) else "", variant) }
+  })
 }
 
 pub fn Entry.wish(self, label: Text, footprint: Str, variant: Variant) -> Wish {

@@ -1,0 +1,108 @@
+// Gives every label in either source one verdict for a variant.
+import json { Json }
+import ./labels
+import ./layout { Place, Spot }
+import ./parts { Part }
+import ./requests { Request }
+import ./verdicts { Conflict, Verdict }
+
+// A person's answer to a conflict: the part to fit, or none to leave the position empty. It keeps
+// the conflict that it answered, so that it lapses if the sources come to say something else.
+pub data Decision { variant_id: Int, label: Text, conflict: Conflict, part: Part? }
+Decision is Json
+
+// `found` is the verdict from the sources alone, and `verdict` is what stands after any decision.
+pub data Position {
+  key label: Text,
+  spots: List<Spot>,
+  requests: List<Request>,
+  found: Verdict,
+  verdict: Verdict,
+}
+
+pub fn reconcile(spots: [Spot], requests: [Request], decisions: [Decision]) -> List<Position> {
+  // Every position on the board, and every label in the list, comes out exactly once.
+  claim every spot in spots {
+    any position in result { position.label == spot.label }
+  }
+
+  claim every request in requests {
+    any position in result { position.label == request.label }
+  }
+
+  claim result.all_distinct(position => position.label)
+
+  // Each is judged on all that the sources say about it, and on nothing else.
+  claim every position in result {
+    identical(position.spots, spots.filter(spot => spot.label == position.label))
+      and identical(position.requests, requests.filter(request => request.label == position.label))
+      and position.is_judged(decisions)
+  }
+
+  spots_at = spots.group_by(spot => spot.label)
+  requests_at = requests.group_by(request => request.label)
+  labels_in(spots, requests).map(label => {
+    Position(label, spots_at.get(label) else [], requests_at.get(label) else [], decisions)
+  })
+}
+
+fn labels_in(spots: [Spot], requests: [Request]) -> List<Text> {
+  claim every spot in spots { result.has(spot.label) }
+  claim every request in requests { result.has(request.label) }
+  claim result.all_distinct(label => label)
+
+  all = Set.of(spots.map(spot => spot.label) + requests.map(request => request.label))
+  all.keys().sorted_by(labels.sort_key)
+}
+
+spec fn Position.is_judged(self, decisions: [Decision]) -> Bool {
+  opaque
+
+  @found == verdicts.judge(@spots, @requests) and @verdict == settle(@label, @found, decisions)
+}
+
+fn Position.new(
+  label: Text,
+  spots: List<Spot>,
+  requests: List<Request>,
+  decisions: [Decision],
+) -> Position {
+  claim result.label == label
+    and identical(result.spots, spots)
+    and identical(result.requests, requests)
+  claim result.is_judged(decisions)
+
+  found = verdicts.judge(spots, requests)
+  Position { label, spots, requests, verdict: settle(label, found, decisions), found }
+}
+
+fn settle(label: Text, found: Verdict, decisions: [Decision]) -> Verdict {
+  // A verdict changes only by a decision on this very conflict, and only to one of its options.
+  claim result == found
+    or (found is :conflict(conflict) and any decision in decisions {
+      decision.label == label
+        and decision.conflict == conflict
+        and if decision.part is some(part) {
+          result == :fitted(part) and conflict.options.has(part)
+        } else {
+          result == :empty
+        }
+    })
+
+  :conflict(conflict) = found else return found
+  decision = decisions.last_where(each => each.label == label and each.conflict == conflict)
+    else return found
+  part = decision.part else return :empty
+  if conflict.options.has(part) { :fitted(part) } else { found }
+}
+
+pub fn Position.is_settled(self) -> Bool { @found is :conflict(_) and @verdict is not :conflict(_) }
+
+pub fn Position.part(self) -> Part? {
+  if @verdict is :fitted(part) { part } else { none }
+}
+
+// It's none unless the layout gives one clear place. A part that has none is fitted by hand.
+pub fn Position.place(self) -> Place? {
+  if @spots is [spot] { spot.place } else { none }
+}

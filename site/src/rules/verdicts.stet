@@ -1,0 +1,168 @@
+// Compares what the two sources say about one position in one variant.
+import json { Json }
+import ./amounts
+import ./layout { Spot }
+import ./packages
+import ./parts { Part }
+import ./requests { Offer, Request }
+
+pub type Problem =
+  | unlisted
+  | off_board
+  | placed_twice
+  | unreadable_place
+  | listed_twice
+  | fit_and_omit
+  | doubt(why: Text)
+  | wrong_footprint(package: Text, footprint: Text)
+  | wrong_value(listed: Text, in_layout: Text)
+
+// `options` are the parts that a person could settle it with.
+pub data Conflict { problems: List<Problem>, options: List<Part> }
+
+Problem is Json
+Conflict is Json
+
+// A position has exactly one part, is deliberately empty or is in conflict. There's no fourth case.
+pub type Verdict = fitted(Part) | empty | conflict(Conflict)
+
+// `spots` and `requests` are all that the layout and the parts list have for one label.
+pub fn judge(spots: [Spot], requests: [Request]) -> Verdict {
+  spec offers = requests.filter_map(request => request.offer())
+  spec is_placed = spots.size == 1 and spots[0].place is not none
+
+  // A part is fitted only if it's the one part that's asked for, nothing about it is in doubt, and
+  // the layout has one place for it with a footprint that suits it.
+  claim if result is :fitted(part) {
+    offers.size == 1
+      and offers[0].part == part
+      and offers[0].doubts.is_empty()
+      and is_placed
+      and (spots[0].footprint == "" or packages.fits(part.package, spots[0].footprint))
+  }
+
+  // It's fitted against another row's "omit" only if its own note names this variant.
+  claim if result is :fitted(_) and requests.any(request => request.wish == :omit) {
+    offers[0].is_by_name
+  }
+
+  // A position is empty only if the list mentions it, and no row asks for a part there.
+  claim if result is :empty {
+    not requests.is_empty() and (every request in requests { request.wish is :omit | :elsewhere })
+  }
+
+  // A conflict always has a reason, and offers only parts that the list asked for there.
+  claim if result is :conflict(conflict) {
+    not conflict.problems.is_empty()
+      and (every part in conflict.options {
+        any offer in offers { offer.part == part }
+      })
+  }
+
+  // Sources that agree aren't reported.
+  claim if is_placed
+      and requests.size == 1
+      and offers.size == 1
+      and offers[0].doubts.is_empty()
+      and spots[0].footprint == offers[0].part.package
+      and spots[0].value == "" {
+    result == :fitted(offers[0].part)
+  }
+
+  claim if is_placed and not requests.is_empty() and offers.is_empty() { result == :empty }
+
+  offered = requests.filter_map(request => request.offer())
+  place_problems = layout_problems(spots)
+  var problems = place_problems + list_problems(requests, offered)
+  if spots.is_empty() and not offered.is_empty() { problems.push(:off_board) }
+  if spots is [spot] {
+    problems.append(offered.flat_map(offer => mismatches(spot, offer, requests.size == 1)))
+  }
+
+  if problems.is_empty() {
+    return if offered.first() is some(offer) { :fitted(offer.part) } else { :empty }
+  }
+
+  // No choice of part would say where to put it.
+  options = if place_problems.is_empty() {
+    offered.map(offer => offer.part).filter(part => part.is_named())
+  } else {
+    []
+  }
+
+  :conflict(Conflict { problems, options })
+}
+
+fn layout_problems(spots: [Spot]) -> List<Problem> {
+  if spots.size > 1 { return [:placed_twice] }
+  if spots is [spot] and spot.place is none { [:unreadable_place] } else { [] }
+}
+
+fn list_problems(requests: [Request], offers: [Offer]) -> List<Problem> {
+  if requests.is_empty() { return [:unlisted] }
+  var problems = List<Problem>()
+  if offers.size > 1 { problems.push(:listed_twice) }
+  if requests.any(request => request.wish == :omit) and offers.any(offer => not offer.is_by_name) {
+    problems.push(:fit_and_omit)
+  }
+
+  problems + offers.flat_map(offer => offer.doubts.map(why => Problem.doubt(why)))
+}
+
+// The layout holds one value for all variants, so it's no guide where they have different ones.
+fn mismatches(spot: Spot, offer: Offer, is_only_row: Bool) -> List<Problem> {
+  part = offer.part
+  var problems = List<Problem>()
+  if spot.footprint != "" and not packages.fits(part.package, spot.footprint) {
+    problems.push(:wrong_footprint(part.package, spot.footprint))
+  }
+
+  if is_only_row and not offer.is_swapped and other_value(spot, part) is some(in_layout) {
+    problems.push(:wrong_value(part.name(), in_layout))
+  }
+
+  problems
+}
+
+// Names are spelled too freely to compare, so only numbers are.
+fn other_value(spot: Spot, part: Part) -> Text? {
+  :amount(listed) = part.value else return none
+  if spot.value == "" { return none }
+  in_layout = try amounts.read(spot.value, listed.unit)
+  if in_layout == listed { none } else { in_layout.text() }
+}
+
+pub fn Problem.title(self) -> Str {
+  match self {
+    :unlisted => "Not in the parts list"
+    :off_board => "Not on the board"
+    :placed_twice => "On the board twice"
+    :unreadable_place => "Position can't be read"
+    :listed_twice => "Listed more than once"
+    :fit_and_omit => "Both fitted and omitted"
+    :doubt(_) => "Row isn't clear"
+    :wrong_footprint(_, _) => "Wrong footprint"
+    :wrong_value(_, _) => "Values disagree"
+  }
+}
+
+pub fn Problem.text(self) -> Text {
+  match self {
+    :unlisted => "The layout has a place for it, but no row of the list names it."
+    :off_board => "The list asks for it, but the layout has no place for it."
+    :placed_twice => "The layout has more than one position with this label."
+    :unreadable_place => "The layout's X, Y, rotation or side can't be read."
+    :listed_twice => "The list asks for more than one part here."
+    :fit_and_omit => "One row asks for a part here, and another says to omit it."
+    :doubt(why) => why
+    :wrong_footprint(package, footprint) =>
+      "The list says {package}, but the layout's footprint is {footprint}."
+    :wrong_value(listed, in_layout) => "The list says {listed}, but the layout says {in_layout}."
+  }
+}
+
+pub fn Conflict.text(self) -> Text {
+  var sentences = @problems.map(problem => problem.text())
+  sentences.dedup()
+  sentences.join(" ")
+}
