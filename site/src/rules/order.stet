@@ -1,0 +1,192 @@
+// Adds up every variant's parts into one order, with spares and whole reels.
+import json { Json }
+import ./packages
+import ./parts { Part }
+import ./parts_list { ReelSize }
+import ./positions { Position }
+import ./variants { Variant }
+
+pub type Percent = Int where 0 <= it <= 100, "Give a whole number from 0 to 100."
+pub type Pieces = Int where 0 <= it <= 1_000_000, "Give a whole number from 0 to 1,000,000."
+
+// The spares of a part are this percentage of its placements, or `at_least` if that's more.
+pub data Spares { percent: Percent, at_least: Pieces }
+Spares is Json
+
+// Machines drop many more passives than other parts, so each has its own spares. `reels` has the
+// reel sizes that are known, and other parts come on the usual reel for their package.
+pub data Terms { passive_spares: Spares, other_spares: Spares, reels: Map<Part, ReelSize> }
+
+// One variant, with a verdict for each of its positions.
+pub data Build { variant: Variant, positions: List<Position> }
+
+pub type Line {
+  pub readonly part: Part,
+  pub readonly placements: Int,
+  pub readonly spares: Int,
+  pub readonly reel: ReelSize,
+  pub readonly reels: Int,
+  pub readonly quantity: Int,
+}
+  // The order covers the placements and the spares, in whole reels, with no reel too many.
+  claim @quantity >= @placements + @spares
+  claim @quantity == @reels * @reel
+  claim @quantity - @reel < @placements + @spares
+
+pub fn lines(builds: [Build], terms: Terms) -> List<Line> {
+  // Whatever is fitted on a board that's built is ordered as that very part, so it's never merged
+  // with one that has another package or rating. And the same part never gets two lines.
+  claim every build in builds {
+    every position in build.positions {
+      if position.verdict is :fitted(part) and build.variant.boards > 0 {
+        any line in result { line.part == part }
+      }
+    }
+  }
+
+  claim result.all_distinct(line => line.part)
+
+  // A line counts every placement of its part in every variant, and has the spares that were
+  // chosen.
+  claim every line in result {
+    line.placements == placements_of(line.part, builds)
+      and line.placements > 0
+      and has_spares(line, terms.spares_for(line.part))
+      and line.reel == terms.reel_for(line.part)
+  }
+
+  totals = count_placements(builds)
+  totals.keys().sorted_by(part => part.sort_key()).map(part => Line(part, totals[part], terms))
+}
+
+spec fn placements_of(part: Part, builds: [Build]) -> Int {
+  builds.sum(
+    build => build.variant.boards
+      * build.positions.count(position => position.verdict == :fitted(part))
+  )
+}
+
+// Enough spares, and not one more than that.
+spec fn has_spares(line: Line, chosen: Spares) -> Bool {
+  line.spares >= chosen.at_least
+    and line.spares * 100 >= line.placements * chosen.percent
+    and (line.spares == chosen.at_least
+      or (line.spares - 1) * 100 < line.placements * chosen.percent)
+}
+
+fn count_placements(builds: [Build]) -> Map<Part, Int> {
+  claim every part: Part { (result.get(part) else 0) == placements_of(part, builds) }
+  claim every _, total in result { total > 0 }
+  claim every build in builds {
+    every position in build.positions {
+      if position.verdict is :fitted(part) and build.variant.boards > 0 { result.has(part) }
+    }
+  }
+
+  var totals = Map<Part, Int>()
+  for at, build in builds {
+    invariant every part: Part {
+      (totals.get(part) else 0) == placements_of(part, builds[..at])
+    }
+
+    invariant every _, total in totals { total > 0 }
+    invariant every done in builds[..at] {
+      every position in done.positions {
+        if position.verdict is :fitted(part) and done.variant.boards > 0 { totals.has(part) }
+      }
+    }
+
+    add_build(edit totals, build)
+  }
+
+  totals
+}
+
+fn add_build(edit totals: Map<Part, Int>, build: Build) {
+  proved require every _, total in totals { total > 0 }
+  claim every _, total in totals { total > 0 }
+  claim every part: Part {
+    (totals.get(part) else 0)
+      == ((old totals).get(part) else 0)
+        + build.variant.boards * build.positions.count(
+          position => position.verdict == :fitted(part)
+        )
+  }
+
+  claim every position in build.positions {
+    if position.verdict is :fitted(part) and build.variant.boards > 0 { totals.has(part) }
+  }
+
+  if build.variant.boards == 0 { return }
+  for at, position in build.positions {
+    invariant every _, total in totals { total > 0 }
+    invariant every part: Part {
+      (totals.get(part) else 0)
+        == ((old totals).get(part) else 0)
+          + build.variant.boards * build.positions[..at].count(
+            each => each.verdict == :fitted(part)
+          )
+    }
+
+    invariant every done in build.positions[..at] {
+      if done.verdict is :fitted(part) { totals.has(part) }
+    }
+
+    if position.verdict is :fitted(part) { totals.get_or_insert(part, 0) += build.variant.boards }
+  }
+}
+
+fn Line.new(part: Part, placements: Int, terms: Terms) -> Line {
+  require placements > 0
+  claim result.part == part
+    and result.placements == placements
+    and result.reel == terms.reel_for(part)
+  claim has_spares(result, terms.spares_for(part))
+
+  chosen = terms.spares_for(part)
+  spares = max((placements * chosen.percent).ceil_div(100), Int(chosen.at_least))
+  reel = terms.reel_for(part)
+  reels = (placements + spares).ceil_div(reel)
+  Line { part, placements, spares, reel, reels, quantity: reels * reel }
+}
+
+pub fn Line.left_over(self) -> Int { @quantity - @placements - @spares }
+
+fn Terms.spares_for(self, part: Part) -> Spares {
+  if part.kind is :resistor | :capacitor | :inductor | :ferrite {
+    @passive_spares
+  } else {
+    @other_spares
+  }
+}
+
+fn Terms.reel_for(self, part: Part) -> ReelSize { @reels.get(part) else usual_reel(part) }
+
+// What a seven-inch reel usually holds. A part whose reels vary is bought by the piece.
+fn usual_reel(part: Part) -> ReelSize {
+  if part.package.starts_with("SOD-")
+      or part.package == "SOT-23"
+      or part.package.starts_with("SOT-23-") {
+    return 3000
+  }
+
+  match packages.chip_named(part.package) else return 1 {
+    :size_01005 => 20_000
+    :size_0201 => 15_000
+    :size_0402 => 10_000
+    :size_0603 | :size_0805 | :size_1206 => if part.kind == :resistor { 5000 } else { 4000 }
+    else => 1
+  }
+}
+
+// Says why a part isn't on one line with the others of its value, as in "package and ratings".
+pub fn why_kept_apart(part: Part, all: [Line]) -> Text? {
+  twins = all
+    .map(line => line.part)
+    .filter(other => other.kind == part.kind and other.value == part.value)
+  var reasons = List<Text>()
+  if twins.any(other => other.package != part.package) { reasons.push("package") }
+  if twins.any(other => other.ratings != part.ratings) { reasons.push("ratings") }
+  if twins.any(other => other.number != part.number) { reasons.push("part number") }
+  if reasons.is_empty() or part.value == :words("") { none } else { reasons.join(" and ") }
+}
