@@ -1,0 +1,75 @@
+// A Job is all that a person gives the page. Everything else is worked out from it.
+import json { Json }
+import ./order { Spares }
+import ./parts { Part }
+import ./parts_list { ReelSize }
+import ./positions { Decision }
+import ./variants { Variant }
+import ./verdicts
+
+// `reels` has the reel sizes that were typed into the order.
+pub data Job {
+  name: Text = "",
+  parts_text: Text = "",
+  positions_text: Text = "",
+  variants: List<Variant> = [Variant { id: 1, name: "Standard", boards: 100 }],
+  passive_spares: Spares = Spares { percent: 3, at_least: 50 },
+  other_spares: Spares = Spares { percent: 1, at_least: 2 },
+  reels: Map<Part, ReelSize> = Map(),
+  decisions: List<Decision> = [],
+} where variants.size >= 1
+
+Job is Json
+
+pub table BadName | text: Str {
+  blank           | "A variant needs a name."
+  taken           | "Another variant has that name."
+}
+
+pub fn Job.add_variant(edit self) {
+  id = (@variants.map(variant => variant.id).max() else 0) + 1
+  var number = @variants.size + 1
+  while @variants.any(variant => variant.word() == "model {number}") { number += 1 }
+  @variants.push(Variant { id, name: "Model {number}", boards: 100 })
+}
+
+// Notes find a variant by its name, so no two may share one.
+pub fn Job.rename_variant(edit self, id: Int, name: Str) {
+  word = variants.word_for(name)
+  if word == "" { fail BadName.blank }
+  if @variants.any(other => other.id != id and other.word() == word) { fail BadName.taken }
+  at = @variants.find_where(variant => variant.id == id) else return
+  @variants[at].name = name.trim()
+}
+
+pub fn Job.set_boards(edit self, id: Int, boards: variants.Boards) {
+  at = @variants.find_where(variant => variant.id == id) else return
+  @variants[at].boards = boards
+}
+
+// Its decisions go too, or a later variant that got the same id would inherit them.
+pub fn Job.remove_variant(edit self, id: Int) {
+  at = @variants.find_where(variant => variant.id == id) else return
+  if @variants.size == 1 { return }
+  @variants.remove(at)
+  @decisions.retain(decision => decision.variant_id != id)
+}
+
+// Forgets what was decided for these labels in these variants.
+pub fn Job.reopen(edit self, variant_ids: [Int], labels: [Text]) {
+  chosen = Set.of(labels)
+  @decisions.retain(each => not (variant_ids.has(each.variant_id) and chosen.has(each.label)))
+}
+
+pub fn Job.decide(
+  edit self,
+  variant_ids: [Int],
+  labels: [Text],
+  conflict: verdicts.Conflict,
+  part: Part?,
+) {
+  @reopen(variant_ids, labels)
+  for variant_id in variant_ids {
+    @decisions.append(labels.map(label => Decision { variant_id, label, conflict, part }))
+  }
+}

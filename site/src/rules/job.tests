@@ -1,0 +1,26 @@
+fn names(job: Job) -> List<Text> { job.variants.map(variant => variant.name) }
+
+test "a new variant gets a name and an id of its own" {
+  var job = Job {}
+  job.rename_variant(1, " model 2 ")
+  job.add_variant()
+  expect names(job) == ["model 2", "Model 3"] and job.variants[1].id == 2
+}
+
+test "a name can't be blank or another variant's" {
+  var job = Job {}
+  job.add_variant()
+  expect job.rename_variant(2, " ") fails BadName.blank
+  expect job.rename_variant(2, "STANDARD") fails BadName.taken
+  job.rename_variant(1, "STANDARD")
+  expect names(job) == ["STANDARD", "Model 2"]
+}
+
+test "a variant's decisions go with it, and the last variant stays" {
+  var job = Job {}
+  job.add_variant()
+  job.decide([1, 2], ["R1"], verdicts.Conflict { problems: [:unlisted], options: [] }, none)
+  job.remove_variant(2)
+  job.remove_variant(1)
+  expect names(job) == ["Standard"] and job.decisions.map(decision => decision.variant_id) == [1]
+}
