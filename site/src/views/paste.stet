@@ -1,0 +1,126 @@
+// The first stage, where the two sources are pasted and the variants are named.
+import icons { Icon }
+import extra/code_view { CodeField, Mark }
+import ../rules/sheet { Column, Snag }
+import ../work
+
+pub view PasteStage() {
+  <Source
+    id="parts"
+    title="Parts list"
+    hint="Paste it from a spreadsheet or a CSV file, with its headings."
+    example="Ref, Value, Package, Note\nR1-R8, 4k7, 0402, omit on basic model"
+    text={work.job.parts_text}
+    columns={work.outcome.list.columns}
+    snags={work.outcome.list.snags}
+    on.edit={work.set_parts_text(value)}
+  />
+  <Source
+    id="positions"
+    title="Board positions"
+    hint="Paste the layout's pick-and-place table."
+    example="Ref, X, Y, Rotation, Side, Footprint\nR1, 12.5, 8.0, 90, top, 0402"
+    text={work.job.positions_text}
+    columns={work.outcome.layout.columns}
+    snags={work.outcome.layout.snags}
+    on.edit={work.set_positions_text(value)}
+  />
+  <VariantFields/>
+}
+
+view Source(
+  id: HtmlName,
+  title: Str,
+  hint: Str,
+  example: Str,
+  text: Str,
+  columns: [Column],
+  snags: [Snag],
+  on.edit: Text,
+) {
+  var draft = Text(text)
+  live marks = marks_for(snags, text)
+
+  // The text also changes from outside, as when another job is opened.
+  task follow_text {
+    restart on text
+
+    @draft = text
+  }
+
+  <section class="source" aria-label={title}>
+    <header>
+      <h2>{title}</h2>
+      <p class="muted">{hint}</p>
+    </header>
+    <CodeField
+      id={id}
+      aria-label="{title} text"
+      placeholder={example}
+      indent="\t"
+      marks={@marks}
+      value={edit @draft}
+      on.input={on.edit(value)}
+    />
+    <ul class="headings" aria-label="How the columns are used">
+      for at, column in columns key at {
+        if column.heading == "" { continue }
+        <li class.unused={column.use is none}>
+          <b>{column.heading}</b>" {column.use else "not used"}"
+        </li>
+      }
+    </ul>
+    for at, snag in snags.first_items(3) key at {
+      <p class="alert warning snag">"Line {snag.line}: {snag.why}"</p>
+    }
+    if snags.size > 3 { <p class="muted">"Compare lists {snags.size - 3} more."</p> }
+  </section>
+}
+
+fn marks_for(snags: [Snag], text: Str) -> List<Mark> {
+  lines = text.lines()
+  snags.filter_map(snag => Mark {
+    line: snag.line,
+    start: 0,
+    end: (try lines.get(snag.line - 1)).size,
+  })
+}
+
+view VariantFields() {
+  <section class="source" aria-label="Variants to build">
+    <header>
+      <h2>"Variants to build"</h2>
+      <p class="muted">"Name them as the list's notes do."</p>
+    </header>
+    <div class="variant-fields" tabindex="-1">
+      for variant in work.job.variants {
+        <div class="variant-field">
+          <input
+            aria-label="Name of {variant.name}"
+            value={variant.name}
+            on.change={work.rename_variant(variant.id, value)}
+          />
+          <span class="muted" aria-hidden="true">"×"</span>
+          <input
+            class="number"
+            inputmode="numeric"
+            aria-label="Boards of {variant.name}"
+            value={variant.boards}
+            on.change={work.set_boards(variant.id, value)}
+          />
+          <button
+            class="icon ghost small"
+            aria-label="Remove {variant.name}"
+            disabled={work.job.variants.size == 1}
+            on.click={work.remove_variant(variant.id)}
+          >
+            <Icon name={icons.x}/>
+          </button>
+        </div>
+      }
+      <button class="ghost" on.click={work.add_variant()}>
+        <Icon name={icons.plus}/>"Add a variant"
+      </button>
+    </div>
+  </section>
+}
