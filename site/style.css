@@ -16,7 +16,7 @@
   --desk: light-dark(#f3f5f2, #0d1210);
 }
 
-body { background: var(--desk) }
+html, body { background: var(--desk) }
 h2 { font-size: 1.05rem }
 h1, h2, h3, p { margin: 0 }
 
@@ -27,7 +27,7 @@ h1, h2, h3, p { margin: 0 }
 .tagline { flex: 1 }
 .job-name { width: 13rem; font-weight: 600 }
 
-.bench { display: grid; grid-template-columns: minmax(0, 1fr) clamp(25rem, 36%, 40rem); align-items: start; gap: 0.9rem }
+.bench { display: grid; grid-template-columns: minmax(0, 1fr) clamp(25rem, 38%, 40rem); align-items: start; gap: 0.9rem }
 .stage { display: grid; grid-template-columns: minmax(0, 1fr); gap: 1.1rem; padding: 1.1rem; border: 1px solid var(--border); border-radius: 12px; background: var(--background) }
 
 @media (width < 64rem) {

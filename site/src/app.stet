@@ -1,4 +1,5 @@
 import widgets/toasts
+import ./views/board { BoardPanel }
 import ./views/paste { PasteStage }
 import ./work
 
@@ -17,6 +18,7 @@ view Page() {
     </header>
     <main class="bench">
       <div class="stage"><PasteStage/></div>
+      <BoardPanel/>
     </main>
     <toasts.ToastList/>
   </div>

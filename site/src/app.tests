@@ -7,8 +7,12 @@ test "the page says how it's using each column" {
   tab.type("Parts list text", "Designator\tComment\tSupplier\nR1\t1k\tAcme")
   tab.type("Board positions text", "Ref,X(mil),Y(mil)\nR1,0,0")
   expect tab.texts(css(".headings li")) == [
-    "Designator labels", "Comment value", "Supplier not used", "Ref label", "X(mil) x in mil",
-    "Y(mil) y in mil",
+    "Designator → labels",
+    "Comment → value",
+    "Supplier → not used",
+    "Ref → label",
+    "X(mil) → x in mil",
+    "Y(mil) → y in mil",
   ]
 }
 

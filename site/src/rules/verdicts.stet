@@ -26,6 +26,21 @@ Conflict is Json
 // A position has exactly one part, is deliberately empty or is in conflict. There's no fourth case.
 pub type Verdict = fitted(Part) | empty | conflict(Conflict)
 
+// A verdict without its details.
+pub table State | title: Str {
+  fitted        | "Fitted"
+  empty         | "Empty"
+  conflict      | "Conflict"
+}
+
+pub fn Verdict.state(self) -> State {
+  match self {
+    :fitted(_) => :fitted
+    :empty => :empty
+    :conflict(_) => :conflict
+  }
+}
+
 // `spots` and `requests` are all that the layout and the parts list have for one label.
 pub fn judge(spots: [Spot], requests: [Request]) -> Verdict {
   spec offers = requests.filter_map(request => request.offer())

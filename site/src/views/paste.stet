@@ -66,7 +66,7 @@ view Source(
       for at, column in columns key at {
         if column.heading == "" { continue }
         <li class.unused={column.use is none}>
-          <b>{column.heading}</b>" {column.use else "not used"}"
+          <b>{column.heading}</b>" → {column.use else "not used"}"
         </li>
       }
     </ul>

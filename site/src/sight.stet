@@ -1,0 +1,26 @@
+// What the person is looking at. None of it is saved.
+import ./rules/layout { Side }
+import ./work
+
+var variant_id: Int? = none
+pub var side = Side.top
+
+// The labels that are picked out on the board.
+pub var picked: List<Text> = []
+
+// The variant that's shown, which is the first if the chosen one has gone.
+pub live build = work.outcome.builds.first_where(each => each.variant.id == @variant_id)
+  else work.outcome.builds[0]
+
+pub fn show_variant(id: Int) { @variant_id = id }
+
+pub fn show_side(chosen: Side) { @side = chosen }
+
+// The board turns over if all of them are on its other side.
+pub fn pick(labels: [Text]) {
+  @picked = labels.list()
+  sides = work.outcome.layout.spots
+    .filter(spot => labels.has(spot.label))
+    .filter_map(spot => spot.place?.side)
+  if not sides.has(@side) and sides.first() is some(other) { @side = other }
+}
