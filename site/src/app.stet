@@ -1,6 +1,12 @@
+import widgets/tabs
 import widgets/toasts
+import ./sight
+import ./views/labels_stage { LabelsStage }
+import ./views/notes_stage { NotesStage }
 import ./views/board { BoardPanel }
-import ./views/paste { PasteStage }
+import ./views/paste_stage { PasteStage }
+import ./views/pipeline { Pipeline }
+import ./views/values_stage { ValuesStage }
 import ./work
 
 view Page() {
@@ -16,8 +22,16 @@ view Page() {
         on.change={work.set_name(value)}
       />
     </header>
+    <Pipeline/>
     <main class="bench">
-      <div class="stage"><PasteStage/></div>
+      <tabs.Panel id="stages" class="stage">
+        match sight.stage {
+          :paste => <PasteStage/>
+          :labels => <LabelsStage/>
+          :values => <ValuesStage/>
+          :notes => <NotesStage/>
+        }
+      </tabs.Panel>
       <BoardPanel/>
     </main>
     <toasts.ToastList/>

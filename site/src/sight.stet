@@ -2,6 +2,14 @@
 import ./rules/layout { Side }
 import ./work
 
+pub table Stage | title: Str {
+  paste         | "Paste"
+  labels        | "Labels"
+  values        | "Values"
+  notes         | "Notes"
+}
+
+pub var stage = Stage.paste
 var variant_id: Int? = none
 pub var side = Side.top
 
@@ -11,6 +19,8 @@ pub var picked: List<Text> = []
 // The variant that's shown, which is the first if the chosen one has gone.
 pub live build = work.outcome.builds.first_where(each => each.variant.id == @variant_id)
   else work.outcome.builds[0]
+
+pub fn show_stage(chosen: Stage) { @stage = chosen }
 
 pub fn show_variant(id: Int) { @variant_id = id }
 

@@ -182,7 +182,7 @@ fn Reader.row(self, written: sheet.Row, row_labels: List<Text>) -> Row {
     doubts.push("The row has more cells than there are headings.")
   }
 
-  if quantity != "" and quantity.to_float() != F64(row_labels.size) {
+  if is_miscounted(quantity, row_labels.size) {
     doubts.push(
       "The row's quantity is {quantity}, but it has {row_labels.size.with_noun("label", "labels")}."
     )
@@ -204,6 +204,10 @@ fn Reader.row(self, written: sheet.Row, row_labels: List<Text>) -> Row {
     reel: ReelSize.of(@cell(written, :reel).replace(",", "").to_int() else 0),
     doubts,
   }
+}
+
+pub fn is_miscounted(quantity: Str, label_count: Size) -> Bool {
+  quantity != "" and quantity.to_float() != F64(label_count)
 }
 
 // Everything that the row says about where it's fitted, whichever column that's in.

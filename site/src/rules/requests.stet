@@ -37,6 +37,10 @@ pub fn Entry.new(row: Row, variants: [Variant]) -> Entry {
   Entry { row, note: notes.read(row.note, variants, row.labels), readings }
 }
 
+pub fn Entry.has_note(self) -> Bool {
+  @row.note != "" or @readings.any((_, reading) => reading.is_struck_out)
+}
+
 pub fn for_variant(entries: [Entry], spots: [Spot], variant: Variant) -> List<Request> {
   // Every label of every row is asked about.
   claim result.map(request => request.label) == entries.flat_map(entry => entry.row.labels)

@@ -1,4 +1,5 @@
 // Compares what the two sources say about one position in one variant.
+import fields
 import json { Json }
 import ./amounts
 import ./layout { Spot }
@@ -32,6 +33,8 @@ pub table State | title: Str {
   empty         | "Empty"
   conflict      | "Conflict"
 }
+
+pub State is fields.Fields
 
 pub fn Verdict.state(self) -> State {
   match self {

@@ -44,6 +44,7 @@ pub view BoardPanel() {
   </aside>
 }
 
+// Clicking the drawing is a shortcut. From the keyboard, positions are picked in the tables.
 view Drawing(picture: Picture) {
   live picked = Set.of(sight.picked)
 
@@ -54,6 +55,7 @@ view Drawing(picture: Picture) {
   >
     <rect
       class="laminate"
+      role="presentation"
       x={picture.left}
       y={picture.top}
       width={picture.width}
@@ -80,6 +82,7 @@ view Footprint(figure: Figure, is_picked: Bool, least_ring: F64) {
     class="footprint kind-{figure.kind.name} is-{figure.state.name}"
     class.led={figure.label.starts_with("LED")}
     class.picked={is_picked}
+    role="presentation"
     data-label={figure.label}
     transform="translate({figure.x} {figure.y})"
     on.click={sight.pick([figure.label])}

@@ -1,0 +1,9 @@
+.stage-header { display: flex; flex-wrap: wrap; align-items: start; gap: 0.6rem }
+.stage-header hgroup { flex: 1 1 18rem }
+.stage-header p { font-size: 0.9rem }
+
+.labels { height: auto; padding: 0 0.15rem; border-radius: 3px; font-family: var(--mono); font-weight: 600; text-align: start; text-decoration: underline dotted; white-space: normal }
+.labels[aria-pressed=true] { background: #ffe45c; color: #1b1b10 }
+
+.listing { display: grid; grid-template-columns: minmax(0, 1fr); gap: 0.6rem }
+.listing :global(td), .listing :global(th) { padding-inline: 0.5rem }

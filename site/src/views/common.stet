@@ -1,0 +1,46 @@
+// Small views that several stages share.
+import fields
+import extra/data_table { Column, Query }
+import ../rules/labels
+import ../sight
+
+// A stage's title and a sentence on what it does. `children` are its buttons.
+pub view StageHeader(title: Str, about: Str, children: view()) {
+  <header class="stage-header">
+    <hgroup><h2>{title}</h2><p class="muted">{about}</p></hgroup>
+    children()
+  </header>
+}
+
+// Some labels, which are picked out on the board when they're pressed.
+pub view Labels(names: [Text]) {
+  text = labels.condense(names)
+
+  <button
+    class="link labels"
+    aria-label="Show {text} on the board"
+    aria-pressed={sight.picked == names}
+    on.click={sight.pick(names)}
+  >
+    {text}
+  </button>
+}
+
+// A table that can be searched and sorted.
+pub view Listing<T: fields.Fields + Owned + Copy>(
+  label: Str,
+  rows: List<T>,
+  id_of: fn(T) -> Text,
+  columns: [Column],
+  empty: Str,
+  cell: view(T, Text),
+) {
+  var query = Query { page_size: 100 }
+  live table = data_table.table(rows, id_of, columns, @query, on.query: @query = value)
+
+  <div class="listing">
+    if not rows.is_empty() { <data_table.Search table={@table}/> }
+    <data_table.Table table={@table} label={label} empty={empty} cell={cell}/>
+    if @table.page_count > 1 { <data_table.Footer table={@table}/> }
+  </div>
+}

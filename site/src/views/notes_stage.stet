@@ -1,0 +1,126 @@
+// The fourth stage, which shows what each note was taken to mean in each variant.
+import fields
+import extra/data_table { column }
+import ../rules/labels
+import ../rules/requests { Entry, Wish }
+import ../rules/variants { Variant }
+import ../rules/verdicts { State }
+import ../work
+import ./common { Labels, Listing, StageHeader }
+
+// `effects` has a list for each variant.
+data Noted { line: Int, labels: List<Text>, note: Text, unclear: Text, effects: List<List<Effect>> }
+
+// `labels` is empty if it goes for the whole row.
+data Effect { state: State, text: Text, labels: Text }
+
+Noted is fields.Fields
+Effect is fields.Fields
+
+pub view NotesStage() {
+  live rows = work.outcome.entries
+    .filter(entry => entry.has_note())
+    .map(entry => row_of(entry, work.job.variants))
+  live columns = [
+    column("labels", "Labels", sortable: false, cell_class: "wrap"),
+    column("note", "Note", cell_class: "wrap"),
+  ]
+    + List.filled_by(
+      work.job.variants.size,
+      at => column("{at}", work.job.variants[at].name, cell_class: "wrap", has_data: false),
+    )
+
+  <StageHeader
+    title="Apply the variant notes"
+    about="A note that isn't understood to the last word becomes a conflict. Rows with no note are fitted on every variant."
+  />
+  <Listing
+    label="Notes"
+    rows={@rows}
+    id_of={id_of}
+    columns={@columns}
+    empty="No row has a note, so the variants are all alike."
+  >
+    view cell(row, field) {
+      match field {
+        "labels" => <Labels names={row.labels}/>
+        "note" => {
+          <span class="written">{row.note}</span>
+          if row.unclear != "" { <small class="problem">{row.unclear}</small> }
+        }
+        else => <span class="chips">
+          for at, effect in row.effects.get(field.to_int() else -1) else [] key at {
+            <span class="tag tag-{effect.state.name}">"{effect.text} {effect.labels}"</span>" "
+          }
+        </span>
+      }
+    }
+  </Listing>
+  <Phrasebook/>
+}
+
+view Phrasebook() {
+  <details>
+    <summary>"Notes that are understood"</summary>
+    <ul>
+      <li>
+        <code>"omit on basic model"</code>", "
+        <code>"not on basic, lite"</code>
+        " or "
+        <code>"Basic: DNP"</code>
+        " leaves the row off those variants."
+      </li>
+      <li>
+        <code>"pro only"</code>" fits it only there, and leaves its positions free for another row."
+      </li>
+      <li>
+        <code>"DNP"</code>", "
+        <code>"NC"</code>
+        " or a value such as "
+        <code>"10k/NC"</code>
+        " leaves it off all of them."
+      </li>
+      <li>
+        <code>"22k on pro"</code>" uses another value there, with the same package and ratings."
+      </li>
+      <li>
+        <code>"omit R5-R8 on basic"</code>
+        " is about just those labels. Put a semicolon between two notes."
+      </li>
+      <li>"A column with a variant's name can hold Y or N."</li>
+      <li lang="zh-Hant">
+        <code>"Basic 不上件"</code>"、"<code>"僅 Pro 上件"</code>"、"<code>"Pro 改用 22k"</code>
+      </li>
+    </ul>
+  </details>
+}
+
+fn id_of(row: Noted) -> Text { "{row.line}" }
+
+fn row_of(entry: Entry, variants: [Variant]) -> Noted {
+  Noted {
+    line: entry.row.line,
+    labels: entry.row.labels,
+    note: if entry.row.note == "" { entry.row.cells.value } else { entry.row.note },
+    unclear: entry.note.unclear.join(" "),
+    effects: variants.map(variant => effects_in(entry, variant)),
+  }
+}
+
+fn effects_in(entry: Entry, variant: Variant) -> List<Effect> {
+  groups = entry.row.labels.group_by(label => describe(entry, label, variant))
+  groups.map((said, group) => Effect {
+    state: said.0,
+    text: said.1,
+    labels: if groups.size > 1 { labels.condense(group) } else { "" },
+  })
+}
+
+fn describe(entry: Entry, label: Text, variant: Variant) -> (State, Text) {
+  if entry.note.effect(label, variant) is :unclear(_) { return (:conflict, "Unclear") }
+  match entry.wish(label, "", variant) {
+    :fit(offer) if offer.is_swapped => (:fitted, "Use {offer.part.name()}")
+    :fit(_) => (:fitted, "Fit")
+    :omit | :elsewhere => (:empty, "Omit")
+  }
+}

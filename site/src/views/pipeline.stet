@@ -1,0 +1,32 @@
+// The row of stages, each with the figure that comes out of it.
+import widgets/tabs
+import ../sight { Stage }
+import ../work
+
+pub view Pipeline() {
+  <nav class="pipeline">
+    <tabs.Tabs
+      id="stages"
+      aria-label="Stages"
+      items={Stage.all}
+      selected={sight.stage}
+      on.select={sight.show_stage(value)}
+    >
+      view label(stage) {
+        <span class="step" aria-hidden="true">"{Int(stage) + 1}"</span>
+        <span class="words"><b>{stage.title}</b>" "<small><Figure stage={stage}/></small></span>
+      }
+    </tabs.Tabs>
+  </nav>
+}
+
+view Figure(stage: Stage) {
+  rows = work.outcome.list.rows
+
+  match stage {
+    :paste => "{rows.size.with_noun("row", "rows")}"
+    :labels => "{rows.sum(row => Int(row.labels.size)).with_noun("label", "labels")}"
+    :values => "{Set.of(work.outcome.entries.flat_map(entry => entry.readings.map((_, each) => each.part))).size.with_noun("part", "parts")}"
+    :notes => "{work.outcome.entries.count(entry => entry.has_note()).with_noun("note", "notes")}"
+  }
+}
