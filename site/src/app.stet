@@ -1,6 +1,7 @@
 import widgets/tabs
 import widgets/toasts
 import ./sight
+import ./views/compare_stage { CompareStage }
 import ./views/labels_stage { LabelsStage }
 import ./views/notes_stage { NotesStage }
 import ./views/board { BoardPanel }
@@ -30,6 +31,7 @@ view Page() {
           :labels => <LabelsStage/>
           :values => <ValuesStage/>
           :notes => <NotesStage/>
+          :compare => <CompareStage/>
         }
       </tabs.Panel>
       <BoardPanel/>

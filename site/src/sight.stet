@@ -7,6 +7,13 @@ pub table Stage | title: Str {
   labels        | "Labels"
   values        | "Values"
   notes         | "Notes"
+  compare       | "Compare"
+}
+
+// Each is the id of its field too.
+pub table Source | short_title: Str {
+  parts          | "List"
+  positions      | "Layout"
 }
 
 pub var stage = Stage.paste
@@ -16,11 +23,30 @@ pub var side = Side.top
 // The labels that are picked out on the board.
 pub var picked: List<Text> = []
 
+// The line that was last jumped to.
+pub var marked: (Source, Size)? = none
+
 // The variant that's shown, which is the first if the chosen one has gone.
 pub live build = work.outcome.builds.first_where(each => each.variant.id == @variant_id)
   else work.outcome.builds[0]
 
-pub fn show_stage(chosen: Stage) { @stage = chosen }
+pub fn show_stage(chosen: Stage) {
+  @stage = chosen
+  @marked = none
+}
+
+pub fn show_line(source: Source, line: Size) {
+  @stage = :paste
+  @marked = (source, line)
+  text = if source == :parts { work.job.parts_text } else { work.job.positions_text }
+  Window.place_caret(
+    source.name,
+    text.lines().first_items(line - 1).map(each => "{each}\n").join(""),
+  )
+  Window.focus(source.name)
+}
+
+pub fn clear_mark() { @marked = none }
 
 pub fn show_variant(id: Int) { @variant_id = id }
 

@@ -1,7 +1,9 @@
 // The job that's open, which is saved in the browser, and all that's worked out from it.
 import storage
 import widgets/toasts
+import ./rules/issues { Issue, gather }
 import ./rules/outcome { Outcome }
+import ./rules/parts { Part }
 import ./rules/variants { Boards }
 import ./samples/samples
 
@@ -9,6 +11,11 @@ live saved = storage.slot("job", samples.monitor())
 
 pub live job = @saved.value
 pub live outcome = Outcome(@job)
+
+pub live issues = gather(@outcome.builds)
+
+// How many things a person still has to look at.
+pub live open_count = @issues.count(issue => issue.is_open()) + @outcome.snag_count()
 
 pub fn set_name(name: Text) { @saved.change(it => it.name = name) }
 
@@ -26,4 +33,12 @@ pub fn rename_variant(id: Int, name: Text) {
   @saved.change(it => it.rename_variant(id, name)) catch refusal {
     toasts.show(refusal.text, kind: :warning)
   }
+}
+
+pub fn decide(variant_ids: [Int], issue: Issue, part: Part?) {
+  @saved.change(it => it.decide(variant_ids, issue.labels(), issue.conflict, part))
+}
+
+pub fn reopen(issue: Issue) {
+  @saved.change(it => it.reopen(issue.variant_ids(), issue.labels()))
 }

@@ -7,3 +7,5 @@
 
 .listing { display: grid; grid-template-columns: minmax(0, 1fr); gap: 0.6rem }
 .listing :global(td), .listing :global(th) { padding-inline: 0.5rem }
+
+.line-link { font-size: 0.8rem; white-space: nowrap }

@@ -2,7 +2,7 @@
 import fields
 import extra/data_table { Column, Query }
 import ../rules/labels
-import ../sight
+import ../sight { Source }
 
 // A stage's title and a sentence on what it does. `children` are its buttons.
 pub view StageHeader(title: Str, about: Str, children: view()) {
@@ -23,6 +23,13 @@ pub view Labels(names: [Text]) {
     on.click={sight.pick(names)}
   >
     {text}
+  </button>
+}
+
+// Jumps to a line of one of the sources.
+pub view LineLink(source: Source, line: Size) {
+  <button class="link line-link" on.click={sight.show_line(source, line)}>
+    "{source.short_title} line {line}"
   </button>
 }
 

@@ -1,12 +1,13 @@
-// The first stage, where the two sources are pasted and the variants are named.
+// The first stage, marked_source the two sources are pasted and the variants are named.
 import icons { Icon }
 import extra/code_view { CodeField, Mark }
 import ../rules/sheet { Column, Snag }
+import ../sight { Source }
 import ../work
 
 pub view PasteStage() {
-  <Source
-    id="parts"
+  <SourceField
+    source={:parts}
     title="Parts list"
     hint="Paste it from a spreadsheet or a CSV file, with its headings."
     example="Ref, Value, Package, Note\nR1-R8, 4k7, 0402, omit on basic model"
@@ -15,8 +16,8 @@ pub view PasteStage() {
     snags={work.outcome.list.snags}
     on.edit={work.set_parts_text(value)}
   />
-  <Source
-    id="positions"
+  <SourceField
+    source={:positions}
     title="Board positions"
     hint="Paste the layout's pick-and-place table."
     example="Ref, X, Y, Rotation, Side, Footprint\nR1, 12.5, 8.0, 90, top, 0402"
@@ -28,8 +29,8 @@ pub view PasteStage() {
   <VariantFields/>
 }
 
-view Source(
-  id: HtmlName,
+view SourceField(
+  source: Source,
   title: Str,
   hint: Str,
   example: Str,
@@ -39,7 +40,14 @@ view Source(
   on.edit: Text,
 ) {
   var draft = Text(text)
-  live marks = marks_for(snags, text)
+  live jumped_to: List<Size> = if sight.marked is some((marked_source, line))
+      and marked_source == source {
+    [line]
+  } else {
+    []
+  }
+
+  live marks = marks_for(snags.map(snag => snag.line) + @jumped_to, text)
 
   // The text also changes from outside, as when another job is opened.
   task follow_text {
@@ -54,13 +62,16 @@ view Source(
       <p class="muted">{hint}</p>
     </header>
     <CodeField
-      id={id}
+      id={source.name}
       aria-label="{title} text"
       placeholder={example}
       indent="\t"
       marks={@marks}
       value={edit @draft}
-      on.input={on.edit(value)}
+      on.input={
+        sight.clear_mark()
+        on.edit(value)
+      }
     />
     <ul class="headings" aria-label="How the columns are used">
       for at, column in columns key at {
@@ -77,13 +88,9 @@ view Source(
   </section>
 }
 
-fn marks_for(snags: [Snag], text: Str) -> List<Mark> {
+fn marks_for(numbers: [Size], text: Str) -> List<Mark> {
   lines = text.lines()
-  snags.filter_map(snag => Mark {
-    line: snag.line,
-    start: 0,
-    end: (try lines.get(snag.line - 1)).size,
-  })
+  numbers.filter_map(line => Mark { line, start: 0, end: (try lines.get(line - 1)).size })
 }
 
 view VariantFields() {

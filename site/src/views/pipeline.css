@@ -27,3 +27,4 @@
 .step { display: grid; place-items: center; width: 1.6rem; height: 1.6rem; border: 2px solid #d9a93f; border-radius: 50%; font-size: 0.8rem; font-weight: 700 }
 .words { display: grid; line-height: 1.25; text-align: start }
 .words small { color: inherit; font-weight: 400 }
+.to-settle { padding: 0 0.4rem; border-radius: 1rem; background: #c8331f; color: white; font-weight: 600 }

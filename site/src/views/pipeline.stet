@@ -28,5 +28,7 @@ view Figure(stage: Stage) {
     :labels => "{rows.sum(row => Int(row.labels.size)).with_noun("label", "labels")}"
     :values => "{Set.of(work.outcome.entries.flat_map(entry => entry.readings.map((_, each) => each.part))).size.with_noun("part", "parts")}"
     :notes => "{work.outcome.entries.count(entry => entry.has_note()).with_noun("note", "notes")}"
+    :compare if work.open_count > 0 => <span class="to-settle">"{work.open_count} to settle"</span>
+    :compare => if work.outcome.is_empty() { "nothing yet" } else { "all agreed" }
   }
 }

@@ -1,0 +1,78 @@
+import test_tabs { BrowserTab, css, open_tab }
+import ./helpers { go_to, open_with }
+
+with test_tabs
+
+fn open_compare() -> BrowserTab {
+  tab = open_tab("/")
+  go_to(tab, "Compare")
+  tab
+}
+
+fn legend(tab: BrowserTab) -> Text { tab.texts(css(".legend li")).join(", ") }
+
+test "each of the sample's mistakes is reported" {
+  tab = open_compare()
+  expect tab.texts(css(".issue .labels")) == ["BZ1", "C12", "J2", "R15", "R18"]
+  expect tab.texts(css(".issue > p")) == [
+    "The note “omit on lite” isn't clear: “lite” isn't a variant, or a label in its row.",
+    "The list says 0603, but the layout's footprint is 0402.",
+    "The list asks for it, but the layout has no place for it.",
+    "The list asks for more than one part here.",
+    "The layout has a place for it, but no row of the list names it.",
+  ]
+  expect tab.is_visible("5 to settle")
+}
+
+test "a conflict is settled, kept after a reload, and reopened" {
+  tab = open_compare()
+  tab.click("Fit 100 kΩ · 0402 · 1% at R15")
+  tab.reload()
+  go_to(tab, "Compare")
+  expect tab.texts(css(".decision")) == ["Fit 100 kΩ · 0402 · 1%"]
+  expect legend(tab) == "35 fitted, 20 empty on purpose, 4 in conflict"
+  tab.click("Reopen R15")
+  expect legend(tab) == "34 fitted, 20 empty on purpose, 5 in conflict"
+}
+
+test "a double click settles only the conflict that it's on" {
+  tab = open_compare()
+  tab.double_click("Leave BZ1 empty")
+  expect tab.texts(css(".settled .labels")) == ["BZ1"]
+}
+
+test "a conflict can be settled for one variant" {
+  tab = open_compare()
+  tab.type("Variants to settle BZ1 for", "For Basic")
+  tab.click("Leave BZ1 empty")
+  expect tab.texts(css(".issue .where"))[..2] == ["in Basic", "in Pro, Outdoor"]
+  tab.click("Fit MLT-8530 · BUZZER at BZ1")
+  expect legend(tab) == "34 fitted, 21 empty on purpose, 4 in conflict"
+  tab.click("Pro")
+  expect legend(tab) == "49 fitted, 6 empty on purpose, 4 in conflict"
+}
+
+test "a decision lapses when its source comes to say something else" {
+  tab = open_with("Ref,Value,Package\nR1,1k,0603", "Ref,X,Y,Footprint\nR1,0,0,0402")
+  go_to(tab, "Compare")
+  tab.click("Fit 1 kΩ · 0603 at R1")
+  expect tab.is_visible("all agreed") and tab.count(css(".all-clear")) == 1
+  go_to(tab, "Paste")
+  tab.type("Parts list text", "Ref,Value,Package\nR1,1k,1206")
+  expect tab.is_visible("1 to settle")
+}
+
+test "a line that wasn't read keeps the sources from agreeing" {
+  tab = open_with("Ref,Value,Package\nR1,1k,0402\n,screw,", "Ref,X,Y\nR1,0,0")
+  go_to(tab, "Compare")
+  expect tab.texts(css(".issue > p")) == ["It has no labels, so nothing is ordered for it."]
+  expect tab.is_visible("1 to settle") and tab.count(css(".all-clear")) == 0
+}
+
+test "a link goes to the line in its source" {
+  tab = open_compare()
+  tab.click("List line 34")
+  expect tab.is_focused("Parts list text")
+  tab.press("x")
+  expect tab.value("Parts list text").lines()[33].starts_with("xBZ1")
+}
