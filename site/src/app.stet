@@ -7,6 +7,7 @@ import ./views/notes_stage { NotesStage }
 import ./views/board { BoardPanel }
 import ./views/paste_stage { PasteStage }
 import ./views/pipeline { Pipeline }
+import ./views/placement_stage { PlacementStage }
 import ./views/values_stage { ValuesStage }
 import ./work
 
@@ -32,6 +33,7 @@ view Page() {
           :values => <ValuesStage/>
           :notes => <NotesStage/>
           :compare => <CompareStage/>
+          :placement => <PlacementStage/>
         }
       </tabs.Panel>
       <BoardPanel/>

@@ -8,6 +8,7 @@ pub table Stage | title: Str {
   values        | "Values"
   notes         | "Notes"
   compare       | "Compare"
+  placement     | "Placement"
 }
 
 // Each is the id of its field too.

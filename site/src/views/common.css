@@ -9,3 +9,6 @@
 .listing :global(td), .listing :global(th) { padding-inline: 0.5rem }
 
 .line-link { font-size: 0.8rem; white-space: nowrap }
+
+.draft { display: flex; flex-wrap: wrap; align-items: center; gap: 0.4rem 1rem; padding: 0.45rem 0.5rem 0.45rem 0.8rem; border-radius: var(--radius); background: var(--conflict-tint); color: var(--conflict) }
+.draft span { flex: 1 1 14rem }

@@ -33,6 +33,14 @@ pub view LineLink(source: Source, line: Size) {
   </button>
 }
 
+// Says that a result isn't final, and leads to what's in the way.
+pub view DraftNotice(children: view()) {
+  <p class="draft">
+    <span>children()</span>
+    <button class="small" on.click={sight.show_stage(:compare)}>"Settle the conflicts"</button>
+  </p>
+}
+
 // A table that can be searched and sorted.
 pub view Listing<T: fields.Fields + Owned + Copy>(
   label: Str,

@@ -1,3 +1,4 @@
+import csv
 import test_tabs { BrowserTab, css, open_tab }
 
 // The page with the sample's variants and these sources.
@@ -15,3 +16,5 @@ pub fn table_rows(tab: BrowserTab) -> List<Text> {
   width = tab.count(css("thead th"))
   tab.texts(css("tbody td")).chunks(width).list().map(cells => cells.join(" | "))
 }
+
+pub fn csv_rows(text: Str) -> List<Text> { csv.rows(text, ',').map(cells => cells.join("|")) }

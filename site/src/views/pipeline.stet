@@ -30,5 +30,6 @@ view Figure(stage: Stage) {
     :notes => "{work.outcome.entries.count(entry => entry.has_note()).with_noun("note", "notes")}"
     :compare if work.open_count > 0 => <span class="to-settle">"{work.open_count} to settle"</span>
     :compare => if work.outcome.is_empty() { "nothing yet" } else { "all agreed" }
+    :placement => "{work.job.variants.size.with_noun("list", "lists")}"
   }
 }
