@@ -5,6 +5,7 @@ import ./views/compare_stage { CompareStage }
 import ./views/labels_stage { LabelsStage }
 import ./views/notes_stage { NotesStage }
 import ./views/board { BoardPanel }
+import ./views/order_stage { OrderStage }
 import ./views/paste_stage { PasteStage }
 import ./views/pipeline { Pipeline }
 import ./views/placement_stage { PlacementStage }
@@ -34,6 +35,7 @@ view Page() {
           :notes => <NotesStage/>
           :compare => <CompareStage/>
           :placement => <PlacementStage/>
+          :order => <OrderStage/>
         }
       </tabs.Panel>
       <BoardPanel/>

@@ -9,6 +9,7 @@ pub table Stage | title: Str {
   notes         | "Notes"
   compare       | "Compare"
   placement     | "Placement"
+  order         | "Order"
 }
 
 // Each is the id of its field too.

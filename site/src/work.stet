@@ -2,8 +2,10 @@
 import storage
 import widgets/toasts
 import ./rules/issues { Issue, gather }
+import ./rules/order { Spares }
 import ./rules/outcome { Outcome }
 import ./rules/parts { Part }
+import ./rules/parts_list { ReelSize }
 import ./rules/variants { Boards }
 import ./samples/samples
 
@@ -42,3 +44,9 @@ pub fn decide(variant_ids: [Int], issue: Issue, part: Part?) {
 pub fn reopen(issue: Issue) {
   @saved.change(it => it.reopen(issue.variant_ids(), issue.labels()))
 }
+
+pub fn set_passive_spares(spares: Spares) { @saved.change(it => it.passive_spares = spares) }
+
+pub fn set_other_spares(spares: Spares) { @saved.change(it => it.other_spares = spares) }
+
+pub fn set_reel(part: Part, reel: ReelSize?) { @saved.change(it => it.set_reel(part, reel)) }

@@ -55,6 +55,11 @@ pub fn Job.remove_variant(edit self, id: Int) {
   @decisions.retain(decision => decision.variant_id != id)
 }
 
+// With none, the part goes back to the reel that the list gives, or its usual one.
+pub fn Job.set_reel(edit self, part: Part, reel: ReelSize?) {
+  if reel is some(size) { @reels[part] = size } else { @reels.swap_remove(part) }
+}
+
 // Forgets what was decided for these labels in these variants.
 pub fn Job.reopen(edit self, variant_ids: [Int], labels: [Text]) {
   chosen = Set.of(labels)

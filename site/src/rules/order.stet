@@ -180,10 +180,8 @@ fn usual_reel(part: Part) -> ReelSize {
 }
 
 // Says why a part isn't on one line with the others of its value, as in "package and ratings".
-pub fn why_kept_apart(part: Part, all: [Line]) -> Text? {
-  twins = all
-    .map(line => line.part)
-    .filter(other => other.kind == part.kind and other.value == part.value)
+pub fn why_kept_apart(part: Part, all: [Part]) -> Text? {
+  twins = all.filter(other => other.kind == part.kind and other.value == part.value)
   var reasons = List<Text>()
   if twins.any(other => other.package != part.package) { reasons.push("package") }
   if twins.any(other => other.ratings != part.ratings) { reasons.push("ratings") }

@@ -34,7 +34,7 @@ test "equal values merge across variants, however they're spelled" {
     plain,
   )
   expect order.map(figures) == [[230, 0, 1, 10_000, 9770]]
-  expect why_kept_apart(order[0].part, order) is none
+  expect why_kept_apart(order[0].part, order.map(each => each.part)) is none
 }
 
 test "they stay apart if the package or a rating differs" {
@@ -49,12 +49,15 @@ test "they stay apart if the package or a rating differs" {
     ],
     plain,
   )
-  expect order.map(line => "{line.part.text()}: {why_kept_apart(line.part, order) else ""}") == [
-    "1 kΩ · 0402: package",
-    "1 kΩ · 0603: package",
-    "10 kΩ · 0402 · 1%: ratings",
-    "10 kΩ · 0402 · 5%: ratings",
-  ]
+  expect order.map(
+    line => "{line.part.text()}: {why_kept_apart(line.part, order.map(each => each.part)) else ""}"
+  )
+    == [
+      "1 kΩ · 0402: package",
+      "1 kΩ · 0603: package",
+      "10 kΩ · 0402 · 1%: ratings",
+      "10 kΩ · 0402 · 5%: ratings",
+    ]
 }
 
 test "nothing is ordered for an empty position, a conflict or a variant that isn't built" {

@@ -23,8 +23,7 @@ pub fn list_csv(build: Build) -> Text {
     out.write_row([position.label, Text(status(position))] + place + part + [remark(position)])
   }
 
-  // Without this mark, Excel garbles Ω and Chinese.
-  "\u{feff}{out.take_text()}"
+  out.take_text()
 }
 
 pub fn machine_csv(build: Build) -> Text {

@@ -1,10 +1,13 @@
+// Saves the results as files, which are named after the board.
 import ../work
 
-// Downloads a list. One that isn't final says so in its name, which stays with it when it's mailed.
-pub fn save_csv(title: Str, text: Str, is_final: Bool) {
-  words =
-    [work.job.name.trim(), title, if is_final { "" } else { "DRAFT" }].filter(word => word != "")
-  Files.download(
-    Files.from_bytes("{words.map(word => Text(word)).join(" - ")}.csv", "text/csv", text.bytes)
-  )
+// A list that isn't final says so in its name, which stays with it when it's mailed.
+pub fn save_for_people(title: Str, csv: Str, is_final: Bool) {
+  // Without this mark, Excel garbles Ω and Chinese.
+  save("{title}{if is_final { "" } else { " - DRAFT" }}.csv", "text/csv", "\u{feff}{csv}")
+}
+
+pub fn save(ending: Str, content_type: Str, text: Str) {
+  name = if work.job.name.is_blank() { Text(ending) } else { "{work.job.name.trim()} - {ending}" }
+  Files.download(Files.from_bytes(name, content_type, text.bytes))
 }

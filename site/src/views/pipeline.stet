@@ -31,5 +31,6 @@ view Figure(stage: Stage) {
     :compare if work.open_count > 0 => <span class="to-settle">"{work.open_count} to settle"</span>
     :compare => if work.outcome.is_empty() { "nothing yet" } else { "all agreed" }
     :placement => "{work.job.variants.size.with_noun("list", "lists")}"
+    :order => "{work.outcome.order.size.with_noun("line", "lines")}"
   }
 }

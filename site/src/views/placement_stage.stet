@@ -46,10 +46,10 @@ pub view PlacementStage() {
   >
     <button
       disabled={@rows.is_empty() or not @is_final}
-      on.click={downloads.save_csv(
-        "{name} machine",
+      on.click={downloads.save(
+        "{name} machine.csv",
+        "text/csv",
         placement.machine_csv(sight.build),
-        is_final: true,
       )}
     >
       <Icon name={icons.cpu}/>"Machine file"
@@ -57,7 +57,11 @@ pub view PlacementStage() {
     <button
       class="primary"
       disabled={@rows.is_empty()}
-      on.click={downloads.save_csv("{name} placement", placement.list_csv(sight.build), @is_final)}
+      on.click={downloads.save_for_people(
+        "{name} placement",
+        placement.list_csv(sight.build),
+        @is_final,
+      )}
     >
       <Icon name={icons.download}/>"Download list"
     </button>

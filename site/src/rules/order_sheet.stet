@@ -1,0 +1,62 @@
+// Sets the order out for a buyer, with where each part is used.
+import csv
+import ./labels
+import ./order { Build, Line }
+import ./parts { Part }
+import ./placement
+
+// `per_board` has a count for each variant.
+pub data Usage { labels: Set<Text>, per_board: List<Int> }
+
+pub fn usage(builds: [Build]) -> Map<Part, Usage> {
+  var found = Map<Part, Usage>()
+  for at, build in builds {
+    for position in build.positions {
+      :fitted(part) = position.verdict else continue
+      edit used = found.get_or_insert_by(part, () => Usage {
+        labels: Set(),
+        per_board: List.filled(builds.size, 0),
+      })
+
+      used.labels.add(position.label)
+      used.per_board[at] += 1
+    }
+  }
+
+  found
+}
+
+// How a line's placements come about, as in "4 × 1,500 + 8 × 600".
+pub fn Usage.working(self, builds: [Build]) -> Text {
+  var terms = List<Text>()
+  for at, count in @per_board {
+    boards = builds[at].variant.boards
+    if count > 0 and boards > 0 { terms.push("{count}×{boards.with_commas()}") }
+  }
+
+  terms.join(" + ")
+}
+
+// `lines` have to be the order for `builds`.
+pub fn order_csv(lines: [Line], builds: [Build]) -> Text {
+  used = usage(builds)
+  var headings: List<Text> = ["Kind", "Value", "Package", "Ratings", "Part number", "Labels"]
+  headings.append(builds.map(build => "Per {build.variant.name} ({build.variant.boards} boards)"))
+  headings.append(["Placements", "Spares", "Reel size", "Reels", "Order quantity"])
+
+  var out = csv.Writer.for_people(',')
+  out.write_row(headings)
+  for line in lines {
+    out.write_cell(line.part.kind.title)
+    for cell in placement.part_cells(line.part) { out.write_cell(cell) }
+    out.write_cell(labels.condense(used[line.part].labels.keys()))
+    for count in used[line.part].per_board
+        + [line.placements, line.spares, line.reel, line.reels, line.quantity] {
+      out.write_cell("{count}")
+    }
+
+    out.end_row()
+  }
+
+  out.take_text()
+}

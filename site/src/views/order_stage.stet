@@ -1,0 +1,194 @@
+// The second result: one order for all the variants.
+import fields
+import icons { Icon }
+import extra/data_table { column }
+import ../rules/order { Line, Spares }
+import ../rules/order_sheet
+import ../rules/outcome { Outcome }
+import ../rules/parts_list { ReelSize }
+import ../work
+import ./common { DraftNotice, Labels, Listing, StageHeader }
+import ./downloads
+
+// `at` is where its Line is in the order.
+data OrderRow {
+  at: Int,
+  kind: Text,
+  part: Text,
+  kept_apart: Text?,
+  labels: List<Text>,
+  placements: Int,
+  working: Text,
+  spares: Int,
+  quantity: Int,
+}
+
+OrderRow is fields.Fields
+
+pub view OrderStage() {
+  live lines = work.outcome.order
+  live rows = rows_of(work.outcome)
+  live is_final = work.outcome.is_order_final()
+  live columns = [
+    column("part", "Part", sortable: false, cell_class: "wrap", also_shows: ["kind", "labels"]),
+    column("placements", "Placements", cell_class: "wrap"),
+    column("spares", "Spares"),
+    column("reel", "Reel size", numeric: true, has_data: false),
+    column("quantity", "Order"),
+  ]
+
+  <StageHeader
+    title="One order for all variants"
+    about="Placements plus spares, rounded up to whole reels. A reel size of 1 buys by the piece."
+  >
+    <button
+      class="primary"
+      disabled={@lines.is_empty()}
+      on.click={downloads.save_for_people(
+        "order",
+        order_sheet.order_csv(@lines, work.outcome.builds),
+        @is_final,
+      )}
+    >
+      <Icon name={icons.download}/>"Download order"
+    </button>
+  </StageHeader>
+  if not @is_final {
+    <DraftNotice>
+      "This order is a draft. It has no parts for what's still in conflict."
+    </DraftNotice>
+  }
+  <Choices/>
+  <dl class="totals">
+    <div>
+      <dt>"Boards"</dt>
+      <dd>{work.job.variants.sum(variant => Int(variant.boards)).with_commas()}</dd>
+    </div>
+    <div><dt>"Placements"</dt><dd>{@lines.sum(line => line.placements).with_commas()}</dd></div>
+    <div><dt>"Spares"</dt><dd>{@lines.sum(line => line.spares).with_commas()}</dd></div>
+    <div><dt>"Left on reels"</dt><dd>{@lines.sum(line => line.left_over()).with_commas()}</dd></div>
+    <div><dt>"Pieces to order"</dt><dd>{@lines.sum(line => line.quantity).with_commas()}</dd></div>
+  </dl>
+  <Listing
+    label="Order"
+    rows={@rows}
+    id_of={id_of}
+    columns={@columns}
+    empty="There's nothing to order yet."
+  >
+    view cell(row, field) {
+      if @lines.get(row.at) is some(line) { <Cell row={row} line={line} field={field}/> }
+    }
+  </Listing>
+}
+
+view Cell(row: OrderRow, line: Line, field: Str) {
+  match field {
+    "part" => {
+      <b>{row.part}</b>
+      <small>"{row.kind} "<Labels names={row.labels}/></small>
+      if row.kept_apart is some(why) {
+        <small class="apart">"Not merged with its equal value: other {why}"</small>
+      }
+    }
+    "placements" => {
+      "{line.placements.with_commas()}"<small>{row.working}</small>
+    }
+    "spares" => "{line.spares.with_commas()}"
+    "reel" => {
+      reel: ReelSize? = line.reel
+      <input
+        class="reel"
+        inputmode="numeric"
+        aria-label="Reel size of {row.part}"
+        value={reel}
+        on.change={work.set_reel(line.part, value)}
+      />
+    }
+    else => {
+      <b>{line.quantity.with_commas()}</b>
+      <small>
+        if line.reel == 1 { "by the piece" } else { "{line.reels.with_noun("reel", "reels")}" }
+      </small>
+      <span class="gauge" aria-hidden="true">
+        <span class="placed" style.flex-grow={line.placements}></span>
+        <span class="spare" style.flex-grow={line.spares}></span>
+        <span style.flex-grow={line.left_over()}></span>
+      </span>
+    }
+  }
+}
+
+view Choices() {
+  <div class="choices">
+    <fieldset>
+      <legend>"Boards to build"</legend>
+      for variant in work.job.variants {
+        <label>
+          {variant.name}
+          <input
+            inputmode="numeric"
+            aria-label="Boards of {variant.name}"
+            value={variant.boards}
+            on.change={work.set_boards(variant.id, value)}
+          />
+        </label>
+      }
+    </fieldset>
+    <SparesFields
+      name="passives"
+      spares={work.job.passive_spares}
+      on.choose={work.set_passive_spares(value)}
+    />
+    <SparesFields
+      name="other parts"
+      spares={work.job.other_spares}
+      on.choose={work.set_other_spares(value)}
+    />
+  </div>
+}
+
+view SparesFields(name: Str, spares: Spares, on.choose: Spares) {
+  <fieldset>
+    <legend>"Spare {name}"</legend>
+    <label>
+      "Percent"
+      <input
+        inputmode="numeric"
+        aria-label="Percent of spare {name}"
+        value={spares.percent}
+        on.change={on.choose(Spares { ..spares, percent: value })}
+      />
+    </label>
+    <label>
+      "At least"
+      <input
+        inputmode="numeric"
+        aria-label="At least this many spare {name}"
+        value={spares.at_least}
+        on.change={on.choose(Spares { ..spares, at_least: value })}
+      />
+    </label>
+  </fieldset>
+}
+
+fn id_of(row: OrderRow) -> Text { "{row.at} {row.part}" }
+
+fn rows_of(outcome: Outcome) -> List<OrderRow> {
+  usage = order_sheet.usage(outcome.builds)
+  by_value = outcome.order.map(line => line.part).group_by(part => part.value)
+  List.filled_by(outcome.order.size, at => {
+    line = outcome.order[at]
+    OrderRow {
+      at,
+      kind: line.part.kind.title,
+      part: line.part.text(),
+      kept_apart: order.why_kept_apart(line.part, by_value[line.part.value]),
+      labels: usage[line.part].labels.keys(),
+      placements: line.placements,
+      working: usage[line.part].working(outcome.builds),
+      spares: line.spares,
+      quantity: line.quantity,
+    }
+  })
+}

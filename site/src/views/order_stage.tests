@@ -1,0 +1,79 @@
+import test_tabs { BrowserTab, css, open_tab }
+import ./helpers { csv_rows, go_to, open_with, table_rows }
+
+with test_tabs
+
+// Basic, Pro and Outdoor are built 1,500, 600 and 250 times.
+fn open_order() -> BrowserTab {
+  tab = open_with(
+    "Ref|Value|Package|Note\nR1-R4|4k7 1%|0402|omit R4 on basic\nR5|4700/1%|402|\nR6|4k7 5%|0402|pro only\nU1|NE555|SOIC-8|not on pro",
+    "Ref,X,Y\nR1,0,0\nR2,2,0\nR3,4,0\nR4,6,0\nR5,8,0\nR6,10,0\nU1,5,9",
+  )
+  go_to(tab, "Order")
+  tab
+}
+
+fn enter(tab: BrowserTab, field: Str, text: Str) {
+  tab.type(field, text)
+  tab.press("enter")
+}
+
+fn quantities(tab: BrowserTab) -> List<Text> { tab.texts(css("td:last-child b")) }
+
+test "the order merges equal parts, and adds spares and whole reels" {
+  tab = open_order()
+  expect table_rows(tab) == [
+    "4.7 kΩ · 0402 · 1% Resistor R1–R5 Not merged with its equal value: other ratings | 10,250 4×1,500 + 5×600 + 5×250 | 308 |  | 20,000 2 reels",
+    "4.7 kΩ · 0402 · 5% Resistor R6 Not merged with its equal value: other ratings | 600 1×600 | 50 |  | 10,000 1 reel",
+    "NE555 · SOIC-8 IC U1 | 1,750 1×1,500 + 1×250 | 18 |  | 1,768 by the piece",
+  ]
+  expect tab.texts(css(".totals dd")) == ["2,350", "12,600", "376", "18,792", "31,768"]
+  expect tab.is_visible("3 lines")
+}
+
+test "it follows the boards, the spares and the reel sizes that are chosen" {
+  tab = open_order()
+  enter(tab, "Boards of Pro", "0")
+  expect quantities(tab) == ["10,000", "1,768"]
+  enter(tab, "Reel size of 4.7 kΩ · 0402 · 1%", "1")
+  enter(tab, "Percent of spare passives", "10")
+  enter(tab, "At least this many spare other parts", "40")
+  expect quantities(tab) == ["7,975", "1,790"]
+  enter(tab, "At least this many spare passives", "1000")
+  enter(tab, "Percent of spare other parts", "4")
+  tab.reload()
+  go_to(tab, "Order")
+  expect quantities(tab) == ["8,250", "1,820"]
+  enter(tab, "Reel size of 4.7 kΩ · 0402 · 1%", "")
+  expect tab.value("Reel size of 4.7 kΩ · 0402 · 1%") == "10000"
+}
+
+test "a number that makes no sense changes nothing" {
+  tab = open_order()
+  enter(tab, "Reel size of NE555 · SOIC-8", "0")
+  enter(tab, "Percent of spare other parts", "-5")
+  enter(tab, "Boards of Basic", "many")
+  enter(tab, "Boards of Outdoor", "")
+  expect quantities(tab) == ["20,000", "10,000", "1,768"]
+}
+
+test "the file has the same order" {
+  tab = open_order()
+  tab.click("Download order")
+  expect tab.downloads()[0].name == "Air monitor rev B - order.csv"
+    and tab.count(css(".draft")) == 0
+  expect csv_rows(tab.downloads()[0].text()) == [
+    "Kind|Value|Package|Ratings|Part number|Labels|Per Basic (1500 boards)|Per Pro (600 boards)|Per Outdoor (250 boards)|Placements|Spares|Reel size|Reels|Order quantity",
+    "Resistor|4.7 kΩ|0402 (1005 metric)|1%||R1–R5|4|5|5|10250|308|10000|2|20000",
+    "Resistor|4.7 kΩ|0402 (1005 metric)|5%||R6|0|1|0|600|50|10000|1|10000",
+    "IC|NE555|SOIC-8|||U1|1|0|1|1750|18|1|1768|1768",
+  ]
+}
+
+test "an order with conflicts is a draft" {
+  tab = open_tab("/")
+  go_to(tab, "Order")
+  tab.click("Download order")
+  expect tab.downloads()[0].name == "Air monitor rev B - order - DRAFT.csv"
+    and tab.count(css(".draft")) == 1
+}
