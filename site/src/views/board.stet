@@ -5,6 +5,7 @@ import ../rules/layout { Side }
 import ../rules/outcome
 import ../sight
 import ../work
+import ./inspector { Inspector }
 
 pub view BoardPanel() {
   live picture = Picture.of(sight.build.positions, sight.side)
@@ -41,6 +42,7 @@ pub view BoardPanel() {
       <li class="bare">"{@tally.empty} empty on purpose"</li>
       <li class="conflict">"{@tally.conflicts} in conflict"</li>
     </ul>
+    <Inspector/>
   </aside>
 }
 
