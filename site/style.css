@@ -25,7 +25,6 @@ h1, h2, h3, p { margin: 0 }
 .top { display: flex; flex-wrap: wrap; align-items: center; gap: 0.5rem 0.9rem }
 .top h1 { display: flex; align-items: center; gap: 0.55rem; font-size: 1.35rem }
 .tagline { flex: 1 }
-.job-name { width: 13rem; font-weight: 600 }
 
 .bench { display: grid; grid-template-columns: minmax(0, 1fr) clamp(25rem, 38%, 40rem); align-items: start; gap: 0.9rem }
 .stage { display: grid; grid-template-columns: minmax(0, 1fr); gap: 1.1rem; padding: 1.1rem; border: 1px solid var(--border); border-radius: 12px; background: var(--background) }
@@ -49,5 +48,4 @@ h1, h2, h3, p { margin: 0 }
   .app { padding: 0.7rem 0.6rem 2rem }
   .stage { padding: 0.8rem }
   .tagline { display: none }
-  .job-name { flex: 1; width: 6rem }
 }

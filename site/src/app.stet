@@ -1,7 +1,9 @@
+import widgets/dialog
 import widgets/tabs
 import widgets/toasts
 import ./sight
 import ./views/compare_stage { CompareStage }
+import ./views/job_bar { JobBar }
 import ./views/labels_stage { LabelsStage }
 import ./views/notes_stage { NotesStage }
 import ./views/board { BoardPanel }
@@ -17,13 +19,7 @@ view Page() {
     <header class="top">
       <h1><img src="/icon.svg" alt="" width="28" height="28"/>"Kitlist"</h1>
       <p class="tagline muted">"From an untidy parts list to placement lists and one order"</p>
-      <input
-        class="job-name"
-        aria-label="Name of the board"
-        placeholder="Name this board"
-        value={work.job.name}
-        on.change={work.set_name(value)}
-      />
+      <JobBar/>
     </header>
     <Pipeline/>
     <main class="bench">
@@ -41,5 +37,6 @@ view Page() {
       <BoardPanel/>
     </main>
     <toasts.ToastList/>
+    <dialog.ConfirmDialog/>
   </div>
 }

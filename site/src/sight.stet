@@ -62,3 +62,10 @@ pub fn pick(labels: [Text]) {
     .filter_map(spot => spot.place?.side)
   if not sides.has(@side) and sides.first() is some(other) { @side = other }
 }
+
+pub fn start_over() {
+  show_stage(:paste)
+  @variant_id = none
+  @side = :top
+  @picked = []
+}

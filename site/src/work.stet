@@ -2,6 +2,7 @@
 import storage
 import widgets/toasts
 import ./rules/issues { Issue, gather }
+import ./rules/job { Job }
 import ./rules/order { Spares }
 import ./rules/outcome { Outcome }
 import ./rules/parts { Part }
@@ -18,6 +19,8 @@ pub live issues = gather(@outcome.builds)
 
 // How many things a person still has to look at.
 pub live open_count = @issues.count(issue => issue.is_open()) + @outcome.snag_count()
+
+pub fn set_job(next: Job) { @saved.set(next) }
 
 pub fn set_name(name: Text) { @saved.change(it => it.name = name) }
 

@@ -26,6 +26,14 @@ pub table BadName | text: Str {
   taken           | "Another variant has that name."
 }
 
+// Whether a file that decoded as a Job really is one. Every field has a default, so any JSON
+// object would, and one that's edited by hand may repeat a variant.
+pub fn Job.is_sound(self) -> Bool {
+  ids = Set.of(@variants.map(variant => variant.id))
+  words = Set.of(@variants.map(variant => variant.word()))
+  self != Job {} and ids.size == @variants.size and words.size == @variants.size
+}
+
 pub fn Job.add_variant(edit self) {
   id = (@variants.map(variant => variant.id).max() else 0) + 1
   var number = @variants.size + 1

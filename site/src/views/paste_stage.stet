@@ -1,11 +1,16 @@
 // The first stage, marked_source the two sources are pasted and the variants are named.
 import icons { Icon }
 import extra/code_view { CodeField, Mark }
+import uploads { FileButton }
+import widgets/toasts
 import ../rules/sheet { Column, Snag }
 import ../sight { Source }
 import ../work
+import ./job_bar { ExampleNotice }
+import ./text_files
 
 pub view PasteStage() {
+  <ExampleNotice/>
   <SourceField
     source={:parts}
     title="Parts list"
@@ -56,10 +61,21 @@ view SourceField(
     @draft = text
   }
 
-  <section class="source" aria-label={title}>
+  action load(file: File) {
+    queue if running
+
+    loaded = await text_files.read(file) catch why { return toasts.show(why.text, kind: :error) }
+    sight.clear_mark()
+    await on.edit(loaded)
+  }
+
+  <section class="source" aria-label={title} on.drop={for file in event.files.first_items(1) { load(file) }}>
     <header>
       <h2>{title}</h2>
       <p class="muted">{hint}</p>
+      <FileButton class="ghost small" aria-label="Open a file for {title}" multiple={false} on.files={for file in value { load(file) }}>
+        <Icon name={icons.upload}/>"Open a file"
+      </FileButton>
     </header>
     <CodeField
       id={source.name}
