@@ -24,9 +24,9 @@ h1, h2, h3, p { margin: 0 }
 
 .top { display: flex; flex-wrap: wrap; align-items: center; gap: 0.5rem 0.9rem }
 .top h1 { display: flex; align-items: center; gap: 0.55rem; font-size: 1.35rem }
-.tagline { flex: 1 }
+.tagline { flex: 1 1 12rem; font-size: 0.9rem }
 
-.bench { display: grid; grid-template-columns: minmax(0, 1fr) clamp(25rem, 38%, 40rem); align-items: start; gap: 0.9rem }
+.bench { display: grid; grid-template-columns: minmax(0, 1fr) clamp(25rem, 41%, 40rem); align-items: start; gap: 0.9rem }
 .stage { display: grid; grid-template-columns: minmax(0, 1fr); gap: 1.1rem; padding: 1.1rem; border: 1px solid var(--border); border-radius: 12px; background: var(--background) }
 
 /* These are shared by the stages' tables. */
@@ -34,7 +34,6 @@ h1, h2, h3, p { margin: 0 }
 .stage td small { display: block; color: var(--muted-foreground) }
 .stage td small.problem, .problem { color: var(--conflict) }
 .chips { display: flex; flex-wrap: wrap; gap: 0.2rem }
-.chip-text { padding: 0 0.4rem; border-radius: 4px; background: var(--muted); font: 0.8rem/1.5 var(--mono); white-space: nowrap }
 .tag { display: inline-block; padding: 0.05rem 0.5rem; border-radius: 1rem; font-size: 0.8rem; font-weight: 600 }
 .tag-fitted { background: var(--fitted-tint); color: var(--fitted) }
 .tag-empty { background: var(--copper-tint); color: var(--copper) }
@@ -47,5 +46,4 @@ h1, h2, h3, p { margin: 0 }
 @media (width < 46rem) {
   .app { padding: 0.7rem 0.6rem 2rem }
   .stage { padding: 0.8rem }
-  .tagline { display: none }
 }

@@ -7,6 +7,7 @@
   max-height: calc(100dvh - 1.5rem);
   padding: 0.9rem;
   overflow-y: auto;
+  border: 1px solid #ffffff17;
   border-radius: 12px;
   background: radial-gradient(circle at 50% 25%, #1d2925, #101614 75%);
   color: var(--foreground);
@@ -18,6 +19,8 @@ header { display: flex; flex-wrap: wrap; justify-content: space-between; gap: 0.
 
 /* The padding keeps the zoom buttons off the board. */
 svg { display: block; width: 100%; max-height: 56dvh; padding-bottom: 2.9rem }
+.drawing { position: relative }
+.span { position: absolute; bottom: 0.85rem; left: 0.2rem; color: var(--muted-foreground); font-size: 0.8rem; pointer-events: none }
 .laminate { fill: #0e5a41 }
 text { fill: #e6f3ec; font: 600 1.1px var(--mono); text-anchor: middle; text-rendering: geometricPrecision }
 

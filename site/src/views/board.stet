@@ -11,7 +11,7 @@ pub view BoardPanel() {
   live picture = Picture.of(sight.build.positions, sight.side)
   live tally = outcome.tally(sight.build)
 
-  <aside class="board-panel dark" aria-label="Board">
+  <aside id="board" class="board-panel dark" aria-label="Board">
     <header>
       <div class="segmented" role="group" aria-label="Variant on the board">
         for variant in work.job.variants {
@@ -33,7 +33,11 @@ pub view BoardPanel() {
       </div>
     </header>
     if @picture is some(picture) {
-      <Zoomable label="Board drawing" most={24.0}><Drawing picture={picture}/></Zoomable>
+      <div class="drawing">
+        <Zoomable label="Board drawing" most={24.0}><Drawing picture={picture}/></Zoomable>
+        // Mils that were taken for millimeters show up here.
+        <p class="span">"About {picture.width.to_fixed(0)} × {picture.height.to_fixed(0)} mm"</p>
+      </div>
     } else {
       <p class="no-board">"Paste the board positions, and the board is drawn here."</p>
     }

@@ -12,3 +12,9 @@
 
 .draft { display: flex; flex-wrap: wrap; align-items: center; gap: 0.4rem 1rem; padding: 0.45rem 0.5rem 0.45rem 0.8rem; border-radius: var(--radius); background: var(--conflict-tint); color: var(--conflict) }
 .draft span { flex: 1 1 14rem }
+
+/* On a phone a table scrolls sideways, since its figures mean little without their headings. */
+@media (width < 46rem) {
+  .listing :global(table) { font-size: 0.8rem }
+  .listing :global(td.wrap) { min-width: 6.5rem }
+}

@@ -4,6 +4,9 @@ import extra/data_table { Column, Query }
 import ../rules/labels
 import ../sight { Source }
 
+// This is where style.css moves the board from beside the stage to under it.
+const board_is_below = "(max-width: 64rem)"
+
 // A stage's title and a sentence on what it does. `children` are its buttons.
 pub view StageHeader(title: Str, about: Str, children: view()) {
   <header class="stage-header">
@@ -20,7 +23,10 @@ pub view Labels(names: [Text]) {
     class="link labels"
     aria-label="Show {text} on the board"
     aria-pressed={sight.picked == names}
-    on.click={sight.pick(names)}
+    on.click={
+      sight.pick(names)
+      if Window.matches_media(board_is_below) { Window.scroll_into_view("board") }
+    }
   >
     {text}
   </button>
@@ -55,7 +61,7 @@ pub view Listing<T: fields.Fields + Owned + Copy>(
 
   <div class="listing">
     if not rows.is_empty() { <data_table.Search table={@table}/> }
-    <data_table.Table table={@table} label={label} empty={empty} cell={cell}/>
+    <data_table.Table table={@table} label={label} empty={empty} cards={false} cell={cell}/>
     if @table.page_count > 1 { <data_table.Footer table={@table}/> }
   </div>
 }

@@ -4,8 +4,11 @@ import test_tabs { BrowserTab, css, open_tab }
 // The page with the sample's variants and these sources.
 pub fn open_with(parts: Str, positions: Str) -> BrowserTab {
   tab = open_tab("/")
-  tab.type("Parts list text", parts)
-  tab.type("Board positions text", positions)
+  for (field, text) in [("Parts list text", parts), ("Board positions text", positions)] {
+    tab.type(field, "")
+    tab.paste(field, text)
+  }
+
   tab
 }
 

@@ -53,7 +53,8 @@ view Sources(position: Position) {
       <dt><LineLink source={:positions} line={spot.line}/></dt>
       <dd class="written">
         if spot.place is some(place) and placement.place_cells(place) is [x, y, rotation, side] {
-          "{x}, {y} mm | {if rotation == "" { "" } else { "{rotation}° | " }}{side} {spot.footprint}"
+          "{x}, {y} mm | {if rotation == "" { "" } else { "{rotation}° | " }}{side}"
+          if spot.footprint != "" { " | {spot.footprint}" }
         } else {
           "Its place can't be read."
         }

@@ -8,7 +8,7 @@ test "a position is traced from its sources to each variant" {
   tab.click(css("[data-label=R16]"))
   expect tab.texts(css(".sources dt")) == ["List line 9", "Layout line 17"]
   expect tab.texts(css(".sources dd"))
-    == ["R16 | 10k 5% | 0402 | 47k on outdoor", "24.60, 30.40 mm | 0° | Top 0402"]
+    == ["R16 | 10k 5% | 0402 | 47k on outdoor", "24.60, 30.40 mm | 0° | Top | 0402"]
   expect tab.texts(css(".verdicts dd"))
     == ["Fitted 10 kΩ · 0402 · 5%", "Fitted 10 kΩ · 0402 · 5%", "Fitted 47 kΩ · 0402 · 5%"]
   tab.click("Pick nothing")

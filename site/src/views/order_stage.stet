@@ -88,7 +88,7 @@ view Cell(row: OrderRow, line: Line, field: Str) {
       <b>{row.part}</b>
       <small>"{row.kind} "<Labels names={row.labels}/></small>
       if row.kept_apart is some(why) {
-        <small class="apart">"Not merged with its equal value: other {why}"</small>
+        <small class="apart">"Kept apart from an equal value by its {why}"</small>
       }
     }
     "placements" => {

@@ -23,8 +23,8 @@ fn quantities(tab: BrowserTab) -> List<Text> { tab.texts(css("td:last-child b"))
 test "the order merges equal parts, and adds spares and whole reels" {
   tab = open_order()
   expect table_rows(tab) == [
-    "4.7 kΩ · 0402 · 1% Resistor R1–R5 Not merged with its equal value: other ratings | 10,250 4×1,500 + 5×600 + 5×250 | 308 |  | 20,000 2 reels",
-    "4.7 kΩ · 0402 · 5% Resistor R6 Not merged with its equal value: other ratings | 600 1×600 | 50 |  | 10,000 1 reel",
+    "4.7 kΩ · 0402 · 1% Resistor R1–R5 Kept apart from an equal value by its ratings | 10,250 4×1,500 + 5×600 + 5×250 | 308 |  | 20,000 2 reels",
+    "4.7 kΩ · 0402 · 5% Resistor R6 Kept apart from an equal value by its ratings | 600 1×600 | 50 |  | 10,000 1 reel",
     "NE555 · SOIC-8 IC U1 | 1,750 1×1,500 + 1×250 | 18 |  | 1,768 by the piece",
   ]
   expect tab.texts(css(".totals dd")) == ["2,350", "12,600", "376", "18,792", "31,768"]

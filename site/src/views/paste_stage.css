@@ -10,3 +10,8 @@
 .variant-field { display: flex; align-items: center; padding-inline-end: 0.2rem; border: 1px solid var(--input); border-radius: var(--radius) }
 .variant-field input { width: 5.4rem; border: 0; background: none; box-shadow: none; font-weight: 600 }
 .variant-field input.number { width: 4.2rem; padding-inline: 0.4rem; font-weight: 400; text-align: start }
+
+@media (width < 46rem) {
+  .source > header { justify-content: space-between }
+  .source > header p { flex-basis: 100%; order: 1 }
+}

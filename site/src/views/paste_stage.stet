@@ -1,7 +1,7 @@
 // The first stage, marked_source the two sources are pasted and the variants are named.
 import icons { Icon }
-import extra/code_view { CodeField, Mark }
 import uploads { FileButton }
+import extra/code_view { CodeField, Mark }
 import widgets/toasts
 import ../rules/sheet { Column, Snag }
 import ../sight { Source }
@@ -69,11 +69,20 @@ view SourceField(
     await on.edit(loaded)
   }
 
-  <section class="source" aria-label={title} on.drop={for file in event.files.first_items(1) { load(file) }}>
+  <section
+    class="source"
+    aria-label={title}
+    on.drop={for file in event.files.first_items(1) { load(file) }}
+  >
     <header>
       <h2>{title}</h2>
       <p class="muted">{hint}</p>
-      <FileButton class="ghost small" aria-label="Open a file for {title}" multiple={false} on.files={for file in value { load(file) }}>
+      <FileButton
+        class="ghost small"
+        aria-label="Open a file for {title}"
+        multiple={false}
+        on.files={for file in value { load(file) }}
+      >
         <Icon name={icons.upload}/>"Open a file"
       </FileButton>
     </header>

@@ -28,3 +28,11 @@
 .words { display: grid; line-height: 1.25; text-align: start }
 .words small { color: inherit; font-weight: 400 }
 .to-settle { padding: 0 0.4rem; border-radius: 1rem; background: #c8331f; color: white; font-weight: 600 }
+
+/* With less room, the stages drop their numbers and wrap into rows. */
+@media (width < 62rem) {
+  .step { display: none }
+  .pipeline :global([role=tablist]) { flex-wrap: wrap; gap: 3px 0; padding-inline-end: 0.6rem }
+  .pipeline :global([role=tab]) { --point: 0.55rem; flex-basis: 5.6rem; padding: 0.4rem 0.7rem 0.4rem 1.1rem }
+  .pipeline :global([role=tab]:focus-visible) { text-decoration: underline }
+}
