@@ -153,7 +153,7 @@ fn Line.new(part: Part, placements: Int, terms: Terms) -> Line {
 pub fn Line.left_over(self) -> Int { @quantity - @placements - @spares }
 
 fn Terms.spares_for(self, part: Part) -> Spares {
-  if part.kind is :resistor | :capacitor | :inductor | :ferrite {
+  if part.kind is :resistor | :array | :capacitor | :inductor | :ferrite {
     @passive_spares
   } else {
     @other_spares

@@ -1,6 +1,6 @@
 // Works out which Part a row's cells describe. Ratings turn up in any of them, as in "10k/1%".
-import unicode
 import ./amounts { Unit }
+import ./cell_words { is_empty, is_size, tidy, words_of }
 import ./packages
 import ./parts { Figure, Kind, Part }
 
@@ -21,18 +21,16 @@ const strike_words: List<Text> = [
   "DNP", "DNI", "DNF", "NC", "NM", "NI", "NOPOP", "不上件", "不焊", "不貼", "空貼",
 ]
 
-const empty_words: List<Text> = ["", "-", "--", "~", "?", "NA", "N/A", "NONE", "TBD", "TBA"]
-
 const idle_words: List<Text> = [
   "RES", "RESISTOR", "CAP", "CAPACITOR", "CHIP", "SMD", "MLCC", "電阻", "電容",
 ]
 
 const material_words: List<Text> = [
   "C0G", "X5R", "X6S", "X7R", "X7S", "X8R", "Y5V", "Z5U", "TANTALUM", "ELECTROLYTIC", "POLYMER",
-  "THIN", "NTC", "PTC",
+  "THIN", "NTC", "PTC", "AEC-Q200", "鉭質", "鉭電容", "電解", "電解電容", "固態",
 ]
 
-pub fn read(cells: Cells, kind: Kind) -> Reading {
+pub fn read(cells: Cells, kind: Kind, note: Str = "") -> Reading {
   value = if is_empty(cells.value) { cells.description } else { cells.value }
   all_words = words_of(value)
   words = all_words.filter(word => not strikes_out(word, kind))
@@ -42,7 +40,7 @@ pub fn read(cells: Cells, kind: Kind) -> Reading {
       kind,
       value: :words(if words.size == all_words.size { tidy(value) } else { tidy(words.join(" ")) }),
       package: packages.tidy(tidy(cells.package)),
-      ratings: words_of(tidy_blank(cells.ratings)).map(rating_of),
+      ratings: words_of(cells.ratings).map(rating_of),
       number,
     },
     doubts: [],
@@ -51,6 +49,8 @@ pub fn read(cells: Cells, kind: Kind) -> Reading {
 
   if kind.unit is some(unit) { reading.take_amount(words, unit) }
   if value != cells.description { reading.take_description(cells.description) }
+  reading.check_prose("description", cells.description)
+  reading.check_prose("note", note)
   if not reading.part.is_named() { reading.doubts.push("The row has no value or part number.") }
   reading.part.ratings.sort_by(rating => rating.sort_key())
   reading.part.ratings.dedup()
@@ -99,18 +99,46 @@ fn Reading.take_description(edit self, description: Str) {
     return
   }
 
-  given_units =
-    @part.ratings.filter_map(rating => if rating is :amount(amount) { amount.unit } else { none })
+  given = @part.ratings
   for word in words_of(description) {
     rating = rating_of(word)
-    is_new = match rating {
-      :amount(amount) => not given_units.has(amount.unit)
-      :words(material) => material_words.has(material)
+    if is_rating(rating, @part.kind) and not given.any(other => has_same_unit(other, rating)) {
+      @part.ratings.push(rating)
     }
 
-    if is_new { @part.ratings.push(rating) }
     if is_size(word) and @part.package == "" { @part.package = packages.tidy(word) }
   }
+}
+
+// A rating that's only in prose, as in "must be 1%", would otherwise be lost when values merge. A
+// voltage or a current below the part's own is taken to be the circuit's.
+fn Reading.check_prose(edit self, column: Str, prose: Str) {
+  if @part.value is :words(_) or @part.number != "" { return }
+  for word in words_of(prose) {
+    rating = rating_of(word)
+    if not is_rating(rating, @part.kind) or @part.ratings.has(rating) { continue }
+    if rating is :amount(amount) and amount.unit is :volt | :amp {
+      is_covered = @part.ratings.any(
+        other => has_same_unit(other, rating) and other.sort_key() > rating.sort_key()
+      )
+      if is_covered
+          or amount.unit != (if @part.kind == :capacitor { Unit.volt } else { Unit.amp }) {
+        continue
+      }
+    }
+
+    @doubts.push("The {column} mentions {rating.text()}, which isn't among the row's ratings.")
+  }
+}
+
+// Whether a word in prose is a rating. A crystal's has its load capacitance.
+fn is_rating(figure: Figure, kind: Kind) -> Bool {
+  :words(word) = figure else return true
+  material_words.has(word) or word.contains("PPM") or (kind == :crystal and word.ends_with("PF"))
+}
+
+fn has_same_unit(a: Figure, b: Figure) -> Bool {
+  a is :amount(first) and b is :amount(second) and first.unit == second.unit
 }
 
 fn rating_of(word: Str) -> Figure {
@@ -127,55 +155,4 @@ fn strikes_out(word: Str, kind: Kind) -> Bool {
 // A value's cell without any word such as NC, which `read` has already taken in.
 pub fn without_strikes(value: Str) -> Text {
   words_of(value).filter(word => not strike_words.has(word.upper_ascii())).join(" ")
-}
-
-fn is_size(word: Str) -> Bool { packages.chip_in(word.upper_ascii()) is not none }
-
-pub fn is_empty(cell: Str) -> Bool { empty_words.has(cell.trim().upper_ascii()) }
-
-fn tidy_blank(cell: Str) -> Str {
-  if is_empty(cell) { "" } else { cell }
-}
-
-fn tidy(cell: Str) -> Text {
-  unicode.words(unicode.nfkc(tidy_blank(cell))).map(word => word.upper_ascii()).join(" ")
-}
-
-// Splits a cell at spaces and punctuation, but keeps 4,700 and 1/10W and "50 V" in one piece.
-fn words_of(cell: Str) -> List<Text> {
-  chars = unicode.nfkc(cell).replace("+/-", "±").replace("±", " ±").char_list()
-  var spaced = ""
-  for at, char in chars {
-    is_before_digit = (chars.get(at + 1) else ' ').is_digit()
-    is_gap = match char {
-      ',' => not (is_before_digit and at > 0 and chars[at - 1].is_digit())
-      '/' => not (is_before_digit
-        and at > 0
-        and chars[at - 1].is_digit()
-        and (at == 1 or chars[at - 2] is ' ' | '/' | ',' | '_'))
-      '_' | ';' | '(' | ')' | '、' => true
-      else => false
-    }
-
-    spaced.push_char(if is_gap { ' ' } else { char })
-  }
-
-  var words = List<Text>()
-  for word in spaced.words() {
-    if edit words.last() is some(last) and belong_together(last, word) {
-      last.add(word)
-    } else {
-      words.push(word)
-    }
-  }
-
-  words
-}
-
-fn belong_together(number: Str, unit: Str) -> Bool {
-  if number == "±" { return true }
-  if is_size(number) or unit.bytes.any(c => c.is_digit()) { return false }
-  joined = "{number}{unit}"
-  amounts.read_rating(joined) is not none
-    or Unit.all.any(each => amounts.read(joined, each) is not none)
 }

@@ -63,3 +63,26 @@ test "NC strikes a part out, unless it's a switch" {
 }
 
 test "no cells make it panic" (cells: Cells, kind: Kind) { _ = read(cells, kind) }
+
+test "a crystal's description may have its load and its stability" {
+  crystal = read(Cells { value: "8MHz", description: "Crystal, 12pF load, 20ppm" }, :crystal)
+  expect crystal.part.text() == "8 MHz · 12PF, 20PPM" and crystal.doubts.is_empty()
+}
+
+test "a rating in prose that the row doesn't have is doubted" {
+  expect read(Cells { value: "10k" }, :resistor, note: "must be 1%").doubts
+    == ["The note mentions 1%, which isn't among the row's ratings."]
+  expect read(Cells { value: "10k 5%", description: "RES 1%" }, :resistor).doubts.size == 1
+  expect read(Cells { value: "1u 16V" }, :capacitor, note: "needs 50V").doubts.size == 1
+}
+
+test "but not the voltage of the circuit round it" {
+  expect read(Cells { value: "1u 16V" }, :capacitor, note: "3V3 rail").doubts.is_empty()
+  expect read(Cells { value: "10k 1%" }, :resistor, note: "1% divider from 12V").doubts.is_empty()
+}
+
+test "a thermistor, an array and a resistor of one value are three parts" {
+  expect Set.of(
+    ["R1", "RT1", "RN1"].map(label => read(Cells { value: "10k" }, parts.kind_of(label)).part)
+  ).size == 3
+}

@@ -5,26 +5,34 @@ import ./amounts { Amount, Unit }
 import ./labels
 
 // `unit` is none for a kind whose value is a name, such as BAT54.
-pub table Kind | title: Str   | unit: Unit? {
-  resistor     | "Resistor"   | :ohm
-  capacitor    | "Capacitor"  | :farad
-  inductor     | "Inductor"   | :henry
-  ferrite      | "Ferrite"    | none
-  crystal      | "Crystal"    | :hertz
-  diode        | "Diode"      | none
-  transistor   | "Transistor" | none
-  circuit      | "IC"         | none
-  connector    | "Connector"  | none
-  switch       | "Switch"     | none
-  other        | "Part"       | none
+pub table Kind | title: Str       | unit: Unit? {
+  resistor     | "Resistor"       | :ohm
+  array        | "Resistor array" | :ohm
+  thermistor   | "Thermistor"     | :ohm
+  trimmer      | "Trimmer"        | none
+  capacitor    | "Capacitor"      | :farad
+  inductor     | "Inductor"       | :henry
+  ferrite      | "Ferrite"        | none
+  crystal      | "Crystal"        | :hertz
+  diode        | "Diode"          | none
+  transistor   | "Transistor"     | none
+  circuit      | "IC"             | none
+  connector    | "Connector"      | none
+  switch       | "Switch"         | none
+  fuse         | "Fuse"           | none
+  other        | "Part"           | none
 }
 
 pub fn kind_of(label: Str) -> Kind { kind_with(labels.prefix_of(label)) }
 
 table kind_with(prefix: Str) -> Kind {
-  "R"                                         => :resistor
-  "C" or "CE" or "EC"                         => :capacitor
-  "L"                                         => :inductor
+  "R" or "PR"                                 => :resistor
+  "RN" or "RA" or "RP"                        => :array
+  "RT" or "TH" or "NTC"                       => :thermistor
+  "VR" or "RV"                                => :trimmer
+  "C" or "CE" or "EC" or "PC"                 => :capacitor
+  "L" or "PL"                                 => :inductor
+  "F"                                         => :fuse
   "FB"                                        => :ferrite
   "Y" or "XTAL"                               => :crystal
   "D" or "LED" or "ZD" or "TVS"               => :diode

@@ -1,5 +1,7 @@
 // Reads the parts list into rows, and expands each row's labels.
+import ./cell_words
 import ./labels
+import ./list_columns { Role }
 import ./notes
 import ./part_reading { Cells }
 import ./sheet { Column, Sheet, Snag }
@@ -22,86 +24,13 @@ pub data Row {
 
 pub data PartsList { columns: List<Column> = [], rows: List<Row> = [], snags: List<Snag> = [] }
 
-type Role =
-  | labels
-  | quantity
-  | value
-  | package
-  | ratings
-  | number
-  | description
-  | note
-  | reel
-  | fitted
-  | not_fitted
-  | variant(name: Text)
-  | unused
-
-fn role_of(key: Str) -> Role {
-  if sheet.label_headings.has(key) { return :labels }
-  match key {
-    "qty" | "quantity" | "count" | "數量" | "用量" => :quantity
-    "value" | "val" | "part" | "comment" | "數值" | "值" | "規格" => :value
-    "package" | "pkg" | "footprint" | "pcbfootprint" | "case" | "size" | "封裝" => :package
-    "rating" | "ratings" | "spec" | "tolerance" | "tol" | "voltage" | "power" | "current" =>
-      :ratings
-    "dielectric" | "color" | "colour" | "額定" | "誤差" | "精度" | "耐壓" | "功率" | "材質"
-      | "顏色" => :ratings
-    "mpn" | "pn" | "partno" | "partnumber" | "mfrpart" | "mfrpn" | "manufacturerpartnumber" =>
-      :number
-    "lcsc" | "lcscpart" | "料號" | "型號" | "原廠料號" => :number
-    "description" | "desc" | "描述" | "說明" | "品名" | "品名規格" => :description
-    "note" | "notes" | "remark" | "remarks" | "comments" | "variant" | "variants" | "備註"
-      | "備注" => :note
-    "reel" | "reelsize" | "reelqty" | "spq" | "包裝數量" | "每捲" => :reel
-    "fit" | "fitted" | "populate" | "上件" => :fitted
-    "dnp" | "dni" | "donotpopulate" | "不上件" => :not_fitted
-    else => :unused
-  }
-}
-
-fn Role.text(self) -> Text? {
-  match self {
-    :labels => "labels"
-    :quantity => "quantity"
-    :value => "value"
-    :package => "package"
-    :ratings => "ratings"
-    :number => "part number"
-    :description => "description"
-    :note | :fitted | :not_fitted | :variant(_) => "variant notes"
-    :reel => "reel size"
-    :unused => none
-  }
-}
-
-// Only the first column with one of these roles is used.
-fn Role.is_single(self) -> Bool { self is :labels | :quantity | :value | :package | :reel }
-
-fn roles_of(headings: [Text], variants: [Variant]) -> List<Role> {
-  keys = headings.map(sheet.heading_key)
-  has_value = keys.any(key => key != "comment" and role_of(key) == :value)
-  var roles = List<Role>()
-  for key in keys {
-    var role = role_of(key)
-
-    // Altium calls the value "Comment", and everyone else means a note by that.
-    if key == "comment" and has_value { role = :note }
-    if role == :unused
-        and variants.first_where(each => sheet.heading_key(each.name) == key) is some(variant) {
-      role = :variant(variant.name)
-    }
-
-    roles.push(if role.is_single() and roles.has(role) { :unused } else { role })
-  }
-
-  roles
-}
-
 pub fn read(text: Str, variants: [Variant]) -> PartsList {
   if text.is_blank() { return PartsList {} }
-  found =
-    sheet.read(text, key => role_of(key) is :value | :number | :description, may_be_spaced: false)
+  found = sheet.read(
+    text,
+    key => list_columns.role_of(key) is :value | :number | :description,
+    may_be_spaced: false,
+  )
   table = found else {
     why = "The list needs a row of headings, such as Ref, Value, Package and Note, with tabs or commas between them."
     return PartsList { snags: [Snag { line: 1, why }] }
@@ -129,7 +58,7 @@ pub fn read(text: Str, variants: [Variant]) -> PartsList {
 type Reader { table: Sheet, variants: List<Variant>, roles: List<Role>, blanks: List<ticks.Tick> }
 
 fn Reader.new(table: Sheet, variants: [Variant]) -> Reader {
-  roles = roles_of(table.headings, variants)
+  roles = list_columns.roles_of(table.headings, variants)
   blanks = List.filled_by(roles.size, column => {
     ticks.meaning_of_blank(table.rows.map(row => ticks.read(row.cell(column))))
   })
@@ -145,7 +74,7 @@ fn Reader.columns(self) -> List<Column> {
 fn Reader.cell(self, row: sheet.Row, role: Role) -> Text {
   var found = List<Text>()
   for at, each in @roles {
-    if each == role and not part_reading.is_empty(row.cell(at)) { found.push(row.cell(at)) }
+    if each == role and not cell_words.is_empty(row.cell(at)) { found.push(row.cell(at)) }
   }
 
   found.join(" ")

@@ -82,3 +82,8 @@ test "no line is dropped without a word" {
 test "no text makes it panic or hang" (text: Text) {
   _ = read("Ref,Value,Basic,Note\n{text}", models)
 }
+
+test "no column that may hold a rating is passed over" {
+  cells = rows("Ref,Part,Value,Working Voltage,Mfr Part Number 1\nC1,X7R cap,1u,50V,CL10")[0].cells
+  expect cells == Cells { value: "1u", ratings: "50V", number: "CL10", description: "X7R cap" }
+}

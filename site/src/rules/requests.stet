@@ -31,7 +31,9 @@ pub fn Entry.new(row: Row, variants: [Variant]) -> Entry {
   var readings = Map<Kind, Reading>()
   for label in row.labels {
     kind = parts.kind_of(label)
-    if not readings.has(kind) { readings[kind] = part_reading.read(row.cells, kind) }
+    if not readings.has(kind) {
+      readings[kind] = part_reading.read(row.cells, kind, note: row.note)
+    }
   }
 
   Entry { row, note: notes.read(row.note, variants, row.labels), readings }

@@ -25,8 +25,8 @@ const leniency = csv.Leniency { quotes: :allow_stray, trim_around_quotes: true }
 
 pub const label_headings: List<Text> = [
   "ref", "refs", "refdes", "reference", "references", "designator", "designators", "label",
-  "labels", "partreference", "referencedesignator", "location", "位號", "位号", "位置", "零件位置",
-  "插件位置",
+  "labels", "parts", "partreference", "referencedesignator", "location", "位號", "位号", "位置",
+  "零件位置", "插件位置",
 ]
 
 // Headings are compared in this form, in which "Center-X(mm)" is "centerx".

@@ -1,0 +1,57 @@
+// Splits a cell such as "10k/1%/0402" into its words.
+import unicode
+import ./amounts { Unit }
+import ./packages
+
+const empty_words: List<Text> = ["", "-", "--", "~", "?", "NA", "N/A", "NONE", "TBD", "TBA"]
+
+pub fn is_size(word: Str) -> Bool { packages.chip_in(word.upper_ascii()) is not none }
+
+pub fn is_empty(cell: Str) -> Bool { empty_words.has(cell.trim().upper_ascii()) }
+
+// In capitals, with one space between its words.
+pub fn tidy(cell: Str) -> Text {
+  if is_empty(cell) { return "" }
+  unicode.words(unicode.nfkc(cell)).map(word => word.upper_ascii()).join(" ")
+}
+
+// Splits a cell at spaces and punctuation, but keeps 4,700 and 1/10W and "50 V" in one piece.
+pub fn words_of(cell: Str) -> List<Text> {
+  if is_empty(cell) { return [] }
+  chars = unicode.nfkc(cell).replace("+/-", "±").replace("±", " ±").char_list()
+  var spaced = ""
+  for at, char in chars {
+    spaced.push_char(if is_gap(chars, at) { ' ' } else { char })
+  }
+
+  var words = List<Text>()
+  for word in spaced.words() {
+    if edit words.last() is some(last) and belong_together(last, word) {
+      last.add(word)
+    } else {
+      words.push(word)
+    }
+  }
+
+  words
+}
+
+fn is_gap(chars: [Char], at: Size) -> Bool {
+  is_among_digits =
+    (chars.get(at - 1) else ' ').is_digit() and (chars.get(at + 1) else ' ').is_digit()
+  match chars[at] {
+    ',' => not is_among_digits
+    // A fraction has one digit on top, so 100/1% is a value and a tolerance.
+    '/' => not (is_among_digits and (chars.get(at - 2) else ' ') is ' ' | '/' | ',' | '_' | '(')
+    '_' | ';' | '(' | ')' | '、' => true
+    else => false
+  }
+}
+
+fn belong_together(number: Str, unit: Str) -> Bool {
+  if number == "±" { return true }
+  if is_size(number) or unit.bytes.any(c => c.is_digit()) { return false }
+  joined = "{number}{unit}"
+  amounts.read_rating(joined) is not none
+    or Unit.all.any(each => amounts.read(joined, each) is not none)
+}

@@ -1,0 +1,90 @@
+// Works out from its heading what each column of a parts list holds.
+import ./sheet
+import ./variants { Variant }
+
+// The first of these that a list has is its value.
+const value_headings: List<Text> = ["value", "val", "數值", "值", "規格", "comment", "part"]
+
+// A heading only has to contain one of these, as "Working voltage" does.
+const rating_stems: List<Text> = [
+  "rating", "rated", "toler", "volt", "watt", "current", "dielectric", "temperature", "tempco",
+  "ppm", "額定", "誤差", "容差", "精度", "耐壓", "電壓", "功率", "材質", "顏色",
+]
+
+const number_stems: List<Text> = ["partno", "partnumber", "料號"]
+
+pub type Role =
+  | labels
+  | quantity
+  | value
+  | package
+  | ratings
+  | number
+  | description
+  | note
+  | reel
+  | fitted
+  | not_fitted
+  | variant(name: Text)
+  | unused
+
+pub fn role_of(key: Str) -> Role {
+  if sheet.label_headings.has(key) { return :labels }
+  if value_headings.has(key) { return :value }
+  match key {
+    "qty" | "quantity" | "count" | "數量" | "用量" => :quantity
+    "package" | "pkg" | "footprint" | "pcbfootprint" | "case" | "size" | "封裝" => :package
+    "spec" | "tol" | "power" | "color" | "colour" => :ratings
+    "mpn" | "pn" | "mfrpart" | "mfrpn" | "lcsc" | "lcscpart" | "型號" => :number
+    "description" | "desc" | "描述" | "說明" | "品名" | "品名規格" => :description
+    "note" | "notes" | "remark" | "remarks" | "comments" | "variant" | "variants" | "備註"
+      | "備注" => :note
+    "reel" | "reelsize" | "reelqty" | "spq" | "包裝數量" | "每捲" => :reel
+    "fit" | "fitted" | "populate" | "上件" => :fitted
+    "dnp" | "dni" | "donotpopulate" | "不上件" => :not_fitted
+    _ if rating_stems.any(stem => key.contains(stem)) => :ratings
+    _ if number_stems.any(stem => key.contains(stem)) => :number
+    else => :unused
+  }
+}
+
+pub fn Role.text(self) -> Text? {
+  match self {
+    :labels => "labels"
+    :quantity => "quantity"
+    :value => "value"
+    :package => "package"
+    :ratings => "ratings"
+    :number => "part number"
+    :description => "description"
+    :note | :fitted | :not_fitted | :variant(_) => "variant notes"
+    :reel => "reel size"
+    :unused => none
+  }
+}
+
+// Only the first column with one of these roles is used.
+fn Role.is_single(self) -> Bool { self is :labels | :quantity | :value | :package | :reel }
+
+pub fn roles_of(headings: [Text], variants: [Variant]) -> List<Role> {
+  keys = headings.map(sheet.heading_key)
+  value_key = value_headings.first_where(key => keys.has(key))
+  var roles = List<Role>()
+  for key in keys {
+    var role = role_of(key)
+
+    // Altium calls the value "Comment", and everyone else means a note by that.
+    if role == :value and key != value_key {
+      role = if key == "comment" { :note } else { :description }
+    }
+
+    if variants.first_where(each => sheet.heading_key(each.name) == key) is some(variant)
+        and role is :unused | :ratings {
+      role = :variant(variant.name)
+    }
+
+    roles.push(if role.is_single() and roles.has(role) { :unused } else { role })
+  }
+
+  roles
+}
