@@ -57,7 +57,7 @@ fn pieces(cell: Str) -> List<Text> {
     text = text.replace(dash, "-")
   }
 
-  for gap in [",", ";", "、", "&", " AND "] { text = text.replace(gap, " , ") }
+  for gap in [",", ";", "、", "&", "/", " AND "] { text = text.replace(gap, " , ") }
 
   spaced = text.words().list().map(word => Text(word)).join(" ")
   joined = spaced.replace(" -", "-").replace("- ", "-").replace(",", " ")

@@ -12,7 +12,8 @@ test "a range can be spelled in many ways" {
 }
 
 test "a list can be too" {
-  cell = each("R1,R2,R3", "R1 R2\nR3", "R1、R2，R3", "R1; R2 and R3", "R1, 2, 3,", "R1,2-3")
+  cell =
+    each("R1,R2,R3", "R1 R2\nR3", "R1、R2，R3", "R1; R2 and R3", "R1, 2, 3,", "R1,2-3", "R1/R2/R3")
   expect expand(cell) == Expansion { labels: ["R1", "R2", "R3"] }
 }
 

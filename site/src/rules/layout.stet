@@ -114,7 +114,12 @@ fn Columns.describe(self, table: Sheet) -> List<Column> {
 
 // KiCad writes "## Unit = mm", and Altium "Units used: mil".
 fn unit_in_preamble(preamble: Str) -> LengthUnit? {
-  unit_named_in(try preamble.lines().first_where(line => line.lower_ascii().contains("unit")))
+  for line in preamble.lower_ascii().lines() {
+    (name, some(setting)) = line.cut_in(ascii_set(":=")) else continue
+    if name.contains("unit") and unit_named_in(setting) is some(unit) { return unit }
+  }
+
+  none
 }
 
 fn unit_named_in(text: Str) -> LengthUnit? {

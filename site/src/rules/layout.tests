@@ -69,3 +69,8 @@ test "a table with no headings is reported, but an empty one isn't" {
 }
 
 test "no text makes it panic or hang" (text: Text) { _ = read("Ref,X,Y\n{text}") }
+
+test "a title isn't taken for a unit" {
+  expect places("Control unit in a box\nRef,X,Y\nR1,1,2") == ["R1 1.0000 2.0000 - top"]
+  expect places("Control unit\nUnits used: mil\nRef,X,Y\nR1,100,0") == ["R1 2.5400 0.0000 - top"]
+}

@@ -45,7 +45,8 @@ fn phrases_for(meaning: Meaning) -> List<Str> {
     ]
     :condition => [
       "if", "unless", "when", "without", "option", "optional", "instead", "maybe", "tbd",
-      "reserved", "預留", "選配", "若", "如果",
+      "reserved", "unused", "w/o", "off", "open", "delete", "deleted", "cancel", "replace", "取消",
+      "刪除", "預留", "選配", "若", "如果",
     ]
     :filler => [
       "on", "in", "for", "from", "the", "and", "or", "do", "is", "are", "use", "used", "to",
@@ -63,7 +64,7 @@ fn phrases_for(meaning: Meaning) -> List<Str> {
 }
 
 const phrases: List<Word> = known_phrases()
-const gaps = ascii_set(" \t\r:-/&+=()[]\"")
+const gaps = ascii_set(" \t\r:-/&=()[]\"")
 const word_bytes = ascii_set_where(c => c is 'a'..='z' | '0'..='9')
 
 fn known_phrases() -> List<Word> {
@@ -121,9 +122,14 @@ fn next_word(rest: Str, names: [Word], row_labels: [Text]) -> Word {
   text = run_of(rest, ".μΩ")
   if text == "" { return Word { text: rest.first_chars(1), meaning: :unknown } }
 
-  // A bare number may be a count, as in "2 on pro".
-  is_value = text.to_float() is none and Unit.all.any(unit => amounts.read(text, unit) is not none)
-  Word { text, meaning: if is_value { :value } else { :unknown } }
+  Word { text, meaning: if is_value(text) { :value } else { :unknown } }
+}
+
+// In a note, R9 is a label and not 0.9 ohms, and a bare number may be a count, as in "2 on pro".
+fn is_value(text: Str) -> Bool {
+  text[0].is_digit()
+    and text.to_float() is none
+    and [Unit.ohm, :farad, :henry, :hertz].any(unit => amounts.read(text, unit) is not none)
 }
 
 fn longest_at_start(lower: Str, words: [Word]) -> Word? {

@@ -22,7 +22,7 @@ pub type Effect =
 pub fn read(text: Str, variants: [Variant], row_labels: [Text]) -> Note {
   var note = Note {}
   for clause in clauses(note_words.split(text, variants, row_labels)) {
-    if not clause.any(word => is_about_fitting(word.meaning)) { continue }
+    if not is_about_fitting(clause) { continue }
     if instruction(clause) is some(understood) {
       note.instructions.push(understood)
     } else if clause.any(word => word.meaning == :unknown) {
@@ -42,8 +42,12 @@ pub fn may_be_note(text: Str, variants: [Variant]) -> Bool {
   note_words.split(text, variants, []).any(word => word.meaning is :variant | :omit)
 }
 
-fn is_about_fitting(meaning: Meaning) -> Bool {
-  meaning is :omit | :negation | :only | :except | :model | :condition | :variant
+// "10k pull-up" is a remark, but "use 22k" is an instruction.
+fn is_about_fitting(clause: [Word]) -> Bool {
+  meanings = clause.map(word => word.meaning)
+  meanings.any(
+    meaning => meaning is :omit | :negation | :only | :except | :model | :condition | :variant
+  ) or (meanings.has(:value) and meanings.has(:filler))
 }
 
 fn unknown_words(clause: [Word]) -> Text {

@@ -99,6 +99,11 @@ test "a note that could be misread is unclear in every variant" {
     "no",
     "omit on basic except R2",
     "DNP unless pro",
+    "use 22k",
+    "R9 on pro",
+    "22k on por",
+    "omit on Pro+",
+    "unused",
     "2 on pro",
     "DNP (lite)",
     "omit on the other model",

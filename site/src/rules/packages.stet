@@ -47,7 +47,8 @@ pub fn chip_in(word: Str) -> Chip? {
   (prefix, suffix) = (word.trim_suffix(unprefixed).trim_suffix("-"), unprefixed.trim_prefix(size))
   metric = Chip.all.first_where(chip => chip.metric == size)
   if prefix is "RESC" | "CAPC" | "INDC" or suffix is "M" | "METRIC" { return metric }
-  if prefix is not "" | "R" | "C" | "L" | "D" | "F" | "FB" | "LED" | "SMD" | "SR" | "SC" {
+  if prefix is not "" | "R" | "C" | "L" | "D" | "F" | "FB" | "LED" | "RES" | "CAP" | "IND" | "SMD"
+      | "SR" | "SC" {
     return none
   }
 

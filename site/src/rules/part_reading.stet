@@ -18,7 +18,7 @@ pub data Cells {
 pub data Reading { part: Part, doubts: List<Text>, is_struck_out: Bool }
 
 const strike_words: List<Text> = [
-  "DNP", "DNI", "DNF", "NC", "NM", "NI", "NOPOP", "不上件", "不焊", "不貼", "空貼",
+  "DNP", "DNI", "DNF", "NC", "NOPOP", "不上件", "不焊", "不貼", "空貼",
 ]
 
 const idle_words: List<Text> = [
@@ -33,7 +33,8 @@ const material_words: List<Text> = [
 pub fn read(cells: Cells, kind: Kind, note: Str = "") -> Reading {
   value = if is_empty(cells.value) { cells.description } else { cells.value }
   all_words = words_of(value)
-  words = all_words.filter(word => not strikes_out(word, kind))
+  is_unsure = may_be_closed(all_words, kind)
+  words = all_words.filter(word => is_unsure or not strikes_out(word))
   number = tidy(cells.number)
   var reading = Reading {
     part: Part {
@@ -45,6 +46,10 @@ pub fn read(cells: Cells, kind: Kind, note: Str = "") -> Reading {
     },
     doubts: [],
     is_struck_out: words.size < all_words.size,
+  }
+
+  if is_unsure {
+    reading.doubts.push("NC may mean that it isn't fitted, or is normally closed.")
   }
 
   if kind.unit is some(unit) { reading.take_amount(words, unit) }
@@ -147,12 +152,16 @@ fn rating_of(word: Str) -> Figure {
   :words(if upper is "NP0" | "NPO" | "COG" { "C0G" } else { upper })
 }
 
-// On a switch or a relay, NC means normally closed.
-fn strikes_out(word: Str, kind: Kind) -> Bool {
-  strike_words.has(word.upper_ascii()) and not (kind == :switch and word.upper_ascii() == "NC")
+fn strikes_out(word: Str) -> Bool { strike_words.has(word.upper_ascii()) }
+
+// On a part with contacts, NC beside a name may mean normally closed.
+fn may_be_closed(words: [Text], kind: Kind) -> Bool {
+  kind is :switch | :connector | :other
+    and words.size > 1
+    and words.any(word => word.upper_ascii() == "NC")
 }
 
 // A value's cell without any word such as NC, which `read` has already taken in.
 pub fn without_strikes(value: Str) -> Text {
-  words_of(value).filter(word => not strike_words.has(word.upper_ascii())).join(" ")
+  words_of(value).filter(word => not strikes_out(word)).join(" ")
 }

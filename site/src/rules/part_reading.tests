@@ -55,11 +55,13 @@ test "a part number says enough by itself" {
 expect resistor("1210").part.name() == "1.21 kΩ"
 expect read(Cells { value: "stm32g031  k8" }, :circuit).part.name() == "STM32G031 K8"
 
-test "NC strikes a part out, unless it's a switch" {
+test "NC strikes a part out, but is doubted on a switch" {
   expect resistor("NC/10k").is_struck_out and resistor("NC/10k").part == resistor("10k").part
   expect read(Cells { value: "BAT54 (DNP)" }, :diode).is_struck_out
   expect not resistor("10k").is_struck_out
   expect not read(Cells { value: "SPST NC" }, :switch).is_struck_out
+  expect read(Cells { value: "SPST NC" }, :switch).doubts.size == 1
+  expect not read(Cells { value: "Green 525 nm" }, :diode).is_struck_out
 }
 
 test "no cells make it panic" (cells: Cells, kind: Kind) { _ = read(cells, kind) }

@@ -32,7 +32,7 @@ pub view NotesStage() {
 
   <StageHeader
     title="Apply the variant notes"
-    about="A note that isn't understood to the last word becomes a conflict. Rows with no note are fitted on every variant."
+    about="A note about fitting that isn't fully understood becomes a conflict. Other remarks change nothing."
   />
   <Listing
     label="Notes"
