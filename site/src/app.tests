@@ -15,6 +15,17 @@ test "every stage fits a phone" {
   }
 }
 
+test "no table is cut off on a small laptop" {
+  tab = open_tab("/")
+  tab.resize(1060, 700)
+  for stage in ["Labels", "Values", "Notes", "Placement", "Order"] {
+    go_to(tab, stage)
+    (heading, frame) =
+      (tab.bounding_box(css("thead th:last-child")), tab.bounding_box(css(".stage")))
+    expect heading.x + heading.width <= frame.x + frame.width
+  }
+}
+
 test "on a phone, the board comes into sight when labels are picked" {
   tab = open_tab("/")
   tab.resize(360, 740)

@@ -27,7 +27,7 @@ pub fn read(text: Str, variants: [Variant], row_labels: [Text]) -> Note {
       note.instructions.push(understood)
     } else if clause.any(word => word.meaning == :unknown) {
       note.unclear.push(
-        "The note “{text}” isn't clear: {unknown_words(clause)} isn't a variant, or a label in its row."
+        "The note “{text}” isn't clear: {unknown_words(clause)} isn't one of the variants named in Paste."
       )
     } else {
       note.unclear.push("The note “{text}” doesn't clearly say where the part is fitted.")

@@ -118,7 +118,7 @@ test "a note that contradicts itself or is silent is unclear just there" {
 }
 
 expect read("omit on lite", models, row).unclear
-  == ["The note “omit on lite” isn't clear: “lite” isn't a variant, or a label in its row."]
+  == ["The note “omit on lite” isn't clear: “lite” isn't one of the variants named in Paste."]
 
 test "no note makes it panic or hang" (text: Text, variants: List<Variant>) {
   _ = read(text, variants, row)

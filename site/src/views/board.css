@@ -15,14 +15,39 @@
 
 header { display: flex; flex-wrap: wrap; justify-content: space-between; gap: 0.5rem }
 .segmented { flex-wrap: wrap }
-.no-board { display: grid; place-items: center; min-height: 15rem; padding: 2rem; border: 1px dashed #46584f; border-radius: 12px; color: var(--muted-foreground); text-align: center }
+
+.no-board {
+  display: grid;
+  place-items: center;
+  min-height: 15rem;
+  padding: 2rem;
+  border: 1px dashed #46584f;
+  border-radius: 12px;
+  color: var(--muted-foreground);
+  text-align: center;
+}
 
 /* The padding keeps the zoom buttons off the board. */
 svg { display: block; width: 100%; max-height: 56dvh; padding-bottom: 2.9rem }
 .drawing { position: relative }
-.span { position: absolute; bottom: 0.85rem; left: 0.2rem; color: var(--muted-foreground); font-size: 0.8rem; pointer-events: none }
+
+.span {
+  position: absolute;
+  bottom: 0.85rem;
+  left: 0.2rem;
+  color: var(--muted-foreground);
+  font-size: 0.8rem;
+  pointer-events: none;
+}
+
 .laminate { fill: #0e5a41 }
-text { fill: #e6f3ec; font: 600 1.1px var(--mono); text-anchor: middle; text-rendering: geometricPrecision }
+
+text {
+  fill: #e6f3ec;
+  font: 600 1.1px var(--mono);
+  text-anchor: middle;
+  text-rendering: geometricPrecision;
+}
 
 .footprint { --body: #2b3136; cursor: pointer }
 .kind-resistor, .kind-transistor, .kind-diode, .kind-circuit { --body: #15181b }
@@ -48,9 +73,28 @@ text { fill: #e6f3ec; font: 600 1.1px var(--mono); text-anchor: middle; text-ren
 .footprint.picked:not(.is-conflict) .ring { fill: #ffe45c40 }
 .footprint.picked text { fill: #ffe45c }
 
-.legend { display: flex; flex-wrap: wrap; justify-content: center; gap: 0.2rem 1.1rem; margin: 0; padding: 0; list-style: none; font-size: 0.85rem }
+.legend {
+  display: flex;
+  flex-wrap: wrap;
+  justify-content: center;
+  gap: 0.2rem 1.1rem;
+  margin: 0;
+  padding: 0;
+  list-style: none;
+  font-size: 0.85rem;
+}
+
 .legend li { display: flex; align-items: center; gap: 0.4rem; margin: 0 }
-.legend li::before { content: ""; box-sizing: border-box; width: 1.1rem; height: 0.6rem; border-radius: 2px; border-inline: 0.3rem solid var(--ends) }
+
+.legend li::before {
+  content: "";
+  box-sizing: border-box;
+  width: 1.1rem;
+  height: 0.6rem;
+  border-radius: 2px;
+  border-inline: 0.3rem solid var(--ends);
+}
+
 .fitted::before { --ends: #d3dade; background: #a8713f }
 .bare::before { --ends: #d9a93f; background: #0e5a41 }
 .conflict::before { --ends: #e8402a; background: #e8402a }

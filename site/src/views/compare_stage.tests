@@ -15,7 +15,7 @@ test "each of the sample's mistakes is reported" {
   tab = open_compare()
   expect tab.texts(css(".issue .labels")) == ["BZ1", "C12", "J2", "R15", "R18"]
   expect tab.texts(css(".issue > p")) == [
-    "The note “omit on lite” isn't clear: “lite” isn't a variant, or a label in its row.",
+    "The note “omit on lite” isn't clear: “lite” isn't one of the variants named in Paste.",
     "The list says 0603, but the layout's footprint is 0402.",
     "The list asks for it, but the layout has no place for it.",
     "The list asks for more than one part here.",

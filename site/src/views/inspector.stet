@@ -69,10 +69,11 @@ view Verdicts(positions: [Position]) {
   groups = positions.group_by(position => (position.verdict.state(), detail(position))).values()
 
   for group in groups key group[0].label {
+    which = if groups.size > 1 { "{labels.condense(group.map(each => each.label))}: " } else { "" }
     state = group[0].verdict.state()
     <p>
       <span class="tag tag-{state.name}">{placement.status(group[0])}</span>
-      " {if groups.size > 1 { "{labels.condense(group.map(each => each.label))}: " } else { "" }}{detail(group[0])}"
+      " {which}{detail(group[0])}"
     </p>
   }
 }

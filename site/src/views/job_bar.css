@@ -1,7 +1,16 @@
 .job-bar { display: flex; align-items: center; gap: 0.2rem }
 .job-bar input { width: 12.5rem; min-width: 0; margin-inline-end: 0.3rem; font-weight: 600 }
 
-.example { display: flex; flex-wrap: wrap; align-items: center; gap: 0.4rem 1rem; padding: 0.45rem 0.5rem 0.45rem 0.8rem; border-radius: var(--radius); background: var(--copper-tint) }
+.example {
+  display: flex;
+  flex-wrap: wrap;
+  align-items: center;
+  gap: 0.4rem 1rem;
+  padding: 0.45rem 0.5rem 0.45rem 0.8rem;
+  border-radius: var(--radius);
+  background: var(--copper-tint);
+}
+
 .example span { flex: 1 1 14rem }
 
 @media (width < 46rem) {

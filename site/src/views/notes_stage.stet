@@ -1,8 +1,8 @@
 // The fourth stage, which shows what each note was taken to mean in each variant.
 import fields
-import extra/data_table { column }
+import extra/data_table { Column, column }
 import ../rules/labels
-import ../rules/requests { Entry, Wish }
+import ../rules/requests { Entry }
 import ../rules/variants { Variant }
 import ../rules/verdicts { State }
 import ../work
@@ -21,19 +21,13 @@ pub view NotesStage() {
   live rows = work.outcome.entries
     .filter(entry => entry.has_note())
     .map(entry => row_of(entry, work.job.variants))
-  live columns = [
-    column("labels", "Labels", sortable: false, cell_class: "wrap"),
-    column("note", "Note", cell_class: "wrap"),
-  ]
-    + List.filled_by(
-      work.job.variants.size,
-      at => column("{at}", work.job.variants[at].name, cell_class: "wrap", has_data: false),
-    )
+  live columns = columns_for(work.job.variants)
 
   <StageHeader
     title="Apply the variant notes"
     about="A note about fitting that isn't fully understood becomes a conflict. Other remarks change nothing."
   />
+  <Phrasebook/>
   <Listing
     label="Notes"
     rows={@rows}
@@ -56,43 +50,39 @@ pub view NotesStage() {
       }
     }
   </Listing>
-  <Phrasebook/>
 }
+
+const phrasebook: List<(Text, Text)> = [
+  ("omit on basic model", "Leaves the row off that variant. So does “Basic: DNP”."),
+  ("pro only", "Fits it only there, and leaves its positions free for another row."),
+  ("DNP", "Leaves it off every variant. So does “NC”, or a value such as “10k/NC”."),
+  ("22k on pro", "Uses another value there, with the same package and ratings."),
+  ("omit R5-R8 on basic", "Is about just those labels."),
+  ("not on basic; 22k on pro", "A semicolon goes between two notes."),
+  ("Y or N", "These go in a column that's headed with a variant's name."),
+  ("Basic 不上件", "Chinese is read too, as in “僅 Pro 上件” and “Pro 改用 22k”."),
+]
 
 view Phrasebook() {
   <details>
     <summary>"Notes that are understood"</summary>
     <ul>
-      <li>
-        <code>"omit on basic model"</code>", "
-        <code>"not on basic, lite"</code>
-        " or "
-        <code>"Basic: DNP"</code>
-        " leaves the row off those variants."
-      </li>
-      <li>
-        <code>"pro only"</code>" fits it only there, and leaves its positions free for another row."
-      </li>
-      <li>
-        <code>"DNP"</code>", "
-        <code>"NC"</code>
-        " or a value such as "
-        <code>"10k/NC"</code>
-        " leaves it off all of them."
-      </li>
-      <li>
-        <code>"22k on pro"</code>" uses another value there, with the same package and ratings."
-      </li>
-      <li>
-        <code>"omit R5-R8 on basic"</code>
-        " is about just those labels. Put a semicolon between two notes."
-      </li>
-      <li>"A column with a variant's name can hold Y or N."</li>
-      <li lang="zh-Hant">
-        <code>"Basic 不上件"</code>"、"<code>"僅 Pro 上件"</code>"、"<code>"Pro 改用 22k"</code>
-      </li>
+      for (note, meaning) in phrasebook key note { <li><code>{note}</code>" {meaning}"</li> }
     </ul>
   </details>
+}
+
+// A variant's column is named by its place in the list.
+fn columns_for(variants: [Variant]) -> List<Column> {
+  var columns: List<Column> = [
+    column("labels", "Labels", sortable: false, cell_class: "wrap"),
+    column("note", "Note", cell_class: "wrap"),
+  ]
+  for at, variant in variants {
+    columns.push(column("{at}", variant.name, cell_class: "wrap", has_data: false))
+  }
+
+  columns
 }
 
 fn id_of(row: Noted) -> Text { "{row.line}" }

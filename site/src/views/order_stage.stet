@@ -87,6 +87,7 @@ view Cell(row: OrderRow, line: Line, field: Str) {
     "part" => {
       <b>{row.part}</b>
       <small>"{row.kind} "<Labels names={row.labels}/></small>
+      <strong class="narrow-only">"Order {line.quantity.with_commas()}"</strong>
       if row.kept_apart is some(why) {
         <small class="apart">"Kept apart from an equal value by its {why}"</small>
       }

@@ -1,5 +1,6 @@
 // The row of stages, each with the figure that comes out of it.
 import widgets/tabs
+import ../rules/requests { Entry }
 import ../sight { Stage }
 import ../work
 
@@ -14,23 +15,27 @@ pub view Pipeline() {
     >
       view label(stage) {
         <span class="step" aria-hidden="true">"{Int(stage) + 1}"</span>
-        <span class="words"><b>{stage.title}</b>" "<small><Figure stage={stage}/></small></span>
+        <span class="words"><b>{stage.title}</b>" "<small><Summary stage={stage}/></small></span>
       }
     </tabs.Tabs>
   </nav>
 }
 
-view Figure(stage: Stage) {
+view Summary(stage: Stage) {
   rows = work.outcome.list.rows
 
   match stage {
     :paste => "{rows.size.with_noun("row", "rows")}"
     :labels => "{rows.sum(row => Int(row.labels.size)).with_noun("label", "labels")}"
-    :values => "{Set.of(work.outcome.entries.flat_map(entry => entry.readings.map((_, each) => each.part))).size.with_noun("part", "parts")}"
+    :values => "{distinct_parts(work.outcome.entries).with_noun("part", "parts")}"
     :notes => "{work.outcome.entries.count(entry => entry.has_note()).with_noun("note", "notes")}"
     :compare if work.open_count > 0 => <span class="to-settle">"{work.open_count} to settle"</span>
     :compare => if work.outcome.is_empty() { "nothing yet" } else { "all agreed" }
     :placement => "{work.job.variants.size.with_noun("list", "lists")}"
     :order => "{work.outcome.order.size.with_noun("line", "lines")}"
   }
+}
+
+fn distinct_parts(entries: [Entry]) -> Int {
+  Set.of(entries.flat_map(entry => entry.readings.map((_, reading) => reading.part))).size
 }
