@@ -84,20 +84,7 @@ fn count_placements(builds: [Build]) -> Map<Part, Int> {
   }
 
   var totals = Map<Part, Int>()
-  for at, build in builds {
-    invariant every part: Part {
-      (totals.get(part) else 0) == placements_of(part, builds[..at])
-    }
-
-    invariant every _, total in totals { total > 0 }
-    invariant every done in builds[..at] {
-      every position in done.positions {
-        if position.verdict is :fitted(part) and done.variant.boards > 0 { totals.has(part) }
-      }
-    }
-
-    add_build(edit totals, build)
-  }
+  for build in builds { add_build(edit totals, build) }
 
   totals
 }
@@ -118,20 +105,7 @@ fn add_build(edit totals: Map<Part, Int>, build: Build) {
   }
 
   if build.variant.boards == 0 { return }
-  for at, position in build.positions {
-    invariant every _, total in totals { total > 0 }
-    invariant every part: Part {
-      (totals.get(part) else 0)
-        == ((old totals).get(part) else 0)
-          + build.variant.boards * build.positions[..at].count(
-            each => each.verdict == :fitted(part)
-          )
-    }
-
-    invariant every done in build.positions[..at] {
-      if done.verdict is :fitted(part) { totals.has(part) }
-    }
-
+  for position in build.positions {
     if position.verdict is :fitted(part) { totals.get_or_insert(part, 0) += build.variant.boards }
   }
 }

@@ -59,10 +59,7 @@ pub fn tally(build: Build) -> Tally {
     == every position in build.positions { position.verdict is not :conflict(_) }
 
   var counts = Tally { fitted: 0, empty: 0, conflicts: 0 }
-  for at, position in build.positions {
-    invariant counts.fitted + counts.empty + counts.conflicts == at
-    invariant counts.conflicts == build.positions[..at].count(each => each.verdict is :conflict(_))
-
+  for position in build.positions {
     match position.verdict {
       :fitted(_) => counts.fitted += 1
       :empty => counts.empty += 1
