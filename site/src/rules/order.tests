@@ -88,3 +88,11 @@ test "other parts have their own spares, and a known reel size is used" {
   expect lines([build(500, [:fitted(chip), :fitted(resistor("1k"))])], terms).map(figures)
     == [[500, 0, 2, 600, 100], [500, 5, 505, 505, 0]]
 }
+
+test "a part comes on the usual reel for its package" {
+  reels = ["0201", "0402", "0603", "2512", "SOT23-5", "SOT-223"].map(
+    package => usual_reel(resistor("1k", package: package))
+  )
+  expect reels == [15_000, 10_000, 5000, 1, 3000, 1]
+  expect usual_reel(Part { ..resistor("1k", package: "0603"), kind: :capacitor }) == 4000
+}

@@ -41,6 +41,23 @@ test "a reel size that's typed beats the list's, which beats the usual one" {
   expect Outcome(job).order.map(line => line.quantity) == [150, 10_000]
 }
 
+test "the order is final unless a variant that's built has a conflict, or a line wasn't read" {
+  var job = Job {
+    parts_text: "Ref,Value,Package,Note\nR1,1k,0402,\nR2,1k,0402,pro only",
+    positions_text: "Ref,X,Y\nR1,0,0",
+    variants: [
+      Variant { id: 1, name: "Basic", boards: 5 },
+      Variant { id: 2, name: "Pro", boards: 5 },
+    ],
+  }
+
+  expect not Outcome(job).is_order_final()
+  job.set_boards(2, 0)
+  expect Outcome(job).is_order_final()
+  job.parts_text.add("\nR9-R3,1k,0402,")
+  expect not Outcome(job).is_order_final()
+}
+
 // What follows writes untidy lists from tidy data, and works out the answers from that data alone.
 
 type Value = small | large

@@ -25,3 +25,15 @@ test "the board goes back to the first variant when the shown one is removed" {
   tab.click("Remove Outdoor")
   expect tab.attribute("Basic", "aria-pressed") == "true"
 }
+
+test "a position is drawn where the layout has it" {
+  tab = open_tab("/")
+
+  // R1 is at (11, 6.4), and R16 is 13.6 mm to its right and 24 mm above it.
+  (low, high) = (
+    tab.bounding_box(css("[data-label=R1] .body")),
+    tab.bounding_box(css("[data-label=R16] .body")),
+  )
+  expect high.x > low.x and ((low.y - high.y) / (high.x - low.x) - 24.0 / 13.6).abs() < 0.01
+  expect tab.is_visible("About 54 × 33 mm")
+}

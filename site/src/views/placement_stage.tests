@@ -57,6 +57,7 @@ test "the machine file leaves out what's empty or fitted by hand" {
   tab.click("Download list")
   expect tab.downloads().map(file => file.name)
     == ["Air monitor rev B - Basic machine.csv", "Air monitor rev B - Pro placement.csv"]
+  expect csv_rows(tab.downloads()[1].text())[4].starts_with("R2|Fitted|")
   expect tab.downloads()[0].text().lines() == [
     "Designator,Mid X,Mid Y,Rotation,Layer,Comment,Footprint",
     "C1,7.62,10.16,-45.5,Bottom,1 uF,0603",
