@@ -42,3 +42,70 @@ test "so is a tolerance or a material" {
   expect done.order.map(line => line.part.text())
     == ["1 kΩ · 0402 · 1%", "1 kΩ · 0402 · 5%", "1 µF · 1206", "1 µF · 1206 · TANTALUM"]
 }
+
+// What follows writes a capacitor's ratings into any cells that the page uses.
+
+table Rating | written: Str | read: Str {
+  tolerance  | "±10%"       | "10%"
+  low        | "6V3"        | "6.3 V"
+  high       | "50 V"       | "50 V"
+  power      | "1/4W"       | "250 mW"
+  stable     | "NP0"        | "C0G"
+  tantalum   | "tantalum"   | "TANTALUM"
+}
+
+table Case | written: Str                      | read: Str {
+  plain    | "0402"                            | "0402"
+  short    | "402"                             | "0402"
+  both     | "1206 (3216 Metric)"              | "1206"
+  named    | "Capacitor_SMD:C_0402_1005Metric" | "0402"
+  leaded   | "Radial"                          | "RADIAL"
+  can      | "CP_Elec_6.3x5.4"                 | "CP_ELEC_6.3X5.4"
+}
+
+table Gap | text: Str {
+  space   | " "
+  slash   | "/"
+  comma   | ", "
+}
+
+type Cell = value | before_package | after_package | ratings
+
+// A row that `leaves_package` to the layout has that cell written there instead.
+data Capacitor { case: Case, ratings: Map<Rating, Cell>, gap: Gap, leaves_package: Bool }
+
+fn Capacitor.written_in(self, cell: Cell) -> List<Text> {
+  @ratings.keys().filter(each => @ratings[each] == cell).map(each => Text(each.written))
+}
+
+fn Capacitor.package(self) -> Text {
+  (@written_in(:before_package) + [Text(@case.written)] + @written_in(:after_package)).join(
+    @gap.text
+  )
+}
+
+fn Capacitor.row(self) -> Text {
+  value = ([Text("1u")] + @written_in(:value)).join(@gap.text)
+  "{value}\t{if @leaves_package { "" } else { @package() }}\t{@written_in(:ratings).join(" ")}"
+}
+
+fn Capacitor.footprint(self) -> Text {
+  if @leaves_package { @package() } else { @case.written }
+}
+
+fn Capacitor.part(self) -> Text {
+  ratings = Rating.all.filter(each => @ratings.has(each)).map(each => Text(each.read)).join(", ")
+  "1 µF · {@case.read}{if ratings == "" { "" } else { " · {ratings}" }}"
+}
+
+test "a part is ordered with all of its ratings, in whichever cells they're written" (
+  first: Capacitor,
+  second: Capacitor,
+) {
+  done = board(
+    "Ref\tValue\tPackage\tRating\nC1\t{first.row()}\nC2\t{second.row()}",
+    positions: "Ref\tX\tY\tFootprint\nC1\t0\t0\t{first.footprint()}\nC2\t0\t0\t{second.footprint()}",
+  )
+  expect done.is_order_final()
+  expect Set.of(done.order.map(line => line.part.text())) == Set.of([first.part(), second.part()])
+}
