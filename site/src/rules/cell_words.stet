@@ -16,12 +16,13 @@ pub fn tidy(cell: Str) -> Text {
 }
 
 // Splits a cell at spaces and punctuation, but keeps 4,700 and 1/10W and "50 V" in one piece.
-pub fn words_of(cell: Str) -> List<Text> {
+pub fn words_of(cell: Str, keeps_underscores: Bool = false) -> List<Text> {
   if is_empty(cell) { return [] }
   chars = unicode.nfkc(cell).replace("+/-", "±").replace("±", " ±").char_list()
   var spaced = ""
   for at, char in chars {
-    spaced.push_char(if is_gap(chars, at) { ' ' } else { char })
+    is_kept = not is_gap(chars, at) or (keeps_underscores and char == '_')
+    spaced.push_char(if is_kept { char } else { ' ' })
   }
 
   var words = List<Text>()

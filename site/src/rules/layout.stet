@@ -1,6 +1,8 @@
 // Reads the layout's table of positions.
 import ./labels
-import ./packages
+import ./package_cells
+import ./parts { Figure }
+import ./ratings { is_rating }
 import ./sheet { Column, Sheet, Snag }
 
 pub type Millimeters = Decimal(4)
@@ -15,8 +17,15 @@ pub table Side | title: Str {
 pub data Place { x: Millimeters, y: Millimeters, rotation: Degrees?, side: Side }
 
 // One row of the table. `place` is none if it couldn't be read. `footprint` is tidy, and it and
-// `value` are empty if the table doesn't give them.
-pub data Spot { label: Text, line: Size, place: Place?, footprint: Text = "", value: Text = "" }
+// `value` are empty if the table doesn't give them. `ratings` are those beside the footprint.
+pub data Spot {
+  label: Text,
+  line: Size,
+  place: Place?,
+  footprint: Text = "",
+  ratings: List<Figure> = [],
+  value: Text = "",
+}
 
 pub data Layout { columns: List<Column> = [], spots: List<Spot> = [], snags: List<Snag> = [] }
 
@@ -49,6 +58,9 @@ pub fn read(text: Str) -> Layout {
 
   columns = Columns(table)
   var layout = Layout { columns: columns.describe(table), snags: table.snags }
+
+  // A board has thousands of rows, and only a few footprints to read.
+  var footprints = Map<(Text, parts.Kind), package_cells.Package>()
   for row in table.rows {
     label = labels.tidy(row.cell(columns.at(:label)))
     if label == "" {
@@ -56,13 +68,16 @@ pub fn read(text: Str) -> Layout {
       continue
     }
 
-    footprint = packages.tidy(row.cell(columns.at(:footprint)))
+    kind = parts.kind_of(label)
+    cell = row.cell(columns.at(:footprint))
+    footprint = footprints.get_or_insert_by((cell, kind), () => package_cells.read(cell, kind))
     value = row.cell(columns.at(:value))
     layout.spots.push(Spot {
       label,
       line: row.line,
       place: columns.place_in(row),
-      footprint,
+      footprint: footprint.name,
+      ratings: footprint.ratings.filter(rating => is_rating(rating, kind)),
       value,
     })
   }

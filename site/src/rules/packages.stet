@@ -22,7 +22,7 @@ pub fn chip_named(package: Str) -> Chip? { Chip.all.first_where(chip => chip.inc
 
 // The one name for a package or a footprint, such as 0402 or SOT-23-5.
 pub fn tidy(written: Str) -> Text {
-  name = without_library(written)
+  name = without_library(written).upper_ascii()
 
   // A spreadsheet drops the zero from 0402.
   if chip_named("0{name}") is some(chip) and name.size == 3 { return chip.inch }
@@ -33,9 +33,9 @@ pub fn tidy(written: Str) -> Text {
   hyphenated(name)
 }
 
-fn without_library(written: Str) -> Text {
-  upper = unicode.nfkc(written).trim().upper_ascii()
-  (whole, name) = upper.cut_last(':')
+pub fn without_library(written: Str) -> Text {
+  plain = unicode.nfkc(written)
+  (whole, name) = plain.trim().cut_last(':')
   name else whole
 }
 

@@ -1,8 +1,10 @@
 // Works out which Part a row's cells describe. Ratings turn up in any of them, as in "10k/1%".
 import ./amounts { Unit }
 import ./cell_words { is_empty, is_size, tidy, words_of }
+import ./package_cells
 import ./packages
 import ./parts { Figure, Kind, Part }
+import ./ratings { is_idle, is_rating, rating_of }
 
 // A row's cells, as they were written.
 pub data Cells {
@@ -21,27 +23,19 @@ const strike_words: List<Text> = [
   "DNP", "DNI", "DNF", "NC", "NOPOP", "不上件", "不焊", "不貼", "空貼",
 ]
 
-const idle_words: List<Text> = [
-  "RES", "RESISTOR", "CAP", "CAPACITOR", "CHIP", "SMD", "MLCC", "電阻", "電容",
-]
-
-const material_words: List<Text> = [
-  "C0G", "X5R", "X6S", "X7R", "X7S", "X8R", "Y5V", "Z5U", "TANTALUM", "ELECTROLYTIC", "POLYMER",
-  "THIN", "NTC", "PTC", "AEC-Q200", "鉭質", "鉭電容", "電解", "電解電容", "固態",
-]
-
 pub fn read(cells: Cells, kind: Kind, note: Str = "") -> Reading {
   value = if is_empty(cells.value) { cells.description } else { cells.value }
   all_words = words_of(value)
   is_unsure = may_be_closed(all_words, kind)
   words = all_words.filter(word => is_unsure or not strikes_out(word))
   number = tidy(cells.number)
+  package = package_cells.read(cells.package, kind)
   var reading = Reading {
     part: Part {
       kind,
       value: :words(if words.size == all_words.size { tidy(value) } else { tidy(words.join(" ")) }),
-      package: packages.tidy(tidy(cells.package)),
-      ratings: words_of(cells.ratings).map(rating_of),
+      package: package.name,
+      ratings: package.ratings + words_of(cells.ratings).map(rating_of),
       number,
     },
     doubts: [],
@@ -57,8 +51,7 @@ pub fn read(cells: Cells, kind: Kind, note: Str = "") -> Reading {
   reading.check_prose("description", cells.description)
   reading.check_prose("note", note)
   if not reading.part.is_named() { reading.doubts.push("The row has no value or part number.") }
-  reading.part.ratings.sort_by(rating => rating.sort_key())
-  reading.part.ratings.dedup()
+  reading.part.tidy_ratings()
   reading
 }
 
@@ -82,7 +75,7 @@ fn Reading.take_amount(edit self, words: [Text], unit: Unit) {
   if others.is_empty() { return }
   for size in sizes { @take_package(packages.tidy(size)) }
   for word in others {
-    if amounts.read(word, unit) is none and not idle_words.has(tidy(word)) {
+    if amounts.read(word, unit) is none and not is_idle(word) {
       @part.ratings.push(rating_of(word))
     }
   }
@@ -136,20 +129,8 @@ fn Reading.check_prose(edit self, column: Str, prose: Str) {
   }
 }
 
-// Whether a word in prose is a rating. A crystal's has its load capacitance.
-fn is_rating(figure: Figure, kind: Kind) -> Bool {
-  :words(word) = figure else return true
-  material_words.has(word) or word.contains("PPM") or (kind == :crystal and word.ends_with("PF"))
-}
-
 fn has_same_unit(a: Figure, b: Figure) -> Bool {
   a is :amount(first) and b is :amount(second) and first.unit == second.unit
-}
-
-fn rating_of(word: Str) -> Figure {
-  if amounts.read_rating(word) is some(amount) { return :amount(amount) }
-  upper = word.upper_ascii()
-  :words(if upper is "NP0" | "NPO" | "COG" { "C0G" } else { upper })
 }
 
 fn strikes_out(word: Str) -> Bool { strike_words.has(word.upper_ascii()) }

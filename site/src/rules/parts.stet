@@ -75,6 +75,11 @@ Kind is Json
 Figure is Json
 Part is Json
 
+pub fn Part.tidy_ratings(edit self) {
+  @ratings.sort_by(rating => rating.sort_key())
+  @ratings.dedup()
+}
+
 // Whether there's enough here to ask a supplier for.
 pub fn Part.is_named(self) -> Bool { @value != :words("") or @number != "" }
 

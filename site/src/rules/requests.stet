@@ -2,6 +2,7 @@
 import ./amounts
 import ./layout { Spot }
 import ./notes { Note }
+import ./package_cells { Package }
 import ./part_reading { Reading }
 import ./parts { Kind, Part }
 import ./parts_list { Row }
@@ -47,7 +48,8 @@ pub fn for_variant(entries: [Entry], spots: [Spot], variant: Variant) -> List<Re
   // Every label of every row is asked about.
   claim result.map(request => request.label) == entries.flat_map(entry => entry.row.labels)
 
-  footprints = Map.of(spots, spot => (spot.label, spot.footprint))
+  footprints =
+    Map.of(spots, spot => (spot.label, Package { name: spot.footprint, ratings: spot.ratings }))
   var requests = List<Request>()
   for at, entry in entries {
     invariant requests.map(request => request.label)
@@ -59,15 +61,19 @@ pub fn for_variant(entries: [Entry], spots: [Spot], variant: Variant) -> List<Re
   requests
 }
 
-fn Entry.requests(self, footprints: Map<Text, Text>, variant: Variant) -> List<Request> {
+fn Entry.requests(self, footprints: Map<Text, Package>, variant: Variant) -> List<Request> {
   claim result.map(request => request.label) == @row.labels
 
   @row.labels.map(label => {
-    Request { label, line: @row.line, wish: @wish(label, footprints.get(label) else "", variant) }
+    Request {
+      label,
+      line: @row.line,
+      wish: @wish(label, footprints.get(label) else Package {}, variant),
+    }
   })
 }
 
-pub fn Entry.wish(self, label: Text, footprint: Str, variant: Variant) -> Wish {
+pub fn Entry.wish(self, label: Text, footprint: Package, variant: Variant) -> Wish {
   reading = @readings[parts.kind_of(label)]
   var offer = Offer { part: reading.part, doubts: @row.doubts + reading.doubts }
   match @note.effect(label, variant) {
@@ -102,8 +108,13 @@ fn Offer.swap_value(edit self, value: Str) {
 }
 
 // Without a package, a 0402 and a 0805 of one value would be bought as one part.
-fn Offer.fill_in_package(edit self, footprint: Str) {
-  if @part.package == "" { @part.package = footprint }
+fn Offer.fill_in_package(edit self, footprint: Package) {
+  if @part.package == "" {
+    @part.package = footprint.name
+    @part.ratings.extend(footprint.ratings)
+    @part.tidy_ratings()
+  }
+
   if @part.package == "" and @part.number == "" and @part.value is :amount(_) {
     @doubts.push("Neither the list nor the layout gives its package.")
   }

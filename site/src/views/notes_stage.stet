@@ -2,6 +2,7 @@
 import fields
 import extra/data_table { Column, column }
 import ../rules/labels
+import ../rules/package_cells { Package }
 import ../rules/requests { Entry }
 import ../rules/variants { Variant }
 import ../rules/verdicts { State }
@@ -108,7 +109,7 @@ fn effects_in(entry: Entry, variant: Variant) -> List<Effect> {
 
 fn describe(entry: Entry, label: Text, variant: Variant) -> (State, Text) {
   if entry.note.effect(label, variant) is :unclear(_) { return (:conflict, "Unclear") }
-  match entry.wish(label, "", variant) {
+  match entry.wish(label, Package {}, variant) {
     :fit(offer) if offer.is_swapped => (:fitted, "Use {offer.part.name()}")
     :fit(_) => (:fitted, "Fit")
     :omit | :elsewhere => (:empty, "Omit")
