@@ -5,6 +5,7 @@ import ./labels
 import ./order_sheet
 import ./outcome { Outcome }
 import ./parts_list
+import ./placement
 
 // One variant of 100 boards. If no positions are given, each label has one.
 fn board(list: Str, positions: Str = "") -> Outcome {
@@ -20,6 +21,10 @@ fn ordered(done: Outcome) -> List<Text> {
     names = labels.condense(used[line.part].labels.keys())
     "{line.part.text()} | {names} | {line.placements} {line.spares} {line.quantity}"
   })
+}
+
+fn machine_rows(done: Outcome) -> List<Text> {
+  placement.machine_csv(done.builds[0]).lines()[1..].map(line => Text(line))
 }
 
 test "a rating beside the package is ordered" {
@@ -41,6 +46,34 @@ test "so is a tolerance or a material" {
   done = board("Ref,Value,Package\nR1,1k,0402 1%\nR2,1k,0402 5%\nC1,1u,1206 tantalum\nC2,1u,1206")
   expect done.order.map(line => line.part.text())
     == ["1 kΩ · 0402 · 1%", "1 kΩ · 0402 · 5%", "1 µF · 1206", "1 µF · 1206 · TANTALUM"]
+}
+
+test "fuses and LEDs are told apart by their notes" {
+  done = board("""
+    Ref,Value,Package,Note
+    F1,PTC,1206,500mA
+    F2,PTC,1206,2A
+    F3,PTC,1206,0.5A
+    D1,LED,0603,red
+    D2,LED,0603,green
+    D3,LED,0603,near the switch
+    """)
+  expect ordered(done) == [
+    "LED · 0603 | D3 | 100 2 4000",
+    "LED · 0603 · GREEN | D2 | 100 2 4000",
+    "LED · 0603 · RED | D1 | 100 2 4000",
+    "PTC · 1206 · 2 A | F2 | 100 2 4000",
+    "PTC · 1206 · 500 mA | F1, F3 | 200 2 4000",
+  ]
+  expect done.is_order_final()
+  expect machine_rows(done) == [
+    "D1,0.00,0.00,,Top,LED RED,0603",
+    "D2,0.00,0.00,,Top,LED GREEN,0603",
+    "D3,0.00,0.00,,Top,LED,0603",
+    "F1,0.00,0.00,,Top,PTC 500 mA,1206",
+    "F2,0.00,0.00,,Top,PTC 2 A,1206",
+    "F3,0.00,0.00,,Top,PTC 500 mA,1206",
+  ]
 }
 
 // What follows writes a capacitor's ratings into any cells that the page uses.
