@@ -6,12 +6,17 @@ import ./order_sheet
 import ./outcome { Outcome }
 import ./parts_list
 import ./placement
+import ./variants { Variant }
 
 // One variant of 100 boards. If no positions are given, each label has one.
-fn board(list: Str, positions: Str = "") -> Outcome {
+fn board(list: Str, positions: Str = "", variant: Str = "Standard") -> Outcome {
   listed = parts_list.read(list, []).rows.flat_map(row => row.labels)
   usual = "Ref,X,Y\n" + listed.map(label => "{label},0,0\n").join("")
-  Outcome(Job { parts_text: list, positions_text: if positions == "" { usual } else { positions } })
+  Outcome(Job {
+    parts_text: list,
+    positions_text: if positions == "" { usual } else { positions },
+    variants: [Variant { id: 1, name: variant, boards: 100 }],
+  })
 }
 
 // Each line's part and labels, and then its placements, spares and quantity.
@@ -141,4 +146,50 @@ test "a part is ordered with all of its ratings, in whichever cells they're writ
   )
   expect done.is_order_final()
   expect Set.of(done.order.map(line => line.part.text())) == Set.of([first.part(), second.part()])
+}
+
+// And this writes ratings into prose, as people do.
+
+table Mention | written: Str | read: Str | is_color: Bool {
+  tolerance   | "±5%"        | "5%"      | false
+  voltage     | "3V3"        | "3.3 V"   | false
+  power       | "1/8W"       | "125 mW"  | false
+  current     | "0.5 A"      | "500 mA"  | false
+  capitals    | "750MA"      | "750MA"   | false
+  amber       | "Amber"      | "AMBER"   | true
+  white       | "white"      | "WHITE"   | true
+  blue        | "藍"         | "藍"      | true
+}
+
+table Wording | before: Str  | after: Str {
+  bare        | ""           | ""
+  sentence    | "Must be "   | "."
+  bracketed   | "near U1A (" | ")"
+  headed      | "type:"      | "!"
+  hyphenated  | "spec-"      | "-rated"
+  chinese     | "規格"       | "。"
+}
+
+fn Wording.of(self, text: Str) -> Text { "{@before}{text}{@after}" }
+
+test "a part that has only a name is ordered with just the ratings in its note" (
+  mentions: Map<Mention, Wording>,
+  is_led: Bool,
+  variant: Mention,
+) {
+  // The variant is named like a rating, and the note names it too.
+  said = Mention.all.filter(each => mentions.has(each) and each != variant)
+  note = said.map(each => mentions[each].of(each.written)) + ["{variant.written} only"]
+  row = if is_led { "D1\tLED" } else { "F1\tPTC" }
+  done = board("Ref\tValue\tNote\n{row}\t{note.join("; ")}", variant: variant.written)
+  expect done.is_order_final()
+  expect done.order[0].part.ratings.map(rating => rating.text())
+    == said.filter(each => is_led or not each.is_color).map(each => Text(each.read))
+}
+
+test "a number's rating in prose is either ordered or reported" (wording: Wording) {
+  column = each("Note", "Description")
+  rating = each(Mention.tolerance, :voltage, :power)
+  done = board("Ref\tValue\tPackage\t{column}\nC1\t1u\t0402\t{wording.of(rating.written)}")
+  expect not done.is_order_final() or done.order[0].part.ratings_text() == rating.read
 }
