@@ -84,12 +84,7 @@ fn known_phrases() -> List<Word> {
 
 // Only the row's own labels count as labels, so "close to U1" stays a remark.
 pub fn split(note: Str, variants: [Variant], row_labels: [Text]) -> List<Word> {
-  names = variants.map(variant => Word {
-    text: variant.word(),
-    meaning: :variant,
-    variant_id: variant.id,
-  })
-
+  names = names_of(variants)
   text =
     unicode.nfkc(note).replace("–", "-").replace("—", "-").replace("~", "-").replace(" - ", "-")
   var words = List<Word>(), rest = text.trim_start_chars(gaps)
@@ -100,6 +95,24 @@ pub fn split(note: Str, variants: [Variant], row_labels: [Text]) -> List<Word> {
   }
 
   words
+}
+
+// A variant may be named 12V or Red, so its name is taken out before a note is searched for those.
+pub fn without_variants(note: Str, variants: [Variant]) -> Text {
+  names = names_of(variants)
+  var kept = "", rest = unicode.nfkc(note)
+  while rest != "" {
+    name = longest_at_start(rest.lower_ascii(), names)
+    size = name?.text.size else max(run_of(rest, ".").size, rest.first_chars(1).size)
+    kept.add(if name is none { rest.first_bytes(size) } else { ";" })
+    rest = rest.last_bytes(rest.size - size)
+  }
+
+  kept
+}
+
+fn names_of(variants: [Variant]) -> List<Word> {
+  variants.map(variant => Word { text: variant.word(), meaning: :variant, variant_id: variant.id })
 }
 
 fn next_word(rest: Str, names: [Word], row_labels: [Text]) -> Word {

@@ -18,6 +18,7 @@ test "a rating is found wherever it's written in the cell" {
 
 expect parted("SOD123 40V 500mA") == "SOD-123 | 40 V | 500 mA"
 expect parted("F_1206_500mA") == "1206 | 500 mA"
+expect parted("LED_0603_Red", kind: :diode) == "0603 | RED"
 expect parted("3225 12pF", kind: :crystal) == "3225 | 12PF"
 expect parted("Tantalum 16V") == "TANTALUM | 16 V"
 expect parted("0402 16V tol:10%") == "0402 | 16 V | 10% | TOL"

@@ -1,10 +1,12 @@
 // Works out which Part a row's cells describe. Ratings turn up in any of them, as in "10k/1%".
 import ./amounts { Unit }
 import ./cell_words { is_empty, is_size, tidy, words_of }
+import ./note_words { without_variants }
 import ./package_cells
 import ./packages
 import ./parts { Figure, Kind, Part }
-import ./ratings { is_idle, is_rating, rating_of }
+import ./ratings { is_idle, rating_of }
+import ./variants { Variant }
 
 // A row's cells, as they were written.
 pub data Cells {
@@ -23,7 +25,7 @@ const strike_words: List<Text> = [
   "DNP", "DNI", "DNF", "NC", "NOPOP", "不上件", "不焊", "不貼", "空貼",
 ]
 
-pub fn read(cells: Cells, kind: Kind, note: Str = "") -> Reading {
+pub fn read(cells: Cells, kind: Kind, note: Str = "", variants: [Variant] = []) -> Reading {
   value = if is_empty(cells.value) { cells.description } else { cells.value }
   all_words = words_of(value)
   is_unsure = may_be_closed(all_words, kind)
@@ -47,9 +49,11 @@ pub fn read(cells: Cells, kind: Kind, note: Str = "") -> Reading {
   }
 
   if kind.unit is some(unit) { reading.take_amount(words, unit) }
-  if value != cells.description { reading.take_description(cells.description) }
-  reading.check_prose("description", cells.description)
-  reading.check_prose("note", note)
+  if value != cells.description { reading.take_description(cells.description, variants) }
+  remarks = without_variants(note, variants)
+  reading.take_note(remarks)
+  reading.check_prose("description", without_variants(cells.description, variants))
+  reading.check_prose("note", remarks)
   if not reading.part.is_named() { reading.doubts.push("The row has no value or part number.") }
   reading.part.tidy_ratings()
   reading
@@ -90,7 +94,7 @@ fn Reading.take_package(edit self, package: Str) {
 
 // A description is prose, such as "3.3V rail, X7R", so it only fills in what other cells left out.
 // But where a name is all there is to go by, it may be what tells a red LED from a green one.
-fn Reading.take_description(edit self, description: Str) {
+fn Reading.take_description(edit self, description: Str, variants: [Variant]) {
   if is_empty(description) { return }
   if @part.value is :words(_) {
     if @part.number == "" { @part.ratings.push(:words(tidy(description))) }
@@ -98,13 +102,24 @@ fn Reading.take_description(edit self, description: Str) {
   }
 
   given = @part.ratings
-  for word in words_of(description) {
-    rating = rating_of(word)
-    if is_rating(rating, @part.kind) and not given.any(other => has_same_unit(other, rating)) {
-      @part.ratings.push(rating)
-    }
+  for rating in ratings.in_prose(without_variants(description, variants), @part.kind) {
+    if not given.any(other => has_same_unit(other, rating)) { @part.ratings.push(rating) }
+  }
 
-    if is_size(word) and @part.package == "" { @part.package = packages.tidy(word) }
+  if @part.package == "" and words_of(description).first_where(is_size) is some(size) {
+    @part.package = packages.tidy(size)
+  }
+}
+
+// Where a name is all there is to go by, the note may be what tells a 500 mA fuse from a 2 A one.
+fn Reading.take_note(edit self, note: Str) {
+  :words(name) = @part.value else return
+  if @part.number != "" { return }
+  @part.ratings.append(ratings.measures_in(note))
+
+  // An LED may have a label that doesn't say so, such as DS1.
+  if @part.kind == :diode or (@part.kind == :other and words_of(name).has("LED")) {
+    @part.ratings.append(ratings.colors_in(note))
   }
 }
 
@@ -112,9 +127,8 @@ fn Reading.take_description(edit self, description: Str) {
 // voltage or a current below the part's own is taken to be the circuit's.
 fn Reading.check_prose(edit self, column: Str, prose: Str) {
   if @part.value is :words(_) or @part.number != "" { return }
-  for word in words_of(prose) {
-    rating = rating_of(word)
-    if not is_rating(rating, @part.kind) or @part.ratings.has(rating) { continue }
+  for rating in ratings.in_prose(prose, @part.kind) {
+    if @part.ratings.has(rating) { continue }
     if rating is :amount(amount) and amount.unit is :volt | :amp {
       is_covered = @part.ratings.any(
         other => has_same_unit(other, rating) and other.sort_key() > rating.sort_key()

@@ -88,3 +88,22 @@ test "a thermistor, an array and a resistor of one value are three parts" {
     ["R1", "RT1", "RN1"].map(label => read(Cells { value: "10k" }, parts.kind_of(label)).part)
   ).size == 3
 }
+
+test "a note's ratings are taken only where there's a name and no part number" {
+  expect read(Cells { value: "PTC", number: "MF-R" }, :fuse, note: "2A").part.ratings.is_empty()
+  expect read(Cells { value: "1u" }, :inductor, note: "2A").part.ratings.is_empty()
+}
+
+test "a color is a rating only on a diode or an LED" {
+  expect read(Cells { value: "LED" }, parts.kind_of("DS1"), note: "red").part.text() == "LED · RED"
+  expect read(Cells { value: "Header" }, :connector, note: "red wire").part.text() == "HEADER"
+}
+
+test "a variant's name isn't taken for a number's rating either" {
+  models = [Variant { id: 1, name: "12V", boards: 1 }]
+  cells = Cells { value: "1u", description: "not on 12v" }
+  reading = read(cells, :capacitor, note: "omit on 12V", variants: models)
+  expect reading.part.ratings.is_empty() and reading.doubts.is_empty()
+  expect read(Cells { value: "ZENER" }, :diode, note: "5.12V", variants: models).part.text()
+    == "ZENER · 5.12 V"
+}

@@ -33,7 +33,7 @@ pub fn Entry.new(row: Row, variants: [Variant]) -> Entry {
   for label in row.labels {
     kind = parts.kind_of(label)
     if not readings.has(kind) {
-      readings[kind] = part_reading.read(row.cells, kind, note: row.note)
+      readings[kind] = part_reading.read(row.cells, kind, note: row.note, variants: variants)
     }
   }
 
