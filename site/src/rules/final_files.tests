@@ -81,6 +81,18 @@ test "fuses and LEDs are told apart by their notes" {
   ]
 }
 
+test "parts with different numbers are ordered apart" {
+  done = board("""
+    Designator,Comment,Footprint,{each("Manufacturer Part", "Mfg P/N", "Part #")}
+    C1,100nF,C0402,CL05B104KO5NNNC
+    C2,100nF,C0402,CL05B104KB54PNC
+    """)
+  expect ordered(done) == [
+    "100 nF · 0402 · CL05B104KB54PNC | C2 | 100 50 10000",
+    "100 nF · 0402 · CL05B104KO5NNNC | C1 | 100 50 10000",
+  ]
+}
+
 // What follows writes a capacitor's ratings into any cells that the page uses.
 
 table Rating | written: Str | read: Str {
