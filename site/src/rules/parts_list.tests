@@ -87,3 +87,12 @@ test "no column that may hold a rating is passed over" {
   cells = rows("Ref,Part,Value,Working Voltage,Mfr Part Number 1\nC1,X7R cap,1u,50V,CL10")[0].cells
   expect cells == Cells { value: "1u", ratings: "50V", number: "CL10", description: "X7R cap" }
 }
+
+test "a part number is found however its heading is put together" {
+  whose = each("", "Manufacturer ", "Mfr. ", "MFG_")
+  heading = "{whose}{each("Part", "Part #", "Part＃", "P/N", "PN", "Part No.", "Part Number")}"
+  cells = rows("Ref,Part,{heading}\nC1,1u,CL10")[0].cells
+
+  // A plain Part is the value, even beside another.
+  expect cells == Cells { value: "1u", number: if heading == "Part" { "" } else { "CL10" } }
+}
