@@ -35,7 +35,8 @@ pub fn role_of(key: Str) -> Role {
     "qty" | "quantity" | "count" | "數量" | "用量" => :quantity
     "package" | "pkg" | "footprint" | "pcbfootprint" | "case" | "size" | "封裝" => :package
     "spec" | "tol" | "power" | "color" | "colour" => :ratings
-    "mpn" | "pn" | "mfrpart" | "mfrpn" | "lcsc" | "lcscpart" | "型號" => :number
+    "mpn" | "pn" | "lcsc" | "lcscpart" | "型號" => :number
+    "manufacturerpart" | "manufacturerpn" | "mfrpart" | "mfrpn" | "mfgpart" | "mfgpn" => :number
     "description" | "desc" | "描述" | "說明" | "品名" | "品名規格" => :description
     "note" | "notes" | "remark" | "remarks" | "comments" | "variant" | "variants" | "備註"
       | "備注" => :note

@@ -29,10 +29,12 @@ pub const label_headings: List<Text> = [
   "零件位置", "插件位置",
 ]
 
-// Headings are compared in this form, in which "Center-X(mm)" is "centerx".
+// Headings are compared in this form, in which "Center-X(mm)" is "centerx". "Part #" is
+// "partno", since a plain "Part" is something else.
 pub fn heading_key(heading: Str) -> Text {
   (name, _) = unicode.nfkc(heading).lower_ascii().cut('(')
-  name.split_in(ascii_set(" \t.-_/#:")).map(piece => Text(piece)).join("")
+  key = name.split_in(ascii_set(" \t.-_/#:")).map(piece => Text(piece)).join("")
+  if key == "part" and name.trim_start_chars(ascii_set("# ")).has('#') { "partno" } else { key }
 }
 
 // The headings are the first line that has one for the labels and another that `is_known`. Columns
