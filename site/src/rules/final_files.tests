@@ -93,6 +93,37 @@ test "parts with different numbers are ordered apart" {
   ]
 }
 
+test "a bottom part is placed on the bottom, where the table says" {
+  positions = each(
+    "位號,X座標（mil）,Y座標（mil）,旋轉角度,層別\nR1,1000,2000,90,Bottom",
+    "單位:mil\nRef,X,Y,Rotate,Top/Bottom\nR1,1000,2000,90,Bottom",
+    "Ref,X(mil),Y(mil),Orient.,Side\nR1,1000,2000,90,Bottom",
+  )
+  done = board("Ref,Value,Package\nR1,10k,0402", positions: positions)
+  expect done.is_order_final()
+  expect machine_rows(done) == ["R1,25.40,50.80,90,Bottom,10 kohm,0402"]
+}
+
+const two_resistors: Str = "Ref,Value,Package\nR1-R2,10k,0402"
+
+test "a side or a unit that wasn't read is reported" {
+  (positions, column) = each(
+    ("Ref,X,Y,Rot,Where\nR1,1,2,90,Top\nR2,3,4,0,Bottom", "“Where”"),
+    ("Ref,X(cm),Y(cm)\nR1,1,2\nR2,3,4", "“X(cm)”"),
+  )
+  done = board(two_resistors, positions: positions)
+  expect done.layout.snags.map(snag => (snag.line, snag.why.contains(column))) == [(1, true)]
+  expect not done.is_order_final() and not done.is_final(done.builds[0])
+}
+
+test "any other column that's not used isn't" {
+  done =
+    board(two_resistors, positions: "Ref,X,Y,Rot,Description\nR1,1,2,90,pull-up\nR2,3,4,0,pull-up")
+  expect done.is_order_final()
+  expect machine_rows(done)
+    == ["R1,1.00,2.00,90,Top,10 kohm,0402", "R2,3.00,4.00,0,Top,10 kohm,0402"]
+}
+
 // What follows writes a capacitor's ratings into any cells that the page uses.
 
 table Rating | written: Str | read: Str {
