@@ -236,3 +236,75 @@ test "a number's rating in prose is either ordered or reported" (wording: Wordin
   done = board("Ref\tValue\tPackage\t{column}\nC1\t1u\t0402\t{wording.of(rating.written)}")
   expect not done.is_order_final() or done.order[0].part.ratings_text() == rating.read
 }
+
+// And this writes a table of positions, under headings that the page may or may not know.
+
+// `two_inches` is that length in the unit.
+table Length | written: Str | two_inches: Str | is_known: Bool {
+  metric     | "mm"         | "50.8"          | true
+  thou       | "MIL"        | "2000"          | true
+  inch       | "inch"       | "2"             | true
+  centi      | "cm"         | "5.08"          | false
+  micro      | "µm"         | "50800"         | false
+  chinese    | "英吋"       | "2"             | false
+}
+
+table Above | before: Str {
+  english   | "## Unit = "
+  chinese   | "單位:"
+  wide      | "單位："
+  second    | "版本:A 單位:"
+}
+
+type Brackets = round | wide | square
+
+// Each axis may have a unit of its own.
+type Units = above(Above, Length) | headings(Brackets, x: Length, y: Length)
+
+table SideHeading | written: Str | is_known: Bool {
+  side            | "Side"       | true
+  both            | "Top/Bottom" | true
+  chinese         | "層別"       | true
+  other           | "Where"      | false
+  blank           | ""           | false
+}
+
+table Face | written: Str | read: Str {
+  top      | "Top"        | "Top"
+  front    | "正面"       | "Top"
+  bottom   | "B"          | "Bottom"
+  back     | "背面"       | "Bottom"
+}
+
+fn Brackets.holding(self, unit: Length) -> Text {
+  match self {
+    :round => "({unit.written})"
+    :wide => "（{unit.written}）"
+    :square => " [{unit.written}]"
+  }
+}
+
+test "a machine file has the table's places and sides, or else there's no such file" (
+  units: Units,
+  side: SideHeading,
+  first: Face,
+  second: Face,
+) {
+  (axes, x, y) = match units {
+    :above(line, unit) => ("{line.before}{unit.written}\nRef,X,Y", unit, unit)
+    :headings(brackets, x, y) => ("Ref,X{brackets.holding(x)},Y{brackets.holding(y)}", x, y)
+  }
+
+  place = "{x.two_inches},{y.two_inches}"
+  done = board(
+    two_resistors,
+    positions: "{axes},{side.written}\nR1,{place},{first.written}\nR2,{place},{second.written}",
+  )
+  is_all_on_top = first.read == "Top" and second.read == "Top"
+  expect done.is_final(done.builds[0])
+    == (x.is_known and y.is_known and (side.is_known or is_all_on_top))
+  if done.is_final(done.builds[0]) {
+    expect machine_rows(done)
+      == ["R1,50.80,50.80,,{first.read},10 kohm,0402", "R2,50.80,50.80,,{second.read},10 kohm,0402"]
+  }
+}
