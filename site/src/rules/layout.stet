@@ -1,4 +1,5 @@
 // Reads the layout's table of positions.
+import unicode
 import ./labels
 import ./package_cells
 import ./parts { Figure }
@@ -37,13 +38,21 @@ table LengthUnit | millimeters: F64 {
   inch           | 25.4
 }
 
+// Lengths that aren't converted. A line such as "單位:研發部" names a department, and not a unit.
+const other_units: List<Text> = [
+  "cm", "um", "μm", "nm", "micron", "microns", "centimeters", "公分", "微米", "英吋", "英寸", "吋",
+  "密耳",
+]
+
 fn role_of(key: Str) -> Role? {
   if sheet.label_headings.has(key) { return :label }
-  match key {
+  match key.cut('[').0 {
     "x" | "posx" | "midx" | "centerx" | "centrex" | "xpos" | "symx" | "x座標" | "x坐標" => :x
     "y" | "posy" | "midy" | "centery" | "centrey" | "ypos" | "symy" | "y座標" | "y坐標" => :y
     "rot" | "rotation" | "angle" | "orientation" | "symrotate" | "角度" => :rotation
+    "rotate" | "orient" | "旋轉角度" => :rotation
     "side" | "layer" | "tb" | "mirror" | "symmirror" | "層" | "板面" | "面" => :side
+    "topbottom" | "層別" => :side
     "footprint" | "package" | "pattern" | "symname" | "封裝" => :footprint
     "val" | "value" | "comment" | "compvalue" | "數值" => :value
     else => none
@@ -57,7 +66,10 @@ pub fn read(text: Str) -> Layout {
   if column_of(table, :y) is none { return without_headings(table.heading_line) }
 
   columns = Columns(table)
-  var layout = Layout { columns: columns.describe(table), snags: table.snags }
+  var layout = Layout {
+    columns: columns.describe(table),
+    snags: columns.snags(table) + table.snags,
+  }
 
   // A board has thousands of rows, and only a few footprints to read.
   var footprints = Map<(Text, parts.Kind), package_cells.Package>()
@@ -101,12 +113,15 @@ fn column_of(table: Sheet, role: Role) -> Size? {
 }
 
 // `is_mirror` is for a side column that says YES for the bottom, and is blank or NO for the top.
-type Columns { by_role: List<Size?>, unit: LengthUnit, is_mirror: Bool }
+type Columns { by_role: List<Size?>, x_unit: LengthUnit, y_unit: LengthUnit, is_mirror: Bool }
 
 fn Columns.new(table: Sheet) -> Columns {
+  own_y_unit = unit_named_in(heading_of(table, :y))
+  x_unit = unit_named_in(heading_of(table, :x)) else unit_above(table) else own_y_unit else :mm
   Columns {
     by_role: Role.all.map(role => column_of(table, role)),
-    unit: unit_named_in(heading_of(table, :x)) else unit_in_preamble(table.preamble) else :mm,
+    x_unit,
+    y_unit: own_y_unit else x_unit,
     is_mirror: sheet.heading_key(heading_of(table, :side)).ends_with("mirror"),
   }
 }
@@ -121,24 +136,96 @@ fn Columns.describe(self, table: Sheet) -> List<Column> {
   var columns = table.headings.map(heading => Column { heading, use: none })
   for role in Role.all {
     at = @at(role) else continue
-    columns[at].use = if role is :x | :y { "{role.name} in {@unit.name}" } else { Text(role.name) }
+    columns[at].use = match role {
+      :x => "x in {@x_unit.name}"
+      :y => "y in {@y_unit.name}"
+      else => Text(role.name)
+    }
   }
 
   columns
 }
 
-// KiCad writes "## Unit = mm", and Altium "Units used: mil".
-fn unit_in_preamble(preamble: Str) -> LengthUnit? {
-  for line in preamble.lower_ascii().lines() {
-    (name, some(setting)) = line.cut_in(ascii_set(":=")) else continue
-    if name.contains("unit") and unit_named_in(setting) is some(unit) { return unit }
+// A unit or a side that's passed over would put parts in the wrong place, so it's reported.
+fn Columns.snags(self, table: Sheet) -> List<Snag> {
+  var whys = List<Text>()
+  for heading in [heading_of(table, :x), heading_of(table, :y)] {
+    inside = in_brackets(heading)
+    if inside != "" and unit_named(inside) is none {
+      whys.push("The unit of “{heading}” isn't mm, mil or inch.")
+    }
   }
 
-  none
+  for at, heading in table.headings {
+    if @at(:side) is none and not @by_role.has(at) and holds_sides(table, at) {
+      name = if heading == "" { "Column {at + 1}" } else { "The column “{heading}”" }
+      whys.push("{name} holds sides, but wasn't read. Head it “Side”.")
+    }
+  }
+
+  snags = unknown_units_above(table)
+  if whys.is_empty() {
+    snags
+  } else {
+    snags + [Snag { line: table.heading_line, why: whys.join(" ") }]
+  }
+}
+
+fn in_brackets(heading: Str) -> Text {
+  plain = unicode.nfkc(heading).lower_ascii()
+  (plain.cut_in(ascii_set("([")).1 else "").trim_chars(ascii_set(" )]"))
+}
+
+// Whether a column has nothing but sides in it, and one of them is the bottom.
+fn holds_sides(table: Sheet, column: Size) -> Bool {
+  sides = table.rows
+    .filter(row => not row.is_misaligned and sheet.heading_key(row.cell(column)) != "")
+    .map(row => read_side(row.cell(column), false))
+  sides.has(:bottom) and not sides.has(none)
+}
+
+// What a line above the table gives as its unit.
+data Setting { line: Size, text: Text }
+
+// KiCad writes "## Unit = mm", and Altium "Units used: mil". It may follow another setting.
+fn unit_settings(table: Sheet) -> List<Setting> {
+  var settings = List<Setting>()
+  for above, line in unicode.nfkc(table.preamble).lower_ascii().lines() {
+    pieces = line.split_in(ascii_set(":="))
+    for at in 1..pieces.size {
+      name = pieces[at - 1].trim()
+      is_unit = ["unit", "units", "單位"].any(word => if at == 1 {
+        name.contains(word)
+      } else {
+        name.ends_with(word)
+      })
+
+      if is_unit { settings.push(Setting { line: above + 1, text: pieces[at] }) }
+    }
+  }
+
+  settings
+}
+
+fn unit_above(table: Sheet) -> LengthUnit? {
+  unit_settings(table).filter_map(setting => unit_named_in(setting.text)).first()
+}
+
+// A heading's own unit comes first, so then what's above the table doesn't matter.
+fn unknown_units_above(table: Sheet) -> List<Snag> {
+  if unit_named_in(heading_of(table, :x)) is not none { return [] }
+  unit_settings(table).filter_map(setting => {
+    unit = try words_in(setting.text).first_where(word => other_units.has(word))
+    Snag { line: setting.line, why: "The unit “{unit}” isn't mm, mil or inch." }
+  })
 }
 
 fn unit_named_in(text: Str) -> LengthUnit? {
-  text.lower_ascii().split_in(ascii_set(" \t()=:,;\"")).filter_map(unit_named).first()
+  words_in(text).filter_map(word => unit_named(word)).first()
+}
+
+fn words_in(text: Str) -> List<Text> {
+  unicode.nfkc(text).lower_ascii().split_in(ascii_set(" \t()[]=:,;\"")).map(word => Text(word))
 }
 
 table unit_named(word: Str) -> LengthUnit? {
@@ -151,8 +238,8 @@ table unit_named(word: Str) -> LengthUnit? {
 fn Columns.place_in(self, row: sheet.Row) -> Place? {
   if row.is_misaligned { return none }
   Place {
-    x: try read_length(row.cell(@at(:x)), @unit),
-    y: try read_length(row.cell(@at(:y)), @unit),
+    x: try read_length(row.cell(@at(:x)), @x_unit),
+    y: try read_length(row.cell(@at(:y)), @y_unit),
     rotation: if @at(:rotation) is none { none } else { try read_angle(row.cell(@at(:rotation))) },
     side: if @at(:side) is none { :top } else { try read_side(row.cell(@at(:side)), @is_mirror) },
   }

@@ -74,3 +74,37 @@ test "a title isn't taken for a unit" {
   expect places("Control unit in a box\nRef,X,Y\nR1,1,2") == ["R1 1.0000 2.0000 - top"]
   expect places("Control unit\nUnits used: mil\nRef,X,Y\nR1,100,0") == ["R1 2.5400 0.0000 - top"]
 }
+
+fn reported(text: Str) -> List<Text> { read(text).snags.map(snag => "{snag.line}: {snag.why}") }
+
+test "one axis takes the other's unit if nothing else gives it one" {
+  expect places("Ref,{each("X(mil),Y", "X,Y(mil)")}\nR1,100,200") == ["R1 2.5400 5.0800 - top"]
+  expect read("Ref,X(mil),Y(mm)").columns.map(column => column.use else "-")
+    == ["label", "x in mil", "y in mm"]
+}
+
+test "brackets are reported unless they hold just a unit" {
+  heading = each("Y(in cm)", "Y(0.01 mm)", "Y (mm)(flipped)", "Y（毫米）")
+  expect reported("Title\nRef,X(),{heading}\nR1,1,2")
+    == ["2: The unit of “{heading}” isn't mm, mil or inch."]
+}
+
+test "a length above the table that isn't known is reported, unless the headings have their own" {
+  expect reported("Title\nUnit: cm\nRef,X,Y\nR1,1,2") == ["2: The unit “cm” isn't mm, mil or inch."]
+  expect reported("Unit: cm\nRef,X(mm),Y(mm)\nR1,1,2").is_empty()
+  expect reported("單位:研發部\nRef,X,Y\nR1,1,2").is_empty()
+}
+
+test "a column of sides is reported though some of its cells are blank" {
+  expect reported("Ref,X,Y,\nR1,1,2,\nR2,1,2,bot\nR3,1,2,-")
+    == ["1: Column 4 holds sides, but wasn't read. Head it “Side”."]
+}
+
+test "but not if it holds anything else, is used, or another column gives the side" {
+  text = each(
+    "Ref,X,Y,Rev\nR1,1,2,A\nR2,1,2,B",
+    "Ref,X,Y,Value\nR1,1,2,B",
+    "Ref,X,Y,Side,Where\nR1,1,2,B,B",
+  )
+  expect reported(text).is_empty()
+}

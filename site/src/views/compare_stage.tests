@@ -69,6 +69,22 @@ test "a line that wasn't read keeps the sources from agreeing" {
   expect tab.is_visible("1 to settle") and tab.count(css(".all-clear")) == 0
 }
 
+test "a column of sides that wasn't read is named, and there's no machine file" {
+  tab = open_with(
+    "Ref,Value,Package\nR1-R2,10k,0402",
+    "Ref,X,Y,Rot,Where\nR1,1,2,90,Top\nR2,3,4,0,Bottom",
+  )
+  go_to(tab, "Compare")
+  expect tab.texts(css(".issue > p"))
+    == ["The column “Where” holds sides, but wasn't read. Head it “Side”."]
+  expect tab.is_visible("Layout line 1")
+  go_to(tab, "Placement")
+  expect tab.is_disabled("Machine file")
+  go_to(tab, "Order")
+  tab.click("Download order")
+  expect tab.downloads()[0].name == "Air monitor rev B - order - DRAFT.csv"
+}
+
 test "a link goes to the line in its source" {
   tab = open_compare()
   tab.click("List line 34")
