@@ -32,6 +32,15 @@ fn machine_rows(done: Outcome) -> List<Text> {
   placement.machine_csv(done.builds[0]).lines()[1..].map(line => Text(line))
 }
 
+// What becomes of each position, with the reasons for a conflict.
+fn verdicts_of(done: Outcome) -> List<Text> {
+  done.builds[0].positions.map(position => {
+    :conflict(conflict) =
+      position.verdict else return "{position.label} {position.verdict.state().name}"
+    "{position.label} {conflict.problems[0].title()}. {conflict.text()}"
+  })
+}
+
 test "a rating beside the package is ordered" {
   done = board("""
     Ref,Value,Package
@@ -122,6 +131,19 @@ test "any other column that's not used isn't" {
   expect done.is_order_final()
   expect machine_rows(done)
     == ["R1,1.00,2.00,90,Top,10 kohm,0402", "R2,3.00,4.00,0,Top,10 kohm,0402"]
+}
+
+test "the layout's value is compared though it has a rating" {
+  done = board(
+    "Ref,Value,Package\nR1,10K/1%,0402\nR2,4k7 1%,0402\nC1-C2,0.1uF/16V,0402",
+    positions: "Ref,Val,X,Y\nR1,22K/1%,0,0\nR2,4.7K_1%,2,0\nC1,1uF/16V,4,0\nC2,100nF 16V,6,0",
+  )
+  expect verdicts_of(done) == [
+    "C1 Values disagree. The list says 100 nF, but the layout says 1 µF.",
+    "C2 fitted",
+    "R1 Values disagree. The list says 10 kΩ, but the layout says 22 kΩ.",
+    "R2 fitted",
+  ]
 }
 
 // What follows writes a capacitor's ratings into any cells that the page uses.
