@@ -330,3 +330,43 @@ test "a machine file has the table's places and sides, or else there's no such f
       == ["R1,50.80,50.80,,{first.read},10 kohm,0402", "R2,50.80,50.80,,{second.read},10 kohm,0402"]
   }
 }
+
+// And this writes a resistor's value in both sources, with other words round it.
+
+table Resistance | written: Str | ohms: Int {
+  lettered       | "4k7"        | 4700
+  grouped        | "4,700 ohm"  | 4700
+  pointed        | "4.7K"       | 4700
+  bare           | "100"        | 100
+  large          | "1M"         | 1_000_000
+}
+
+table Extra | written: Str {
+  tolerance | "1%"
+  signed    | "±5 %"
+  power     | "1/16W"
+  size      | "0402"
+  idle      | "RES"
+  drift     | "50ppm"
+}
+
+data ValueCell { before: Extra?, value: Resistance, after: Set<Extra>, gap: Gap, is_joined: Bool }
+
+fn ValueCell.text(self) -> Text {
+  extras = @after.keys().map(extra => Text(extra.written))
+  lead: List<Text> = if @before is some(extra) { [extra.written] } else { [] }
+  (lead + [Text(@value.written)] + extras).join(if @is_joined { "_" } else { @gap.text })
+}
+
+test "a part is fitted just when both sources have the same value, whatever is beside it" (
+  listed: ValueCell,
+  laid_out: ValueCell,
+) {
+  done = board(
+    "Ref\tValue\tPackage\nR1\t{listed.text()}\t0402",
+    positions: "Ref\tX\tY\tValue\nR1\t0\t0\t{laid_out.text()}",
+  )
+  expect verdicts_of(done)[0].starts_with(
+    if listed.value.ohms == laid_out.value.ohms { "R1 fitted" } else { "R1 Values disagree." }
+  )
+}
