@@ -1,5 +1,5 @@
 // Works out which Part a row's cells describe. Ratings turn up in any of them, as in "10k/1%".
-import ./amounts { Unit }
+import ./amounts { Amount, Unit }
 import ./cell_words { is_empty, is_size, tidy, words_of }
 import ./note_words { without_variants }
 import ./package_cells
@@ -61,10 +61,7 @@ pub fn read(cells: Cells, kind: Kind, note: Str = "", variants: [Variant] = []) 
 
 // Finds the value among the words of its cell, and keeps the rest as the package and ratings.
 fn Reading.take_amount(edit self, words: [Text], unit: Unit) {
-  // Alone, 1210 is a resistance. Beside another word, it's a package.
-  (sizes, others) = (words.filter(is_size), words.filter(word => not is_size(word)))
-  candidates = if others.is_empty() { sizes } else { others }
-  values = candidates.filter_map(word => amounts.read(word, unit))
+  values = values_among(words, unit)
   [amount] = values else {
     if @part.is_named() and (values.size > 1 or @part.number == "") {
       @doubts.push(
@@ -76,6 +73,7 @@ fn Reading.take_amount(edit self, words: [Text], unit: Unit) {
   }
 
   @part.value = :amount(amount)
+  (sizes, others) = (words.filter(is_size), words.filter(word => not is_size(word)))
   if others.is_empty() { return }
   for size in sizes { @take_package(packages.tidy(size)) }
   for word in others {
@@ -83,6 +81,23 @@ fn Reading.take_amount(edit self, words: [Text], unit: Unit) {
       @part.ratings.push(rating_of(word))
     }
   }
+}
+
+// Alone, 1210 is a resistance. Beside another word, it's a package.
+fn values_among(words: [Text], unit: Unit) -> List<Amount> {
+  is_all_sizes = words.all(is_size)
+  words
+    .filter(word => is_all_sizes or not is_size(word))
+    .filter_map(word => amounts.read(word, unit))
+}
+
+// The one value in a cell, whatever is written beside it.
+pub fn value_in(cell: Str, unit: Unit) -> Amount? {
+  if cell == "" { return none }
+  if amounts.read(cell, unit) is some(whole) { return whole }
+  [amount] =
+    values_among(words_of(cell).filter(word => not strikes_out(word)), unit) else return none
+  amount
 }
 
 fn Reading.take_package(edit self, package: Str) {

@@ -1,9 +1,9 @@
 // Compares what the two sources say about one position in one variant.
 import fields
 import json { Json }
-import ./amounts
 import ./layout { Spot }
 import ./packages
+import ./part_reading
 import ./parts { Part }
 import ./requests { Offer, Request }
 
@@ -57,6 +57,15 @@ pub fn judge(spots: [Spot], requests: [Request]) -> Verdict {
       and offers[0].doubts.is_empty()
       and is_placed
       and (spots[0].footprint == "" or packages.fits(part.package, spots[0].footprint))
+  }
+
+  // Nor is it fitted where the layout has another value, unless its value depends on the variant.
+  claim if result is :fitted(part)
+      and requests.size == 1
+      and not offers[0].is_swapped
+      and part.value is :amount(listed)
+      and part_reading.value_in(spots[0].value, listed.unit) is some(in_layout) {
+    in_layout == listed
   }
 
   // It's fitted against another row's "omit" only if its own note names this variant.
@@ -145,8 +154,7 @@ fn mismatches(spot: Spot, offer: Offer, is_only_row: Bool) -> List<Problem> {
 // Names are spelled too freely to compare, so only numbers are.
 fn other_value(spot: Spot, part: Part) -> Text? {
   :amount(listed) = part.value else return none
-  if spot.value == "" { return none }
-  in_layout = try amounts.read(spot.value, listed.unit)
+  in_layout = try part_reading.value_in(spot.value, listed.unit)
   if in_layout == listed { none } else { in_layout.text() }
 }
 
