@@ -146,6 +146,29 @@ test "the layout's value is compared though it has a rating" {
   ]
 }
 
+test "a part that's marked as not fitted is neither bought nor placed" {
+  done = board("""
+    Ref,Value,Package,Note
+    R1,10k N/C,0402,
+    R2,10k/N.C.,0402,
+    R3,10k,0402,免上件
+    R4,10k,0402,D.N.P.
+    R5,10k/NI,0402,
+    R6,10k,0402,NP
+    C1,22p NP0,0402,
+    """)
+  expect verdicts_of(done) == [
+    "C1 fitted",
+    "R1 empty",
+    "R2 empty",
+    "R3 empty",
+    "R4 empty",
+    "R5 Row isn't clear. NI may mean that it isn't fitted, or may describe the part.",
+    "R6 Row isn't clear. NP may mean that it isn't fitted, or may describe the part.",
+  ]
+  expect ordered(done) == ["22 pF · 0402 · C0G | C1 | 100 50 10000"] and not done.is_order_final()
+}
+
 // What follows writes a capacitor's ratings into any cells that the page uses.
 
 table Rating | written: Str | read: Str {
