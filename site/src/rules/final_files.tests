@@ -7,6 +7,7 @@ import ./outcome { Outcome }
 import ./parts_list
 import ./placement
 import ./variants { Variant }
+import ./verdicts { State }
 
 // One variant of 100 boards. If no positions are given, each label has one.
 fn board(list: Str, positions: Str = "", variant: Str = "Standard") -> Outcome {
@@ -392,4 +393,47 @@ test "a part is fitted just when both sources have the same value, whatever is b
   expect verdicts_of(done)[0].starts_with(
     if listed.value.ohms == laid_out.value.ohms { "R1 fitted" } else { "R1 Values disagree." }
   )
+}
+
+// And this marks a part as not fitted, in each place that people do.
+
+// A row's label, value and note. The mark goes in place of the star.
+const marked_rows: List<Text> = [
+  "R1\t*\t", "R1\t10k *\t", "R1\t10k/*\t", "R1\t*/10k/1%\t", "R1\t100_*\t", "R1\t10k(*)\t",
+  "C1\t100n/*/C0G\t", "D1\tBAT54 *\t", "D1\tBAT54-*\t", "SW1\tSPST *\t", "SW1\t*\t", "R1\t10k\t*",
+  "R1\t10k\tStandard: *", "R1\t10k\tpull-up, *", "R1\t10k\t(*) for now", "R1\t10k\t備用，*。",
+]
+
+fn state_when_marked(row: Str, mark: Str) -> State {
+  done = board("Ref\tValue\tNote\tPackage\n{row.replace("*", mark)}\t0402")
+  done.builds[0].positions[0].verdict.state()
+}
+
+test "every spelling of a mark does what the usual one does, and never leaves the part fitted" {
+  (mark, usual) = each(
+    ("N/C", "NC"),
+    ("n/c", "NC"),
+    ("N.C.", "NC"),
+    ("N.C", "NC"),
+    ("D.N.P.", "DNP"),
+    ("d.n.p", "DNP"),
+    ("免上件", "不上件"),
+    ("未上件", "不上件"),
+    ("勿上件", "不上件"),
+  )
+  for row in marked_rows {
+    expect (row, state_when_marked(row, mark)) == (row, state_when_marked(row, usual))
+    expect state_when_marked(row, mark) != :fitted
+  }
+
+  for heading in ["Standard", "Fitted", "DNP"] {
+    expect verdicts_of(board("Ref,Value,Package,{heading}\nR1,10k,0402,{mark}")) == ["R1 empty"]
+  }
+}
+
+test "a mark that has other meanings is a conflict wherever it stands" {
+  mark = each("NI", "NP", "np", "ＮＰ")
+  for row in marked_rows {
+    expect (row, state_when_marked(row, mark)) == (row, :conflict)
+  }
 }
