@@ -15,7 +15,7 @@ pub fn tidy(cell: Str) -> Text {
   unicode.words(unicode.nfkc(cell)).map(word => word.upper_ascii()).join(" ")
 }
 
-// Splits a cell at spaces and punctuation, but keeps 4,700 and 1/10W and "50 V" in one piece.
+// Splits a cell at spaces and punctuation, but keeps 4,700, 1/10W, N/C and "50 V" in one piece.
 pub fn words_of(cell: Str, keeps_underscores: Bool = false) -> List<Text> {
   if is_empty(cell) { return [] }
   chars = unicode.nfkc(cell).replace("+/-", "±").replace("±", " ±").char_list()
@@ -42,11 +42,20 @@ fn is_gap(chars: [Char], at: Size) -> Bool {
     (chars.get(at - 1) else ' ').is_digit() and (chars.get(at + 1) else ' ').is_digit()
   match chars[at] {
     ',' => not is_among_digits
+    '/' if is_lone(chars, at - 1, "Nn") and is_lone(chars, at + 1, "Cc") => false
     // A fraction has one digit on top, so 100/1% is a value and a tolerance.
     '/' => not (is_among_digits and (chars.get(at - 2) else ' ') is ' ' | '/' | ',' | '_' | '(')
     '_' | ';' | '(' | ')' | '、' => true
     else => false
   }
+}
+
+// Whether there's one of these letters here, with no other letter or digit beside it.
+fn is_lone(chars: [Char], at: Int, letters: Str) -> Bool {
+  letters.contains("{chars.get(at) else ' '}")
+    and [at - 1, at + 1].all(
+      next => (chars.get(next) else ' ') is not 'a'..='z' | 'A'..='Z' | '0'..='9'
+    )
 }
 
 fn belong_together(number: Str, unit: Str) -> Bool {

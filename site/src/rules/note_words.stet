@@ -3,6 +3,7 @@
 import unicode
 import ./amounts { Unit }
 import ./labels
+import ./marks
 import ./variants { Variant }
 
 pub type Meaning =
@@ -27,7 +28,7 @@ pub data Word { text: Text, meaning: Meaning, variant_id: Int = 0, labels: List<
 fn phrases_for(meaning: Meaning) -> List<Str> {
   match meaning {
     :omit => [
-      "omit", "omitted", "dnp", "dni", "dnf", "dnm", "nc", "n/c", "nm", "nopop", "no pop", "skip",
+      "omit", "omitted", "dnp", "dni", "dnf", "dnm", "nc", "nm", "nopop", "no pop", "skip",
       "remove", "removed", "exclude", "excluded", "empty", "leave off", "leave out", "leave empty",
       "unpopulated", "unfitted", "depopulate", "不上件", "不上", "不焊", "不貼", "不打", "不裝",
       "不插", "空貼", "省略", "不贴",
@@ -72,6 +73,8 @@ fn known_phrases() -> List<Word> {
   for meaning in Meaning.all {
     for text in phrases_for(meaning) { words.push(Word { text, meaning }) }
   }
+
+  for (text, _) in marks.spellings { words.push(Word { text, meaning: :omit }) }
 
   for verb in phrases_for(:fit) {
     for negation in ["not", "no", "don't"] {

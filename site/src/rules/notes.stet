@@ -1,5 +1,6 @@
 // Reads notes such as "omit on basic model". A note that seems to be about fitting is either
 // understood to the last word or reported as unclear, since a guess would build the wrong board.
+import ./marks
 import ./note_words { Meaning, Word }
 import ./variants { Variant }
 
@@ -34,6 +35,7 @@ pub fn read(text: Str, variants: [Variant], row_labels: [Text]) -> Note {
     }
   }
 
+  note.unclear.append(marks.doubts_in(note_words.without_variants(text, variants)))
   note
 }
 

@@ -123,3 +123,10 @@ expect read("omit on lite", models, row).unclear
 test "no note makes it panic or hang" (text: Text, variants: List<Variant>) {
   _ = read(text, variants, row)
 }
+
+test "NP is unclear in every variant, unless it's a variant's name" {
+  expect effects(each("NP", "NP on basic", "omit on basic; NI")) == "? ? ?"
+  expect read("NP only", [Variant { id: 1, name: "NP", boards: 1 }], row).unclear.is_empty()
+}
+
+expect effects(each("Basic: N.C.", "D.N.P. on basic.", "Basic版免上件")) == "omit fit fit"

@@ -1,6 +1,7 @@
 // Works out which Part a row's cells describe. Ratings turn up in any of them, as in "10k/1%".
 import ./amounts { Amount, Unit }
 import ./cell_words { is_empty, is_size, tidy, words_of }
+import ./marks
 import ./note_words { without_variants }
 import ./package_cells
 import ./packages
@@ -40,7 +41,7 @@ pub fn read(cells: Cells, kind: Kind, note: Str = "", variants: [Variant] = []) 
       ratings: package.ratings + words_of(cells.ratings).map(rating_of),
       number,
     },
-    doubts: [],
+    doubts: marks.doubts_in(value),
     is_struck_out: words.size < all_words.size,
   }
 
@@ -162,13 +163,13 @@ fn has_same_unit(a: Figure, b: Figure) -> Bool {
   a is :amount(first) and b is :amount(second) and first.unit == second.unit
 }
 
-fn strikes_out(word: Str) -> Bool { strike_words.has(word.upper_ascii()) }
+fn strikes_out(word: Str) -> Bool { strike_words.has(marks.usual(word).upper_ascii()) }
 
 // On a part with contacts, NC beside a name may mean normally closed.
 fn may_be_closed(words: [Text], kind: Kind) -> Bool {
   kind is :switch | :connector | :other
     and words.size > 1
-    and words.any(word => word.upper_ascii() == "NC")
+    and words.any(word => marks.usual(word) == "nc")
 }
 
 // A value's cell without any word such as NC, which `read` has already taken in.

@@ -107,3 +107,15 @@ test "a variant's name isn't taken for a number's rating either" {
   expect read(Cells { value: "ZENER" }, :diode, note: "5.12V", variants: models).part.text()
     == "ZENER · 5.12 V"
 }
+
+test "N/C is doubted on a switch as NC is, and isn't found inside other words" {
+  expect read(Cells { value: "SPST {each("N/C", "N.C.")}" }, :switch).doubts
+    == read(Cells { value: "SPST NC" }, :switch).doubts
+  expect capacitor(Cells { value: "1n/C0G" }).text() == "1 nF · C0G"
+  expect read(Cells { value: "10N/C" }, :inductor).part.text() == "10 nH · C"
+}
+
+test "NP is doubted beside a part number too, and stays a rating if the part is fitted" {
+  reading = read(Cells { value: "10u NP", number: "UES1" }, :capacitor)
+  expect reading.doubts.size == 1 and reading.part.text() == "10 µF · NP · UES1"
+}

@@ -1,12 +1,13 @@
 // Some lists say what's fitted with a column of ticks, headed "Fitted", "DNP" or a variant's name.
 // Each cell of one is put into words here, and then read along with the row's note.
 import unicode
+import ./marks
 
 pub type Tick = yes | no | blank | unclear
 
 // An X means yes in some offices and no in others.
 pub fn read(cell: Str) -> Tick {
-  match unicode.nfkc(cell).lower_ascii() {
+  match marks.usual(unicode.nfkc(cell)) {
     "" => :blank
     "y" | "yes" | "true" | "fit" | "fitted" | "v" | "o" | "✓" | "✔" | "●" | "是" | "上件" => :yes
     "n" | "no" | "false" | "0" | "-" | "dnp" | "nc" | "not fitted" | "否" | "不上件" => :no
@@ -43,7 +44,7 @@ pub fn note_for_fitted(tick: Tick, cell: Str) -> Text {
 
 // In a column headed "DNP", any mark but a plain no is one, and longer text is a note.
 pub fn note_for_not_fitted(cell: Str) -> Text {
-  match cell.lower_ascii() {
+  match marks.usual(cell) {
     "" | "n" | "no" | "false" | "0" | "-" | "否" => ""
     "y" | "yes" | "true" | "1" | "x" | "v" | "✓" | "是" | "dnp" | "nc" | "不上件" => "DNP"
     else => "DNP {cell}"
