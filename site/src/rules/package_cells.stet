@@ -3,13 +3,13 @@ import unicode
 import ./cell_words { is_size, tidy, words_of }
 import ./packages { Chip }
 import ./parts { Figure, Kind }
-import ./ratings { is_code, is_idle, is_rating, rating_of }
+import ./ratings { is_code, is_idle, is_measure, is_rating, rating_of }
 
 // `name` is tidy.
 pub data Package { name: Text = "", ratings: List<Figure> = [] }
 
 // What follows one of these is part of the name, as it is in "SOIC 16W".
-const families: List<Text> = ["SO", "SOIC", "SOP", "SOT", "SOD", "SC", "TO", "DO", "DIP"]
+const families: List<Text> = ["SO", "SOIC", "SOP", "SOT", "SOD", "SC", "TO", "DO", "DIP", "USB"]
 
 // Beside a chip's size, these only say what it's the size of, or how it's measured.
 const size_words: List<Text> = [
@@ -38,10 +38,11 @@ pub fn read(cell: Str, kind: Kind) -> Package {
   Package { name, ratings: found }
 }
 
-// After a size, a comma isn't a point, as in "0402,16V", and a colon doesn't end a library's name.
+// What follows a size is another word, even in "0402,16V" or "0402-16V". A colon there doesn't end
+// a library's name.
 fn with_size_apart(cell: Str) -> Text {
   plain = unicode.nfkc(cell)
-  (first, some(later)) = plain.cut_in(ascii_set(", ")) else return cell
+  (first, some(later)) = plain.cut_in(ascii_set(", -")) else return cell
   if is_size(first) { "{first} {later.replace(":", " ")}" } else { Text(cell) }
 }
 
@@ -55,7 +56,10 @@ fn beside(chip: Chip, text: Str, kind: Kind) -> List<Figure> {
   var found = List<Text>()
   for word in words_of(packages.without_library(text), keeps_underscores: true) {
     if word.has('_') {
-      found.append(words_of(word).filter(piece => is_known(piece, kind)))
+      found.append(
+        words_of(word)
+          .filter(piece => is_known(piece, kind) or (is_measure(piece) and not is_code(piece)))
+      )
     } else if not is_idle(word) and not describes(chip, word.upper_ascii()) {
       found.push(word)
     }

@@ -8,6 +8,7 @@ test "a rating is found wherever it's written in the cell" {
     "0402 16V",
     "16 V (0402)",
     "0402,16V",
+    "0402-16V",
     "０４０２\u{ff0f}１６Ｖ",
     "C_0402_16V",
     "402 16V",
@@ -18,6 +19,7 @@ test "a rating is found wherever it's written in the cell" {
 
 expect parted("SOD123 40V 500mA") == "SOD-123 | 40 V | 500 mA"
 expect parted("F_1206_500mA") == "1206 | 500 mA"
+expect parted("C_1812_250VAC") == "1812 | 250VAC"
 expect parted("LED_0603_Red", kind: :diode) == "0603 | RED"
 expect parted("3225 12pF", kind: :crystal) == "3225 | 12PF"
 expect parted("Tantalum 16V") == "TANTALUM | 16 V"
@@ -45,7 +47,17 @@ test "a footprint's name is only its size" {
 }
 
 test "another package's name is kept whole" {
-  cell = each("SOIC 16W", "SOIC-16W", "3216A", "3216 A", "BGA A1", "Tantalum", "CP_Elec_8x10_25V")
+  cell = each(
+    "SOIC 16W",
+    "SOIC-16W",
+    "3216A",
+    "3216 A",
+    "BGA A1",
+    "USB 3.0 A",
+    "1206-8",
+    "Tantalum",
+    "CP_Elec_8x10_25V",
+  )
   expect read(cell, :capacitor) == Package { name: packages.tidy(cell) }
 }
 

@@ -3,6 +3,7 @@ import ./amounts { Amount, Unit }
 import ./cell_words { is_empty, is_size, tidy, words_of }
 import ./marks
 import ./note_words { without_variants }
+import ./notes
 import ./package_cells
 import ./packages
 import ./parts { Figure, Kind, Part }
@@ -32,7 +33,7 @@ pub fn read(cells: Cells, kind: Kind, note: Str = "", variants: [Variant] = []) 
   is_unsure = may_be_closed(all_words, kind)
   words = all_words.filter(word => is_unsure or not strikes_out(word))
   number = tidy(cells.number)
-  package = package_cells.read(cells.package, kind)
+  package = package_in(cells.package, kind, variants)
   var reading = Reading {
     part: Part {
       kind,
@@ -58,6 +59,17 @@ pub fn read(cells: Cells, kind: Kind, note: Str = "", variants: [Variant] = []) 
   if not reading.part.is_named() { reading.doubts.push("The row has no value or part number.") }
   reading.part.tidy_ratings()
   reading
+}
+
+// A cell such as "0402 pro only" is doubted as a note that's out of place, whose words aren't
+// ratings.
+fn package_in(cell: Str, kind: Kind, variants: [Variant]) -> package_cells.Package {
+  var package = package_cells.read(cell, kind)
+  if not package.ratings.is_empty() and notes.may_be_note(cell, variants) {
+    package.ratings.retain(rating => ratings.is_rating(rating, kind))
+  }
+
+  package
 }
 
 // Finds the value among the words of its cell, and keeps the rest as the package and ratings.

@@ -119,3 +119,9 @@ test "NP is doubted beside a part number too, and stays a rating if the part is 
   reading = read(Cells { value: "10u NP", number: "UES1" }, :capacitor)
   expect reading.doubts.size == 1 and reading.part.text() == "10 µF · NP · UES1"
 }
+
+test "a note beside the package isn't taken for a rating" {
+  cells = Cells { value: "1k", package: "0402 1% {each("DNP", "pro only")}" }
+  models = [Variant { id: 1, name: "Pro", boards: 1 }]
+  expect read(cells, :resistor, variants: models).part.text() == "1 kΩ · 0402 · 1%"
+}

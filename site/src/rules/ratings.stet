@@ -101,8 +101,9 @@ fn with_gaps(prose: Str) -> Text {
 
 fn is_letter(char: Char) -> Bool { char is 'a'..='z' | 'A'..='Z' }
 
-// A fuse's current may follow T or F, for how fast it blows.
-fn is_measure(word: Str) -> Bool {
+// Whether a word is a number with a rating's unit, however it's spelled. A fuse's current may
+// follow T or F, for how fast it blows.
+pub fn is_measure(word: Str) -> Bool {
   upper = word.upper_ascii()
   lead = ["±", "-", "AC", "DC", "T", "F"].first_where(each => upper.starts_with(each)) else ""
   figure = upper.trim_prefix(lead)
