@@ -1,7 +1,9 @@
 // Reads the layout's table of positions.
 import unicode
+import ./amounts { Amount }
 import ./labels
 import ./package_cells
+import ./part_reading
 import ./parts { Figure }
 import ./ratings { is_rating }
 import ./sheet { Column, Sheet, Snag }
@@ -17,15 +19,15 @@ pub table Side | title: Str {
 // `rotation` is none if the table has no column for it.
 pub data Place { x: Millimeters, y: Millimeters, rotation: Degrees?, side: Side }
 
-// One row of the table. `place` is none if it couldn't be read. `footprint` is tidy, and it and
-// `value` are empty if the table doesn't give them. `ratings` are those beside the footprint.
+// One row of the table. `place` is none if it couldn't be read. `footprint` is tidy, or is empty if
+// the table doesn't give it, and `ratings` are those beside it. `value` is only ever a number.
 pub data Spot {
   label: Text,
   line: Size,
   place: Place?,
   footprint: Text = "",
   ratings: List<Figure> = [],
-  value: Text = "",
+  value: Amount? = none,
 }
 
 pub data Layout { columns: List<Column> = [], spots: List<Spot> = [], snags: List<Snag> = [] }
@@ -71,8 +73,9 @@ pub fn read(text: Str) -> Layout {
     snags: columns.snags(table) + table.snags,
   }
 
-  // A board has thousands of rows, and only a few footprints to read.
+  // A board has thousands of rows, and far fewer footprints and values to read.
   var footprints = Map<(Text, parts.Kind), package_cells.Package>()
+  var values = Map<(Text, parts.Kind), Amount?>()
   for row in table.rows {
     label = labels.tidy(row.cell(columns.at(:label)))
     if label == "" {
@@ -90,7 +93,7 @@ pub fn read(text: Str) -> Layout {
       place: columns.place_in(row),
       footprint: footprint.name,
       ratings: footprint.ratings.filter(rating => is_rating(rating, kind)),
-      value,
+      value: values.get_or_insert_by((value, kind), () => part_reading.value_in(value, kind)),
     })
   }
 
@@ -178,10 +181,14 @@ fn in_brackets(heading: Str) -> Text {
 
 // Whether a column has nothing but sides in it, and one of them is the bottom.
 fn holds_sides(table: Sheet, column: Size) -> Bool {
-  sides = table.rows
-    .filter(row => not row.is_misaligned and sheet.heading_key(row.cell(column)) != "")
-    .map(row => read_side(row.cell(column), false))
-  sides.has(:bottom) and not sides.has(none)
+  var has_bottom = false
+  for row in table.rows {
+    if row.is_misaligned or sheet.heading_key(row.cell(column)) == "" { continue }
+    side = read_side(row.cell(column), false) else return false
+    if side == :bottom { has_bottom = true }
+  }
+
+  has_bottom
 }
 
 // What a line above the table gives as its unit.

@@ -104,6 +104,8 @@ pub fn split(note: Str, variants: [Variant], row_labels: [Text]) -> List<Word> {
 pub fn without_variants(note: Str, variants: [Variant]) -> Text {
   names = names_of(variants)
   var kept = "", rest = unicode.nfkc(note)
+  lower = rest.lower_ascii()
+  if not names.any(name => lower.contains(name.text)) { return rest }
   while rest != "" {
     name = longest_at_start(rest.lower_ascii(), names)
     size = name?.text.size else max(run_of(rest, ".").size, rest.first_chars(1).size)

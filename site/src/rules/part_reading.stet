@@ -105,8 +105,10 @@ fn values_among(words: [Text], unit: Unit) -> List<Amount> {
 }
 
 // The one value in a cell, whatever is written beside it.
-pub fn value_in(cell: Str, unit: Unit) -> Amount? {
-  if cell == "" { return none }
+pub fn value_in(cell: Str, kind: Kind) -> Amount? {
+  unit = try kind.unit
+
+  // This is a value even if it begins like a size, as "1210 ohm" does.
   if amounts.read(cell, unit) is some(whole) { return whole }
   [amount] =
     values_among(words_of(cell).filter(word => not strikes_out(word)), unit) else return none

@@ -62,7 +62,9 @@ pub fn in_prose(prose: Str, kind: Kind) -> List<Figure> {
 // Each voltage, current, power and tolerance in prose, whatever it touches, as in "額定2A。". One
 // that can't be read as a single number, such as 500MA or T2A250V, is kept as words.
 pub fn measures_in(prose: Str) -> List<Figure> {
-  words = words_of(with_gaps(prose))
+  spaced = with_gaps(prose)
+  if not spaced.bytes.any(c => c.is_digit()) { return [] }
+  words = words_of(spaced)
   var found = List<Figure>()
   for at, each in words {
     next = words.get(at + 1) else ""

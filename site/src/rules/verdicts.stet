@@ -3,7 +3,6 @@ import fields
 import json { Json }
 import ./layout { Spot }
 import ./packages
-import ./part_reading
 import ./parts { Part }
 import ./requests { Offer, Request }
 
@@ -64,7 +63,7 @@ pub fn judge(spots: [Spot], requests: [Request]) -> Verdict {
       and requests.size == 1
       and not offers[0].is_swapped
       and part.value is :amount(listed)
-      and part_reading.value_in(spots[0].value, listed.unit) is some(in_layout) {
+      and spots[0].value is some(in_layout) {
     in_layout == listed
   }
 
@@ -92,7 +91,7 @@ pub fn judge(spots: [Spot], requests: [Request]) -> Verdict {
       and offers.size == 1
       and offers[0].doubts.is_empty()
       and spots[0].footprint == offers[0].part.package
-      and spots[0].value == "" {
+      and spots[0].value is none {
     result == :fitted(offers[0].part)
   }
 
@@ -154,7 +153,7 @@ fn mismatches(spot: Spot, offer: Offer, is_only_row: Bool) -> List<Problem> {
 // Names are spelled too freely to compare, so only numbers are.
 fn other_value(spot: Spot, part: Part) -> Text? {
   :amount(listed) = part.value else return none
-  in_layout = try part_reading.value_in(spot.value, listed.unit)
+  in_layout = try spot.value
   if in_layout == listed { none } else { in_layout.text() }
 }
 
