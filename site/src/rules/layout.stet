@@ -1,7 +1,7 @@
 // Reads the layout's table of positions.
-import unicode
 import ./amounts { Amount }
 import ./labels
+import ./length_units { LengthUnit }
 import ./package_cells
 import ./part_reading
 import ./parts { Figure }
@@ -33,18 +33,6 @@ pub data Spot {
 pub data Layout { columns: List<Column> = [], spots: List<Spot> = [], snags: List<Snag> = [] }
 
 type Role = label | x | y | rotation | side | footprint | value
-
-table LengthUnit | millimeters: F64 {
-  mm             | 1.0
-  mil            | 0.0254
-  inch           | 25.4
-}
-
-// Lengths that aren't converted. A line such as "單位:研發部" names a department, and not a unit.
-const other_units: List<Text> = [
-  "cm", "um", "μm", "nm", "micron", "microns", "centimeters", "公分", "微米", "英吋", "英寸", "吋",
-  "密耳",
-]
 
 fn role_of(key: Str) -> Role? {
   if sheet.label_headings.has(key) { return :label }
@@ -119,8 +107,11 @@ fn column_of(table: Sheet, role: Role) -> Size? {
 type Columns { by_role: List<Size?>, x_unit: LengthUnit, y_unit: LengthUnit, is_mirror: Bool }
 
 fn Columns.new(table: Sheet) -> Columns {
-  own_y_unit = unit_named_in(heading_of(table, :y))
-  x_unit = unit_named_in(heading_of(table, :x)) else unit_above(table) else own_y_unit else :mm
+  own_y_unit = length_units.named_in(heading_of(table, :y))
+  x_unit = length_units.named_in(heading_of(table, :x))
+    else length_units.above(table)
+    else own_y_unit
+    else :mm
   Columns {
     by_role: Role.all.map(role => column_of(table, role)),
     x_unit,
@@ -153,8 +144,7 @@ fn Columns.describe(self, table: Sheet) -> List<Column> {
 fn Columns.snags(self, table: Sheet) -> List<Snag> {
   var whys = List<Text>()
   for heading in [heading_of(table, :x), heading_of(table, :y)] {
-    inside = in_brackets(heading)
-    if inside != "" and unit_named(inside) is none {
+    if length_units.is_unknown_in(heading) {
       whys.push("The unit of “{heading}” isn't mm, mil or inch.")
     }
   }
@@ -166,17 +156,17 @@ fn Columns.snags(self, table: Sheet) -> List<Snag> {
     }
   }
 
-  snags = unknown_units_above(table)
-  if whys.is_empty() {
-    snags
-  } else {
-    snags + [Snag { line: table.heading_line, why: whys.join(" ") }]
+  // A heading's own unit comes first, so then what's above the table doesn't matter.
+  var snags = List<Snag>()
+  if length_units.named_in(heading_of(table, :x)) is none {
+    snags.append(length_units.unknown_above(table))
   }
-}
 
-fn in_brackets(heading: Str) -> Text {
-  plain = unicode.nfkc(heading).lower_ascii()
-  (plain.cut_in(ascii_set("([")).1 else "").trim_chars(ascii_set(" )]"))
+  if not whys.is_empty() {
+    snags.push(Snag { line: table.heading_line, why: whys.join(" ") })
+  }
+
+  snags
 }
 
 // Whether a column has nothing but sides in it, and one of them is the bottom.
@@ -189,57 +179,6 @@ fn holds_sides(table: Sheet, column: Size) -> Bool {
   }
 
   has_bottom
-}
-
-// What a line above the table gives as its unit.
-data Setting { line: Size, text: Text }
-
-// KiCad writes "## Unit = mm", and Altium "Units used: mil". It may follow another setting.
-fn unit_settings(table: Sheet) -> List<Setting> {
-  var settings = List<Setting>()
-  for above, line in unicode.nfkc(table.preamble).lower_ascii().lines() {
-    pieces = line.split_in(ascii_set(":="))
-    for at in 1..pieces.size {
-      name = pieces[at - 1].trim()
-      is_unit = ["unit", "units", "單位"].any(word => if at == 1 {
-        name.contains(word)
-      } else {
-        name.ends_with(word)
-      })
-
-      if is_unit { settings.push(Setting { line: above + 1, text: pieces[at] }) }
-    }
-  }
-
-  settings
-}
-
-fn unit_above(table: Sheet) -> LengthUnit? {
-  unit_settings(table).filter_map(setting => unit_named_in(setting.text)).first()
-}
-
-// A heading's own unit comes first, so then what's above the table doesn't matter.
-fn unknown_units_above(table: Sheet) -> List<Snag> {
-  if unit_named_in(heading_of(table, :x)) is not none { return [] }
-  unit_settings(table).filter_map(setting => {
-    unit = try words_in(setting.text).first_where(word => other_units.has(word))
-    Snag { line: setting.line, why: "The unit “{unit}” isn't mm, mil or inch." }
-  })
-}
-
-fn unit_named_in(text: Str) -> LengthUnit? {
-  words_in(text).filter_map(word => unit_named(word)).first()
-}
-
-fn words_in(text: Str) -> List<Text> {
-  unicode.nfkc(text).lower_ascii().split_in(ascii_set(" \t()[]=:,;\"")).map(word => Text(word))
-}
-
-table unit_named(word: Str) -> LengthUnit? {
-  "mm" or "millimeters"      => :mm
-  "mil" or "mils" or "thou"  => :mil
-  "in" or "inch" or "inches" => :inch
-  else                       => none
 }
 
 fn Columns.place_in(self, row: sheet.Row) -> Place? {
@@ -256,7 +195,7 @@ fn read_length(cell: Str, usual_unit: LengthUnit) -> Millimeters? {
   lower = cell.lower_ascii()
   number = lower.trim_end_chars(ascii_set_where(c => c is 'a'..='z' | ' '))
   suffix = lower.trim_prefix(number).trim()
-  unit = if suffix == "" { usual_unit } else { try unit_named(suffix) }
+  unit = if suffix == "" { usual_unit } else { try length_units.named(suffix) }
   Millimeters.from_float((try number.to_float()) * unit.millimeters, :half_even)
 }
 
