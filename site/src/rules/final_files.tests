@@ -1,5 +1,6 @@
 // Takes small boards from their text to the files that are sent out, to check that nothing which
 // the sources say is dropped on the way.
+import json
 import ./job { Job }
 import ./labels
 import ./order_sheet
@@ -168,6 +169,15 @@ test "a part that's marked as not fitted is neither bought nor placed" {
     "R6 Row isn't clear. NP may mean that it isn't fitted, or may describe the part.",
   ]
   expect ordered(done) == ["22 pF · 0402 · C0G | C1 | 100 50 10000"] and not done.is_order_final()
+}
+
+const first_saved_board: Str = embed "first-saved-board.json"
+
+test "a board that the first version saved keeps its decision and its reel size" {
+  done = Outcome(json.decode<Job>(first_saved_board))
+  expect done.is_order_final()
+  expect ordered(done)
+    == ["1 kΩ · 0603 · 1% | R1 | 100 50 5000", "100 nF · 0402 · 16 V | C1 | 100 50 500"]
 }
 
 // What follows writes a capacitor's ratings into any cells that the page uses.

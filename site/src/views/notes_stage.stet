@@ -26,7 +26,7 @@ pub view NotesStage() {
 
   <StageHeader
     title="Apply the variant notes"
-    about="A note about fitting that isn't fully understood becomes a conflict. Other remarks change nothing."
+    about="A note about fitting that isn't fully understood becomes a conflict. Other remarks don't change where a part is fitted."
   />
   <Phrasebook/>
   <Listing
@@ -56,7 +56,8 @@ pub view NotesStage() {
 const phrasebook: List<(Text, Text)> = [
   ("omit on basic model", "Leaves the row off that variant. So does “Basic: DNP”."),
   ("pro only", "Fits it only there, and leaves its positions free for another row."),
-  ("DNP", "Leaves it off every variant. So does “NC”, or a value such as “10k/NC”."),
+  ("DNP", "Leaves it off every variant. So do “NC” and “N/C”, or a value such as “10k/NC”."),
+  ("500mA or red", "Is a rating of a part such as a fuse or an LED, if it has no part number."),
   ("22k on pro", "Uses another value there, with the same package and ratings."),
   ("omit R5-R8 on basic", "Is about just those labels."),
   ("not on basic; 22k on pro", "A semicolon goes between two notes."),

@@ -70,6 +70,20 @@ test "the file has the same order" {
   ]
 }
 
+test "ratings from a package's cell or a note are shown, and keep parts apart" {
+  tab = open_with(
+    "Ref,Value,Package,Note\nC1,100n,0402 16V,\nC2,100n,0402/50V,\nD1,LED,0603,red\nD2,LED,0603,green",
+    "Ref,X,Y\nC1,0,0\nC2,2,0\nD1,4,0\nD2,6,0",
+  )
+  go_to(tab, "Order")
+  expect table_rows(tab).map(row => Text(row.cut_text(" Kept apart").0)) == [
+    "100 nF · 0402 · 16 V Capacitor C1",
+    "100 nF · 0402 · 50 V Capacitor C2",
+    "LED · 0603 · GREEN Diode D2",
+    "LED · 0603 · RED Diode D1",
+  ]
+}
+
 test "an order with conflicts is a draft" {
   tab = open_tab("/")
   go_to(tab, "Order")
