@@ -66,6 +66,8 @@ fn hyphenated(name: Str) -> Text {
 // Whether a package can sit on a footprint. Both are tidy. A footprint's name may say more than the
 // package's, as QFN-32-1EP_5X5MM does, but SOT-23 is not SOT-23-5.
 pub fn fits(package: Str, footprint: Str) -> Bool {
+  claim if package == footprint { result }
+
   wanted = package.split('_').list()
   offered = footprint.split('_').list().map(piece => hyphenated(piece.trim_suffix("-1EP")))
   package == footprint or wanted.all(piece => offered.has(hyphenated(piece)))

@@ -35,3 +35,11 @@ test "it doesn't fit another size" {
   expect not fits(tidy("0603"), tidy("R_0201_0603Metric"))
   expect not fits(tidy("QFN-32_4x4mm"), tidy("QFN-32-1EP_5x5mm"))
 }
+
+test "a chip fits the footprint of its own size, and no other" {
+  for chip in Chip.all {
+    for pads in Chip.all {
+      expect fits(tidy(chip.inch), tidy("C_{pads.inch}_{pads.metric}Metric")) == (chip == pads)
+    }
+  }
+}

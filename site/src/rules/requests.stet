@@ -25,6 +25,8 @@ pub type Wish = fit(Offer) | omit | elsewhere
 pub data Request { label: Text, line: Size, wish: Wish }
 
 pub fn Request.offer(self) -> Offer? {
+  claim if result is some(offer) { @wish == :fit(offer) } else { @wish is :omit | :elsewhere }
+
   if @wish is :fit(offer) { offer } else { none }
 }
 

@@ -59,12 +59,8 @@ pub fn judge(spots: [Spot], requests: [Request]) -> Verdict {
   }
 
   // Nor is it fitted where the layout has another value, unless its value depends on the variant.
-  claim if result is :fitted(part)
-      and requests.size == 1
-      and not offers[0].is_swapped
-      and part.value is :amount(listed)
-      and spots[0].value is some(in_layout) {
-    in_layout == listed
+  claim if result is :fitted(part) and requests.size == 1 and not offers[0].is_swapped {
+    values_agree(spots[0], part)
   }
 
   // It's fitted against another row's "omit" only if its own note names this variant.
@@ -85,17 +81,29 @@ pub fn judge(spots: [Spot], requests: [Request]) -> Verdict {
       })
   }
 
-  // Sources that agree aren't reported.
-  claim if is_placed
-      and requests.size == 1
-      and offers.size == 1
-      and offers[0].doubts.is_empty()
-      and spots[0].footprint == offers[0].part.package
-      and spots[0].value is none {
-    result == :fitted(offers[0].part)
+  // It offers every part that can be bought, unless the layout leaves unclear where that would go.
+  claim if result is :conflict(conflict) {
+    if is_placed or spots.is_empty() {
+      every offer in offers { conflict.options.has(offer.part) == offer.part.is_named() }
+    } else {
+      conflict.options.is_empty()
+    }
   }
 
-  claim if is_placed and not requests.is_empty() and offers.is_empty() { result == :empty }
+  // Sources that agree aren't reported, so a part is fitted whenever the claims above allow it.
+  claim if is_placed
+      and offers is [offer]
+      and offer.doubts.is_empty()
+      and (spots[0].footprint == "" or packages.fits(offer.part.package, spots[0].footprint))
+      and (requests.size > 1 or offer.is_swapped or values_agree(spots[0], offer.part))
+      and (offer.is_by_name or every request in requests { request.wish != :omit }) {
+    result == :fitted(offer.part)
+  }
+
+  // A position that no row wants is empty, unless the layout has it twice or can't be read there.
+  claim if not requests.is_empty() and offers.is_empty() {
+    (result == :empty) == (is_placed or spots.is_empty())
+  }
 
   offered = requests.filter_map(request => request.offer())
   place_problems = layout_problems(spots)
@@ -117,6 +125,10 @@ pub fn judge(spots: [Spot], requests: [Request]) -> Verdict {
   }
 
   :conflict(Conflict { problems, options })
+}
+
+spec fn values_agree(spot: Spot, part: Part) -> Bool {
+  if part.value is :amount(listed) and spot.value is some(in_layout) { in_layout == listed }
 }
 
 fn layout_problems(spots: [Spot]) -> List<Problem> {
