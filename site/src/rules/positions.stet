@@ -32,6 +32,9 @@ pub fn reconcile(spots: [Spot], requests: [Request], decisions: [Decision]) -> L
 
   claim result.all_distinct(position => position.label)
 
+  // No other label does.
+  claim every position in result { is_named(position.label, spots, requests) }
+
   // Each is judged on all that the sources say about it, and on nothing else.
   claim every position in result {
     identical(position.spots, spots.filter(spot => spot.label == position.label))
@@ -50,9 +53,14 @@ fn labels_in(spots: [Spot], requests: [Request]) -> List<Text> {
   claim every spot in spots { result.has(spot.label) }
   claim every request in requests { result.has(request.label) }
   claim result.all_distinct(label => label)
+  claim every label in result { is_named(label, spots, requests) }
 
   all = Set.of(spots.map(spot => spot.label) + requests.map(request => request.label))
   all.keys().sorted_by(labels.sort_key)
+}
+
+spec fn is_named(label: Text, spots: [Spot], requests: [Request]) -> Bool {
+  (any spot in spots { spot.label == label }) or any request in requests { request.label == label }
 }
 
 spec fn Position.is_judged(self, decisions: [Decision]) -> Bool {
@@ -89,6 +97,16 @@ fn settle(label: Text, found: Verdict, decisions: [Decision]) -> Verdict {
         }
     })
 
+  // And the latest decision on it is followed, unless its part isn't on offer.
+  claim every at in 0..decisions.size {
+    if found is :conflict(conflict) and is_latest_answer(decisions, at, label, conflict) {
+      match decisions[at].part {
+        some(part) => result == if conflict.options.has(part) { :fitted(part) } else { found }
+        none => result == :empty
+      }
+    }
+  }
+
   :conflict(conflict) = found else return found
   decision = decisions.last_where(each => each.label == label and each.conflict == conflict)
     else return found
@@ -96,9 +114,19 @@ fn settle(label: Text, found: Verdict, decisions: [Decision]) -> Verdict {
   if conflict.options.has(part) { :fitted(part) } else { found }
 }
 
+spec fn is_latest_answer(decisions: [Decision], at: Int, label: Text, conflict: Conflict) -> Bool {
+  require 0 <= at < decisions.size
+
+  every later in at..decisions.size {
+    (decisions[later].label == label and decisions[later].conflict == conflict) == (later == at)
+  }
+}
+
 pub fn Position.is_settled(self) -> Bool { @found is :conflict(_) and @verdict is not :conflict(_) }
 
 pub fn Position.part(self) -> Part? {
+  claim if result is some(part) { @verdict == :fitted(part) } else { @verdict is not :fitted(_) }
+
   if @verdict is :fitted(part) { part } else { none }
 }
 
