@@ -125,23 +125,61 @@ fn Instruction.omits(self, variant: Variant) -> Bool {
   @action == :omit and (@variant_ids.is_empty() or @variant_ids.has(variant.id))
 }
 
+// These say what a note's instructions ask for. They're for claims, and share no code with
+// `effect`.
+spec fn Instruction.covers(self, label: Text) -> Bool { @labels.size == 0 or @labels.has(label) }
+
+spec fn Instruction.names(self, label: Text, variant: Variant) -> Bool {
+  @covers(label) and @variant_ids.has(variant.id)
+}
+
+pub spec fn Note.says_omit(self, label: Text, variant: Variant) -> Bool {
+  any each in @instructions {
+    each.action == :omit
+      and each.covers(label)
+      and (each.variant_ids.size == 0 or each.variant_ids.has(variant.id))
+  }
+}
+
+pub spec fn Note.says_fit(self, label: Text, variant: Variant) -> Bool {
+  any each in @instructions { each.action != :omit and each.names(label, variant) }
+}
+
+pub spec fn Note.says_use(self, value: Text, label: Text, variant: Variant) -> Bool {
+  any each in @instructions { each.action == :use(value) and each.names(label, variant) }
+}
+
+// Whether it says this of the label in any variant.
+spec fn Note.ever_says(self, action: Action, label: Text) -> Bool {
+  any each in @instructions { each.action == action and each.covers(label) }
+}
+
 pub fn Note.effect(self, label: Text, variant: Variant) -> Effect {
+  spec is_clear = @unclear.is_empty()
+  spec is_omitted = @says_omit(label, variant)
+  spec is_named = @says_fit(label, variant)
+  spec is_silent = is_clear and not is_omitted and not is_named
+
   // A part is never fitted against an instruction to omit it, or on the strength of half a note.
-  claim if result is :fit | :fit_by_name(_) {
-    @unclear.is_empty()
-      and (every each in @instructions { not (each.is_for(label) and each.omits(variant)) })
+  claim if result is :fit | :fit_by_name(_) { is_clear and not is_omitted }
+
+  // It's left off just when an instruction says so, and no other says otherwise.
+  claim (result == :omit) == (is_clear and is_omitted and not is_named)
+  claim (result == :elsewhere) == (is_silent and @ever_says(:only, label))
+
+  // A note about other variants leaves this one fitted, unless it says where to fit the part.
+  claim (result == :fit)
+    == (is_silent and not @ever_says(:only, label) and not @ever_says(:fit, label))
+
+  // It's fitted by name only in a variant that's named, with just the value that's given for it.
+  claim if result is :fit_by_name(given) {
+    is_named and every value: Text { @says_use(value, label, variant) == (given == value) }
   }
 
-  // Nor is one left off unless an instruction says so.
-  claim if result is :omit {
-    any each in @instructions { each.is_for(label) and each.omits(variant) }
+  // And it's fitted there, unless the note contradicts itself.
+  claim if is_clear and is_named and not is_omitted and result is not :fit_by_name(_) {
+    @instructions.count(each => each.action is :use(_) and each.names(label, variant)) > 1
   }
-
-  claim if result is :elsewhere {
-    any each in @instructions { each.is_for(label) and each.action == :only }
-  }
-
-  claim if @instructions.is_empty() and @unclear.is_empty() { result == :fit }
 
   if @unclear.first() is some(why) { return :unclear(why) }
   own = @instructions.filter(each => each.is_for(label))
