@@ -104,6 +104,31 @@ test "parts with different numbers are ordered apart" {
   ]
 }
 
+test "a rating that a part number stood for isn't lost when a note swaps the value" {
+  (row, column) = each(
+    ("100n,,1uF on standard; must be 50V", "note"),
+    ("100n 16V,CAP 50V,1uF on standard", "description"),
+    ("GRM155,CAP 50V,1uF on standard", "description"),
+    ("GRM155 50V,,1uF on standard", "value"),
+  )
+  done = board("Ref,Value,Description,Note,Package,MPN\nC1,{row},0402,GRM155\nC2,1u,,,0402,")
+  expect verdicts_of(done) == [
+    "C1 Row isn't clear. The {column} mentions 50 V, which isn't among the row's ratings.",
+    "C2 fitted",
+  ]
+  expect ordered(done) == ["1 µF · 0402 | C2 | 100 50 10000"]
+}
+
+test "it's no conflict if the rating or the part number stays" {
+  (row, part) = each(
+    ("100n 50V,1uF on standard; must be 50V", "1 µF · 0402 · 50 V"),
+    ("100n,100nF on standard; must be 50V", "100 nF · 0402 · GRM155"),
+    ("100n,must be 50V", "100 nF · 0402 · GRM155"),
+  )
+  done = board("Ref,Value,Note,Package,MPN\nC1,{row},0402,GRM155")
+  expect done.order.map(line => line.part.text()) == [part]
+}
+
 test "a bottom part is placed on the bottom, where the table says" {
   positions = each(
     "位號,X座標（mil）,Y座標（mil）,旋轉角度,層別\nR1,1000,2000,90,Bottom",

@@ -20,8 +20,14 @@ pub data Cells {
 }
 
 // `doubts` are reasons for a person to look before the part is fitted. `is_struck_out` is for a
-// value such as "10k/NC", which says that the part is never fitted.
-pub data Reading { part: Part, doubts: List<Text>, is_struck_out: Bool }
+// value such as "10k/NC", which says that the part is never fitted. `doubts_without_number` count
+// only where a note swaps the value, and so takes the part number away.
+pub data Reading {
+  part: Part,
+  doubts: List<Text>,
+  is_struck_out: Bool,
+  doubts_without_number: List<Text> = [],
+}
 
 const strike_words: List<Text> = [
   "DNP", "DNI", "DNF", "NC", "NOPOP", "不上件", "不焊", "不貼", "空貼",
@@ -54,8 +60,7 @@ pub fn read(cells: Cells, kind: Kind, note: Str = "", variants: [Variant] = []) 
   if value != cells.description { reading.take_description(cells.description, variants) }
   remarks = without_variants(note, variants)
   reading.take_note(remarks)
-  reading.check_prose("description", without_variants(cells.description, variants))
-  reading.check_prose("note", remarks)
+  reading.check_prose(cells, remarks, variants)
   if not reading.part.is_named() { reading.doubts.push("The row has no value or part number.") }
   reading.part.tidy_ratings()
   reading
@@ -154,9 +159,26 @@ fn Reading.take_note(edit self, note: Str) {
 }
 
 // A rating that's only in prose, as in "must be 1%", would otherwise be lost when values merge. A
-// voltage or a current below the part's own is taken to be the circuit's.
-fn Reading.check_prose(edit self, column: Str, prose: Str) {
-  if @part.value is :words(_) or @part.number != "" { return }
+// part number stands for such ratings, and only a note can take it away.
+fn Reading.check_prose(edit self, cells: Cells, remarks: Str, variants: [Variant]) {
+  has_number = @part.number != ""
+  may_merge = if has_number {
+    remarks != "" and @part.kind.unit is not none
+  } else {
+    @part.value is :amount(_)
+  }
+
+  if not may_merge { return }
+
+  var whys = @missed_in("description", without_variants(cells.description, variants))
+    + @missed_in("note", remarks)
+  if @part.value is :words(_) { whys.append(@missed_in("value", cells.value)) }
+  if has_number { @doubts_without_number = whys } else { @doubts.append(whys) }
+}
+
+// A voltage or a current below the part's own is taken to be the circuit's.
+fn Reading.missed_in(self, column: Str, prose: Str) -> List<Text> {
+  var whys = List<Text>()
   for rating in ratings.in_prose(prose, @part.kind) {
     if @part.ratings.has(rating) { continue }
     if rating is :amount(amount) and amount.unit is :volt | :amp {
@@ -169,8 +191,10 @@ fn Reading.check_prose(edit self, column: Str, prose: Str) {
       }
     }
 
-    @doubts.push("The {column} mentions {rating.text()}, which isn't among the row's ratings.")
+    whys.push("The {column} mentions {rating.text()}, which isn't among the row's ratings.")
   }
+
+  whys
 }
 
 fn has_same_unit(a: Figure, b: Figure) -> Bool {

@@ -89,7 +89,7 @@ pub fn Entry.wish(self, label: Text, footprint: Package, variant: Variant) -> Wi
         offer.doubts.push("The value says to omit it, and the note to fit it.")
       }
 
-      if value is some(other) { offer.swap_value(other) }
+      if value is some(other) { offer.swap_value(other, reading) }
     }
   }
 
@@ -98,14 +98,18 @@ pub fn Entry.wish(self, label: Text, footprint: Package, variant: Variant) -> Wi
 }
 
 // The package and ratings stay, but the part number was for the other value.
-fn Offer.swap_value(edit self, value: Str) {
+fn Offer.swap_value(edit self, value: Str, reading: Reading) {
   found = if @part.kind.unit is some(unit) { amounts.read(value, unit) } else { none }
   amount = found else {
     @doubts.push("The note's “{value}” isn't a value that this kind of part can have.")
     return
   }
 
-  if @part.value != :amount(amount) { @part = Part { ..@part, value: :amount(amount), number: "" } }
+  if @part.value != :amount(amount) {
+    @part = Part { ..@part, value: :amount(amount), number: "" }
+    @doubts.extend(reading.doubts_without_number)
+  }
+
   @is_swapped = true
 }
 
