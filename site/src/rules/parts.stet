@@ -76,6 +76,9 @@ Figure is Json
 Part is Json
 
 pub fn Part.tidy_ratings(edit self) {
+  claim every rating: Figure { @ratings.has(rating) == (old @ratings).has(rating) }
+  claim self == Part { ..old self, ratings: @ratings }
+
   @ratings.sort_by(rating => rating.sort_key())
   @ratings.dedup()
 }

@@ -11,7 +11,7 @@ import ./variants { Variant }
 // A row with its value and note read. A row that mixes kinds of label has a Reading for each.
 pub data Entry { row: Row, note: Note, readings: Map<Kind, Reading> }
 
-// `is_by_name` if the note names this variant, and `is_swapped` if it gives another value for it.
+// `is_by_name` if the note names this variant, and `is_swapped` if it gives the value to use there.
 pub data Offer {
   part: Part,
   is_by_name: Bool = false,
@@ -31,6 +31,12 @@ pub fn Request.offer(self) -> Offer? {
 }
 
 pub fn Entry.new(row: Row, variants: [Variant]) -> Entry {
+  claim result.row == row and result.note == notes.read(row.note, variants, row.labels)
+  claim every label in row.labels { result.readings.has(parts.kind_of(label)) }
+  claim every kind, reading in result.readings {
+    reading == part_reading.read(row.cells, kind, note: row.note, variants: variants)
+  }
+
   var readings = Map<Kind, Reading>()
   for label in row.labels {
     kind = parts.kind_of(label)
@@ -76,6 +82,47 @@ fn Entry.requests(self, footprints: Map<Text, Package>, variant: Variant) -> Lis
 }
 
 pub fn Entry.wish(self, label: Text, footprint: Package, variant: Variant) -> Wish {
+  spec listed = @readings[parts.kind_of(label)]
+  spec effect = @note.effect(label, variant)
+
+  // A row leaves a label off just when its note says so, or its value does and the note is silent.
+  claim (result == :omit) == (effect == :omit or (effect == :fit and listed.is_struck_out))
+  claim (result == :elsewhere) == (effect == :elsewhere)
+
+  // Nothing that speaks against a part is lost, so `judge` can't fit it.
+  claim if result is :fit(offer) and offer.doubts.is_empty() {
+    @vouches_for(offer.part, label, variant)
+  }
+
+  claim if result is :fit(offer) {
+    (every why in @row.doubts { offer.doubts.has(why) })
+      and (every why in listed.doubts { offer.doubts.has(why) })
+      and (if effect is :unclear(why) { offer.doubts.has(why) })
+  }
+
+  // Nor is a doubt made up.
+  claim if result is :fit(offer)
+      and @vouches_for(offer.part, label, variant)
+      and effect is not :unclear(_)
+      and (offer.is_swapped or effect is not :fit_by_name(some(_))) {
+    offer.doubts.is_empty()
+  }
+
+  // Each of these lifts one of `judge`'s checks, so only a note that names this variant sets it.
+  claim if result is :fit(offer) { offer.is_by_name == (effect is :fit_by_name(_)) }
+  claim if result is :fit(offer) {
+    if effect is :fit_by_name(some(written))
+        and listed.part.kind.unit is some(unit)
+        and amounts.read(written, unit) is some(amount) {
+      offer.is_swapped and offer.part.value == :amount(amount)
+    } else {
+      not offer.is_swapped and offer.part.value == listed.part.value
+    }
+  }
+
+  // Apart from that value it's the row's own part, even if it's doubted, since a person may fit it.
+  claim if result is :fit(offer) { is_made_from(offer.part, listed.part, footprint) }
+
   reading = @readings[parts.kind_of(label)]
   var offer = Offer { part: reading.part, doubts: @row.doubts + reading.doubts }
   match @note.effect(label, variant) {
@@ -95,6 +142,38 @@ pub fn Entry.wish(self, label: Text, footprint: Package, variant: Variant) -> Wi
 
   offer.fill_in_package(footprint)
   :fit(offer)
+}
+
+// Whether the row asks for this part here, with nothing about it that a person should look at.
+pub spec fn Entry.vouches_for(self, part: Part, label: Text, variant: Variant) -> Bool {
+  @readings.get(parts.kind_of(label)) is some(listed)
+    and @row.doubts.is_empty()
+    and listed.doubts.is_empty()
+    and not listed.is_struck_out
+    and @note.unclear.is_empty()
+    and not @note.says_omit(label, variant)
+    and (every written: Text {
+      if @note.says_use(written, label, variant) {
+        part.kind.unit is some(unit)
+          and amounts.read(written, unit) is some(amount)
+          and part.value == :amount(amount)
+      }
+    })
+    and (part.value == listed.part.value or listed.doubts_without_number.is_empty())
+    and (every rating in listed.part.ratings { part.ratings.has(rating) })
+    and (part.package != "" or part.number != "" or part.value is :words(_))
+}
+
+// A part number goes with its value, and the layout's ratings come only with its footprint.
+spec fn is_made_from(part: Part, listed: Part, footprint: Package) -> Bool {
+  is_filled_in = listed.package == ""
+  part.kind == listed.kind
+    and part.number == (if part.value == listed.value { listed.number } else { "" })
+    and part.package == (if is_filled_in { footprint.name } else { listed.package })
+    and every rating: parts.Figure {
+      part.ratings.has(rating)
+        == (listed.ratings.has(rating) or (is_filled_in and footprint.ratings.has(rating)))
+    }
 }
 
 // The package and ratings stay, but the part number was for the other value.
