@@ -53,24 +53,65 @@ pub fn Entry.has_note(self) -> Bool {
 }
 
 pub fn for_variant(entries: [Entry], spots: [Spot], variant: Variant) -> List<Request> {
-  // Every label of every row is asked about.
+  // Every label of every row is asked about once.
   claim result.map(request => request.label) == entries.flat_map(entry => entry.row.labels)
 
-  footprints =
-    Map.of(spots, spot => (spot.label, Package { name: spot.footprint, ratings: spot.ratings }))
+  // The requests are the rows' wishes for this variant, and nothing else.
+  claim every entry in entries { entry.is_asked_in(result, spots, variant) }
+  claim every request in result {
+    any entry in entries { entry.makes(request, spots, variant) }
+  }
+
+  footprints = footprints_of(spots)
   var requests = List<Request>()
   for at, entry in entries {
     invariant requests.map(request => request.label)
       == entries[..at].flat_map(each => each.row.labels)
+    invariant every each in entries[..at] { each.is_asked_in(requests, spots, variant) }
 
-    requests.append(entry.requests(footprints, variant))
+    own = entry.requests(footprints, variant)
+    prove every i in 0..entry.row.labels.size {
+      own[i].label == entry.row.labels[i] and entry.makes(own[i], spots, variant)
+    }
+
+    prove entry.is_asked_in(own, spots, variant)
+    requests.append(own)
   }
 
   requests
 }
 
+spec fn Entry.is_asked_in(self, requests: [Request], spots: [Spot], variant: Variant) -> Bool {
+  every label in @row.labels {
+    any request in requests { request.label == label and @makes(request, spots, variant) }
+  }
+}
+
+spec fn Entry.makes(self, request: Request, spots: [Spot], variant: Variant) -> Bool {
+  footprint = footprints_of(spots).get(request.label) else Package {}
+  @row.labels.has(request.label)
+    and request.line == @row.line
+    and request.wish == @wish(request.label, footprint, variant)
+}
+
+fn footprints_of(spots: [Spot]) -> Map<Text, Package> {
+  claim every spot in spots { result.has(spot.label) }
+  claim every label, package in result {
+    any spot in spots {
+      spot.label == label and spot.footprint == package.name and spot.ratings == package.ratings
+    }
+  }
+
+  Map.of(spots, spot => (spot.label, Package { name: spot.footprint, ratings: spot.ratings }))
+}
+
 fn Entry.requests(self, footprints: Map<Text, Package>, variant: Variant) -> List<Request> {
   claim result.map(request => request.label) == @row.labels
+  claim every request in result {
+    request.line == @row.line
+      and request.wish
+        == @wish(request.label, footprints.get(request.label) else Package {}, variant)
+  }
 
   @row.labels.map(label => {
     Request {
