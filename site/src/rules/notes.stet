@@ -150,7 +150,7 @@ pub spec fn Note.says_use(self, value: Text, label: Text, variant: Variant) -> B
 }
 
 // Whether it says this of the label in any variant.
-spec fn Note.ever_says(self, action: Action, label: Text) -> Bool {
+pub spec fn Note.ever_says(self, action: Action, label: Text) -> Bool {
   any each in @instructions { each.action == action and each.covers(label) }
 }
 

@@ -34,29 +34,32 @@ pub type Line {
   claim @quantity - @reel < @placements + @spares
 
 pub fn lines(builds: [Build], terms: Terms) -> List<Line> {
-  // Whatever is fitted on a board that's built is ordered as that very part, so it's never merged
-  // with one that has another package or rating. And the same part never gets two lines.
-  claim every build in builds {
-    every position in build.positions {
-      if position.verdict is :fitted(part) and build.variant.boards > 0 {
-        any line in result { line.part == part }
-      }
-    }
-  }
+  claim is_for(result, builds)
 
-  claim result.all_distinct(line => line.part)
-
-  // A line counts every placement of its part in every variant, and has the spares that were
-  // chosen.
+  // A line has the spares and the reel size that were chosen.
   claim every line in result {
-    line.placements == placements_of(line.part, builds)
-      and line.placements > 0
-      and has_spares(line, terms.spares_for(line.part))
-      and line.reel == terms.reel_for(line.part)
+    has_spares(line, terms.spares_for(line.part)) and line.reel == terms.reel_for(line.part)
   }
 
   totals = count_placements(builds)
   totals.keys().sorted_by(part => part.sort_key()).map(part => Line(part, totals[part], terms))
+}
+
+// Whatever is fitted on a board that's built is ordered as that very part, so it's never merged
+// with one that has another package or rating. The same part never gets two lines, and a line
+// counts every placement of its part in every variant.
+pub spec fn is_for(order: [Line], builds: [Build]) -> Bool {
+  has_every_part = every build in builds {
+    every position in build.positions {
+      if position.verdict is :fitted(part) and build.variant.boards > 0 {
+        any line in order { line.part == part }
+      }
+    }
+  }
+
+  has_every_part and order.all_distinct(line => line.part) and every line in order {
+    line.placements == placements_of(line.part, builds) and line.placements > 0
+  }
 }
 
 spec fn placements_of(part: Part, builds: [Build]) -> Int {
@@ -67,7 +70,7 @@ spec fn placements_of(part: Part, builds: [Build]) -> Int {
 }
 
 // Enough spares, and not one more than that.
-spec fn has_spares(line: Line, chosen: Spares) -> Bool {
+pub spec fn has_spares(line: Line, chosen: Spares) -> Bool {
   line.spares >= chosen.at_least
     and line.spares * 100 >= line.placements * chosen.percent
     and (line.spares == chosen.at_least

@@ -4,7 +4,7 @@ import ./layout { Layout }
 import ./order { Build, Line, Terms }
 import ./parts { Part }
 import ./parts_list { PartsList, ReelSize }
-import ./positions
+import ./positions { Decision, Position }
 import ./requests { Entry }
 import ./variants { Variant }
 
@@ -18,6 +18,27 @@ pub data Outcome {
 }
 
 pub fn Outcome.new(job: Job) -> Outcome {
+  // Every row that's read from the job's texts is used, and each variant has a build.
+  claim result.list == parts_list.read(job.parts_text, job.variants)
+  claim result.layout == layout.read(job.positions_text)
+  claim identical(result.entries, result.list.rows.map(row => Entry(row, job.variants)))
+  claim result.builds.map(each => each.variant) == job.variants
+
+  // A build is judged on its own variant's requests, with all of that variant's decisions.
+  claim every each in result.builds { is_reconciled(each, result.entries, result.layout, job) }
+
+  // So nothing is fitted or left off unless the list says so, or a person did for that variant.
+  claim every each in result.builds {
+    every position in each.positions { is_justified(position, each.variant, result.entries, job) }
+  }
+
+  // The order is for these very builds, with the spares and the reel sizes that the job chose.
+  claim order.is_for(result.order, result.builds)
+  claim every line in result.order {
+    order.has_spares(line, chosen_spares(job, line.part))
+      and (if job.reels.get(line.part) is some(typed) { line.reel == typed })
+  }
+
   list = parts_list.read(job.parts_text, job.variants)
   board = layout.read(job.positions_text)
   entries = list.rows.map(row => Entry(row, job.variants))
@@ -29,10 +50,49 @@ pub fn Outcome.new(job: Job) -> Outcome {
   Outcome { list, layout: board, entries, order: order.lines(builds, terms), builds }
 }
 
+spec fn is_reconciled(made: Build, entries: [Entry], board: Layout, job: Job) -> Bool {
+  asked = requests.for_variant(entries, board.spots, made.variant)
+  own = job.decisions.filter(decision => decision.variant_id == made.variant.id)
+  made.positions == positions.reconcile(board.spots, asked, own)
+}
+
+spec fn is_justified(position: Position, variant: Variant, entries: [Entry], job: Job) -> Bool {
+  label = position.label
+  match position.found {
+    :fitted(part) => position.verdict == :fitted(part) and any entry in entries {
+      entry.row.labels.has(label) and entry.vouches_for(part, label, variant)
+    }
+    :empty => position.verdict == :empty
+      and (any entry in entries { entry.row.labels.has(label) })
+      and every entry in entries {
+        if entry.row.labels.has(label) { entry.leaves_off(label, variant) }
+      }
+    :conflict(conflict) => position.verdict == :conflict(conflict)
+      or any decision in job.decisions {
+        decision.variant_id == variant.id
+          and decision.label == label
+          and decision.conflict == conflict
+          and position.verdict == decision.verdict()
+      }
+  }
+}
+
+spec fn chosen_spares(job: Job, part: Part) -> order.Spares {
+  match part.kind {
+    :resistor | :array | :capacitor | :inductor | :ferrite => job.passive_spares
+    else => job.other_spares
+  }
+}
+
 fn build(variant: Variant, entries: [Entry], board: Layout, job: Job) -> Build {
+  claim result.variant == variant and is_reconciled(result, entries, board, job)
+  claim every position in result.positions { is_justified(position, variant, entries, job) }
+
   asked = requests.for_variant(entries, board.spots, variant)
   decisions = job.decisions.filter(decision => decision.variant_id == variant.id)
-  Build { variant, positions: positions.reconcile(board.spots, asked, decisions) }
+  judged = positions.reconcile(board.spots, asked, decisions)
+  prove every position in judged { position.follows_from(asked, decisions) }
+  Build { variant, positions: judged }
 }
 
 // The reel sizes that the list's own column gives.

@@ -42,6 +42,8 @@ pub fn reconcile(spots: [Spot], requests: [Request], decisions: [Decision]) -> L
       and position.is_judged(decisions)
   }
 
+  claim every position in result { position.follows_from(requests, decisions) }
+
   spots_at = spots.group_by(spot => spot.label)
   requests_at = requests.group_by(request => request.label)
   labels_in(spots, requests).map(label => {
@@ -69,16 +71,40 @@ spec fn Position.is_judged(self, decisions: [Decision]) -> Bool {
   @found == verdicts.judge(@spots, @requests) and @verdict == settle(@label, @found, decisions)
 }
 
+// What the claims of `judge` and `settle` come to, for a caller that can't see them.
+pub spec fn Position.follows_from(self, requests: [Request], decisions: [Decision]) -> Bool {
+  match @found {
+    :fitted(part) => @verdict == @found and any request in requests {
+      request.label == @label
+        and request.wish is :fit(offer)
+        and offer.part == part
+        and offer.doubts.is_empty()
+    }
+    :empty => @verdict == @found
+      and (any request in requests { request.label == @label })
+      and every request in requests { request.label != @label or request.wish is not :fit(_) }
+    :conflict(conflict) => @verdict == @found or any decision in decisions {
+      decision.label == @label and decision.conflict == conflict and @verdict == decision.verdict()
+    }
+  }
+}
+
+pub spec fn Decision.verdict(self) -> Verdict {
+  if @part is some(part) { :fitted(part) } else { :empty }
+}
+
 fn Position.new(
   label: Text,
   spots: List<Spot>,
   requests: List<Request>,
   decisions: [Decision],
 ) -> Position {
+  proved require every request in requests { request.label == label }
   claim result.label == label
     and identical(result.spots, spots)
     and identical(result.requests, requests)
   claim result.is_judged(decisions)
+  claim result.follows_from(requests, decisions)
 
   found = verdicts.judge(spots, requests)
   Position { label, spots, requests, verdict: settle(label, found, decisions), found }

@@ -62,6 +62,23 @@ pub fn for_variant(entries: [Entry], spots: [Spot], variant: Variant) -> List<Re
     any entry in entries { entry.makes(request, spots, variant) }
   }
 
+  // So a row vouches for any part that isn't doubted, and asks for each that it doesn't leave off.
+  claim every request in result {
+    any entry in entries {
+      entry.row.labels.has(request.label)
+        and if request.wish is :fit(offer) and offer.doubts.is_empty() {
+          entry.vouches_for(offer.part, request.label, variant)
+        }
+    }
+  }
+
+  claim every entry in entries {
+    every label in entry.row.labels {
+      entry.leaves_off(label, variant)
+        or any request in result { request.label == label and request.wish is :fit(_) }
+    }
+  }
+
   footprints = footprints_of(spots)
   var requests = List<Request>()
   for at, entry in entries {
@@ -129,6 +146,7 @@ pub fn Entry.wish(self, label: Text, footprint: Package, variant: Variant) -> Wi
   // A row leaves a label off just when its note says so, or its value does and the note is silent.
   claim (result == :omit) == (effect == :omit or (effect == :fit and listed.is_struck_out))
   claim (result == :elsewhere) == (effect == :elsewhere)
+  claim result is :fit(_) or @leaves_off(label, variant)
 
   // Nothing that speaks against a part is lost, so `judge` can't fit it.
   claim if result is :fit(offer) and offer.doubts.is_empty() {
@@ -203,6 +221,15 @@ pub spec fn Entry.vouches_for(self, part: Part, label: Text, variant: Variant) -
     and (part.value == listed.part.value or listed.doubts_without_number.is_empty())
     and (every rating in listed.part.ratings { part.ratings.has(rating) })
     and (part.package != "" or part.number != "" or part.value is :words(_))
+}
+
+// Whether the row says that its part isn't fitted here.
+pub spec fn Entry.leaves_off(self, label: Text, variant: Variant) -> Bool {
+  @note.unclear.is_empty()
+    and not @note.says_fit(label, variant)
+    and (@note.says_omit(label, variant)
+      or @note.ever_says(:only, label)
+      or (@readings.get(parts.kind_of(label)) is some(listed) and listed.is_struck_out))
 }
 
 // A part number goes with its value, and the layout's ratings come only with its footprint.
