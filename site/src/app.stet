@@ -1,6 +1,9 @@
 import widgets/dialog
 import widgets/tabs
 import widgets/toasts
+import ./rules/exports
+import ./rules/order_sheet
+import ./rules/placement
 import ./sight
 import ./views/compare_stage { CompareStage }
 import ./views/job_bar { JobBar }
@@ -13,6 +16,11 @@ import ./views/pipeline { Pipeline }
 import ./views/placement_stage { PlacementStage }
 import ./views/values_stage { ValuesStage }
 import ./work
+
+// No handler goes round the functions that mark a draft and hold back its machine file.
+claim never uses placement.machine_csv except [exports.machine_file]
+claim never uses placement.list_csv except [exports.placement_list]
+claim never uses order_sheet.order_csv except [exports.order_list]
 
 view Page() {
   <div class="app">

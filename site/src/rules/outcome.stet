@@ -115,6 +115,8 @@ pub data Tally { fitted: Int, empty: Int, conflicts: Int }
 
 pub fn tally(build: Build) -> Tally {
   claim result.fitted + result.empty + result.conflicts == build.positions.size
+  claim result.fitted == build.positions.count(position => position.verdict is :fitted(_))
+  claim result.empty == build.positions.count(position => position.verdict is :empty)
   claim (result.conflicts == 0)
     == every position in build.positions { position.verdict is not :conflict(_) }
 
@@ -134,11 +136,27 @@ pub fn Outcome.is_empty(self) -> Bool { @list.rows.is_empty() and @layout.spots.
 
 pub fn Outcome.snag_count(self) -> Int { @list.snags.size + @layout.snags.size }
 
+pub spec fn Outcome.is_settled(self, build: Build) -> Bool {
+  @list.snags.is_empty()
+    and @layout.snags.is_empty()
+    and every position in build.positions { position.verdict is :fitted(_) | :empty }
+}
+
+pub spec fn Outcome.is_order_settled(self) -> Bool {
+  every build in @builds {
+    if build.variant.boards > 0 { @is_settled(build) }
+  }
+}
+
 // Whether a variant's lists are final. A line that wasn't read may belong to any variant.
 pub fn Outcome.is_final(self, build: Build) -> Bool {
+  claim result == @is_settled(build)
+
   @snag_count() == 0 and tally(build).conflicts == 0
 }
 
 pub fn Outcome.is_order_final(self) -> Bool {
+  claim result == @is_order_settled()
+
   @builds.all(build => build.variant.boards == 0 or @is_final(build))
 }

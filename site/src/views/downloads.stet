@@ -1,11 +1,8 @@
 // Saves the results as files, which are named after the board.
+import ../rules/exports { Export }
 import ../work
 
-// A list that isn't final says so in its name, which stays with it when it's mailed.
-pub fn save_for_people(title: Str, csv: Str, is_final: Bool) {
-  // Without this mark, Excel garbles Ω and Chinese.
-  save("{title}{if is_final { "" } else { " - DRAFT" }}.csv", "text/csv", "\u{feff}{csv}")
-}
+pub fn save_csv(file: Export) { save(file.name, "text/csv", file.text) }
 
 pub fn save(ending: Str, content_type: Str, text: Str) {
   name = if work.job.name.is_blank() { Text(ending) } else { "{work.job.name.trim()} - {ending}" }

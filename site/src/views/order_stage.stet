@@ -2,6 +2,7 @@
 import fields
 import icons { Icon }
 import extra/data_table { column }
+import ../rules/exports
 import ../rules/order { Line, Spares }
 import ../rules/order_sheet
 import ../rules/outcome { Outcome }
@@ -44,11 +45,7 @@ pub view OrderStage() {
     <button
       class="primary"
       disabled={@lines.is_empty()}
-      on.click={downloads.save_for_people(
-        "order",
-        order_sheet.order_csv(@lines, work.outcome.builds),
-        @is_final,
-      )}
+      on.click={downloads.save_csv(exports.order_list(work.outcome))}
     >
       <Icon name={icons.download}/>"Download order"
     </button>

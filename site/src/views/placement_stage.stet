@@ -2,6 +2,7 @@
 import fields
 import icons { Icon }
 import extra/data_table { column }
+import ../rules/exports
 import ../rules/order { Build }
 import ../rules/outcome
 import ../rules/placement
@@ -44,24 +45,13 @@ pub view PlacementStage() {
     title="Placement list for {name}"
     about="The list accounts for every position. The machine file has only what a machine puts down."
   >
-    <button
-      disabled={@rows.is_empty() or not @is_final}
-      on.click={downloads.save(
-        "{name} machine.csv",
-        "text/csv",
-        placement.machine_csv(sight.build),
-      )}
-    >
+    <button disabled={@rows.is_empty() or not @is_final} on.click={save_machine_file()}>
       <Icon name={icons.cpu}/>"Machine file"
     </button>
     <button
       class="primary"
       disabled={@rows.is_empty()}
-      on.click={downloads.save_for_people(
-        "{name} placement",
-        placement.list_csv(sight.build),
-        @is_final,
-      )}
+      on.click={downloads.save_csv(exports.placement_list(work.outcome, sight.build))}
     >
       <Icon name={icons.download}/>"Download list"
     </button>
@@ -118,6 +108,10 @@ view BuildCard(build: Build) {
       "{tally.fitted} fitted · {tally.empty} empty · {tally.conflicts.with_noun("conflict", "conflicts")}"
     </small>
   </button>
+}
+
+fn save_machine_file() {
+  if exports.machine_file(work.outcome, sight.build) is some(file) { downloads.save_csv(file) }
 }
 
 fn id_of(row: Placed) -> Text { row.label }
