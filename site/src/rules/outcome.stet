@@ -26,6 +26,7 @@ pub fn Outcome.new(job: Job) -> Outcome {
 
   // A build is judged on its own variant's requests, with all of that variant's decisions.
   claim every each in result.builds { is_reconciled(each, result.entries, result.layout, job) }
+  claim every each in result.builds { each.positions.all_distinct(position => position.label) }
 
   // So nothing is fitted or left off unless the list says so, or a person did for that variant.
   claim every each in result.builds {
@@ -86,6 +87,7 @@ spec fn chosen_spares(job: Job, part: Part) -> order.Spares {
 
 fn build(variant: Variant, entries: [Entry], board: Layout, job: Job) -> Build {
   claim result.variant == variant and is_reconciled(result, entries, board, job)
+  claim result.positions.all_distinct(position => position.label)
   claim every position in result.positions { is_justified(position, variant, entries, job) }
 
   asked = requests.for_variant(entries, board.spots, variant)

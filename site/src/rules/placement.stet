@@ -49,7 +49,19 @@ fn picks(build: Build) -> List<Pick> {
     }
   }
 
-  // It's given every such part.
+  // It's given every such part, and none twice.
+  claim every position in build.positions {
+    if position.verdict is :fitted(part)
+        and position.spots is [spot]
+        and spot.place is some(place) {
+      result.has(Pick { label: position.label, part, place })
+    }
+  }
+
+  claim if build.positions.all_distinct(position => position.label) {
+    result.all_distinct(pick => pick.label)
+  }
+
   claim result.size == build.positions.count(
     position => position.verdict is :fitted(_) and position.place() is not none
   )

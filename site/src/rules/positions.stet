@@ -158,5 +158,7 @@ pub fn Position.part(self) -> Part? {
 
 // It's none unless the layout gives one clear place. A part that has none is fitted by hand.
 pub fn Position.place(self) -> Place? {
+  claim if @spots.size == 1 { result == @spots[0].place } else { result is none }
+
   if @spots is [spot] { spot.place } else { none }
 }
