@@ -65,6 +65,21 @@ fn pieces(cell: Str) -> List<Text> {
 }
 
 fn expand_piece(piece: Str) -> List<Text> {
+  // A label stands for itself.
+  claim if piece.cut('-').1 is none { succeeds == is_label(piece) and (fails or result == [piece]) }
+
+  // A range is refused only if it changes its letters, runs backward or is too long.
+  claim if piece.cut('-') is (left, some(right)) {
+    if is_label(left) and numbered(left) is some(low) and numbered(right) is some(high) {
+      succeeds
+          == ((high.prefix == "" or high.prefix == low.prefix)
+            and 0 <= high.number - low.number < 2000)
+        and (fails or is_run(result, low, high.number))
+    } else {
+      fails
+    }
+  }
+
   (first, last) = piece.cut('-')
   if not is_label(first) { fail BadPiece { why: "isn't a label" } }
   end = last else return [first]
@@ -84,14 +99,28 @@ fn expand_piece(piece: Str) -> List<Text> {
   run(from, to.number)
 }
 
+// A range has a label for each number from its first to its last, in order, with the first's
+// letters and at least as many digits.
+spec fn is_run(labels: [Text], from: Numbered, last: Int) -> Bool {
+  labels.size == last - from.number + 1
+    and every at in 0..labels.size { labels[at].bytes == from.with_number(from.number + at) }
+}
+
+spec fn Numbered.with_number(self, number: Int) -> [u8] {
+  written = signed_decimal(number)
+  @prefix.bytes + repeated_byte('0', @digit_count - written.size) + written
+}
+
 fn run(from: Numbered, last: u32) -> List<Text> {
   require from.number <= last
-  claim result.size == last - from.number + 1
+  claim is_run(result, from, last)
 
   List.filled_by(Int(last) - from.number + 1, step => from.plus(step))
 }
 
-fn Numbered.plus(self, step: Int) -> Text {
+fn Numbered.plus(self, step: Size) -> Text {
+  claim result.bytes == @with_number(@number + step)
+
   "{@prefix}{"{Int(@number) + step}".pad_start(@digit_count, '0')}"
 }
 
@@ -101,6 +130,16 @@ fn is_label(text: Str) -> Bool {
 }
 
 fn numbered(label: Str) -> Numbered? {
+  // The number is all the digits at the label's end, and the prefix is the rest.
+  claim if result is some(found) {
+    at = found.prefix.size
+    label.starts_with(found.prefix)
+      and label.size == at + found.digit_count
+      and parsed_int(label.bytes[at..]) == Int(found.number)
+      and (at == 0 or not label[at - 1].is_digit())
+      and every later in at..label.size { label[later].is_digit() }
+  }
+
   prefix = label.trim_end_chars(digits)
   number = label.trim_prefix(prefix)
   Numbered { prefix, number: try u32.of(try number.to_int()), digit_count: number.size }
