@@ -129,6 +129,25 @@ test "it's no conflict if the rating or the part number stays" {
   expect done.order.map(line => line.part.text()) == [part]
 }
 
+test "parts that are ordered apart don't share a name in the machine file" {
+  done = board("""
+    Ref;Value;Package
+    F1;1,5A;1206
+    F2;15A;1206
+    R1;10k 1% 50V;0603
+    RN1;10k 1% 50V;0603
+    RT1;10k 1% 50V;0603
+    """)
+  expect done.is_order_final() and done.order.size == 5
+  expect machine_rows(done) == [
+    "F1,0.00,0.00,,Top,1_5A,1206",
+    "F2,0.00,0.00,,Top,15A,1206",
+    "R1,0.00,0.00,,Top,10 kohm 1% 50 V,0603",
+    "RN1,0.00,0.00,,Top,10 kohm array 1% 50 V,0603",
+    "RT1,0.00,0.00,,Top,10 kohm thermistor 1% 50 V,0603",
+  ]
+}
+
 test "a bottom part is placed on the bottom, where the table says" {
   positions = each(
     "位號,X座標（mil）,Y座標（mil）,旋轉角度,層別\nR1,1000,2000,90,Bottom",

@@ -75,8 +75,13 @@ fn picks(build: Build) -> List<Pick> {
 
 // A machine assigns feeders by this, so it has the ratings too. Many can't read Ω or µ.
 fn machine_name(part: Part) -> Text {
-  name = [part.value.text(), part.ratings_text(), part.number].filter(each => each != "").join(" ")
-  name.replace("Ω", "ohm").replace("µ", "u").replace(",", "")
+  // By its value alone, either of these would be taken for a resistor.
+  kind = Text(if part.kind is :array | :thermistor { part.kind.name } else { "" })
+  name =
+    [part.value.text(), kind, part.ratings_text(), part.number].filter(each => each != "").join(" ")
+
+  // A comma inside a word leaves a mark, or 1,5A would be 15A.
+  name.replace("Ω", "ohm").replace("µ", "u").replace(", ", " ").replace(",", "_")
 }
 
 pub fn status(position: Position) -> Str {
