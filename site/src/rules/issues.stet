@@ -12,27 +12,111 @@ pub data Issue {
   verdict: Verdict,
   variants: List<Variant>,
   positions: List<Position>,
-}
+} where positions.size >= 1
 
 // Test points that the list leaves out are seldom settled as a missing resistor is, so labels with
 // different letters are kept apart.
 data Likeness { conflict: Conflict, verdict: Verdict, prefix: Text, variants: List<Variant> }
 
+// A label, its conflict and the verdict on that.
+type Case = (Text, Conflict, Verdict)
+
 pub fn gather(builds: [Build]) -> List<Issue> {
-  var by_label = Map<(Text, Conflict, Verdict), Issue>()
-  for build in builds {
-    for position in build.positions {
-      :conflict(conflict) = position.found else continue
-      first = Issue { conflict, verdict: position.verdict, variants: [], positions: [position] }
-      case = (position.label, copy conflict, copy position.verdict)
-      by_label.get_or_insert(case, first).variants.push(build.variant)
+  // Every conflict is reported, with its label and its variant.
+  claim every build in builds {
+    every position in build.positions {
+      if position.found is :conflict(_) {
+        any issue in result { issue.reports(position, build.variant) }
+      }
     }
   }
 
-  singles = by_label.values()
+  singles = by_case(builds)
+    .values()
     .sorted_by(issue => (labels.sort_key(issue.positions[0].label), issue.variants[0].id))
-  singles.group_by(likeness)
-    .map((_, alike) => Issue { ..alike[0], positions: alike.flat_map(each => each.positions) })
+  merged(singles)
+}
+
+fn by_case(builds: [Build]) -> Map<Case, Issue> {
+  claim every build in builds {
+    every position in build.positions { is_filed(result, position, build.variant) }
+  }
+
+  var singles = Map<Case, Issue>()
+  for at, build in builds {
+    invariant every case, issue in singles { issue.is_about(case) }
+    invariant every done in builds[..at] {
+      every position in done.positions { is_filed(singles, position, done.variant) }
+    }
+
+    for count, position in build.positions {
+      invariant every case, issue in singles { issue.is_about(case) }
+      invariant every done in builds[..at] {
+        every each in done.positions { is_filed(singles, each, done.variant) }
+      }
+
+      invariant every each in build.positions[..count] { is_filed(singles, each, build.variant) }
+
+      :conflict(conflict) = position.found else continue
+      first = Issue { conflict, verdict: position.verdict, variants: [], positions: [position] }
+      case = (position.label, copy conflict, copy position.verdict)
+      singles.get_or_insert(case, first).variants.push(build.variant)
+    }
+  }
+
+  singles
+}
+
+fn merged(singles: [Issue]) -> List<Issue> {
+  claim every single in singles {
+    any issue in result { issue.includes(single) }
+  }
+
+  groups = singles.group_by(likeness)
+  prove every single in singles {
+    groups.get(likeness(single)) is some(alike) and alike.has(single)
+  }
+
+  var issues = List<Issue>()
+  for _, alike in groups {
+    invariant every single in singles {
+      _rest.has(likeness(single)) or any issue in issues { issue.includes(single) }
+    }
+
+    joined = Issue { ..alike[0], positions: alike.flat_map(each => each.positions) }
+    prove every each in alike { likeness(each) == likeness(alike[0]) }
+    prove every each in alike { joined.includes(each) }
+    issues.push(joined)
+  }
+
+  issues
+}
+
+spec fn Issue.includes(self, other: Issue) -> Bool {
+  @conflict == other.conflict
+    and @verdict == other.verdict
+    and @variants == other.variants
+    and every position in other.positions {
+      any each in @positions { each.label == position.label }
+    }
+}
+
+spec fn is_filed(singles: Map<Case, Issue>, position: Position, variant: Variant) -> Bool {
+  if position.found is :conflict(conflict) {
+    singles.get((position.label, conflict, position.verdict)) is some(issue)
+      and issue.reports(position, variant)
+  }
+}
+
+spec fn Issue.is_about(self, case: Case) -> Bool {
+  @conflict == case.1 and @verdict == case.2 and any each in @positions { each.label == case.0 }
+}
+
+spec fn Issue.reports(self, position: Position, variant: Variant) -> Bool {
+  position.found == :conflict(@conflict)
+    and position.verdict == @verdict
+    and @variants.has(variant)
+    and any each in @positions { each.label == position.label }
 }
 
 fn likeness(issue: Issue) -> Likeness {

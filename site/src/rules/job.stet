@@ -35,6 +35,12 @@ pub fn Job.is_sound(self) -> Bool {
 }
 
 pub fn Job.add_variant(edit self) {
+  // Decisions and notes find a variant by its id, so a new one gets an id of its own.
+  claim @variants.size == old @variants.size + 1
+  claim every at in 0..old @variants.size {
+    @variants[at] == (old @variants)[at] and @variants[at].id != @variants[@variants.size - 1].id
+  }
+
   id = (@variants.map(variant => variant.id).max() else 0) + 1
   var number = @variants.size + 1
   while @variants.any(variant => variant.word() == "model {number}") { number += 1 }
@@ -57,6 +63,12 @@ pub fn Job.set_boards(edit self, id: Int, boards: variants.Boards) {
 
 // Its decisions go too, or a later variant that got the same id would inherit them.
 pub fn Job.remove_variant(edit self, id: Int) {
+  claim if @variants == old @variants {
+    @decisions == old @decisions
+  } else {
+    @decisions == (old @decisions).filter(decision => decision.variant_id != id)
+  }
+
   at = @variants.find_where(variant => variant.id == id) else return
   if @variants.size == 1 { return }
   @variants.remove(at)
@@ -68,8 +80,16 @@ pub fn Job.set_reel(edit self, part: Part, reel: ReelSize?) {
   if reel is some(size) { @reels[part] = size } else { @reels.swap_remove(part) }
 }
 
+spec fn is_about(decision: Decision, variant_ids: [Int], labels: [Text]) -> Bool {
+  variant_ids.has(decision.variant_id) and labels.has(decision.label)
+}
+
 // Forgets what was decided for these labels in these variants.
 pub fn Job.reopen(edit self, variant_ids: [Int], labels: [Text]) {
+  claim every each: Decision {
+    @decisions.has(each) == ((old @decisions).has(each) and not is_about(each, variant_ids, labels))
+  }
+
   chosen = Set.of(labels)
   @decisions.retain(each => not (variant_ids.has(each.variant_id) and chosen.has(each.label)))
 }
@@ -81,6 +101,16 @@ pub fn Job.decide(
   conflict: verdicts.Conflict,
   part: Part?,
 ) {
+  // These labels have just this answer in these variants, and every other decision stays.
+  claim every each: Decision {
+    @decisions.has(each)
+      == if is_about(each, variant_ids, labels) {
+        each.conflict == conflict and each.part == part
+      } else {
+        (old @decisions).has(each)
+      }
+  }
+
   @reopen(variant_ids, labels)
   for variant_id in variant_ids {
     @decisions.append(labels.map(label => Decision { variant_id, label, conflict, part }))
