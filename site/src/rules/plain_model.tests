@@ -1,0 +1,286 @@
+// Writes untidy sources from tidy data, and works out each verdict from that data alone. It follows
+// README.md, and calls none of the page's code.
+
+pub table Model | title: Str {
+  basic         | "Basic"
+  pro           | "Pro"
+  deluxe        | "豪華版"
+}
+
+pub table Family | letter: Str | title: Str  | rating: Str | rating_read: Str | is_passive: Bool {
+  capacitor      | "C"         | "Capacitor" | "50V"       | "50 V"           | true
+  diode          | "D"         | "Diode"     | "0.2A"      | "200 mA"         | false
+  resistor       | "R"         | "Resistor"  | "±1%"       | "1%"             | true
+  circuit        | "U"         | "IC"        | "3V3"       | "3.3 V"          | false
+}
+
+// A value as the list and the layout spell it, and as people and machines are given it.
+data Value { listed: Text, laid_out: Text, read: Text, for_machine: Text }
+
+fn Family.value(self, is_high: Bool) -> Value {
+  (listed, laid_out, read, for_machine) = match (self, is_high) {
+    (:capacitor, false) => ("0.1uF", "100n", "100 nF", "100 nF")
+    (:capacitor, true) => ("2u2", "2200nF", "2.2 µF", "2.2 uF")
+    (:diode, false) => ("bat54", "D_Schottky", "BAT54", "BAT54")
+    (:diode, true) => ("1N4148", "D_Small", "1N4148", "1N4148")
+    (:resistor, false) => ("4k7", "4700", "4.7 kΩ", "4.7 kohm")
+    (:resistor, true) => ("1M", "1000K/5%", "1 MΩ", "1 Mohm")
+    (:circuit, false) => ("lm321", "OpAmp", "LM321", "LM321")
+    (:circuit, true) => ("TLV700", "LDO", "TLV700", "TLV700")
+  }
+
+  Value { listed, laid_out, read, for_machine }
+}
+
+// `fine_pads` is what a part gets if it leaves its package to the footprint of `fine`.
+pub table Case | listed: Str | footprint: Str      | read: Str    | in_full: Str         | reel: Int {
+  tiny         | "402"       | "X_0402_1005Metric" | "0402"       | "0402 (1005 metric)" | 10_000
+  big          | "0805"      | "2012Metric"        | "0805"       | "0805 (2012 metric)" | 4000
+  leaded       | "sot23-5"   | "Package:SOT-23-5"  | "SOT-23-5"   | "SOT-23-5"           | 3000
+  fine         | "QFN16"     | "QFN-16-1EP"        | "QFN-16"     | "QFN-16"             | 1
+  fine_pads    | ""          | "QFN-16-1EP"        | "QFN-16-1EP" | "QFN-16-1EP"         | 1
+}
+
+fn Family.case(self, is_large: Bool) -> Case {
+  if self == :circuit {
+    return if is_large { :fine } else { :leaded }
+  }
+
+  if is_large { :big } else { :tiny }
+}
+
+// With so few labels, rows often overlap.
+pub type Number = Int where 1 <= it <= 3
+pub data Label { family: Family, number: Number }
+
+pub fn Label.text(self) -> Text { "{@family.letter}{@number}" }
+
+pub fn all_labels() -> List<Label> {
+  Family.all.flat_map(family => [1, 2, 3].map(number => Label { family, number }))
+}
+
+pub data Item { family: Family, is_high: Bool, case: Case?, is_rated: Bool, has_number: Bool }
+
+// The value, the package, the ratings and the part number.
+pub fn Item.cells(self) -> Text {
+  rating = if @is_rated { @family.rating_read } else { "" }
+  number = if @has_number { "PN-7" } else { "" }
+  "{@family.value(@is_high).read}|{@case?.in_full else ""}|{rating}|{number}"
+}
+
+pub fn Item.machine_cells(self) -> Text {
+  rating = if @is_rated { " {@family.rating_read}" } else { "" }
+  number = if @has_number { " PN-7" } else { "" }
+  "{@family.value(@is_high).for_machine}{rating}{number}|{@case?.read else ""}"
+}
+
+pub type Remark =
+  | nothing
+  | aside
+  | omit_everywhere
+  | omit_on(Model)
+  | omit_last_on(Model)
+  | only_on(Model)
+  | fit_on(Model)
+  | value_on(Model, is_high: Bool)
+  | both_on(Model)
+  | misspelled
+
+pub type Slip = struck_out | miscounted | no_package
+pub type RatingIn = column | package | note
+
+pub data Row {
+  family: Family,
+  from: Number,
+  to: Number,
+  is_high: Bool,
+  is_large: Bool,
+  rating: RatingIn?,
+  has_number: Bool,
+  has_reel: Bool,
+  remark: Remark,
+  slip: Slip?,
+  is_terse: Bool,
+}
+
+pub const listed_reel = 250
+
+fn Row.has(self, label: Label) -> Bool {
+  label.family == @family and min(@from, @to) <= label.number <= max(@from, @to)
+}
+
+fn Row.note(self) -> Text {
+  match @remark {
+    :nothing => ""
+    :aside => "near the edge"
+    :omit_everywhere => if @is_terse { "不上件" } else { "do not fit" }
+    :omit_on(model) => if @is_terse { "{model.title}: DNP" } else { "omit on {model.title} model" }
+    :omit_last_on(model) => "omit {@family.letter}{max(@from, @to)} on {model.title}"
+    :only_on(model) => if @is_terse { "僅{model.title}" } else { "{model.title} only" }
+    :fit_on(model) => "fit on {model.title}"
+    :value_on(model, is_high) =>
+      "{if @family.is_passive { @family.value(is_high).listed } else { "22k" }} on {model.title}"
+    :both_on(model) => "DNP; {model.title} only"
+    :misspelled => "omit on lite"
+  }
+}
+
+fn Row.text(self) -> Text {
+  (letter, from, to) = (@family.letter, min(@from, @to), max(@from, @to))
+  package = if @slip == :no_package { "" } else { @family.case(@is_large).listed }
+  cells: List<Text> = [
+    if @is_terse { "{letter.lower_ascii()}{from}~{to}" } else { "{letter}{from} - {letter}{to}" },
+    "{to - from + (if @slip == :miscounted { 2 } else { 1 })}",
+    "{@family.value(@is_high).listed}{if @slip == :struck_out { "/NC" } else { "" }}",
+    "{package} {if @rating == :package { @family.rating } else { "" }}",
+    if @rating == :column { @family.rating } else { "" },
+    if @has_number { "pn-7" } else { "" },
+    if @has_reel { "{listed_reel}" } else { "" },
+    "{@note()}{if @rating == :note { "; must be {@family.rating}" } else { "" }}",
+  ]
+  "{cells.join("\t")}\n"
+}
+
+pub fn list_text(rows: [Row]) -> Text {
+  "Ref\tQty\tValue\tPackage\tRating\tMPN\tReel\tNote\n" + rows.map(row => row.text()).join("")
+}
+
+// A row of the layout, which may leave out its footprint or its value.
+pub data Pads { label: Label, is_large: Bool?, is_high: Bool?, is_readable: Bool = true }
+
+pub type Flaw = missing | doubled | unreadable | other_footprint | other_value | bare
+
+// The layout agrees with the first row that names each label, except where it has a flaw.
+pub fn layout_for(rows: [Row], flaws: Map<Label, Flaw>) -> List<Pads> {
+  all_labels().flat_map(label => {
+    row = rows.first_where(each => each.has(label))
+    pads = Pads { label, is_large: row?.is_large, is_high: row?.is_high }
+    found: List<Pads> = match flaws.get(label) {
+      none => if row is none { [] } else { [pads] }
+      some(:missing) => []
+      some(:doubled) => [pads, pads]
+      some(:unreadable) => [Pads { ..pads, is_readable: false }]
+      some(:other_footprint) => [Pads { ..pads, is_large: pads.is_large != true }]
+      some(:other_value) => [Pads { ..pads, is_high: pads.is_high != true }]
+      some(:bare) => [Pads { ..pads, is_large: none, is_high: none }]
+    }
+
+    found
+  })
+}
+
+// X, Y, the rotation and the side. No two labels have the same place.
+pub fn Label.place(self) -> Text {
+  "{@number}.25|{Int(@family)}.50|{@number * 90}|{if @number == 2 { "Bottom" } else { "Top" }}"
+}
+
+fn Pads.text(self) -> Text {
+  footprint = @is_large.map(is_large => Text(@label.family.case(is_large).footprint)) else ""
+  value = @is_high.map(is_high => @label.family.value(is_high).laid_out) else ""
+  "{@label.text()}|{if @is_readable { "" } else { "?" }}{@label.place()}|{footprint}|{value}\n"
+}
+
+pub fn layout_text(layout: [Pads]) -> Text {
+  "Ref|X|Y|Rot|Side|Footprint|Value\n" + layout.reversed().map(pads => pads.text()).join("")
+}
+
+fn Row.omits(self, label: Label, model: Model) -> Bool {
+  match @remark {
+    :omit_everywhere => true
+    :omit_on(named) if named == model => true
+    :omit_last_on(named) if named == model and label.number == max(@from, @to) => true
+    :both_on(named) => named != model
+    :only_on(_) | :fit_on(_) | :misspelled => false
+    else => @slip == :struck_out and not @names(model)
+  }
+}
+
+fn Row.names(self, model: Model) -> Bool {
+  @remark == :only_on(model) or @remark == :fit_on(model) or @value_for(model) is not none
+}
+
+fn Row.value_for(self, model: Model) -> Bool? {
+  if @remark is :value_on(named, is_high) and named == model { is_high } else { none }
+}
+
+// What a row asks for at a label, if anything.
+pub fn Row.item(self, label: Label, model: Model, layout: [Pads]) -> Item? {
+  if not @has(label) or @omits(label, model) { return none }
+  if @remark is :only_on(named) and named != model { return none }
+  is_high = if @family.is_passive { @value_for(model) else @is_high } else { @is_high }
+  var case: Case? = @family.case(@is_large)
+  if @slip == :no_package {
+    pads = layout.first_where(each => each.label == label)
+    case = if pads?.is_large is some(is_large) { @family.case(is_large) } else { none }
+    if case == :fine { case = :fine_pads }
+  }
+
+  Item {
+    family: @family,
+    is_high,
+    case,
+    is_rated: @is_rated(),
+    has_number: @has_number and is_high == @is_high,
+  }
+}
+
+fn Row.is_rated(self) -> Bool {
+  if @rating == :note { not @family.is_passive and not @has_number } else { @rating is not none }
+}
+
+fn Row.doubts(self, item: Item, model: Model) -> List<Text> {
+  is_bare_number = @family.is_passive and not item.has_number
+  reasons([
+    (@slip == :miscounted, "quantity"),
+    (@slip == :struck_out and @names(model), "struck out"),
+    (@remark is :misspelled | :both_on(_), "note"),
+    (@remark is :fit_on(named) and named != model, "note"),
+    (@value_for(model) is not none and not @family.is_passive, "value"),
+    (is_bare_number and @rating == :note, "rating"),
+    (is_bare_number and item.case is none, "package"),
+  ]).map(why => "Row isn't clear: {why}")
+}
+
+fn reasons(checks: List<(Bool, Text)>) -> List<Text> {
+  checks.filter(check => check.0).map(check => check.1)
+}
+
+// A reason is a problem's title, and perhaps a colon and its details.
+pub data Clash { reasons: List<Text>, options: List<Item> }
+pub type Finding = fitted(Item) | empty | clash(Clash)
+
+// It's none for a label that neither source has.
+pub fn finding(rows: [Row], layout: [Pads], label: Label, model: Model) -> Finding? {
+  places = layout.filter(pads => pads.label == label)
+  naming = rows.filter(row => row.has(label))
+  if places.is_empty() and naming.is_empty() { return none }
+
+  wanting = naming.filter(row => row.item(label, model, layout) is not none)
+  items = naming.filter_map(row => row.item(label, model, layout))
+  is_refused = naming.any(row => row.omits(label, model))
+  unplaced = reasons([
+    (places.size > 1, "On the board twice"),
+    (places is [only] and not only.is_readable, "Position can't be read"),
+  ])
+  var found = unplaced + reasons([
+    (naming.is_empty(), "Not in the parts list"),
+    (items.size > 1, "Listed more than once"),
+    (is_refused and wanting.any(row => not row.names(model)), "Both fitted and omitted"),
+    (places.is_empty() and not items.is_empty(), "Not on the board"),
+  ])
+  for at, row in wanting {
+    found.append(row.doubts(items[at], model))
+    [pads] = places else continue
+    is_compared = label.family.is_passive and naming.size == 1 and row.value_for(model) is none
+    found.append(reasons([
+      (row.slip != :no_package and pads.is_large == (not row.is_large), "Wrong footprint"),
+      (is_compared and pads.is_high == (not row.is_high), "Values disagree"),
+    ]))
+  }
+
+  if not found.is_empty() {
+    return :clash(Clash { reasons: found, options: if unplaced.is_empty() { items } else { [] } })
+  }
+
+  if items.first() is some(item) { :fitted(item) } else { :empty }
+}
