@@ -1,12 +1,15 @@
 // Takes generated boards from their text to their files, and compares every line with what
 // plain_model.tests works out.
 import csv
+import json
 import ./exports { Export }
+import ./issues { Issue }
 import ./job { Job }
 import ./order { Build, Spares }
 import ./outcome { Outcome }
+import ./parts_list { ReelSize }
 import ./placement
-import ./plain_model { Finding, Flaw, Item, Label, Model, Pads, Row, all_labels }
+import ./plain_model { Clash, Finding, Flaw, Item, Label, Model, Pads, Row, all_labels }
 import ./variants { Boards, Variant }
 
 type Rows = List<Row> where 1 <= it.size <= 7
@@ -16,8 +19,14 @@ data Choices { basic: Boards, pro: Boards, deluxe: Boards, passives: Spares, oth
 
 fn Choices.boards(self, model: Model) -> Boards { [@basic, @pro, @deluxe][Int(model)] }
 
-// The model's side of a Job.
-data Board { rows: List<Row>, layout: List<Pads>, choices: Choices }
+// The model's side of a Job. An answer is kept with the clash that it was given for.
+data Board {
+  rows: List<Row>,
+  layout: List<Pads>,
+  choices: Choices,
+  answers: Map<(Label, Model), (Clash, Item?)> = Map(),
+  typed_reels: Map<Text, ReelSize> = Map(),
+}
 
 // An id isn't the variant's place in the list, so that one can't be taken for the other.
 fn id_of(model: Model) -> Int { 3 - Int(model) }
@@ -37,7 +46,10 @@ fn Board.job(self) -> Job {
 }
 
 fn Board.verdict(self, label: Label, model: Model) -> Finding? {
-  plain_model.finding(@rows, @layout, label, model)
+  found = try plain_model.finding(@rows, @layout, label, model)
+  (answered, choice) = @answers.get((label, model)) else return found
+  if found != :clash(answered) { return found }
+  if choice is some(item) { :fitted(item) } else { :empty }
 }
 
 fn Board.is_final(self, model: Model) -> Bool {
@@ -65,6 +77,7 @@ fn Board.machine_row(self, label: Label, model: Model) -> Text? {
 }
 
 fn Board.reel(self, item: Item) -> Int {
+  if @typed_reels.get(item.cells()) is some(typed) { return typed }
   for row in @rows.filter(each => each.has_reel) {
     for model in Model.all {
       if all_labels().any(label => row.item(label, model, @layout) == item) {
@@ -143,4 +156,98 @@ test "every file agrees with the plain model" (rows: Rows, flaws: Flaws, choices
   set_time_limit(120s)
   board = Board { rows, layout: plain_model.layout_for(rows, flaws), choices }
   expect_same_files(board, Outcome(board.job()))
+}
+
+// What follows has a person work on the board. A number picks from whatever there is at the time.
+
+type Step =
+  | settle(issue: u8, only_variant: u8?, option: u8?)
+  | settle_all(option: u8?)
+  | reopen(issue: u8)
+  | change_value(row: u8)
+  | type_reel(line: u8, size: ReelSize?)
+
+type Steps = List<Step> where it.size <= 6
+
+fn cases_of(issue: Issue, variant_ids: [Int]) -> List<(Label, Model)> {
+  models = Model.all.filter(model => variant_ids.has(id_of(model)))
+  all_labels()
+    .filter(label => issue.labels().has(label.text()))
+    .flat_map(label => models.map(model => (label, model)))
+}
+
+fn settle(edit job: Job, edit board: Board, issue: Issue, variant_ids: [Int], option: u8?) {
+  if not issue.is_open() { return }
+  at = if option is some(number) { Int(number) % max(issue.conflict.options.size, 1) } else { -1 }
+  job.decide(variant_ids, issue.labels(), issue.conflict, issue.conflict.options.get(at))
+  for (label, model) in cases_of(issue, variant_ids) {
+    some(:clash(clash)) = board.verdict(label, model) else panic("an open issue has only clashes")
+    board.answers[(label, model)] = (clash, clash.options.get(at))
+  }
+}
+
+fn take_step(edit job: Job, edit board: Board, step: Step) {
+  done = Outcome(job)
+  listed = issues.gather(done.builds)
+  match step {
+    :settle(pick, only_variant, option) => if not listed.is_empty() {
+      issue = listed[Int(pick) % listed.size]
+      var ids = issue.variant_ids()
+      if only_variant is some(number) { ids = [ids[Int(number) % ids.size]] }
+      settle(edit job, edit board, issue, ids, option)
+    }
+    :settle_all(option) => for issue in listed {
+      settle(edit job, edit board, issue, issue.variant_ids(), option)
+    }
+    :reopen(pick) => if not listed.is_empty() {
+      issue = listed[Int(pick) % listed.size]
+      job.reopen(issue.variant_ids(), issue.labels())
+      for case in cases_of(issue, issue.variant_ids()) { board.answers.swap_remove(case) }
+    }
+    :change_value(pick) => {
+      at = Int(pick) % board.rows.size
+      board.rows[at].is_high = not board.rows[at].is_high
+      job.parts_text = plain_model.list_text(board.rows)
+    }
+    :type_reel(pick, size) => if not done.order.is_empty() {
+      part = done.order[Int(pick) % done.order.size].part
+      job.set_reel(part, size)
+      cells = placement.part_cells(part).join("|")
+      if size is some(typed) {
+        board.typed_reels[cells] = typed
+      } else {
+        board.typed_reels.swap_remove(cells)
+      }
+    }
+  }
+}
+
+fn expect_same_issues(board: Board, done: Outcome) {
+  open = issues.gather(done.builds)
+    .filter(issue => issue.is_open())
+    .flat_map(issue => cases_of(issue, issue.variant_ids()))
+  for label in all_labels() {
+    for model in Model.all {
+      expect open.count(case => case == (label, model))
+        == Int(board.verdict(label, model) is some(:clash(_)))
+    }
+  }
+}
+
+test "they still agree as conflicts are settled, rows change and the board is saved" (
+  rows: Rows,
+  flaws: Flaws,
+  choices: Choices,
+  steps: Steps,
+) {
+  set_time_limit(120s)
+  var board = Board { rows, layout: plain_model.layout_for(rows, flaws), choices }
+  var job = board.job()
+  for step in steps {
+    take_step(edit job, edit board, step)
+    job = json.decode<Job>(json.encode(job))
+    done = Outcome(job)
+    expect_same_files(board, done)
+    expect_same_issues(board, done)
+  }
 }
