@@ -179,6 +179,33 @@ test "any other column that's not used isn't" {
     == ["R1,1.00,2.00,90,Top,10 kohm,0402", "R2,3.00,4.00,0,Top,10 kohm,0402"]
 }
 
+test "a line of the list that's lost to a broken quote keeps the board from being final" {
+  done = board("Ref,Value,Package\nR1,1k,0402\nJ1,\"Header,THT")
+  expect verdicts_of(done) == ["R1 fitted"] and done.list.snags.map(snag => snag.line) == [3]
+  expect not done.is_final(done.builds[0]) and not done.is_order_final()
+}
+
+test "a place isn't read from cells that have slid under other headings" {
+  positions = each("Ref,X,Y\nR1,1,5,2,5\nR2,3,4", "Ref Val X Y Height\nR1 1 2 3\nR2 10k 3 4 5")
+  expect verdicts_of(board(two_resistors, positions: positions)).map(each => Text(each.cut('.').0))
+    == ["R1 Position can't be read", "R2 fitted"]
+}
+
+test "a variant note in a cell that isn't for notes is a conflict" {
+  row = each("1k pro only,0402,", "1k,0402 pro only,", "1k,0402,pro only", "1k,0402,DNP")
+  done = board("Ref,Value,Package,Rating\nR1,{row}", variant: "Pro")
+  expect verdicts_of(done)[0].contains("may hold a variant note") and done.order.is_empty()
+}
+
+test "a cell that the layout repeats is read for each label's own kind of part" {
+  done = board(
+    "Ref,Value\nC1,10u\nD1,LED\nL1,10u",
+    positions: "Ref,X,Y,Value,Footprint\nC1,0,0,10u,LED_0603_Red\nD1,0,0,,LED_0603_Red\nL1,0,0,10u,0603",
+  )
+  expect done.order.map(line => line.part.text())
+    == ["10 µF · 0603", "10 µH · 0603", "LED · 0603 · RED"]
+}
+
 test "the layout's value is compared though it has a rating" {
   done = board(
     "Ref,Value,Package\nR1,10K/1%,0402\nR2,4k7 1%,0402\nC1-C2,0.1uF/16V,0402",

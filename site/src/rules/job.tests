@@ -24,3 +24,10 @@ test "a variant's decisions go with it, and the last variant stays" {
   job.remove_variant(1)
   expect names(job) == ["Standard"] and job.decisions.map(decision => decision.variant_id) == [1]
 }
+
+test "a file whose variants share an id or a name isn't sound" {
+  (id, name, is_sound) = each((2, "Pro", true), (1, "Pro", false), (2, " BASIC", false))
+  first = Variant { id: 1, name: "Basic", boards: 1 }
+  job = Job { variants: [first, Variant { id, name, boards: 1 }] }
+  expect job.is_sound() == is_sound
+}
