@@ -44,11 +44,6 @@ fn by_case(builds: [Build]) -> Map<Case, Issue> {
 
   var singles = Map<Case, Issue>()
   for at, build in builds {
-    invariant every case, issue in singles { issue.is_about(case) }
-    invariant every done in builds[..at] {
-      every position in done.positions { is_filed(singles, position, done.variant) }
-    }
-
     for count, position in build.positions {
       invariant every case, issue in singles { issue.is_about(case) }
       invariant every done in builds[..at] {

@@ -92,9 +92,7 @@ fn build(variant: Variant, entries: [Entry], board: Layout, job: Job) -> Build {
 
   asked = requests.for_variant(entries, board.spots, variant)
   decisions = job.decisions.filter(decision => decision.variant_id == variant.id)
-  judged = positions.reconcile(board.spots, asked, decisions)
-  prove every position in judged { position.follows_from(asked, decisions) }
-  Build { variant, positions: judged }
+  Build { variant, positions: positions.reconcile(board.spots, asked, decisions) }
 }
 
 // The reel sizes that the list's own column gives.

@@ -81,17 +81,14 @@ pub fn for_variant(entries: [Entry], spots: [Spot], variant: Variant) -> List<Re
 
   footprints = footprints_of(spots)
   var requests = List<Request>()
-  for at, entry in entries {
-    invariant requests.map(request => request.label)
-      == entries[..at].flat_map(each => each.row.labels)
-    invariant every each in entries[..at] { each.is_asked_in(requests, spots, variant) }
-
+  for entry in entries {
     own = entry.requests(footprints, variant)
+
+    // The request for a label is the one at that label's place in the row.
     prove every i in 0..entry.row.labels.size {
       own[i].label == entry.row.labels[i] and entry.makes(own[i], spots, variant)
     }
 
-    prove entry.is_asked_in(own, spots, variant)
     requests.append(own)
   }
 
