@@ -63,6 +63,13 @@ pub fn Job.set_boards(edit self, id: Int, boards: variants.Boards) {
 
 // Its decisions go too, or a later variant that got the same id would inherit them.
 pub fn Job.remove_variant(edit self, id: Int) {
+  claim if old @variants.size > 1
+      and (old @variants).find_where(each => each.id == id) is some(found) {
+    @variants == (old @variants).without(found)
+  } else {
+    @variants == old @variants
+  }
+
   claim if @variants == old @variants {
     @decisions == old @decisions
   } else {
