@@ -16,3 +16,42 @@ test "a comma after a size isn't a decimal point" {
   )
   expect bought("Ref\tValue\tPackage\n{row}\t0402") == [part]
 }
+
+// What follows writes a part as a stock system does, with only commas between its words.
+
+table Field | resistor: Str | capacitor: Str {
+  idle      | "RES"         | "CAP"
+  size      | "0402"        | "0402"
+  tolerance | "0,5%"        | "10%"
+  limit     | "1/16W"       | "6V3"
+  material  | "50ppm"       | "NP0"
+}
+
+// The fields that come before and after the value, in the order that they were drawn in.
+data Stocked { before: Set<Field>, after: Set<Field> }
+
+fn Stocked.words(self, value: Str, is_resistor: Bool) -> List<Text> {
+  before = @before.keys().filter(field => not @after.has(field))
+  before.map(field => field.text(is_resistor))
+    + [Text(value)]
+    + @after.keys().map(field => field.text(is_resistor))
+}
+
+fn Field.text(self, is_resistor: Bool) -> Text {
+  if is_resistor { @resistor } else { @capacitor }
+}
+
+test "commas between a cell's words do what spaces do, in the list and in the layout" (
+  stocked: Stocked,
+) {
+  (label, value, other) =
+    each(("R1", "10K", "1K"), ("R1", "4k7", "1K"), ("R1", "4,7K", "1K"), ("C1", "100nF", "1nF"))
+  words = stocked.words(value, label == "R1")
+  list = "Ref\tValue\tPackage\n{label}\t{words.join(",")}\t0402"
+  expect board(list).is_order_final()
+  expect bought(list) == bought(list.replace(words.join(","), words.join(" ")))
+
+  layout = "Ref\tX\tY\tValue\n{label}\t0\t0\t{words.join(",")}"
+  expect board(list, positions: layout).is_order_final()
+  expect not board(list, positions: layout.replace(value, other)).is_order_final()
+}
