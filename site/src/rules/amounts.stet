@@ -95,7 +95,7 @@ fn take_apart(text: Str) -> Written? {
 
   // A letter stands in for the point. After four digits it's likelier to be 10k and a package.
   (fraction, unit) = split_after(rest.trim_prefix(letter), digits)
-  if not is_digits(number) or fraction.size > 3 { return none }
+  if not is_digits(number) or letter.is_blank() or fraction.size > 3 { return none }
   Written { whole: number, fraction, suffix: "{letter}{unit}" }
 }
 

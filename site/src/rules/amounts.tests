@@ -32,6 +32,7 @@ test "a value that could mean two things isn't guessed at" {
   expect read(each("104", "0.1", "10MF", "10mF", "10k", "", "F"), :farad) is none
   expect read(each("10uF", "10K0402", "4.7k7", "1,2,3", "1.2.3", "-5", "k", "TBD"), :ohm) is none
   expect read("4R7", :henry) is none
+  expect read("0402 100nF", :farad) is none
 }
 
 test "a value is never rounded" {

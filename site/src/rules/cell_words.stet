@@ -5,6 +5,9 @@ import ./packages
 
 const empty_words: List<Text> = ["", "-", "--", "~", "?", "NA", "N/A", "NONE", "TBD", "TBA"]
 
+// What may come before a rating's number. T and F say how fast a fuse blows.
+pub const number_leads: List<Text> = ["±", "-", "AC", "DC", "T", "F"]
+
 pub fn is_size(word: Str) -> Bool { packages.chip_in(word.upper_ascii()) is not none }
 
 pub fn is_empty(cell: Str) -> Bool { empty_words.has(cell.trim().upper_ascii()) }
@@ -41,7 +44,7 @@ fn is_gap(chars: [Char], at: Size) -> Bool {
   is_among_digits =
     (chars.get(at - 1) else ' ').is_digit() and (chars.get(at + 1) else ' ').is_digit()
   match chars[at] {
-    ',' => not is_among_digits
+    ',' => not (is_among_digits and is_inside_number(chars[..at], chars[at + 1..]))
     '/' if is_lone(chars, at - 1, "Nn") and is_lone(chars, at + 1, "Cc") => false
     // A fraction has one digit on top, so 100/1% is a value and a tolerance.
     '/' => not (is_among_digits and (chars.get(at - 2) else ' ') is ' ' | '/' | ',' | '_' | '(')
@@ -49,6 +52,18 @@ fn is_gap(chars: [Char], at: Size) -> Bool {
     else => false
   }
 }
+
+// The comma is a number's own in 4,700 and T1,5A, but not in 0402,10K, 100,0402 or 4k7,1%.
+fn is_inside_number(before: [Char], after: [Char]) -> Bool {
+  left = text_of(before[(before.find_last_where(ends_word) else -1) + 1..]).upper_ascii()
+  right = text_of(after[..(after.find_where(ends_word) else after.size)])
+  whole = left.trim_prefix(number_leads.first_where(lead => left.starts_with(lead)) else "")
+  whole.size <= 3 and whole.to_int() is not none and packages.chip_named(right) is none
+}
+
+fn ends_word(char: Char) -> Bool { char is not 'a'..='z' | 'A'..='Z' | '0'..='9' | '.' }
+
+fn text_of(chars: [Char]) -> Text { chars.map(char => "{char}").join("") }
 
 // Whether there's one of these letters here, with no other letter or digit beside it.
 fn is_lone(chars: [Char], at: Int, letters: Str) -> Bool {

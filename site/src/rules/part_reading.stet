@@ -114,9 +114,9 @@ pub fn value_in(cell: Str, kind: Kind) -> Amount? {
   unit = try kind.unit
 
   // This is a value even if it begins like a size, as "1210 ohm" does.
-  if amounts.read(cell, unit) is some(whole) { return whole }
-  [amount] =
-    values_among(words_of(cell).filter(word => not strikes_out(word)), unit) else return none
+  words = words_of(cell)
+  if amounts.read(words.join(" "), unit) is some(whole) { return whole }
+  [amount] = values_among(words.filter(word => not strikes_out(word)), unit) else return none
   amount
 }
 

@@ -103,11 +103,10 @@ fn with_gaps(prose: Str) -> Text {
 
 fn is_letter(char: Char) -> Bool { char is 'a'..='z' | 'A'..='Z' }
 
-// Whether a word is a number with a rating's unit, however it's spelled. A fuse's current may
-// follow T or F, for how fast it blows.
+// Whether a word is a number with a rating's unit, however it's spelled.
 pub fn is_measure(word: Str) -> Bool {
   upper = word.upper_ascii()
-  lead = ["±", "-", "AC", "DC", "T", "F"].first_where(each => upper.starts_with(each)) else ""
+  lead = cell_words.number_leads.first_where(each => upper.starts_with(each)) else ""
   figure = upper.trim_prefix(lead)
   if not number_bytes.has(figure.get(0) else ' ') { return false }
   units = figure.split_in(number_bytes).filter(unit => unit != "")
