@@ -57,3 +57,69 @@ test "known words aren't followed in an order that means something else" {
   )
   expect noted(note) == "cccc cccc"
 }
+
+// What follows starts from what an engineer means, and writes it down in the ways that people do.
+
+// A wording's slots are L for some labels, V for some variants and a bar for any punctuation.
+table Wording   | text: Str           | means: Meaning {
+  omit_on       | "omit L on V"       | :off_there
+  omit_after    | "L|omit on V"       | :off_there
+  omit_before   | "omit on V|L"       | :off_there
+  omit_headed   | "V|DNP L"           | :off_there
+  omit_chinese  | "L|V不上件"         | :off_there
+  only_on       | "L|V only"          | :only_there
+  except_on     | "DNP L|except on V" | :only_there
+  except_after  | "L 不上件|V除外"    | :only_there
+  omit_but_only | "L DNP|V only"      | :only_there
+  just_these    | "V|L only"          | :rest_off_there
+  these_alone   | "only L on V"       | :rest_off_there
+  unchanged     | "L|no change on V"  | :nothing
+}
+
+type Meaning = off_there | only_there | rest_off_there | nothing
+
+table Mark | text: Str {
+  colon    | ": "
+  comma    | ", "
+  wide     | "，"
+  stop     | ". "
+  bracket  | " ("
+  dash     | " - "
+}
+
+// A way to write the second, third and fourth of something, with # for its letter.
+table Run  | text: Str {
+  commas   | "#2, #3, #4"
+  spoken   | "#2, #3 and #4"
+  slashes  | "#2/#3/#4"
+  numbers  | "#2, 3, 4"
+  hyphen   | "#2-#4"
+  lopsided | "#2 -#4"
+  tilde    | "#2 ~ #4"
+  worded   | "#2 to #4"
+}
+
+fn Meaning.fits(self, is_named_label: Bool, is_named_variant: Bool) -> Bool {
+  match self {
+    :off_there => not (is_named_label and is_named_variant)
+    :only_there => not is_named_label or is_named_variant
+    :rest_off_there => is_named_label or not is_named_variant
+    :nothing => true
+  }
+}
+
+test "a note does what was meant in every variant that's final" {
+  (wording, mark) = (each(Wording.all), each(Mark.all))
+  (labels, variants) = each(Run.all.flat_map(run => [(run, Run.spoken), (Run.hyphen, run)]))
+  note = wording.text
+    .replace("V", variants.text.replace("#", "v"))
+    .replace("L", labels.text.replace("#", "R"))
+    .replace("|", mark.text)
+  for at, states in noted(note, names: ["V1", "V2", "V3", "V4"]).split(' ').list() {
+    meant =
+      [0, 1, 2, 3].map(label => Text(if wording.means.fits(label > 0, at > 0) { "f" } else { "e" }))
+    if not states.has('c') {
+      expect (note, at, Text(states)) == (note, at, meant.join(""))
+    }
+  }
+}
