@@ -37,6 +37,7 @@ test "an instruction isn't followed without the piece that punctuation cut off i
     "R3-R4, omit on basic",
     "R3-R4，Basic不上件",
     "Basic: DNP R2, 3",
+    "R2/3, omit on basic",
     "pro only, 22k",
     "22k on pro, otherwise 47k",
     "DNP, fit R2",

@@ -14,6 +14,7 @@ pub type Meaning =
   | except
   | model      // A word such as "version", which shows that a note is about variants.
   | condition  // A word such as "unless", which a person has to weigh.
+  | through    // "to" or a dash between two labels or two variants.
   | filler
   | comma
   | stop
@@ -47,25 +48,25 @@ fn phrases_for(meaning: Meaning) -> List<Str> {
     :condition => [
       "if", "unless", "when", "without", "option", "optional", "instead", "maybe", "tbd",
       "reserved", "unused", "w/o", "off", "open", "delete", "deleted", "cancel", "replace", "取消",
-      "刪除", "預留", "選配", "若", "如果",
+      "刪除", "預留", "選配", "若", "如果", "otherwise", "else", "否則", "其他", "其餘",
     ]
     :filler => [
       "on", "in", "for", "from", "the", "and", "or", "do", "is", "are", "use", "used", "to",
       "change", "all", "all models", "all variants", "於", "在", "和", "與", "及", "用", "改",
-      "改用", "為",
+      "改用", "為", "-",
     ]
     :comma => [",", "、"]
     :stop => [";", ".", "。", "\n"]
     :unknown => [
       "no substitute", "no substitutes", "no substitution", "do not substitute", "no-clean",
-      "不可替代",
+      "不可替代", "press fit", "press-fit",
     ]
     else => []
   }
 }
 
 const phrases: List<Word> = known_phrases()
-const gaps = ascii_set(" \t\r:-/&=()[]\"")
+const gaps = ascii_set(" \t\r:/&=()[]\"")
 const word_bytes = ascii_set_where(c => c is 'a'..='z' | '0'..='9')
 
 fn known_phrases() -> List<Word> {
@@ -97,7 +98,27 @@ pub fn split(note: Str, variants: [Variant], row_labels: [Text]) -> List<Word> {
     words.push(word)
   }
 
-  words
+  with_ranges(words)
+}
+
+// Any other dash is only a gap.
+fn with_ranges(words: [Word]) -> List<Word> {
+  var kept = List<Word>()
+  for at, word in words {
+    if word.text.lower_ascii() is "-" | "to" and is_between_two(kept, words[at + 1..]) {
+      kept.push(Word { ..word, meaning: :through })
+    } else if word.text != "-" {
+      kept.push(word)
+    }
+  }
+
+  kept
+}
+
+fn is_between_two(before: [Word], after: [Word]) -> Bool {
+  last = before.last_where(word => word.meaning != :model)?.meaning
+  last is some(:variant | :label)
+    and last == after.first_where(word => word.meaning is not :filler | :model)?.meaning
 }
 
 // A variant may be named 12V or Red, so its name is taken out before a note is searched for those.

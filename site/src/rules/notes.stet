@@ -20,9 +20,16 @@ pub type Effect =
   | elsewhere  // The row is only for other variants.
   | unclear(why: Text)
 
+// The other words for fitting are common in remarks, such as "place close to U1".
+const fit_words: List<Text> = ["fit", "fitted", "populate", "populated", "stuff", "上件"]
+
+// "Not used on basic" omits a part, but with one of these it doesn't, as in "no change on pro".
+const other_denials: List<Text> = ["change", "all", "改", "改用"]
+
 pub fn read(text: Str, variants: [Variant], row_labels: [Text]) -> Note {
   var note = Note {}
-  for clause in clauses(note_words.split(text, variants, row_labels)) {
+  words = note_words.split(text, variants, row_labels)
+  for clause in clauses(words) {
     if not is_about_fitting(clause) { continue }
     if instruction(clause) is some(understood) {
       note.instructions.push(understood)
@@ -33,6 +40,10 @@ pub fn read(text: Str, variants: [Variant], row_labels: [Text]) -> Note {
     } else {
       note.unclear.push("The note “{text}” doesn't clearly say where the part is fitted.")
     }
+  }
+
+  if not note.instructions.is_empty() and has_loose_piece(words) {
+    note.unclear.push("The punctuation in “{text}” leaves unclear what goes with what.")
   }
 
   note.unclear.append(marks.doubts_in(note_words.without_variants(text, variants)))
@@ -49,7 +60,54 @@ fn is_about_fitting(clause: [Word]) -> Bool {
   meanings = clause.map(word => word.meaning)
   meanings.any(
     meaning => meaning is :omit | :negation | :only | :except | :model | :condition | :variant
-  ) or (meanings.has(:value) and meanings.has(:filler))
+  )
+    or (meanings.has(:value) and (meanings.has(:filler) or meanings.has(:label)))
+    or (has_word(clause, fit_words) and not is_just(clause, [:fit]))
+}
+
+fn has_word(clause: [Word], wanted: [Text]) -> Bool {
+  clause.any(word => wanted.has(word.text.lower_ascii()))
+}
+
+// Whether a clause has nothing that counts but these.
+fn is_just(clause: [Word], meanings: [Meaning]) -> Bool {
+  counted = clause.filter(word => word.meaning is not :filler | :model | :through)
+  counted.all(word => meanings.has(word.meaning))
+}
+
+// Whether a clause may be the rest of another, which would mean something else without it.
+fn has_loose_piece(words: [Word]) -> Bool {
+  // "R3-R4, omit on basic" and "R3 DNP. Pro only"
+  if has_any(words, [:label])
+      and (clauses(words).any(may_be_labels) or may_narrow_omit(words, :only)) {
+    return true
+  }
+
+  // "DNP; except pro"
+  if may_narrow_omit(words, :except) { return true }
+
+  // "DNP, pro only" and "pro only, 22k"
+  words.split_where(word => word.meaning == :stop).any(sentence => {
+    may_narrow_omit(sentence, :only)
+      or (has_piece(sentence, :value, [:value]) and has_any(sentence, [:only, :fit]))
+  })
+}
+
+fn may_narrow_omit(words: [Word], verb: Meaning) -> Bool {
+  has_piece(words, verb, [verb, :variant]) and has_any(words, [:omit, :negation])
+}
+
+// A number may be a label too, as in "R2, 3".
+fn may_be_labels(clause: [Word]) -> Bool {
+  is_just(clause.filter(word => word.text.to_int() is none), [:label])
+}
+
+fn has_piece(words: [Word], meaning: Meaning, allowed: [Meaning]) -> Bool {
+  clauses(words).any(clause => has_any(clause, [meaning]) and is_just(clause, allowed))
+}
+
+fn has_any(words: [Word], meanings: [Meaning]) -> Bool {
+  words.any(word => meanings.has(word.meaning))
 }
 
 fn unknown_words(clause: [Word]) -> Text {
@@ -109,8 +167,14 @@ fn instruction(clause: [Word]) -> Instruction? {
   // In "omit on basic except R8" the exception isn't a variant.
   if verbs.has(:except) and not labels.is_empty() { return none }
   action: Action = match verbs {
-    [:omit] | [:negation] | [:omit, :only] | [:except] | [:fit, :except] => :omit
-    [:only] | [:only, :fit] | [:fit, :only] | [:omit, :except] => :only
+    [:omit] | [:except] | [:fit, :except] => :omit
+    [:negation] if not has_word(clause, other_denials) => :omit
+    // "Omit on basic only" is clear, but "DNP (pro only)" may mean that only Pro has it.
+    [:omit, :only] if variant_ids.size == 1 and has_any(clause, [:filler]) => :omit
+    // "R1 only on basic" is about R1, but "only R1 on basic" is about the row's other labels.
+    [:only] | [:only, :fit] | [:fit, :only]
+      if labels.is_empty() or order.first_where(each => each != :fit) == :label => :only
+    [:omit, :except] => :only
     [:fit] => :fit
     [:value] | [:fit, :value] => :use((try clause.first_where(word => word.meaning == :value)).text)
     else => return none

@@ -32,6 +32,9 @@ test "a part is omitted from one variant" {
     "all except basic",
     "omit on basic only",
     "I2C pull-up, omit on basic",
+    "10k pull-up, omit on basic",
+    "Basic - DNP",
+    "not used on basic",
     "Basic版不上件",
   )
   expect effects(text) == "omit fit fit"
@@ -72,6 +75,8 @@ test "a note can single out some of its row's labels" {
   expect effects(text, label: "R3") == "omit fit fit"
 }
 
+expect effects(each("R1 pro only", "fit R1 only on pro", "R1 僅Pro上件")) == "- named -"
+
 test "a remark changes nothing" {
   text = each(
     "",
@@ -80,6 +85,10 @@ test "a remark changes nothing" {
     "10k pull-up",
     "no substitutes",
     "R1 sets the gain",
+    "R1 to R2 are matched",
+    "press fit",
+    "fitted",
+    "10k-pull-up",
   )
   expect read(text, models, row) == Note {}
 }
