@@ -59,6 +59,12 @@ test "known words aren't followed in an order that means something else" {
   expect noted(note) == "cccc cccc"
 }
 
+test "a part that's only for other variants isn't fitted by a tick or another note" {
+  expect noted("pro only; 22k on basic") == "cccc ffff"
+  expect built("Ref,Value,Package,Note,Basic,Pro\nR1,10k,0402,pro only,,\nR2-R4,10k,0402,,DNP,")
+    == "ceee ffff"
+}
+
 // What follows starts from what an engineer means, and writes it down in the ways that people do.
 
 // A wording's slots are L for some labels, V for some variants and a bar for any punctuation.
