@@ -218,6 +218,12 @@ pub spec fn Note.ever_says(self, action: Action, label: Text) -> Bool {
   any each in @instructions { each.action == action and each.covers(label) }
 }
 
+// Whether it says "only" of the label, and never for this variant.
+pub spec fn Note.keeps_for_others(self, label: Text, variant: Variant) -> Bool {
+  @ever_says(:only, label)
+    and not any each in @instructions { each.action == :only and each.names(label, variant) }
+}
+
 pub fn Note.effect(self, label: Text, variant: Variant) -> Effect {
   spec is_clear = @unclear.is_empty()
   spec is_omitted = @says_omit(label, variant)
@@ -226,6 +232,9 @@ pub fn Note.effect(self, label: Text, variant: Variant) -> Effect {
 
   // A part is never fitted against an instruction to omit it, or on the strength of half a note.
   claim if result is :fit | :fit_by_name(_) { is_clear and not is_omitted }
+
+  // Nor is it fitted in a variant that an "only" leaves out.
+  claim if result is :fit | :fit_by_name(_) { not @keeps_for_others(label, variant) }
 
   // It's left off just when an instruction says so, and no other says otherwise.
   claim (result == :omit) == (is_clear and is_omitted and not is_named)

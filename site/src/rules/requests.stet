@@ -208,6 +208,7 @@ pub spec fn Entry.vouches_for(self, part: Part, label: Text, variant: Variant) -
     and not listed.is_struck_out
     and @note.unclear.is_empty()
     and not @note.says_omit(label, variant)
+    and not @note.keeps_for_others(label, variant)
     and (every written: Text {
       if @note.says_use(written, label, variant) {
         part.kind.unit is some(unit)
