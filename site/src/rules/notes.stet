@@ -251,7 +251,8 @@ pub fn Note.effect(self, label: Text, variant: Variant) -> Effect {
 
   // And it's fitted there, unless the note contradicts itself.
   claim if is_clear and is_named and not is_omitted and result is not :fit_by_name(_) {
-    @instructions.count(each => each.action is :use(_) and each.names(label, variant)) > 1
+    @keeps_for_others(label, variant)
+      or @instructions.count(each => each.action is :use(_) and each.names(label, variant)) > 1
   }
 
   if @unclear.first() is some(why) { return :unclear(why) }
@@ -265,10 +266,17 @@ pub fn Note.effect(self, label: Text, variant: Variant) -> Effect {
     }
   }
 
+  if own.any(each => each.action == :only) and not naming.any(each => each.action == :only) {
+    return if naming.is_empty() {
+      :elsewhere
+    } else {
+      :unclear("The note says both to fit it and that it's only for another variant.")
+    }
+  }
+
   values = naming.filter_map(each => if each.action is :use(value) { value } else { none })
   if values.size > 1 { return :unclear("The note gives it more than one value.") }
   if not naming.is_empty() { return :fit_by_name(values.first()) }
-  if own.any(each => each.action == :only) { return :elsewhere }
   if own.any(each => each.action == :fit) {
     return :unclear("The note says to fit it on another variant, but not “only” there.")
   }
