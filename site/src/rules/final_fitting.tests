@@ -65,6 +65,26 @@ test "a part that's only for other variants isn't fitted by a tick or another no
     == "ceee ffff"
 }
 
+test "a part isn't left off everywhere if a cell says more about where" {
+  value = each("10k (DNP on basic)", "10k (Basic: DNP)", "NC/22k on pro", "10k NC on por")
+  expect built("Ref\tValue\tPackage\nR1-R4\t{value}\t0402") == "cccc cccc"
+}
+
+test "nor if a comma pushed the end of its note out of the columns" {
+  note = each("DNP, except pro", "only on basic, pro")
+  expect built("Ref,Value,Package,Note\nR1-R4,10k,0402,{note}") == "cccc cccc"
+}
+
+test "nor by a word that may be about something else" {
+  list = each(
+    "Ref\tValue\tDescription\nK1-K4\tG5V\tRELAY, SPST, NC, 5V",
+    "Ref\tValue\tNote\nK1-K4\tG5V\tSPST, NC",
+    "Ref\tValue\tDescription\nK1-K4\tPYF08\tRelay socket, empty",
+    "Ref\tValue\tLite\nK1-K4\tG5V\tDNP",
+  )
+  expect built(list, letters: "K") == "cccc cccc"
+}
+
 // What follows starts from what an engineer means, and writes it down in the ways that people do.
 
 // A wording's slots are L for some labels, V for some variants and a bar for any punctuation.
