@@ -150,3 +150,19 @@ test "a note does what was meant in every variant that's final" {
     }
   }
 }
+
+// And this writes a note that spares Pro, in any cell or across two.
+
+test "wherever a note is written, a variant that it spares isn't left without the part" {
+  (mark, limit) = (
+    each("DNP", "NC", "不上件", "omit"),
+    each("on basic", "(Basic)", "except pro", "unless pro", "Pro除外"),
+  )
+  headings: List<Text> = ["Value", "Package", "Rating", "MPN", "Description", "Other", "Note"]
+  (first, second) = (each(0..7), each(0..8))
+  var cells: List<Text> = ["10k", "0402", "", "", "", "", "", ""]
+  cells[first].add(" {mark}")
+  cells[second].add(" {limit}")
+  states = built("Ref\t{headings.join("\t")}\nR1-R4\t{cells.join("\t")}")
+  expect (cells, states.ends_with("eeee")) == (cells, false)
+}
