@@ -85,6 +85,17 @@ test "nor by a word that may be about something else" {
   expect built(list, letters: "K") == "cccc cccc"
 }
 
+test "but it's left off if every cell that speaks of it says so" {
+  row = each("DNP\tDNP\tDNP\tDNP\tDNP", "10k\t0402\t\tDNP\t", "10k/NC\t0402\tRC04-A\tchip\t")
+  expect built("Ref\tValue\tPackage\tMPN\tDescription\tNote\nR1-R4\t{row}") == "eeee eeee"
+}
+
+test "a mark or a variant's name beside a part number is a conflict, but not one inside it" {
+  (number, states) =
+    each(("DNP", "cccc cccc"), ("A1 (Basic) B2 (Pro)", "cccc cccc"), ("NC7-PRO", "ffff ffff"))
+  expect built("Ref,Value,Package,MPN\nR1-R4,10k,0402,{number}") == states
+}
+
 // What follows starts from what an engineer means, and writes it down in the ways that people do.
 
 // A wording's slots are L for some labels, V for some variants and a bar for any punctuation.

@@ -55,6 +55,27 @@ pub fn may_be_note(text: Str, variants: [Variant]) -> Bool {
   note_words.split(text, variants, []).any(word => word.meaning is :variant | :omit)
 }
 
+// Whether a cell says no more than DNP does.
+pub fn is_plain_omit(text: Str) -> Bool { is_just(note_words.split(text, [], []), [:omit]) }
+
+// Whether the words beside a mark such as DNP may say where it counts.
+pub fn may_limit(text: Str) -> Bool {
+  has_any(note_words.split(text, [], []), [:only, :except, :condition, :filler])
+}
+
+// By itself "except pro" omits a part there, but after a mark it does the opposite.
+pub fn has_exception(text: Str, variants: [Variant]) -> Bool {
+  has_piece(note_words.split(text, variants, []), :except, [:except, :variant])
+}
+
+// The words by which a text leaves a part off every variant, in their usual spelling.
+pub fn marks_for_all(text: Str, variants: [Variant], row_labels: [Text]) -> List<Text> {
+  clauses(note_words.split(text, variants, row_labels))
+    .filter(clause => instruction(clause)?.variant_ids.is_empty() == true)
+    .flat_map(clause => clause.filter(word => word.meaning == :omit))
+    .map(word => marks.usual(word.text))
+}
+
 // "10k pull-up" is a remark, but "use 22k" is an instruction.
 fn is_about_fitting(clause: [Word]) -> Bool {
   meanings = clause.map(word => word.meaning)

@@ -33,6 +33,15 @@ pub fn Outcome.new(job: Job) -> Outcome {
     every position in each.positions { is_justified(position, each.variant, result.entries, job) }
   }
 
+  // No position is left empty on the word of a row that may say more than was read.
+  claim every each in result.builds {
+    every position in each.positions {
+      every row in result.list.rows {
+        if position.found == :empty and row.labels.has(position.label) { row.unclear.is_empty() }
+      }
+    }
+  }
+
   // The order is for these very builds, with the spares and the reel sizes that the job chose.
   claim order.is_for(result.order, result.builds)
   claim every line in result.order {

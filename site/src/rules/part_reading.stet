@@ -210,6 +210,8 @@ fn may_be_closed(words: [Text], kind: Kind) -> Bool {
     and words.any(word => marks.usual(word) == "nc")
 }
 
+pub fn has_strike(cell: Str) -> Bool { words_of(cell).any(strikes_out) }
+
 // A value's cell without any word such as NC, which `read` has already taken in.
 pub fn without_strikes(value: Str) -> Text {
   words_of(value).filter(word => not strikes_out(word)).join(" ")

@@ -4,13 +4,15 @@ import ./labels
 import ./list_columns { Role }
 import ./notes
 import ./part_reading { Cells }
+import ./parts
 import ./sheet { Column, Sheet, Snag }
 import ./ticks
 import ./variants { Variant }
 
 pub type ReelSize = Int where 1 <= it <= 1_000_000, "A reel holds from 1 to 1,000,000 parts."
 
-// `doubts` are reasons for a person to look before any of the row's labels is fitted.
+// `doubts` are reasons for a person to look before any of the row's labels is fitted, and `unclear`
+// before any is left off either, since `note` may not be all that the row says about that.
 pub data Row {
   key line: Size,
   labels_cell: Text,
@@ -20,6 +22,7 @@ pub data Row {
   note: Text,
   reel: ReelSize?,
   doubts: List<Text>,
+  unclear: List<Text> = [],
 }
 
 pub data PartsList { columns: List<Column> = [], rows: List<Row> = [], snags: List<Snag> = [] }
@@ -106,21 +109,26 @@ fn Reader.row(self, written: sheet.Row, row_labels: List<Text>) -> Row {
   }
 
   quantity = @cell(written, :quantity)
+  note = @note(written, row_labels.size)
   var doubts = List<Text>()
-  if written.is_misaligned {
-    doubts.push("The row has more cells than there are headings.")
-  }
-
   if is_miscounted(quantity, row_labels.size) {
     doubts.push(
       "The row's quantity is {quantity}, but it has {row_labels.size.with_noun("label", "labels")}."
     )
   }
 
-  for cell in [part_reading.without_strikes(cells.value), cells.package, cells.ratings] {
-    if notes.may_be_note(cell, @variants) {
-      doubts.push("“{cell}” may hold a variant note, which belongs in a Note column.")
-    }
+  misplaced = @misplaced_notes(cells)
+  doubts.append(misplaced.filter(notes.is_plain_omit).map(out_of_place))
+
+  var unclear = misplaced.filter(cell => not notes.is_plain_omit(cell)).map(out_of_place)
+  unclear.append(@stray_marks(written, row_labels))
+  if written.is_misaligned {
+    unclear.push("The row has more cells than there are headings.")
+  }
+
+  has_mark = part_reading.has_strike(cells.value) or not misplaced.is_empty()
+  if has_mark and notes.has_exception(note, @variants) {
+    unclear.push("A cell says to omit it, and the note may make an exception.")
   }
 
   Row {
@@ -129,10 +137,52 @@ fn Reader.row(self, written: sheet.Row, row_labels: List<Text>) -> Row {
     labels: row_labels,
     quantity,
     cells,
-    note: @note(written, row_labels.size),
+    note,
     reel: ReelSize.of(@cell(written, :reel).replace(",", "").to_int() else 0),
     doubts,
+    unclear,
   }
+}
+
+// The cells of a part that may say where it's fitted. A value's NC is read with it, unless other
+// words there may limit it.
+fn Reader.misplaced_notes(self, cells: Cells) -> List<Text> {
+  value = part_reading.without_strikes(cells.value)
+  if part_reading.has_strike(cells.value) and notes.may_limit(value) { return [cells.value] }
+
+  // A part number's own words have digits, and may well have a variant's name in them too.
+  beside_number =
+    cell_words.words_of(cells.number).filter(word => not word.bytes.any(c => c.is_digit()))
+  [value, cells.package, cells.ratings, beside_number.join(" ")].filter(
+    cell => notes.may_be_note(cell, @variants)
+  )
+}
+
+fn out_of_place(cell: Str) -> Text {
+  "“{cell}” may hold a variant note, which belongs in a Note column."
+}
+
+// Words that would leave a part off every variant, where they may mean something else.
+fn Reader.stray_marks(self, row: sheet.Row, row_labels: [Text]) -> List<Text> {
+  has_contacts = row_labels.any(label => parts.kind_of(label) == :switch)
+  var whys = List<Text>()
+  for at, role in @roles {
+    cell = row.cell(at)
+    if role is not :note | :description | :unused { continue }
+    marks = notes.marks_for_all(cell, @variants, row_labels)
+    if marks.is_empty() { continue }
+    if role == :unused {
+      whys.push(
+        "“{cell}” is in the column “{@table.headings[at]}”, so it may not be for every variant."
+      )
+    } else if has_contacts and marks.has("nc") {
+      whys.push("NC may mean that it isn't fitted, or is normally closed.")
+    } else if role == :description and not notes.is_plain_omit(cell) {
+      whys.push(out_of_place(cell))
+    }
+  }
+
+  whys
 }
 
 pub fn is_miscounted(quantity: Str, label_count: Size) -> Bool {

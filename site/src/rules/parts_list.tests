@@ -49,15 +49,16 @@ test "a quantity that doesn't match the labels is doubted" {
 }
 
 test "so are cells that have slipped" {
-  expect rows("Ref,Value\nR1,R2,1k")[0].doubts
+  expect rows("Ref,Value\nR1,R2,1k")[0].unclear
     == ["The row has more cells than there are headings."]
 }
 
 test "a note is noticed outside its column" {
   expect notes_in("Ref,Value,Description,Assembly\nR1,1k,thick film,omit on basic\nR2,1k,DNP,SMT")
     == ["omit on basic", "DNP"]
-  expect rows("Ref,Value\nR1,1k (pro only)")[0].doubts.size == 1
-  expect rows("Ref,Value\nR1,1k/NC")[0].doubts.is_empty()
+  expect rows("Ref,Value\nR1,1k (pro only)")[0].unclear.size == 1
+  struck = rows("Ref,Value\nR1,1k/NC")[0]
+  expect struck.doubts.is_empty() and struck.unclear.is_empty()
 }
 
 test "a column of ticks for each variant becomes notes" {

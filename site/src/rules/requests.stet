@@ -31,7 +31,11 @@ pub fn Request.offer(self) -> Offer? {
 }
 
 pub fn Entry.new(row: Row, variants: [Variant]) -> Entry {
-  claim result.row == row and result.note == notes.read(row.note, variants, row.labels)
+  spec written = notes.read(row.note, variants, row.labels)
+  claim result.row == row and result.note.instructions == written.instructions
+
+  // A note that may not be whole is never followed, so it can't leave a position empty.
+  claim result.note.unclear == row.unclear + written.unclear
   claim every label in row.labels { result.readings.has(parts.kind_of(label)) }
   claim every kind, reading in result.readings {
     reading == part_reading.read(row.cells, kind, note: row.note, variants: variants)
@@ -45,11 +49,14 @@ pub fn Entry.new(row: Row, variants: [Variant]) -> Entry {
     }
   }
 
-  Entry { row, note: notes.read(row.note, variants, row.labels), readings }
+  note = notes.read(row.note, variants, row.labels)
+  Entry { row, note: Note { ..note, unclear: row.unclear + note.unclear }, readings }
 }
 
 pub fn Entry.has_note(self) -> Bool {
-  @row.note != "" or @readings.any((_, reading) => reading.is_struck_out)
+  @row.note != ""
+    or not @note.unclear.is_empty()
+    or @readings.any((_, reading) => reading.is_struck_out)
 }
 
 pub fn for_variant(entries: [Entry], spots: [Spot], variant: Variant) -> List<Request> {
