@@ -96,6 +96,34 @@ test "a mark or a variant's name beside a part number is a conflict, but not one
   expect built("Ref,Value,Package,MPN\nR1-R4,10k,0402,{number}") == states
 }
 
+test "a column that says what's fitted isn't passed over, or taken for every variant" {
+  (headings, cells) = each(
+    ("Qty (Basic),Qty (Pro)", "4,0"),
+    ("Basic model,Pro model", "Y,N"),
+    ("Value (Pro)", "22k"),
+    ("DNP (Basic)", "Y"),
+    ("Not fitted", "Y"),
+    ("Install", "no"),
+  )
+  expect built("Ref,Value,Package,{headings}\nR1-R4,10k,0402,{cells}") == "unread"
+}
+
+test "variants whose names differ only in brackets or points each get their own column" {
+  (first, second) = each(("Pro (EU)", "Pro (US)"), ("V1.0", "V10"), ("Pro - EU", "Pro - US"))
+  list = "Ref,Value,Package,{first},{second}\nR1-R3,10k,0402,N,N\nR4,10k,0402,N,Y"
+  expect built(list, names: [first, second]) == "eeee eeef"
+}
+
+test "a blank isn't taken for yes among marks that aren't known" {
+  list = "Ref,Value,Package,Fitted\nR1,10k,0402,{each("X", "√")}\nR2-R4,10k,0402,"
+  expect built(list) == "cccc cccc"
+}
+
+test "a dash in a column headed DNP isn't a mark" {
+  expect built("Ref,Value,Package,DNP\nR1-R4,10k,0402,{each("-", "--", "—", "－", "/")}")
+    == "ffff ffff"
+}
+
 // What follows starts from what an engineer means, and writes it down in the ways that people do.
 
 // A wording's slots are L for some labels, V for some variants and a bar for any punctuation.
