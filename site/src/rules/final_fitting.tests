@@ -205,3 +205,52 @@ test "wherever a note is written, a variant that it spares isn't left without th
   states = built("Ref\t{headings.join("\t")}\nR1-R4\t{cells.join("\t")}")
   expect (cells, states.ends_with("eeee")) == (cells, false)
 }
+
+// And this says with a column for each variant where two rows are fitted.
+
+// The variant's name goes in place of the star.
+table Heading | text: Str    | marks_omitted: Bool {
+  bare        | "*"          | false
+  model       | "* model"    | false
+  chinese     | "*版"        | false
+  quantity    | "Qty (*)"    | false
+  fitted      | "Fitted (*)" | false
+  omitted     | "DNP (*)"    | true
+  headed      | "* (DNP)"    | true
+}
+
+table Ticking | yes: Str | no: Str {
+  letters     | "Y"      | "N"
+  counts      | "2"      | "0"
+  only_yes    | "V"      | ""
+  only_no     | ""       | "DNP"
+  crosses     | "X"      | ""
+  dashes      | "Y"      | "—"
+}
+
+test "columns of ticks are followed in every variant that's final" (
+  heading: Heading,
+  ticking: Ticking,
+  first: Bool,
+  second: Bool,
+) {
+  names: List<Text> = each(["Basic", "Pro"], ["Pro (EU)", "Pro (US)"], ["V1.0", "V10"])
+
+  // Each column has both ticks, since a blank one says nothing.
+  cells = [first, second, not first, not second].map(
+    fits => Text(if fits != heading.marks_omitted { ticking.yes } else { ticking.no })
+  )
+  headings = names.map(name => heading.text.replace("*", name)).join(",")
+  rows = "R1-R2,10k,0402,{cells[..2].join(",")}\nR3-R4,10k,0402,{cells[2..].join(",")}"
+  states = built("Ref,Value,Package,{headings}\n{rows}", names: names)
+  if heading == :bare and ticking is not :crosses | :dashes {
+    expect not states.has('c') and states != "unread"
+  }
+
+  if states == "unread" { return }
+  for at, found in states.split(' ').list() {
+    if not found.has('c') {
+      expect found == if [first, second][at] { "ffee" } else { "eeff" }
+    }
+  }
+}
