@@ -1,6 +1,6 @@
 // Works out from its heading what each column of a parts list holds.
 import ./sheet
-import ./variants { Variant }
+import ./variants { Variant, word_for }
 
 // The first of these that a list has is its value.
 const value_headings: List<Text> = ["value", "val", "數值", "值", "規格", "comment", "part"]
@@ -71,7 +71,7 @@ pub fn roles_of(headings: [Text], variants: [Variant]) -> List<Role> {
   keys = headings.map(sheet.heading_key)
   value_key = value_headings.first_where(key => keys.has(key))
   var roles = List<Role>()
-  for key in keys {
+  for at, key in keys {
     var role = role_of(key)
 
     // Altium calls the value "Comment", and everyone else means a note by that.
@@ -79,8 +79,7 @@ pub fn roles_of(headings: [Text], variants: [Variant]) -> List<Role> {
       role = if key == "comment" { :note } else { :description }
     }
 
-    if variants.first_where(each => sheet.heading_key(each.name) == key) is some(variant)
-        and role is :unused | :ratings {
+    if variant_headed(headings[at], variants) is some(variant) and role is :unused | :ratings {
       role = :variant(variant.name)
     }
 
@@ -89,3 +88,11 @@ pub fn roles_of(headings: [Text], variants: [Variant]) -> List<Role> {
 
   roles
 }
+
+// Spaces and hyphens needn't match, but what's in brackets does, as in "Pro (EU)".
+fn variant_headed(heading: Str, variants: [Variant]) -> Variant? {
+  variants.first_where(each => each.word() == word_for(heading))
+    else variants.first_where(each => whole_key(each.name) == whole_key(heading))
+}
+
+fn whole_key(heading: Str) -> Text { sheet.heading_key(word_for(heading).replace("(", "")) }

@@ -88,9 +88,8 @@ fn known_phrases() -> List<Word> {
 
 // Only the row's own labels count as labels, so "close to U1" stays a remark.
 pub fn split(note: Str, variants: [Variant], row_labels: [Text]) -> List<Word> {
-  names = names_of(variants)
-  text =
-    unicode.nfkc(note).replace("–", "-").replace("—", "-").replace("~", "-").replace(" - ", "-")
+  names = names_of(variants).map(name => Word { ..name, text: with_hyphens(name.text) })
+  text = with_hyphens(unicode.nfkc(note))
   var words = List<Word>(), rest = text.trim_start_chars(gaps)
   while rest != "" {
     word = next_word(rest, names, row_labels)
@@ -99,6 +98,10 @@ pub fn split(note: Str, variants: [Variant], row_labels: [Text]) -> List<Word> {
   }
 
   with_ranges(words)
+}
+
+fn with_hyphens(text: Str) -> Text {
+  text.replace("–", "-").replace("—", "-").replace("~", "-").replace(" - ", "-")
 }
 
 // Any other dash is only a gap.

@@ -2,6 +2,7 @@
 import ./cell_words
 import ./labels
 import ./list_columns { Role }
+import ./note_words
 import ./notes
 import ./part_reading { Cells }
 import ./parts
@@ -40,7 +41,7 @@ pub fn read(text: Str, variants: [Variant]) -> PartsList {
   }
 
   reader = Reader(table, variants)
-  var list = PartsList { columns: reader.columns(), snags: table.snags }
+  var list = PartsList { columns: reader.columns(), snags: reader.column_snags() + table.snags }
   for written in reader.unwrapped_rows() {
     expansion = labels.expand(reader.cell(written, :labels))
     for why in expansion.problems { list.snags.push(Snag { line: written.line, why }) }
@@ -71,6 +72,32 @@ fn Reader.new(table: Sheet, variants: [Variant]) -> Reader {
 
 fn Reader.columns(self) -> List<Column> {
   List.filled_by(@roles.size, at => Column { heading: @table.headings[at], use: @roles[at].text() })
+}
+
+// A column that may say what's fitted is reported, unless it's read as that.
+fn Reader.column_snags(self) -> List<Snag> {
+  var whys = List<Text>()
+  for at, heading in @table.headings {
+    if @roles[at] is :variant(_) { continue }
+    meanings = note_words.split(heading, @variants, []).map(word => word.meaning)
+    cells = @table.rows.map(row => ticks.read(row.cell(at)))
+    if cells.all(tick => tick == :blank) { continue }
+
+    // A variant may be named Value, as a column is.
+    is_usual = @roles[at] != :unused and meanings == [:variant]
+    if meanings.has(:variant) and not is_usual {
+      whys.push(
+        "The column “{heading}” may be for one variant. Head it with just that name, or with none."
+      )
+    } else if @roles[at] == :unused
+        and (meanings.has(:omit) or (meanings.has(:fit) and cells.has(:no))) {
+      whys.push(
+        "The column “{heading}” may say what's fitted, but wasn't read. Head it “Fitted” or “DNP”."
+      )
+    }
+  }
+
+  whys.map(why => Snag { line: @table.heading_line, why })
 }
 
 // The cells of every column that has a role, joined.

@@ -97,3 +97,13 @@ test "a part number is found however its heading is put together" {
   // A plain Part is the value, even beside another.
   expect cells == Cells { value: "1u", number: if heading == "Part" { "" } else { "CL10" } }
 }
+
+test "a column isn't reported if it's blank, or only seems to be about fitting" {
+  list = each(
+    "Ref,Value,Exclude from BOM,Qty (Pro)\nR1,1k,,",
+    "Ref,Value,Mount,RoHS\nR1,1k,SMD,N",
+    "Ref,Value,Product,pro\nR1,1k,Lamp,Y",
+  )
+  expect read(list, models).snags.is_empty()
+  expect read("Ref,Value\nR1,1k", [Variant { id: 1, name: "Value", boards: 1 }]).snags.is_empty()
+}

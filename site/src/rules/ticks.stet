@@ -2,6 +2,7 @@
 // Each cell of one is put into words here, and then read along with the row's note.
 import unicode
 import ./marks
+import ./note_words
 
 pub type Tick = yes | no | blank | unclear
 
@@ -21,8 +22,10 @@ pub fn read_for_row(cell: Str, label_count: Size) -> Tick {
   if is_partial { :unclear } else { read(cell) }
 }
 
-// A blank means the opposite of whichever tick the column uses, and is unclear if it uses both.
+// A blank means the opposite of whichever tick the column uses, and is unclear if it uses both, or
+// only marks that aren't known.
 pub fn meaning_of_blank(column: [Tick]) -> Tick {
+  if column.has(:unclear) and not column.has(:yes) and not column.has(:no) { return :unclear }
   if not column.has(:yes) { :yes } else if not column.has(:no) { :no } else { :unclear }
 }
 
@@ -42,10 +45,11 @@ pub fn note_for_fitted(tick: Tick, cell: Str) -> Text {
   }
 }
 
-// In a column headed "DNP", any mark but a plain no is one, and longer text is a note.
+// In a column headed "DNP", any mark but a plain no or a dash is one, and longer text is a note.
 pub fn note_for_not_fitted(cell: Str) -> Text {
+  if note_words.split(cell, [], []).all(word => word.meaning is :comma | :stop) { return "" }
   match marks.usual(cell) {
-    "" | "n" | "no" | "false" | "0" | "-" | "否" => ""
+    "n" | "no" | "false" | "0" | "否" => ""
     "y" | "yes" | "true" | "1" | "x" | "v" | "✓" | "是" | "dnp" | "nc" | "不上件" => "DNP"
     else => "DNP {cell}"
   }
