@@ -17,6 +17,18 @@ test "a comma after a size isn't a decimal point" {
   expect bought("Ref\tValue\tPackage\n{row}\t0402") == [part]
 }
 
+test "a part with two voltages or two tolerances is a conflict" {
+  expect bought("Ref,Value\nC1,1u 50V", positions: "Ref,X,Y,Footprint\nC1,0,0,C_0402_16V")
+    == ["C1 Row isn't clear. It's rated both 16 V and 50 V."]
+  expect bought("Ref,Value,Package,Tol\nR1,10k 1%,0402,5%")
+    == ["R1 Row isn't clear. It's rated both 1% and 5%."]
+}
+
+test "but not one of a kind that may have two" {
+  expect bought("Ref,Value,Package\nL1,10u 2A 3A,1210\nRT1,10k 1% 3%,0402")
+    == ["10 kΩ · 0402 · 1%, 3%", "10 µH · 1210 · 2 A, 3 A"]
+}
+
 // What follows writes a part as a stock system does, with only commas between its words.
 
 table Field | resistor: Str | capacitor: Str {
