@@ -83,6 +83,15 @@ pub fn Part.tidy_ratings(edit self) {
   @ratings.dedup()
 }
 
+// Any of these kinds has one voltage, one tolerance and so on. An inductor may have two currents.
+pub spec fn Part.has_rival_ratings(self) -> Bool {
+  @kind is :resistor | :array | :capacitor and any one in @ratings {
+    any other in @ratings {
+      one is :amount(a) and other is :amount(b) and a.unit == b.unit and a.steps != b.steps
+    }
+  }
+}
+
 // Whether there's enough here to ask a supplier for.
 pub fn Part.is_named(self) -> Bool { @value != :words("") or @number != "" }
 
