@@ -278,8 +278,11 @@ test "a part is ordered with all of its ratings, in whichever cells they're writ
     "Ref\tValue\tPackage\tRating\nC1\t{first.row()}\nC2\t{second.row()}",
     positions: "Ref\tX\tY\tFootprint\nC1\t0\t0\t{first.footprint()}\nC2\t0\t0\t{second.footprint()}",
   )
-  expect done.is_order_final()
-  expect Set.of(done.order.map(line => line.part.text())) == Set.of([first.part(), second.part()])
+
+  // One with two voltages is reported instead.
+  sound = [first, second].filter(each => not (each.ratings.has(:low) and each.ratings.has(:high)))
+  expect done.is_order_final() == (sound.size == 2)
+  expect Set.of(done.order.map(line => line.part.text())) == Set.of(sound.map(each => each.part()))
 }
 
 // And this writes ratings into prose, as people do.
@@ -435,9 +438,14 @@ test "a part is fitted just when both sources have the same value, whatever is b
     "Ref\tValue\tPackage\nR1\t{listed.text()}\t0402",
     positions: "Ref\tX\tY\tValue\nR1\t0\t0\t{laid_out.text()}",
   )
-  expect verdicts_of(done)[0].starts_with(
-    if listed.value.ohms == laid_out.value.ohms { "R1 fitted" } else { "R1 Values disagree." }
-  )
+  verdict = verdicts_of(done)[0]
+  agrees = listed.value.ohms == laid_out.value.ohms
+  if [Extra.tolerance, :signed].all(extra => listed.before == extra or listed.after.has(extra)) {
+    expect verdict.starts_with("R1 Row isn't clear. It's rated both 1% and 5%.")
+    expect verdict.contains("but the layout says") != agrees
+  } else {
+    expect verdict.starts_with(if agrees { "R1 fitted" } else { "R1 Values disagree." })
+  }
 }
 
 // And this marks a part as not fitted, in each place that people do.

@@ -138,7 +138,7 @@ fn Reading.take_description(edit self, description: Str, variants: [Variant]) {
 
   given = @part.ratings
   for rating in ratings.in_prose(without_variants(description, variants), @part.kind) {
-    if not given.any(other => has_same_unit(other, rating)) { @part.ratings.push(rating) }
+    if not given.any(other => other.has_unit_of(rating)) { @part.ratings.push(rating) }
   }
 
   if @part.package == "" and words_of(description).first_where(is_size) is some(size) {
@@ -183,7 +183,7 @@ fn Reading.missed_in(self, column: Str, prose: Str) -> List<Text> {
     if @part.ratings.has(rating) { continue }
     if rating is :amount(amount) and amount.unit is :volt | :amp {
       is_covered = @part.ratings.any(
-        other => has_same_unit(other, rating) and other.sort_key() > rating.sort_key()
+        other => other.has_unit_of(rating) and other.sort_key() > rating.sort_key()
       )
       if is_covered
           or amount.unit != (if @part.kind == :capacitor { Unit.volt } else { Unit.amp }) {
@@ -195,10 +195,6 @@ fn Reading.missed_in(self, column: Str, prose: Str) -> List<Text> {
   }
 
   whys
-}
-
-fn has_same_unit(a: Figure, b: Figure) -> Bool {
-  a is :amount(first) and b is :amount(second) and first.unit == second.unit
 }
 
 fn strikes_out(word: Str) -> Bool { strike_words.has(marks.usual(word).upper_ascii()) }

@@ -53,6 +53,10 @@ pub fn Figure.text(self) -> Text {
   }
 }
 
+pub fn Figure.has_unit_of(self, other: Figure) -> Bool {
+  self is :amount(first) and other is :amount(second) and first.unit == second.unit
+}
+
 // This puts 470 Ω before 10 kΩ, and a tolerance before a dielectric.
 pub fn Figure.sort_key(self) -> (Int, Int, Text) {
   match self {
@@ -90,6 +94,13 @@ pub spec fn Part.has_rival_ratings(self) -> Bool {
       one is :amount(a) and other is :amount(b) and a.unit == b.unit and a.steps != b.steps
     }
   }
+}
+
+pub fn Part.rival_ratings(self) -> List<Figure> {
+  claim result.is_empty() != @has_rival_ratings()
+
+  if @kind is not :resistor | :array | :capacitor { return [] }
+  @ratings.filter(one => @ratings.any(other => other != one and one.has_unit_of(other)))
 }
 
 // Whether there's enough here to ask a supplier for.

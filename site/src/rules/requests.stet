@@ -204,6 +204,11 @@ pub fn Entry.wish(self, label: Text, footprint: Package, variant: Variant) -> Wi
   }
 
   offer.fill_in_package(footprint)
+  rivals = offer.part.rival_ratings()
+  if not rivals.is_empty() {
+    offer.doubts.push("It's rated both {rivals.map(rating => rating.text()).join(" and ")}.")
+  }
+
   :fit(offer)
 }
 
