@@ -29,6 +29,22 @@ test "but not one of a kind that may have two" {
     == ["10 kΩ · 0402 · 1%, 3%", "10 µH · 1210 · 2 A, 3 A"]
 }
 
+test "milliohms don't become megohms" {
+  expect bought("Ref,Value,Package\nRS1,10mΩ,2512\nRS2,10MΩ,2512\nL1,10u 50mohm,1210")
+    == ["10 µH · 1210 · 50mOHM", "10MΩ · 2512", "10mΩ · 2512"]
+}
+
+test "a size that's said to be metric isn't taken for inches" {
+  package = each("0603 公制", "0603 (metric)", "Metric 0603", "0603 mm")
+  expect bought("Ref,Value,Package\nR1,10k,{package}") == ["10 kΩ · 0201"]
+}
+
+test "a part with a blank Value is named by its Comment" {
+  expect bought(
+    "Ref,Comment,Description,Value\nU1,AP2112-3.3,LDO,\nU2,AP2112-1.8,LDO,\nU3,DNP,LDO,"
+  ) == ["AP2112-1.8 · LDO", "AP2112-3.3 · LDO"]
+}
+
 // What follows writes a part as a stock system does, with only commas between its words.
 
 table Field | resistor: Str | capacitor: Str {
