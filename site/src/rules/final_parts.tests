@@ -83,3 +83,30 @@ test "commas between a cell's words do what spaces do, in the list and in the la
   expect board(list, positions: layout).is_order_final()
   expect not board(list, positions: layout.replace(value, other)).is_order_final()
 }
+
+// And this writes two rows that differ in just one thing.
+
+table Difference | heading: Str | one: Str    | other: Str {
+  multiplier     | "Value"      | "10m"       | "10M"
+  ohms           | "Value"      | "2m5Ω 1%"   | "2M5Ω 1%"
+  spelled        | "Value"      | "10 mOhm"   | "10 MOhm"
+  lettered       | "Value"      | "5mR/1%"    | "5MR/1%"
+  resistance     | "Rating"     | "50mΩ"      | "50MΩ"
+  described      | "Value"      | "1k 1mohm"  | "1k 1Mohm"
+  metric         | "Package"    | "0402"      | "0402 (Metric)"
+  chinese        | "Package"    | "0603 英制" | "公制 0603"
+  comment        | "Comment"    | "1k"        | "2k"
+}
+
+test "two rows that differ are never one line of a final order" (difference: Difference) {
+  letters = each("R", "RS", "L", "FB", "U")
+  headings: List<Text> = ["Value", "Package", "Rating", "Comment", "Description"]
+  rows = [(1, difference.one), (2, difference.other)].map(((number, cell)) => {
+    var cells: List<Text> = ["", "0402", "", "", "1k"]
+    cells[headings.find(difference.heading) else panic("it's a heading")] = cell
+    "{letters}{number}\t{cells.join("\t")}"
+  })
+
+  done = board("Ref\t{headings.join("\t")}\n{rows.join("\n")}")
+  expect not done.is_order_final() or done.order.size == 2
+}
