@@ -15,7 +15,33 @@ pub fn is_empty(cell: Str) -> Bool { empty_words.has(cell.trim().upper_ascii()) 
 // In capitals, with one space between its words.
 pub fn tidy(cell: Str) -> Text {
   if is_empty(cell) { return "" }
-  unicode.words(unicode.nfkc(cell)).map(word => word.upper_ascii()).join(" ")
+  capitals(unicode.words(unicode.nfkc(cell)).map(word => Text(word)).join(" "))
+}
+
+// The m of 10m, 2m5 and 10 mΩ stays small, or milliohms would become megohms.
+pub fn capitals(text: Str) -> Text {
+  upper = text.upper_ascii()
+  var kept = ""
+  for at, piece in text.split('m').list() {
+    if at > 0 {
+      is_milli = ends_in_number(kept) and may_be_ohms(upper.last_bytes(upper.size - kept.size - 1))
+      kept.add(if is_milli { "m" } else { "M" })
+    }
+
+    kept.add(piece.upper_ascii())
+  }
+
+  kept
+}
+
+fn ends_in_number(text: Str) -> Bool {
+  spaced = text.trim_suffix(" ")
+  before = spaced.trim_end_chars(ascii_set("0123456789."))
+  before != spaced and (before.bytes.last() else ' ') is not 'A'..='Z'
+}
+
+fn may_be_ohms(rest: Str) -> Bool {
+  rest.starts_with("OHM") or (rest.trim_prefix("R").get(0) else ' ') is not 'A'..='Z'
 }
 
 // Splits a cell at spaces and punctuation, but keeps 4,700, 1/10W, N/C and "50 V" in one piece.

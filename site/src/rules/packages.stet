@@ -26,11 +26,20 @@ pub fn tidy(written: Str) -> Text {
 
   // A spreadsheet drops the zero from 0402.
   if chip_named("0{name}") is some(chip) and name.size == 3 { return chip.inch }
+  if said_in_metric(name) is some(chip) { return chip.inch }
   for piece in name.replace(" METRIC", "METRIC").split_in(ascii_set("_ ()")) {
     if chip_in(piece) is some(chip) { return chip.inch }
   }
 
   hyphenated(name)
+}
+
+// A lone size with a word that says it's metric, as in "0603 (metric)".
+fn said_in_metric(name: Str) -> Chip? {
+  pieces = name.split_in(ascii_set("_ ()[]"))
+  [size] = pieces.filter(piece => piece.bytes.any(c => c.is_digit())) else return none
+  if not pieces.any(piece => piece is "METRIC" | "MM" | "公制") { return none }
+  chip_in("{size}METRIC")
 }
 
 pub fn without_library(written: Str) -> Text {

@@ -125,3 +125,7 @@ test "a note beside the package isn't taken for a rating" {
   models = [Variant { id: 1, name: "Pro", boards: 1 }]
   expect read(cells, :resistor, variants: models).part.text() == "1 kΩ · 0402 · 1%"
 }
+
+test "any other m is a capital" {
+  expect read(Cells { value: "lm358m 5ma 3mm" }, :circuit).part.name() == "LM358M 5MA 3MM"
+}

@@ -128,7 +128,7 @@ fn Reader.unwrapped_rows(self) -> List<sheet.Row> {
 
 fn Reader.row(self, written: sheet.Row, row_labels: List<Text>) -> Row {
   cells = Cells {
-    value: @cell(written, :value),
+    value: @value(written),
     package: @cell(written, :package),
     ratings: @cell(written, :ratings),
     number: @cell(written, :number),
@@ -169,6 +169,14 @@ fn Reader.row(self, written: sheet.Row, row_labels: List<Text>) -> Row {
     doubts,
     unclear,
   }
+}
+
+// Altium's lists may have both columns, and name a chip only in Comment.
+fn Reader.value(self, row: sheet.Row) -> Text {
+  value = @cell(row, :value)
+  if value != "" or @cell(row, :number) != "" { return value }
+  comment = row.cell(@table.headings.find_where(heading => sheet.heading_key(heading) == "comment"))
+  if cell_words.is_empty(comment) or notes.may_be_note(comment, @variants) { "" } else { comment }
 }
 
 // The cells of a part that may say where it's fitted. A value's NC is read with it, unless other

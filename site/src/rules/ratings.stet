@@ -28,7 +28,7 @@ const number_bytes = ascii_set("0123456789.,/")
 
 pub fn rating_of(word: Str) -> Figure {
   if amounts.read_rating(word) is some(amount) { return :amount(amount) }
-  upper = word.upper_ascii()
+  upper = cell_words.capitals(word)
   :words(if upper is "NP0" | "NPO" | "COG" { "C0G" } else { upper })
 }
 
