@@ -28,3 +28,54 @@ test "a column that would move or turn a part isn't passed over" {
   )
   expect placed(positions) == "line 1"
 }
+
+// What follows gives the unit, the rotation and the side in ways that the page may not know.
+
+// `two_inches` is that length in the unit.
+table Length | written: Str | two_inches: Str {
+  metric     | "mm"         | "50.8"
+  thou       | "MILS"       | "2000"
+  inch       | "inches"     | "2"
+  centi      | "cm"         | "5.08"
+  steps      | "0.1mm"      | "508"
+}
+
+// The unit goes in place of the star. With none, it has a column.
+table Telling | above: Str {
+  set         | "Unit = *"
+  spoken      | "Units: in *."
+  cells       | "Units,*"
+  bracketed   | "Positions (*)"
+  chinese     | "座標單位為*"
+  sentence    | "All dimensions are in *"
+  column      | ""
+}
+
+table Turning | heading: Str | quarter: Str {
+  usual       | "Rotation"   | "90"
+  degrees     | "Rot (deg)"  | "90.00"
+  greek       | "Theta"      | "90"
+  chinese     | "方向"       | "90°"
+  radians     | "Angle(rad)" | "1.5708"
+}
+
+table Siding | headings: Str  | bottom: Str {
+  one        | "Side"         | "B"
+  mirrored   | "Mirror,Layer" | "YES,Bottom"
+  unmirrored | "Mirror,Layer" | "NO,Bottom"
+}
+
+test "a machine file has the place that was meant, or else there's no such file" {
+  (length, telling) = (each(Length.all), each(Telling.all))
+  (turning, siding) = (each(Turning.all), each(Siding.all))
+  unit = if telling == :column { length.written } else { "" }
+  found = placed("""
+    {telling.above.replace("*", length.written)}
+    Ref,X,Y,{turning.heading},{siding.headings},Other
+    R1,{length.two_inches},{length.two_inches},{turning.quarter},{siding.bottom},{unit}
+    """)
+  is_plain = turning is :usual | :degrees
+    and siding != :unmirrored
+    and (length == :metric or (length is :thou | :inch and telling is :set | :spoken))
+  if is_plain or not found.starts_with("line") { expect found == "50.80,50.80,90,Bottom" }
+}
