@@ -29,6 +29,16 @@ test "a column that would move or turn a part isn't passed over" {
   expect placed(positions) == "line 1"
 }
 
+test "other lengths and numbers aren't taken for units or rotations" {
+  positions = each(
+    "Ref,X(in),Y(in)\nR1,1,2",
+    "Unit = in, Angle = deg.\nRef,X,Y\nR1,1,2",
+    "10mm LED board\nRef,X,Y,Height,Pins\nR1,25.4,50.8,0.5mm,2",
+    "Thickness 62 mil\nUnit: mm\nRef,X,Y,Unit,Offset\nR1,25.4,50.8,mm,0",
+  )
+  expect placed(positions) == "25.40,50.80,,Top"
+}
+
 // What follows gives the unit, the rotation and the side in ways that the page may not know.
 
 // `two_inches` is that length in the unit.
@@ -71,7 +81,7 @@ test "a machine file has the place that was meant, or else there's no such file"
   unit = if telling == :column { length.written } else { "" }
   found = placed("""
     {telling.above.replace("*", length.written)}
-    Ref,X,Y,{turning.heading},{siding.headings},Other
+    Ref,X,Y,{turning.heading},{siding.headings},Unit
     R1,{length.two_inches},{length.two_inches},{turning.quarter},{siding.bottom},{unit}
     """)
   is_plain = turning is :usual | :degrees

@@ -140,7 +140,7 @@ fn Columns.describe(self, table: Sheet) -> List<Column> {
   columns
 }
 
-// A unit or a side that's passed over would put parts in the wrong place, so it's reported.
+// A unit, a rotation or a side that's passed over would misplace parts, so it's reported.
 fn Columns.snags(self, table: Sheet) -> List<Snag> {
   var whys = List<Text>()
   for heading in [heading_of(table, :x), heading_of(table, :y)] {
@@ -150,16 +150,19 @@ fn Columns.snags(self, table: Sheet) -> List<Snag> {
   }
 
   for at, heading in table.headings {
-    if @at(:side) is none and not @by_role.has(at) and holds_sides(table, at) {
-      name = if heading == "" { "Column {at + 1}" } else { "The column “{heading}”" }
-      whys.push("{name} holds sides, but wasn't read. Head it “Side”.")
+    if not @by_role.has(at) and @loss_in(table, at) is some(loss) {
+      whys.push("{if heading == "" { "Column {at + 1}" } else { "The column “{heading}”" }} {loss}")
     }
+  }
+
+  if heading_of(table, :rotation).lower_ascii().contains("rad") {
+    whys.push("The rotations have to be in degrees.")
   }
 
   // A heading's own unit comes first, so then what's above the table doesn't matter.
   var snags = List<Snag>()
   if length_units.named_in(heading_of(table, :x)) is none {
-    snags.append(length_units.unknown_above(table))
+    snags.append(length_units.unknown_above(table, @x_unit))
   }
 
   if not whys.is_empty() {
@@ -167,6 +170,41 @@ fn Columns.snags(self, table: Sheet) -> List<Snag> {
   }
 
   snags
+}
+
+// What's lost with a column that isn't used, as the end of a sentence.
+fn Columns.loss_in(self, table: Sheet, column: Size) -> Text? {
+  rows = table.rows.filter(row => not row.is_misaligned and row.cell(column) != "")
+  cells = rows.map(row => Text(row.cell(column)))
+  key = sheet.heading_key(table.headings[column])
+  if @at(:side) is none and holds_sides(table, column) {
+    return "holds sides, but wasn't read. Head it “Side”."
+  }
+
+  if role_of(key) == :side
+      and rows.any(row => @has_other_side(row, column, key.ends_with("mirror"))) {
+    return "gives other sides than “{heading_of(table, :side)}” does. Keep just one of them."
+  }
+
+  if @at(:rotation) is none and holds_angles(cells) {
+    return "holds rotations, but wasn't read. Head it “Rotation”."
+  }
+
+  if not length_units.is_other_column(key, cells, @x_unit) { return none }
+  "holds another unit, but wasn't read. Give that in the heading, as in “X(mil)”."
+}
+
+fn Columns.has_other_side(self, row: sheet.Row, column: Size, is_mirror: Bool) -> Bool {
+  read_side(row.cell(column), is_mirror) is some(other)
+    and read_side(row.cell(@at(:side)), @is_mirror) is some(side)
+    and other != side
+}
+
+// Most parts lie square to the board, and some are turned.
+fn holds_angles(cells: [Text]) -> Bool {
+  angles = cells.filter_map(cell => read_angle(cell))
+  square = angles.filter(angle => [0, 9000, 18_000, 27_000, 36_000].has(angle.units.abs()))
+  angles.size == cells.size and square.size * 2 > cells.size and square.any(angle => angle != 0.0)
 }
 
 // Whether a column has nothing but sides in it, and one of them is the bottom.
