@@ -33,6 +33,7 @@ test "other lengths and numbers aren't taken for units or rotations" {
   positions = each(
     "Ref,X(in),Y(in)\nR1,1,2",
     "Unit = in, Angle = deg.\nRef,X,Y\nR1,1,2",
+    "Unit: in, thickness 1.6 mm\nRef,X,Y\nR1,1,2",
     "10mm LED board\nRef,X,Y,Height,Pins\nR1,25.4,50.8,0.5mm,2",
     "Thickness 62 mil\nUnit: mm\nRef,X,Y,Unit,Offset\nR1,25.4,50.8,mm,0",
   )

@@ -24,10 +24,15 @@ const other_units: List<Text> = [
   "密耳", "imperial", "英制",
 ]
 
-// "In" isn't the unit beside another length, as in "in mm".
 pub fn named_in(text: Str) -> LengthUnit? {
-  may_be_inch = other_in(text, :inch) is none
-  words_in(text).filter(word => may_be_inch or word != "in").filter_map(word => named(word)).first()
+  words = words_in(text)
+  for at, word in words {
+    // "In" isn't the unit before another length, as in "in mm".
+    if word == "in" and other_in(words.get(at + 1) else "", :inch) is not none { continue }
+    if named(word) is some(unit) { return unit }
+  }
+
+  none
 }
 
 fn words_in(text: Str) -> List<Text> {
