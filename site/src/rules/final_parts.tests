@@ -45,6 +45,18 @@ test "a part with a blank Value is named by its Comment" {
   ) == ["AP2112-1.8 · LDO", "AP2112-3.3 · LDO"]
 }
 
+// The reel that's ordered, or none if the order isn't final.
+fn reel_for(cell: Str) -> Int? {
+  done = board("Ref\tValue\tPackage\tReel\nR1\t10k\t0402\t{cell}")
+  if done.is_order_final() { Int(done.order[0].reel) } else { none }
+}
+
+test "a reel size in the list is used, or else reported" {
+  expect reel_for(each("5k", "5K", "5,000")) == 5000
+  expect reel_for(each("5.000", "2,5", "0", "7 inch")) is none
+  expect reel_for(each("", "-", "N/A")) == 10_000
+}
+
 // What follows writes a part as a stock system does, with only commas between its words.
 
 table Field | resistor: Str | capacitor: Str {
