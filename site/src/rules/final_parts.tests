@@ -122,3 +122,17 @@ test "two rows that differ are never one line of a final order" (difference: Dif
   done = board("Ref\t{headings.join("\t")}\n{rows.join("\n")}")
   expect not done.is_order_final() or done.order.size == 2
 }
+
+test "a final order has the reel that the list meant, however that's written" (hundreds: u8) {
+  size = (Int(hundreds) + 1) * 100
+  thousands = "{size / 1000}.{size % 1000 / 100}".trim_suffix(".0")
+  (cell, is_plain) = each(
+    ("{size}", true),
+    (size.with_commas(), true),
+    ("{thousands}k", size % 1000 == 0),
+    ("{thousands.replace(".", ",")}K", false),
+    (size.with_commas().replace(",", "."), false),
+    ("{size} pcs", false),
+  )
+  expect reel_for(cell) == size or (reel_for(cell) is none and not is_plain)
+}
