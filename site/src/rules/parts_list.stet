@@ -144,6 +144,11 @@ fn Reader.row(self, written: sheet.Row, row_labels: List<Text>) -> Row {
     )
   }
 
+  reel = @cell(written, :reel)
+  if reel != "" and read_reel(reel) is none {
+    doubts.push("The row's reel size is “{reel}”, which isn't a number such as 5000.")
+  }
+
   misplaced = @misplaced_notes(cells)
   doubts.append(misplaced.filter(notes.is_plain_omit).map(out_of_place))
 
@@ -165,7 +170,7 @@ fn Reader.row(self, written: sheet.Row, row_labels: List<Text>) -> Row {
     quantity,
     cells,
     note,
-    reel: ReelSize.of(@cell(written, :reel).replace(",", "").to_int() else 0),
+    reel: read_reel(reel),
     doubts,
     unclear,
   }
@@ -218,6 +223,14 @@ fn Reader.stray_marks(self, row: sheet.Row, row_labels: [Text]) -> List<Text> {
   }
 
   whys
+}
+
+// Reads 5000, 5,000 or 5k.
+fn read_reel(cell: Str) -> ReelSize? {
+  written = cell.lower_ascii().trim_suffix("k")
+  number = try written.replace(",", "").to_int()
+  if written.has(',') and written != number.with_commas() { return none }
+  ReelSize.of(try number.checked_mul(if written.size < cell.size { 1000 } else { 1 }))
 }
 
 pub fn is_miscounted(quantity: Str, label_count: Size) -> Bool {
