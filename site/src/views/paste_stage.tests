@@ -1,4 +1,5 @@
-import test_tabs { css, open_tab }
+import test_tabs { becomes_true, css, open_tab, wait }
+import ./helpers { go_to, open_with }
 
 with test_tabs
 
@@ -51,4 +52,30 @@ test "the page goes on working when the browser can't save" {
   tab.set_storage_full(true)
   tab.type("Parts list text", "Ref,Value\nR8-R1,1k")
   expect tab.texts(css(".snag")) == ["Line 2: “R8-R1” runs backward."]
+}
+
+test "a variant's decisions aren't thrown away without asking" {
+  tab = open_tab("/")
+  go_to(tab, "Compare")
+  tab.click("Leave R18 empty")
+  go_to(tab, "Paste")
+  tab.click("Remove Pro")
+  tab.press("escape")
+  expect tab.count(css(".variant-field")) == 3
+  tab.click("Remove Pro")
+  tab.click("Remove it")
+  expect tab.count(css(".variant-field")) == 2
+}
+
+test "nor is a list that a file is dropped on" {
+  tab = open_with("Ref,Value\nR1,1k", "")
+  tab.add_file("list.csv", "text/csv", "Ref,Value".bytes)
+  tab.drop_files("Parts list text", ["list.csv"])
+  wait(1s)
+  tab.press("escape")
+  expect tab.value("Parts list text") == "Ref,Value\nR1,1k"
+  tab.drop_files("Parts list text", ["list.csv"])
+  expect becomes_true(5s, () => tab.is_visible("Replace it"))
+  tab.click("Replace it")
+  expect becomes_true(5s, () => tab.value("Parts list text") == "Ref,Value")
 }
