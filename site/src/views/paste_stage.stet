@@ -1,9 +1,12 @@
-// The first stage, marked_source the two sources are pasted and the variants are named.
+// The first stage, where the two sources are pasted and the variants are named.
 import icons { Icon }
 import uploads { FileButton }
 import extra/code_view { CodeField, Mark }
+import widgets/dialog
 import widgets/toasts
 import ../rules/sheet { Column, Snag }
+import ../rules/variants { Variant }
+import ../samples/samples
 import ../sight { Source }
 import ../work
 import ./job_bar { ExampleNotice }
@@ -65,6 +68,18 @@ view SourceField(
     queue if running
 
     loaded = await text_files.read(file) catch why { return toasts.show(why.text, kind: :error) }
+    if @draft != loaded and is_own_text(@draft) {
+      detail = "Any changes that you made to it here will be gone."
+      if not await dialog.confirm(
+        "Replace the {title.lower_ascii()}?",
+        detail: detail,
+        accept: "Replace it",
+        is_destructive: true,
+      ) {
+        return
+      }
+    }
+
     sight.clear_mark()
     await on.edit(loaded)
   }
@@ -113,6 +128,12 @@ view SourceField(
   </section>
 }
 
+fn is_own_text(text: Str) -> Bool {
+  examples = [samples.monitor(), samples.lamp()]
+  not text.is_blank()
+    and not examples.any(job => job.parts_text == text or job.positions_text == text)
+}
+
 fn marks_for(numbers: [Size], text: Str) -> List<Mark> {
   lines = text.lines()
   numbers.filter_map(line => Mark { line, start: 0, end: (try lines.get(line - 1)).size })
@@ -144,7 +165,7 @@ view VariantFields() {
             class="icon ghost small"
             aria-label="Remove {variant.name}"
             disabled={work.job.variants.size == 1}
-            on.click={work.remove_variant(variant.id)}
+            on.click={remove(variant)}
           >
             <Icon name={icons.x}/>
           </button>
@@ -155,4 +176,22 @@ view VariantFields() {
       </button>
     </div>
   </section>
+}
+
+action remove(variant: Variant) {
+  skip if running
+
+  if work.job.decisions.any(decision => decision.variant_id == variant.id) {
+    detail = "The conflicts that you settled for it will be forgotten."
+    if not await dialog.confirm(
+      "Remove {variant.name}?",
+      detail: detail,
+      accept: "Remove it",
+      is_destructive: true,
+    ) {
+      return
+    }
+  }
+
+  work.remove_variant(variant.id)
 }
