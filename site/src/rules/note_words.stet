@@ -48,12 +48,12 @@ fn phrases_for(meaning: Meaning) -> List<Str> {
     :condition => [
       "if", "unless", "when", "without", "option", "optional", "instead", "maybe", "tbd",
       "reserved", "unused", "w/o", "off", "open", "delete", "deleted", "cancel", "replace", "取消",
-      "刪除", "預留", "選配", "若", "如果", "otherwise", "else", "否則", "其他", "其餘",
+      "刪除", "預留", "選配", "若", "如果", "otherwise", "else", "否則",
     ]
     :filler => [
       "on", "in", "for", "from", "the", "and", "or", "do", "is", "are", "use", "used", "to",
       "change", "all", "all models", "all variants", "於", "在", "和", "與", "及", "用", "改",
-      "改用", "為", "-",
+      "改用", "為", "其他", "其餘", "-",
     ]
     :comma => [",", "、"]
     :stop => [";", ".", "。", "\n"]

@@ -34,6 +34,7 @@ test "a part is omitted from one variant" {
     "I2C pull-up, omit on basic",
     "10k pull-up, omit on basic",
     "Basic - DNP",
+    "Basic不上件，其他上件",
     "not used on basic",
     "Basic版不上件",
   )
@@ -87,6 +88,7 @@ test "a remark changes nothing" {
     "R1 sets the gain",
     "R1 to R2 are matched",
     "press fit",
+    "其他廠牌亦可",
     "fitted",
     "10k-pull-up",
   )
@@ -111,6 +113,7 @@ test "a note that could be misread is unclear in every variant" {
     "use 22k",
     "R9 on pro",
     "22k on por",
+    "Pro改用22k，其他47k",
     "omit on Pro+",
     "unused",
     "2 on pro",

@@ -74,30 +74,40 @@ fn Reader.columns(self) -> List<Column> {
   List.filled_by(@roles.size, at => Column { heading: @table.headings[at], use: @roles[at].text() })
 }
 
-// A column that may say what's fitted is reported, unless it's read as that.
 fn Reader.column_snags(self) -> List<Snag> {
-  var whys = List<Text>()
+  var snags = List<Snag>()
   for at, heading in @table.headings {
-    if @roles[at] is :variant(_) { continue }
-    meanings = note_words.split(heading, @variants, []).map(word => word.meaning)
-    cells = @table.rows.map(row => ticks.read(row.cell(at)))
-    if cells.all(tick => tick == :blank) { continue }
-
-    // A variant may be named Value, as a column is.
-    is_usual = @roles[at] != :unused and meanings == [:variant]
-    if meanings.has(:variant) and not is_usual {
-      whys.push(
-        "The column “{heading}” may be for one variant. Head it with just that name, or with none."
-      )
-    } else if @roles[at] == :unused
-        and (meanings.has(:omit) or (meanings.has(:fit) and cells.has(:no))) {
-      whys.push(
-        "The column “{heading}” may say what's fitted, but wasn't read. Head it “Fitted” or “DNP”."
-      )
+    loss = @loss_in(at) else continue
+    if @table.rows.any(row => row.cell(at) != "") {
+      snags.push(Snag { line: @table.heading_line, why: "The column “{heading}” {loss}" })
     }
   }
 
-  whys.map(why => Snag { line: @table.heading_line, why })
+  snags
+}
+
+// What a column's heading may say that isn't followed, as the end of a sentence.
+fn Reader.loss_in(self, column: Size) -> Text? {
+  role = @roles[column]
+  if role is :variant(_) { return none }
+
+  // In a heading, nm is a length.
+  words = note_words.split(@table.headings[column], @variants, []).filter(word => word.text != "nm")
+  meanings = words.map(word => word.meaning)
+
+  // A variant may be named Value, as a column is.
+  if meanings.has(:variant) and (role == :unused or meanings.size > 1) {
+    return "may be for one variant. Head it with just that name, or take the name out."
+  }
+
+  if role != :unused { return none }
+  leaves_off = meanings.has(:omit)
+    or (meanings.has(:fit) and @table.rows.any(row => ticks.read(row.cell(column)) == :no))
+  if leaves_off {
+    "may say what's fitted, but wasn't read. Head it “Fitted” or “DNP”."
+  } else {
+    none
+  }
 }
 
 // The cells of every column that has a role, joined.
@@ -153,7 +163,7 @@ fn Reader.row(self, written: sheet.Row, row_labels: List<Text>) -> Row {
   doubts.append(misplaced.filter(notes.is_plain_omit).map(out_of_place))
 
   var unclear = misplaced.filter(cell => not notes.is_plain_omit(cell)).map(out_of_place)
-  unclear.append(@stray_marks(written, row_labels))
+  if note != "" { unclear.append(@stray_marks(written, row_labels)) }
   if written.is_misaligned {
     unclear.push("The row has more cells than there are headings.")
   }

@@ -102,6 +102,7 @@ test "a column isn't reported if it's blank, or only seems to be about fitting" 
   list = each(
     "Ref,Value,Exclude from BOM,Qty (Pro)\nR1,1k,,",
     "Ref,Value,Mount,RoHS\nR1,1k,SMD,N",
+    "Ref,Value,Wavelength (nm)\nD1,LED,525",
     "Ref,Value,Product,pro\nR1,1k,Lamp,Y",
   )
   expect read(list, models).snags.is_empty()
