@@ -45,6 +45,17 @@ test "a part with a blank Value is named by its Comment" {
   ) == ["AP2112-1.8 · LDO", "AP2112-3.3 · LDO"]
 }
 
+test "a multiplier in the value's heading isn't passed over" {
+  (heading, is_final) = each(
+    ("Value (kΩ)", false),
+    ("Value (K)", false),
+    ("數值（mohm）", false),
+    ("Value (Ω)", true),
+    ("Value (typ)", true),
+  )
+  expect board("Ref,{heading},Package\nR1,10,0402").is_order_final() == is_final
+}
+
 // The reel that's ordered, or none if the order isn't final.
 fn reel_for(cell: Str) -> Int? {
   done = board("Ref\tValue\tPackage\tReel\nR1\t10k\t0402\t{cell}")
