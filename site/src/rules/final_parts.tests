@@ -134,6 +134,14 @@ test "two rows that differ are never one line of a final order" (difference: Dif
   expect not done.is_order_final() or done.order.size == 2
 }
 
+test "a bare number under a unit is never ordered as another value" {
+  unit = "{each("m", "", "k", "K", "M", "meg")}{each("", "Ω", "ohm", " Ohms", "R", "歐姆")}"
+  headed = board("Ref,Value {each("(*)", "（*）", "( * )").replace("*", unit)},Package\nR1,10,0402")
+  if headed.is_order_final() {
+    expect [headed.order[0].part.text()] == bought("Ref,Value,Package\nR1,10{unit},0402")
+  }
+}
+
 test "a final order has the reel that the list meant, however that's written" (hundreds: u8) {
   size = (Int(hundreds) + 1) * 100
   thousands = "{size / 1000}.{size % 1000 / 100}".trim_suffix(".0")
