@@ -1,4 +1,6 @@
 // Works out from its heading what each column of a parts list holds.
+import unicode
+import ./amounts
 import ./sheet
 import ./variants { Variant, word_for }
 
@@ -96,3 +98,10 @@ fn variant_headed(heading: Str, variants: [Variant]) -> Variant? {
 }
 
 fn whole_key(heading: Str) -> Text { sheet.heading_key(word_for(heading).replace("(", "")) }
+
+// Whether a heading says that its bare numbers aren't in ohms, as "Value (kΩ)" does.
+pub fn has_multiplier(heading: Str) -> Bool {
+  plain = unicode.nfkc(heading)
+  unit = (plain.cut('(').1 else "").trim_chars(ascii_set(" )"))
+  amounts.read("1{unit}", :ohm) is some(one) and one != amounts.read("1", :ohm)
+}

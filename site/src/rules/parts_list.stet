@@ -100,6 +100,10 @@ fn Reader.loss_in(self, column: Size) -> Text? {
     return "may be for one variant. Head it with just that name, or take the name out."
   }
 
+  if role == :value and list_columns.has_multiplier(@table.headings[column]) {
+    return "has a unit that isn't used. Write it in each cell instead."
+  }
+
   if role != :unused { return none }
   leaves_off = meanings.has(:omit)
     or (meanings.has(:fit) and @table.rows.any(row => ticks.read(row.cell(column)) == :no))
