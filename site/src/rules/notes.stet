@@ -174,6 +174,9 @@ fn instruction(clause: [Word]) -> Instruction? {
   variant_ids = clause.filter(word => word.meaning == :variant).map(word => word.variant_id)
   labels = clause.flat_map(word => word.labels)
 
+  // These mean "the others", and don't say which.
+  if has_word(clause, ["其他", "其餘"]) { return none }
+
   // Two lists of a kind, as in "omit R1 on basic and R2 on pro", are two clauses run together.
   order.dedup()
   if order.count(each => each == :variant) > 1 or order.count(each => each == :label) > 1 {

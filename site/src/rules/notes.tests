@@ -114,6 +114,7 @@ test "a note that could be misread is unclear in every variant" {
     "R9 on pro",
     "22k on por",
     "Pro改用22k，其他47k",
+    "Lite用，其他不上件",
     "omit on Pro+",
     "unused",
     "2 on pro",
