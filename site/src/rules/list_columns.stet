@@ -1,7 +1,9 @@
 // Works out from its heading what each column of a parts list holds.
 import unicode
 import ./amounts
-import ./sheet
+import ./note_words
+import ./sheet { Sheet, Snag }
+import ./ticks
 import ./variants { Variant, word_for }
 
 // The first of these that a list has is its value.
@@ -99,8 +101,48 @@ fn variant_headed(heading: Str, variants: [Variant]) -> Variant? {
 
 fn whole_key(heading: Str) -> Text { sheet.heading_key(word_for(heading).replace("(", "")) }
 
+// The columns whose headings say more than is followed, unless they're blank.
+pub fn snags(table: Sheet, roles: [Role], variants: [Variant]) -> List<Snag> {
+  var found = List<Snag>()
+  for at, heading in table.headings {
+    loss = loss_in(table, at, roles[at], variants) else continue
+    if table.rows.any(row => row.cell(at) != "") {
+      found.push(Snag { line: table.heading_line, why: "The column “{heading}” {loss}" })
+    }
+  }
+
+  found
+}
+
+// What a column's heading may say that isn't followed, as the end of a sentence.
+fn loss_in(table: Sheet, column: Size, role: Role, variants: [Variant]) -> Text? {
+  if role is :variant(_) { return none }
+
+  // In a heading, nm is a length.
+  words = note_words.split(table.headings[column], variants, []).filter(word => word.text != "nm")
+  meanings = words.map(word => word.meaning)
+
+  // A variant may be named Value, as a column is.
+  if meanings.has(:variant) and (role == :unused or meanings.size > 1) {
+    return "may be for one variant. Head it with just that name, or take the name out."
+  }
+
+  if role == :value and has_multiplier(table.headings[column]) {
+    return "has a unit that isn't used. Write it in each cell instead."
+  }
+
+  if role != :unused { return none }
+  leaves_off = meanings.has(:omit)
+    or (meanings.has(:fit) and table.rows.any(row => ticks.read(row.cell(column)) == :no))
+  if leaves_off {
+    "may say what's fitted, but wasn't read. Head it “Fitted” or “DNP”."
+  } else {
+    none
+  }
+}
+
 // Whether a heading says that its bare numbers aren't in ohms, as "Value (kΩ)" does.
-pub fn has_multiplier(heading: Str) -> Bool {
+fn has_multiplier(heading: Str) -> Bool {
   plain = unicode.nfkc(heading)
   unit = (plain.cut('(').1 else "").trim_chars(ascii_set(" )"))
   amounts.read("1{unit}", :ohm) is some(one) and one != amounts.read("1", :ohm)

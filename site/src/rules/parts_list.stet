@@ -2,7 +2,6 @@
 import ./cell_words
 import ./labels
 import ./list_columns { Role }
-import ./note_words
 import ./notes
 import ./part_reading { Cells }
 import ./parts
@@ -41,7 +40,11 @@ pub fn read(text: Str, variants: [Variant]) -> PartsList {
   }
 
   reader = Reader(table, variants)
-  var list = PartsList { columns: reader.columns(), snags: reader.column_snags() + table.snags }
+  var list = PartsList {
+    columns: reader.columns(),
+    snags: list_columns.snags(table, reader.roles, variants) + table.snags,
+  }
+
   for written in reader.unwrapped_rows() {
     expansion = labels.expand(reader.cell(written, :labels))
     for why in expansion.problems { list.snags.push(Snag { line: written.line, why }) }
@@ -72,46 +75,6 @@ fn Reader.new(table: Sheet, variants: [Variant]) -> Reader {
 
 fn Reader.columns(self) -> List<Column> {
   List.filled_by(@roles.size, at => Column { heading: @table.headings[at], use: @roles[at].text() })
-}
-
-fn Reader.column_snags(self) -> List<Snag> {
-  var snags = List<Snag>()
-  for at, heading in @table.headings {
-    loss = @loss_in(at) else continue
-    if @table.rows.any(row => row.cell(at) != "") {
-      snags.push(Snag { line: @table.heading_line, why: "The column “{heading}” {loss}" })
-    }
-  }
-
-  snags
-}
-
-// What a column's heading may say that isn't followed, as the end of a sentence.
-fn Reader.loss_in(self, column: Size) -> Text? {
-  role = @roles[column]
-  if role is :variant(_) { return none }
-
-  // In a heading, nm is a length.
-  words = note_words.split(@table.headings[column], @variants, []).filter(word => word.text != "nm")
-  meanings = words.map(word => word.meaning)
-
-  // A variant may be named Value, as a column is.
-  if meanings.has(:variant) and (role == :unused or meanings.size > 1) {
-    return "may be for one variant. Head it with just that name, or take the name out."
-  }
-
-  if role == :value and list_columns.has_multiplier(@table.headings[column]) {
-    return "has a unit that isn't used. Write it in each cell instead."
-  }
-
-  if role != :unused { return none }
-  leaves_off = meanings.has(:omit)
-    or (meanings.has(:fit) and @table.rows.any(row => ticks.read(row.cell(column)) == :no))
-  if leaves_off {
-    "may say what's fitted, but wasn't read. Head it “Fitted” or “DNP”."
-  } else {
-    none
-  }
 }
 
 // The cells of every column that has a role, joined.
