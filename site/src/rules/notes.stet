@@ -299,6 +299,8 @@ pub fn Note.effect(self, label: Text, variant: Variant) -> Effect {
   }
 
   values = naming.filter_map(each => if each.action is :use(value) { value } else { none })
+  prove values.size
+    == @instructions.count(each => each.action is :use(_) and each.names(label, variant))
   if values.size > 1 { return :unclear("The note gives it more than one value.") }
   if not naming.is_empty() { return :fit_by_name(values.first()) }
   if own.any(each => each.action == :fit) {
