@@ -31,3 +31,40 @@ test "ticks under other names are reported, until the variants have those names"
     == ["R1: 10 kΩ · 0402 | empty", "R2: 10 kΩ · 0402 | 10 kΩ · 0402", "R3: empty | 10 kΩ · 0402"]
   expect ordered(done) == ["10 kΩ · 0402 | R1–R3 | 400 50 10000"]
 }
+
+// What follows fills a column that the page doesn't use with ticks, blanks and other things.
+
+type Meaning = yes | no | cross | hook | blank | other
+
+fn Meaning.spellings(self) -> List<Text> {
+  match self {
+    :yes => ["Y", "yes", "V", "ｖ", "1", "✓", "●", "是", "TRUE"]
+    :no => ["N", "No", "0", "-", "否", "DNP", "N/C"]
+    :cross => ["X", "x", "Ｘ"]
+    :hook => ["√"]
+    :blank => ["", "N/A"]
+    :other => ["2", "-1", "0.5", "SMD", "Y5V"]
+  }
+}
+
+data Cell { meaning: Meaning, spelling: u8 }
+type Cells = List<Cell> where 1 <= it.size <= 4
+
+fn Cell.text(self) -> Text {
+  spellings = @meaning.spellings()
+  spellings[Int(@spelling) % spellings.size]
+}
+
+test "an unused column is reported just when its rows differ, and are all ticks or blanks" (
+  cells: Cells,
+) {
+  heading = each("Model A", "Bsaic", "機種一", "")
+  rows = List.filled_by(cells.size, at => "R{at + 1},{cells[at].text()},10k,0402")
+  done = Outcome(two_models("Ref,{heading},Value,Package\n{rows.join("\n")}"))
+  meanings = Set.of(cells.map(cell => cell.meaning))
+  expect done.list.snags.size == Int(meanings.size > 1 and not meanings.has(:other))
+  for snag in done.list.snags {
+    expect snag.why.contains(if heading == "" { "Column 2" } else { heading })
+    expect file_names(done) == all_drafts
+  }
+}
