@@ -32,6 +32,18 @@ test "ticks under other names are reported, until the variants have those names"
   expect ordered(done) == ["10 kΩ · 0402 | R1–R3 | 400 50 10000"]
 }
 
+test "labels that wrap aren't a blank tick, and a row that slipped hides none" {
+  wrapped = "Ref\tValue\tPackage\tRoHS\nR1,R2,\t1k\t0402\tY\nR3\t\t\t"
+  expect reported(Outcome(two_models(wrapped))).is_empty()
+  slipped = "Ref,Value,Package,Lite\nR1,1k,0402,Y\nR2,1k,0402,N\nR3,R4,1k,0402,Y"
+  expect reported(Outcome(two_models(slipped))) == ["Lite"]
+}
+
+test "other marks and words are ticks too" {
+  tick = each("×", "✔️", "—", "DNI", "不焊", "no pop", "有", "0.0")
+  expect reported(Outcome(two_models("Ref,Value,Lite\nD1,LED,Y\nD2,LED,{tick}"))) == ["Lite"]
+}
+
 // What follows fills a column that the page doesn't use with ticks, blanks and other things.
 
 type Meaning = yes | no | cross | hook | blank | other

@@ -149,9 +149,9 @@ fn Columns.snags(self, table: Sheet) -> List<Snag> {
     }
   }
 
-  for at, heading in table.headings {
+  for at in 0..table.headings.size {
     if not @by_role.has(at) and @loss_in(table, at) is some(loss) {
-      whys.push("{if heading == "" { "Column {at + 1}" } else { "The column “{heading}”" }} {loss}")
+      whys.push("{table.column_title(at)} {loss}")
     }
   }
 

@@ -17,6 +17,8 @@ const rating_stems: List<Text> = [
 
 const number_stems: List<Text> = ["partno", "partnumber", "料號"]
 
+const unread_ticks: Text = "holds ticks, but wasn't read. If they say what's fitted, head it with a variant's name or “Fitted”."
+
 pub type Role =
   | labels
   | quantity
@@ -101,17 +103,27 @@ fn variant_headed(heading: Str, variants: [Variant]) -> Variant? {
 
 fn whole_key(heading: Str) -> Text { sheet.heading_key(word_for(heading).replace("(", "")) }
 
-// The columns whose headings say more than is followed, unless they're blank.
-pub fn snags(table: Sheet, roles: [Role], variants: [Variant]) -> List<Snag> {
+// The columns that may say more than is followed. `rows` are the table's, with no labels wrapped.
+pub fn snags(table: Sheet, rows: [sheet.Row], roles: [Role], variants: [Variant]) -> List<Snag> {
   var found = List<Snag>()
-  for at, heading in table.headings {
-    loss = loss_in(table, at, roles[at], variants) else continue
-    if table.rows.any(row => row.cell(at) != "") {
-      found.push(Snag { line: table.heading_line, why: "The column “{heading}” {loss}" })
-    }
+  for at in 0..table.headings.size {
+    if table.rows.all(row => row.cell(at) == "") { continue }
+    has_ticks = roles[at] == :unused and holds_ticks(rows, at)
+    loss = loss_in(table, at, roles[at], variants)
+      else if has_ticks { unread_ticks } else { continue }
+    found.push(Snag { line: table.heading_line, why: "{table.column_title(at)} {loss}" })
   }
 
   found
+}
+
+// A row whose cells have slipped is reported by itself, and mustn't hide the others' ticks.
+fn holds_ticks(rows: [sheet.Row], column: Size) -> Bool {
+  ticks.may_choose_parts(rows.filter_map(row => if row.is_misaligned {
+    none
+  } else {
+    Text(row.cell(column))
+  }))
 }
 
 // What a column's heading may say that isn't followed, as the end of a sentence.

@@ -40,12 +40,13 @@ pub fn read(text: Str, variants: [Variant]) -> PartsList {
   }
 
   reader = Reader(table, variants)
+  rows = reader.unwrapped_rows()
   var list = PartsList {
     columns: reader.columns(),
-    snags: list_columns.snags(table, reader.roles, variants) + table.snags,
+    snags: list_columns.snags(table, rows, reader.roles, variants) + table.snags,
   }
 
-  for written in reader.unwrapped_rows() {
+  for written in rows {
     expansion = labels.expand(reader.cell(written, :labels))
     for why in expansion.problems { list.snags.push(Snag { line: written.line, why }) }
     if not expansion.labels.is_empty() {

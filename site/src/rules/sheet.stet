@@ -120,5 +120,10 @@ fn spaced_cells(line: Str) -> List<Text> {
   cells
 }
 
+// What a report calls a column, at the start of a sentence.
+pub fn Sheet.column_title(self, column: Size) -> Text {
+  if @headings[column] == "" { "Column {column + 1}" } else { "The column “{@headings[column]}”" }
+}
+
 // A row may stop short of the last columns.
 pub fn Row.cell(self, column: Size?) -> Str { @cells.get(column else return "") else "" }

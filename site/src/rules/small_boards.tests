@@ -67,8 +67,11 @@ pub fn file_names(done: Outcome) -> List<Text> {
   (lists + machines + [exports.order_list(done)]).map(file => file.name)
 }
 
-pub const all_drafts: List<Text> =
-  ["Basic placement - DRAFT.csv", "Pro placement - DRAFT.csv", "order - DRAFT.csv"]
+pub const all_drafts: List<Text> = [
+  "Basic placement - DRAFT.csv",
+  "Pro placement - DRAFT.csv",
+  "order - DRAFT.csv",
+]
 
 fn positions_for(list: Str, given: Str) -> Text {
   if given != "" { return given }

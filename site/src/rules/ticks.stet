@@ -1,6 +1,7 @@
 // Some lists say what's fitted with a column of ticks, headed "Fitted", "DNP" or a variant's name.
 // Each cell of one is put into words here, and then read along with the row's note.
 import unicode
+import ./cell_words
 import ./marks
 import ./note_words
 
@@ -27,6 +28,30 @@ pub fn read_for_row(cell: Str, label_count: Size) -> Tick {
 pub fn meaning_of_blank(column: [Tick]) -> Tick {
   if column.has(:unclear) and not column.has(:yes) and not column.has(:no) { return :unclear }
   if not column.has(:yes) { :yes } else if not column.has(:no) { :no } else { :unclear }
+}
+
+// Whether a column could say what's fitted, since it has only ticks and blanks, and they differ.
+pub fn may_choose_parts(column: [Text]) -> Bool {
+  var found = Set<Text>()
+  for cell in Set.of(column) { found.add(sense_of(cell) else return false) }
+
+  found.size > 1
+}
+
+// It's the same for two cells that say the same, as Y and yes do, and none for one that's no tick.
+fn sense_of(cell: Str) -> Text? {
+  mark = marks.usual(unicode.nfkc(cell))
+  if mark.to_float() is some(number) {
+    return if number == 1.0 { Tick.yes.name } else if number == 0.0 { Tick.no.name } else { none }
+  }
+
+  tick = read(mark)
+  if tick != :unclear { return tick.name }
+  if cell_words.is_empty(mark) { return Tick.blank.name }
+  is_tick = mark is "x" | "t" | "f" | "ok" | "ni" | "np" | "有"
+    or not mark.char_list().any(char => unicode.is_letter(char) or char.is_digit())
+    or (note_words.split(mark, [], []) is [word] and word.meaning is :fit | :omit | :negation)
+  if is_tick { mark } else { none }
 }
 
 pub fn note_for_variant(name: Str, tick: Tick, cell: Str) -> Text {
