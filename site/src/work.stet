@@ -48,6 +48,10 @@ pub fn reopen(issue: Issue) {
   @saved.change(it => it.reopen(issue.variant_ids(), issue.labels()))
 }
 
+pub fn set_not_about_fitting(heading: Text, is_so: Bool) {
+  @saved.change(it => it.set_not_about_fitting(heading, is_so))
+}
+
 pub fn set_passive_spares(spares: Spares) { @saved.change(it => it.passive_spares = spares) }
 
 pub fn set_other_spares(spares: Spares) { @saved.change(it => it.other_spares = spares) }

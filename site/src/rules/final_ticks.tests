@@ -44,6 +44,22 @@ test "other marks and words are ticks too" {
   expect reported(Outcome(two_models("Ref,Value,Lite\nD1,LED,Y\nD2,LED,{tick}"))) == ["Lite"]
 }
 
+test "an answer goes for its own heading, wherever that is, and lifts no other report" {
+  var job = two_models("Ref,Value,Mark (A),Mark (B),,,Qty (Pro)\nD1,LED,Y,Y,Y,Y,2\nD2,LED,,,,,3")
+  for heading in ["Mark (A)", "Column 5", "Qty (Pro)"] { job.set_not_about_fitting(heading, true) }
+  expect Outcome(job).list.snags.map(snag => snag.ticks_under else "-")
+    == ["Mark (B)", "Column 6", "-"]
+  job.parts_text = "Ref,MARK (a),Value\nD1,0,LED\nD2,1,LED"
+  expect Outcome(job).is_order_final()
+}
+
+test "nor does it keep a column from being read once it's a variant's" {
+  var job = two_models("Ref,Value,Lite,Pro\nD1,LED,Y,Y\nD2,LED,N,Y")
+  job.set_not_about_fitting("Lite", true)
+  job.rename_variant(1, "Lite")
+  expect side_by_side(Outcome(job)) == ["D1: LED | LED", "D2: empty | LED"]
+}
+
 // What follows fills a column that the page doesn't use with ticks, blanks and other things.
 
 type Meaning = yes | no | cross | hook | blank | other

@@ -7,7 +7,8 @@ import ./positions { Decision }
 import ./variants { Variant }
 import ./verdicts
 
-// `reels` has the reel sizes that were typed into the order.
+// `reels` has the reel sizes that were typed into the order. `not_about_fitting` has the headings,
+// in small letters, whose ticks were answered to be about something else.
 pub data Job {
   name: Text = "",
   parts_text: Text = "",
@@ -17,6 +18,7 @@ pub data Job {
   other_spares: Spares = Spares { percent: 1, at_least: 2 },
   reels: Map<Part, ReelSize> = Map(),
   decisions: List<Decision> = [],
+  not_about_fitting: List<Text> = [],
 } where variants.size >= 1
 
 Job is Json
@@ -85,6 +87,13 @@ pub fn Job.remove_variant(edit self, id: Int) {
 // With none, the part goes back to the reel that the list gives, or its usual one.
 pub fn Job.set_reel(edit self, part: Part, reel: ReelSize?) {
   if reel is some(size) { @reels[part] = size } else { @reels.swap_remove(part) }
+}
+
+// Answers that the ticks under a heading aren't about fitting, or takes that back.
+pub fn Job.set_not_about_fitting(edit self, heading: Str, is_so: Bool) {
+  word = variants.word_for(heading)
+  @not_about_fitting.retain(other => other != word)
+  if is_so { @not_about_fitting.push(word) }
 }
 
 spec fn is_about(decision: Decision, variant_ids: [Int], labels: [Text]) -> Bool {

@@ -17,7 +17,7 @@ const rating_stems: List<Text> = [
 
 const number_stems: List<Text> = ["partno", "partnumber", "料號"]
 
-const unread_ticks: Text = "holds ticks, but wasn't read. If they say what's fitted, head it with a variant's name or “Fitted”."
+const unread_ticks: Text = "holds ticks, but wasn't read. Head it with a variant's name or “Fitted”, or answer in Compare that it isn't about fitting."
 
 pub type Role =
   | labels
@@ -111,10 +111,19 @@ pub fn snags(table: Sheet, rows: [sheet.Row], roles: [Role], variants: [Variant]
     has_ticks = roles[at] == :unused and holds_ticks(rows, at)
     loss = loss_in(table, at, roles[at], variants)
       else if has_ticks { unread_ticks } else { continue }
-    found.push(Snag { line: table.heading_line, why: "{table.column_title(at)} {loss}" })
+    found.push(Snag {
+      line: table.heading_line,
+      why: "{table.column_title(at)} {loss}",
+      ticks_under: if has_ticks { table.column_name(at) } else { none },
+    })
   }
 
   found
+}
+
+// Whether a person has answered that a snag's column isn't about fitting.
+pub fn is_answered(snag: Snag, not_about_fitting: [Text]) -> Bool {
+  snag.ticks_under is some(heading) and not_about_fitting.has(word_for(heading))
 }
 
 // A row whose cells have slipped is reported by itself, and mustn't hide the others' ticks.

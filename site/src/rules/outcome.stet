@@ -19,7 +19,8 @@ pub data Outcome {
 
 pub fn Outcome.new(job: Job) -> Outcome {
   // Every row that's read from the job's texts is used, and each variant has a build.
-  claim result.list == parts_list.read(job.parts_text, job.variants)
+  claim result.list
+    == parts_list.read(job.parts_text, job.variants, not_about_fitting: job.not_about_fitting)
   claim result.layout == layout.read(job.positions_text)
   claim identical(result.entries, result.list.rows.map(row => Entry(row, job.variants)))
   claim result.builds.map(each => each.variant) == job.variants
@@ -49,7 +50,7 @@ pub fn Outcome.new(job: Job) -> Outcome {
       and (if job.reels.get(line.part) is some(typed) { line.reel == typed })
   }
 
-  list = parts_list.read(job.parts_text, job.variants)
+  list = parts_list.read(job.parts_text, job.variants, not_about_fitting: job.not_about_fitting)
   board = layout.read(job.positions_text)
   entries = list.rows.map(row => Entry(row, job.variants))
   builds = job.variants.map(variant => build(variant, entries, board, job))

@@ -25,9 +25,16 @@ pub data Row {
   unclear: List<Text> = [],
 }
 
-pub data PartsList { columns: List<Column> = [], rows: List<Row> = [], snags: List<Snag> = [] }
+// `questions` are about the unused columns of ticks. Each is among `snags` too, until it's
+// answered.
+pub data PartsList {
+  columns: List<Column> = [],
+  rows: List<Row> = [],
+  snags: List<Snag> = [],
+  questions: List<Snag> = [],
+}
 
-pub fn read(text: Str, variants: [Variant]) -> PartsList {
+pub fn read(text: Str, variants: [Variant], not_about_fitting: [Text] = []) -> PartsList {
   if text.is_blank() { return PartsList {} }
   found = sheet.read(
     text,
@@ -41,9 +48,12 @@ pub fn read(text: Str, variants: [Variant]) -> PartsList {
 
   reader = Reader(table, variants)
   rows = reader.unwrapped_rows()
+  unread = list_columns.snags(table, rows, reader.roles, variants)
   var list = PartsList {
     columns: reader.columns(),
-    snags: list_columns.snags(table, rows, reader.roles, variants) + table.snags,
+    snags: unread.filter(snag => not list_columns.is_answered(snag, not_about_fitting))
+      + table.snags,
+    questions: unread.filter(snag => snag.ticks_under is not none),
   }
 
   for written in rows {

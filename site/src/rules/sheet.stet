@@ -3,8 +3,9 @@
 import csv
 import unicode
 
-// Something wrong with a line that can't be pinned on any one position.
-pub data Snag { line: Size, why: Text }
+// Something wrong with a line that can't be pinned on any one position. If it's about a column of
+// ticks, a person may answer that they aren't about fitting, and `ticks_under` names that column.
+pub data Snag { line: Size, why: Text, ticks_under: Text? = none }
 
 // A row `is_misaligned` if its cells can't be matched with the headings.
 pub data Row { line: Size, cells: List<Text>, is_misaligned: Bool }
@@ -120,9 +121,13 @@ fn spaced_cells(line: Str) -> List<Text> {
   cells
 }
 
+pub fn Sheet.column_name(self, column: Size) -> Text {
+  if @headings[column] == "" { "Column {column + 1}" } else { @headings[column] }
+}
+
 // What a report calls a column, at the start of a sentence.
 pub fn Sheet.column_title(self, column: Size) -> Text {
-  if @headings[column] == "" { "Column {column + 1}" } else { "The column “{@headings[column]}”" }
+  if @headings[column] == "" { @column_name(column) } else { "The column “{@headings[column]}”" }
 }
 
 // A row may stop short of the last columns.

@@ -2,6 +2,7 @@
 import icons { Icon }
 import ../rules/issues { Issue }
 import ../rules/labels
+import ../rules/list_columns
 import ../rules/parts { Part }
 import ../rules/sheet { Snag }
 import ../sight { Source }
@@ -13,6 +14,7 @@ const batch = 50
 
 pub view CompareStage() {
   var limit = batch
+  live list_snags = work.outcome.list.snags.filter(snag => snag.ticks_under is none)
 
   <StageHeader
     title="Compare the list with the layout"
@@ -27,12 +29,12 @@ pub view CompareStage() {
     </p>
   }
   <ul class="issues">
-    <Snags source={:parts} snags={work.outcome.list.snags.first_items(@limit)}/>
+    for at, snag in work.outcome.list.questions key at { <QuestionCard snag={snag}/> }
+    <Snags source={:parts} snags={@list_snags.first_items(@limit)}/>
     <Snags source={:positions} snags={work.outcome.layout.snags.first_items(@limit)}/>
     for issue in work.issues.first_items(@limit) key issue.id() { <IssueCard issue={issue}/> }
   </ul>
-  if max(work.issues.size, max(work.outcome.list.snags.size, work.outcome.layout.snags.size))
-      > @limit {
+  if max(work.issues.size, max(@list_snags.size, work.outcome.layout.snags.size)) > @limit {
     <button on.click={@limit += batch}>"Show more"</button>
   }
 }
@@ -47,6 +49,36 @@ view Snags(source: Source, snags: [Snag]) {
       <p>{snag.why}</p>
     </li>
   }
+}
+
+// It stays in its place once it's answered, so that the answer can be taken back.
+view QuestionCard(snag: Snag) {
+  heading = snag.ticks_under else return
+  is_answered = list_columns.is_answered(snag, work.job.not_about_fitting)
+
+  <li class="issue" class.settled={is_answered} tabindex="-1">
+    <header>
+      <h3>"Line not fully read"</h3>
+      <span class="end"><LineLink source={:parts} line={snag.line}/></span>
+    </header>
+    <p>{snag.why}</p>
+    <footer>
+      if is_answered {
+        <span class="decision"><Icon name={icons.check}/>"{heading} isn't about fitting"</span>
+        <button
+          class="small ghost end"
+          aria-label="Reopen {heading}"
+          on.click={work.set_not_about_fitting(heading, false)}
+        >
+          "Reopen"
+        </button>
+      } else {
+        <button class="small" on.click={work.set_not_about_fitting(heading, true)}>
+          "{heading} isn't about fitting"
+        </button>
+      }
+    </footer>
+  </li>
 }
 
 view IssueCard(issue: Issue) {

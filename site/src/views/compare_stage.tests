@@ -1,4 +1,4 @@
-import test_tabs { BrowserTab, css, open_tab }
+import test_tabs { BrowserTab, becomes_true, css, open_tab }
 import ./helpers { go_to, open_with }
 
 with test_tabs
@@ -83,6 +83,50 @@ test "a column of sides that wasn't read is named, and there's no machine file" 
   go_to(tab, "Order")
   tab.click("Download order")
   expect tab.downloads()[0].name == "Air monitor rev B - order - DRAFT.csv"
+}
+
+fn order_name(tab: BrowserTab) -> Text {
+  go_to(tab, "Order")
+  tab.click("Download order")
+  tab.downloads().last()?.name.trim_prefix("Air monitor rev B - ") else "no file"
+}
+
+test "a column of ticks is answered, which is saved with the board, and can be taken back" {
+  tab = open_with(
+    "Ref,Value,Package,Polarity\nR1,10k,0402,\nD1,SS34,SMA,Y",
+    "Ref,X,Y\nR1,0,0\nD1,4,0",
+  )
+  expect order_name(tab) == "order - DRAFT.csv" and tab.is_visible("1 to settle")
+  go_to(tab, "Compare")
+  expect tab.texts(css(".issue > p")) == [
+    "The column “Polarity” holds ticks, but wasn't read. Head it with a variant's name or “Fitted”, or answer in Compare that it isn't about fitting.",
+  ]
+  tab.click("Polarity isn't about fitting")
+  expect tab.is_visible("all agreed")
+    and legend(tab) == "2 fitted, 0 empty on purpose, 0 in conflict"
+  tab.click("Pro")
+  expect legend(tab) == "2 fitted, 0 empty on purpose, 0 in conflict"
+  tab.reload()
+  expect order_name(tab) == "order.csv"
+
+  tab.click("Save")
+  other = open_tab("/", browser: "colleague")
+  other.add_file("board.json", "application/json", tab.downloads().last()?.body else [])
+  other.type(css(".job-bar input[type=file]"), "board.json")
+  expect becomes_true(5s, () => other.is_visible("all agreed"))
+  expect order_name(other) == "order.csv"
+  go_to(other, "Compare")
+  expect other.texts(css(".decision")) == ["Polarity isn't about fitting"]
+  other.click("Reopen Polarity")
+  expect order_name(other) == "order - DRAFT.csv"
+}
+
+test "a double click answers only for the column that it's on" {
+  tab = open_with("Ref,Value,Model A,Model B\nD1,LED,Y,N\nD2,LED,N,Y", "Ref,X,Y\nD1,0,0\nD2,4,0")
+  go_to(tab, "Compare")
+  tab.double_click("Model A isn't about fitting")
+  expect tab.texts(css(".decision")) == ["Model A isn't about fitting"]
+  expect tab.is_visible("1 to settle")
 }
 
 test "a link goes to the line in its source" {
