@@ -1,4 +1,5 @@
 // Runs a Job through every stage, from the pasted text to the order.
+import ./agreement
 import ./job { Job }
 import ./layout { Layout }
 import ./order { Build, Line, Terms }
@@ -32,6 +33,11 @@ pub fn Outcome.new(job: Job) -> Outcome {
   // So nothing is fitted or left off unless the list says so, or a person did for that variant.
   claim every each in result.builds {
     every position in each.positions { is_justified(position, each.variant, result.entries, job) }
+  }
+
+  // No part is fitted, unless a person decided so, where the layout agrees with none of the list's.
+  claim every each in result.builds {
+    every position in each.positions { heeds_layout(position, result.entries) }
   }
 
   // No position is left empty on the word of a row that may say more than was read.
@@ -85,6 +91,14 @@ spec fn is_justified(position: Position, variant: Variant, entries: [Entry], job
           and decision.conflict == conflict
           and position.verdict == decision.verdict()
       }
+  }
+}
+
+spec fn heeds_layout(position: Position, entries: [Entry]) -> Bool {
+  if position.found is :fitted(part) {
+    position.spots is [spot]
+      and spot.label == position.label
+      and (part.value is :words(_) or agreement.is_agreed(spot, entries))
   }
 }
 

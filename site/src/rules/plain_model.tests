@@ -241,6 +241,12 @@ fn Row.doubts(self, item: Item, model: Model) -> List<Text> {
   ]).map(why => "Row isn't clear: {why}")
 }
 
+// Whether the layout agrees with the row's own part, or with the one in its note.
+fn Row.suits(self, pads: Pads) -> Bool {
+  values = [@is_high] + Model.all.filter_map(model => @value_for(model))
+  values.any(is_high => pads.is_high != (not is_high))
+}
+
 fn reasons(checks: List<(Bool, Text)>) -> List<Text> {
   checks.filter(check => check.0).map(check => check.1)
 }
@@ -271,10 +277,10 @@ pub fn finding(rows: [Row], layout: [Pads], label: Label, model: Model) -> Findi
   for at, row in wanting {
     found.append(row.doubts(items[at], model))
     [pads] = places else continue
-    is_compared = label.family.is_passive and naming.size == 1 and row.value_for(model) is none
+    is_at_odds = label.family.is_passive and not naming.any(each => each.suits(pads))
     found.append(reasons([
       (row.slip != :no_package and pads.is_large == (not row.is_large), "Wrong footprint"),
-      (is_compared and pads.is_high == (not row.is_high), "Values disagree"),
+      (is_at_odds, "Values disagree"),
     ]))
   }
 
