@@ -5,21 +5,79 @@ import ./layout { Spot }
 import ./parts { Figure }
 import ./requests { Entry }
 
+// What the layout has against fitting a part at one position, in any variant.
+pub data Objections { has_other_part: Bool = false }
+
+pub fn objections(spots: [Spot], entries: [Entry]) -> Map<Text, Objections> {
+  claim every spot in spots { result.has(spot.label) }
+  claim every label, found in result {
+    any spot in spots { spot.label == label and found.are_for(spot, entries) }
+  }
+
+  naming = entries_naming(entries)
+  Map.of(spots, spot => (spot.label, Objections(spot, entries, naming.get(spot.label) else [])))
+}
+
+// Where each label's rows are among the entries.
+fn entries_naming(entries: [Entry]) -> Map<Text, List<Int>> {
+  claim every label: Text { are_naming(result.get(label) else [], label, entries) }
+
+  var naming = Map<Text, List<Int>>()
+  for at, entry in entries {
+    for label in entry.row.labels { naming.get_or_insert(label, []).push(at) }
+  }
+
+  naming
+}
+
+spec fn are_naming(places: [Int], label: Text, entries: [Entry]) -> Bool {
+  every at: Int {
+    places.has(at) == (0 <= at < entries.size and entries[at].row.labels.has(label))
+  }
+}
+
+fn Objections.new(spot: Spot, entries: [Entry], naming: [Int]) -> Objections {
+  proved require are_naming(naming, spot.label, entries)
+  claim result.are_for(spot, entries)
+
+  Objections { has_other_part: not naming.any(at => has_part_like(entries[at], spot)) }
+}
+
+fn has_part_like(entry: Entry, spot: Spot) -> Bool {
+  claim result == is_agreed_by(entry, spot)
+
+  part = entry.readings[parts.kind_of(spot.label)].part
+  var values = entry.note.values_for(spot.label)
+    .filter_map(written => amounts.read(written, try part.kind.unit))
+  match part.value {
+    :amount(own) => values.push(own)
+    // Names are spelled too freely to compare, so only numbers are.
+    :words(_) => if part.is_named() { return true }
+  }
+
+  values.any(value => spot.value is none or spot.value == value)
+}
+
+pub spec fn Objections.are_for(self, spot: Spot, entries: [Entry]) -> Bool {
+  @has_other_part != is_agreed(spot, entries)
+}
+
 // Whether the layout agrees with one of the parts that the list gives its position, in any row or
 // note. A row that names no part has only those in its note.
 pub spec fn is_agreed(spot: Spot, entries: [Entry]) -> Bool {
-  any entry in entries { entry.row.labels.has(spot.label) and is_agreed_by(entry, spot) }
+  any entry in entries {
+    entry.row.labels.has(spot.label) and is_agreed_by(entry, spot)
+  }
 }
 
 spec fn is_agreed_by(entry: Entry, spot: Spot) -> Bool {
   entry.readings.get(parts.kind_of(spot.label)) is some(listed)
-    and ((listed.part.is_named() and is_alike(spot, listed.part.value))
-      or any written: Text {
-        entry.note.ever_says(:use(written), spot.label)
-          and listed.part.kind.unit is some(unit)
-          and amounts.read(written, unit) is some(amount)
-          and is_alike(spot, :amount(amount))
-      })
+    and ((listed.part.is_named() and is_alike(spot, listed.part.value)) or any written: Text {
+      entry.note.ever_says(:use(written), spot.label)
+        and listed.part.kind.unit is some(unit)
+        and amounts.read(written, unit) is some(amount)
+        and is_alike(spot, :amount(amount))
+    })
 }
 
 spec fn is_alike(spot: Spot, value: Figure) -> Bool {

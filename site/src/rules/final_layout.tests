@@ -27,3 +27,21 @@ test "the layout has to have one of the values that the list gives, in any row o
   expect verdicts_of(done)[0]
     == "R1 Values disagree. The list says 10 kΩ, but the layout says 47 kΩ."
 }
+
+// R1 in Basic and in Pro.
+fn against(rows: Str, in_layout: Str) -> Text {
+  list = "Ref,Value,Package,Note,MPN\n{rows}"
+  found = side_by_side(Outcome(two_models(list, positions: "Ref,Val,X,Y\nR1,{in_layout},0,0")))
+  found[0].trim_prefix("R1: ").replace(" · 0402", "")
+}
+
+test "a part counts even if no variant fits it, but not if it's another label's" {
+  expect against("R1,47k,0402,10k on basic; 22k on pro", "47k") == "10 kΩ | 22 kΩ"
+  expect against("R1,47k,0402,DNP\nR1,22k,0402,pro only", "47k") == "empty | 22 kΩ"
+  expect against("R1-R2,10k,0402,R2 47k on pro", "47k") == "conflict | conflict"
+}
+
+test "a name isn't compared, but a row with no part agrees with nothing" {
+  expect against("R1,,0402,basic only,RC47\nR1,22k,0402,pro only", "47k") == "0402 · RC47 | 22 kΩ"
+  expect against("R1,DNP,0402\nR1,22k,0402,pro only", "47k") == "empty | conflict"
+}

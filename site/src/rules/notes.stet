@@ -248,6 +248,17 @@ pub spec fn Note.keeps_for_others(self, label: Text, variant: Variant) -> Bool {
     and not any each in @instructions { each.action == :only and each.names(label, variant) }
 }
 
+// The values that it gives a label, in whichever variants.
+pub fn Note.values_for(self, label: Text) -> List<Text> {
+  claim every value: Text { result.has(value) == @ever_says(:use(value), label) }
+
+  @instructions.filter_map(each => if each.action is :use(value) and each.is_for(label) {
+    value
+  } else {
+    none
+  })
+}
+
 pub fn Note.effect(self, label: Text, variant: Variant) -> Effect {
   spec is_clear = @unclear.is_empty()
   spec is_omitted = @says_omit(label, variant)

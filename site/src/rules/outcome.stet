@@ -1,5 +1,5 @@
 // Runs a Job through every stage, from the pasted text to the order.
-import ./agreement
+import ./agreement { Objections }
 import ./job { Job }
 import ./layout { Layout }
 import ./order { Build, Line, Terms }
@@ -59,7 +59,8 @@ pub fn Outcome.new(job: Job) -> Outcome {
   list = parts_list.read(job.parts_text, job.variants, not_about_fitting: job.not_about_fitting)
   board = layout.read(job.positions_text)
   entries = list.rows.map(row => Entry(row, job.variants))
-  builds = job.variants.map(variant => build(variant, entries, board, job))
+  objections = agreement.objections(board.spots, entries)
+  builds = job.variants.map(variant => build(variant, entries, board, objections, job))
   var reels = listed_reels(list, builds)
   for part, reel in job.reels { reels[part] = reel }
 
@@ -70,7 +71,8 @@ pub fn Outcome.new(job: Job) -> Outcome {
 spec fn is_reconciled(made: Build, entries: [Entry], board: Layout, job: Job) -> Bool {
   asked = requests.for_variant(entries, board.spots, made.variant)
   own = job.decisions.filter(decision => decision.variant_id == made.variant.id)
-  made.positions == positions.reconcile(board.spots, asked, own)
+  made.positions
+    == positions.reconcile(board.spots, asked, agreement.objections(board.spots, entries), own)
 }
 
 spec fn is_justified(position: Position, variant: Variant, entries: [Entry], job: Job) -> Bool {
@@ -109,14 +111,21 @@ spec fn chosen_spares(job: Job, part: Part) -> order.Spares {
   }
 }
 
-fn build(variant: Variant, entries: [Entry], board: Layout, job: Job) -> Build {
+fn build(
+  variant: Variant,
+  entries: [Entry],
+  board: Layout,
+  objections: Map<Text, Objections>,
+  job: Job,
+) -> Build {
+  proved require identical(objections, agreement.objections(board.spots, entries))
   claim result.variant == variant and is_reconciled(result, entries, board, job)
   claim result.positions.all_distinct(position => position.label)
   claim every position in result.positions { is_justified(position, variant, entries, job) }
 
   asked = requests.for_variant(entries, board.spots, variant)
   decisions = job.decisions.filter(decision => decision.variant_id == variant.id)
-  Build { variant, positions: positions.reconcile(board.spots, asked, decisions) }
+  Build { variant, positions: positions.reconcile(board.spots, asked, objections, decisions) }
 }
 
 // The reel sizes that the list's own column gives.

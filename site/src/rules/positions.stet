@@ -1,5 +1,6 @@
 // Gives every label in either source one verdict for a variant.
 import json { Json }
+import ./agreement { Objections }
 import ./labels
 import ./layout { Place, Spot }
 import ./parts { Part }
@@ -20,7 +21,12 @@ pub data Position {
   verdict: Verdict,
 }
 
-pub fn reconcile(spots: [Spot], requests: [Request], decisions: [Decision]) -> List<Position> {
+pub fn reconcile(
+  spots: [Spot],
+  requests: [Request],
+  objections: Map<Text, Objections>,
+  decisions: [Decision],
+) -> List<Position> {
   // Every position on the board, and every label in the list, comes out exactly once.
   claim every spot in spots {
     any position in result { position.label == spot.label }
@@ -39,7 +45,7 @@ pub fn reconcile(spots: [Spot], requests: [Request], decisions: [Decision]) -> L
   claim every position in result {
     identical(position.spots, spots.filter(spot => spot.label == position.label))
       and identical(position.requests, requests.filter(request => request.label == position.label))
-      and position.is_judged(decisions)
+      and position.is_judged(objections.get(position.label) else Objections {}, decisions)
   }
 
   claim every position in result { position.follows_from(requests, decisions) }
@@ -47,7 +53,8 @@ pub fn reconcile(spots: [Spot], requests: [Request], decisions: [Decision]) -> L
   spots_at = spots.group_by(spot => spot.label)
   requests_at = requests.group_by(request => request.label)
   labels_in(spots, requests).map(label => {
-    Position(label, spots_at.get(label) else [], requests_at.get(label) else [], decisions)
+    against = objections.get(label) else Objections {}
+    Position(label, spots_at.get(label) else [], requests_at.get(label) else [], against, decisions)
   })
 }
 
@@ -65,10 +72,11 @@ spec fn is_named(label: Text, spots: [Spot], requests: [Request]) -> Bool {
   (any spot in spots { spot.label == label }) or any request in requests { request.label == label }
 }
 
-spec fn Position.is_judged(self, decisions: [Decision]) -> Bool {
+spec fn Position.is_judged(self, objections: Objections, decisions: [Decision]) -> Bool {
   opaque
 
-  @found == verdicts.judge(@spots, @requests) and @verdict == settle(@label, @found, decisions)
+  @found == verdicts.judge(@spots, @requests, objections)
+    and @verdict == settle(@label, @found, decisions)
 }
 
 // What the claims of `judge` and `settle` come to, for a caller that can't see them.
@@ -97,16 +105,17 @@ fn Position.new(
   label: Text,
   spots: List<Spot>,
   requests: List<Request>,
+  objections: Objections,
   decisions: [Decision],
 ) -> Position {
   proved require every request in requests { request.label == label }
   claim result.label == label
     and identical(result.spots, spots)
     and identical(result.requests, requests)
-  claim result.is_judged(decisions)
+  claim result.is_judged(objections, decisions)
   claim result.follows_from(requests, decisions)
 
-  found = verdicts.judge(spots, requests)
+  found = verdicts.judge(spots, requests, objections)
   Position { label, spots, requests, verdict: settle(label, found, decisions), found }
 }
 

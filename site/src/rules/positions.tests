@@ -12,7 +12,8 @@ fn positions(rows: Str, places: Str, variant: Variant, decisions: [Decision]) ->
   entries =
     parts_list.read("Ref,Value,Package,Note\n{rows}", models).rows.map(row => Entry(row, models))
   spots = layout.read("Ref,X,Y,Footprint,Value\n{places}").spots
-  reconcile(spots, requests.for_variant(entries, spots, variant), decisions)
+  objections = agreement.objections(spots, entries)
+  reconcile(spots, requests.for_variant(entries, spots, variant), objections, decisions)
 }
 
 // Each position's verdict in Basic, and then in Pro.
@@ -39,7 +40,8 @@ test "only the layout's value is compared, and only if it has just one" {
     == "1 kΩ"
   expect outcome("R1,1k,0402", places: "R1,0,0,,{each("2k/NC", "1210/NC", "1210 ohm")}")[0]
     == "Values disagree"
-  expect outcome("R1,1k,0402,2k on pro", places: "R1,0,0,,3k/1%") == ["Values disagree", "2 kΩ"]
+  expect outcome("R1,1k,0402,2k on pro", places: "R1,0,0,,3k/1%")
+    == ["Values disagree", "Values disagree"]
 }
 
 test "two rows can share a position if they're for different variants" {

@@ -1,6 +1,7 @@
 // Compares what the two sources say about one position in one variant.
 import fields
 import json { Json }
+import ./agreement { Objections }
 import ./layout { Spot }
 import ./packages
 import ./parts { Part }
@@ -44,7 +45,7 @@ pub fn Verdict.state(self) -> State {
 }
 
 // `spots` and `requests` are all that the layout and the parts list have for one label.
-pub fn judge(spots: [Spot], requests: [Request]) -> Verdict {
+pub fn judge(spots: [Spot], requests: [Request], objections: Objections) -> Verdict {
   spec offers = requests.filter_map(request => request.offer())
   spec is_placed = spots.size == 1 and spots[0].place is not none
 
@@ -58,10 +59,8 @@ pub fn judge(spots: [Spot], requests: [Request]) -> Verdict {
       and (spots[0].footprint == "" or packages.fits(part.package, spots[0].footprint))
   }
 
-  // Nor is it fitted where the layout has another value, unless its value depends on the variant.
-  claim if result is :fitted(part) and requests.size == 1 and not offers[0].is_swapped {
-    values_agree(spots[0], part)
-  }
+  // Nor is it fitted where the layout agrees with none of the position's parts.
+  claim if result is :fitted(part) { is_unopposed(part, objections) }
 
   // It's fitted against another row's "omit" only if its own note names this variant.
   claim if result is :fitted(_) and requests.any(request => request.wish == :omit) {
@@ -95,7 +94,7 @@ pub fn judge(spots: [Spot], requests: [Request]) -> Verdict {
       and offers is [offer]
       and offer.doubts.is_empty()
       and (spots[0].footprint == "" or packages.fits(offer.part.package, spots[0].footprint))
-      and (requests.size > 1 or offer.is_swapped or values_agree(spots[0], offer.part))
+      and is_unopposed(offer.part, objections)
       and (offer.is_by_name or every request in requests { request.wish != :omit }) {
     result == :fitted(offer.part)
   }
@@ -110,7 +109,7 @@ pub fn judge(spots: [Spot], requests: [Request]) -> Verdict {
   var problems = place_problems + list_problems(requests, offered)
   if spots.is_empty() and not offered.is_empty() { problems.push(:off_board) }
   if spots is [spot] {
-    problems.append(offered.flat_map(offer => mismatches(spot, offer, requests.size == 1)))
+    problems.append(offered.flat_map(offer => mismatches(spot, offer.part, objections)))
   }
 
   if problems.is_empty() {
@@ -127,8 +126,8 @@ pub fn judge(spots: [Spot], requests: [Request]) -> Verdict {
   :conflict(Conflict { problems, options })
 }
 
-spec fn values_agree(spot: Spot, part: Part) -> Bool {
-  if part.value is :amount(listed) and spot.value is some(in_layout) { in_layout == listed }
+spec fn is_unopposed(part: Part, objections: Objections) -> Bool {
+  part.value is :words(_) or not objections.has_other_part
 }
 
 fn layout_problems(spots: [Spot]) -> List<Problem> {
@@ -147,26 +146,17 @@ fn list_problems(requests: [Request], offers: [Offer]) -> List<Problem> {
   problems + offers.flat_map(offer => offer.doubts.map(why => Problem.doubt(why)))
 }
 
-// The layout holds one value for all variants, so it's no guide where they have different ones.
-fn mismatches(spot: Spot, offer: Offer, is_only_row: Bool) -> List<Problem> {
-  part = offer.part
+fn mismatches(spot: Spot, part: Part, objections: Objections) -> List<Problem> {
   var problems = List<Problem>()
   if spot.footprint != "" and not packages.fits(part.package, spot.footprint) {
     problems.push(:wrong_footprint(part.package, spot.footprint))
   }
 
-  if is_only_row and not offer.is_swapped and other_value(spot, part) is some(in_layout) {
-    problems.push(:wrong_value(part.name(), in_layout))
+  if objections.has_other_part and part.value is :amount(_) and spot.value is some(in_layout) {
+    problems.push(:wrong_value(part.name(), in_layout.text()))
   }
 
   problems
-}
-
-// Names are spelled too freely to compare, so only numbers are.
-fn other_value(spot: Spot, part: Part) -> Text? {
-  :amount(listed) = part.value else return none
-  in_layout = try spot.value
-  if in_layout == listed { none } else { in_layout.text() }
 }
 
 pub fn Problem.title(self) -> Str {
