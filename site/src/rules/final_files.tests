@@ -430,21 +430,36 @@ fn ValueCell.text(self) -> Text {
   (lead + [Text(@value.written)] + extras).join(if @is_joined { "_" } else { @gap.text })
 }
 
-test "a part is fitted just when both sources have the same value, whatever is beside it" (
+fn ValueCell.tolerances(self) -> List<Extra> {
+  [Extra.tolerance, :signed].filter(extra => @before == extra or @after.has(extra))
+}
+
+test "a part is fitted just when both sources have the same value, and no other tolerance" (
   listed: ValueCell,
   laid_out: ValueCell,
+  is_hyphenated: Bool,
 ) {
+  cell = if is_hyphenated {
+    ValueCell { ..laid_out, is_joined: true }.text().replace("_", "-")
+  } else {
+    laid_out.text()
+  }
+
   done = board(
     "Ref\tValue\tPackage\nR1\t{listed.text()}\t0402",
-    positions: "Ref\tX\tY\tValue\nR1\t0\t0\t{laid_out.text()}",
+    positions: "Ref\tX\tY\tValue\nR1\t0\t0\t{cell}",
   )
   verdict = verdicts_of(done)[0]
   agrees = listed.value.ohms == laid_out.value.ohms
-  if [Extra.tolerance, :signed].all(extra => listed.before == extra or listed.after.has(extra)) {
+  if listed.tolerances().size == 2 {
     expect verdict.starts_with("R1 Row isn't clear. It's rated both 1% and 5%.")
     expect verdict.contains("but the layout says") != agrees
+  } else if not agrees {
+    expect verdict.starts_with("R1 Values disagree.")
+  } else if listed.tolerances() is [own] and laid_out.tolerances().any(other => other != own) {
+    expect verdict.starts_with("R1 Ratings disagree.")
   } else {
-    expect verdict.starts_with(if agrees { "R1 fitted" } else { "R1 Values disagree." })
+    expect verdict == "R1 fitted"
   }
 }
 

@@ -89,3 +89,74 @@ test "a rating that both sources give has to be the same, in the layout's value 
   job.decide([1, 2], ["C1"], found[0].conflict, found[0].conflict.options[0])
   expect side_by_side(Outcome(job))[0] == "C1: 100 nF · 0402 · 16 V | 100 nF · 0402 · 16 V"
 }
+
+// What follows gives an inductor's ratings in both sources, in the ways that people write them.
+
+// Each pair is a low rating and a high one.
+table Measure | listed: (Str, Str) | laid_out: (Str, Str) {
+  voltage     | ("6V3", "50VDC")   | ("6.3V", "50VAC")
+  current     | ("0.5A", "2A")     | ("500MA", "2000mA")
+  power       | ("1/8W", "1W")     | ("125mW", "1W")
+  tolerance   | ("±5%", "20%")     | ("5%", "±20%")
+}
+
+table Joint | text: Str {
+  space     | " "
+  slash     | "/"
+  hyphen    | "-"
+  dash      | " – "
+  low       | "_"
+}
+
+table Land | package: Str | footprint: Str {
+  chip     | "1210"       | "Inductor_SMD:L_1210_3225Metric"
+  drum     | "L_DRUM_6X6" | "L_Drum_6x6"
+}
+
+// Each rating is high or low.
+data Rated { is_large: Bool, ratings: Map<Measure, Bool> }
+
+fn pick(pair: (Str, Str), is_high: Bool) -> Text {
+  if is_high { pair.1 } else { pair.0 }
+}
+
+fn Rated.row(self, package: Str, variant: Str) -> Text {
+  ratings = @ratings.map((measure, is_high) => pick(measure.listed, is_high)).join(" ")
+  "L1\t{if @is_large { "22u" } else { "10u" }} {ratings}\t{package}\t{variant} only"
+}
+
+fn Rated.agrees_with(self, other: Rated) -> Bool {
+  @is_large == other.is_large
+    and @ratings.all((measure, is_high) => other.ratings.get(measure) != (not is_high))
+}
+
+test "both variants get their own parts if the layout agrees with either, and else neither does" (
+  basic: Rated,
+  pro: Rated,
+  laid_out: Rated,
+  in_footprint: Set<Measure>,
+  joint: Joint,
+  land: Land,
+) {
+  var value = Text(if laid_out.is_large { "22UH" } else { "10uH" })
+  var footprint = Text(land.footprint)
+  for measure, is_high in laid_out.ratings {
+    written = pick(measure.laid_out, is_high)
+    if in_footprint.has(measure) {
+      footprint.add("_{written}")
+    } else {
+      value.add("{joint.text}{written}")
+    }
+  }
+
+  list =
+    "Ref\tValue\tPackage\tNote\n{basic.row(land.package, "basic")}\n{pro.row(land.package, "pro")}"
+  done = Outcome(
+    two_models(list, positions: "Ref\tX\tY\tVal\tFootprint\nL1\t0\t0\t{value}\t{footprint}")
+  )
+  if basic.agrees_with(laid_out) or pro.agrees_with(laid_out) {
+    expect done.is_order_final() and side_by_side(done) == side_by_side(Outcome(two_models(list)))
+  } else {
+    expect side_by_side(done) == ["L1: conflict | conflict"]
+  }
+}

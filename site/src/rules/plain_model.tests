@@ -243,6 +243,8 @@ fn Row.doubts(self, item: Item, model: Model) -> List<Text> {
 
 // Whether the layout agrees with the row's own part, or with the one in its note.
 fn Row.suits(self, pads: Pads) -> Bool {
+  // The layout's high resistor is 5%, and the list's tolerance is 1%.
+  if @family == :resistor and pads.is_high == true and @is_rated() { return false }
   values = [@is_high] + Model.all.filter_map(model => @value_for(model))
   values.any(is_high => pads.is_high != (not is_high))
 }
@@ -280,7 +282,8 @@ pub fn finding(rows: [Row], layout: [Pads], label: Label, model: Model) -> Findi
     is_at_odds = label.family.is_passive and not naming.any(each => each.suits(pads))
     found.append(reasons([
       (row.slip != :no_package and pads.is_large == (not row.is_large), "Wrong footprint"),
-      (is_at_odds, "Values disagree"),
+      (is_at_odds and pads.is_high != items[at].is_high, "Values disagree"),
+      (is_at_odds and pads.is_high == items[at].is_high, "Ratings disagree"),
     ]))
   }
 
