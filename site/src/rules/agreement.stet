@@ -1,8 +1,9 @@
 // The layout describes one board, so it's compared with all that the list gives a position, in
 // whichever variant.
-import ./amounts
+import ./amounts { Amount }
 import ./layout { Spot }
 import ./parts { Figure }
+import ./ratings { measure_of }
 import ./requests { Entry }
 
 // What the layout has against fitting a part at one position, in any variant.
@@ -56,6 +57,18 @@ fn has_part_like(entry: Entry, spot: Spot) -> Bool {
   }
 
   values.any(value => spot.value is none or spot.value == value)
+    and rival_measures(spot, part.ratings).is_empty()
+}
+
+// The layout's ratings that a part has another of. An inductor may have two currents, so it's
+// enough that the layout's is among them.
+pub fn rival_measures(spot: Spot, listed: [Figure]) -> List<Amount> {
+  claim result.is_empty() == ratings_agree(spot, listed)
+
+  spot.measures.filter(measure => {
+    alike = listed.filter_map(measure_of).filter(own => own.unit == measure.unit)
+    not alike.is_empty() and not alike.has(measure)
+  })
 }
 
 pub spec fn Objections.are_for(self, spot: Spot, entries: [Entry]) -> Bool {
@@ -72,14 +85,25 @@ pub spec fn is_agreed(spot: Spot, entries: [Entry]) -> Bool {
 
 spec fn is_agreed_by(entry: Entry, spot: Spot) -> Bool {
   entry.readings.get(parts.kind_of(spot.label)) is some(listed)
-    and ((listed.part.is_named() and is_alike(spot, listed.part.value)) or any written: Text {
-      entry.note.ever_says(:use(written), spot.label)
-        and listed.part.kind.unit is some(unit)
-        and amounts.read(written, unit) is some(amount)
-        and is_alike(spot, :amount(amount))
-    })
+    and ((listed.part.is_named() and is_alike(spot, listed.part.value, listed.part.ratings))
+      or any written: Text {
+        entry.note.ever_says(:use(written), spot.label)
+          and listed.part.kind.unit is some(unit)
+          and amounts.read(written, unit) is some(amount)
+          and is_alike(spot, :amount(amount), listed.part.ratings)
+      })
 }
 
-spec fn is_alike(spot: Spot, value: Figure) -> Bool {
-  if value is :amount(listed) and spot.value is some(in_layout) { in_layout == listed }
+spec fn is_alike(spot: Spot, value: Figure, listed: [Figure]) -> Bool {
+  if value is :amount(own) {
+    (if spot.value is some(in_layout) { in_layout == own }) and ratings_agree(spot, listed)
+  }
+}
+
+spec fn ratings_agree(spot: Spot, listed: [Figure]) -> Bool {
+  every measure in spot.measures {
+    if (any rating in listed { measure_of(rating)?.unit == measure.unit }) {
+      any rating in listed { measure_of(rating) == measure }
+    }
+  }
 }

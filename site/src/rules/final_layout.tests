@@ -90,6 +90,36 @@ test "a rating that both sources give has to be the same, in the layout's value 
   expect side_by_side(Outcome(job))[0] == "C1: 100 nF · 0402 · 16 V | 100 nF · 0402 · 16 V"
 }
 
+test "a footprint that stands in for the package doesn't add to a rating that the list gives" {
+  done = Outcome(
+    two_models(
+      "Ref,Value,Note\nC1,1u 50V,basic only\nC1,1u 16V,pro only\nC2,1u,",
+      positions: "Ref,X,Y,Footprint\nC1,0,0,C_0402_16V\nC2,0,0,C_0402_16V",
+    )
+  )
+  expect side_by_side(done) == [
+    "C1: 1 µF · 0402 · 50 V | 1 µF · 0402 · 16 V",
+    "C2: 1 µF · 0402 · 16 V | 1 µF · 0402 · 16 V",
+  ]
+}
+
+test "each rating in the layout has to be among the part's own" {
+  (listed, in_layout, is_final) = each(
+    ("L1,10u 2A 3A,0402", "L1,10u/3A,0402", true),
+    ("L1,10u 2AMPS,0402", "L1,10u/3A,0402", false),
+    ("C1,1u 50V,0402", "C1,1u/50V,C_0402_16V", false),
+    ("C1,1u 50V,0402", "C1,1uF耐壓16V,0402", false),
+    ("C1,1u 50V X7R,0402", "C1,1u X5R,C_0402_V2", true),
+    ("RN1,1k 1/16W,SOIC 16W", "RN1,1k,SOIC 16W", true),
+    ("F1,PTC 2A,1206", "F1,PTC 1A,1206", true),
+  )
+  job = two_models(
+    "Ref,Value,Package\n{listed}",
+    positions: "Ref,Val,Footprint,X,Y\n{in_layout},0,0",
+  )
+  expect Outcome(job).is_order_final() == is_final
+}
+
 // What follows gives an inductor's ratings in both sources, in the ways that people write them.
 
 // Each pair is a low rating and a high one.

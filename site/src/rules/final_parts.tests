@@ -19,7 +19,7 @@ test "a comma after a size isn't a decimal point" {
 
 test "a part with two voltages or two tolerances is a conflict" {
   expect bought("Ref,Value\nC1,1u 50V", positions: "Ref,X,Y,Footprint\nC1,0,0,C_0402_16V")
-    == ["C1 Row isn't clear. It's rated both 16 V and 50 V."]
+    == ["C1 Ratings disagree. The list says 50 V, but the layout says 16 V."]
   expect bought("Ref,Value,Package,Tol\nR1,10k 1%,0402,5%")
     == ["R1 Row isn't clear. It's rated both 1% and 5%."]
 }

@@ -1,11 +1,9 @@
 // Reads the layout's table of positions.
 import ./amounts { Amount }
 import ./labels
+import ./layout_values
 import ./length_units { LengthUnit }
-import ./package_cells
-import ./part_reading
 import ./parts { Figure }
-import ./ratings { is_rating }
 import ./sheet { Column, Sheet, Snag }
 
 pub type Millimeters = Decimal(4)
@@ -21,6 +19,7 @@ pub data Place { x: Millimeters, y: Millimeters, rotation: Degrees?, side: Side 
 
 // One row of the table. `place` is none if it couldn't be read. `footprint` is tidy, or is empty if
 // the table doesn't give it, and `ratings` are those beside it. `value` is only ever a number.
+// `measures` are the voltages, currents, powers and tolerances in the value and the footprint.
 pub data Spot {
   label: Text,
   line: Size,
@@ -28,6 +27,7 @@ pub data Spot {
   footprint: Text = "",
   ratings: List<Figure> = [],
   value: Amount? = none,
+  measures: List<Amount> = [],
 }
 
 pub data Layout { columns: List<Column> = [], spots: List<Spot> = [], snags: List<Snag> = [] }
@@ -62,8 +62,8 @@ pub fn read(text: Str) -> Layout {
   }
 
   // A board has thousands of rows, and far fewer footprints and values to read.
-  var footprints = Map<(Text, parts.Kind), package_cells.Package>()
-  var values = Map<(Text, parts.Kind), Amount?>()
+  var footprints = Map<(Text, parts.Kind), layout_values.Footprint>()
+  var values = Map<(Text, parts.Kind), layout_values.Value>()
   for row in table.rows {
     label = labels.tidy(row.cell(columns.at(:label)))
     if label == "" {
@@ -72,16 +72,20 @@ pub fn read(text: Str) -> Layout {
     }
 
     kind = parts.kind_of(label)
-    cell = row.cell(columns.at(:footprint))
-    footprint = footprints.get_or_insert_by((cell, kind), () => package_cells.read(cell, kind))
-    value = row.cell(columns.at(:value))
+    (footprint_cell, value_cell) = (row.cell(columns.at(:footprint)), row.cell(columns.at(:value)))
+    footprint = footprints.get_or_insert_by(
+      (footprint_cell, kind),
+      () => layout_values.read_footprint(footprint_cell, kind),
+    )
+    value = values.get_or_insert_by((value_cell, kind), () => layout_values.read(value_cell, kind))
     layout.spots.push(Spot {
       label,
       line: row.line,
       place: columns.place_in(row),
       footprint: footprint.name,
-      ratings: footprint.ratings.filter(rating => is_rating(rating, kind)),
-      value: values.get_or_insert_by((value, kind), () => part_reading.value_in(value, kind)),
+      ratings: footprint.ratings,
+      value: value.amount,
+      measures: value.measures + footprint.measures,
     })
   }
 

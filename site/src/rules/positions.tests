@@ -35,11 +35,15 @@ expect outcome("R1,1k,0402", places: "R1,0,x")[0] == "Position can't be read"
 expect outcome("R1,1k,0402", places: "R1,0,0,R0603,1k2")[0] == "Wrong footprint + Values disagree"
 expect outcome("R1,1k,0402", places: "R1,0,0,R0402,1000")[0] == "1 kΩ"
 
-test "only the layout's value is compared, and only if it has just one" {
-  expect outcome("R1,1k 1%,0402", places: "R1,0,0,,{each("1k/5%", "R_Small", "2k/3k", "TBD")}")[0]
-    == "1 kΩ"
+test "the layout's value is compared only if it has just one" {
+  expect outcome(
+    "R1,1k 1%,0402",
+    places: "R1,0,0,,{each("1k/1%", "MF52-103", "R-0402", "R_Small", "2k/3k", "TBD")}",
+  )[0] == "1 kΩ"
   expect outcome("R1,1k,0402", places: "R1,0,0,,{each("2k/NC", "1210/NC", "1210 ohm")}")[0]
     == "Values disagree"
+  expect outcome("R1,1k 1%,0402", places: "R1,0,0,,{each("1k/5%", "R_Small 5%", "1k+/-5%")}")[0]
+    == "Ratings disagree"
   expect outcome("R1,1k,0402,2k on pro", places: "R1,0,0,,3k/1%")
     == ["Values disagree", "Values disagree"]
 }

@@ -1,6 +1,6 @@
 // Tells a rating, such as 16V or X7R, from the words round it.
 import unicode
-import ./amounts
+import ./amounts { Amount }
 import ./cell_words { words_of }
 import ./parts { Figure, Kind }
 
@@ -22,6 +22,11 @@ const colorless_words: List<Text> = ["藍牙", "藍芽", "紅外", "空白"]
 const unit_spellings: List<Text> = [
   "%", "V", "MV", "KV", "VAC", "VDC", "VOLT", "VOLTS", "A", "MA", "UA", "NA", "AMP", "AMPS", "W",
   "MW", "KW", "WATT", "WATTS",
+]
+
+// No rating is in megavolts, so an M is milli.
+const short_units: List<(Text, Text)> = [
+  ("VAC", "V"), ("VOLT", "V"), ("AMP", "A"), ("WATT", "W"), ("S", ""), ("M", "m"),
 ]
 
 const number_bytes = ascii_set("0123456789.,/")
@@ -105,13 +110,30 @@ fn is_letter(char: Char) -> Bool { char is 'a'..='z' | 'A'..='Z' }
 
 // Whether a word is a number with a rating's unit, however it's spelled.
 pub fn is_measure(word: Str) -> Bool {
-  upper = word.upper_ascii()
-  lead = cell_words.number_leads.first_where(each => upper.starts_with(each)) else ""
-  figure = upper.trim_prefix(lead)
+  figure = without_lead(word.upper_ascii())
   if not number_bytes.has(figure.get(0) else ' ') { return false }
   units = figure.split_in(number_bytes).filter(unit => unit != "")
   amounts.read_rating(word) is not none
     or (not units.is_empty() and units.all(unit => unit_spellings.has(unit)))
+}
+
+fn without_lead(upper: Str) -> Text {
+  upper.trim_prefix(cell_words.number_leads.first_where(lead => upper.starts_with(lead)) else "")
+}
+
+// The voltage, current, power or tolerance that a rating gives. Spellings such as 500MA and 250VAC
+// are ordered as they're written, but can still be compared with the layout's.
+pub fn measure_of(rating: Figure) -> Amount? {
+  claim if rating is :amount(amount) { result == amount }
+
+  match rating {
+    :amount(amount) => amount
+    :words(word) => {
+      var plain = without_lead(word)
+      for (long, short) in short_units { plain = plain.replace(long, short) }
+      if is_measure(word) { amounts.read_rating(plain) } else { none }
+    }
+  }
 }
 
 pub fn colors_in(prose: Str) -> List<Figure> {

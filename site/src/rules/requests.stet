@@ -243,7 +243,8 @@ pub spec fn Entry.leaves_off(self, label: Text, variant: Variant) -> Bool {
       or (@readings.get(parts.kind_of(label)) is some(listed) and listed.is_struck_out))
 }
 
-// A part number goes with its value, and the layout's ratings come only with its footprint.
+// A part number goes with its value, and the layout's ratings come only with its footprint. They
+// don't join a number's own rating of the same unit, since those two are compared instead.
 spec fn is_made_from(part: Part, listed: Part, footprint: Package) -> Bool {
   is_filled_in = listed.package == ""
   part.kind == listed.kind
@@ -251,7 +252,11 @@ spec fn is_made_from(part: Part, listed: Part, footprint: Package) -> Bool {
     and part.package == (if is_filled_in { footprint.name } else { listed.package })
     and every rating: parts.Figure {
       part.ratings.has(rating)
-        == (listed.ratings.has(rating) or (is_filled_in and footprint.ratings.has(rating)))
+        == (listed.ratings.has(rating)
+          or (is_filled_in
+            and footprint.ratings.has(rating)
+            and (part.value is :words(_)
+              or every own in listed.ratings { not own.has_unit_of(rating) })))
     }
 }
 
@@ -275,7 +280,10 @@ fn Offer.swap_value(edit self, value: Str, reading: Reading) {
 fn Offer.fill_in_package(edit self, footprint: Package) {
   if @part.package == "" {
     @part.package = footprint.name
-    @part.ratings.extend(footprint.ratings)
+    added = footprint.ratings.filter(
+      rating => @part.value is :words(_) or not @part.ratings.any(own => own.has_unit_of(rating))
+    )
+    @part.ratings.append(added)
     @part.tidy_ratings()
   }
 

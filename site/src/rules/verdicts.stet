@@ -5,6 +5,7 @@ import ./agreement { Objections }
 import ./layout { Spot }
 import ./packages
 import ./parts { Part }
+import ./ratings
 import ./requests { Offer, Request }
 
 pub type Problem =
@@ -17,6 +18,7 @@ pub type Problem =
   | doubt(why: Text)
   | wrong_footprint(package: Text, footprint: Text)
   | wrong_value(listed: Text, in_layout: Text)
+  | wrong_ratings(listed: Text, in_layout: Text)
 
 // `options` are the parts that a person could settle it with.
 pub data Conflict { problems: List<Problem>, options: List<Part> }
@@ -152,11 +154,26 @@ fn mismatches(spot: Spot, part: Part, objections: Objections) -> List<Problem> {
     problems.push(:wrong_footprint(part.package, spot.footprint))
   }
 
-  if objections.has_other_part and part.value is :amount(_) and spot.value is some(in_layout) {
-    problems.push(:wrong_value(part.name(), in_layout.text()))
+  if objections.has_other_part and part.value is :amount(_) {
+    problems.push(difference(spot, part))
   }
 
   problems
+}
+
+// What each source has, where the layout doesn't agree with a part.
+fn difference(spot: Spot, part: Part) -> Problem {
+  if spot.value is some(in_layout) and part.value != :amount(in_layout) {
+    return :wrong_value(part.name(), in_layout.text())
+  }
+
+  rivals = Set.of(agreement.rival_measures(spot, part.ratings)).keys()
+  listed =
+    part.ratings.filter(own => rivals.any(rival => ratings.measure_of(own)?.unit == rival.unit))
+  :wrong_ratings(
+    listed.map(own => own.text()).join(" and "),
+    rivals.map(rival => rival.text()).join(" and "),
+  )
 }
 
 pub fn Problem.title(self) -> Str {
@@ -170,6 +187,7 @@ pub fn Problem.title(self) -> Str {
     :doubt(_) => "Row isn't clear"
     :wrong_footprint(_, _) => "Wrong footprint"
     :wrong_value(_, _) => "Values disagree"
+    :wrong_ratings(_, _) => "Ratings disagree"
   }
 }
 
@@ -184,7 +202,8 @@ pub fn Problem.text(self) -> Text {
     :doubt(why) => why
     :wrong_footprint(package, footprint) =>
       "The list says {package}, but the layout's footprint is {footprint}."
-    :wrong_value(listed, in_layout) => "The list says {listed}, but the layout says {in_layout}."
+    :wrong_value(listed, in_layout) | :wrong_ratings(listed, in_layout) =>
+      "The list says {listed}, but the layout says {in_layout}."
   }
 }
 

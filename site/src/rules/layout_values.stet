@@ -1,0 +1,53 @@
+// Reads what the layout's cells say about the part at a position.
+import unicode
+import ./amounts { Amount }
+import ./cell_words { is_size, words_of }
+import ./package_cells
+import ./part_reading
+import ./parts { Figure, Kind }
+import ./ratings { is_code, is_idle, is_measure, is_rating, measure_of, rating_of }
+
+// `measures` are the voltages, currents, powers and tolerances in each cell.
+pub data Value { amount: Amount?, measures: List<Amount> }
+pub data Footprint { name: Text, ratings: List<Figure>, measures: List<Amount> }
+
+pub fn read(cell: Str, kind: Kind) -> Value {
+  if kind.unit is none { return Value { amount: none, measures: [] } }
+  Value {
+    amount: value_among_hyphens(cell, kind) else part_reading.value_in(cell, kind),
+    measures: ratings.measures_in(cell).filter_map(measure_of),
+  }
+}
+
+// A hyphen parts the words of 22K-1%, but a bare number in a name such as MF52-103 isn't a value.
+fn value_among_hyphens(cell: Str, kind: Kind) -> Amount? {
+  plain = unicode.nfkc(cell).replace("+/-", "±").replace("+-", "±")
+  spaced = plain.replace("-", " ").replace("–", " ").replace("—", " ")
+  if spaced == plain { return none }
+
+  var words = words_of(spaced)
+  if words.count(word => not is_aside(word, kind)) > 1 {
+    words.retain(word => word.to_float() is none)
+  }
+
+  part_reading.value_in(words.join(" "), kind)
+}
+
+fn is_aside(word: Str, kind: Kind) -> Bool {
+  is_size(word)
+    or is_idle(word)
+    or is_rating(rating_of(word), kind)
+    or part_reading.has_strike(word)
+}
+
+pub fn read_footprint(cell: Str, kind: Kind) -> Footprint {
+  package = package_cells.read(cell, kind)
+
+  // Unless it's a chip's, a name keeps its ratings, as CP_ELEC_6.3X5.4_16V does.
+  in_name = words_of(package.name).filter(word => is_measure(word) and not is_code(word))
+  Footprint {
+    name: package.name,
+    ratings: package.ratings.filter(rating => is_rating(rating, kind)),
+    measures: (package.ratings + in_name.map(rating_of)).filter_map(measure_of),
+  }
+}
