@@ -120,6 +120,24 @@ test "each rating in the layout has to be among the part's own" {
   expect Outcome(job).is_order_final() == is_final
 }
 
+test "a part that the layout marks as not fitted is a conflict, unless a variant leaves it off" {
+  done = Outcome(
+    two_models(
+      "Ref,Value,Package,Note\nR1-R2,10k,0402,\nR3,10k,0402,pro only\nSW1,SPST,SMD,\nU1,NC7SZ125,SOT-23-5,",
+      positions: "Ref,Val,X,Y\nR1,10K/NC,0,0\nR2,DNP,2,0\nR3,10k/NC,4,0\nSW1,SPST NC,6,0\nU1,NC7SZ125,8,0",
+    )
+  )
+  expect side_by_side(done) == [
+    "R1: conflict | conflict",
+    "R2: conflict | conflict",
+    "R3: empty | 10 kΩ · 0402",
+    "SW1: SPST · SMD | SPST · SMD",
+    "U1: NC7SZ125 · SOT-23-5 | NC7SZ125 · SOT-23-5",
+  ]
+  expect verdicts_of(done)[0]
+    == "R1 Not fitted in the layout. The list fits it in every variant, but the layout says “10K/NC”."
+}
+
 // What follows gives an inductor's ratings in both sources, in the ways that people write them.
 
 // Each pair is a low rating and a high one.
