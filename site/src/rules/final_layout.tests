@@ -208,3 +208,38 @@ test "both variants get their own parts if the layout agrees with either, and el
     expect side_by_side(done) == ["L1: conflict | conflict"]
   }
 }
+
+// And this marks the layout's value, for each way that a list may leave a position empty or not.
+
+// The label goes in place of the star.
+table Listed | rows: Str                                   | is_ever_empty: Bool {
+  everywhere | "*,1k,0402,"                                | false
+  named      | "*,1k,0402,fit on basic; fit on pro"        | false
+  shared     | "*,1k,0402,basic only\n*,1k,0402,pro only"  | false
+  replaced   | "*,1k,0402,omit on pro\n*,1k,0402,pro only" | false
+  omitted    | "*,1k,0402,omit on pro"                     | true
+  kept       | "*,1k,0402,pro only"                        | true
+  struck     | "*,DNP,0402,"                               | true
+}
+
+test "a mark makes a conflict of every variant just where none is left empty, and else changes nothing" {
+  set_time_limit(60s)
+  listed = each(Listed.all)
+  (label, has_contacts) =
+    each(("R1", false), ("U1", false), ("SW1", true), ("K1", true), ("J1", true))
+  list = "Ref,Value,Package,Note\n{listed.rows.replace("*", label)}"
+  unmarked = side_by_side(Outcome(two_models(list)))
+  expect not unmarked[0].contains("conflict")
+  for (word, is_mark) in [
+    ("NC", not has_contacts), ("n/c", not has_contacts), ("N.C.", not has_contacts), ("DNP", true),
+    ("D.N.P.", true), ("not fitted", true), ("NM", true), ("NI", true), ("不上件", true),
+    ("NP0", false), ("SYNC", false), ("NC7SZ125", false), ("NO", false),
+  ] {
+    for cell in ["*", "1K/*", "1K-*", "*_1k", "1k (*)"].map(form => form.replace("*", word)) {
+      found = side_by_side(Outcome(two_models(list, positions: "Ref,Val,X,Y\n{label},{cell},0,0")))
+      conflicts: List<Text> = ["{label}: conflict | conflict"]
+      expect (cell, found)
+        == (cell, if is_mark and not listed.is_ever_empty { conflicts } else { unmarked })
+    }
+  }
+}

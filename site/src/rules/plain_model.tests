@@ -146,9 +146,15 @@ pub fn list_text(rows: [Row]) -> Text {
 }
 
 // A row of the layout, which may leave out its footprint or its value.
-pub data Pads { label: Label, is_large: Bool?, is_high: Bool?, is_readable: Bool = true }
+pub data Pads {
+  label: Label,
+  is_large: Bool?,
+  is_high: Bool?,
+  is_readable: Bool = true,
+  is_marked: Bool = false,
+}
 
-pub type Flaw = missing | doubled | unreadable | other_footprint | other_value | bare
+pub type Flaw = missing | doubled | unreadable | other_footprint | other_value | bare | marked
 
 // The layout agrees with the first row that names each label, except where it has a flaw.
 pub fn layout_for(rows: [Row], flaws: Map<Label, Flaw>) -> List<Pads> {
@@ -163,6 +169,7 @@ pub fn layout_for(rows: [Row], flaws: Map<Label, Flaw>) -> List<Pads> {
       some(:other_footprint) => [Pads { ..pads, is_large: pads.is_large != true }]
       some(:other_value) => [Pads { ..pads, is_high: pads.is_high != true }]
       some(:bare) => [Pads { ..pads, is_large: none, is_high: none }]
+      some(:marked) => [Pads { ..pads, is_marked: true }]
     }
 
     found
@@ -177,7 +184,8 @@ pub fn Label.place(self) -> Text {
 fn Pads.text(self) -> Text {
   footprint = @is_large.map(is_large => Text(@label.family.case(is_large).footprint)) else ""
   value = @is_high.map(is_high => @label.family.value(is_high).laid_out) else ""
-  "{@label.text()}|{if @is_readable { "" } else { "?" }}{@label.place()}|{footprint}|{value}\n"
+  mark = if @is_marked { "/NC" } else { "" }
+  "{@label.text()}|{if @is_readable { "" } else { "?" }}{@label.place()}|{footprint}|{value}{mark}\n"
 }
 
 pub fn layout_text(layout: [Pads]) -> Text {
@@ -285,6 +293,12 @@ pub fn finding(rows: [Row], layout: [Pads], label: Label, model: Model) -> Findi
       (is_at_odds and pads.is_high != items[at].is_high, "Values disagree"),
       (is_at_odds and pads.is_high == items[at].is_high, "Ratings disagree"),
     ]))
+  }
+
+  is_always_wanted =
+    Model.all.all(each => naming.any(row => row.item(label, each, layout) is not none))
+  if places is [pads] and pads.is_marked and is_always_wanted {
+    found.push("Not fitted in the layout")
   }
 
   if not found.is_empty() {
