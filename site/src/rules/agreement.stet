@@ -2,21 +2,29 @@
 // whichever variant.
 import ./amounts { Amount }
 import ./layout { Spot }
+import ./package_cells { Package }
 import ./parts { Figure }
 import ./ratings { measure_of }
 import ./requests { Entry }
+import ./variants { Variant }
 
-// What the layout has against fitting a part at one position, in any variant.
-pub data Objections { has_other_part: Bool = false }
+// What the layout has against fitting a part at one position, in any variant. `lone_mark` is
+// its mark for "not fitted", if the list leaves the position empty in no variant.
+pub data Objections { has_other_part: Bool = false, lone_mark: Text? = none }
 
-pub fn objections(spots: [Spot], entries: [Entry]) -> Map<Text, Objections> {
+pub fn objections(spots: [Spot], entries: [Entry], variants: [Variant]) -> Map<Text, Objections> {
   claim every spot in spots { result.has(spot.label) }
   claim every label, found in result {
-    any spot in spots { spot.label == label and found.are_for(spot, entries) }
+    any spot in spots {
+      spot.label == label and found.are_for(spot, entries, variants)
+    }
   }
 
   naming = entries_naming(entries)
-  Map.of(spots, spot => (spot.label, Objections(spot, entries, naming.get(spot.label) else [])))
+  Map.of(
+    spots,
+    spot => (spot.label, Objections(spot, entries, naming.get(spot.label) else [], variants)),
+  )
 }
 
 // Where each label's rows are among the entries.
@@ -37,11 +45,22 @@ spec fn are_naming(places: [Int], label: Text, entries: [Entry]) -> Bool {
   }
 }
 
-fn Objections.new(spot: Spot, entries: [Entry], naming: [Int]) -> Objections {
+fn Objections.new(spot: Spot, entries: [Entry], naming: [Int], variants: [Variant]) -> Objections {
   proved require are_naming(naming, spot.label, entries)
-  claim result.are_for(spot, entries)
+  claim result.are_for(spot, entries, variants)
 
-  Objections { has_other_part: not naming.any(at => has_part_like(entries[at], spot)) }
+  is_lone = spot.mark is not none
+    and variants.all(variant => naming.any(at => asks_for_part(entries[at], spot.label, variant)))
+  Objections {
+    has_other_part: not naming.any(at => has_part_like(entries[at], spot)),
+    lone_mark: if is_lone { spot.mark } else { none },
+  }
+}
+
+fn asks_for_part(entry: Entry, label: Text, variant: Variant) -> Bool {
+  claim result or entry.leaves_off(label, variant)
+
+  entry.wish(label, Package {}, variant) is :fit(_)
 }
 
 fn has_part_like(entry: Entry, spot: Spot) -> Bool {
@@ -71,8 +90,24 @@ pub fn rival_measures(spot: Spot, listed: [Figure]) -> List<Amount> {
   })
 }
 
-pub spec fn Objections.are_for(self, spot: Spot, entries: [Entry]) -> Bool {
+pub spec fn Objections.are_for(self, spot: Spot, entries: [Entry], variants: [Variant]) -> Bool {
+  is_always_asked_for = every variant in variants {
+    any entry in entries {
+      entry.row.labels.has(spot.label) and asks_for_part(entry, spot.label, variant)
+    }
+  }
+
   @has_other_part != is_agreed(spot, entries)
+    and @lone_mark == (if is_always_asked_for { spot.mark } else { none })
+}
+
+// Whether there's a variant in which every row that names a label leaves it off.
+pub spec fn is_ever_empty(label: Text, entries: [Entry], variants: [Variant]) -> Bool {
+  any variant in variants {
+    every entry in entries {
+      if entry.row.labels.has(label) { entry.leaves_off(label, variant) }
+    }
+  }
 }
 
 // Whether the layout agrees with one of the parts that the list gives its position, in any row or

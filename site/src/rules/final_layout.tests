@@ -138,6 +138,12 @@ test "a part that the layout marks as not fitted is a conflict, unless a variant
     == "R1 Not fitted in the layout. The list fits it in every variant, but the layout says “10K/NC”."
 }
 
+test "nm after a number is an LED's color, and no mark" {
+  (row, is_final) = each(("D1,Green 525 nm", true), ("D1,Green/NM", false), ("R1,100/NM", false))
+  list = "Ref,Value,Package\n{row.cut(',').0},100,0603"
+  expect Outcome(two_models(list, positions: "Ref,Val,X,Y\n{row},0,0")).is_order_final() == is_final
+}
+
 // What follows gives an inductor's ratings in both sources, in the ways that people write them.
 
 // Each pair is a low rating and a high one.

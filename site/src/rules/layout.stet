@@ -20,6 +20,7 @@ pub data Place { x: Millimeters, y: Millimeters, rotation: Degrees?, side: Side 
 // One row of the table. `place` is none if it couldn't be read. `footprint` is tidy, or is empty if
 // the table doesn't give it, and `ratings` are those beside it. `value` is only ever a number.
 // `measures` are the voltages, currents, powers and tolerances in the value and the footprint.
+// `mark` is the value as it's written, if that says the part isn't fitted.
 pub data Spot {
   label: Text,
   line: Size,
@@ -28,6 +29,7 @@ pub data Spot {
   ratings: List<Figure> = [],
   value: Amount? = none,
   measures: List<Amount> = [],
+  mark: Text? = none,
 }
 
 pub data Layout { columns: List<Column> = [], spots: List<Spot> = [], snags: List<Snag> = [] }
@@ -86,6 +88,7 @@ pub fn read(text: Str) -> Layout {
       ratings: footprint.ratings,
       value: value.amount,
       measures: value.measures + footprint.measures,
+      mark: value.mark,
     })
   }
 

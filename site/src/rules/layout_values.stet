@@ -2,21 +2,44 @@
 import unicode
 import ./amounts { Amount }
 import ./cell_words { is_size, words_of }
+import ./marks
+import ./note_words
 import ./package_cells
 import ./part_reading
 import ./parts { Figure, Kind }
 import ./ratings { is_code, is_idle, is_measure, is_rating, measure_of, rating_of }
 
-// `measures` are the voltages, currents, powers and tolerances in each cell.
-pub data Value { amount: Amount?, measures: List<Amount> }
+// `measures` are the voltages, currents, powers and tolerances in each cell. `mark` is the whole
+// cell, if that has a mark for "not fitted".
+pub data Value { amount: Amount?, measures: List<Amount>, mark: Text? }
 pub data Footprint { name: Text, ratings: List<Figure>, measures: List<Amount> }
 
 pub fn read(cell: Str, kind: Kind) -> Value {
-  if kind.unit is none { return Value { amount: none, measures: [] } }
+  mark: Text? = if has_mark(cell, kind) { cell } else { none }
+  if kind.unit is none { return Value { amount: none, measures: [], mark } }
   Value {
     amount: value_among_hyphens(cell, kind) else part_reading.value_in(cell, kind),
     measures: ratings.measures_in(cell).filter_map(measure_of),
+    mark,
   }
+}
+
+fn has_mark(cell: Str, kind: Kind) -> Bool {
+  words = note_words.split(cell, [], [])
+  for at, word in words {
+    if word.meaning != :omit { continue }
+    means_more = match marks.usual(word.text) {
+      // It may be normally closed, or not connected.
+      "nc" => kind is :switch | :connector
+      // An LED's color may be given as 525 nm.
+      "nm" => kind.unit is none and words.get(at - 1)?.text.to_int() is not none
+      else => false
+    }
+
+    if not means_more { return true }
+  }
+
+  not marks.doubts_in(cell).is_empty()
 }
 
 // A hyphen parts the words of 22K-1%, but a bare number in a name such as MF52-103 isn't a value.

@@ -35,9 +35,10 @@ pub fn Outcome.new(job: Job) -> Outcome {
     every position in each.positions { is_justified(position, each.variant, result.entries, job) }
   }
 
-  // No part is fitted, unless a person decided so, where the layout agrees with none of the list's.
+  // No part is fitted, unless a person decided so, where the layout agrees with none of the list's,
+  // or has a mark for "not fitted" that no variant bears out.
   claim every each in result.builds {
-    every position in each.positions { heeds_layout(position, result.entries) }
+    every position in each.positions { heeds_layout(position, result.entries, job.variants) }
   }
 
   // No position is left empty on the word of a row that may say more than was read.
@@ -59,7 +60,7 @@ pub fn Outcome.new(job: Job) -> Outcome {
   list = parts_list.read(job.parts_text, job.variants, not_about_fitting: job.not_about_fitting)
   board = layout.read(job.positions_text)
   entries = list.rows.map(row => Entry(row, job.variants))
-  objections = agreement.objections(board.spots, entries)
+  objections = agreement.objections(board.spots, entries, job.variants)
   builds = job.variants.map(variant => build(variant, entries, board, objections, job))
   var reels = listed_reels(list, builds)
   for part, reel in job.reels { reels[part] = reel }
@@ -71,8 +72,12 @@ pub fn Outcome.new(job: Job) -> Outcome {
 spec fn is_reconciled(made: Build, entries: [Entry], board: Layout, job: Job) -> Bool {
   asked = requests.for_variant(entries, board.spots, made.variant)
   own = job.decisions.filter(decision => decision.variant_id == made.variant.id)
-  made.positions
-    == positions.reconcile(board.spots, asked, agreement.objections(board.spots, entries), own)
+  made.positions == positions.reconcile(
+    board.spots,
+    asked,
+    agreement.objections(board.spots, entries, job.variants),
+    own,
+  )
 }
 
 spec fn is_justified(position: Position, variant: Variant, entries: [Entry], job: Job) -> Bool {
@@ -96,11 +101,12 @@ spec fn is_justified(position: Position, variant: Variant, entries: [Entry], job
   }
 }
 
-spec fn heeds_layout(position: Position, entries: [Entry]) -> Bool {
+spec fn heeds_layout(position: Position, entries: [Entry], variants: [Variant]) -> Bool {
   if position.found is :fitted(part) {
     position.spots is [spot]
       and spot.label == position.label
       and (part.value is :words(_) or agreement.is_agreed(spot, entries))
+      and (spot.mark is none or agreement.is_ever_empty(spot.label, entries, variants))
   }
 }
 
@@ -118,7 +124,7 @@ fn build(
   objections: Map<Text, Objections>,
   job: Job,
 ) -> Build {
-  proved require identical(objections, agreement.objections(board.spots, entries))
+  proved require identical(objections, agreement.objections(board.spots, entries, job.variants))
   claim result.variant == variant and is_reconciled(result, entries, board, job)
   claim result.positions.all_distinct(position => position.label)
   claim every position in result.positions { is_justified(position, variant, entries, job) }

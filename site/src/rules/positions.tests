@@ -12,7 +12,7 @@ fn positions(rows: Str, places: Str, variant: Variant, decisions: [Decision]) ->
   entries =
     parts_list.read("Ref,Value,Package,Note\n{rows}", models).rows.map(row => Entry(row, models))
   spots = layout.read("Ref,X,Y,Footprint,Value\n{places}").spots
-  objections = agreement.objections(spots, entries)
+  objections = agreement.objections(spots, entries, models)
   reconcile(spots, requests.for_variant(entries, spots, variant), objections, decisions)
 }
 
@@ -40,8 +40,9 @@ test "the layout's value is compared only if it has just one" {
     "R1,1k 1%,0402",
     places: "R1,0,0,,{each("1k/1%", "MF52-103", "R-0402", "R_Small", "2k/3k", "TBD")}",
   )[0] == "1 kΩ"
-  expect outcome("R1,1k,0402", places: "R1,0,0,,{each("2k/NC", "1210/NC", "1210 ohm")}")[0]
-    == "Values disagree"
+  expect outcome("R1,1k,0402", places: "R1,0,0,,1210 ohm")[0] == "Values disagree"
+  expect outcome("R1,1k,0402", places: "R1,0,0,,{each("2k/NC", "1210/NC", "100-NC")}")[0]
+    == "Values disagree + Not fitted in the layout"
   expect outcome("R1,1k 1%,0402", places: "R1,0,0,,{each("1k/5%", "R_Small 5%", "1k+/-5%")}")[0]
     == "Ratings disagree"
   expect outcome("R1,1k,0402,2k on pro", places: "R1,0,0,,3k/1%")

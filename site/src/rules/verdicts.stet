@@ -19,6 +19,7 @@ pub type Problem =
   | wrong_footprint(package: Text, footprint: Text)
   | wrong_value(listed: Text, in_layout: Text)
   | wrong_ratings(listed: Text, in_layout: Text)
+  | marked_unfitted(in_layout: Text)
 
 // `options` are the parts that a person could settle it with.
 pub data Conflict { problems: List<Problem>, options: List<Part> }
@@ -61,7 +62,8 @@ pub fn judge(spots: [Spot], requests: [Request], objections: Objections) -> Verd
       and (spots[0].footprint == "" or packages.fits(part.package, spots[0].footprint))
   }
 
-  // Nor is it fitted where the layout agrees with none of the position's parts.
+  // Nor is it fitted where the layout agrees with none of the position's parts, or alone says
+  // that it's not fitted.
   claim if result is :fitted(part) { is_unopposed(part, objections) }
 
   // It's fitted against another row's "omit" only if its own note names this variant.
@@ -112,6 +114,9 @@ pub fn judge(spots: [Spot], requests: [Request], objections: Objections) -> Verd
   if spots.is_empty() and not offered.is_empty() { problems.push(:off_board) }
   if spots is [spot] {
     problems.append(offered.flat_map(offer => mismatches(spot, offer.part, objections)))
+    if not offered.is_empty() and objections.lone_mark is some(cell) {
+      problems.push(:marked_unfitted(cell))
+    }
   }
 
   if problems.is_empty() {
@@ -129,7 +134,7 @@ pub fn judge(spots: [Spot], requests: [Request], objections: Objections) -> Verd
 }
 
 spec fn is_unopposed(part: Part, objections: Objections) -> Bool {
-  part.value is :words(_) or not objections.has_other_part
+  (part.value is :words(_) or not objections.has_other_part) and objections.lone_mark is none
 }
 
 fn layout_problems(spots: [Spot]) -> List<Problem> {
@@ -188,6 +193,7 @@ pub fn Problem.title(self) -> Str {
     :wrong_footprint(_, _) => "Wrong footprint"
     :wrong_value(_, _) => "Values disagree"
     :wrong_ratings(_, _) => "Ratings disagree"
+    :marked_unfitted(_) => "Not fitted in the layout"
   }
 }
 
@@ -204,6 +210,7 @@ pub fn Problem.text(self) -> Text {
       "The list says {package}, but the layout's footprint is {footprint}."
     :wrong_value(listed, in_layout) | :wrong_ratings(listed, in_layout) =>
       "The list says {listed}, but the layout says {in_layout}."
+    :marked_unfitted(cell) => "The list fits it in every variant, but the layout says “{cell}”."
   }
 }
 

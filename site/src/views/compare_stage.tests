@@ -85,6 +85,24 @@ test "a column of sides that wasn't read is named, and there's no machine file" 
   expect tab.downloads()[0].name == "Air monitor rev B - order - DRAFT.csv"
 }
 
+test "a conflict with the layout says what each source has, and is settled like any other" {
+  tab = open_with(
+    "Ref,Value,Package\nC1,100n 16V,0402\nR1,10k,0402",
+    "Ref,Val,X,Y\nC1,100n/50V,0,0\nR1,10K/NC,4,0",
+  )
+  go_to(tab, "Compare")
+  expect tab.texts(css(".issue h3")) == ["Ratings disagree", "Not fitted in the layout"]
+  expect tab.texts(css(".issue > p")) == [
+    "The list says 16 V, but the layout says 50 V.",
+    "The list fits it in every variant, but the layout says “10K/NC”.",
+  ]
+  tab.click("Fit 100 nF · 0402 · 16 V at C1")
+  tab.click("Leave R1 empty")
+  tab.reload()
+  expect tab.is_visible("all agreed")
+    and legend(tab) == "1 fitted, 1 empty on purpose, 0 in conflict"
+}
+
 fn order_name(tab: BrowserTab) -> Text {
   go_to(tab, "Order")
   tab.click("Download order")
