@@ -1,5 +1,6 @@
 // Checks that a final order has the very part that the list asked for.
-import ./small_boards { board, verdicts_of }
+import ./outcome { Outcome }
+import ./small_boards { board, ordered, side_by_side, two_models, verdicts_of }
 
 // The order's parts, or the conflicts if it isn't final.
 fn bought(list: Str, positions: Str = "") -> List<Text> {
@@ -54,6 +55,27 @@ test "a multiplier in the value's heading isn't passed over" {
     ("Value (typ)", true),
   )
   expect board("Ref,{heading},Package\nR1,10,0402").is_order_final() == is_final
+}
+
+test "a rating that a note gives one label isn't given to the whole row" {
+  done = Outcome(two_models("""
+    Ref,Value,Package,Note
+    D1-D2,LED,0603,D1 red; D2 green
+    F1-F2,PTC,1206,F2 2A
+    D3,LED,0603,D3 red
+    D4-D5,LED,0603,red; omit D5 on basic
+    """))
+  expect side_by_side(done) == [
+    "D1: conflict | conflict",
+    "D2: conflict | conflict",
+    "D3: LED · 0603 · RED | LED · 0603 · RED",
+    "D4: LED · 0603 · RED | LED · 0603 · RED",
+    "D5: empty | LED · 0603 · RED",
+    "F1: conflict | conflict",
+    "F2: conflict | conflict",
+  ]
+  expect verdicts_of(done)[0].ends_with("Give each part a row of its own.")
+  expect ordered(done) == ["LED · 0603 · RED | D3–D5 | 500 5 4000"] and not done.is_order_final()
 }
 
 // The reel that's ordered, or none if the order isn't final.
