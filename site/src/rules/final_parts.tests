@@ -177,3 +177,36 @@ test "a final order has the reel that the list meant, however that's written" (h
   )
   expect reel_for(cell) == size or (reel_for(cell) is none and not is_plain)
 }
+
+// And this gives a rating to one label of a row, or to all of them.
+
+// The label goes in place of the star, and the rating in place of the hash.
+const for_one_label: List<Text> = [
+  "* #", "*: #", "*=#", "* - #", "*-#", "*.#", "*_#", "# (*)", "# for *", "*, #", "#; * near edge",
+  "*為#", "*用#。", "* #; omit * on basic", "pro only; * #",
+]
+
+const for_all_labels: List<Text> = [
+  "#", "#; near U9", "#; like D29 and LED1", "#; omit * on basic", "#, * pro only", "#; * DNP",
+]
+
+test "a row is a conflict if its note may give a rating to just one label, and else is final" {
+  (labels, named, value, rating) = each(
+    ("D1-D2", "D2", "LED", "red"),
+    ("D1-D3", "d1-d2", "LED", "綠"),
+    ("F1 F2", "F1", "PTC", "2A"),
+    ("D1 J1", "D1", "LED", "red"),
+    ("LED_A LED_B", "LED_B", "LED", "red"),
+  )
+  for wording in for_one_label + for_all_labels {
+    note = wording.replace("*", named).replace("#", rating)
+    done = Outcome(two_models("Ref\tValue\tPackage\tNote\n{labels}\t{value}\t0603\t{note}"))
+    on_pro = done.builds[1].positions.map(position => position.verdict)
+    if for_one_label.has(wording) {
+      expect (note, on_pro.all(verdict => verdict is :conflict(_))) == (note, true)
+    } else if not (named.has('_') and wording.contains("* ")) {
+      // An instruction can't name a label that has an underscore.
+      expect (note, done.is_order_final()) == (note, true)
+    }
+  }
+}
