@@ -78,6 +78,11 @@ test "a rating that a note gives one label isn't given to the whole row" {
   expect ordered(done) == ["LED · 0603 · RED | D3–D5 | 500 5 4000"] and not done.is_order_final()
 }
 
+test "a note may name a label if it gives the part no rating" {
+  row = each("D1-D2,LED red,,D1 near edge", "F1-F2,PTC,MF-R,F2 2A", "R1-R2,1k 1%,,R2 must be 1%")
+  expect board("Ref,Value,MPN,Note,Package\n{row},0603").is_order_final()
+}
+
 // The reel that's ordered, or none if the order isn't final.
 fn reel_for(cell: Str) -> Int? {
   done = board("Ref\tValue\tPackage\tReel\nR1\t10k\t0402\t{cell}")
@@ -187,7 +192,12 @@ const for_one_label: List<Text> = [
 ]
 
 const for_all_labels: List<Text> = [
-  "#", "#; near U9", "#; like D29 and LED1", "#; omit * on basic", "#, * pro only", "#; * DNP",
+  "#",
+  "#; near U9",
+  "#; like D29 and LED1",
+  "#; omit * on basic",
+  "#, * pro only",
+  "#; * DNP",
 ]
 
 test "a row is a conflict if its note may give a rating to just one label, and else is final" {

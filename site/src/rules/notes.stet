@@ -76,6 +76,19 @@ pub fn marks_for_all(text: Str, variants: [Variant], row_labels: [Text]) -> List
     .map(word => marks.usual(word.text))
 }
 
+// Whether a text names one of the row's labels outside any instruction to fit or omit.
+pub fn singles_out(text: Str, variants: [Variant], row_labels: [Text]) -> Bool {
+  remarks = clauses(note_words.split(text, variants, row_labels))
+    .filter(clause => instruction(clause) is none)
+    .flat_map(clause => clause.filter(word => word.meaning != :variant))
+
+  if has_any(remarks, [:label]) { return true }
+
+  // In "D1-red", "D1.red" and "LED_A red", the label is among the words that aren't known.
+  spaced = " {remarks.map(word => word.text).join(" ").replace(".", " ").upper_ascii()} "
+  row_labels.any(label => spaced.contains(" {label.replace("_", " _ ")} "))
+}
+
 // "10k pull-up" is a remark, but "use 22k" is an instruction.
 fn is_about_fitting(clause: [Word]) -> Bool {
   meanings = clause.map(word => word.meaning)

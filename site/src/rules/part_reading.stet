@@ -21,12 +21,14 @@ pub data Cells {
 
 // `doubts` are reasons for a person to look before the part is fitted. `is_struck_out` is for a
 // value such as "10k/NC", which says that the part is never fitted. `doubts_without_number` count
-// only where a note swaps the value, and so takes the part number away.
+// only where a note swaps the value, and so takes the part number away. `is_rated_by_note` if
+// any of its ratings came from the note.
 pub data Reading {
   part: Part,
   doubts: List<Text>,
   is_struck_out: Bool,
   doubts_without_number: List<Text> = [],
+  is_rated_by_note: Bool = false,
 }
 
 const strike_words: List<Text> = [
@@ -150,12 +152,15 @@ fn Reading.take_description(edit self, description: Str, variants: [Variant]) {
 fn Reading.take_note(edit self, note: Str) {
   :words(name) = @part.value else return
   if @part.number != "" { return }
-  @part.ratings.append(ratings.measures_in(note))
+  var found = ratings.measures_in(note)
 
   // An LED may have a label that doesn't say so, such as DS1.
   if @part.kind == :diode or (@part.kind == :other and words_of(name).has("LED")) {
-    @part.ratings.append(ratings.colors_in(note))
+    found.append(ratings.colors_in(note))
   }
+
+  @is_rated_by_note = not found.is_empty()
+  @part.ratings.append(found)
 }
 
 // A rating that's only in prose, as in "must be 1%", would otherwise be lost when values merge. A

@@ -137,6 +137,12 @@ fn Reader.row(self, written: sheet.Row, row_labels: List<Text>) -> Row {
     doubts.push("The row's reel size is “{reel}”, which isn't a number such as 5000.")
   }
 
+  if @may_rate_apart(cells, note, row_labels) {
+    doubts.push(
+      "The note “{note}” may rate the row's parts differently. Give each part a row of its own."
+    )
+  }
+
   misplaced = @misplaced_notes(cells)
   doubts.append(misplaced.filter(notes.is_plain_omit).map(out_of_place))
 
@@ -162,6 +168,16 @@ fn Reader.row(self, written: sheet.Row, row_labels: List<Text>) -> Row {
     doubts,
     unclear,
   }
+}
+
+// A row has one part, so both labels would get both colors from "D1 red; D2 green".
+fn Reader.may_rate_apart(self, cells: Cells, note: Str, row_labels: [Text]) -> Bool {
+  row_labels.size > 1
+    and note != ""
+    and notes.singles_out(note, @variants, row_labels)
+    and Set.of(row_labels.map(parts.kind_of))
+      .keys()
+      .any(kind => part_reading.read(cells, kind, note: note, variants: @variants).is_rated_by_note)
 }
 
 // Altium's lists may have both columns, and name a chip only in Comment.
