@@ -1,5 +1,6 @@
 // Checks that a machine file is only made from a table whose places were all understood.
-import ./small_boards { board, machine_rows }
+import ./outcome { Outcome }
+import ./small_boards { all_drafts, board, file_names, machine_rows, two_models }
 
 // R1's X, Y, rotation and side in the machine file, or else the first line that's reported.
 fn placed(positions: Str) -> Text {
@@ -38,6 +39,16 @@ test "other lengths and numbers aren't taken for units or rotations" {
     "Thickness 62 mil\nUnit: mm\nRef,X,Y,Unit,Offset\nR1,25.4,50.8,mm,0",
   )
   expect placed(positions) == "25.40,50.80,,Top"
+}
+
+test "a table that's titled as the bottom isn't put on top" {
+  title = each("Bottom side", "底層")
+  titled = "{title}\nRef,X,Y,Rot\nR1,1,2,90"
+  expect placed(titled) == "line 1"
+  expect file_names(Outcome(two_models("Ref,Value,Package\nR1,10k,0402", positions: titled)))
+    == all_drafts
+  expect placed("Ref,X,Y,Rot\nR1,1,2,90") == "1.00,2.00,90,Top"
+  expect placed("{title}\nRef,X,Y,Rot,Side\nR1,1,2,90,Bottom") == "1.00,2.00,90,Bottom"
 }
 
 // What follows gives the unit, the rotation and the side in ways that the page may not know.
