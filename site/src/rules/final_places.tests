@@ -101,3 +101,33 @@ test "a machine file has the place that was meant, or else there's no such file"
     and (length == :metric or (length is :thou | :inch and telling is :set | :spoken))
   if is_plain or not found.starts_with("line") { expect found == "50.80,50.80,90,Bottom" }
 }
+
+// And this puts lines above a table, which may say that it's of the bottom.
+
+table Title | text: Str                | says_bottom: Bool {
+  blank     | ""                       | false
+  name      | "Main board rev B"       | false
+  top       | "Top side"               | false
+  front     | "正面"                   | false
+  unit      | "## Unit = mm"           | false
+  kicad     | "## Side : bottom"       | true
+  file      | "\"main_BOTTOM.pos\",,," | true
+  layer     | "Layer: BottomLayer"     | true
+  wide      | "Ｂｏｔｔｏｍ"           | true
+  under     | "板底座標"               | true
+  back      | "主板（背面）"           | true
+}
+
+test "each line that says bottom is reported, unless a column gives the side" (
+  titles: List<Title>,
+) {
+  (heading, cell) = each(("", ""), (",Side", ",Top"), (",Mirror", ",NO"))
+  ending = each("\n", "\r\n")
+  above = titles.map(title => "{title.text}{ending}").join("")
+  done = board("Ref,Value,Package\nR1,10k,0402", positions: "{above}Ref,X,Y{heading}\nR1,1,2{cell}")
+  lines = List
+    .filled_by(titles.size, at => at + 1)
+    .filter(line => heading == "" and titles[line - 1].says_bottom)
+  expect done.layout.snags.map(snag => Int(snag.line)) == lines
+  expect done.is_final(done.builds[0]) == lines.is_empty()
+}
