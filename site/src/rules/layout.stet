@@ -1,4 +1,5 @@
 // Reads the layout's table of positions.
+import unicode
 import ./amounts { Amount }
 import ./labels
 import ./layout_values
@@ -32,7 +33,13 @@ pub data Spot {
   mark: Text? = none,
 }
 
-pub data Layout { columns: List<Column> = [], spots: List<Spot> = [], snags: List<Snag> = [] }
+// `assumes_top` if the table has no column for the side, and nothing above it says bottom.
+pub data Layout {
+  columns: List<Column> = [],
+  spots: List<Spot> = [],
+  snags: List<Snag> = [],
+  assumes_top: Bool = false,
+}
 
 type Role = label | x | y | rotation | side | footprint | value
 
@@ -58,9 +65,12 @@ pub fn read(text: Str) -> Layout {
   if column_of(table, :y) is none { return without_headings(table.heading_line) }
 
   columns = Columns(table)
+  has_side = columns.at(:side) is not none
+  titles: List<Snag> = if has_side { [] } else { bottom_titles(table) }
   var layout = Layout {
     columns: columns.describe(table),
-    snags: columns.snags(table) + table.snags,
+    snags: titles + columns.snags(table) + table.snags,
+    assumes_top: not has_side and titles.is_empty(),
   }
 
   // A board has thousands of rows, and far fewer footprints and values to read.
@@ -104,6 +114,21 @@ fn without_headings(line: Size) -> Layout {
       },
     ],
   }
+}
+
+// The lines above a table that may say its parts are on the bottom.
+fn bottom_titles(table: Sheet) -> List<Snag> {
+  var snags = List<Snag>()
+  for index, line in unicode.nfkc(table.preamble).lower_ascii().lines() {
+    if line.contains("bottom") or line.contains("底") or line.contains("背面") {
+      snags.push(Snag {
+        line: index + 1,
+        why: "It may say that the parts are on the bottom. Give each one's side in a column headed “Side”.",
+      })
+    }
+  }
+
+  snags
 }
 
 fn column_of(table: Sheet, role: Role) -> Size? {

@@ -29,6 +29,8 @@
 
 .headings li.unused { background: var(--muted); color: var(--muted-foreground) }
 
+.all-on-top { font-size: 0.85rem }
+
 .variant-fields { display: flex; flex-wrap: wrap; gap: 0.5rem; outline: none }
 
 .variant-field {

@@ -34,6 +34,11 @@ pub view PasteStage() {
     snags={work.outcome.layout.snags}
     on.edit={work.set_positions_text(value)}
   />
+  if work.outcome.layout.assumes_top {
+    <p class="muted all-on-top">
+      "The table has no column for the side, so all the parts are on Top."
+    </p>
+  }
   <VariantFields/>
 }
 

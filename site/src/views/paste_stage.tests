@@ -24,6 +24,22 @@ test "a line that can't be read is pointed out as it's typed" {
   expect tab.texts(css(".snag")) == ["Line 2: “R8-R1” runs backward."]
 }
 
+test "a table with no side is said to be all on top, unless its title is reported" {
+  table = "Ref,X,Y,Rot\nR1,1,2,90"
+  on_top = "The table has no column for the side, so all the parts are on Top."
+  tab = open_with("Ref,Value,Package\nR1,10k,0402", table)
+  expect tab.is_visible(on_top) and tab.is_visible("all agreed")
+  tab.type("Board positions text", "Bottom side\n{table}")
+  expect not tab.is_visible(on_top)
+    and tab.texts(css(".snag")) == [
+      "Line 1: It may say that the parts are on the bottom. Give each one's side in a column headed “Side”.",
+    ]
+  for positions in ["Bottom side\nRef,X,Y,Side\nR1,1,2,Bottom", ""] {
+    tab.type("Board positions text", positions)
+    expect not tab.is_visible(on_top) and tab.count(css(".snag")) == 0
+  }
+}
+
 test "variants are added, renamed and removed, and a taken name is refused" {
   tab = open_tab("/")
   tab.click("Add a variant")
