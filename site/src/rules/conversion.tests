@@ -76,16 +76,33 @@ fn Board.machine_row(self, label: Label, model: Model) -> Text? {
   if @is_placed(label) { "{label.text()}|{label.place()}|{item.machine_cells()}" } else { none }
 }
 
-fn Board.reel(self, item: Item) -> Int {
-  if @typed_reels.get(item.cells()) is some(typed) { return typed }
-  for row in @rows.filter(each => each.has_reel) {
+// The sizes in the rows that are ordered as an item. If those give none, any row that asks for it
+// counts.
+fn Board.listed_reels(self, item: Item) -> List<Int> {
+  var ordered = Set<Int>(), asked = Set<Int>()
+  for row in @rows {
+    reel = row.reel else continue
     for model in Model.all {
-      if all_labels().any(label => row.item(label, model, @layout) == item) {
-        return plain_model.listed_reel
+      for label in all_labels().filter(each => row.item(each, model, @layout) == item) {
+        asked.add(reel.size)
+        if @choices.boards(model) > 0 and @verdict(label, model) == :fitted(item) {
+          ordered.add(reel.size)
+        }
       }
     }
   }
 
+  (if ordered.is_empty() { asked } else { ordered }).keys().sorted()
+}
+
+fn Board.reel_remark(self, item: Item) -> Text {
+  if @typed_reels.has(item.cells()) or @listed_reels(item).size < 2 { return "" }
+  "The list gives reels of 250 and 2,500."
+}
+
+fn Board.reel(self, item: Item) -> Int {
+  if @typed_reels.get(item.cells()) is some(typed) { return typed }
+  if @listed_reels(item).max() is some(largest) { return largest }
   if item.family == :resistor and item.case == :big { 5000 } else { item.case?.reel else 1 }
 }
 
@@ -113,7 +130,7 @@ fn Board.order_row(self, item: Item, uses: [(Label, Model)]) -> Text? {
   reel = @reel(item)
   reels = (placements + spares + reel - 1) / reel
   figures = "{placements}|{spares}|{reel}|{reels}|{reels * reel}"
-  "{item.family.title}|{item.cells()}|{labels}|{per_board}|{figures}"
+  "{item.family.title}|{item.cells()}|{labels}|{per_board}|{figures}|{@reel_remark(item)}"
 }
 
 // A file's rows below its headings, with a bar between the cells.
@@ -147,9 +164,15 @@ fn expect_same_files(board: Board, done: Outcome) {
   for at, model in Model.all { expect_same_build(board, model, done, done.builds[at]) }
 
   file = exports.order_list(done)
-  expect rows_of(file).sorted() == board.order_rows().sorted()
+  rows = board.order_rows()
+
+  // The column of remarks is only there if it has one.
+  has_remark = rows.any(row => not row.ends_with("|"))
+  expect rows_of(file).sorted()
+    == rows.map(row => if has_remark { Text(row) } else { Text(row.trim_suffix("|")) }).sorted()
   expect file.name.contains("DRAFT")
-    == Model.all.any(model => board.choices.boards(model) > 0 and not board.is_final(model))
+    == (has_remark
+      or Model.all.any(model => board.choices.boards(model) > 0 and not board.is_final(model)))
 }
 
 test "every file agrees with the plain model" (rows: Rows, flaws: Flaws, choices: Choices) {

@@ -175,10 +175,12 @@ test "a final order has the reel that the list meant, however that's written" (h
   (cell, is_plain) = each(
     ("{size}", true),
     (size.with_commas(), true),
-    ("{thousands}k", size % 1000 == 0),
+    ("{thousands}k", true),
+    ("{thousands}K PCS", true),
     ("{thousands.replace(".", ",")}K", false),
     (size.with_commas().replace(",", "."), false),
-    ("{size} pcs", false),
+    ("{size} pcs", true),
+    ("{size.with_commas()}pcs", true),
   )
   expect reel_for(cell) == size or (reel_for(cell) is none and not is_plain)
 }

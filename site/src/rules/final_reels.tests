@@ -1,4 +1,5 @@
 // Checks that a final order is in the reels that the list gives, or that were typed.
+import ./issues
 import ./outcome { Outcome }
 import ./small_boards { file_names, ordered, two_models }
 
@@ -34,4 +35,44 @@ test "the largest is used, whichever row has it" {
   (first, second) = each((5000, 15_000), (15_000, 5000))
   done = Outcome(two_models("Ref,Value,Package,Reel\nR1,10k,0402,{first}\nR2,10k,0402,{second}"))
   expect done.order[0].reel == 15_000 and not done.is_order_final()
+}
+
+// What follows has rows that all ask for one part, which the plain model seldom draws.
+
+table Use    | note: Str {
+  everywhere | ""
+  basic      | "basic only"
+  pro        | "pro only"
+  nowhere    | "DNP"
+  unclear    | "omit on lite"
+}
+
+type Thousands = Int where 1 <= it <= 3
+data Listed { use: Use, reel: Thousands? }
+type Rows = List<Listed> where it.size <= 4
+
+test "an order is final just when the rows that it buys for agree on a reel, or one is typed" (
+  rows: Rows,
+  is_pro_built: Bool,
+  typed: Thousands?,
+) {
+  lines = List.filled_by(rows.size, at => {
+    "R{at + 1},1k,0402,{rows[at].use.note},{rows[at].reel.map(count => "{count}000") else ""}"
+  })
+
+  var job = two_models("Ref,Value,Package,Note,Reel\n{lines.join("\n")}\nR9,1k,0402,,")
+  if not is_pro_built { job.set_boards(2, 0) }
+  for issue in issues.gather(Outcome(job).builds) {
+    job.decide(issue.variant_ids(), issue.labels(), issue.conflict, none)
+  }
+
+  if typed is some(count) { job.set_reel(Outcome(job).order[0].part, count * 1000) }
+
+  done = Outcome(job)
+  bought = rows.filter(row => row.use is :everywhere | :basic or (row.use == :pro and is_pro_built))
+  sizes = Set.of(bought.filter_map(row => row.reel)).keys()
+  expect done.builds.all(build => done.is_final(build))
+  count = typed else sizes.max() else return
+  expect done.order[0].reel == count * 1000
+  expect done.is_order_final() == (typed is not none or sizes.size == 1)
 }

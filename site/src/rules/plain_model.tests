@@ -89,6 +89,12 @@ pub type Remark =
 pub type Slip = struck_out | miscounted | no_package
 pub type RatingIn = column | package | note
 
+pub table Reel | written: Str | size: Int {
+  short        | "250"        | 250
+  counted      | "250 pcs"    | 250
+  long         | "2.5K"       | 2500
+}
+
 pub data Row {
   family: Family,
   from: Number,
@@ -97,13 +103,11 @@ pub data Row {
   is_large: Bool,
   rating: RatingIn?,
   has_number: Bool,
-  has_reel: Bool,
+  reel: Reel?,
   remark: Remark,
   slip: Slip?,
   is_terse: Bool,
 }
-
-pub const listed_reel = 250
 
 fn Row.has(self, label: Label) -> Bool {
   label.family == @family and min(@from, @to) <= label.number <= max(@from, @to)
@@ -135,7 +139,7 @@ fn Row.text(self) -> Text {
     "{package} {if @rating == :package { @family.rating } else { "" }}",
     if @rating == :column { @family.rating } else { "" },
     if @has_number { "pn-7" } else { "" },
-    if @has_reel { "{listed_reel}" } else { "" },
+    @reel?.written else "",
     "{@note()}{if @rating == :note { "; must be {@family.rating}" } else { "" }}",
   ]
   "{cells.join("\t")}\n"
