@@ -91,7 +91,8 @@ fn reel_for(cell: Str) -> Int? {
 
 test "a reel size in the list is used, or else reported" {
   expect reel_for(each("5k", "5K", "5,000")) == 5000
-  expect reel_for(each("5.000", "2,5", "0", "7 inch")) is none
+  expect reel_for(each("5.000", "2,5", "0", "7 inch", "2,5K", "1.2345k", "-0.5k", "2.5pcs", "pcs"))
+    is none
   expect reel_for(each("", "-", "N/A")) == 10_000
 }
 

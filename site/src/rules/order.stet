@@ -4,6 +4,7 @@ import ./packages
 import ./parts { Part }
 import ./parts_list { ReelSize }
 import ./positions { Position }
+import ./reel_sizes
 import ./variants { Variant }
 
 pub type Percent = Int where 0 <= it <= 100, "Give a whole number from 0 to 100."
@@ -14,17 +15,19 @@ pub data Spares { percent: Percent, at_least: Pieces }
 Spares is Json
 
 // Machines drop many more passives than other parts, so each has its own spares. `reels` has the
-// reel sizes that are known, and other parts come on the usual reel for their package.
+// reel sizes that were typed, which come before the list's and the usual ones.
 pub data Terms { passive_spares: Spares, other_spares: Spares, reels: Map<Part, ReelSize> }
 
 // One variant, with a verdict for each of its positions.
 pub data Build { variant: Variant, positions: List<Position> }
 
+// `rival_reels` has the sizes that its rows give, if they differ and none was typed.
 pub type Line {
   pub readonly part: Part,
   pub readonly placements: Int,
   pub readonly spares: Int,
   pub readonly reel: ReelSize,
+  pub readonly rival_reels: List<ReelSize>,
   pub readonly reels: Int,
   pub readonly quantity: Int,
 }
@@ -38,11 +41,30 @@ pub fn lines(builds: [Build], terms: Terms) -> List<Line> {
 
   // A line has the spares and the reel size that were chosen.
   claim every line in result {
-    has_spares(line, terms.spares_for(line.part)) and line.reel == terms.reel_for(line.part)
+    has_spares(line, terms.spares_for(line.part)) and has_reel(line, builds, terms)
   }
 
   totals = count_placements(builds)
-  totals.keys().sorted_by(part => part.sort_key()).map(part => Line(part, totals[part], terms))
+  listed = reel_sizes.listed(builds)
+  totals.keys()
+    .sorted_by(part => part.sort_key())
+    .map(part => Line(part, totals[part], listed.get(part) else [], terms))
+}
+
+// A typed size settles it. Otherwise a line uses the largest that its rows give, and names them all
+// if there's more than one.
+pub spec fn has_reel(line: Line, builds: [Build], terms: Terms) -> Bool {
+  if terms.reels.get(line.part) is some(typed) {
+    line.reel == typed and line.rival_reels.is_empty()
+  } else if any size: ReelSize { reel_sizes.is_ordered_on(size, line.part, builds) } {
+    reel_sizes.is_ordered_on(line.reel, line.part, builds)
+      and (line.rival_reels.is_empty() or any size in line.rival_reels { size != line.reel })
+      and every size: ReelSize {
+        reel_sizes.is_ordered_on(size, line.part, builds)
+            == (size == line.reel or line.rival_reels.has(size))
+          and (if line.rival_reels.has(size) { size <= line.reel })
+      }
+  }
 }
 
 // Whatever is fitted on a board that's built is ordered as that very part, so it's never merged
@@ -113,18 +135,19 @@ fn add_build(edit totals: Map<Part, Int>, build: Build) {
   }
 }
 
-fn Line.new(part: Part, placements: Int, terms: Terms) -> Line {
+fn Line.new(part: Part, placements: Int, listed: [ReelSize], terms: Terms) -> Line {
   require placements > 0
-  claim result.part == part
-    and result.placements == placements
-    and result.reel == terms.reel_for(part)
+  claim result.part == part and result.placements == placements
   claim has_spares(result, terms.spares_for(part))
 
   chosen = terms.spares_for(part)
   spares = max((placements * chosen.percent).ceil_div(100), Int(chosen.at_least))
-  reel = terms.reel_for(part)
+  typed = terms.reels.get(part)
+  reel = typed else listed.max() else usual_reel(part)
+  is_disputed = typed is none and listed.any(size => size != reel)
+  rival_reels: List<ReelSize> = if is_disputed { listed.sorted() } else { [] }
   reels = (placements + spares).ceil_div(reel)
-  Line { part, placements, spares, reel, reels, quantity: reels * reel }
+  Line { part, placements, spares, reel, rival_reels, reels, quantity: reels * reel }
 }
 
 pub fn Line.left_over(self) -> Int { @quantity - @placements - @spares }
@@ -136,8 +159,6 @@ fn Terms.spares_for(self, part: Part) -> Spares {
     @other_spares
   }
 }
-
-fn Terms.reel_for(self, part: Part) -> ReelSize { @reels.get(part) else usual_reel(part) }
 
 // What a seven-inch reel usually holds. A part whose reels vary is bought by the piece.
 fn usual_reel(part: Part) -> ReelSize {

@@ -37,12 +37,20 @@ pub fn Usage.working(self, builds: [Build]) -> Text {
   terms.join(" + ")
 }
 
+// Names a line's reel sizes, if it has more than one.
+pub fn reel_remark(line: Line) -> Text? {
+  if line.rival_reels.is_empty() { return none }
+  "The list gives reels of {line.rival_reels.map(size => size.with_commas()).join(" and ")}."
+}
+
 // `lines` have to be the order for `builds`.
 pub fn order_csv(lines: [Line], builds: [Build]) -> Text {
   used = usage(builds)
   var headings: List<Text> = ["Kind", "Value", "Package", "Ratings", "Part number", "Labels"]
   headings.append(builds.map(build => "Per {build.variant.name} ({build.variant.boards} boards)"))
   headings.append(["Placements", "Spares", "Reel size", "Reels", "Order quantity"])
+  has_remarks = lines.any(line => reel_remark(line) is not none)
+  if has_remarks { headings.push("Remark") }
 
   var out = csv.Writer.for_people(',')
   out.write_row(headings)
@@ -55,6 +63,7 @@ pub fn order_csv(lines: [Line], builds: [Build]) -> Text {
       out.write_cell("{count}")
     }
 
+    if has_remarks { out.write_cell(reel_remark(line) else "") }
     out.end_row()
   }
 

@@ -6,6 +6,7 @@ import ./order { Build, Line, Terms }
 import ./parts { Part }
 import ./parts_list { PartsList, ReelSize }
 import ./positions { Decision, Position }
+import ./reel_sizes
 import ./requests { Entry }
 import ./variants { Variant }
 
@@ -57,15 +58,28 @@ pub fn Outcome.new(job: Job) -> Outcome {
       and (if job.reels.get(line.part) is some(typed) { line.reel == typed })
   }
 
+  // Where none is typed, a final order is in the very reels that each of a line's rows gives.
+  claim every line in result.order {
+    every size: ReelSize {
+      if result.is_order_settled()
+          and not job.reels.has(line.part)
+          and reel_sizes.is_ordered_on(size, line.part, result.builds) {
+        line.reel == size
+      }
+    }
+  }
+
   list = parts_list.read(job.parts_text, job.variants, not_about_fitting: job.not_about_fitting)
   board = layout.read(job.positions_text)
   entries = list.rows.map(row => Entry(row, job.variants))
   objections = agreement.objections(board.spots, entries, job.variants)
   builds = job.variants.map(variant => build(variant, entries, board, objections, job))
-  var reels = listed_reels(list, builds)
-  for part, reel in job.reels { reels[part] = reel }
+  terms = Terms {
+    passive_spares: job.passive_spares,
+    other_spares: job.other_spares,
+    reels: job.reels,
+  }
 
-  terms = Terms { passive_spares: job.passive_spares, other_spares: job.other_spares, reels }
   Outcome { list, layout: board, entries, order: order.lines(builds, terms), builds }
 }
 
@@ -134,22 +148,6 @@ fn build(
   Build { variant, positions: positions.reconcile(board.spots, asked, objections, decisions) }
 }
 
-// The reel sizes that the list's own column gives.
-fn listed_reels(list: PartsList, builds: [Build]) -> Map<Part, ReelSize> {
-  reel_on_line = Map.of(list.rows, row => (row.line, row.reel))
-  var reels = Map<Part, ReelSize>()
-  for each in builds {
-    for position in each.positions {
-      for request in position.requests {
-        reel = reel_on_line[request.line] else continue
-        if request.offer() is some(offer) { reels[offer.part] = reel }
-      }
-    }
-  }
-
-  reels
-}
-
 pub data Tally { fitted: Int, empty: Int, conflicts: Int }
 
 pub fn tally(build: Build) -> Tally {
@@ -182,7 +180,7 @@ pub spec fn Outcome.is_settled(self, build: Build) -> Bool {
 }
 
 pub spec fn Outcome.is_order_settled(self) -> Bool {
-  every build in @builds {
+  (every line in @order { line.rival_reels.is_empty() }) and every build in @builds {
     if build.variant.boards > 0 { @is_settled(build) }
   }
 }
@@ -197,5 +195,12 @@ pub fn Outcome.is_final(self, build: Build) -> Bool {
 pub fn Outcome.is_order_final(self) -> Bool {
   claim result == @is_order_settled()
 
+  @are_builds_final() and not @has_rival_reels()
+}
+
+// Whether every variant that's built is final.
+pub fn Outcome.are_builds_final(self) -> Bool {
   @builds.all(build => build.variant.boards == 0 or @is_final(build))
 }
+
+pub fn Outcome.has_rival_reels(self) -> Bool { @order.any(line => not line.rival_reels.is_empty()) }

@@ -229,12 +229,21 @@ fn Reader.stray_marks(self, row: sheet.Row, row_labels: [Text]) -> List<Text> {
   whys
 }
 
-// Reads 5000, 5,000 or 5k.
+// Reads 2500, 2,500 or 2.5k, with or without "pcs".
 fn read_reel(cell: Str) -> ReelSize? {
-  written = cell.lower_ascii().trim_suffix("k")
-  number = try written.replace(",", "").to_int()
-  if written.has(',') and written != number.with_commas() { return none }
-  ReelSize.of(try number.checked_mul(if written.size < cell.size { 1000 } else { 1 }))
+  lower = cell.lower_ascii()
+  written = lower.trim_suffix("pcs").trim()
+  thousands = written.strip_suffix("k") else return ReelSize.of(try read_count(written))
+  (whole, after_point) = thousands.cut('.')
+  fraction = after_point else ""
+  if fraction.size > 3 { return none }
+  ReelSize.of(try "{try read_count(whole)}{fraction.pad_end(3, '0')}".to_int())
+}
+
+// Any other comma than one between thousands may be a point.
+fn read_count(written: Str) -> Int? {
+  number = try written.replace(",", "").trim_prefix("+").parse_digits(10)
+  if written.has(',') and written != number.with_commas() { none } else { number }
 }
 
 pub fn is_miscounted(quantity: Str, label_count: Size) -> Bool {

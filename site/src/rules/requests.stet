@@ -5,7 +5,7 @@ import ./notes { Note }
 import ./package_cells { Package }
 import ./part_reading { Reading }
 import ./parts { Kind, Part }
-import ./parts_list { Row }
+import ./parts_list { ReelSize, Row }
 import ./variants { Variant }
 
 // A row with its value and note read. A row that mixes kinds of label has a Reading for each.
@@ -22,7 +22,8 @@ pub data Offer {
 // A row that's only for other variants says `elsewhere`, which leaves the position to another row.
 pub type Wish = fit(Offer) | omit | elsewhere
 
-pub data Request { label: Text, line: Size, wish: Wish }
+// `reel` is the size that the row gives, if any.
+pub data Request { label: Text, line: Size, reel: ReelSize?, wish: Wish }
 
 pub fn Request.offer(self) -> Offer? {
   claim if result is some(offer) { @wish == :fit(offer) } else { @wish is :omit | :elsewhere }
@@ -112,6 +113,7 @@ spec fn Entry.makes(self, request: Request, spots: [Spot], variant: Variant) -> 
   footprint = footprints_of(spots).get(request.label) else Package {}
   @row.labels.has(request.label)
     and request.line == @row.line
+    and request.reel == @row.reel
     and request.wish == @wish(request.label, footprint, variant)
 }
 
@@ -130,6 +132,7 @@ fn Entry.requests(self, footprints: Map<Text, Package>, variant: Variant) -> Lis
   claim result.map(request => request.label) == @row.labels
   claim every request in result {
     request.line == @row.line
+      and request.reel == @row.reel
       and request.wish
         == @wish(request.label, footprints.get(request.label) else Package {}, variant)
   }
@@ -138,6 +141,7 @@ fn Entry.requests(self, footprints: Map<Text, Package>, variant: Variant) -> Lis
     Request {
       label,
       line: @row.line,
+      reel: @row.reel,
       wish: @wish(label, footprints.get(label) else Package {}, variant),
     }
   })

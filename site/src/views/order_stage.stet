@@ -17,6 +17,7 @@ data OrderRow {
   kind: Text,
   part: Text,
   kept_apart: Text?,
+  reel_remark: Text?,
   labels: List<Text>,
   placements: Int,
   working: Text,
@@ -29,7 +30,6 @@ OrderRow is fields.Fields
 pub view OrderStage() {
   live lines = work.outcome.order
   live rows = rows_of(work.outcome)
-  live is_final = work.outcome.is_order_final()
   live columns = [
     column("part", "Part", sortable: false, cell_class: "wrap", also_shows: ["kind", "labels"]),
     column("placements", "Placements", cell_class: "wrap"),
@@ -50,10 +50,15 @@ pub view OrderStage() {
       <Icon name={icons.download}/>"Download order"
     </button>
   </StageHeader>
-  if not @is_final {
+  if not work.outcome.are_builds_final() {
     <DraftNotice>
       "This order is a draft. It has no parts for what's still in conflict."
     </DraftNotice>
+  }
+  if work.outcome.has_rival_reels() {
+    <p class="alert warning rival-reels">
+      "This order is a draft until you type a reel size for {@rows.filter(row => row.reel_remark is not none).map(row => row.part).join("; ")}."
+    </p>
   }
   <Choices/>
   <dl class="totals">
@@ -88,17 +93,20 @@ view Cell(row: OrderRow, line: Line, field: Str) {
       if row.kept_apart is some(why) {
         <small class="apart">"Kept apart from an equal value by its {why}"</small>
       }
+      if row.reel_remark is some(remark) { <small class="problem">{remark}</small> }
     }
     "placements" => {
       "{line.placements.with_commas()}"<small>{row.working}</small>
     }
     "spares" => "{line.spares.with_commas()}"
     "reel" => {
-      reel: ReelSize? = line.reel
+      // A size in dispute is only a hint, since typing what a field already holds changes nothing.
+      reel: ReelSize? = if row.reel_remark is none { line.reel } else { none }
       <input
         class="reel"
         inputmode="numeric"
         aria-label="Reel size of {row.part}"
+        placeholder="{line.reel}"
         value={reel}
         on.change={work.set_reel(line.part, value)}
       />
@@ -182,6 +190,7 @@ fn rows_of(outcome: Outcome) -> List<OrderRow> {
       kind: line.part.kind.title,
       part: line.part.text(),
       kept_apart: order.why_kept_apart(line.part, by_value[line.part.value]),
+      reel_remark: order_sheet.reel_remark(line),
       labels: usage[line.part].labels.keys(),
       placements: line.placements,
       working: usage[line.part].working(outcome.builds),

@@ -91,3 +91,31 @@ test "an order with conflicts is a draft" {
   expect tab.downloads()[0].name == "Air monitor rev B - order - DRAFT.csv"
     and tab.count(css(".draft")) == 1
 }
+
+test "a line with two reel sizes names them, and the order is a draft until either is typed" {
+  (typed, quantity) = each(("5000", "5,000"), ("15000", "15,000"))
+  tab = open_with(
+    "Ref,Value,Package,Reel\nR1,10k,0402,15000\nR2,10k,0402,5000",
+    "Ref,X,Y\nR1,0,0\nR2,2,0",
+  )
+  go_to(tab, "Order")
+  notice = "This order is a draft until you type a reel size for 10 kΩ · 0402."
+  expect tab.is_visible(notice) and tab.is_visible("all agreed") and tab.count(css(".draft")) == 0
+  expect tab.texts(css("td .problem")) == ["The list gives reels of 5,000 and 15,000."]
+  expect quantities(tab) == ["15,000"]
+  tab.click("Download order")
+
+  enter(tab, "Reel size of 10 kΩ · 0402", typed)
+  expect quantities(tab) == [quantity]
+    and not tab.is_visible(notice)
+    and tab.count(css("td .problem")) == 0
+  tab.click("Download order")
+  expect tab.downloads().map(file => Text(file.name.trim_prefix("Air monitor rev B - ")))
+    == ["order - DRAFT.csv", "order.csv"]
+  [headings, line] = csv_rows(tab.downloads()[0].text()) else panic("the order has one line")
+  expect headings.ends_with("|Order quantity|Remark")
+  expect line.ends_with("|4700|141|15000|1|15000|The list gives reels of 5,000 and 15,000.")
+
+  enter(tab, "Reel size of 10 kΩ · 0402", "")
+  expect tab.is_visible(notice)
+}
