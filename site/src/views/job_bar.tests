@@ -55,7 +55,7 @@ test "a file that isn't a saved board is refused" {
   tab.add_file(
     "other.json",
     "application/json",
-    each(`{"cats": 3}`, `{"variants": []}`, "Ref,Value").bytes,
+    each(`{"cats": 3}`, `{"name":"my-app"}`, `{"variants": []}`, "Ref,Value").bytes,
   )
   tab.type(css(".job-bar input[type=file]"), "other.json")
   expect becomes_true(5s, () => tab.count(css(".toast")) == 1) and tab.is_visible("34 rows")
