@@ -83,3 +83,15 @@ test "a file can be dropped, but a workbook is refused" {
   tab.drop_files("Parts list text", ["list.xlsx"])
   expect becomes_true(5s, () => tab.count(css(".toast")) == 1) and shows_list(tab, "Ref,Value")
 }
+
+test "a file is opened just when it has both lists, whatever else it has" {
+  set_time_limit(120s)
+  parts = each(`"parts_text":"",`, `"parts_text":null,`, "")
+  positions = each(`"positions_text":"",`, "")
+  other = each(`"name":"Lamp"`, `"version":2`)
+  tab = open_tab("/")
+  tab.add_file("file.json", "application/json", "\{{parts}{positions}{other}}".bytes)
+  tab.type(css(".job-bar input[type=file]"), "file.json")
+  expect becomes_true(5s, () => tab.count(css(".toast")) == 1 or tab.is_visible("0 rows"))
+  expect tab.is_visible("0 rows") == (parts.ends_with(`"",`) and positions != "")
+}
