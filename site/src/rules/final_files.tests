@@ -1,6 +1,5 @@
 // Takes small boards from their text to the files that are sent out, to check that nothing which
 // the sources say is dropped on the way.
-import json
 import ./job { Job }
 import ./outcome { Outcome }
 import ./small_boards { board, machine_rows, ordered, verdicts_of }
@@ -209,7 +208,7 @@ test "a part that's marked as not fitted is neither bought nor placed" {
 const first_saved_board: Str = embed "first-saved-board.json"
 
 test "a board that the first version saved keeps its decision and its reel size" {
-  done = Outcome(json.decode<Job>(first_saved_board))
+  done = Outcome(job.from_file(first_saved_board) else panic("it opens"))
   expect done.is_order_final()
   expect ordered(done)
     == ["1 kΩ · 0603 · 1% | R1 | 100 50 5000", "100 nF · 0402 · 16 V | C1 | 100 50 500"]

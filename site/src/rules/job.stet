@@ -28,12 +28,22 @@ pub table BadName | text: Str {
   taken           | "Another variant has that name."
 }
 
-// Whether a file that decoded as a Job really is one. Every field has a default, so any JSON
-// object would, and one that's edited by hand may repeat a variant.
-pub fn Job.is_sound(self) -> Bool {
+// Every field of a Job has a default, so any JSON object reads as one. A saved board has these.
+data Lists { parts_text: Text, positions_text: Text }
+Lists is Json
+
+// The board in a file that Save wrote, or none for any other file.
+pub fn from_file(text: Str) -> Job? {
+  _ = try json.try_decode<Lists>(text)
+  saved = try json.try_decode<Job>(text)
+  if saved.is_sound() { saved } else { none }
+}
+
+// A file that's edited by hand may repeat a variant.
+fn Job.is_sound(self) -> Bool {
   ids = Set.of(@variants.map(variant => variant.id))
   words = Set.of(@variants.map(variant => variant.word()))
-  self != Job {} and ids.size == @variants.size and words.size == @variants.size
+  ids.size == @variants.size and words.size == @variants.size
 }
 
 pub fn Job.add_variant(edit self) {

@@ -29,5 +29,14 @@ test "a file whose variants share an id or a name isn't sound" {
   (id, name, is_sound) = each((2, "Pro", true), (1, "Pro", false), (2, " BASIC", false))
   first = Variant { id: 1, name: "Basic", boards: 1 }
   job = Job { variants: [first, Variant { id, name, boards: 1 }] }
-  expect job.is_sound() == is_sound
+  expect (from_file(json.encode(job)) is not none) == is_sound
+}
+
+test "a saved board opens, even if its lists are empty" (
+  name: Text,
+  parts_text: Text,
+  positions_text: Text,
+) {
+  saved = each(Job {}, Job { name }, Job { name, parts_text, positions_text })
+  expect from_file(json.encode(saved)) == saved
 }

@@ -63,8 +63,7 @@ action start(next: Job) {
 action open_job(file: File) {
   skip if running
 
-  saved = json.try_decode<Job>(await Files.read_text(file) else "")
-  if saved is some(next) and next.is_sound() {
+  if job.from_file(await Files.read_text(file) else "") is some(next) {
     await replace_job(next)
   } else {
     toasts.show(
