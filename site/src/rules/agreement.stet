@@ -20,6 +20,8 @@ pub fn objections(spots: [Spot], entries: [Entry], variants: [Variant]) -> Map<T
     }
   }
 
+  claim miss_nothing_on(result, spots, entries, variants)
+
   naming = entries_naming(entries)
   Map.of(
     spots,
@@ -33,7 +35,19 @@ fn entries_naming(entries: [Entry]) -> Map<Text, List<Int>> {
 
   var naming = Map<Text, List<Int>>()
   for at, entry in entries {
-    for label in entry.row.labels { naming.get_or_insert(label, []).push(at) }
+    invariant every label: Text { are_naming(naming.get(label) else [], label, entries[..at]) }
+
+    for done, label in entry.row.labels {
+      invariant every each: Text {
+        every other: Int {
+          (naming.get(each) else []).has(other)
+            == ((0 <= other < at and entries[other].row.labels.has(each))
+              or (other == at and entry.row.labels[..done].has(each)))
+        }
+      }
+
+      naming.get_or_insert(label, []).push(at)
+    }
   }
 
   naming
@@ -48,6 +62,7 @@ spec fn are_naming(places: [Int], label: Text, entries: [Entry]) -> Bool {
 fn Objections.new(spot: Spot, entries: [Entry], naming: [Int], variants: [Variant]) -> Objections {
   proved require are_naming(naming, spot.label, entries)
   claim result.are_for(spot, entries, variants)
+  claim result.miss_nothing(spot, entries, variants)
 
   is_lone = spot.mark is not none
     and variants.all(variant => naming.any(at => asks_for_part(entries[at], spot.label, variant)))
@@ -90,7 +105,9 @@ pub fn rival_measures(spot: Spot, listed: [Figure]) -> List<Amount> {
   })
 }
 
-pub spec fn Objections.are_for(self, spot: Spot, entries: [Entry], variants: [Variant]) -> Bool {
+spec fn Objections.are_for(self, spot: Spot, entries: [Entry], variants: [Variant]) -> Bool {
+  opaque
+
   is_always_asked_for = every variant in variants {
     any entry in entries {
       entry.row.labels.has(spot.label) and asks_for_part(entry, spot.label, variant)
@@ -101,8 +118,35 @@ pub spec fn Objections.are_for(self, spot: Spot, entries: [Entry], variants: [Va
     and @lone_mark == (if is_always_asked_for { spot.mark } else { none })
 }
 
+pub spec fn miss_nothing_on(
+  all: Map<Text, Objections>,
+  spots: [Spot],
+  entries: [Entry],
+  variants: [Variant],
+) -> Bool {
+  every spot in spots {
+    if every other in spots { other.label != spot.label or other == spot } {
+      (all.get(spot.label) else Objections {}).miss_nothing(spot, entries, variants)
+    }
+  }
+}
+
+pub spec fn Objections.miss_nothing(
+  self,
+  spot: Spot,
+  entries: [Entry],
+  variants: [Variant],
+) -> Bool {
+  (@has_other_part or is_agreed(spot, entries))
+    and (@lone_mark is not none
+      or spot.mark is none
+      or is_ever_empty(spot.label, entries, variants))
+}
+
 // Whether there's a variant in which every row that names a label leaves it off.
 pub spec fn is_ever_empty(label: Text, entries: [Entry], variants: [Variant]) -> Bool {
+  opaque
+
   any variant in variants {
     every entry in entries {
       if entry.row.labels.has(label) { entry.leaves_off(label, variant) }
@@ -113,6 +157,8 @@ pub spec fn is_ever_empty(label: Text, entries: [Entry], variants: [Variant]) ->
 // Whether the layout agrees with one of the parts that the list gives its position, in any row or
 // note. A row that names no part has only those in its note.
 pub spec fn is_agreed(spot: Spot, entries: [Entry]) -> Bool {
+  opaque
+
   any entry in entries {
     entry.row.labels.has(spot.label) and is_agreed_by(entry, spot)
   }

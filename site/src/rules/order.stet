@@ -46,9 +46,21 @@ pub fn lines(builds: [Build], terms: Terms) -> List<Line> {
 
   totals = count_placements(builds)
   listed = reel_sizes.listed(builds)
-  totals.keys()
-    .sorted_by(part => part.sort_key())
-    .map(part => Line(part, totals[part], listed.get(part) else [], terms))
+  sorted = totals.keys().sorted_by(part => part.sort_key())
+  var order = List<Line>()
+  for at, part in sorted {
+    invariant order.size == at and every i in 0..at {
+      order[i].part == sorted[i] and order[i].placements == totals[sorted[i]]
+    }
+
+    invariant every line in order {
+      has_spares(line, terms.spares_for(line.part)) and has_reel(line, builds, terms)
+    }
+
+    order.push(Line(part, totals[part], listed.get(part) else [], terms))
+  }
+
+  order
 }
 
 // A typed size settles it. Otherwise a line uses the largest that its rows give, and names them all

@@ -139,13 +139,38 @@ fn build(
   job: Job,
 ) -> Build {
   proved require identical(objections, agreement.objections(board.spots, entries, job.variants))
+  proved require agreement.miss_nothing_on(objections, board.spots, entries, job.variants)
   claim result.variant == variant and is_reconciled(result, entries, board, job)
   claim result.positions.all_distinct(position => position.label)
   claim every position in result.positions { is_justified(position, variant, entries, job) }
+  claim every position in result.positions { heeds_layout(position, entries, job.variants) }
 
   asked = requests.for_variant(entries, board.spots, variant)
   decisions = job.decisions.filter(decision => decision.variant_id == variant.id)
-  Build { variant, positions: positions.reconcile(board.spots, asked, objections, decisions) }
+  judged = positions.reconcile(board.spots, asked, objections, decisions)
+
+  // Where the layout has a label once, the objections are those of that very spot.
+  prove every position in judged {
+    every spot in board.spots {
+      if spot.label == position.label { position.spots.has(spot) }
+    }
+  }
+
+  prove every position in judged {
+    if position.spots is [spot] {
+      spot.label == position.label
+        and board.spots.has(spot)
+        and every other in board.spots { other.label != spot.label or other == spot }
+    }
+  }
+
+  prove every position in judged {
+    if position.spots is [spot] {
+      (objections.get(position.label) else Objections {}).miss_nothing(spot, entries, job.variants)
+    }
+  }
+
+  Build { variant, positions: judged }
 }
 
 pub data Tally { fitted: Int, empty: Int, conflicts: Int }

@@ -49,6 +49,9 @@ pub fn reconcile(
   }
 
   claim every position in result { position.follows_from(requests, decisions) }
+  claim every position in result {
+    position.heeds(objections.get(position.label) else Objections {})
+  }
 
   spots_at = spots.group_by(spot => spot.label)
   requests_at = requests.group_by(request => request.label)
@@ -97,6 +100,11 @@ pub spec fn Position.follows_from(self, requests: [Request], decisions: [Decisio
   }
 }
 
+// The same, for what the layout has against it.
+pub spec fn Position.heeds(self, objections: Objections) -> Bool {
+  if @found is :fitted(part) { @spots.size == 1 and verdicts.is_unopposed(part, objections) }
+}
+
 pub spec fn Decision.verdict(self) -> Verdict {
   if @part is some(part) { :fitted(part) } else { :empty }
 }
@@ -113,7 +121,7 @@ fn Position.new(
     and identical(result.spots, spots)
     and identical(result.requests, requests)
   claim result.is_judged(objections, decisions)
-  claim result.follows_from(requests, decisions)
+  claim result.follows_from(requests, decisions) and result.heeds(objections)
 
   found = verdicts.judge(spots, requests, objections)
   Position { label, spots, requests, verdict: settle(label, found, decisions), found }

@@ -2,6 +2,7 @@
 import ./order { Build }
 import ./parts { Part }
 import ./parts_list { ReelSize }
+import ./positions { Position }
 
 // A row gives this size for a part that it asks for. `is_ordered` if a board that's built has it.
 data Mention { part: Part, size: ReelSize, is_ordered: Bool }
@@ -18,15 +19,32 @@ pub fn listed(builds: [Build]) -> Map<Part, List<ReelSize>> {
   }
 
   all = mentions(builds)
-  ordered = Set.of(all.filter(each => each.is_ordered).map(each => each.part))
-  var sizes = Map<Part, List<ReelSize>>()
-  for each in all {
-    if each.is_ordered or not ordered.has(each.part) {
-      sizes.get_or_insert(each.part, []).push(each.size)
+  by_part = all.group_by(each => each.part)
+  prove every part: Part {
+    every size: ReelSize {
+      is_ordered_on(size, part, builds)
+        == (by_part.get(part) is some(own) and own.has(Mention { part, size, is_ordered: true }))
     }
   }
 
+  prove every part, own in by_part {
+    every each in own { each.part == part }
+  }
+
+  sizes = Map.of(by_part.keys(), part => (part, sizes_among(by_part[part])))
+  prove every part, own in by_part { sizes.get(part) == sizes_among(own) }
   sizes
+}
+
+fn sizes_among(own: [Mention]) -> List<ReelSize> {
+  claim if own.any(each => each.is_ordered) {
+    every size: ReelSize {
+      result.has(size) == any each in own { each.is_ordered and each.size == size }
+    }
+  }
+
+  is_any_ordered = own.any(each => each.is_ordered)
+  own.filter(each => each.is_ordered == is_any_ordered).map(each => each.size)
 }
 
 // None is there twice.
@@ -37,28 +55,56 @@ fn mentions(builds: [Build]) -> List<Mention> {
     }
   }
 
-  var found = Set<Mention>()
-  for build in builds {
-    for position in build.positions {
-      for request in position.requests {
-        size = request.reel else continue
-        :fit(offer) = request.wish else continue
-        is_ordered = build.variant.boards > 0 and position.verdict == :fitted(offer.part)
-        found.add(Mention { part: offer.part, size, is_ordered })
-      }
+  Set.of(builds.flat_map(mentions_in)).keys()
+}
+
+fn mentions_in(build: Build) -> List<Mention> {
+  claim every part: Part {
+    every size: ReelSize {
+      result.has(Mention { part, size, is_ordered: true }) == is_ordered_in(size, part, build)
     }
   }
 
-  found.keys()
+  build.positions.flat_map(position => mentions_at(position, build.variant.boards > 0))
+}
+
+fn mentions_at(position: Position, is_built: Bool) -> List<Mention> {
+  claim every part: Part {
+    every size: ReelSize {
+      result.has(Mention { part, size, is_ordered: true })
+        == (is_built and is_fitted_at(size, part, position))
+    }
+  }
+
+  position.requests.filter_map(request => {
+    size = try request.reel
+    :fit(offer) = request.wish else return none
+    Mention {
+      part: offer.part,
+      size,
+      is_ordered: is_built and position.verdict == :fitted(offer.part),
+    }
+  })
 }
 
 // Whether a row gives this size, and has its part fitted on a board that's built.
 pub spec fn is_ordered_on(size: ReelSize, part: Part, builds: [Build]) -> Bool {
-  any build in builds {
-    build.variant.boards > 0 and any position in build.positions {
-      position.verdict == :fitted(part) and any request in position.requests {
-        request.reel == size and request.wish is :fit(offer) and offer.part == part
-      }
-    }
+  opaque
+
+  any build in builds { is_ordered_in(size, part, build) }
+}
+
+spec fn is_ordered_in(size: ReelSize, part: Part, build: Build) -> Bool {
+  opaque
+
+  build.variant.boards > 0
+    and any position in build.positions { is_fitted_at(size, part, position) }
+}
+
+spec fn is_fitted_at(size: ReelSize, part: Part, position: Position) -> Bool {
+  opaque
+
+  position.verdict == :fitted(part) and any request in position.requests {
+    request.reel == size and request.wish is :fit(offer) and offer.part == part
   }
 }

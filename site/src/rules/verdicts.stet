@@ -133,7 +133,7 @@ pub fn judge(spots: [Spot], requests: [Request], objections: Objections) -> Verd
   :conflict(Conflict { problems, options })
 }
 
-spec fn is_unopposed(part: Part, objections: Objections) -> Bool {
+pub spec fn is_unopposed(part: Part, objections: Objections) -> Bool {
   (part.value is :words(_) or not objections.has_other_part) and objections.lone_mark is none
 }
 
