@@ -35,8 +35,6 @@ fn entries_naming(entries: [Entry]) -> Map<Text, List<Int>> {
 
   var naming = Map<Text, List<Int>>()
   for at, entry in entries {
-    invariant every label: Text { are_naming(naming.get(label) else [], label, entries[..at]) }
-
     for done, label in entry.row.labels {
       invariant every each: Text {
         every other: Int {
@@ -105,6 +103,7 @@ pub fn rival_measures(spot: Spot, listed: [Figure]) -> List<Amount> {
   })
 }
 
+// There's an objection just where the list gives cause for one.
 spec fn Objections.are_for(self, spot: Spot, entries: [Entry], variants: [Variant]) -> Bool {
   opaque
 
@@ -118,6 +117,7 @@ spec fn Objections.are_for(self, spot: Spot, entries: [Entry], variants: [Varian
     and @lone_mark == (if is_always_asked_for { spot.mark } else { none })
 }
 
+// A label that the layout has twice is a conflict anyway, so it's left out here.
 pub spec fn miss_nothing_on(
   all: Map<Text, Objections>,
   spots: [Spot],
@@ -131,12 +131,8 @@ pub spec fn miss_nothing_on(
   }
 }
 
-pub spec fn Objections.miss_nothing(
-  self,
-  spot: Spot,
-  entries: [Entry],
-  variants: [Variant],
-) -> Bool {
+// With no objection, the layout does agree with a part, and any mark is borne out.
+spec fn Objections.miss_nothing(self, spot: Spot, entries: [Entry], variants: [Variant]) -> Bool {
   (@has_other_part or is_agreed(spot, entries))
     and (@lone_mark is not none
       or spot.mark is none

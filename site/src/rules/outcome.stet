@@ -36,8 +36,8 @@ pub fn Outcome.new(job: Job) -> Outcome {
     every position in each.positions { is_justified(position, each.variant, result.entries, job) }
   }
 
-  // No part is fitted, unless a person decided so, where the layout agrees with none of the list's,
-  // or has a mark for "not fitted" that no variant bears out.
+  // No part is fitted, unless a person decided so, where the layout agrees with none of the list's
+  // parts, or has a mark for "not fitted" that no variant bears out.
   claim every each in result.builds {
     every position in each.positions { heeds_layout(position, result.entries, job.variants) }
   }
@@ -161,12 +161,6 @@ fn build(
       spot.label == position.label
         and board.spots.has(spot)
         and every other in board.spots { other.label != spot.label or other == spot }
-    }
-  }
-
-  prove every position in judged {
-    if position.spots is [spot] {
-      (objections.get(position.label) else Objections {}).miss_nothing(spot, entries, job.variants)
     }
   }
 

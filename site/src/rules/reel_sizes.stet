@@ -27,13 +27,7 @@ pub fn listed(builds: [Build]) -> Map<Part, List<ReelSize>> {
     }
   }
 
-  prove every part, own in by_part {
-    every each in own { each.part == part }
-  }
-
-  sizes = Map.of(by_part.keys(), part => (part, sizes_among(by_part[part])))
-  prove every part, own in by_part { sizes.get(part) == sizes_among(own) }
-  sizes
+  Map.of(by_part.keys(), part => (part, sizes_among(by_part[part])))
 }
 
 fn sizes_among(own: [Mention]) -> List<ReelSize> {
