@@ -214,12 +214,10 @@ pub fn Outcome.is_final(self, build: Build) -> Bool {
 pub fn Outcome.is_order_final(self) -> Bool {
   claim result == @is_order_settled()
 
-  @are_builds_final() and not @has_rival_reels()
+  @are_builds_final() and @order.all(line => line.rival_reels.is_empty())
 }
 
 // Whether every variant that's built is final.
 pub fn Outcome.are_builds_final(self) -> Bool {
   @builds.all(build => build.variant.boards == 0 or @is_final(build))
 }
-
-pub fn Outcome.has_rival_reels(self) -> Bool { @order.any(line => not line.rival_reels.is_empty()) }

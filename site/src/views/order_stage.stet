@@ -30,6 +30,7 @@ OrderRow is fields.Fields
 pub view OrderStage() {
   live lines = work.outcome.order
   live rows = rows_of(work.outcome)
+  live disputed = @rows.filter(row => row.reel_remark is not none).map(row => row.part)
   live columns = [
     column("part", "Part", sortable: false, cell_class: "wrap", also_shows: ["kind", "labels"]),
     column("placements", "Placements", cell_class: "wrap"),
@@ -55,9 +56,9 @@ pub view OrderStage() {
       "This order is a draft. It has no parts for what's still in conflict."
     </DraftNotice>
   }
-  if work.outcome.has_rival_reels() {
-    <p class="alert warning rival-reels">
-      "This order is a draft until you type a reel size for {@rows.filter(row => row.reel_remark is not none).map(row => row.part).join("; ")}."
+  if not @disputed.is_empty() {
+    <p class="alert warning">
+      "This order is a draft until you type a reel size for {@disputed.join("; ")}."
     </p>
   }
   <Choices/>
