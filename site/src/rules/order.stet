@@ -64,7 +64,7 @@ pub fn lines(builds: [Build], terms: Terms) -> List<Line> {
 }
 
 // A typed size settles it. Otherwise a line uses the largest that its rows give, and names them all
-// if there's more than one.
+// if there's more than one. If no row gives one, it uses the usual size.
 pub spec fn has_reel(line: Line, builds: [Build], terms: Terms) -> Bool {
   if terms.reels.get(line.part) is some(typed) {
     line.reel == typed and line.rival_reels.is_empty()
@@ -76,6 +76,8 @@ pub spec fn has_reel(line: Line, builds: [Build], terms: Terms) -> Bool {
             == (size == line.reel or line.rival_reels.has(size))
           and (if line.rival_reels.has(size) { size <= line.reel })
       }
+  } else if not reel_sizes.listed(builds).has(line.part) {
+    line.reel == usual_reel(line.part) and line.rival_reels.is_empty()
   }
 }
 
