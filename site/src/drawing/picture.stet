@@ -45,8 +45,10 @@ pub fn Picture.of(positions: [Position], side: Side) -> Picture? {
 fn figure(position: Position, spot: Spot, seen_from: Side) -> Figure? {
   place = try spot.place
   kind = parts.kind_of(position.label)
-  listed = position.requests.filter_map(request => request.offer()?.part.package).first()
-  shape = shapes.shape_of(if spot.footprint == "" { listed else "" } else { spot.footprint }, kind)
+  listed = position.change?.part?.package
+    else position.requests.filter_map(request => request.offer()?.part.package).first()
+    else ""
+  shape = shapes.shape_of(if spot.footprint == "" { listed } else { spot.footprint }, kind)
   turn = -(place.rotation.map(degrees => to_float(degrees)) else 0.0)
   (across, down) = shape.reach(turn)
   Figure {

@@ -1,5 +1,7 @@
+import ../rules/changes { Change, Target }
 import ../rules/job { Job }
 import ../rules/outcome { Outcome }
+import ../rules/parts { Part }
 
 fn picture(places: Str, side: Side) -> Picture? {
   job = Job {
@@ -28,4 +30,18 @@ test "every footprint is inside the outline" (x: i16, y: i16, turn: u8, side: Si
     expect drawn.left < each.x - each.across and each.x + each.across < drawn.left + drawn.width
     expect drawn.top < each.y - each.down and each.y + each.down < drawn.top + drawn.height
   }
+}
+
+test "where the layout has no footprint, a changed position is drawn with its new package" {
+  var job = Job { parts_text: "Ref,Value,Package\nR1,1k,0402", positions_text: "Ref,X,Y\nR1,0,0" }
+  listed = Outcome(job).builds[0].positions[0]
+  part = Part { ..listed.part() else panic("it's fitted"), package: "2512" }
+  job.changes[Target { variant_id: 1, label: "R1" }] = Change {
+    part,
+    reason: "",
+    basis: listed.basis(),
+  }
+
+  drawn = Picture.of(Outcome(job).builds[0].positions, :top) else panic("it has a place")
+  expect drawn.figures[0].shape.width == shapes.shape_of("2512", :resistor).width
 }

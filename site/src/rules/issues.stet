@@ -25,7 +25,8 @@ pub fn gather(builds: [Build]) -> List<Issue> {
   // Every conflict is reported, with its label and its variant.
   claim every build in builds {
     every position in build.positions {
-      if position.found is :conflict(_) {
+      if position.verdict is :conflict(_)
+          or (position.found is :conflict(_) and position.change is none) {
         any issue in result { issue.reports(position, build.variant) }
       }
     }
@@ -52,7 +53,7 @@ fn by_case(builds: [Build]) -> Map<Case, Issue> {
 
       invariant every each in build.positions[..count] { is_filed(singles, each, build.variant) }
 
-      :conflict(conflict) = position.found else continue
+      conflict = position.conflict() else continue
       first = Issue { conflict, verdict: position.verdict, variants: [], positions: [position] }
       case = (position.label, copy conflict, copy position.verdict)
       singles.get_or_insert(case, first).variants.push(build.variant)
@@ -97,7 +98,7 @@ spec fn Issue.includes(self, other: Issue) -> Bool {
 }
 
 spec fn is_filed(singles: Map<Case, Issue>, position: Position, variant: Variant) -> Bool {
-  if position.found is :conflict(conflict) {
+  if position.conflict() is some(conflict) {
     singles.get((position.label, conflict, position.verdict)) is some(issue)
       and issue.reports(position, variant)
   }
@@ -108,7 +109,7 @@ spec fn Issue.is_about(self, case: Case) -> Bool {
 }
 
 spec fn Issue.reports(self, position: Position, variant: Variant) -> Bool {
-  position.found == :conflict(@conflict)
+  position.conflict() == @conflict
     and position.verdict == @verdict
     and @variants.has(variant)
     and any each in @positions { each.label == position.label }

@@ -1,5 +1,6 @@
 // A Job is all that a person gives the page. Everything else is worked out from it.
 import json { Json }
+import ./changes { Change, Target }
 import ./order { Spares }
 import ./parts { Part }
 import ./parts_list { ReelSize }
@@ -19,6 +20,7 @@ pub data Job {
   reels: Map<Part, ReelSize> = Map(),
   decisions: List<Decision> = [],
   not_about_fitting: List<Text> = [],
+  changes: Map<Target, Change> = Map(),
 } where variants.size >= 1
 
 Job is Json
@@ -53,14 +55,30 @@ pub fn Job.add_variant(edit self) {
     @variants[at] == (old @variants)[at] and @variants[at].id != @variants[@variants.size - 1].id
   }
 
+  // It has no changes, and the others keep theirs.
+  claim every target: Target {
+    @changes.get(target)
+      == if target.variant_id == @variants[@variants.size - 1].id {
+        none
+      } else {
+        (old @changes).get(target)
+      }
+  }
+
   id = (@variants.map(variant => variant.id).max() else 0) + 1
   var number = @variants.size + 1
   while @variants.any(variant => variant.word() == "model {number}") { number += 1 }
   @variants.push(Variant { id, name: "Model {number}", boards: 100 })
+
+  // Another tab may have made one for a variant with this id, just as that was removed.
+  @changes.retain((target, _) => target.variant_id != id)
 }
 
 // Notes find a variant by its name, so no two may share one.
 pub fn Job.rename_variant(edit self, id: Int, name: Str) {
+  claim identical(@changes, old @changes)
+  claim @variants.map(variant => variant.id) == (old @variants).map(variant => variant.id)
+
   word = variants.word_for(name)
   if word == "" { fail BadName.blank }
   if @variants.any(other => other.id != id and other.word() == word) { fail BadName.taken }
@@ -73,7 +91,7 @@ pub fn Job.set_boards(edit self, id: Int, boards: variants.Boards) {
   @variants[at].boards = boards
 }
 
-// Its decisions go too, or a later variant that got the same id would inherit them.
+// Its decisions and changes go too, or a later variant that got the same id would inherit them.
 pub fn Job.remove_variant(edit self, id: Int) {
   claim if old @variants.size > 1
       and (old @variants).find_where(each => each.id == id) is some(found) {
@@ -88,10 +106,20 @@ pub fn Job.remove_variant(edit self, id: Int) {
     @decisions == (old @decisions).filter(decision => decision.variant_id != id)
   }
 
+  claim every target: Target {
+    @changes.get(target)
+      == if target.variant_id == id and @variants != old @variants {
+        none
+      } else {
+        (old @changes).get(target)
+      }
+  }
+
   at = @variants.find_where(variant => variant.id == id) else return
   if @variants.size == 1 { return }
   @variants.remove(at)
   @decisions.retain(decision => decision.variant_id != id)
+  @changes.retain((target, _) => target.variant_id != id)
 }
 
 // With none, the part goes back to the reel that the list gives, or its usual one.
@@ -141,4 +169,41 @@ pub fn Job.decide(
   for variant_id in variant_ids {
     @decisions.append(labels.map(label => Decision { variant_id, label, conflict, part }))
   }
+}
+
+// One variant's changes, by their labels.
+pub fn Job.changes_in(self, variant_id: Int) -> Map<Text, Change> {
+  claim every label: Text {
+    result.get(label) == @changes.get(Target { variant_id, label })
+  }
+
+  var own = Map<Text, Change>()
+  for target, change in @changes {
+    if target.variant_id == variant_id { own[target.label] = change }
+  }
+
+  own
+}
+
+pub fn Job.set_changes(edit self, made: Map<Target, Change>) {
+  // Each replaces any that its position had in that variant, and nothing else is touched.
+  claim every target: Target {
+    @changes.get(target)
+      == if made.has(target) { made.get(target) } else { (old @changes).get(target) }
+  }
+
+  claim identical(self, Job { ..old self, changes: @changes })
+
+  for target, change in made { @changes[target] = change }
+}
+
+pub fn Job.take_back(edit self, targets: [Target]) {
+  // Every other change stays, and so does every decision.
+  claim every target: Target {
+    @changes.get(target) == if targets.has(target) { none } else { (old @changes).get(target) }
+  }
+
+  claim identical(self, Job { ..old self, changes: @changes })
+
+  for target in targets { @changes.swap_remove(target) }
 }

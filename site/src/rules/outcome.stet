@@ -91,6 +91,7 @@ spec fn is_reconciled(made: Build, entries: [Entry], board: Layout, job: Job) ->
     asked,
     agreement.objections(board.spots, entries, job.variants),
     own,
+    job.changes_in(made.variant.id),
   )
 }
 
@@ -147,7 +148,8 @@ fn build(
 
   asked = requests.for_variant(entries, board.spots, variant)
   decisions = job.decisions.filter(decision => decision.variant_id == variant.id)
-  judged = positions.reconcile(board.spots, asked, objections, decisions)
+  judged =
+    positions.reconcile(board.spots, asked, objections, decisions, job.changes_in(variant.id))
 
   // Where the layout has a label once, the objections are those of that very spot.
   prove every position in judged {

@@ -1,4 +1,5 @@
 // Parts a cell such as "0402 16V" into its package and its ratings.
+import json { Json }
 import unicode
 import ./cell_words { is_size, tidy, words_of }
 import ./packages { Chip }
@@ -7,6 +8,7 @@ import ./ratings { is_code, is_idle, is_measure, is_rating, rating_of }
 
 // `name` is tidy.
 pub data Package { name: Text = "", ratings: List<Figure> = [] }
+Package is Json
 
 // What follows one of these is part of the name, as it is in "SOIC 16W".
 const families: List<Text> = ["SO", "SOIC", "SOP", "SOT", "SOD", "SC", "TO", "DO", "DIP", "USB"]

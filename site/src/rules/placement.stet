@@ -94,6 +94,7 @@ pub fn status(position: Position) -> Str {
 
 // Why it isn't simply fitted as the list says, or nothing if it is.
 pub fn remark(position: Position) -> Text {
+  if position.change is some(change) { return change.remark(position.verdict) }
   match position.found {
     :fitted(_) => ""
     :empty =>

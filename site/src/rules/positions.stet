@@ -1,6 +1,7 @@
 // Gives every label in either source one verdict for a variant.
 import json { Json }
 import ./agreement { Objections }
+import ./changes { Basis, Change }
 import ./labels
 import ./layout { Place, Spot }
 import ./parts { Part }
@@ -12,13 +13,15 @@ import ./verdicts { Conflict, Verdict }
 pub data Decision { variant_id: Int, label: Text, conflict: Conflict, part: Part? }
 Decision is Json
 
-// `found` is the verdict from the sources alone, and `verdict` is what stands after any decision.
+// `found` is the verdict from the sources alone, and `verdict` is what stands after any change or
+// decision.
 pub data Position {
   key label: Text,
   spots: List<Spot>,
   requests: List<Request>,
   found: Verdict,
   verdict: Verdict,
+  change: Change? = none,
 }
 
 pub fn reconcile(
@@ -26,6 +29,7 @@ pub fn reconcile(
   requests: [Request],
   objections: Map<Text, Objections>,
   decisions: [Decision],
+  changed: Map<Text, Change>,
 ) -> List<Position> {
   // Every position on the board, and every label in the list, comes out exactly once.
   claim every spot in spots {
@@ -45,6 +49,7 @@ pub fn reconcile(
   claim every position in result {
     identical(position.spots, spots.filter(spot => spot.label == position.label))
       and identical(position.requests, requests.filter(request => request.label == position.label))
+      and position.change == changed.get(position.label)
       and position.is_judged(objections.get(position.label) else Objections {}, decisions)
   }
 
@@ -57,7 +62,14 @@ pub fn reconcile(
   requests_at = requests.group_by(request => request.label)
   labels_in(spots, requests).map(label => {
     against = objections.get(label) else Objections {}
-    Position(label, spots_at.get(label) else [], requests_at.get(label) else [], against, decisions)
+    Position(
+      label,
+      spots_at.get(label) else [],
+      requests_at.get(label) else [],
+      against,
+      decisions,
+      changed.get(label),
+    )
   })
 }
 
@@ -79,7 +91,12 @@ spec fn Position.is_judged(self, objections: Objections, decisions: [Decision]) 
   opaque
 
   @found == verdicts.judge(@spots, @requests, objections)
-    and @verdict == settle(@label, @found, decisions)
+    and @verdict
+      == if @change is some(change) {
+        change.verdict_on(@basis())
+      } else {
+        settle(@label, @found, decisions)
+      }
 }
 
 // What the claims of `judge` and `settle` come to, for a caller that can't see them.
@@ -115,16 +132,24 @@ fn Position.new(
   requests: List<Request>,
   objections: Objections,
   decisions: [Decision],
+  change: Change?,
 ) -> Position {
   proved require every request in requests { request.label == label }
   claim result.label == label
     and identical(result.spots, spots)
     and identical(result.requests, requests)
+    and result.change == change
   claim result.is_judged(objections, decisions)
   claim result.follows_from(requests, decisions) and result.heeds(objections)
 
   found = verdicts.judge(spots, requests, objections)
-  Position { label, spots, requests, verdict: settle(label, found, decisions), found }
+  verdict = if change is some(own) {
+    own.verdict_on(Basis(found, spots))
+  } else {
+    settle(label, found, decisions)
+  }
+
+  Position { label, spots, requests, found, verdict, change }
 }
 
 fn settle(label: Text, found: Verdict, decisions: [Decision]) -> Verdict {
@@ -165,7 +190,17 @@ spec fn is_latest_answer(decisions: [Decision], at: Int, label: Text, conflict: 
   }
 }
 
-pub fn Position.is_settled(self) -> Bool { @found is :conflict(_) and @verdict is not :conflict(_) }
+pub fn Position.basis(self) -> Basis { Basis(@found, @spots) }
+
+// The conflict that a person is shown here, even once it's settled. A change hides the sources'.
+pub fn Position.conflict(self) -> Conflict? {
+  if @change is none and @found is :conflict(conflict) { return conflict }
+  if @verdict is :conflict(conflict) { conflict } else { none }
+}
+
+pub fn Position.is_settled(self) -> Bool {
+  @change is none and @found is :conflict(_) and @verdict is not :conflict(_)
+}
 
 pub fn Position.part(self) -> Part? {
   claim if result is some(part) { @verdict == :fitted(part) } else { @verdict is not :fitted(_) }

@@ -13,7 +13,7 @@ fn positions(rows: Str, places: Str, variant: Variant, decisions: [Decision]) ->
     parts_list.read("Ref,Value,Package,Note\n{rows}", models).rows.map(row => Entry(row, models))
   spots = layout.read("Ref,X,Y,Footprint,Value\n{places}").spots
   objections = agreement.objections(spots, entries, models)
-  reconcile(spots, requests.for_variant(entries, spots, variant), objections, decisions)
+  reconcile(spots, requests.for_variant(entries, spots, variant), objections, decisions, Map())
 }
 
 // Each position's verdict in Basic, and then in Pro.

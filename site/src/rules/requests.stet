@@ -8,6 +8,8 @@ import ./parts { Kind, Part }
 import ./parts_list { ReelSize, Row }
 import ./variants { Variant }
 
+pub const no_package: Text = "Neither the list nor the layout gives its package."
+
 // A row with its value and note read. A row that mixes kinds of label has a Reading for each.
 pub data Entry { row: Row, note: Note, readings: Map<Kind, Reading> }
 
@@ -292,6 +294,6 @@ fn Offer.fill_in_package(edit self, footprint: Package) {
   }
 
   if @part.package == "" and @part.number == "" and @part.value is :amount(_) {
-    @doubts.push("Neither the list nor the layout gives its package.")
+    @doubts.push(no_package)
   }
 }

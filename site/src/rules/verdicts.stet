@@ -20,6 +20,7 @@ pub type Problem =
   | wrong_value(listed: Text, in_layout: Text)
   | wrong_ratings(listed: Text, in_layout: Text)
   | marked_unfitted(in_layout: Text)
+  | outdated_change(whats_new: Text)
 
 // `options` are the parts that a person could settle it with.
 pub data Conflict { problems: List<Problem>, options: List<Part> }
@@ -29,6 +30,7 @@ Conflict is Json
 
 // A position has exactly one part, is deliberately empty or is in conflict. There's no fourth case.
 pub type Verdict = fitted(Part) | empty | conflict(Conflict)
+Verdict is Json
 
 // A verdict without its details.
 pub table State | title: Str {
@@ -44,6 +46,18 @@ pub fn Verdict.state(self) -> State {
     :fitted(_) => :fitted
     :empty => :empty
     :conflict(_) => :conflict
+  }
+}
+
+// It's worded to go in a sentence or in a cell.
+pub fn Verdict.text(self) -> Text {
+  match self {
+    :fitted(part) => part.text()
+    :empty => "empty"
+    :conflict(conflict) => {
+      offered = Set.of(conflict.options).keys().map(part => part.text()).join(" or ")
+      "a conflict{if offered == "" { "" } else { " over {offered}" }} ({conflict.text().trim_suffix(".")})"
+    }
   }
 }
 
@@ -194,6 +208,7 @@ pub fn Problem.title(self) -> Str {
     :wrong_value(_, _) => "Values disagree"
     :wrong_ratings(_, _) => "Ratings disagree"
     :marked_unfitted(_) => "Not fitted in the layout"
+    :outdated_change(_) => "Sources differ since your change"
   }
 }
 
@@ -205,7 +220,7 @@ pub fn Problem.text(self) -> Text {
     :unreadable_place => "The layout's X, Y, rotation or side can't be read."
     :listed_twice => "The list asks for more than one part here."
     :fit_and_omit => "One row asks for a part here, and another says to omit it."
-    :doubt(why) => why
+    :doubt(why) | :outdated_change(why) => why
     :wrong_footprint(package, footprint) =>
       "The list says {package}, but the layout's footprint is {footprint}."
     :wrong_value(listed, in_layout) | :wrong_ratings(listed, in_layout) =>

@@ -1,0 +1,103 @@
+// A Change is a person's own choice for a position, in place of whatever the sources give. It
+// remembers those, so that it's never carried over unseen when they come to say something else.
+import json { Json }
+import ./layout { Spot }
+import ./package_cells { Package }
+import ./parts { Part }
+import ./requests
+import ./verdicts { Conflict, Problem, Verdict }
+
+// One position in one variant.
+pub data Target { variant_id: Int, label: Text }
+
+// What the sources give a position. `footprints` has one for each of its rows in the layout, and
+// `is_placed` if there's just one of those, with a place that can be read.
+pub data Basis { found: Verdict, footprints: List<Package>, is_placed: Bool }
+
+// `part` is none to leave the position empty. `basis` is as it was when the change was made.
+pub data Change { part: Part?, reason: Text, basis: Basis }
+
+Target is Json
+Basis is Json
+Change is Json
+
+pub fn Basis.new(found: Verdict, spots: [Spot]) -> Basis {
+  Basis {
+    found,
+    footprints: spots.map(spot => Package { name: spot.footprint, ratings: spot.ratings }),
+    is_placed: spots is [spot] and spot.place is not none,
+  }
+}
+
+pub fn Change.chosen(self) -> Verdict {
+  if @part is some(part) { :fitted(part) } else { :empty }
+}
+
+// What stands at the position, now that the sources give this.
+pub fn Change.verdict_on(self, now: Basis) -> Verdict {
+  if now.found == @chosen() or @basis.is_like(now) { return @chosen() }
+  :conflict(Conflict { problems: [:outdated_change(@whats_new(now))], options: [] })
+}
+
+fn Basis.is_like(self, other: Basis) -> Bool {
+  is_found_alike = if @found is :conflict(first) and other.found is :conflict(second) {
+    have_same_items(reasons(first), reasons(second))
+      and have_same_items(first.options, second.options)
+  } else {
+    @found == other.found
+  }
+
+  is_found_alike
+    and have_same_items(@footprints, other.footprints)
+    and @is_placed == other.is_placed
+}
+
+// Of a label's two rows in the layout, only one lends its footprint to a part, so whether that has
+// a package depends on their order.
+fn reasons(conflict: Conflict) -> List<Problem> {
+  conflict.problems.filter(
+    problem => problem != :doubt(requests.no_package) or not conflict.problems.has(:placed_twice)
+  )
+}
+
+// These lists are in the order of the sources' rows, which doesn't matter.
+fn have_same_items<T: Equal>(first: [T], second: [T]) -> Bool {
+  first.all(item => second.has(item)) and second.all(item => first.has(item))
+}
+
+fn Change.whats_new(self, now: Basis) -> Text {
+  var text = "It was changed by hand from {@basis.found.text()} to {@chosen().text()}."
+  text.add(
+    " The sources {if now.found == @basis.found { "still" } else { "now" }} give {now.found.text()}."
+  )
+  if not have_same_items(@basis.footprints, now.footprints) {
+    text.add(" The layout had {@basis.footprint_text()}, and now has {now.footprint_text()}.")
+  }
+
+  if @basis.is_placed != now.is_placed {
+    text.add(" It {if now.is_placed { "now" } else { "no longer" }} has one readable place.")
+  }
+
+  text
+}
+
+fn Basis.footprint_text(self) -> Text {
+  if @footprints.is_empty() { return "no row for it" }
+  @footprints
+    .map(each => {
+      name = if each.name == "" { "no footprint" } else { "the footprint {each.name}" }
+      ([name] + each.ratings.map(rating => rating.text())).join(" · ")
+    })
+    .join(" and ")
+}
+
+// Says that the position was changed, from what and why.
+pub fn Change.remark(self, verdict: Verdict) -> Text {
+  what = if verdict is :conflict(conflict) {
+    conflict.text()
+  } else {
+    "Changed by hand from {@basis.found.text()}."
+  }
+
+  if @reason == "" { what } else { "{what} Reason: {@reason}" }
+}
