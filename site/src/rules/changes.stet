@@ -16,6 +16,8 @@ pub data Basis { found: Verdict, footprints: List<Package>, is_placed: Bool }
 
 // `part` is none to leave the position empty. `basis` is as it was when the change was made.
 pub data Change { part: Part?, reason: Text, basis: Basis }
+  // No part is chosen for a label that the layout has twice, or whose place can't be read.
+  where part is none or basis.is_placed or basis.footprints.is_empty()
 
 Target is Json
 Basis is Json

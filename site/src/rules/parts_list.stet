@@ -143,7 +143,7 @@ fn Reader.row(self, written: sheet.Row, row_labels: List<Text>) -> Row {
     )
   }
 
-  misplaced = @misplaced_notes(cells)
+  misplaced = misplaced_notes(cells, @variants)
   doubts.append(misplaced.filter(notes.is_plain_omit).map(out_of_place))
 
   var unclear = misplaced.filter(cell => not notes.is_plain_omit(cell)).map(out_of_place)
@@ -190,7 +190,7 @@ fn Reader.value(self, row: sheet.Row) -> Text {
 
 // The cells of a part that may say where it's fitted. A value's NC is read with it, unless other
 // words there may limit it.
-fn Reader.misplaced_notes(self, cells: Cells) -> List<Text> {
+pub fn misplaced_notes(cells: Cells, variants: [Variant]) -> List<Text> {
   value = part_reading.without_strikes(cells.value)
   if part_reading.has_strike(cells.value) and notes.may_limit(value) { return [cells.value] }
 
@@ -198,7 +198,7 @@ fn Reader.misplaced_notes(self, cells: Cells) -> List<Text> {
   beside_number =
     cell_words.words_of(cells.number).filter(word => not word.bytes.any(c => c.is_digit()))
   [value, cells.package, cells.ratings, beside_number.join(" ")].filter(
-    cell => notes.may_be_note(cell, @variants)
+    cell => notes.may_be_note(cell, variants)
   )
 }
 

@@ -132,7 +132,7 @@ fn Position.new(
   requests: List<Request>,
   objections: Objections,
   decisions: [Decision],
-  change: Change?,
+  take change: Change?,
 ) -> Position {
   proved require every request in requests { request.label == label }
   claim result.label == label

@@ -209,12 +209,7 @@ pub fn Entry.wish(self, label: Text, footprint: Package, variant: Variant) -> Wi
     }
   }
 
-  offer.fill_in_package(footprint)
-  rivals = offer.part.rival_ratings()
-  if not rivals.is_empty() {
-    offer.doubts.push("It's rated both {rivals.map(rating => rating.text()).join(" and ")}.")
-  }
-
+  offer.complete(footprint)
   :fit(offer)
 }
 
@@ -280,6 +275,15 @@ fn Offer.swap_value(edit self, value: Str, reading: Reading) {
   }
 
   @is_swapped = true
+}
+
+// Gives the part what it takes from its footprint, and doubts it if it still can't be bought.
+pub fn Offer.complete(edit self, footprint: Package) {
+  @fill_in_package(footprint)
+  rivals = @part.rival_ratings()
+  if not rivals.is_empty() {
+    @doubts.push("It's rated both {rivals.map(rating => rating.text()).join(" and ")}.")
+  }
 }
 
 // Without a package, a 0402 and a 0805 of one value would be bought as one part.
