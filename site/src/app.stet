@@ -1,6 +1,7 @@
 import widgets/dialog
 import widgets/tabs
 import widgets/toasts
+import ./rules/change_sheet
 import ./rules/exports
 import ./rules/order_sheet
 import ./rules/placement
@@ -21,6 +22,7 @@ import ./work
 claim never uses placement.machine_csv except [exports.machine_file]
 claim never uses placement.list_csv except [exports.placement_list]
 claim never uses order_sheet.order_csv except [exports.order_list]
+claim never uses change_sheet.changes_csv except [exports.change_list]
 
 view Page() {
   <div class="app">

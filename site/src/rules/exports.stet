@@ -1,5 +1,6 @@
 // The files that are sent out. Only this module makes them, so that none can pass for final while
 // something is unsettled.
+import ./change_sheet
 import ./order { Build }
 import ./order_sheet
 import ./outcome { Outcome }
@@ -29,6 +30,14 @@ pub fn order_list(done: Outcome) -> Export {
   claim is_name_for(result.name, "order", done.is_order_settled())
 
   for_people("order", order_sheet.order_csv(done.order, done.builds), done.is_order_final())
+}
+
+// It has every variant's changes, so it waits even for one with no boards.
+pub fn change_list(done: Outcome) -> Export {
+  claim is_name_for(result.name, "changes", every build in done.builds { done.is_settled(build) })
+
+  is_final = done.builds.all(build => done.is_final(build))
+  for_people("changes", change_sheet.changes_csv(done.builds), is_final)
 }
 
 spec fn is_name_for(name: Str, title: Str, is_settled: Bool) -> Bool {
