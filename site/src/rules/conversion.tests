@@ -2,14 +2,19 @@
 // plain_model.tests works out.
 import csv
 import json
+import ./change_form { Form }
+import ./changes { Target }
 import ./exports { Export }
 import ./issues { Issue }
 import ./job { Job }
 import ./order { Build, Spares }
 import ./outcome { Outcome }
+import ./part_reading { Cells }
 import ./parts_list { ReelSize }
 import ./placement
-import ./plain_model { Clash, Finding, Flaw, Item, Label, Model, Pads, Row, all_labels }
+import ./plain_model {
+  Changed, Clash, Finding, Flaw, Item, Label, Memory, Model, Pads, Row, Wanted, all_labels,
+}
 import ./variants { Boards, Variant }
 
 type Rows = List<Row> where 1 <= it.size <= 7
@@ -26,6 +31,7 @@ data Board {
   choices: Choices,
   answers: Map<(Label, Model), (Clash, Item?)> = Map(),
   typed_reels: Map<Text, ReelSize> = Map(),
+  changed: Map<(Label, Model), Changed> = Map(),
 }
 
 // An id isn't the variant's place in the list, so that one can't be taken for the other.
@@ -47,6 +53,10 @@ fn Board.job(self) -> Job {
 
 fn Board.verdict(self, label: Label, model: Model) -> Finding? {
   found = try plain_model.finding(@rows, @layout, label, model)
+  if @changed.get((label, model)) is some(changed) {
+    return changed.verdict(Memory(found, label, @layout))
+  }
+
   (answered, choice) = @answers.get((label, model)) else return found
   if found != :clash(answered) { return found }
   if choice is some(item) { :fitted(item) } else { :empty }
@@ -200,7 +210,7 @@ fn cases_of(issue: Issue, variant_ids: [Int]) -> List<(Label, Model)> {
 }
 
 fn settle(edit job: Job, edit board: Board, issue: Issue, variant_ids: [Int], option: u8?) {
-  if not issue.is_open() { return }
+  if not issue.is_open() or issue.is_about_change() { return }
   at = if option is some(number) { Int(number) % max(issue.conflict.options.size, 1) } else { -1 }
   job.decide(variant_ids, issue.labels(), issue.conflict, issue.conflict.options.get(at))
   for (label, model) in cases_of(issue, variant_ids) {
@@ -272,5 +282,174 @@ test "they still agree as conflicts are settled, rows change and the board is sa
     done = Outcome(job)
     expect_same_files(board, done)
     expect_same_issues(board, done)
+  }
+}
+
+// What follows has that person change positions too, while the sources are revised.
+
+type Revision =
+  | value(row: u8)
+  | flaw(label: u8, flaw: Flaw?)
+  | reverse_rows
+  | drop_or_restore(label: u8)
+
+// `also` is a second label, which may be of another kind or in neither source.
+data Asked { label: u8, also: Label?, only: Model?, wanted: Wanted? }
+
+type Move = step(Step) | change(Asked) | revise(Revision) | keep(label: u8) | take_back(change: u8)
+type Moves = List<Move> where it.size <= 5
+
+fn Board.finding(self, label: Label, model: Model) -> Finding? {
+  plain_model.finding(@rows, @layout, label, model)
+}
+
+// What a change comes to at these positions, or none if it's refused.
+fn Board.changes_for(self, wanted: Map<(Label, Model), Item?>) -> Map<(Label, Model), Changed>? {
+  var made = Map<(Label, Model), Changed>()
+  for case, choice in wanted {
+    memory = Memory(try @finding(case.0, case.1), case.0, @layout)
+    item: Item? = if choice is some(own) { try own.at(case.0, @layout) } else { none }
+    made[case] = Changed { item, memory }
+  }
+
+  made
+}
+
+// Both sides make the changes, or both refuse them.
+fn expect_same_answer(
+  edit job: Job,
+  edit board: Board,
+  made: Map<Target, changes.Change>?,
+  expected: Map<(Label, Model), Changed>?,
+) {
+  expect (made is none) == (expected is none)
+  (some(real), some(modeled)) = (made, expected) else return
+  expect change_form.misfits(real).is_empty()
+    != modeled.any((case, changed) => changed.item?.needs_confirming(case.0, board.layout) == true)
+  job.set_changes(real)
+  for case, changed in modeled { board.changed[case] = changed }
+}
+
+fn change(edit job: Job, edit board: Board, asked: Asked) {
+  known = all_labels().filter(label => board.finding(label, :basic) is not none)
+  first = known.get(Int(asked.label) % max(known.size, 1)) else return
+  labels = [first, asked.also else first]
+  models = Model.all.filter(model => asked.only is none or asked.only == model)
+  var wanted = Map<(Label, Model), Item?>()
+  for label in labels {
+    for model in models { wanted[(label, model)] = asked.wanted?.item(first.family) }
+  }
+
+  done = Outcome(job)
+  var form = Form { ..Form(done, [], models.map(id_of)), is_empty: asked.wanted is none }
+  form.scope.written = "{labels[0].text()} {labels[1].text()}"
+  if asked.wanted?.fields(first.family) is some([value, package, ratings, number]) {
+    form.cells = Cells { value, package, ratings, number }
+  }
+
+  is_mixed = asked.wanted is not none and labels[1].family != first.family
+  made = some(change_form.make(done, form)) catch _ { none }
+  expected = if is_mixed { none } else { board.changes_for(wanted) }
+  expect_same_answer(edit job, edit board, made, expected)
+}
+
+fn keep(edit job: Job, edit board: Board, label: Label) {
+  var wanted = Map<(Label, Model), Item?>()
+  for case, changed in board.changed {
+    if case.0 == label and board.finding(label, case.1) is not none { wanted[case] = changed.item }
+  }
+
+  made = some(change_form.keep(Outcome(job), [label.text()], Model.all.map(id_of))) catch _ { none }
+  expected = board.changes_for(wanted)
+  expect_same_answer(edit job, edit board, made, expected)
+}
+
+// A label that has a change, if there's one.
+fn Board.changed_label(self, pick: u8) -> Label {
+  labels = if @changed.is_empty() { all_labels() } else { @changed.keys().map(case => case.0) }
+  labels[Int(pick) % labels.size]
+}
+
+// `first` is the board as it began. Decisions are reopened, since the model only knows when those
+// lapse over a value.
+fn revise(edit job: Job, edit board: Board, first: Board, revision: Revision) {
+  match revision {
+    :value(pick) => if edit board.rows.get(Int(pick) % max(board.rows.size, 1)) is some(row) {
+      row.is_high = not row.is_high
+    }
+    :flaw(pick, flaw) => {
+      label = board.changed_label(pick)
+      var flaws = Map<Label, Flaw>()
+      if flaw is some(own) { flaws[label] = own }
+      board.layout.retain(pads => pads.label != label)
+      board.layout.append(
+        plain_model.layout_for(first.rows, flaws).filter(pads => pads.label == label)
+      )
+    }
+    :reverse_rows => board.rows.reverse()
+    :drop_or_restore(pick) => {
+      family = board.changed_label(pick).family
+      is_dropped = not board.rows.any(row => row.family == family)
+      board.rows.retain(row => row.family != family)
+      board.layout.retain(pads => pads.label.family != family)
+      if is_dropped {
+        board.rows.append(first.rows.filter(row => row.family == family))
+        board.layout.append(first.layout.filter(pads => pads.label.family == family))
+      }
+    }
+  }
+
+  board.answers.clear()
+  job = Job { ..board.job(), reels: job.reels, changes: job.changes }
+}
+
+fn make_move(edit job: Job, edit board: Board, first: Board, move: Move) {
+  match move {
+    :step(step) => if not board.rows.is_empty() { take_step(edit job, edit board, step) }
+    :change(asked) => change(edit job, edit board, asked)
+    :revise(revision) => revise(edit job, edit board, first, revision)
+    :keep(pick) => keep(edit job, edit board, board.changed_label(pick))
+    :take_back(pick) => if not board.changed.is_empty() {
+      (label, model) = board.changed.keys()[Int(pick) % board.changed.size]
+      job.take_back([Target { variant_id: id_of(model), label: label.text() }])
+      board.changed.swap_remove((label, model))
+    }
+  }
+}
+
+fn expect_same_changes(board: Board, done: Outcome) {
+  file = exports.change_list(done)
+  written = csv.rows(file.text, ',')[1..].map(cells => {
+    cells
+      .map(cell => if cell.starts_with("a conflict") { Text("a conflict") } else { Text(cell) })
+      .join("|")
+  })
+
+  expect written == Model.all.flat_map(model => all_labels().filter_map(label => {
+    choice = (try board.changed.get((label, model))).choice()
+    "{model.title}|{label.text()}|{(try board.finding(label, model)).text()}|{choice.text()}|"
+  }))
+
+  expect file.name.contains("DRAFT") == Model.all.any(model => not board.is_final(model))
+}
+
+test "they still agree as positions are changed, kept and taken back, and the sources are revised" (
+  rows: Rows,
+  flaws: Flaws,
+  choices: Choices,
+  asked: Asked,
+  revision: Revision,
+  moves: Moves,
+) {
+  set_time_limit(120s)
+  first = Board { rows, layout: plain_model.layout_for(rows, flaws), choices }
+  var board = copy first, job = first.job()
+  for move in [Move.change(asked), :revise(revision)] + moves {
+    make_move(edit job, edit board, first, move)
+    job = json.decode<Job>(json.encode(job))
+    done = Outcome(job)
+    expect_same_files(board, done)
+    expect_same_issues(board, done)
+    expect_same_changes(board, done)
   }
 }

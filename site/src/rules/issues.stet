@@ -122,6 +122,9 @@ fn likeness(issue: Issue) -> Likeness {
 
 pub fn Issue.is_open(self) -> Bool { @verdict is :conflict(_) }
 
+// Such an issue is answered by keeping the change or taking it back, and not by a decision.
+pub fn Issue.is_about_change(self) -> Bool { @conflict.problems is [:outdated_change(_)] }
+
 pub fn Issue.labels(self) -> List<Text> { @positions.map(position => position.label) }
 
 pub fn Issue.variant_ids(self) -> List<Int> { @variants.map(variant => variant.id) }

@@ -74,6 +74,16 @@ pub fn Item.machine_cells(self) -> Text {
   "{@family.value(@is_high).for_machine}{rating}{number}|{@case?.read else ""}"
 }
 
+pub fn Item.text(self) -> Text {
+  pieces: List<Text> = [
+    @family.value(@is_high).read,
+    @case?.read else "",
+    if @is_rated { @family.rating_read } else { "" },
+    if @has_number { "PN-7" } else { "" },
+  ]
+  pieces.filter(piece => piece != "").join(" · ")
+}
+
 pub type Remark =
   | nothing
   | aside
@@ -294,7 +304,7 @@ pub fn finding(rows: [Row], layout: [Pads], label: Label, model: Model) -> Findi
     is_at_odds = label.family.is_passive and not naming.any(each => each.suits(pads))
     found.append(reasons([
       (row.slip != :no_package and pads.is_large == (not row.is_large), "Wrong footprint"),
-      (is_at_odds and pads.is_high != items[at].is_high, "Values disagree"),
+      (is_at_odds and pads.is_high != items[at].is_high, "Values disagree: {items[at].is_high}"),
       (is_at_odds and pads.is_high == items[at].is_high, "Ratings disagree"),
     ]))
   }
@@ -310,4 +320,79 @@ pub fn finding(rows: [Row], layout: [Pads], label: Label, model: Model) -> Findi
   }
 
   if items.first() is some(item) { :fitted(item) } else { :empty }
+}
+
+// What follows is about changes by hand.
+
+// What the form is given for a part. With no size, its package is left blank.
+pub data Wanted { is_high: Bool, is_large: Bool?, is_rated: Bool, has_number: Bool }
+
+// The value, the package, the ratings and the part number, as they're typed.
+pub fn Wanted.fields(self, family: Family) -> List<Text> {
+  [
+    family.value(@is_high).listed,
+    @is_large.map(is_large => Text(family.case(is_large).listed)) else "",
+    if @is_rated { family.rating } else { "" },
+    if @has_number { "pn-7" } else { "" },
+  ]
+}
+
+pub fn Wanted.item(self, family: Family) -> Item {
+  case = @is_large.map(is_large => family.case(is_large))
+  Item { family, is_high: @is_high, case, is_rated: @is_rated, has_number: @has_number }
+}
+
+// The part that a change puts at a label, or none if that's refused.
+pub fn Item.at(self, label: Label, layout: [Pads]) -> Item? {
+  places = layout.filter(pads => pads.label == label)
+  if places.size > 1 or places.any(pads => not pads.is_readable) { return none }
+  if @case is not none { return self }
+  if places.first()?.is_large is some(is_large) {
+    return Item { ..self, case: if @family.case(is_large) == :fine { :fine_pads } else { @family.case(is_large) } }
+  }
+
+  if @family.is_passive and not @has_number { none } else { self }
+}
+
+pub fn Item.needs_confirming(self, label: Label, layout: [Pads]) -> Bool {
+  is_large = layout.first_where(pads => pads.label == label)?.is_large else return false
+  @case?.footprint != @family.case(is_large).footprint
+}
+
+// What a change remembers.
+pub data Memory { finding: Finding, sizes: List<Bool?>, is_placed: Bool }
+
+pub fn Memory.new(finding: Finding, label: Label, layout: [Pads]) -> Memory {
+  places = layout.filter(pads => pads.label == label)
+  Memory {
+    finding: match finding {
+      :clash(clash) => :clash(Clash {
+        reasons: Set.of(clash.reasons).keys().sorted(),
+        options: Set.of(clash.options).keys().sorted_by(item => item.cells()),
+      })
+      else => finding
+    },
+    sizes: places.map(pads => pads.is_large),
+    is_placed: places is [pads] and pads.is_readable,
+  }
+}
+
+pub data Changed { item: Item?, memory: Memory }
+
+pub fn Changed.choice(self) -> Finding {
+  if @item is some(item) { :fitted(item) } else { :empty }
+}
+
+pub fn Changed.verdict(self, now: Memory) -> Finding {
+  if now == @memory or now.finding == @choice() { return @choice() }
+  :clash(Clash { reasons: ["Sources differ since your change"], options: [] })
+}
+
+// How the file of changes words it, without a conflict's details.
+pub fn Finding.text(self) -> Text {
+  match self {
+    :fitted(item) => item.text()
+    :empty => "empty"
+    :clash(_) => "a conflict"
+  }
 }
