@@ -6,6 +6,7 @@ import ./rules/exports
 import ./rules/order_sheet
 import ./rules/placement
 import ./sight
+import ./views/change_dialog { ChangeDialog }
 import ./views/compare_stage { CompareStage }
 import ./views/job_bar { JobBar }
 import ./views/labels_stage { LabelsStage }
@@ -46,6 +47,7 @@ view Page() {
       </tabs.Panel>
       <BoardPanel/>
     </main>
+    <ChangeDialog/>
     <toasts.ToastList/>
     <dialog.ConfirmDialog/>
   </div>

@@ -1,6 +1,7 @@
 // The job that's open, which is saved in the browser, and all that's worked out from it.
 import storage
 import widgets/toasts
+import ./rules/changes { Change, Target }
 import ./rules/issues { Issue, gather }
 import ./rules/job { Job }
 import ./rules/order { Spares }
@@ -47,6 +48,8 @@ pub fn decide(variant_ids: [Int], issue: Issue, part: Part?) {
 pub fn reopen(issue: Issue) {
   @saved.change(it => it.reopen(issue.variant_ids(), issue.labels()))
 }
+
+pub fn set_changes(made: Map<Target, Change>) { @saved.change(it => it.set_changes(made)) }
 
 pub fn set_not_about_fitting(heading: Text, is_so: Bool) {
   @saved.change(it => it.set_not_about_fitting(heading, is_so))

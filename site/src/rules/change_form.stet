@@ -28,7 +28,7 @@ pub fn Form.new(
   done: Outcome,
   picked: [Text],
   variant_ids: [Int],
-  only_part: Part? = none,
+  take only_part: Part? = none,
 ) -> Form {
   scope = Scope { picked, written: labels.condense(picked), variant_ids, only_part }
   present = Set.of(covered(done, scope, picked).map(each => each.position.part())).keys()

@@ -1,7 +1,6 @@
 import ../samples/samples
 import ./amounts { Amount }
 import ./job { Job }
-import ./parts { Kind }
 import ./small_boards { ordered, side_by_side, two_models }
 
 fn form_for(job: Job, written: Str, cells: Cells) -> Form {

@@ -8,7 +8,13 @@ pub fn changes_csv(builds: [Build]) -> Text {
   for build in builds {
     for position in build.positions {
       change = position.change else continue
-      out.write_row([build.variant.name, position.label, position.found.text(), change.chosen().text(), change.reason])
+      out.write_row([
+        build.variant.name,
+        position.label,
+        position.found.text(),
+        change.chosen().text(),
+        change.reason,
+      ])
     }
   }
 

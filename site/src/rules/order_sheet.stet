@@ -37,6 +37,16 @@ pub fn Usage.working(self, builds: [Build]) -> Text {
   terms.join(" + ")
 }
 
+// The variants that have the part, even with no boards.
+pub fn Usage.variant_ids(self, builds: [Build]) -> List<Int> {
+  var ids = List<Int>()
+  for at, count in @per_board {
+    if count > 0 { ids.push(builds[at].variant.id) }
+  }
+
+  ids
+}
+
 // Names a line's reel sizes, if it has more than one.
 pub fn reel_remark(line: Line) -> Text? {
   if line.rival_reels.is_empty() { return none }

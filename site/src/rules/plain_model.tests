@@ -348,7 +348,10 @@ pub fn Item.at(self, label: Label, layout: [Pads]) -> Item? {
   if places.size > 1 or places.any(pads => not pads.is_readable) { return none }
   if @case is not none { return self }
   if places.first()?.is_large is some(is_large) {
-    return Item { ..self, case: if @family.case(is_large) == :fine { :fine_pads } else { @family.case(is_large) } }
+    return Item {
+      ..self,
+      case: if @family.case(is_large) == :fine { :fine_pads } else { @family.case(is_large) },
+    }
   }
 
   if @family.is_passive and not @has_number { none } else { self }

@@ -7,6 +7,7 @@ import ../rules/parts { Part }
 import ../rules/sheet { Snag }
 import ../sight { Source }
 import ../work
+import ./change_dialog
 import ./common { Labels, LineLink, StageHeader }
 
 // Sources for two different boards would otherwise draw thousands of cards.
@@ -85,9 +86,9 @@ view IssueCard(issue: Issue) {
   // The one variant to settle it for, or none for all that have it.
   var only_id: Int? = none
 
-  fn decide(part: Part?) {
-    work.decide(if @only_id is some(id) { [id] } else { issue.variant_ids() }, issue, part)
-  }
+  live variant_ids: List<Int> = if @only_id is some(id) { [id] } else { issue.variant_ids() }
+
+  fn decide(part: Part?) { work.decide(@variant_ids, issue, part) }
 
   name = labels.condense(issue.labels())
 
@@ -112,6 +113,13 @@ view IssueCard(issue: Issue) {
         }
         <button class="small" aria-label="Leave {name} empty" on.click={decide(none)}>
           "Leave empty"
+        </button>
+        <button
+          class="small"
+          aria-label="Change {name}"
+          on.click={change_dialog.open(issue.labels(), @variant_ids)}
+        >
+          "Change"
         </button>
         if issue.variants.size > 1 {
           <select class="end" aria-label="Variants to settle {name} for" value={edit @only_id}>

@@ -1,5 +1,7 @@
 import csv
-import test_tabs { BrowserTab, css, open_tab }
+import json
+import test_tabs { BrowserTab, becomes_true, css, open_tab }
+import ../rules/small_boards { two_models }
 
 // The page with the sample's variants and these sources.
 pub fn open_with(parts: Str, positions: Str) -> BrowserTab {
@@ -10,6 +12,25 @@ pub fn open_with(parts: Str, positions: Str) -> BrowserTab {
   }
 
   tab
+}
+
+// The page with Basic and Pro. If no positions are given, each label has one.
+pub fn open_two_models(parts: Str, positions: Str = "") -> BrowserTab {
+  tab = open_tab("/")
+  open_saved(tab, json.encode(two_models(parts, positions)).bytes)
+  tab
+}
+
+pub fn open_saved(tab: BrowserTab, file: [u8]) {
+  tab.add_file("board.json", "application/json", file)
+  tab.type(css(".job-bar input[type=file]"), "board.json")
+  expect becomes_true(5s, () => tab.is_visible("2 lists"))
+}
+
+// Fills in the form that's open, and sends it.
+pub fn make_change(tab: BrowserTab, fields: [(Str, Str)]) {
+  for (label, text) in fields { tab.type(label, text) }
+  tab.click("Make the change")
 }
 
 pub fn go_to(tab: BrowserTab, stage: Str) { tab.click(css("[role=tab] b", text: stage)) }

@@ -16,8 +16,8 @@
   color: var(--muted-foreground);
 }
 
-header { display: flex; align-items: center; justify-content: space-between }
-h2 { color: #ffe45c; font-family: var(--mono) }
+header { display: flex; align-items: center; gap: 0.4rem }
+h2 { flex: 1; color: #ffe45c; font-family: var(--mono) }
 
 dl {
   display: grid;

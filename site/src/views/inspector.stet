@@ -5,6 +5,7 @@ import ../rules/placement
 import ../rules/positions { Position }
 import ../sight
 import ../work
+import ./change_dialog
 import ./common { LineLink }
 
 pub view Inspector() {
@@ -20,7 +21,15 @@ pub view Inspector() {
       }
     } else {
       <header>
-        <h2>{labels.condense(@picked.map(position => position.label))}</h2>
+        names = @picked.map(position => position.label)
+        <h2>{labels.condense(names)}</h2>
+        <button
+          class="small"
+          aria-label="Change what's picked"
+          on.click={change_dialog.open(names, [sight.build.variant.id])}
+        >
+          "Change"
+        </button>
         <button class="icon ghost small" aria-label="Pick nothing" on.click={sight.pick([])}>
           <Icon name={icons.x}/>
         </button>
@@ -66,7 +75,8 @@ view Sources(position: Position) {
 
 // Positions with the same verdict are told together.
 view Verdicts(positions: [Position]) {
-  groups = positions.group_by(position => (position.verdict.state(), detail(position))).values()
+  groups =
+    positions.group_by(position => (Text(placement.status(position)), detail(position))).values()
 
   for group in groups key group[0].label {
     which = if groups.size > 1 { "{labels.condense(group.map(each => each.label))}: " } else { "" }
@@ -80,9 +90,11 @@ view Verdicts(positions: [Position]) {
 
 fn detail(position: Position) -> Text {
   suffix = if position.is_settled() { " (settled by hand)" } else { "" }
-  match position.verdict {
+  what: Text = match position.verdict {
     :fitted(part) => "{part.text()}{suffix}"
     :empty => "on purpose{suffix}"
     :conflict(conflict) => conflict.problems[0].title()
   }
+
+  if position.change is none { what } else { "{what}. {placement.remark(position)}" }
 }

@@ -37,6 +37,7 @@
 .totals dd { margin: 0; font-size: 1.25rem; font-weight: 700; font-variant-numeric: tabular-nums }
 .totals div:last-child dd { color: var(--fitted) }
 
+.change { width: 1.75rem; height: 1.75rem; min-height: 0; margin-inline-start: 0.2rem; vertical-align: middle }
 small.apart.apart { color: var(--copper) }
 .reel { width: 5rem; height: 2rem; min-height: 0; border-color: var(--border); text-align: end }
 

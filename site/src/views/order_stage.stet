@@ -8,6 +8,7 @@ import ../rules/order_sheet
 import ../rules/outcome { Outcome }
 import ../rules/parts_list { ReelSize }
 import ../work
+import ./change_dialog
 import ./common { DraftNotice, Labels, Listing, StageHeader }
 import ./downloads
 
@@ -19,6 +20,7 @@ data OrderRow {
   kept_apart: Text?,
   reel_remark: Text?,
   labels: List<Text>,
+  variant_ids: List<Int>,
   placements: Int,
   working: Text,
   spares: Int,
@@ -89,6 +91,14 @@ view Cell(row: OrderRow, line: Line, field: Str) {
   match field {
     "part" => {
       <b>{row.part}</b>
+      <button
+        class="icon ghost small change"
+        aria-label="Change {row.part}"
+        title="Change"
+        on.click={change_dialog.open(row.labels, row.variant_ids, only_part: line.part)}
+      >
+        <Icon name={icons.pencil}/>
+      </button>
       <small>"{row.kind} "<Labels names={row.labels}/></small>
       <strong class="narrow-only">"Order {line.quantity.with_commas()}"</strong>
       if row.kept_apart is some(why) {
@@ -193,6 +203,7 @@ fn rows_of(outcome: Outcome) -> List<OrderRow> {
       kept_apart: order.why_kept_apart(line.part, by_value[line.part.value]),
       reel_remark: order_sheet.reel_remark(line),
       labels: usage[line.part].labels.keys(),
+      variant_ids: usage[line.part].variant_ids(outcome.builds),
       placements: line.placements,
       working: usage[line.part].working(outcome.builds),
       spares: line.spares,
