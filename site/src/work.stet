@@ -51,6 +51,11 @@ pub fn reopen(issue: Issue) {
 
 pub fn set_changes(made: Map<Target, Change>) { @saved.change(it => it.set_changes(made)) }
 
+pub fn take_back(variant_ids: [Int], labels: [Text]) {
+  targets = variant_ids.flat_map(variant_id => labels.map(label => Target { variant_id, label }))
+  @saved.change(it => it.take_back(targets))
+}
+
 pub fn set_not_about_fitting(heading: Text, is_so: Bool) {
   @saved.change(it => it.set_not_about_fitting(heading, is_so))
 }

@@ -108,6 +108,17 @@ fn coverage_of(scope: Scope) -> Text {
   if pieces.is_empty() { "It covers no position." } else { "It covers {pieces.join("; ")}." }
 }
 
+// Makes these changes anew, on what the sources now give.
+pub action keep(picked: List<Text>, variant_ids: List<Int>) {
+  skip if running
+
+  made = change_form.keep(work.outcome, picked, variant_ids) catch refusal {
+    return toasts.show("That change can't be kept. {refusal.why}", kind: :warning)
+  }
+
+  _ = await save_if_confirmed(made)
+}
+
 // Returns false if a package doesn't suit its footprint, and the person doesn't confirm it.
 fn save_if_confirmed(made: Map<Target, Change>) -> Bool {
   misfits = change_form.misfits(made)

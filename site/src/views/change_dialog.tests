@@ -1,13 +1,7 @@
 import test_tabs { BrowserTab, css, role }
-import ./helpers { go_to, make_change, open_two_models, table_rows }
+import ./helpers { go_to, make_change, open_two_models, pick_and_change, table_rows }
 
 with test_tabs
-
-fn pick_and_change(tab: BrowserTab, label: Str) {
-  go_to(tab, "Placement")
-  tab.click("Show {label} on the board")
-  tab.click("Change what's picked")
-}
 
 fn part_fields(tab: BrowserTab) -> List<Text> {
   ["New value", "New package", "New ratings", "New part number"].map(label => tab.value(label))

@@ -5,6 +5,7 @@
   margin: 0;
   padding: 0;
   list-style: none;
+  outline: none;
 }
 
 .issue {

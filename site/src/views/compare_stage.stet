@@ -8,6 +8,7 @@ import ../rules/sheet { Snag }
 import ../sight { Source }
 import ../work
 import ./change_dialog
+import ./change_list { ChangeList }
 import ./common { Labels, LineLink, StageHeader }
 
 // Sources for two different boards would otherwise draw thousands of cards.
@@ -29,7 +30,7 @@ pub view CompareStage() {
       "Every position has one part or is empty on purpose, in every variant."
     </p>
   }
-  <ul class="issues">
+  <ul class="issues" tabindex="-1">
     for at, snag in work.outcome.list.questions key at { <QuestionCard snag={snag}/> }
     <Snags source={:parts} snags={@list_snags.first_items(@limit)}/>
     <Snags source={:positions} snags={work.outcome.layout.snags.first_items(@limit)}/>
@@ -38,6 +39,7 @@ pub view CompareStage() {
   if max(work.issues.size, max(@list_snags.size, work.outcome.layout.snags.size)) > @limit {
     <button on.click={@limit += batch}>"Show more"</button>
   }
+  if not work.job.changes.is_empty() { <ChangeList/> }
 }
 
 view Snags(source: Source, snags: [Snag]) {
@@ -102,18 +104,35 @@ view IssueCard(issue: Issue) {
     <p>{issue.conflict.text()}</p>
     <footer>
       if issue.is_open() {
-        for at, part in Set.of(issue.conflict.options).keys() key at {
+        if issue.is_about_change() {
           <button
             class="small"
-            aria-label="{fit_text(issue, part)} at {name}"
-            on.click={decide(part)}
+            aria-label="Keep the change at {name}"
+            on.click={change_dialog.keep(issue.labels(), @variant_ids)}
           >
-            {fit_text(issue, part)}
+            "Keep the change"
+          </button>
+          <button
+            class="small"
+            aria-label="Take back the change at {name}"
+            on.click={work.take_back(@variant_ids, issue.labels())}
+          >
+            "Take it back"
+          </button>
+        } else {
+          for at, part in Set.of(issue.conflict.options).keys() key at {
+            <button
+              class="small"
+              aria-label="{fit_text(issue, part)} at {name}"
+              on.click={decide(part)}
+            >
+              {fit_text(issue, part)}
+            </button>
+          }
+          <button class="small" aria-label="Leave {name} empty" on.click={decide(none)}>
+            "Leave empty"
           </button>
         }
-        <button class="small" aria-label="Leave {name} empty" on.click={decide(none)}>
-          "Leave empty"
-        </button>
         <button
           class="small"
           aria-label="Change {name}"

@@ -27,6 +27,12 @@ pub fn open_saved(tab: BrowserTab, file: [u8]) {
   expect becomes_true(5s, () => tab.is_visible("2 lists"))
 }
 
+pub fn pick_and_change(tab: BrowserTab, label: Str) {
+  go_to(tab, "Placement")
+  tab.click("Show {label} on the board")
+  tab.click("Change what's picked")
+}
+
 // Fills in the form that's open, and sends it.
 pub fn make_change(tab: BrowserTab, fields: [(Str, Str)]) {
   for (label, text) in fields { tab.type(label, text) }

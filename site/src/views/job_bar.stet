@@ -77,7 +77,7 @@ action open_job(file: File) {
 fn replace_job(next: Job) {
   is_own_work = not [Job {}, samples.monitor(), samples.lamp(), next].has(work.job)
   if is_own_work {
-    detail = "Its lists and decisions will be gone, unless you've saved it as a file."
+    detail = "Its lists, decisions and changes will be gone, unless you've saved it as a file."
     if not await dialog.confirm(
       "Replace this board?",
       detail: detail,

@@ -186,8 +186,18 @@ view VariantFields() {
 action remove(variant: Variant) {
   skip if running
 
+  var losses = List<Text>()
   if work.job.decisions.any(decision => decision.variant_id == variant.id) {
-    detail = "The conflicts that you settled for it will be forgotten."
+    losses.push("The conflicts that you settled for it will be forgotten.")
+  }
+
+  change_count = work.job.changes_in(variant.id).size
+  if change_count > 0 {
+    losses.push("Its {change_count.with_noun("change", "changes")} by hand will be lost.")
+  }
+
+  if not losses.is_empty() {
+    detail = losses.join(" ")
     if not await dialog.confirm(
       "Remove {variant.name}?",
       detail: detail,

@@ -10,6 +10,7 @@ import ../rules/positions { Position }
 import ../rules/verdicts { State }
 import ../sight
 import ../work
+import ./change_list { ChangesButton }
 import ./common { DraftNotice, Labels, Listing, StageHeader }
 import ./downloads
 
@@ -45,16 +46,19 @@ pub view PlacementStage() {
     title="Placement list for {name}"
     about="The list accounts for every position. The machine file has only what a machine puts down."
   >
-    <button disabled={@rows.is_empty() or not @is_final} on.click={save_machine_file()}>
-      <Icon name={icons.cpu}/>"Machine file"
-    </button>
-    <button
-      class="primary"
-      disabled={@rows.is_empty()}
-      on.click={downloads.save_csv(exports.placement_list(work.outcome, sight.build))}
-    >
-      <Icon name={icons.download}/>"Download list"
-    </button>
+    <div class="row">
+      <ChangesButton/>
+      <button disabled={@rows.is_empty() or not @is_final} on.click={save_machine_file()}>
+        <Icon name={icons.cpu}/>"Machine file"
+      </button>
+      <button
+        class="primary"
+        disabled={@rows.is_empty()}
+        on.click={downloads.save_csv(exports.placement_list(work.outcome, sight.build))}
+      >
+        <Icon name={icons.download}/>"Download list"
+      </button>
+    </div>
   </StageHeader>
   <div class="builds" role="group" aria-label="Variant to list">
     for build in work.outcome.builds key build.variant.id { <BuildCard build={build}/> }
