@@ -62,7 +62,31 @@ pub fn Scope.targets(self, done: Outcome) -> List<Target> {
   covered(done, self, @labels()).map(each => each.target)
 }
 
+spec fn Scope.covers(self, names: [Text], variant_id: Int, position: Position) -> Bool {
+  @variant_ids.has(variant_id)
+    and names.has(position.label)
+    and if @only_part is some(part) { position.verdict == :fitted(part) }
+}
+
 fn covered(done: Outcome, scope: Scope, names: [Text]) -> List<Covered> {
+  claim every each in result {
+    any build in done.builds {
+      build.positions.has(each.position)
+        and scope.covers(names, build.variant.id, each.position)
+        and each.target == Target { variant_id: build.variant.id, label: each.position.label }
+    }
+  }
+
+  claim every build in done.builds {
+    every position in build.positions {
+      if scope.covers(names, build.variant.id, position) {
+        any each in result {
+          each.target == Target { variant_id: build.variant.id, label: position.label }
+        }
+      }
+    }
+  }
+
   wanted = Set.of(names)
   done.builds.filter(build => scope.variant_ids.has(build.variant.id)).flat_map(build => {
     build.positions
@@ -78,7 +102,40 @@ fn covered(done: Outcome, scope: Scope, names: [Text]) -> List<Covered> {
 }
 
 pub fn make(done: Outcome, form: Form) -> Map<Target, Change> {
-  names = form.scope.labels()
+  make_for(done, form, form.scope.labels())
+}
+
+fn make_for(done: Outcome, form: Form, names: [Text]) -> Map<Target, Change> {
+  // It's refused as a whole if a label is in neither source.
+  claim every label in names {
+    fails or any build in done.builds {
+      any position in build.positions { position.label == label }
+    }
+  }
+
+  // Otherwise each position that's covered gets a change, and no other does.
+  claim if succeeds {
+    every build in done.builds {
+      every position in build.positions {
+        if form.scope.covers(names, build.variant.id, position) {
+          result.has(Target { variant_id: build.variant.id, label: position.label })
+        }
+      }
+    }
+  }
+
+  claim if succeeds {
+    every target, change in result {
+      (change.part is none) == form.is_empty and any build in done.builds {
+        build.variant.id == target.variant_id and any position in build.positions {
+          position.label == target.label
+            and form.scope.covers(names, build.variant.id, position)
+            and change.basis == position.basis()
+        }
+      }
+    }
+  }
+
   known = Set.of(done.builds.flat_map(build => build.positions.map(position => position.label)))
   unknown = names.filter(label => not known.has(label))
   if not unknown.is_empty() {
@@ -92,7 +149,19 @@ pub fn make(done: Outcome, form: Form) -> Map<Target, Change> {
 
   part: Part? = if form.is_empty { none } else { read_part(done, form.cells, all) }
   reason = unicode.trim(form.reason)
-  Map.of(all, each => (each.target, change_at(each.position, part, reason)))
+  var made = Map<Target, Change>()
+  for at, each in all {
+    invariant every earlier in all[..at] { made.has(earlier.target) }
+    invariant every target, change in made {
+      (change.part is none) == form.is_empty and any one in all {
+        one.target == target and change.basis == one.position.basis()
+      }
+    }
+
+    made[each.target] = change_at(each.position, part, reason)
+  }
+
+  made
 }
 
 // Makes these changes anew, on what the sources now give.
@@ -143,6 +212,24 @@ fn as_cell(field: Str) -> Text {
 }
 
 fn change_at(position: Position, wanted: Part?, reason: Str) -> Change {
+  // Empty is never refused.
+  claim succeeds or wanted is not none
+
+  // It remembers what the sources give now, and has the part that was wanted, with no rival
+  // ratings.
+  claim if succeeds {
+    result.basis == position.basis()
+      and result.reason == reason
+      and if wanted is some(asked) {
+        result.part is some(part)
+          and (part.kind, part.value, part.number) == (asked.kind, asked.value, asked.number)
+          and (asked.package == "" or part == asked)
+          and not part.has_rival_ratings()
+      } else {
+        result.part is none
+      }
+  }
+
   basis = position.basis()
   part = wanted else return Change { part: none, reason, basis }
   if position.spots.size > 1 {
@@ -171,8 +258,13 @@ fn refuse_if_doubted(doubts: [Text]) {
 
 // A sentence for each package that doesn't suit its footprint, which a person has to confirm.
 pub fn misfits(made: Map<Target, Change>) -> List<Text> {
+  claim result.is_empty() == every _, change in made { suits_footprint(change) }
+
   var found = Map<(Text, Text), Set<Text>>()
   for target, change in made {
+    invariant found.is_empty()
+      == every other, each in made { _rest.has(other) or suits_footprint(each) }
+
     part = change.part else continue
     [footprint] = change.basis.footprints else continue
     if footprint.name != "" and not packages.fits(part.package, footprint.name) {
@@ -183,4 +275,10 @@ pub fn misfits(made: Map<Target, Change>) -> List<Text> {
   found.map((pair, names) => {
     "You chose {pair.0}, but the layout's footprint at {labels.condense(names.keys())} is {pair.1}."
   })
+}
+
+spec fn suits_footprint(change: Change) -> Bool {
+  if change.part is some(part) and change.basis.footprints is [footprint] {
+    footprint.name == "" or packages.fits(part.package, footprint.name)
+  }
 }

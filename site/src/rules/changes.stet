@@ -24,6 +24,13 @@ Basis is Json
 Change is Json
 
 pub fn Basis.new(found: Verdict, spots: [Spot]) -> Basis {
+  claim result.found == found
+  claim result.is_placed == (spots.size == 1 and spots[0].place is not none)
+  claim result.footprints.size == spots.size and every at in 0..spots.size {
+    result.footprints[at].name == spots[at].footprint
+      and result.footprints[at].ratings == spots[at].ratings
+  }
+
   Basis {
     found,
     footprints: spots.map(spot => Package { name: spot.footprint, ratings: spot.ratings }),
@@ -32,16 +39,55 @@ pub fn Basis.new(found: Verdict, spots: [Spot]) -> Basis {
 }
 
 pub fn Change.chosen(self) -> Verdict {
+  claim if @part is some(part) { result == :fitted(part) } else { result == :empty }
+
   if @part is some(part) { :fitted(part) } else { :empty }
 }
 
 // What stands at the position, now that the sources give this.
 pub fn Change.verdict_on(self, now: Basis) -> Verdict {
+  claim @gives(result, now)
+
+  // However the sources were revised, no part is left where the layout is unclear about its place.
+  claim if result is :fitted(_) and result != now.found {
+    now.is_placed or now.footprints.is_empty()
+  }
+
   if now.found == @chosen() or @basis.is_like(now) { return @chosen() }
   :conflict(Conflict { problems: [:outdated_change(@whats_new(now))], options: [] })
 }
 
+// It's followed just when the sources are as they were, or agree with it. Otherwise it's a
+// conflict, which offers no part to settle it with.
+pub spec fn Change.gives(self, verdict: Verdict, now: Basis) -> Bool {
+  if now.found == @chosen() or now.is_unchanged_from(@basis) {
+    verdict == @chosen()
+  } else {
+    verdict is :conflict(conflict)
+      and conflict.problems is [:outdated_change(_)]
+      and conflict.options.is_empty()
+  }
+}
+
+pub spec fn Basis.is_unchanged_from(self, was: Basis) -> Bool {
+  opaque
+
+  @is_placed == was.is_placed
+    and (every footprint: Package { @footprints.has(footprint) == was.footprints.has(footprint) })
+    and if @found is :conflict(now) and was.found is :conflict(before) {
+      (every part: Part { now.options.has(part) == before.options.has(part) })
+        and every problem: Problem {
+          now.problems.has(problem) == before.problems.has(problem)
+            or (problem == :doubt(requests.no_package) and now.problems.has(:placed_twice))
+        }
+    } else {
+      @found == was.found
+    }
+}
+
 fn Basis.is_like(self, other: Basis) -> Bool {
+  claim result == other.is_unchanged_from(self)
+
   is_found_alike = if @found is :conflict(first) and other.found is :conflict(second) {
     have_same_items(reasons(first), reasons(second))
       and have_same_items(first.options, second.options)

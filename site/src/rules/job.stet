@@ -179,6 +179,15 @@ pub fn Job.changes_in(self, variant_id: Int) -> Map<Text, Change> {
 
   var own = Map<Text, Change>()
   for target, change in @changes {
+    invariant every label: Text {
+      own.get(label)
+        == if _rest.has(Target { variant_id, label }) {
+          none
+        } else {
+          @changes.get(Target { variant_id, label })
+        }
+    }
+
     if target.variant_id == variant_id { own[target.label] = change }
   }
 

@@ -1,5 +1,6 @@
 // Runs a Job through every stage, from the pasted text to the order.
 import ./agreement { Objections }
+import ./changes { Target }
 import ./job { Job }
 import ./layout { Layout }
 import ./order { Build, Line, Terms }
@@ -27,7 +28,8 @@ pub fn Outcome.new(job: Job) -> Outcome {
   claim identical(result.entries, result.list.rows.map(row => Entry(row, job.variants)))
   claim result.builds.map(each => each.variant) == job.variants
 
-  // A build is judged on its own variant's requests, with all of that variant's decisions.
+  // A build is judged on its own variant's requests, with all of that variant's decisions and
+  // changes.
   claim every each in result.builds { is_reconciled(each, result.entries, result.layout, job) }
   claim every each in result.builds { each.positions.all_distinct(position => position.label) }
 
@@ -35,6 +37,14 @@ pub fn Outcome.new(job: Job) -> Outcome {
   claim every each in result.builds {
     every position in each.positions { is_justified(position, each.variant, result.entries, job) }
   }
+
+  // A position has just the change that the job has for it in that variant, and follows it.
+  claim every each in result.builds {
+    every position in each.positions { has_own_change(position, each.variant, job) }
+  }
+
+  // No change is lost or carried over unseen.
+  claim every each in result.builds { misses_no_change(each, result.entries, result.layout, job) }
 
   // No part is fitted, unless a person decided so, where the layout agrees with none of the list's
   // parts, or has a mark for "not fitted" that no variant bears out.
@@ -97,23 +107,52 @@ spec fn is_reconciled(made: Build, entries: [Entry], board: Layout, job: Job) ->
 
 spec fn is_justified(position: Position, variant: Variant, entries: [Entry], job: Job) -> Bool {
   label = position.label
+  is_as_found =
+    position.verdict == position.found or job.changes.has(Target { variant_id: variant.id, label })
   match position.found {
-    :fitted(part) => position.verdict == :fitted(part) and any entry in entries {
+    :fitted(part) => is_as_found and any entry in entries {
       entry.row.labels.has(label) and entry.vouches_for(part, label, variant)
     }
-    :empty => position.verdict == :empty
+    :empty => is_as_found
       and (any entry in entries { entry.row.labels.has(label) })
       and every entry in entries {
         if entry.row.labels.has(label) { entry.leaves_off(label, variant) }
       }
-    :conflict(conflict) => position.verdict == :conflict(conflict)
-      or any decision in job.decisions {
-        decision.variant_id == variant.id
-          and decision.label == label
-          and decision.conflict == conflict
-          and position.verdict == decision.verdict()
-      }
+    :conflict(conflict) => is_as_found or any decision in job.decisions {
+      decision.variant_id == variant.id
+        and decision.label == label
+        and decision.conflict == conflict
+        and position.verdict == decision.verdict()
+    }
   }
+}
+
+spec fn has_own_change(position: Position, variant: Variant, job: Job) -> Bool {
+  position.change == job.changes.get(Target { variant_id: variant.id, label: position.label })
+    and position.follows_change()
+}
+
+// Each change whose label is in a source is a conflict, which keeps its list from being final, or
+// else the list has what was chosen, and the sources are as the person saw them or agree.
+spec fn misses_no_change(made: Build, entries: [Entry], board: Layout, job: Job) -> Bool {
+  opaque
+
+  every target, change in job.changes {
+    if target.variant_id == made.variant.id and is_in_sources(target.label, entries, board) {
+      any position in made.positions {
+        position.label == target.label
+          and (position.verdict is :conflict(_)
+            or (position.verdict == change.chosen()
+              and (position.found == position.verdict
+                or position.basis().is_unchanged_from(change.basis))))
+      }
+    }
+  }
+}
+
+spec fn is_in_sources(label: Text, entries: [Entry], board: Layout) -> Bool {
+  (any spot in board.spots { spot.label == label })
+    or any entry in entries { entry.row.labels.has(label) }
 }
 
 spec fn heeds_layout(position: Position, entries: [Entry], variants: [Variant]) -> Bool {
@@ -144,6 +183,8 @@ fn build(
   claim result.variant == variant and is_reconciled(result, entries, board, job)
   claim result.positions.all_distinct(position => position.label)
   claim every position in result.positions { is_justified(position, variant, entries, job) }
+  claim every position in result.positions { has_own_change(position, variant, job) }
+  claim misses_no_change(result, entries, board, job)
   claim every position in result.positions { heeds_layout(position, entries, job.variants) }
 
   asked = requests.for_variant(entries, board.spots, variant)
@@ -163,6 +204,12 @@ fn build(
       spot.label == position.label
         and board.spots.has(spot)
         and every other in board.spots { other.label != spot.label or other == spot }
+    }
+  }
+
+  prove every label: Text {
+    if is_in_sources(label, entries, board) {
+      any position in judged { position.label == label }
     }
   }
 

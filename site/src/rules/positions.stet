@@ -54,6 +54,7 @@ pub fn reconcile(
   }
 
   claim every position in result { position.follows_from(requests, decisions) }
+  claim every position in result { position.follows_change() }
   claim every position in result {
     position.heeds(objections.get(position.label) else Objections {})
   }
@@ -101,17 +102,18 @@ spec fn Position.is_judged(self, objections: Objections, decisions: [Decision]) 
 
 // What the claims of `judge` and `settle` come to, for a caller that can't see them.
 pub spec fn Position.follows_from(self, requests: [Request], decisions: [Decision]) -> Bool {
+  is_as_found = @change is not none or @verdict == @found
   match @found {
-    :fitted(part) => @verdict == @found and any request in requests {
+    :fitted(part) => is_as_found and any request in requests {
       request.label == @label
         and request.wish is :fit(offer)
         and offer.part == part
         and offer.doubts.is_empty()
     }
-    :empty => @verdict == @found
+    :empty => is_as_found
       and (any request in requests { request.label == @label })
       and every request in requests { request.label != @label or request.wish is not :fit(_) }
-    :conflict(conflict) => @verdict == @found or any decision in decisions {
+    :conflict(conflict) => is_as_found or any decision in decisions {
       decision.label == @label and decision.conflict == conflict and @verdict == decision.verdict()
     }
   }
@@ -120,6 +122,14 @@ pub spec fn Position.follows_from(self, requests: [Request], decisions: [Decisio
 // The same, for what the layout has against it.
 pub spec fn Position.heeds(self, objections: Objections) -> Bool {
   if @found is :fitted(part) { @spots.size == 1 and verdicts.is_unopposed(part, objections) }
+}
+
+// And for a change, which leaves no say to any decision.
+pub spec fn Position.follows_change(self) -> Bool {
+  if @change is some(change) {
+    change.gives(@verdict, @basis())
+      and if @verdict is :fitted(_) { @spots.is_empty() or @place() is not none }
+  }
 }
 
 pub spec fn Decision.verdict(self) -> Verdict {
@@ -141,6 +151,7 @@ fn Position.new(
     and result.change == change
   claim result.is_judged(objections, decisions)
   claim result.follows_from(requests, decisions) and result.heeds(objections)
+  claim result.follows_change()
 
   found = verdicts.judge(spots, requests, objections)
   verdict = if change is some(own) {
