@@ -5,11 +5,13 @@ import ./order { Spares }
 import ./parts { Part }
 import ./parts_list { ReelSize }
 import ./positions { Decision }
+import ./quantities { TypedQuantity }
 import ./variants { Variant }
 import ./verdicts
 
-// `reels` has the reel sizes that were typed into the order. `not_about_fitting` has the headings,
-// in small letters, whose ticks were answered to be about something else.
+// `reels` and `quantities` have what was typed into the order, even for a part that now has no line.
+// `not_about_fitting` has the headings, in small letters, whose ticks were answered to be about
+// something else.
 pub data Job {
   name: Text = "",
   parts_text: Text = "",
@@ -21,6 +23,7 @@ pub data Job {
   decisions: List<Decision> = [],
   not_about_fitting: List<Text> = [],
   changes: Map<Target, Change> = Map(),
+  quantities: Map<Part, TypedQuantity> = Map(),
 } where variants.size >= 1
 
 Job is Json
@@ -125,6 +128,11 @@ pub fn Job.remove_variant(edit self, id: Int) {
 // With none, the part goes back to the reel that the list gives, or its usual one.
 pub fn Job.set_reel(edit self, part: Part, reel: ReelSize?) {
   if reel is some(size) { @reels[part] = size } else { @reels.swap_remove(part) }
+}
+
+// With none, the part goes back to the quantity that's worked out for it.
+pub fn Job.set_quantity(edit self, part: Part, quantity: TypedQuantity?) {
+  if quantity is some(typed) { @quantities[part] = typed } else { @quantities.swap_remove(part) }
 }
 
 // Answers that the ticks under a heading aren't about fitting, or takes that back.

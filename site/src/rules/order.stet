@@ -4,6 +4,7 @@ import ./packages
 import ./parts { Part }
 import ./parts_list { ReelSize }
 import ./positions { Position }
+import ./quantities { TypedQuantity }
 import ./reel_sizes
 import ./variants { Variant }
 
@@ -16,7 +17,12 @@ Spares is Json
 
 // Machines drop many more passives than other parts, so each has its own spares. `reels` has the
 // reel sizes that were typed, which come before the list's and the usual ones.
-pub data Terms { passive_spares: Spares, other_spares: Spares, reels: Map<Part, ReelSize> }
+pub data Terms {
+  passive_spares: Spares,
+  other_spares: Spares,
+  reels: Map<Part, ReelSize>,
+  quantities: Map<Part, TypedQuantity>,
+}
 
 // One variant, with a verdict for each of its positions.
 pub data Build { variant: Variant, positions: List<Position> }
@@ -28,13 +34,17 @@ pub type Line {
   pub readonly spares: Int,
   pub readonly reel: ReelSize,
   pub readonly rival_reels: List<ReelSize>,
+  pub readonly typed: TypedQuantity?,
   pub readonly reels: Int,
   pub readonly quantity: Int,
 }
-  // The order covers the placements and the spares, in whole reels, with no reel too many.
+  // The order covers the placements and the spares, whatever was typed. It covers that too, in
+  // whole reels, with no reel too many.
   claim @quantity >= @placements + @spares
+  claim if @typed is some(typed) { @quantity >= typed.pieces }
   claim @quantity == @reels * @reel
   claim @quantity - @reel < @placements + @spares
+    or (@typed is some(typed) and @quantity - @reel < typed.pieces)
 
 pub fn lines(builds: [Build], terms: Terms) -> List<Line> {
   claim is_for(result, builds)
@@ -156,12 +166,20 @@ fn Line.new(part: Part, placements: Int, listed: [ReelSize], terms: Terms) -> Li
 
   chosen = terms.spares_for(part)
   spares = max((placements * chosen.percent).ceil_div(100), Int(chosen.at_least))
-  typed = terms.reels.get(part)
-  reel = typed else listed.max() else usual_reel(part)
-  is_disputed = typed is none and listed.any(size => size != reel)
+  typed_reel = terms.reels.get(part)
+  reel = typed_reel else listed.max() else usual_reel(part)
+  is_disputed = typed_reel is none and listed.any(size => size != reel)
   rival_reels: List<ReelSize> = if is_disputed { listed.sorted() } else { [] }
-  reels = (placements + spares).ceil_div(reel)
-  Line { part, placements, spares, reel, rival_reels, reels, quantity: reels * reel }
+  typed = terms.quantities.get(part)
+  needed = placements + spares
+  wanted = if typed is some(agreed) { max(needed, Int(agreed.pieces)) } else { needed }
+  reels = wanted.ceil_div(reel)
+  Line { part, placements, spares, reel, rival_reels, typed, reels, quantity: reels * reel }
+}
+
+// Whether the typed quantity's whole reels would leave the build short, so that more are ordered.
+pub fn Line.is_typed_too_few(self) -> Bool {
+  @typed is some(typed) and Int(typed.pieces).ceil_div(@reel) < @reels
 }
 
 pub fn Line.left_over(self) -> Int { @quantity - @placements - @spares }

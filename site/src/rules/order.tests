@@ -2,7 +2,13 @@ import ./part_reading { Cells }
 import ./verdicts { Conflict, Verdict }
 
 const no_spares = Spares { percent: 0, at_least: 0 }
-const plain = Terms { passive_spares: no_spares, other_spares: no_spares, reels: Map() }
+
+const plain = Terms {
+  passive_spares: no_spares,
+  other_spares: no_spares,
+  reels: Map(),
+  quantities: Map(),
+}
 
 fn resistor(value: Str, package: Str = "0402") -> Part {
   part_reading.read(Cells { value, package }, :resistor).part

@@ -53,13 +53,24 @@ pub fn reel_remark(line: Line) -> Text? {
   "The list gives reels of {line.rival_reels.map(size => size.with_commas()).join(" and ")}."
 }
 
+// Says that a line's quantity was typed, and if that's too few to order.
+pub fn quantity_remark(line: Line) -> Text? {
+  pieces = (try line.typed).pieces.with_commas()
+  if not line.is_typed_too_few() { return "The quantity was typed as {pieces}." }
+  "The typed quantity of {pieces} is too few for the placements and spares, so more are ordered."
+}
+
+fn remarks(line: Line) -> List<Text> {
+  [reel_remark(line), quantity_remark(line)].filter_map(remark => remark)
+}
+
 // `lines` have to be the order for `builds`.
 pub fn order_csv(lines: [Line], builds: [Build]) -> Text {
   used = usage(builds)
   var headings: List<Text> = ["Kind", "Value", "Package", "Ratings", "Part number", "Labels"]
   headings.append(builds.map(build => "Per {build.variant.name} ({build.variant.boards} boards)"))
   headings.append(["Placements", "Spares", "Reel size", "Reels", "Order quantity"])
-  has_remarks = lines.any(line => reel_remark(line) is not none)
+  has_remarks = lines.any(line => not remarks(line).is_empty())
   if has_remarks { headings.push("Remark") }
 
   var out = csv.Writer.for_people(',')
@@ -73,7 +84,7 @@ pub fn order_csv(lines: [Line], builds: [Build]) -> Text {
       out.write_cell("{count}")
     }
 
-    if has_remarks { out.write_cell(reel_remark(line) else "") }
+    if has_remarks { out.write_cell(remarks(line).join(" ")) }
     out.end_row()
   }
 

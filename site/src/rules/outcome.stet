@@ -88,6 +88,7 @@ pub fn Outcome.new(job: Job) -> Outcome {
     passive_spares: job.passive_spares,
     other_spares: job.other_spares,
     reels: job.reels,
+    quantities: job.quantities,
   }
 
   Outcome { list, layout: board, entries, order: order.lines(builds, terms), builds }
