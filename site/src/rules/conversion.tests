@@ -13,9 +13,11 @@ import ./part_reading { Cells }
 import ./parts_list { ReelSize }
 import ./placement
 import ./plain_model {
-  Changed, Clash, Finding, Flaw, Item, Label, Memory, Model, Pads, Row, Wanted, all_labels,
+  Changed, Clash, Family, Finding, Flaw, Item, Label, Memory, Model, Pads, Row, Wanted, all_labels,
 }
+import ./quantities { Quantity, TypedQuantity }
 import ./variants { Boards, Variant }
+import ./parts
 
 type Rows = List<Row> where 1 <= it.size <= 7
 type Flaws = Map<Label, Flaw> where it.size <= 4
@@ -31,6 +33,7 @@ data Board {
   choices: Choices,
   answers: Map<(Label, Model), (Clash, Item?)> = Map(),
   typed_reels: Map<Text, ReelSize> = Map(),
+  typed_quantities: Map<(Family, Text), Quantity> = Map(),
   changed: Map<(Label, Model), Changed> = Map(),
 }
 
@@ -138,9 +141,20 @@ fn Board.order_row(self, item: Item, uses: [(Label, Model)]) -> Text? {
   chosen = if item.family.is_passive { @choices.passives } else { @choices.others }
   spares = max((placements * chosen.percent + 99) / 100, Int(chosen.at_least))
   reel = @reel(item)
-  reels = (placements + spares + reel - 1) / reel
+  var reels = (placements + spares + reel - 1) / reel, remark = @reel_remark(item)
+  if @typed_quantities.get((item.family, item.cells())) is some(typed) {
+    (agreed, shown) = ((typed + reel - 1) / reel, typed.with_commas())
+    if agreed * reel >= placements + spares {
+      reels = agreed
+      remark.add(" The quantity was typed as {shown}.")
+    } else {
+      remark.add(" The typed quantity of {shown} is too few for the placements and spares,")
+      remark.add(" so more are ordered.")
+    }
+  }
+
   figures = "{placements}|{spares}|{reel}|{reels}|{reels * reel}"
-  "{item.family.title}|{item.cells()}|{labels}|{per_board}|{figures}|{@reel_remark(item)}"
+  "{item.family.title}|{item.cells()}|{labels}|{per_board}|{figures}|{remark.trim()}"
 }
 
 // A file's rows below its headings, with a bar between the cells.
@@ -181,7 +195,7 @@ fn expect_same_files(board: Board, done: Outcome) {
   expect rows_of(file).sorted()
     == rows.map(row => if has_remark { Text(row) } else { Text(row.trim_suffix("|")) }).sorted()
   expect file.name.contains("DRAFT")
-    == (has_remark
+    == (rows.any(row => row.contains("The list gives reels"))
       or Model.all.any(model => board.choices.boards(model) > 0 and not board.is_final(model)))
 }
 
@@ -199,6 +213,7 @@ type Step =
   | reopen(issue: u8)
   | change_value(row: u8)
   | type_reel(line: u8, size: ReelSize?)
+  | type_quantity(line: u8, pieces: Quantity?)
 
 type Steps = List<Step> where it.size <= 6
 
@@ -216,6 +231,17 @@ fn settle(edit job: Job, edit board: Board, issue: Issue, variant_ids: [Int], op
   for (label, model) in cases_of(issue, variant_ids) {
     some(:clash(clash)) = board.verdict(label, model) else panic("an open issue has only clashes")
     board.answers[(label, model)] = (clash, clash.options.get(at))
+  }
+}
+
+fn type_quantity(edit job: Job, edit board: Board, part: parts.Part, pieces: Quantity?) {
+  job.set_quantity(part, pieces.map(count => TypedQuantity { pieces: count }))
+  family = Family.all.first_where(each => each.title == part.kind.title) else panic("it's modeled")
+  name = (family, placement.part_cells(part).join("|"))
+  if pieces is some(typed) {
+    board.typed_quantities[name] = typed
+  } else {
+    board.typed_quantities.swap_remove(name)
   }
 }
 
@@ -251,6 +277,9 @@ fn take_step(edit job: Job, edit board: Board, step: Step) {
       } else {
         board.typed_reels.swap_remove(cells)
       }
+    }
+    :type_quantity(pick, pieces) => if not done.order.is_empty() {
+      type_quantity(edit job, edit board, done.order[Int(pick) % done.order.size].part, pieces)
     }
   }
 }
@@ -400,7 +429,7 @@ fn revise(edit job: Job, edit board: Board, first: Board, revision: Revision) {
   }
 
   board.answers.clear()
-  job = Job { ..board.job(), reels: job.reels, changes: job.changes }
+  job = Job { ..board.job(), reels: job.reels, quantities: job.quantities, changes: job.changes }
 }
 
 fn make_move(edit job: Job, edit board: Board, first: Board, move: Move) {
@@ -452,4 +481,34 @@ test "they still agree as positions are changed, kept and taken back, and the so
     expect_same_issues(board, done)
     expect_same_changes(board, done)
   }
+}
+
+// Few steps type a quantity, so here every line starts with one that's close to what it needs.
+test "they still agree as the boards and the parts change under typed quantities" (
+  rows: Rows,
+  choices: Choices,
+  offsets: [i8; 3],
+  later: Choices,
+  moves: Moves,
+) {
+  set_time_limit(120s)
+  first = Board { rows, layout: plain_model.layout_for(rows, Map()), choices }
+  var board = copy first, job = first.job()
+  take_step(edit job, edit board, :settle_all(0))
+  for at, line in Outcome(job).order {
+    pieces = line.placements + line.spares + offsets[at % offsets.size]
+    type_quantity(edit job, edit board, line.part, Quantity.of(pieces))
+  }
+
+  expect_same_files(board, Outcome(job))
+  for move in moves {
+    make_move(edit job, edit board, first, move)
+    job = json.decode<Job>(json.encode(job))
+    expect_same_files(board, Outcome(job))
+  }
+
+  board.choices = later
+  for model in Model.all { job.set_boards(id_of(model), later.boards(model)) }
+  (job.passive_spares, job.other_spares) = (later.passives, later.others)
+  expect_same_files(board, Outcome(job))
 }
