@@ -8,6 +8,7 @@ import ./rules/order { Spares }
 import ./rules/outcome { Outcome }
 import ./rules/parts { Part }
 import ./rules/parts_list { ReelSize }
+import ./rules/quantities
 import ./rules/variants { Boards }
 import ./samples/samples
 
@@ -65,3 +66,8 @@ pub fn set_passive_spares(spares: Spares) { @saved.change(it => it.passive_spare
 pub fn set_other_spares(spares: Spares) { @saved.change(it => it.other_spares = spares) }
 
 pub fn set_reel(part: Part, reel: ReelSize?) { @saved.change(it => it.set_reel(part, reel)) }
+
+pub fn type_quantity(part: Part, field: Str) {
+  typed = quantities.read(field) catch refusal { return toasts.show(refusal.text, kind: :warning) }
+  @saved.change(it => it.set_quantity(part, typed))
+}

@@ -39,7 +39,8 @@
 
 .change { width: 1.75rem; height: 1.75rem; min-height: 0; margin-inline-start: 0.2rem; vertical-align: middle }
 small.apart.apart { color: var(--copper) }
-.reel { width: 5rem; height: 2rem; min-height: 0; border-color: var(--border); text-align: end }
+.reel, .quantity { width: 5rem; height: 2rem; min-height: 0; border-color: var(--border); text-align: end }
+.quantity { width: 6.5rem; margin-block: 0.3rem 0.1rem; padding-inline: 0.3rem }
 
 /* It shows how much of what's bought is placed, spare and left on the reel. */
 .gauge {

@@ -33,6 +33,7 @@ pub view OrderStage() {
   live lines = work.outcome.order
   live rows = rows_of(work.outcome)
   live disputed = @rows.filter(row => row.reel_remark is not none).map(row => row.part)
+  live too_few = @lines.filter(line => line.is_typed_too_few()).map(line => line.part.text())
   live columns = [
     column("part", "Part", sortable: false, cell_class: "wrap", also_shows: ["kind", "labels"]),
     column("placements", "Placements", cell_class: "wrap"),
@@ -43,7 +44,7 @@ pub view OrderStage() {
 
   <StageHeader
     title="One order for all variants"
-    about="Placements plus spares, rounded up to whole reels. A reel size of 1 buys by the piece."
+    about="Placements plus spares, rounded up to whole reels. A reel size of 1 buys by the piece. If you agreed a quantity with a supplier, type it on its line."
   >
     <button
       class="primary"
@@ -61,6 +62,12 @@ pub view OrderStage() {
   if not @disputed.is_empty() {
     <p class="alert warning">
       "This order is a draft until you type a reel size for {@disputed.join("; ")}."
+    </p>
+  }
+  if not @too_few.is_empty() {
+    <p class="alert warning">
+      "The quantity that you typed is too few for {@too_few.join("; ")}. "
+      "More are ordered, to cover the placements and spares."
     </p>
   }
   <Choices/>
@@ -101,10 +108,14 @@ view Cell(row: OrderRow, line: Line, field: Str) {
       </button>
       <small>"{row.kind} "<Labels names={row.labels}/></small>
       <strong class="narrow-only">"Order {line.quantity.with_commas()}"</strong>
+      <div class="narrow-only"><QuantityField line={line}/></div>
       if row.kept_apart is some(why) {
         <small class="apart">"Kept apart from an equal value by its {why}"</small>
       }
       if row.reel_remark is some(remark) { <small class="problem">{remark}</small> }
+      if order_sheet.quantity_remark(line) is some(remark) {
+        <small class="typed" class.problem={line.is_typed_too_few()}>{remark}</small>
+      }
     }
     "placements" => {
       "{line.placements.with_commas()}"<small>{row.working}</small>
@@ -132,8 +143,21 @@ view Cell(row: OrderRow, line: Line, field: Str) {
         <span class="spare" style.flex-grow={line.spares}></span>
         <span style.flex-grow={line.left_over()}></span>
       </span>
+      <div class="wide-only"><QuantityField line={line}/></div>
     }
   }
+}
+
+// It's blank until something is typed, so that even the page's own quantity can be agreed.
+view QuantityField(line: Line) {
+  <input
+    class="quantity"
+    inputmode="numeric"
+    aria-label="Agreed quantity of {line.part.text()}"
+    placeholder="Agreed qty"
+    value={line.typed?.text() else ""}
+    on.change={work.type_quantity(line.part, value)}
+  />
 }
 
 view Choices() {

@@ -1,5 +1,7 @@
 import test_tabs { BrowserTab, css, open_tab }
-import ./helpers { csv_rows, go_to, open_with, table_rows }
+import ./helpers {
+  csv_rows, go_to, make_change, open_saved, open_two_models, open_with, table_rows,
+}
 
 with test_tabs
 
@@ -118,4 +120,138 @@ test "a line with two reel sizes names them, and the order is a draft until eith
 
   enter(tab, "Reel size of 10 kΩ · 0402", "")
   expect tab.is_visible(notice)
+}
+
+// What follows is about typed quantities.
+
+const usual_list = "Ref,Value,Package\nR1-R2,10k,0402\nU1,NE555,SOIC-8"
+const resistor_field = "Agreed quantity of 10 kΩ · 0402"
+const timer_field = "Agreed quantity of NE555 · SOIC-8"
+
+fn open_order_of(list: Str) -> BrowserTab {
+  tab = open_two_models(list)
+  go_to(tab, "Order")
+  tab
+}
+
+test "a typed quantity is followed by its line, the totals and the file, until it's cleared" {
+  tab = open_order_of(usual_list)
+  tab.click("Download order")
+  enter(tab, timer_field, "250")
+  expect table_rows(tab) == [
+    "10 kΩ · 0402 Resistor R1, R2 | 400 2×100 + 2×100 | 50 |  | 10,000 1 reel",
+    "NE555 · SOIC-8 IC U1 The quantity was typed as 250. | 200 1×100 + 1×100 | 2 |  | 250 by the piece",
+  ]
+  expect tab.texts(css(".totals dd")) == ["200", "600", "52", "9,598", "10,250"]
+  tab.click("Download order")
+  enter(tab, timer_field, "")
+  expect quantities(tab) == ["10,000", "202"] and tab.count(css("td .typed")) == 0
+  tab.click("Download order")
+
+  [at_first, typed, cleared] = tab.downloads() else panic("there are three files")
+  expect typed.name == "order.csv" and cleared.body == at_first.body
+  expect csv_rows(typed.text()).map(row => Text(row.cut_last('|').1 else ""))
+    == ["Remark", "", "The quantity was typed as 250."]
+}
+
+test "its field shows what was typed, and its line the whole reels" {
+  written = each("25,000", "25000")
+  tab = open_order_of(usual_list)
+  enter(tab, resistor_field, written)
+  expect table_rows(tab)[0].ends_with("| 30,000 3 reels") and tab.value(resistor_field) == written
+  enter(tab, "Reel size of 10 kΩ · 0402", "5000")
+  expect table_rows(tab)[0].ends_with("| 25,000 5 reels")
+  enter(tab, "Reel size of 10 kΩ · 0402", "4000")
+  expect table_rows(tab)[0].ends_with("| 28,000 7 reels") and tab.value(resistor_field) == written
+}
+
+fn expect_250_timers(tab: BrowserTab) {
+  go_to(tab, "Order")
+  expect table_rows(tab)[1].ends_with("| 220 1×100 + 1×120 | 3 |  | 250 by the piece")
+  expect tab.value(timer_field) == "250"
+}
+
+test "it outlasts more boards, a respelled row, a reload, and Save and Open" {
+  tab = open_order_of(usual_list)
+  enter(tab, timer_field, "250")
+  enter(tab, "Boards of Pro", "120")
+  expect_250_timers(tab)
+  go_to(tab, "Paste")
+  tab.type("Parts list text", "")
+  tab.paste("Parts list text", usual_list.replace("U1,NE555,SOIC-8", "U1,ne555,SOIC8"))
+  expect_250_timers(tab)
+  tab.reload()
+  expect_250_timers(tab)
+  tab.click("Save")
+  other = open_tab("/", browser: "colleague")
+  open_saved(other, tab.downloads()[0].body)
+  expect_250_timers(other)
+}
+
+test "what isn't a quantity is refused with a reason, and the line stays as it was" {
+  (range, whole) = (
+    "A quantity is from 1 to 100,000,000.",
+    "A quantity is a whole number, written as 25000 or 25,000.",
+  )
+  (written, why) =
+    each(("0", range), ("-300", range), ("300.5", whole), ("lots", whole), ("100000001", range))
+  tab = open_order_of(usual_list)
+  enter(tab, timer_field, "250")
+  enter(tab, timer_field, written)
+  expect tab.has_text(css(".toast"), why)
+  expect quantities(tab) == ["10,000", "250"] and tab.value(timer_field) == "250"
+}
+
+test "a line whose part is changed has a blank field" {
+  tab = open_order_of(usual_list)
+  enter(tab, resistor_field, "20000")
+  tab.click("Change 10 kΩ · 0402")
+  make_change(tab, [("New part number", "RC0402FR-0710KL")])
+  expect quantities(tab) == ["10,000", "202"]
+  expect tab.value("{resistor_field} · RC0402FR-0710KL") == ""
+}
+
+test "a line with two reel sizes and a typed quantity has both remarks, and is still a draft" {
+  tab = open_order_of("Ref,Value,Package,Reel\nR1,10k,0402,5000\nR2,10k,0402,15000")
+  enter(tab, resistor_field, "20000")
+  expect tab.texts(css("td .problem, td .typed"))
+    == ["The list gives reels of 5,000 and 15,000.", "The quantity was typed as 20,000."]
+  expect tab.texts(css(".alert"))
+    == ["This order is a draft until you type a reel size for 10 kΩ · 0402."]
+  expect quantities(tab) == ["30,000"] and tab.value("Reel size of 10 kΩ · 0402") == ""
+  enter(tab, "Reel size of 10 kΩ · 0402", "5000")
+  expect quantities(tab) == ["20,000"] and tab.count(css(".alert")) == 0
+}
+
+test "the page warns while a typed quantity is too few, and orders enough" {
+  tab = open_order_of(usual_list)
+  enter(tab, timer_field, "250")
+  enter(tab, "Boards of Pro", "200")
+  expect quantities(tab) == ["10,000", "303"] and tab.value(timer_field) == "250"
+  expect tab.texts(css(".alert, td .problem")) == [
+    "The quantity that you typed is too few for NE555 · SOIC-8. More are ordered, to cover the placements and spares.",
+    "The typed quantity of 250 is too few for the placements and spares, so more are ordered.",
+  ]
+  enter(tab, "Boards of Pro", "100")
+  expect quantities(tab) == ["10,000", "250"] and tab.count(css(".alert, td .problem")) == 0
+}
+
+test "two tabs each keep the quantity that the other types" {
+  tab = open_order_of(usual_list)
+  other = open_tab("/")
+  go_to(other, "Order")
+  tab.type(timer_field, "250")
+  enter(other, resistor_field, "20000")
+  tab.press("enter")
+  expect quantities(tab) == ["20,000", "250"] and quantities(other) == ["20,000", "250"]
+}
+
+test "on a phone the field is in sight, and holds the largest quantity" {
+  tab = open_order_of(usual_list)
+  tab.resize(360, 740)
+  field = tab.bounding_box(timer_field)
+  expect field.x >= 0.0 and field.x + field.width <= 360.0
+  enter(tab, timer_field, "100,000,000")
+  expect tab.texts(css("td strong")) == ["Order 10,000", "Order 100,000,000"]
+  expect not tab.overflows_horizontally(timer_field) and not tab.overflows_horizontally(css("html"))
 }
