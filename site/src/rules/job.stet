@@ -9,9 +9,9 @@ import ./quantities { TypedQuantity }
 import ./variants { Variant }
 import ./verdicts
 
-// `reels` and `quantities` have what was typed into the order, even for a part that now has no line.
-// `not_about_fitting` has the headings, in small letters, whose ticks were answered to be about
-// something else.
+// `reels` and `quantities` have what was typed into the order, even for a part that now has no
+// line. `not_about_fitting` has the headings, in small letters, whose ticks were answered to be
+// about something else.
 pub data Job {
   name: Text = "",
   parts_text: Text = "",
@@ -132,6 +132,12 @@ pub fn Job.set_reel(edit self, part: Part, reel: ReelSize?) {
 
 // With none, the part goes back to the quantity that's worked out for it.
 pub fn Job.set_quantity(edit self, part: Part, quantity: TypedQuantity?) {
+  claim every each: Part {
+    @quantities.get(each) == if each == part { quantity } else { (old @quantities).get(each) }
+  }
+
+  claim identical(self, Job { ..old self, quantities: @quantities })
+
   if quantity is some(typed) { @quantities[part] = typed } else { @quantities.swap_remove(part) }
 }
 

@@ -54,9 +54,16 @@ pub fn lines(builds: [Build], terms: Terms) -> List<Line> {
     has_spares(line, terms.spares_for(line.part)) and has_reel(line, builds, terms)
   }
 
+  // It has the quantity that was typed for its own part, and no other's.
+  claim every line in result { line.typed == terms.quantities.get(line.part) }
+
+  // No typed quantity has a say in which lines there are, or in their reel sizes.
+  claim result.map(line => line.part) == sorted_parts(count_placements(builds))
+  claim every line in result { has_own_reel(line, builds, terms) }
+
   totals = count_placements(builds)
   listed = reel_sizes.listed(builds)
-  sorted = totals.keys().sorted_by(part => part.sort_key())
+  sorted = sorted_parts(totals)
   var order = List<Line>()
   for at, part in sorted {
     invariant order.size == at and every i in 0..at {
@@ -67,10 +74,17 @@ pub fn lines(builds: [Build], terms: Terms) -> List<Line> {
       has_spares(line, terms.spares_for(line.part)) and has_reel(line, builds, terms)
     }
 
+    invariant every line in order { line.typed == terms.quantities.get(line.part) }
+    invariant every line in order { has_own_reel(line, builds, terms) }
+
     order.push(Line(part, totals[part], listed.get(part) else [], terms))
   }
 
   order
+}
+
+fn sorted_parts(totals: Map<Part, Int>) -> List<Part> {
+  totals.keys().sorted_by(part => part.sort_key())
 }
 
 // A typed size settles it. Otherwise a line uses the largest that its rows give, and names them all
@@ -113,6 +127,32 @@ spec fn placements_of(part: Part, builds: [Build]) -> Int {
     build => build.variant.boards
       * build.positions.count(position => position.verdict == :fitted(part))
   )
+}
+
+pub proof fn typing_touches_only_its_line(
+  builds: [Build],
+  terms: Terms,
+  typed: Map<Part, TypedQuantity>,
+) {
+  claim if lines(builds, terms) returns before
+      and lines(builds, Terms { ..terms, quantities: typed }) returns after {
+    before.size == after.size
+      and every at in 0..before.size { differs_only_by_typing(before[at], after[at]) }
+  }
+}
+
+spec fn has_own_reel(line: Line, builds: [Build], terms: Terms) -> Bool {
+  listed = reel_sizes.listed(builds).get(line.part) else []
+  (line.reel, line.rival_reels) == choose_reel(line.part, listed, terms.reels.get(line.part))
+}
+
+pub spec fn differs_only_by_typing(one: Line, other: Line) -> Bool {
+  one.part == other.part
+    and one.placements == other.placements
+    and one.spares == other.spares
+    and one.reel == other.reel
+    and one.rival_reels == other.rival_reels
+    and (if one.typed == other.typed { one == other })
 }
 
 // Enough spares, and not one more than that.
@@ -163,13 +203,11 @@ fn Line.new(part: Part, placements: Int, listed: [ReelSize], terms: Terms) -> Li
   require placements > 0
   claim result.part == part and result.placements == placements
   claim has_spares(result, terms.spares_for(part))
+  claim result.typed == terms.quantities.get(part)
 
   chosen = terms.spares_for(part)
   spares = max((placements * chosen.percent).ceil_div(100), Int(chosen.at_least))
-  typed_reel = terms.reels.get(part)
-  reel = typed_reel else listed.max() else usual_reel(part)
-  is_disputed = typed_reel is none and listed.any(size => size != reel)
-  rival_reels: List<ReelSize> = if is_disputed { listed.sorted() } else { [] }
+  (reel, rival_reels) = choose_reel(part, listed, terms.reels.get(part))
   typed = terms.quantities.get(part)
   needed = placements + spares
   wanted = if typed is some(agreed) { max(needed, Int(agreed.pieces)) } else { needed }
@@ -177,8 +215,19 @@ fn Line.new(part: Part, placements: Int, listed: [ReelSize], terms: Terms) -> Li
   Line { part, placements, spares, reel, rival_reels, typed, reels, quantity: reels * reel }
 }
 
+// A line's reel size, and its rivals.
+fn choose_reel(part: Part, listed: [ReelSize], typed: ReelSize?) -> (ReelSize, List<ReelSize>) {
+  reel = typed else listed.max() else usual_reel(part)
+  is_disputed = typed is none and listed.any(size => size != reel)
+  rival_reels: List<ReelSize> = if is_disputed { listed.sorted() } else { [] }
+  (reel, rival_reels)
+}
+
 // Whether the typed quantity's whole reels would leave the build short, so that more are ordered.
 pub fn Line.is_typed_too_few(self) -> Bool {
+  // Either the line has the fewest reels that hold what was typed, or it says that it hasn't.
+  claim result == (@typed is some(typed) and @quantity - @reel >= typed.pieces)
+
   @typed is some(typed) and Int(typed.pieces).ceil_div(@reel) < @reels
 }
 

@@ -7,6 +7,7 @@ import ./order { Build, Line, Terms }
 import ./parts { Part }
 import ./parts_list { PartsList, ReelSize }
 import ./positions { Decision, Position }
+import ./quantities { TypedQuantity }
 import ./reel_sizes
 import ./requests { Entry }
 import ./variants { Variant }
@@ -68,7 +69,10 @@ pub fn Outcome.new(job: Job) -> Outcome {
       and (if job.reels.get(line.part) is some(typed) { line.reel == typed })
   }
 
-  // Where none is typed, a final order is in the very reels that each of a line's rows gives.
+  // A line has the quantity that was typed for its own part, and no other's.
+  claim every line in result.order { line.typed == job.quantities.get(line.part) }
+
+  // Where no size is typed, a final order is in the very reels that each of a line's rows gives.
   claim every line in result.order {
     every size: ReelSize {
       if result.is_order_settled()
@@ -84,14 +88,36 @@ pub fn Outcome.new(job: Job) -> Outcome {
   entries = list.rows.map(row => Entry(row, job.variants))
   objections = agreement.objections(board.spots, entries, job.variants)
   builds = job.variants.map(variant => build(variant, entries, board, objections, job))
-  terms = Terms {
+  Outcome { list, layout: board, entries, order: order.lines(builds, terms_of(job)), builds }
+}
+
+fn terms_of(job: Job) -> Terms {
+  Terms {
     passive_spares: job.passive_spares,
     other_spares: job.other_spares,
     reels: job.reels,
     quantities: job.quantities,
   }
+}
 
-  Outcome { list, layout: board, entries, order: order.lines(builds, terms), builds }
+// Whatever quantities are typed, the builds are the same, and so are the placement lists and
+// machine files that are made from them. A line changes only with its own part's, and then only in
+// its reels and its quantity.
+pub proof fn typing_touches_only_its_line(job: Job, typed: Map<Part, TypedQuantity>) {
+  claim if Outcome(job) returns before and Outcome(Job { ..job, quantities: typed }) returns after {
+    after.list == before.list and after.layout == before.layout and after.builds == before.builds
+  }
+
+  claim if Outcome(job) returns before and Outcome(Job { ..job, quantities: typed }) returns after {
+    after.order.size == before.order.size and every at in 0..before.order.size {
+      order.differs_only_by_typing(before.order[at], after.order[at])
+    }
+  }
+
+  if Outcome(job) returns before and Outcome(Job { ..job, quantities: typed }) returns after {
+    prove identical(after.builds, before.builds)
+    order.typing_touches_only_its_line(before.builds, terms_of(job), typed)
+  }
 }
 
 spec fn is_reconciled(made: Build, entries: [Entry], board: Layout, job: Job) -> Bool {
