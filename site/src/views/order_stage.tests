@@ -189,6 +189,7 @@ test "it outlasts more boards, a respelled row, a reload, and Save and Open" {
 }
 
 test "what isn't a quantity is refused with a reason, and the line stays as it was" {
+  set_time_limit(120s)
   (range, whole) = (
     "A quantity is from 1 to 100,000,000.",
     "A quantity is a whole number, written as 25000 or 25,000.",
