@@ -11,9 +11,10 @@ wrong in the order's sums or in typed quantities.
 
 ### Bugs, worst first
 
-Each was seen in Chromium, in the downloaded files, and **each time those were final and nothing was
-left to settle**. The variants are Basic and Pro, with 100 boards of each and the usual spares. The
-positions are `Ref,X,Y` with each label once, unless others are given.
+**Each time the files were final, and nothing was left to settle.** I saw each bug in Chromium, in
+the downloaded files, and ran some of its other wordings only through the rules. The variants are
+Basic and Pro, with 100 boards of each and the usual spares. The positions are `Ref,X,Y` with each
+label once, unless others are given.
 
 **1. A value in a note loses whatever is before its comma or its leading point.**
 
