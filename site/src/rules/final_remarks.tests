@@ -49,3 +49,79 @@ test "but a plain note is followed" {
   )
   expect noted(note) == states
 }
+
+// What follows puts a remark beside an instruction, in the ways that people do.
+
+// The instruction goes in place of the star, and the remark in place of the hash.
+table Joint | text: Str {
+  comma     | "*, #"
+  semicolon | "*; #"
+  sentence  | "*. #."
+  wide      | "*，#"
+  leading   | "#; *"
+  listed    | "#、*"
+  among     | "near U1; *; ECO-7; #"
+}
+
+// What the remark mentions goes in place of the hash.
+table Remark | text: Str {
+  kept       | "but keep #"
+  explained  | "# (LED driver)"
+  listed     | "# and C5"
+  described  | "I2C pull-ups #"
+  dotted     | "see ref.#"
+  chinese    | "上拉電阻#保留"
+}
+
+fn Joint.of(self, instruction: Str, remark: Text) -> Text {
+  @text.replace("*", instruction).replace("#", remark)
+}
+
+fn Remark.about(self, mention: Str) -> Text { @text.replace("#", mention) }
+
+test "no variant is final if a remark beside an instruction names one of the row's labels" {
+  (joint, remark) = (each(Joint.all), each(Remark.all))
+  for label in ["R3", "r3", "Ｒ３", "R3-R4", "R3~R6", "R0-R9", "R0 to R9"] {
+    for instruction in ["omit on basic", "pro only", "22k on pro", "DNP", "Basic: omit R3"] {
+      note = joint.of(instruction, remark.about(label))
+      expect (note, noted(note)) == (note, "cccc cccc")
+    }
+  }
+
+  note = joint.of("Basic: omit R2", remark.about("3"))
+  expect (note, noted(note)) == (note, "cccc cccc")
+}
+
+test "nor if it has one of the variants for short" {
+  (joint, remark) = (each(Joint.all), each(Remark.all))
+  (named, other, short) = each(
+    ("Model 2", "Model 3", "3"),
+    ("V2", "V3", "3"),
+    ("V1.0", "V1.1", "1.1"),
+    ("Model A", "Model B", "B"),
+    ("Pro (EU)", "Pro (US)", "US"),
+    ("Pro", "Pro Max", "max"),
+    ("Pro model", "Basic model", "basic"),
+    ("豪華版", "標準版", "標準"),
+    ("Basic", "Pro", "pro"),
+  )
+  note = joint.of("omit on {named}", remark.about(short))
+  expect (note, noted(note, names: [named, other])) == (note, "cccc cccc")
+}
+
+test "a remark that names neither changes nothing" {
+  (joint, remark) = (each(Joint.all), each(Remark.all))
+  for instruction in ["omit on V1", "V2: use 22k", "DNP", "V1: omit R3"] {
+    for mention in ["R13", "R5-R8", "C3", "pin 7", "1%", "3.3V", "2 V", "1/4W"] {
+      note = joint.of(instruction, remark.about(mention))
+      expect (note, noted(note, names: ["V1", "V2"]))
+        == (note, noted(instruction, names: ["V1", "V2"]))
+    }
+  }
+}
+
+test "a tick counts as an instruction just where it leaves the row off" {
+  note = each(Remark.all).about("R3")
+  expect noted(note, ticks: "N|Y") == "cccc cccc"
+  expect noted(note, ticks: each("Y|Y", "")) == "ffff ffff"
+}
