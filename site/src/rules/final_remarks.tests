@@ -112,13 +112,15 @@ test "nor if it has one of the variants for short" {
 test "a remark that names neither changes nothing" {
   (joint, remark) = (each(Joint.all), each(Remark.all))
   for instruction in ["omit on V1", "V2: use 22k", "DNP", "V1: omit R3"] {
-    for mention in ["R13", "R5-R8", "C3", "pin 7", "1%", "3.3V", "2 V", "1/4W"] {
+    for mention in ["R13", "R5-R8", "C3", "pin 7", "1%", "3.3V", "2 V"] {
       note = joint.of(instruction, remark.about(mention))
       expect (note, noted(note, names: ["V1", "V2"]))
         == (note, noted(instruction, names: ["V1", "V2"]))
     }
   }
 }
+
+expect noted("1/4W; omit R3 on basic") == "ffef ffff"
 
 test "a tick counts as an instruction just where it leaves the row off" {
   note = each(Remark.all).about("R3")

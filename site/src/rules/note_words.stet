@@ -161,6 +161,12 @@ fn next_word(rest: Str, names: [Word], row_labels: [Text]) -> Word {
     return Word { text: range, meaning: :label, labels: named.labels }
   }
 
+  // Any other range with some of the row's labels stays in one piece, so that they can be found.
+  if range.has('-')
+      and labels.expand(range.replace(".", " ")).labels.any(label => row_labels.has(label)) {
+    return Word { text: range, meaning: :unknown }
+  }
+
   text = run_of(rest, ".μΩ")
   if text == "" { return Word { text: rest.first_chars(1), meaning: :unknown } }
 

@@ -27,13 +27,11 @@ const fit_words: List<Text> = ["fit", "fitted", "populate", "populated", "stuff"
 const other_denials: List<Text> = ["change", "all", "改", "改用"]
 
 pub fn read(text: Str, variants: [Variant], row_labels: [Text]) -> Note {
-  var note = Note {}
   words = note_words.split(text, variants, row_labels)
-  for clause in clauses(words) {
-    if not is_about_fitting(clause) { continue }
-    if instruction(clause) is some(understood) {
-      note.instructions.push(understood)
-    } else if clause.any(word => word.meaning == :unknown) {
+  found = parted_words(words)
+  var note = Note { instructions: found.instructions }
+  for clause in found.unclear {
+    if clause.any(word => word.meaning == :unknown) {
       note.unclear.push(
         "The note “{text}” isn't clear: {unknown_words(clause)} isn't one of the variants named in Paste."
       )
@@ -42,7 +40,7 @@ pub fn read(text: Str, variants: [Variant], row_labels: [Text]) -> Note {
     }
   }
 
-  if not note.instructions.is_empty() and has_loose_piece(words) {
+  if not note.instructions.is_empty() and has_loose_piece(words, row_labels) {
     note.unclear.push("The punctuation in “{text}” leaves unclear what goes with what.")
   }
 
@@ -76,17 +74,30 @@ pub fn marks_for_all(text: Str, variants: [Variant], row_labels: [Text]) -> List
     .map(word => marks.usual(word.text))
 }
 
-// Whether a text names one of the row's labels outside any instruction to fit or omit.
-pub fn singles_out(text: Str, variants: [Variant], row_labels: [Text]) -> Bool {
-  remarks = clauses(note_words.split(text, variants, row_labels))
-    .filter(clause => instruction(clause) is none)
-    .flat_map(clause => clause.filter(word => word.meaning != :variant))
+// A note's clauses, by what becomes of them.
+pub data Parted {
+  instructions: List<Instruction> = [],
+  unclear: List<List<Word>> = [],
+  remarks: List<List<Word>> = [],
+}
 
-  if has_any(remarks, [:label]) { return true }
+pub fn parted(text: Str, variants: [Variant], row_labels: [Text]) -> Parted {
+  parted_words(note_words.split(text, variants, row_labels))
+}
 
-  // In "D1-red", "D1.red" and "LED_A red", the label is among the words that aren't known.
-  spaced = " {remarks.map(word => word.text).join(" ").replace(".", " ").upper_ascii()} "
-  row_labels.any(label => spaced.contains(" {label.replace("_", " _ ")} "))
+fn parted_words(words: [Word]) -> Parted {
+  var found = Parted {}
+  for clause in clauses(words) {
+    if not is_about_fitting(clause) {
+      found.remarks.push(clause)
+    } else if instruction(clause) is some(understood) {
+      found.instructions.push(understood)
+    } else {
+      found.unclear.push(clause)
+    }
+  }
+
+  found
 }
 
 // "10k pull-up" is a remark, but "use 22k" is an instruction.
@@ -110,7 +121,7 @@ fn is_just(clause: [Word], meanings: [Meaning]) -> Bool {
 }
 
 // Whether a clause may be the rest of another, which would mean something else without it.
-fn has_loose_piece(words: [Word]) -> Bool {
+fn has_loose_piece(words: [Word], row_labels: [Text]) -> Bool {
   // "R3-R4, omit on basic" and "R3 DNP. Pro only"
   if has_any(words, [:label])
       and (clauses(words).any(may_be_labels) or may_narrow_omit(words, :only)) {
@@ -124,7 +135,21 @@ fn has_loose_piece(words: [Word]) -> Bool {
   words.split_where(word => word.meaning == :stop).any(sentence => {
     may_narrow_omit(sentence, :only)
       or (has_piece(sentence, :value, [:value]) and has_any(sentence, [:only, :fit]))
+      or has_loose_heading(sentence, row_labels)
   })
+}
+
+// What a sentence begins with may go for all of it, as in "Basic: R2 DNP, R3 DNP".
+fn has_loose_heading(sentence: [Word], row_labels: [Text]) -> Bool {
+  instructions = parted_words(sentence).instructions
+  first = instructions.first() else return false
+  later = instructions[1..]
+  match sentence.first_where(word => word.meaning is not :filler | :model)?.meaning {
+    some(:variant) => later.any(each => each.variant_ids.is_empty())
+    some(:label) =>
+      later.any(each => each.labels.is_empty()) and not row_labels.all(label => first.is_for(label))
+    else => false
+  }
 }
 
 fn may_narrow_omit(words: [Word], verb: Meaning) -> Bool {

@@ -5,6 +5,7 @@ import ./list_columns { Role }
 import ./notes
 import ./part_reading { Cells }
 import ./parts
+import ./remarks
 import ./sheet { Column, Sheet, Snag }
 import ./ticks
 import ./variants { Variant }
@@ -124,7 +125,8 @@ fn Reader.row(self, written: sheet.Row, row_labels: List<Text>) -> Row {
   }
 
   quantity = @cell(written, :quantity)
-  note = @note(written, row_labels.size)
+  pieces = @note_pieces(written, row_labels.size)
+  note = pieces.map(piece => piece.text).join("; ")
   var doubts = List<Text>()
   if is_miscounted(quantity, row_labels.size) {
     doubts.push(
@@ -157,6 +159,12 @@ fn Reader.row(self, written: sheet.Row, row_labels: List<Text>) -> Row {
     unclear.push("A cell says to omit it, and the note may make an exception.")
   }
 
+  // A tick for "yes" asks for nothing that a remark could limit.
+  said = pieces.filter(piece => not piece.is_ticked_yes).map(piece => piece.text).join("; ")
+  if remarks.passed_over(said, @variants, row_labels) is some(mention) {
+    unclear.push("The note “{note}” may say more about {mention} than can be followed.")
+  }
+
   Row {
     line: written.line,
     labels_cell: @cell(written, :labels),
@@ -174,7 +182,7 @@ fn Reader.row(self, written: sheet.Row, row_labels: List<Text>) -> Row {
 fn Reader.may_rate_apart(self, cells: Cells, note: Str, row_labels: [Text]) -> Bool {
   row_labels.size > 1
     and note != ""
-    and notes.singles_out(note, @variants, row_labels)
+    and remarks.singles_out(note, @variants, row_labels)
     and Set.of(row_labels.map(parts.kind_of))
       .keys()
       .any(kind => part_reading.read(cells, kind, note: note, variants: @variants).is_rated_by_note)
@@ -250,21 +258,26 @@ pub fn is_miscounted(quantity: Str, label_count: Size) -> Bool {
   quantity != "" and quantity.to_float() != F64(label_count)
 }
 
+data NotePiece { text: Text, is_ticked_yes: Bool }
+
 // Everything that the row says about where it's fitted, whichever column that's in.
-fn Reader.note(self, row: sheet.Row, label_count: Size) -> Text {
-  var pieces = List<Text>()
+fn Reader.note_pieces(self, row: sheet.Row, label_count: Size) -> List<NotePiece> {
+  var pieces = List<NotePiece>()
   for at, role in @roles {
     cell = row.cell(at)
     tick = if cell == "" { @blanks[at] } else { ticks.read_for_row(cell, label_count) }
-    pieces.push(match role {
+    text: Text = match role {
       :note => cell
       :variant(name) => ticks.note_for_variant(name, tick, cell)
       :fitted => ticks.note_for_fitted(tick, cell)
       :not_fitted => ticks.note_for_not_fitted(cell)
       :description | :unused if notes.may_be_note(cell, @variants) => cell
       else => ""
-    })
+    }
+
+    is_ticked_yes = role is :variant(_) and tick == :yes
+    if text != "" { pieces.push(NotePiece { text, is_ticked_yes }) }
   }
 
-  pieces.filter(piece => piece != "").join("; ")
+  pieces
 }

@@ -1,0 +1,100 @@
+// A remark is a clause that has no word about fitting, so it isn't followed. Beside an instruction
+// it may still be the rest of that, as in "omit on basic, but keep R3".
+import ./amounts
+import ./labels
+import ./note_words { Word }
+import ./notes
+import ./variants { Variant }
+
+const number_bytes = ascii_set("0123456789.")
+
+// What a note's remarks mention that its instructions may be about too.
+pub fn passed_over(note: Str, variants: [Variant], row_labels: [Text]) -> Text? {
+  parted = notes.parted(note, variants, row_labels)
+  if parted.instructions.is_empty() or parted.remarks.is_empty() { return none }
+  words = parted.remarks.flatten()
+  if own_label_in(words, row_labels) is some(label) { return label }
+
+  spaced = " {parted.remarks.flat_map(without_measures).join(" ")} "
+  short_names(parted.instructions, variants, row_labels)
+    .first_where(((_, short)) => short != "" and spaced.contains(" {short} "))?.0
+}
+
+// Whether a text names one of the row's labels outside any instruction to fit or omit.
+pub fn singles_out(text: Str, variants: [Variant], row_labels: [Text]) -> Bool {
+  parted = notes.parted(text, variants, row_labels)
+  own_label_in((parted.remarks + parted.unclear).flatten(), row_labels) is not none
+}
+
+fn own_label_in(words: [Word], row_labels: [Text]) -> Text? {
+  if words.first_where(word => word.meaning == :label) is some(word) { return word.labels[0] }
+
+  // In "D1-red", "D1.red" and "LED_A red", the label is among the words that aren't known. So it is
+  // in a range that goes beyond the row.
+  others = words.filter(word => word.meaning != :variant and word.text.to_int() is none)
+  spaced = " {others.map(word => word.text).join(" ").replace(".", " ").upper_ascii()} "
+  in_ranges = Set.of(labels.expand(spaced).labels)
+  apart = spaced.replace("-", " ")
+  row_labels.first_where(
+    label => in_ranges.has(label) or apart.contains(" {label.replace("_", " _ ")} ")
+  )
+}
+
+// Each label and variant, with a way to write it for short beside those that are named.
+fn short_names(
+  instructions: [notes.Instruction],
+  variants: [Variant],
+  row_labels: [Text],
+) -> List<(Text, Text)> {
+  var found = variants.map(variant => (variant.name, own_words(variant.word(), "")))
+  for instruction in instructions {
+    if instruction.labels.first() is some(named) {
+      found.append(row_labels.filter_map(label => (label, try own_number(label, named))))
+    }
+
+    for named in variants.filter(variant => instruction.variant_ids.has(variant.id)) {
+      found.append(variants.map(variant => {
+        (name, beside) = (variant.word(), named.word())
+        (variant.name, own_number(name, beside) else own_words(name, beside))
+      }))
+    }
+  }
+
+  found
+}
+
+// Beside R2, R3 may be just 3.
+fn own_number(name: Str, beside: Str) -> Text? {
+  stem = name.trim_end_chars(number_bytes)
+  if name == beside or stem != beside.trim_end_chars(number_bytes) { return none }
+  name.trim_prefix(stem)
+}
+
+// Beside "Model A", "Model B" may be just B, and 標準版 may be 標準 anywhere.
+fn own_words(name: Str, beside: Str) -> Text {
+  var words = note_words.split(name, [], [])
+  if words.last()?.meaning == :model { _ = words.pop() }
+  shared = note_words.split(beside, [], []).map(word => word.text)
+  words.filter(word => not shared.has(word.text)).map(word => word.text.upper_ascii()).join(" ")
+}
+
+// A remark's words in capitals, without the number that begins a rating such as 1% or 1/4W.
+fn without_measures(remark: [Word]) -> List<Text> {
+  words = remark.flat_map(word => parted_at_stops(word.text.upper_ascii()))
+  var kept = List<Text>()
+  for at, word in words {
+    next = words.get(at + 1) else ""
+    is_measure = word.to_float() is not none
+      and ["", "/"].any(gap => amounts.read_rating("{word}{gap}{next}") is not none)
+    if not is_measure { kept.push(word) }
+  }
+
+  kept
+}
+
+// A point is a number's own in "1.1", but the first one in "rev.1.1" isn't.
+fn parted_at_stops(word: Str) -> List<Text> {
+  pieces = word.split('.').list().map(piece => Text(piece))
+  at = pieces.find_where(piece => piece.get(0)?.is_digit() == true) else return pieces
+  pieces[..at].list() + [pieces[at..].join(".")]
+}
