@@ -43,3 +43,44 @@ test "but a remark may have the row's own value, or one of another kind" {
   )
   expect side_by_side(with_rows("R1|10k|0402|{note}")) == ["R1: {parts}"]
 }
+
+// What follows builds a value from pieces, and writes it into a note.
+
+// The value goes in place of the star.
+const wordings: List<Text> = [
+  "* on pro",
+  "Pro:*",
+  "pro: use *.",
+  "Pro改用*。",
+  "fit on basic,* on pro",
+  "near U1; * on pro",
+]
+
+// The value on Pro, which is none for a conflict.
+fn on_pro(row: Str) -> Text? { with_rows(row).builds[1].positions[0].part()?.name() }
+
+test "a value means in a note just what it does in the Value column" {
+  (label, own, unit) = each(("R1", "1", "k"), ("R1", "1", "Ω"), ("C1", "1p", "uF"))
+  wording = each(wordings)
+  for number in [
+    "47", "4.7", "4,7", ".47", "0.47", "0,047", "2,200", "1,000", "1,000,000", "2,200.5", "４，７",
+  ] {
+    note = wording.replace("*", "{number}{unit}")
+    meant = on_pro("{label}|{number}{unit}|0402|") else panic("the Value column reads it")
+    expect (note, on_pro("{label}|{own}|0402|{note}")) == (note, some(meant))
+  }
+}
+
+test "whatever stands inside a value, no piece of it is ordered for the whole" {
+  (wording, mark) =
+    (each(wordings), each(",", ".", ", ", ". ", " ", "、", "。", "'", "/", "-", ".."))
+  for before in ["2", "1000", "1,2", "1.2", "4k"] {
+    for after in ["7k", "200k", "2,200k"] {
+      note = wording.replace("*", "{before}{mark}{after}")
+      if on_pro("R1|1|0402|{note}") is some(found) {
+        expect (note, some(found)) == (note, on_pro("R1|{before}{mark}{after}|0402|"))
+        expect (note, found == (on_pro("R1|{after}|0402|") else "")) == (note, false)
+      }
+    }
+  }
+}
