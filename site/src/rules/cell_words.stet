@@ -66,6 +66,16 @@ pub fn words_of(cell: Str, keeps_underscores: Bool = false) -> List<Text> {
   words
 }
 
+// A text up to the first mark that would part two words of a cell.
+pub fn before_gap(text: Str) -> Str {
+  chars = text.char_list()
+  for at in 0..chars.size {
+    if is_gap(chars, at) { return text.first_chars(at) }
+  }
+
+  text
+}
+
 fn is_gap(chars: [Char], at: Size) -> Bool {
   is_among_digits =
     (chars.get(at - 1) else ' ').is_digit() and (chars.get(at + 1) else ' ').is_digit()

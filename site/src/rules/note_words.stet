@@ -2,6 +2,7 @@
 // phrase that it knows at each place.
 import unicode
 import ./amounts { Unit }
+import ./cell_words
 import ./labels
 import ./marks
 import ./variants { Variant }
@@ -149,6 +150,10 @@ fn next_word(rest: Str, names: [Word], row_labels: [Text]) -> Word {
   name = longest_at_start(lower, names)
   phrase = longest_at_start(lower, phrases)
   known = if (name?.text.size else 0) >= (phrase?.text.size else 0) { name } else { phrase }
+  if value_at_start(rest) is some(value) and value.text.size > (known?.text.size else 0) {
+    return value
+  }
+
   if known is some(word) {
     return Word { ..word, text: rest.first_bytes(word.text.size) }
   }
@@ -173,10 +178,23 @@ fn next_word(rest: Str, names: [Word], row_labels: [Text]) -> Word {
   Word { text, meaning: if is_value(text) { :value } else { :unknown } }
 }
 
+// A value ends where it would in the Value column, so it keeps the comma of 4,7k and the point of
+// .1uF. With more points before it, as in "...1uF", it's one word that isn't known.
+fn value_at_start(rest: Str) -> Word? {
+  if rest[0] is not '0'..='9' | '.' { return none }
+  text = cell_words.before_gap(run_of(rest, ".,μΩ"))
+  if is_value(text) { return Word { text, meaning: :value } }
+  if is_value(text.trim_start_chars(ascii_set("."))) {
+    Word { text, meaning: :unknown }
+  } else {
+    none
+  }
+}
+
 // In a note, R9 is a label and not 0.9 ohms, and a bare number may be a count, as in "2 on pro".
-fn is_value(text: Str) -> Bool {
-  text[0].is_digit()
-    and text.to_float() is none
+pub fn is_value(text: Str) -> Bool {
+  text.get(0) is some('0'..='9' | '.')
+    and text.replace(",", "").to_float() is none
     and [Unit.ohm, :farad, :henry, :hertz].any(unit => amounts.read(text, unit) is not none)
 }
 

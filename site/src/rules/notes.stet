@@ -40,7 +40,9 @@ pub fn read(text: Str, variants: [Variant], row_labels: [Text]) -> Note {
     }
   }
 
-  if not note.instructions.is_empty() and has_loose_piece(words, row_labels) {
+  gives_value = note.instructions.any(each => each.action is :use(_))
+  if (not note.instructions.is_empty() and has_loose_piece(words, row_labels))
+      or (gives_value and has_broken_value(words)) {
     note.unclear.push("The punctuation in “{text}” leaves unclear what goes with what.")
   }
 
@@ -150,6 +152,17 @@ fn has_loose_heading(sentence: [Word], row_labels: [Text]) -> Bool {
       later.any(each => each.labels.is_empty()) and not row_labels.all(label => first.is_for(label))
     else => false
   }
+}
+
+// Whether a value may begin before a comma or a full stop, as in "2, 200pF".
+fn has_broken_value(words: [Word]) -> Bool {
+  kept = words.filter(word => word.meaning is not :comma | :stop or word.text is ";" | "\n")
+  for at in 1..kept.size {
+    is_after_number = kept[at - 1].meaning == :unknown and kept[at - 1].text.to_float() is not none
+    if is_after_number and kept[at].meaning == :value { return true }
+  }
+
+  false
 }
 
 fn may_narrow_omit(words: [Word], verb: Meaning) -> Bool {

@@ -161,7 +161,7 @@ fn Reader.row(self, written: sheet.Row, row_labels: List<Text>) -> Row {
 
   // A tick for "yes" asks for nothing that a remark could limit.
   said = pieces.filter(piece => not piece.is_ticked_yes).map(piece => piece.text).join("; ")
-  if remarks.passed_over(said, @variants, row_labels) is some(mention) {
+  if remarks.passed_over(said, @variants, row_labels, cells) is some(mention) {
     unclear.push("The note “{note}” may say more about {mention} than can be followed.")
   }
 

@@ -1,19 +1,28 @@
 // A remark is a clause that has no word about fitting, so it isn't followed. Beside an instruction
 // it may still be the rest of that, as in "omit on basic, but keep R3".
 import ./amounts
+import ./cell_words
 import ./labels
 import ./note_words { Word }
 import ./notes
+import ./part_reading { Cells }
+import ./parts
 import ./variants { Variant }
 
 const number_bytes = ascii_set("0123456789.")
 
 // What a note's remarks mention that its instructions may be about too.
-pub fn passed_over(note: Str, variants: [Variant], row_labels: [Text]) -> Text? {
+pub fn passed_over(note: Str, variants: [Variant], row_labels: [Text], cells: Cells) -> Text? {
   parted = notes.parted(note, variants, row_labels)
   if parted.instructions.is_empty() or parted.remarks.is_empty() { return none }
   words = parted.remarks.flatten()
   if own_label_in(words, row_labels) is some(label) { return label }
+
+  // A row that's left off altogether has no value to get wrong.
+  if parted.instructions.any(each => not (each.variant_ids.is_empty() and each.labels.is_empty()))
+      and other_value_in(words, row_labels, cells) is some(value) {
+    return value
+  }
 
   spaced = " {parted.remarks.flat_map(without_measures).join(" ")} "
   short_names(parted.instructions, variants, row_labels)
@@ -38,6 +47,17 @@ fn own_label_in(words: [Word], row_labels: [Text]) -> Text? {
   row_labels.first_where(
     label => in_ranges.has(label) or apart.contains(" {label.replace("_", " _ ")} ")
   )
+}
+
+// A value that the row's kind of part could have, and that isn't the row's own.
+fn other_value_in(words: [Word], row_labels: [Text], cells: Cells) -> Text? {
+  values = cell_words.words_of(words.map(word => word.text).join(" ")).filter(note_words.is_value)
+  kinds = Set.of(row_labels.map(parts.kind_of)).keys()
+  values.first_where(value => kinds.any(kind => {
+    kind.unit is some(unit)
+      and amounts.read(value, unit) is some(amount)
+      and part_reading.read(cells, kind).part.value != :amount(amount)
+  }))
 }
 
 // Each label and variant, with a way to write it for short beside those that are named.
