@@ -32,3 +32,36 @@ test "a list of pins is a conflict, which can be settled as fitted" {
   expect done.order.map(line => (line.part.name(), line.placements))
     == [("DHT22", 200), ("HEADER 1X3", 100), ("HEADER 1X5", 200)]
 }
+
+// What follows writes NC on each kind of part, by itself and among remarks.
+
+const passives: List<Text> = ["R1", "RN1", "C1", "L1", "FB1"]
+const others: List<Text> = ["J1", "U1", "Q1", "D1", "Y1", "F1", "RT1", "VR1", "MOD1"]
+
+// The states on Basic and Pro. A bar in `notes` begins a second column of them.
+fn states(label: Str, notes: Str) -> List<Text> {
+  done = Outcome(two_models("Ref|MPN|Package|Note|Remark\n{label}|X-1|0603|{notes}"))
+  done.builds.map(build => Text(build.positions[0].verdict.state().name))
+}
+
+test "NC among remarks leaves off nothing but a passive" {
+  (mark, gap) = (each("NC", "nc", "N/C", "N.C.", "ＮＣ"), each(", ", "、", "; ", "。", "|"))
+  for wording in ["VCC#*", "*#GND", "腳位：VDD, *#備用", "*#omit on basic", "omit on pro#*, TX"] {
+    note = wording.replace("*", mark).replace("#", gap)
+    for label in passives + others {
+      state: Text = if passives.has(label) { "empty" } else { "conflict" }
+      expect (label, note, states(label, note)) == (label, note, [state, state])
+    }
+  }
+}
+
+test "NC that's alone or tied to a variant is followed, and so is any other mark" {
+  label = each(passives + others)
+  for note in ["NC", "N/C.", "NC, DNP", "NC|不上件", "DNP, for debug", "VCC, GND; 不上件"] {
+    expect (note, states(label, note)) == (note, ["empty", "empty"])
+  }
+
+  for note in ["NC on basic", "VCC, GND; Basic: N/C", "for debug|NC (Basic)"] {
+    expect (note, states(label, note)) == (note, ["empty", "fitted"])
+  }
+}
