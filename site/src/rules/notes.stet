@@ -70,10 +70,18 @@ pub fn has_exception(text: Str, variants: [Variant]) -> Bool {
 
 // The words by which a text leaves a part off every variant, in their usual spelling.
 pub fn marks_for_all(text: Str, variants: [Variant], row_labels: [Text]) -> List<Text> {
-  clauses(note_words.split(text, variants, row_labels))
-    .filter(clause => instruction(clause)?.variant_ids.is_empty() == true)
-    .flat_map(clause => clause.filter(word => word.meaning == :omit))
-    .map(word => marks.usual(word.text))
+  clauses(note_words.split(text, variants, row_labels)).flat_map(marks_in)
+}
+
+fn marks_in(clause: [Word]) -> List<Text> {
+  if instruction(clause)?.variant_ids.is_empty() != true { return [] }
+  clause.filter(word => word.meaning == :omit).map(word => marks.usual(word.text))
+}
+
+// Whether an NC that's for every variant shares a text with anything but other such marks.
+pub fn has_nc_among_others(text: Str, variants: [Variant], row_labels: [Text]) -> Bool {
+  found = clauses(note_words.split(text, variants, row_labels)).map(marks_in)
+  found.any(own => own.has("nc")) and found.any(own => own.is_empty())
 }
 
 // A note's clauses, by what becomes of them.

@@ -234,11 +234,7 @@ pub fn Line.is_typed_too_few(self) -> Bool {
 pub fn Line.left_over(self) -> Int { @quantity - @placements - @spares }
 
 fn Terms.spares_for(self, part: Part) -> Spares {
-  if part.kind is :resistor | :array | :capacitor | :inductor | :ferrite {
-    @passive_spares
-  } else {
-    @other_spares
-  }
+  if part.kind.is_passive() { @passive_spares } else { @other_spares }
 }
 
 // What a seven-inch reel usually holds. A part whose reels vary is bought by the piece.

@@ -23,6 +23,10 @@ pub table Kind | title: Str       | unit: Unit? {
   other        | "Part"           | none
 }
 
+pub fn Kind.is_passive(self) -> Bool {
+  self is :resistor | :array | :capacitor | :inductor | :ferrite
+}
+
 pub fn kind_of(label: Str) -> Kind { kind_with(labels.prefix_of(label)) }
 
 table kind_with(prefix: Str) -> Kind {

@@ -89,14 +89,16 @@ fn Reader.columns(self) -> List<Column> {
   List.filled_by(@roles.size, at => Column { heading: @table.headings[at], use: @roles[at].text() })
 }
 
-// The cells of every column that has a role, joined.
-fn Reader.cell(self, row: sheet.Row, role: Role) -> Text {
+fn Reader.cell(self, row: sheet.Row, role: Role) -> Text { @cells(row, role).join(" ") }
+
+// The cells of every column that has a role, apart from blank ones.
+fn Reader.cells(self, row: sheet.Row, role: Role) -> List<Text> {
   var found = List<Text>()
   for at, each in @roles {
     if each == role and not cell_words.is_empty(row.cell(at)) { found.push(row.cell(at)) }
   }
 
-  found.join(" ")
+  found
 }
 
 // OrCAD ends a long run of labels with a comma, and carries on in a row that has nothing else.
@@ -232,6 +234,12 @@ fn Reader.stray_marks(self, row: sheet.Row, row_labels: [Text]) -> List<Text> {
     } else if role == :description and not notes.is_plain_omit(cell) {
       whys.push(out_of_place(cell))
     }
+  }
+
+  may_list_pins = row_labels.any(label => not parts.kind_of(label).is_passive())
+  if may_list_pins
+      and notes.has_nc_among_others(@cells(row, :note).join("; "), @variants, row_labels) {
+    whys.push("NC may mean that it isn't fitted, or that a pin isn't connected.")
   }
 
   whys
