@@ -12,6 +12,12 @@ pub fn is_size(word: Str) -> Bool { packages.chip_in(word.upper_ascii()) is not 
 
 pub fn is_empty(cell: Str) -> Bool { empty_words.has(cell.trim().upper_ascii()) }
 
+// A cell such as 無 or a long dash says that there's no part number, as N/A does.
+pub fn is_part_number(cell: Str) -> Bool {
+  plain = unicode.nfkc(cell)
+  not is_empty(plain) and plain.bytes.any(c => c is 'a'..='z' | 'A'..='Z' | '0'..='9')
+}
+
 // In capitals, with one space between its words.
 pub fn tidy(cell: Str) -> Text {
   if is_empty(cell) { return "" }

@@ -40,7 +40,7 @@ pub fn read(cells: Cells, kind: Kind, note: Str = "", variants: [Variant] = []) 
   all_words = words_of(value)
   is_unsure = may_be_closed(all_words, kind)
   words = all_words.filter(word => is_unsure or not strikes_out(word))
-  number = tidy(cells.number)
+  number = if cell_words.is_part_number(cells.number) { tidy(cells.number) } else { "" }
   package = package_in(cells.package, kind, variants)
   var reading = Reading {
     part: Part {

@@ -122,7 +122,9 @@ fn Reader.row(self, written: sheet.Row, row_labels: List<Text>) -> Row {
     value: @value(written),
     package: @cell(written, :package),
     ratings: @cell(written, :ratings),
-    number: @cell(written, :number),
+    number: @cells(written, :number)
+      .filter(cell => cell_words.is_part_number(cell) or notes.may_be_note(cell, @variants))
+      .join(" "),
     description: @cell(written, :description),
   }
 
@@ -193,7 +195,10 @@ fn Reader.may_rate_apart(self, cells: Cells, note: Str, row_labels: [Text]) -> B
 // Altium's lists may have both columns, and name a chip only in Comment.
 fn Reader.value(self, row: sheet.Row) -> Text {
   value = @cell(row, :value)
-  if value != "" or @cell(row, :number) != "" { return value }
+  if value != "" or @cells(row, :number).any(cell => cell_words.is_part_number(cell)) {
+    return value
+  }
+
   comment = row.cell(@table.headings.find_where(heading => sheet.heading_key(heading) == "comment"))
   if cell_words.is_empty(comment) or notes.may_be_note(comment, @variants) { "" } else { comment }
 }
