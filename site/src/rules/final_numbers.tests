@@ -1,6 +1,7 @@
 // Checks that a part is ordered under its own part number, or under none.
+import ./issues
 import ./outcome { Outcome }
-import ./small_boards { ordered, side_by_side, two_models }
+import ./small_boards { all_drafts, file_names, ordered, side_by_side, two_models, verdicts_of }
 
 test "a part number that only says there's none doesn't merge different parts" {
   none_given = each("無", "—", "待定")
@@ -52,4 +53,60 @@ test "any other is kept" {
 test "a note in its place is still reported" {
   expect with_number(each("不上件", "空貼"))
     .all(position => position.ends_with("conflict | conflict"))
+}
+
+const copied_row: Str = """
+  Ref,Value,Package,MPN
+  R1,10k,0402,RC0402FR-0710KL
+  R2,22k,0402,RC0402FR-0710KL
+  R3,1k,0402,RC0402FR-071KL
+  R4,1000,0402,RC0402FR-071KL
+  R5,2k,0402,TBD
+  R6,3k,0402,TBD
+  J1,UART,DIP,B4B-XH-A
+  J2,SWD,DIP,B4B-XH-A
+  """
+
+test "rows that give one number to different values are conflicts, until it's mended or settled" {
+  var job = two_models(copied_row)
+  done = Outcome(job)
+  expect verdicts_of(done).filter(verdict => not verdict.ends_with("fitted")) == [
+    "R1 Row isn't clear. Its part number, RC0402FR-0710KL, is given to 22 kΩ too.",
+    "R2 Row isn't clear. Its part number, RC0402FR-0710KL, is given to 10 kΩ too.",
+  ]
+  expect file_names(done) == all_drafts
+  expect ordered(done)[0] == "1 kΩ · 0402 · RC0402FR-071KL | R3, R4 | 400 50 10000"
+
+  if each(true, false) {
+    job.parts_text = copied_row.replace("22k,0402,RC0402FR-0710KL", "22k,0402,RC0402FR-0722KL")
+  } else {
+    for issue in issues.gather(done.builds) {
+      job.decide(issue.variant_ids(), issue.labels(), issue.conflict, issue.conflict.options[0])
+    }
+  }
+
+  expect Outcome(job).is_order_final() and Outcome(job).order.size == 7
+}
+
+test "that's so wherever they'd be fitted, and whichever column has the number" {
+  (row, states) = each(
+    ("R2,22k,0402,ab-1,C1,", "conflict | conflict"),
+    ("R2,22k,0402,AB-2,C1,", "conflict | conflict"),
+    ("R2,22k,0402,AB-1,,pro only", "empty | conflict"),
+    ("R2,22k,0402,AB-1,,DNP", "empty | empty"),
+    ("R2,,0402,AB-1,,,RES 22k", "conflict | conflict"),
+  )
+  list = "Ref,Value,Package,MPN,LCSC,Note,Description\nR1,10k,0402,AB-1,C1\n{row}"
+  expect side_by_side(Outcome(two_models(list))) == ["R1: conflict | conflict", "R2: {states}"]
+}
+
+test "a note's value has no number, and a row with no value is compared with none" {
+  list = "Ref,Value,Package,MPN,Note\nR1,10k,0402,AB-1,22k on pro\nR2,,0402,AB-1,"
+  expect Outcome(two_models(list)).is_order_final()
+}
+
+test "a conflict names the three lowest of the other values" {
+  rows = [5, 4, 3, 2, 1].map(number => "R{number},{number}k,0402,X\n").join("")
+  expect verdicts_of(Outcome(two_models("Ref,Value,Package,MPN\n{rows}")))[1]
+    == "R2 Row isn't clear. Its part number, X, is given to 1 kΩ and 3 kΩ and 4 kΩ and others too."
 }
