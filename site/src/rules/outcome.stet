@@ -62,6 +62,11 @@ pub fn Outcome.new(job: Job) -> Outcome {
     }
   }
 
+  // No two values are fitted under one part number, unless a person chose so.
+  claim every one in result.builds {
+    every other in result.builds { keep_numbers_apart(one, other) }
+  }
+
   // The order is for these very builds, with the spares and the reel sizes that the job chose.
   claim order.is_for(result.order, result.builds)
   claim every line in result.order {
@@ -188,6 +193,14 @@ spec fn heeds_layout(position: Position, entries: [Entry], variants: [Variant]) 
       and spot.label == position.label
       and (part.value is :words(_) or agreement.is_agreed(spot, entries))
       and (spot.mark is none or agreement.is_ever_empty(spot.label, entries, variants))
+  }
+}
+
+spec fn keep_numbers_apart(one: Build, other: Build) -> Bool {
+  every first in one.positions {
+    every second in other.positions {
+      if first.found is :fitted(a) and second.found is :fitted(b) { not a.clashes_with(b) }
+    }
   }
 }
 

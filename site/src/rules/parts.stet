@@ -107,6 +107,15 @@ pub fn Part.rival_ratings(self) -> List<Figure> {
   @ratings.filter(one => @ratings.any(other => other != one and one.has_unit_of(other)))
 }
 
+// Whether two parts have one part number, though their values are different numbers.
+pub spec fn Part.clashes_with(self, other: Part) -> Bool {
+  @number != ""
+    and @number == other.number
+    and @value is :amount(own)
+    and other.value is :amount(theirs)
+    and own != theirs
+}
+
 // Whether there's enough here to ask a supplier for.
 pub fn Part.is_named(self) -> Bool { @value != :words("") or @number != "" }
 
