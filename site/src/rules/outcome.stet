@@ -4,6 +4,7 @@ import ./changes { Target }
 import ./job { Job }
 import ./layout { Layout }
 import ./order { Build, Line, Terms }
+import ./part_numbers
 import ./parts { Part }
 import ./parts_list { PartsList, ReelSize }
 import ./positions { Decision, Position }
@@ -26,7 +27,10 @@ pub fn Outcome.new(job: Job) -> Outcome {
   claim result.list
     == parts_list.read(job.parts_text, job.variants, not_about_fitting: job.not_about_fitting)
   claim result.layout == layout.read(job.positions_text)
-  claim identical(result.entries, result.list.rows.map(row => Entry(row, job.variants)))
+  claim identical(
+    result.entries,
+    part_numbers.with_doubts(result.list.rows.map(row => Entry(row, job.variants))),
+  )
   claim result.builds.map(each => each.variant) == job.variants
 
   // A build is judged on its own variant's requests, with all of that variant's decisions and
@@ -90,7 +94,7 @@ pub fn Outcome.new(job: Job) -> Outcome {
 
   list = parts_list.read(job.parts_text, job.variants, not_about_fitting: job.not_about_fitting)
   board = layout.read(job.positions_text)
-  entries = list.rows.map(row => Entry(row, job.variants))
+  entries = part_numbers.with_doubts(list.rows.map(row => Entry(row, job.variants)))
   objections = agreement.objections(board.spots, entries, job.variants)
   builds = job.variants.map(variant => build(variant, entries, board, objections, job))
   Outcome { list, layout: board, entries, order: order.lines(builds, terms_of(job)), builds }

@@ -14,6 +14,7 @@ pub type ReelSize = Int where 1 <= it <= 1_000_000, "A reel holds from 1 to 1,00
 
 // `doubts` are reasons for a person to look before any of the row's labels is fitted, and `unclear`
 // before any is left off either, since `note` may not be all that the row says about that.
+// `numbers` has the part number in each column that gives one.
 pub data Row {
   key line: Size,
   labels_cell: Text,
@@ -24,6 +25,7 @@ pub data Row {
   reel: ReelSize?,
   doubts: List<Text>,
   unclear: List<Text> = [],
+  numbers: List<Text> = [],
 }
 
 // `questions` are about the unused columns of ticks. Each is among `snags` too, until it's
@@ -179,6 +181,7 @@ fn Reader.row(self, written: sheet.Row, row_labels: List<Text>) -> Row {
     reel: read_reel(reel),
     doubts,
     unclear,
+    numbers: @numbers(written),
   }
 }
 
@@ -192,13 +195,16 @@ fn Reader.may_rate_apart(self, cells: Cells, note: Str, row_labels: [Text]) -> B
       .any(kind => part_reading.read(cells, kind, note: note, variants: @variants).is_rated_by_note)
 }
 
+fn Reader.numbers(self, row: sheet.Row) -> List<Text> {
+  @cells(row, :number)
+    .filter(cell => cell_words.is_part_number(cell))
+    .map(cell => cell_words.tidy(cell))
+}
+
 // Altium's lists may have both columns, and name a chip only in Comment.
 fn Reader.value(self, row: sheet.Row) -> Text {
   value = @cell(row, :value)
-  if value != "" or @cells(row, :number).any(cell => cell_words.is_part_number(cell)) {
-    return value
-  }
-
+  if value != "" or not @numbers(row).is_empty() { return value }
   comment = row.cell(@table.headings.find_where(heading => sheet.heading_key(heading) == "comment"))
   if cell_words.is_empty(comment) or notes.may_be_note(comment, @variants) { "" } else { comment }
 }

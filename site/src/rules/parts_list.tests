@@ -23,6 +23,7 @@ test "columns are found by their headings, below any title" {
       note: "pro only",
       reel: 5000,
       doubts: [],
+      numbers: ["RC04"],
     },
   ]
 }

@@ -263,6 +263,13 @@ fn Row.doubts(self, item: Item, model: Model) -> List<Text> {
   ]).map(why => "Row isn't clear: {why}")
 }
 
+// Every row that has a part number has the same one, which may stand for only one number.
+fn Row.number_doubts(self, rows: [Row]) -> List<Text> {
+  numbered = rows.filter(row => row.has_number and row.family.is_passive)
+  values = Set.of(numbered.map(row => row.family.value(row.is_high).read)).keys().sorted()
+  reasons([(numbered.has(self) and values.size > 1, "Row isn't clear: {values.join(" ")}")])
+}
+
 // Whether the layout agrees with the row's own part, or with the one in its note.
 fn Row.suits(self, pads: Pads) -> Bool {
   // The layout's high resistor is 5%, and the list's tolerance is 1%.
@@ -299,7 +306,7 @@ pub fn finding(rows: [Row], layout: [Pads], label: Label, model: Model) -> Findi
     (places.is_empty() and not items.is_empty(), "Not on the board"),
   ])
   for at, row in wanting {
-    found.append(row.doubts(items[at], model))
+    found.append(row.doubts(items[at], model) + row.number_doubts(rows))
     [pads] = places else continue
     is_at_odds = label.family.is_passive and not naming.any(each => each.suits(pads))
     found.append(reasons([

@@ -230,6 +230,7 @@ pub spec fn Entry.vouches_for(self, part: Part, label: Text, variant: Variant) -
       }
     })
     and (part.value == listed.part.value or listed.doubts_without_number.is_empty())
+    and (part.number == "" or (part.number, part.value) == (listed.part.number, listed.part.value))
     and (every rating in listed.part.ratings { part.ratings.has(rating) })
     and not part.has_rival_ratings()
     and (part.package != "" or part.number != "" or part.value is :words(_))
