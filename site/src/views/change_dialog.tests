@@ -69,6 +69,21 @@ test "an order line's part is replaced just where it's used, and a new value cle
   expect tab.texts(css("tbody td b"))[0] == now
 }
 
+fn change_numbered_line() -> BrowserTab {
+  tab = open_two_models("Ref,Value,Package,MPN\nC1,100n 16V,0402,CL05B104KO5NNNC")
+  go_to(tab, "Order")
+  tab.click("Change 100 nF · 0402 · 16 V · CL05B104KO5NNNC")
+  tab
+}
+
+test "new ratings clear the number, and the part is ordered without it" {
+  tab = change_numbered_line()
+  tab.type("New ratings", "50V")
+  expect part_fields(tab) == ["100 nF", "0402", "50V", ""]
+  make_change(tab, [])
+  expect tab.texts(css("tbody td b"))[0] == "100 nF · 0402 · 50 V"
+}
+
 fn open_with_doubled() -> BrowserTab {
   tab = open_two_models(
     "Ref,Value,Package\nR1-R2,10k,0402\nC1,100n,0402",
