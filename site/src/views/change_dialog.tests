@@ -84,6 +84,23 @@ test "new ratings clear the number, and the part is ordered without it" {
   expect tab.texts(css("tbody td b"))[0] == "100 nF · 0402 · 50 V"
 }
 
+test "a number is ordered only if nothing about the part was edited after it" {
+  set_time_limit(120s)
+  tab = change_numbered_line()
+  for (field, text) in [("New value", "1u"), ("New package", "0603"), ("New ratings", "")] {
+    tab.type("New part number", "A-1")
+    tab.type(field, text)
+    expect (field, tab.value("New part number")) == (field, "")
+  }
+
+  make_change(tab, [("New part number", "B-2"), ("Labels to change", "c1"), ("Reason", "short")])
+  expect tab.texts(css("tbody td b"))[0] == "1 µF · 0603 · B-2"
+
+  tab.click("Change 1 µF · 0603 · B-2")
+  make_change(tab, [("Reason", "agreed")])
+  expect tab.texts(css("tbody td b"))[0] == "1 µF · 0603 · B-2"
+}
+
 fn open_with_doubled() -> BrowserTab {
   tab = open_two_models(
     "Ref,Value,Package\nR1-R2,10k,0402\nC1,100n,0402",
