@@ -82,9 +82,16 @@ view Fields(start: Form) {
           "New value" <input value={@form.cells.value} on.input={@form.set_value(value)}/>
         </label>
         <label>
-          "New package" <input placeholder="The layout's" value={edit @form.cells.package}/>
+          "New package"
+          <input
+            placeholder="The layout's"
+            value={@form.cells.package}
+            on.input={@form.set_package(value)}
+          />
         </label>
-        <label>"New ratings" <input value={edit @form.cells.ratings}/></label>
+        <label>
+          "New ratings" <input value={@form.cells.ratings} on.input={@form.set_ratings(value)}/>
+        </label>
         <label>"New part number" <input value={edit @form.cells.number}/></label>
       </div>
     }
