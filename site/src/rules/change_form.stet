@@ -46,9 +46,13 @@ pub fn Form.new(
 // Each of these makes another part, and the number was for the old one.
 pub fn Form.set_value(edit self, value: Text) { @cells = Cells { ..@cells, value, number: "" } }
 
-pub fn Form.set_package(edit self, package: Text) { @cells = Cells { ..@cells, package, number: "" } }
+pub fn Form.set_package(edit self, package: Text) {
+  @cells = Cells { ..@cells, package, number: "" }
+}
 
-pub fn Form.set_ratings(edit self, ratings: Text) { @cells = Cells { ..@cells, ratings, number: "" } }
+pub fn Form.set_ratings(edit self, ratings: Text) {
+  @cells = Cells { ..@cells, ratings, number: "" }
+}
 
 // A layout may have a label such as J1-2, which can be picked but would be read as a range.
 fn Scope.labels(self) -> List<Text> {

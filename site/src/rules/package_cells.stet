@@ -2,6 +2,7 @@
 import json { Json }
 import unicode
 import ./cell_words { is_size, tidy, words_of }
+import ./marks
 import ./packages { Chip }
 import ./parts { Figure, Kind }
 import ./ratings { is_code, is_idle, is_measure, is_rating, rating_of }
@@ -38,6 +39,14 @@ pub fn read(cell: Str, kind: Kind) -> Package {
     packages.tidy(if found.is_empty() { unicode.words(cell).join(" ") } else { rest.join(" ") })
   if packages.chip_named(name) is some(chip) { found.append(beside(chip, rest.join(" "), kind)) }
   Package { name, ratings: found }
+}
+
+// The reasons to look at a package's cell before a part is fitted in it.
+pub fn doubts_in(cell: Str) -> List<Text> { marks.doubts_in(cell) + size_doubts_in(cell) }
+
+pub fn size_doubts_in(cell: Str) -> List<Text> {
+  [one, other, ..] = packages.chips_in(with_size_apart(cell)) else return []
+  ["The row gives both {one.inch} and {other.inch} as its package."]
 }
 
 // What follows a size is another word, even in "0402,16V" or "0402-16V". A colon there doesn't end

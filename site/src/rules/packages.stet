@@ -42,6 +42,33 @@ fn said_in_metric(name: Str) -> Chip? {
   chip_in("{size}METRIC")
 }
 
+// The different chips whose sizes a text names. A size and its metric name are one chip.
+pub fn chips_in(written: Str) -> List<Chip> {
+  name = without_library(written).upper_ascii()
+  pieces = unicode.split_where(
+    name.replace(" METRIC", "METRIC"),
+    char => char is not 'A'..='Z' | '0'..='9' | '.',
+  )
+  is_said_metric = name.contains("公制") or pieces.any(piece => piece is "METRIC" | "MM")
+
+  // Among words, 201 is likelier to be a code than a size that has lost its zero.
+  zero = if name.bytes.any(c => letters.has(c)) { "" } else { "0" }
+  var found = Set<Chip>()
+  for piece in pieces {
+    // Two metric names are sizes in inches too, as in "0201 (0603)".
+    if found.keys().any(chip => chip.metric == piece)
+        and (is_said_metric or name.contains("({piece}")) {
+      continue
+    }
+
+    found.add(
+      chip_in(piece) else chip_in("{piece}METRIC") else chip_named("{zero}{piece}") else continue
+    )
+  }
+
+  found.keys()
+}
+
 pub fn without_library(written: Str) -> Text {
   plain = unicode.nfkc(written)
   (whole, name) = plain.trim().cut_last(':')

@@ -50,7 +50,7 @@ pub fn read(cells: Cells, kind: Kind, note: Str = "", variants: [Variant] = []) 
       ratings: package.ratings + words_of(cells.ratings).map(rating_of),
       number,
     },
-    doubts: marks.doubts_in(value),
+    doubts: marks.doubts_in(value) + package_cells.doubts_in(cells.package),
     is_struck_out: words.size < all_words.size,
   }
 
@@ -145,6 +145,7 @@ fn Reading.take_description(edit self, description: Str, variants: [Variant]) {
 
   if @part.package == "" and words_of(description).first_where(is_size) is some(size) {
     @part.package = packages.tidy(size)
+    @doubts.append(package_cells.size_doubts_in(description))
   }
 }
 
