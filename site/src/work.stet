@@ -43,7 +43,8 @@ pub fn rename_variant(id: Int, name: Text) {
 }
 
 pub fn decide(variant_ids: [Int], issue: Issue, part: Part?) {
-  @saved.change(it => it.decide(variant_ids, issue.labels(), issue.conflict, part))
+  seen = @outcome.said_at(variant_ids, issue.labels())
+  @saved.change(it => it.decide(variant_ids, issue.labels(), issue.conflict, part, seen))
 }
 
 pub fn reopen(issue: Issue) {

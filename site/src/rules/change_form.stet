@@ -136,6 +136,7 @@ fn make_for(done: Outcome, form: Form, names: [Text]) -> Map<Target, Change> {
           position.label == target.label
             and form.scope.covers(names, build.variant.id, position)
             and change.basis == position.basis()
+            and change.seen == position.said()
         }
       }
     }
@@ -159,7 +160,9 @@ fn make_for(done: Outcome, form: Form, names: [Text]) -> Map<Target, Change> {
     invariant every earlier in all[..at] { made.has(earlier.target) }
     invariant every target, change in made {
       (change.part is none) == form.is_empty and any one in all {
-        one.target == target and change.basis == one.position.basis()
+        one.target == target
+          and change.basis == one.position.basis()
+          and change.seen == one.position.said()
       }
     }
 
@@ -224,6 +227,7 @@ fn change_at(position: Position, wanted: Part?, reason: Str) -> Change {
   // ratings.
   claim if succeeds {
     result.basis == position.basis()
+      and result.seen == position.said()
       and result.reason == reason
       and if wanted is some(asked) {
         result.part is some(part)
@@ -236,7 +240,8 @@ fn change_at(position: Position, wanted: Part?, reason: Str) -> Change {
   }
 
   basis = position.basis()
-  part = wanted else return Change { part: none, reason, basis }
+  seen = position.said()
+  part = wanted else return Change { part: none, reason, basis, seen }
   if position.spots.size > 1 {
     fail Refusal { why: "The layout has {position.label} more than once." }
   }
@@ -252,7 +257,7 @@ fn change_at(position: Position, wanted: Part?, reason: Str) -> Change {
   }
 
   refuse_if_doubted(offer.doubts)
-  Change { part: offer.part, reason, basis }
+  Change { part: offer.part, reason, basis, seen }
 }
 
 fn refuse_if_doubted(doubts: [Text]) {

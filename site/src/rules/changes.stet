@@ -5,6 +5,7 @@ import ./layout { Spot }
 import ./package_cells { Package }
 import ./parts { Part }
 import ./requests
+import ./statements { Said }
 import ./verdicts { Conflict, Problem, Verdict }
 
 // One position in one variant.
@@ -14,8 +15,9 @@ pub data Target { variant_id: Int, label: Text }
 // `is_placed` if there's just one of those, with a place that can be read.
 pub data Basis { found: Verdict, footprints: List<Package>, is_placed: Bool }
 
-// `part` is none to leave the position empty. `basis` is as it was when the change was made.
-pub data Change { part: Part?, reason: Text, basis: Basis }
+// `part` is none to leave the position empty. `basis` and `seen` are as they were when the change
+// was made.
+pub data Change { part: Part?, reason: Text, basis: Basis, seen: Said? = none }
   // No part is chosen for a label that the layout has twice, or whose place can't be read.
   where part is none or basis.is_placed or basis.footprints.is_empty()
 
@@ -45,22 +47,25 @@ pub fn Change.chosen(self) -> Verdict {
 }
 
 // What stands at the position, now that the sources give this.
-pub fn Change.verdict_on(self, now: Basis) -> Verdict {
-  claim @gives(result, now)
+pub fn Change.verdict_on(self, now: Basis, said: Said) -> Verdict {
+  claim @gives(result, now, said)
 
   // However the sources were revised, no part is left where the layout is unclear about its place.
   claim if result is :fitted(_) and result != now.found {
     now.is_placed or now.footprints.is_empty()
   }
 
-  if now.found == @chosen() or @basis.is_like(now) { return @chosen() }
+  if now.found == @chosen() or (@basis.is_like(now) and said.allows(@part, @seen)) {
+    return @chosen()
+  }
+
   :conflict(Conflict { problems: [:outdated_change(@whats_new(now))], options: [] })
 }
 
 // It's followed just when the sources are as they were, or agree with it. Otherwise it's a
 // conflict, which offers no part to settle it with.
-pub spec fn Change.gives(self, verdict: Verdict, now: Basis) -> Bool {
-  if now.found == @chosen() or now.is_unchanged_from(@basis) {
+pub spec fn Change.gives(self, verdict: Verdict, now: Basis, said: Said) -> Bool {
+  if now.found == @chosen() or (now.is_unchanged_from(@basis) and said.has_no_news(@part, @seen)) {
     verdict == @chosen()
   } else {
     verdict is :conflict(conflict)
@@ -124,6 +129,10 @@ fn Change.whats_new(self, now: Basis) -> Text {
 
   if @basis.is_placed != now.is_placed {
     text.add(" It {if now.is_placed { "now" } else { "no longer" }} has one readable place.")
+  }
+
+  if @basis.is_like(now) {
+    text.add(" But its row may have an instruction that this change wasn't made for.")
   }
 
   text

@@ -4,7 +4,7 @@ import ./job { Job, from_file }
 import ./outcome { Outcome }
 import ./part_reading { Cells }
 import ./placement
-import ./small_boards { file_names, side_by_side, two_models }
+import ./small_boards { decide, file_names, side_by_side, two_models }
 
 const pro_r1 = Target { variant_id: 2, label: "R1" }
 
@@ -13,7 +13,8 @@ fn changed(rows: Str, places: Str, value: Str?) -> Job {
   var job = two_models("Ref,Value,Package,Note\n{rows}", "Ref,Footprint,X,Y\n{places}")
   part =
     value.map(each => part_reading.read(Cells { value: each, package: "0402" }, :resistor).part)
-  change = Change { part, reason: "too dim", basis: Outcome(job).builds[1].positions[0].basis() }
+  position = Outcome(job).builds[1].positions[0]
+  change = Change { part, reason: "too dim", basis: position.basis(), seen: position.said() }
   job.set_changes(Map.of_pairs([(pro_r1, change)]))
   job
 }
@@ -47,7 +48,7 @@ test "a change stands in place of a part, empty or a conflict, in its own varian
 test "it outranks a decision, which counts again once it's taken back" {
   var job = changed("R1,10k,0603,", "R1,0402,0,0", "22k")
   conflict = Outcome(job).builds[0].positions[0].conflict() else panic("the packages differ")
-  job.decide([1, 2], ["R1"], conflict, conflict.options[0])
+  decide(edit job, [1, 2], ["R1"], conflict, conflict.options[0])
   expect side_by_side(Outcome(job)) == ["R1: 10 kΩ · 0603 | 22 kΩ · 0402"]
   job.take_back([pro_r1])
   expect side_by_side(Outcome(job)) == ["R1: 10 kΩ · 0603 | 10 kΩ · 0603"]
@@ -86,7 +87,7 @@ test "a decision on the sources' new conflict doesn't answer for a change" {
   var job = changed("R1,10k,0402,", "R1,0402,0,0", "22k")
   job.parts_text = "Ref,Value,Package\nR1,10k,0603"
   conflict = Outcome(job).builds[0].positions[0].conflict() else panic("the packages differ")
-  job.decide([1, 2], ["R1"], conflict, none)
+  decide(edit job, [1, 2], ["R1"], conflict, none)
   expect side_by_side(Outcome(job)) == ["R1: empty | conflict"]
 }
 

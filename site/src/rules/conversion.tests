@@ -13,9 +13,11 @@ import ./part_reading { Cells }
 import ./parts_list { ReelSize }
 import ./placement
 import ./plain_model {
-  Changed, Clash, Family, Finding, Flaw, Item, Label, Memory, Model, Pads, Row, Wanted, all_labels,
+  Changed, Clash, Family, Finding, Flaw, Item, Label, Memory, Model, Pads, Remark, Row, Seen,
+  Wanted, all_labels,
 }
 import ./quantities { Quantity, TypedQuantity }
+import ./small_boards
 import ./variants { Boards, Variant }
 import ./parts
 
@@ -26,12 +28,12 @@ data Choices { basic: Boards, pro: Boards, deluxe: Boards, passives: Spares, oth
 
 fn Choices.boards(self, model: Model) -> Boards { [@basic, @pro, @deluxe][Int(model)] }
 
-// The model's side of a Job. An answer is kept with the clash that it was given for.
+// The model's side of a Job. An answer is kept with the clash and the rows that it was given for.
 data Board {
   rows: List<Row>,
   layout: List<Pads>,
   choices: Choices,
-  answers: Map<(Label, Model), (Clash, Item?)> = Map(),
+  answers: Map<(Label, Model), (Clash, Item?, Seen)> = Map(),
   typed_reels: Map<Text, ReelSize> = Map(),
   typed_quantities: Map<(Family, Text), Quantity> = Map(),
   changed: Map<(Label, Model), Changed> = Map(),
@@ -54,14 +56,16 @@ fn Board.job(self) -> Job {
   }
 }
 
+fn Board.seen(self, label: Label, model: Model) -> Seen { Seen(@rows, @layout, label, model) }
+
 fn Board.verdict(self, label: Label, model: Model) -> Finding? {
   found = try plain_model.finding(@rows, @layout, label, model)
   if @changed.get((label, model)) is some(changed) {
-    return changed.verdict(Memory(found, label, @layout))
+    return changed.verdict(Memory(found, label, @layout), @seen(label, model))
   }
 
-  (answered, choice) = @answers.get((label, model)) else return found
-  if found != :clash(answered) { return found }
+  (answered, choice, seen) = @answers.get((label, model)) else return found
+  if found != :clash(answered) or not seen.holds(choice, @seen(label, model)) { return found }
   if choice is some(item) { :fitted(item) } else { :empty }
 }
 
@@ -227,10 +231,16 @@ fn cases_of(issue: Issue, variant_ids: [Int]) -> List<(Label, Model)> {
 fn settle(edit job: Job, edit board: Board, issue: Issue, variant_ids: [Int], option: u8?) {
   if not issue.is_open() or issue.is_about_change() { return }
   at = if option is some(number) { Int(number) % max(issue.conflict.options.size, 1) } else { -1 }
-  job.decide(variant_ids, issue.labels(), issue.conflict, issue.conflict.options.get(at))
+  small_boards.decide(
+    edit job,
+    variant_ids,
+    issue.labels(),
+    issue.conflict,
+    issue.conflict.options.get(at),
+  )
   for (label, model) in cases_of(issue, variant_ids) {
     some(:clash(clash)) = board.verdict(label, model) else panic("an open issue has only clashes")
-    board.answers[(label, model)] = (clash, clash.options.get(at))
+    board.answers[(label, model)] = (clash, clash.options.get(at), board.seen(label, model))
   }
 }
 
@@ -318,6 +328,7 @@ test "they still agree as conflicts are settled, rows change and the board is sa
 
 type Revision =
   | value(row: u8)
+  | note(label: u8, Remark)
   | flaw(label: u8, flaw: Flaw?)
   | reverse_rows
   | drop_or_restore(label: u8)
@@ -338,7 +349,7 @@ fn Board.changes_for(self, wanted: Map<(Label, Model), Item?>) -> Map<(Label, Mo
   for case, choice in wanted {
     memory = Memory(try @finding(case.0, case.1), case.0, @layout)
     item: Item? = if choice is some(own) { try own.at(case.0, @layout) } else { none }
-    made[case] = Changed { item, memory }
+    made[case] = Changed { item, memory, seen: @seen(case.0, case.1) }
   }
 
   made
@@ -405,6 +416,12 @@ fn revise(edit job: Job, edit board: Board, first: Board, revision: Revision) {
   match revision {
     :value(pick) => if edit board.rows.get(Int(pick) % max(board.rows.size, 1)) is some(row) {
       row.is_high = not row.is_high
+    }
+    :note(pick, remark) => {
+      family = board.changed_label(pick).family
+      if board.rows.find_where(row => row.family == family) is some(at) {
+        board.rows[at].remark = remark
+      }
     }
     :flaw(pick, flaw) => {
       label = board.changed_label(pick)

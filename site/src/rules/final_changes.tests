@@ -8,7 +8,7 @@ import ./job { Job, from_file }
 import ./outcome { Outcome }
 import ./part_reading { Cells }
 import ./placement
-import ./small_boards { all_drafts, file_names, ordered, side_by_side, two_models }
+import ./small_boards { all_drafts, decide, file_names, ordered, side_by_side, two_models }
 
 const basic = 1
 const pro = 2
@@ -45,7 +45,7 @@ test "Pro takes another chip, where Basic is settled with the list's" {
   var job = two_models("Ref,Value,Package,Note\nU1,STM32F030C8T6,LQFP-48,STM32F072CBT6 on pro")
   expect side_by_side(Outcome(job)) == ["U1: conflict | conflict"]
   conflict = Outcome(job).builds[0].positions[0].conflict() else panic("its note is unclear")
-  job.decide([basic], ["U1"], conflict, conflict.options[0])
+  decide(edit job, [basic], ["U1"], conflict, conflict.options[0])
   change(edit job, ["U1"], [pro], Cells { value: "STM32F072CBT6", package: "LQFP-48" })
   job = from_file(json.encode(job)) else panic("it opens")
 

@@ -1,7 +1,7 @@
 // Checks that a part is fitted just where the layout agrees with what the list gives its position.
 import ./issues
 import ./outcome { Outcome }
-import ./small_boards { side_by_side, two_models, verdicts_of }
+import ./small_boards { decide, side_by_side, two_models, verdicts_of }
 
 test "the layout has to have one of the values that the list gives, in any row or note" {
   done = Outcome(
@@ -86,7 +86,7 @@ test "a rating that both sources give has to be the same, in the layout's value 
     "The list says 10 kΩ, but the layout says 22 kΩ.",
   ]
 
-  job.decide([1, 2], ["C1"], found[0].conflict, found[0].conflict.options[0])
+  decide(edit job, [1, 2], ["C1"], found[0].conflict, found[0].conflict.options[0])
   expect side_by_side(Outcome(job))[0] == "C1: 100 nF · 0402 · 16 V | 100 nF · 0402 · 16 V"
 }
 

@@ -1,7 +1,9 @@
 // Checks that a part is ordered under its own part number, or under none.
 import ./issues
 import ./outcome { Outcome }
-import ./small_boards { all_drafts, file_names, ordered, side_by_side, two_models, verdicts_of }
+import ./small_boards {
+  all_drafts, decide, file_names, ordered, side_by_side, two_models, verdicts_of,
+}
 
 test "a part number that only says there's none doesn't merge different parts" {
   none_given = each("無", "—", "待定")
@@ -81,7 +83,13 @@ test "rows that give one number to different values are conflicts, until it's me
     job.parts_text = copied_row.replace("22k,0402,RC0402FR-0710KL", "22k,0402,RC0402FR-0722KL")
   } else {
     for issue in issues.gather(done.builds) {
-      job.decide(issue.variant_ids(), issue.labels(), issue.conflict, issue.conflict.options[0])
+      decide(
+        edit job,
+        issue.variant_ids(),
+        issue.labels(),
+        issue.conflict,
+        issue.conflict.options[0],
+      )
     }
   }
 

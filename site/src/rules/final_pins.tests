@@ -1,7 +1,7 @@
 // Checks that a part isn't left off for an NC that may be one of its pins.
 import ./issues
 import ./outcome { Outcome }
-import ./small_boards { all_drafts, file_names, side_by_side, two_models }
+import ./small_boards { all_drafts, decide, file_names, side_by_side, two_models }
 
 test "a list of pins is a conflict, which can be settled as fitted" {
   var job = two_models("""
@@ -24,7 +24,7 @@ test "a list of pins is a conflict, which can be settled as fitted" {
   expect file_names(Outcome(job)) == all_drafts
 
   for issue in issues.gather(Outcome(job).builds) {
-    job.decide(issue.variant_ids(), issue.labels(), issue.conflict, issue.conflict.options[0])
+    decide(edit job, issue.variant_ids(), issue.labels(), issue.conflict, issue.conflict.options[0])
   }
 
   done = Outcome(job)

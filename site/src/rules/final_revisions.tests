@@ -2,10 +2,10 @@
 import ./change_form { Form }
 import ./changes { Target }
 import ./issues
-import ./job { Job }
+import ./job { Job, from_file }
 import ./outcome { Outcome }
 import ./part_reading { Cells }
-import ./small_boards { all_drafts, file_names, side_by_side, two_models }
+import ./small_boards { all_drafts, decide, file_names, side_by_side, two_models }
 
 const headings: Str = "Ref,Value,Package,Note"
 
@@ -13,7 +13,7 @@ const headings: Str = "Ref,Value,Package,Note"
 fn settle(edit job: Job, is_fitted: Bool = true) {
   for issue in issues.gather(Outcome(job).builds) {
     part = if is_fitted { issue.conflict.options.first() } else { none }
-    job.decide(issue.variant_ids(), issue.labels(), issue.conflict, part)
+    decide(edit job, issue.variant_ids(), issue.labels(), issue.conflict, part)
   }
 }
 
@@ -131,7 +131,7 @@ test "no answer for an unclear row stands once that gains or loses an instructio
 
 test "nor once it gains one from a tick in another row, or from a variant's new name" {
   answer = each(Answer.all)
-  var job = answered("{headings},Basic\nC1,10uF,1206,NP,\nR1,1k,0402,,", answer)
+  var job = answered("{headings},Basic,Pro\nC1,10uF,1206,NP,,\nR1,1k,0402,,,", answer)
   job.parts_text.add("Y")
   expect overruled(job) == []
 
@@ -191,4 +191,16 @@ test "but it stands if the instruction is only respelled, or has nothing against
   var job = answered("{headings}\nC1,10uF,1206,{was}", answer)
   job.parts_text = "{headings}\nC1,10uF,1206,{now}"
   expect overruled(job) == ["Basic", "Pro"]
+}
+
+const older_board: Str = embed "board-saved-with-changes.json"
+
+test "an older saved board asks again about its unclear rows, and about no others" {
+  done = Outcome(from_file(older_board) else panic("it opens"))
+  expect side_by_side(done) == [
+    "C1: conflict | conflict",
+    "C2: conflict | conflict",
+    "R1: empty | 1 kΩ · 0603",
+    "R2: empty | 0 Ω · 0402",
+  ]
 }

@@ -1,5 +1,6 @@
 import ./job { Job }
 import ./outcome { Outcome }
+import ./small_boards { decide }
 
 const untidy = Job {
   parts_text: "Ref,Value,Package,Note\nR1-R3,1k,0402,omit on lite\nR4,1k,0402,pro only",
@@ -29,6 +30,6 @@ test "like conflicts are one issue" {
 test "an issue that's settled for one variant stays open for the other" {
   var changed = untidy
   issue = gather(Outcome(untidy).builds)[0]
-  changed.decide([1], issue.labels(), issue.conflict, none)
+  decide(edit changed, [1], issue.labels(), issue.conflict, none)
   expect listed(changed)[..2] == ["R1–R3 in Basic: empty", "R1–R3 in Pro: conflict"]
 }

@@ -6,6 +6,7 @@ import ./parts { Part }
 import ./parts_list { ReelSize }
 import ./positions { Decision }
 import ./quantities { TypedQuantity }
+import ./statements { Said }
 import ./variants { Variant }
 import ./verdicts
 
@@ -162,18 +163,22 @@ pub fn Job.reopen(edit self, variant_ids: [Int], labels: [Text]) {
   @decisions.retain(each => not (variant_ids.has(each.variant_id) and chosen.has(each.label)))
 }
 
+// `seen` has what the rows said about each position, as the person was shown them.
 pub fn Job.decide(
   edit self,
   variant_ids: [Int],
   labels: [Text],
   conflict: verdicts.Conflict,
   part: Part?,
+  seen: Map<Target, Said>,
 ) {
   // These labels have just this answer in these variants, and every other decision stays.
   claim every each: Decision {
     @decisions.has(each)
       == if is_about(each, variant_ids, labels) {
-        each.conflict == conflict and each.part == part
+        each.conflict == conflict
+          and each.part == part
+          and each.seen == seen.get(Target { variant_id: each.variant_id, label: each.label })
       } else {
         (old @decisions).has(each)
       }
@@ -181,7 +186,13 @@ pub fn Job.decide(
 
   @reopen(variant_ids, labels)
   for variant_id in variant_ids {
-    @decisions.append(labels.map(label => Decision { variant_id, label, conflict, part }))
+    @decisions.append(labels.map(label => Decision {
+      variant_id,
+      label,
+      conflict,
+      part,
+      seen: seen.get(Target { variant_id, label }),
+    }))
   }
 }
 

@@ -19,7 +19,7 @@ test "a name can't be blank or another variant's" {
 test "a variant's decisions go with it, and the last variant stays" {
   var job = Job {}
   job.add_variant()
-  job.decide([1, 2], ["R1"], verdicts.Conflict { problems: [:unlisted], options: [] }, none)
+  job.decide([1, 2], ["R1"], verdicts.Conflict { problems: [:unlisted], options: [] }, none, Map())
   job.remove_variant(2)
   job.remove_variant(1)
   expect names(job) == ["Standard"] and job.decisions.map(decision => decision.variant_id) == [1]

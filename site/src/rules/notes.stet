@@ -1,7 +1,9 @@
 // Reads notes such as "omit on basic model". A note that seems to be about fitting is either
 // understood to the last word or reported as unclear, since a guess would build the wrong board.
+import ./amounts { Unit }
 import ./marks
 import ./note_words { Meaning, Word }
+import ./statements { Demand }
 import ./variants { Variant }
 
 pub type Action = omit | only | fit | use(value: Text)
@@ -316,6 +318,42 @@ pub fn Note.values_for(self, label: Text) -> List<Text> {
   } else {
     none
   })
+}
+
+// What its instructions ask of a label in a variant, even if they contradict each other.
+pub fn Note.demands(self, label: Text, variant: Variant, unit: Unit?) -> List<Demand> {
+  claim @says_omit(label, variant) == (result.has(:omit_here) or result.has(:omit_everywhere))
+  claim @keeps_for_others(label, variant) == result.has(:only_elsewhere)
+  claim result.has(:fit_here)
+    == any each in @instructions { each.action is :only | :fit and each.names(label, variant) }
+
+  claim every written: Text {
+    if @says_use(written, label, variant)
+        and unit is some(own)
+        and amounts.read(written, own) is some(amount) {
+      result.has(:use(amount))
+    }
+  }
+
+  own = @instructions.filter(each => each.is_for(label))
+  naming = own.filter(each => each.variant_ids.has(variant.id))
+  var found = naming.filter_map(each => if each.action is :use(value) {
+    Demand.use(try amounts.read(value, try unit))
+  } else {
+    none
+  })
+
+  if own.any(each => each.action == :omit and each.variant_ids.is_empty()) {
+    found.push(:omit_everywhere)
+  }
+
+  if naming.any(each => each.action == :omit) { found.push(:omit_here) }
+  if naming.any(each => each.action is :only | :fit) { found.push(:fit_here) }
+  if own.any(each => each.action == :only) and not naming.any(each => each.action == :only) {
+    found.push(:only_elsewhere)
+  }
+
+  found
 }
 
 pub fn Note.effect(self, label: Text, variant: Variant) -> Effect {

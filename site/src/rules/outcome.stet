@@ -11,6 +11,7 @@ import ./positions { Decision, Position }
 import ./quantities { TypedQuantity }
 import ./reel_sizes
 import ./requests { Entry }
+import ./statements { Said }
 import ./variants { Variant }
 
 // There's a Build for each variant, in the Job's order.
@@ -50,6 +51,11 @@ pub fn Outcome.new(job: Job) -> Outcome {
 
   // No change is lost or carried over unseen.
   claim every each in result.builds { misses_no_change(each, result.entries, result.layout, job) }
+
+  // What a decision or a change is compared with has every unclear row and every instruction.
+  claim every each in result.builds {
+    every position in each.positions { hears_every_row(position, each.variant, result.entries) }
+  }
 
   // No part is fitted, unless a person decided so, where the layout agrees with none of the list's
   // parts, or has a mark for "not fitted" that no variant bears out.
@@ -156,8 +162,7 @@ spec fn is_justified(position: Position, variant: Variant, entries: [Entry], job
       }
     :conflict(conflict) => is_as_found or any decision in job.decisions {
       decision.variant_id == variant.id
-        and decision.label == label
-        and decision.conflict == conflict
+        and decision.is_for(label, conflict, position.said())
         and position.verdict == decision.verdict()
     }
   }
@@ -180,8 +185,17 @@ spec fn misses_no_change(made: Build, entries: [Entry], board: Layout, job: Job)
           and (position.verdict is :conflict(_)
             or (position.verdict == change.chosen()
               and (position.found == position.verdict
-                or position.basis().is_unchanged_from(change.basis))))
+                or (position.basis().is_unchanged_from(change.basis)
+                  and position.said().has_no_news(change.part, change.seen)))))
       }
+    }
+  }
+}
+
+spec fn hears_every_row(position: Position, variant: Variant, entries: [Entry]) -> Bool {
+  every entry in entries {
+    if entry.row.labels.has(position.label) {
+      any request in position.requests { entry.is_heard_in(request, variant) }
     }
   }
 }
@@ -229,6 +243,7 @@ fn build(
   claim every position in result.positions { is_justified(position, variant, entries, job) }
   claim every position in result.positions { has_own_change(position, variant, job) }
   claim misses_no_change(result, entries, board, job)
+  claim every position in result.positions { hears_every_row(position, variant, entries) }
   claim every position in result.positions { heeds_layout(position, entries, job.variants) }
 
   asked = requests.for_variant(entries, board.spots, variant)
@@ -279,6 +294,22 @@ pub fn tally(build: Build) -> Tally {
   }
 
   counts
+}
+
+// What the rows say about these labels in these variants, for a decision to remember.
+pub fn Outcome.said_at(self, variant_ids: [Int], labels: [Text]) -> Map<Target, Said> {
+  wanted = Set.of(labels)
+  var found = Map<Target, Said>()
+  for build in @builds {
+    if not variant_ids.has(build.variant.id) { continue }
+    for position in build.positions {
+      if wanted.has(position.label) {
+        found[Target { variant_id: build.variant.id, label: position.label }] = position.said()
+      }
+    }
+  }
+
+  found
 }
 
 pub fn Outcome.is_empty(self) -> Bool { @list.rows.is_empty() and @layout.spots.is_empty() }

@@ -14,7 +14,8 @@ pub type ReelSize = Int where 1 <= it <= 1_000_000, "A reel holds from 1 to 1,00
 
 // `doubts` are reasons for a person to look before any of the row's labels is fitted, and `unclear`
 // before any is left off either, since `note` may not be all that the row says about that.
-// `numbers` has the part number in each column that gives one.
+// `numbers` has the part number in each column that gives one. `slipped` has all of the cells of a
+// row that has too many, since any of those may be a note.
 pub data Row {
   key line: Size,
   labels_cell: Text,
@@ -26,6 +27,7 @@ pub data Row {
   doubts: List<Text>,
   unclear: List<Text> = [],
   numbers: List<Text> = [],
+  slipped: List<Text> = [],
 }
 
 // `questions` are about the unused columns of ticks. Each is among `snags` too, until it's
@@ -182,6 +184,7 @@ fn Reader.row(self, written: sheet.Row, row_labels: List<Text>) -> Row {
     doubts,
     unclear,
     numbers: @numbers(written),
+    slipped: if written.is_misaligned { written.cells.filter(cell => cell != "") } else { [] },
   }
 }
 

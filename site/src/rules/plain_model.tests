@@ -329,6 +329,57 @@ pub fn finding(rows: [Row], layout: [Pads], label: Label, model: Model) -> Findi
   if items.first() is some(item) { :fitted(item) } else { :empty }
 }
 
+// What follows is about what a person has seen of a position's rows, when they answer for it.
+
+type Order = never | not_here | other_model | here | value(is_high: Bool)
+
+pub data Seen { unclear: Set<Text>, orders: List<Order> }
+
+pub fn Seen.new(rows: [Row], layout: [Pads], label: Label, model: Model) -> Seen {
+  var seen = Seen { unclear: Set(), orders: [] }
+  for row in rows.filter(each => each.has(label)) {
+    seen.orders.append(row.orders(label, model))
+    item = row.item(label, model, layout) else continue
+    doubts = row.doubts(item, model) + row.number_doubts(rows)
+    if doubts.any(why => not why.ends_with("package")) {
+      cells = row.text().split('\t').list().map(cell => Text(cell))
+      seen.unclear.add((cells[2..6].list() + [cells[7]]).join("|"))
+    }
+  }
+
+  if rows.any(row => row.item(label, model, layout) is not none) {
+    seen.orders.retain(order => order != :other_model)
+  }
+
+  seen
+}
+
+fn Row.orders(self, label: Label, model: Model) -> List<Order> {
+  noted: List<Order> = match @remark {
+    :omit_everywhere => [:never]
+    :omit_on(_) | :omit_last_on(_) if Row { ..self, slip: none }.omits(label, model) => [:not_here]
+    :only_on(named) => [if named == model { :here } else { :other_model }]
+    :both_on(named) => [:never, if named == model { :here } else { :other_model }]
+    :fit_on(named) if named == model => [:here]
+    :value_on(named, is_high) if named == model and @family.is_passive => [:value(is_high)]
+    else => []
+  }
+
+  if @slip == :struck_out { noted + [:never] } else { noted }
+}
+
+// Whether a choice that was made on this still stands.
+pub fn Seen.holds(self, choice: Item?, now: Seen) -> Bool {
+  now.unclear == @unclear
+    and now.orders.all(
+      order => @orders.has(order) or match order {
+        :never | :not_here | :other_model => choice is none
+        :here => choice is not none
+        :value(is_high) => choice?.is_high == is_high
+      }
+    )
+}
+
 // What follows is about changes by hand.
 
 // What the form is given for a part. With no size, its package is left blank.
@@ -387,14 +438,14 @@ pub fn Memory.new(finding: Finding, label: Label, layout: [Pads]) -> Memory {
   }
 }
 
-pub data Changed { item: Item?, memory: Memory }
+pub data Changed { item: Item?, memory: Memory, seen: Seen }
 
 pub fn Changed.choice(self) -> Finding {
   if @item is some(item) { :fitted(item) } else { :empty }
 }
 
-pub fn Changed.verdict(self, now: Memory) -> Finding {
-  if now == @memory or now.finding == @choice() { return @choice() }
+pub fn Changed.verdict(self, now: Memory, said: Seen) -> Finding {
+  if (now == @memory and @seen.holds(@item, said)) or now.finding == @choice() { return @choice() }
   :clash(Clash { reasons: ["Sources differ since your change"], options: [] })
 }
 

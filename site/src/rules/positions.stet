@@ -5,12 +5,21 @@ import ./changes { Basis, Change }
 import ./labels
 import ./layout { Place, Spot }
 import ./parts { Part }
-import ./requests { Request }
+import ./requests { Request, said_in }
+import ./statements { Said }
 import ./verdicts { Conflict, Verdict }
 
 // A person's answer to a conflict: the part to fit, or none to leave the position empty. It keeps
-// the conflict that it answered, so that it lapses if the sources come to say something else.
-pub data Decision { variant_id: Int, label: Text, conflict: Conflict, part: Part? }
+// the conflict that it answered and what the rows said, so that it lapses if the sources come to
+// say something else.
+pub data Decision {
+  variant_id: Int,
+  label: Text,
+  conflict: Conflict,
+  part: Part?,
+  seen: Said? = none,
+}
+
 Decision is Json
 
 // `found` is the verdict from the sources alone, and `verdict` is what stands after any change or
@@ -94,9 +103,9 @@ spec fn Position.is_judged(self, objections: Objections, decisions: [Decision]) 
   @found == verdicts.judge(@spots, @requests, objections)
     and @verdict
       == if @change is some(change) {
-        change.verdict_on(@basis())
+        change.verdict_on(@basis(), @said())
       } else {
-        settle(@label, @found, decisions)
+        settle(@label, @found, @said(), decisions)
       }
 }
 
@@ -114,7 +123,7 @@ pub spec fn Position.follows_from(self, requests: [Request], decisions: [Decisio
       and (any request in requests { request.label == @label })
       and every request in requests { request.label != @label or request.wish is not :fit(_) }
     :conflict(conflict) => is_as_found or any decision in decisions {
-      decision.label == @label and decision.conflict == conflict and @verdict == decision.verdict()
+      decision.is_for(@label, conflict, @said()) and @verdict == decision.verdict()
     }
   }
 }
@@ -127,9 +136,14 @@ pub spec fn Position.heeds(self, objections: Objections) -> Bool {
 // And for a change, which leaves no say to any decision.
 pub spec fn Position.follows_change(self) -> Bool {
   if @change is some(change) {
-    change.gives(@verdict, @basis())
+    change.gives(@verdict, @basis(), @said())
       and if @verdict is :fitted(_) { @spots.is_empty() or @place() is not none }
   }
+}
+
+// Whether it was made on this very conflict, and the rows have said nothing new since.
+pub spec fn Decision.is_for(self, label: Text, conflict: Conflict, said: Said) -> Bool {
+  @label == label and @conflict == conflict and said.has_no_news(@part, @seen)
 }
 
 pub spec fn Decision.verdict(self) -> Verdict {
@@ -155,20 +169,19 @@ fn Position.new(
 
   found = verdicts.judge(spots, requests, objections)
   verdict = if change is some(own) {
-    own.verdict_on(Basis(found, spots))
+    own.verdict_on(Basis(found, spots), said_in(requests))
   } else {
-    settle(label, found, decisions)
+    settle(label, found, said_in(requests), decisions)
   }
 
   Position { label, spots, requests, found, verdict, change }
 }
 
-fn settle(label: Text, found: Verdict, decisions: [Decision]) -> Verdict {
+fn settle(label: Text, found: Verdict, said: Said, decisions: [Decision]) -> Verdict {
   // A verdict changes only by a decision on this very conflict, and only to one of its options.
   claim result == found
     or (found is :conflict(conflict) and any decision in decisions {
-      decision.label == label
-        and decision.conflict == conflict
+      decision.is_for(label, conflict, said)
         and if decision.part is some(part) {
           result == :fitted(part) and conflict.options.has(part)
         } else {
@@ -178,7 +191,7 @@ fn settle(label: Text, found: Verdict, decisions: [Decision]) -> Verdict {
 
   // And the latest decision on it is followed, unless its part isn't on offer.
   claim every at in 0..decisions.size {
-    if found is :conflict(conflict) and is_latest_answer(decisions, at, label, conflict) {
+    if found is :conflict(conflict) and is_latest_answer(decisions, at, label, conflict, said) {
       match decisions[at].part {
         some(part) => result == if conflict.options.has(part) { :fitted(part) } else { found }
         none => result == :empty
@@ -187,21 +200,30 @@ fn settle(label: Text, found: Verdict, decisions: [Decision]) -> Verdict {
   }
 
   :conflict(conflict) = found else return found
-  decision = decisions.last_where(each => each.label == label and each.conflict == conflict)
-    else return found
+  decision = decisions.last_where(
+    each => each.label == label and each.conflict == conflict and said.allows(each.part, each.seen)
+  ) else return found
   part = decision.part else return :empty
   if conflict.options.has(part) { :fitted(part) } else { found }
 }
 
-spec fn is_latest_answer(decisions: [Decision], at: Int, label: Text, conflict: Conflict) -> Bool {
+spec fn is_latest_answer(
+  decisions: [Decision],
+  at: Int,
+  label: Text,
+  conflict: Conflict,
+  said: Said,
+) -> Bool {
   require 0 <= at < decisions.size
 
   every later in at..decisions.size {
-    (decisions[later].label == label and decisions[later].conflict == conflict) == (later == at)
+    decisions[later].is_for(label, conflict, said) == (later == at)
   }
 }
 
 pub fn Position.basis(self) -> Basis { Basis(@found, @spots) }
+
+pub fn Position.said(self) -> Said { said_in(@requests) }
 
 // The conflict that a person is shown here, even once it's settled. A change hides the sources'.
 pub fn Position.conflict(self) -> Conflict? {

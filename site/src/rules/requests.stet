@@ -6,6 +6,7 @@ import ./package_cells { Package }
 import ./part_reading { Reading }
 import ./parts { Kind, Part }
 import ./parts_list { ReelSize, Row }
+import ./statements { Demand, Said, Wording }
 import ./variants { Variant }
 
 pub const no_package: Text = "Neither the list nor the layout gives its package."
@@ -25,7 +26,7 @@ pub data Offer {
 pub type Wish = fit(Offer) | omit | elsewhere
 
 // `reel` is the size that the row gives, if any.
-pub data Request { label: Text, line: Size, reel: ReelSize?, wish: Wish }
+pub data Request { label: Text, line: Size, reel: ReelSize?, wish: Wish, said: Said }
 
 pub fn Request.offer(self) -> Offer? {
   claim if result is some(offer) { @wish == :fit(offer) } else { @wish is :omit | :elsewhere }
@@ -117,6 +118,7 @@ spec fn Entry.makes(self, request: Request, spots: [Spot], variant: Variant) -> 
     and request.line == @row.line
     and request.reel == @row.reel
     and request.wish == @wish(request.label, footprint, variant)
+    and request.said == @said(request.label, request.wish, variant)
 }
 
 fn footprints_of(spots: [Spot]) -> Map<Text, Package> {
@@ -137,16 +139,67 @@ fn Entry.requests(self, footprints: Map<Text, Package>, variant: Variant) -> Lis
       and request.reel == @row.reel
       and request.wish
         == @wish(request.label, footprints.get(request.label) else Package {}, variant)
+      and request.said == @said(request.label, request.wish, variant)
   }
 
   @row.labels.map(label => {
-    Request {
-      label,
-      line: @row.line,
-      reel: @row.reel,
-      wish: @wish(label, footprints.get(label) else Package {}, variant),
-    }
+    wish = @wish(label, footprints.get(label) else Package {}, variant)
+    Request { label, line: @row.line, reel: @row.reel, wish, said: @said(label, wish, variant) }
   })
+}
+
+// A missing package is no fault of the row's words, and may depend on the layout's order.
+fn Entry.said(self, label: Text, wish: Wish, variant: Variant) -> Said {
+  is_unclear = wish is :fit(offer) and offer.doubts.any(why => why != no_package)
+  Said {
+    unclear_rows: if is_unclear { [@wording()] } else { [] },
+    demands: @demands(label, variant),
+  }
+}
+
+// Whether a request has the row's instructions, and its wording if that's in doubt.
+pub spec fn Entry.is_heard_in(self, request: Request, variant: Variant) -> Bool {
+  is_doubted = request.wish is :fit(offer) and any why in offer.doubts { why != no_package }
+  request.said.demands == @demands(request.label, variant)
+    and request.said.unclear_rows.has(@wording()) == is_doubted
+}
+
+pub fn Entry.wording(self) -> Wording {
+  cells = @row.cells
+  Wording {
+    note: @row.note,
+    cells: [cells.value, cells.package, cells.ratings, cells.number, cells.description]
+      + @row.slipped,
+    variant_ids: @note.instructions.flat_map(each => each.variant_ids),
+  }
+}
+
+pub fn Entry.demands(self, label: Text, variant: Variant) -> List<Demand> {
+  reading = @readings[parts.kind_of(label)]
+  found = @note.demands(label, variant, reading.part.kind.unit)
+  if reading.is_struck_out { found + [:omit_everywhere] } else { found }
+}
+
+// What all of a position's rows say. One that's only for other variants leaves it to any other.
+pub fn said_in(requests: [Request]) -> Said {
+  claim every row: Wording {
+    result.unclear_rows.has(row) == any request in requests { request.said.unclear_rows.has(row) }
+  }
+
+  claim every demand: Demand {
+    result.demands.has(demand)
+      == ((any request in requests { request.said.demands.has(demand) })
+        and (demand != :only_elsewhere
+          or every request in requests { request.wish is :omit | :elsewhere }))
+  }
+
+  is_asked_for = requests.any(request => request.wish is :fit(_))
+  Said {
+    unclear_rows: requests.flat_map(request => request.said.unclear_rows),
+    demands: requests
+      .flat_map(request => request.said.demands)
+      .filter(demand => not (is_asked_for and demand == :only_elsewhere)),
+  }
 }
 
 pub fn Entry.wish(self, label: Text, footprint: Package, variant: Variant) -> Wish {
@@ -198,7 +251,14 @@ pub fn Entry.wish(self, label: Text, footprint: Package, variant: Variant) -> Wi
     :omit => return :omit
     :elsewhere => return :elsewhere
     :fit => if reading.is_struck_out { return :omit }
-    :unclear(why) => offer.doubts.push(why)
+    :unclear(why) => {
+      offer.doubts.push(why)
+
+      // None of an unclear note is followed, so whoever settles it has to see all of it.
+      if not @note.unclear.is_empty() and not why.contains(@row.note) {
+        offer.doubts.push("Its note is “{@row.note}”.")
+      }
+    }
     :fit_by_name(value) => {
       offer.is_by_name = true
       if reading.is_struck_out {

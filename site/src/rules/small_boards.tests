@@ -4,9 +4,11 @@ import ./job { Job }
 import ./labels
 import ./order_sheet
 import ./outcome { Outcome }
+import ./parts { Part }
 import ./parts_list
 import ./placement
 import ./variants { Variant }
+import ./verdicts { Conflict }
 
 // One variant of 100 boards. If no positions are given, each label has one.
 pub fn board(list: Str, positions: Str = "", variant: Str = "Standard") -> Outcome {
@@ -49,6 +51,11 @@ pub fn two_models(list: Str, positions: Str = "") -> Job {
       Variant { id: 2, name: "Pro", boards: 100 },
     ],
   }
+}
+
+// Settles a conflict as Compare does.
+pub fn decide(edit job: Job, variant_ids: [Int], names: [Text], conflict: Conflict, part: Part?) {
+  job.decide(variant_ids, names, conflict, part, Outcome(job).said_at(variant_ids, names))
 }
 
 // Each label with its part, or else its state, in every variant.

@@ -62,6 +62,21 @@ test "a decision lapses when its source comes to say something else" {
   expect tab.is_visible("1 to settle")
 }
 
+test "a decision on an unclear row lasts until that gains an instruction, which is then shown" {
+  tab = open_with("Ref,Value,Package,Note\nC1,10uF,1206,NP", "Ref,X,Y\nC1,0,0")
+  go_to(tab, "Compare")
+  tab.click("Fit 10 µF · 1206 at C1")
+  tab.reload()
+  expect tab.is_visible("all agreed")
+  go_to(tab, "Paste")
+  tab.type("Parts list text", "Ref,Value,Package,Note\nC1,10uF,1206,NP; omit on basic")
+  go_to(tab, "Compare")
+  expect tab.is_visible("1 to settle")
+    and tab.texts(css(".issue > p")) == [
+      "NP may mean that it isn't fitted, or may describe the part. Its note is “NP; omit on basic”.",
+    ]
+}
+
 test "a line that wasn't read keeps the sources from agreeing" {
   tab = open_with("Ref,Value,Package\nR1,1k,0402\n,screw,", "Ref,X,Y\nR1,0,0")
   go_to(tab, "Compare")

@@ -1,0 +1,55 @@
+// A position's verdict may stay the same though its rows come to say more. So a decision or a
+// change also remembers what those said, and doesn't outlast an instruction that nobody saw.
+import json { Json }
+import ./amounts { Amount }
+import ./parts { Part }
+
+// All of a row that may hold an instruction. `variant_ids` are those that its note is taken to
+// name.
+pub data Wording { note: Text, cells: List<Text>, variant_ids: List<Int> }
+
+// What an instruction asks of one position in one variant.
+pub type Demand = omit_everywhere | omit_here | only_elsewhere | fit_here | use(Amount)
+
+// What rows say about one position in one variant.
+pub data Said { unclear_rows: List<Wording> = [], demands: List<Demand> = [] }
+
+Wording is Json
+Demand is Json
+Said is Json
+
+// Whether a part, or none for empty, does what it asks.
+pub fn Demand.is_met_by(self, choice: Part?) -> Bool {
+  match self {
+    :omit_everywhere | :omit_here | :only_elsewhere => choice is none
+    :fit_here => choice is not none
+    :use(amount) => choice is some(part) and part.value == :amount(amount)
+  }
+}
+
+// Whether a choice still stands, now that this is said. `seen` is what was said when it was made,
+// and is none on a board that was saved before that was kept.
+pub fn Said.allows(self, choice: Part?, seen: Said?) -> Bool {
+  claim result == @has_no_news(choice, seen)
+
+  before = seen else return @unclear_rows.is_empty()
+  @unclear_rows.all(row => before.unclear_rows.has(row))
+    and before.unclear_rows.all(row => @unclear_rows.has(row))
+    and @demands.all(demand => demand.is_met_by(choice) or before.demands.has(demand))
+}
+
+// The unclear rows are just those that were seen, and no new instruction is against the choice.
+pub spec fn Said.has_no_news(self, choice: Part?, seen: Said?) -> Bool {
+  if seen is some(before) {
+    (every row: Wording { @unclear_rows.has(row) == before.unclear_rows.has(row) })
+      and every demand in @demands {
+        before.demands.has(demand) or match choice {
+          none => demand is not :fit_here | :use(_)
+          some(part) =>
+            demand == :fit_here or (demand is :use(amount) and part.value == :amount(amount))
+        }
+      }
+  } else {
+    @unclear_rows.size == 0
+  }
+}
