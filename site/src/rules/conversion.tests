@@ -65,7 +65,11 @@ fn Board.verdict(self, label: Label, model: Model) -> Finding? {
   }
 
   (answered, choice, seen) = @answers.get((label, model)) else return found
-  if found != :clash(answered) or not seen.holds(choice, @seen(label, model)) { return found }
+  :clash(clash) = found else return found
+  if clash.sorted() != answered.sorted() or not seen.holds(choice, @seen(label, model)) {
+    return found
+  }
+
   if choice is some(item) { :fitted(item) } else { :empty }
 }
 

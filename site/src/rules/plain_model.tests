@@ -284,6 +284,12 @@ fn reasons(checks: List<(Bool, Text)>) -> List<Text> {
 
 // A reason is a problem's title, and perhaps a colon and its details.
 pub data Clash { reasons: List<Text>, options: List<Item> }
+
+// The order of the rows doesn't matter to an answer.
+pub fn Clash.sorted(self) -> Clash {
+  Clash { reasons: @reasons.sorted(), options: @options.sorted_by(item => item.cells()) }
+}
+
 pub type Finding = fitted(Item) | empty | clash(Clash)
 
 // It's none for a label that neither source has.

@@ -143,7 +143,7 @@ pub spec fn Position.follows_change(self) -> Bool {
 
 // Whether it was made on this very conflict, and the rows have said nothing new since.
 pub spec fn Decision.is_for(self, label: Text, conflict: Conflict, said: Said) -> Bool {
-  @label == label and @conflict == conflict and said.has_no_news(@part, @seen)
+  @label == label and @conflict.is_like(conflict) and said.has_no_news(@part, @seen)
 }
 
 pub spec fn Decision.verdict(self) -> Verdict {
@@ -201,7 +201,9 @@ fn settle(label: Text, found: Verdict, said: Said, decisions: [Decision]) -> Ver
 
   :conflict(conflict) = found else return found
   decision = decisions.last_where(
-    each => each.label == label and each.conflict == conflict and said.allows(each.part, each.seen)
+    each => each.label == label
+      and each.conflict.is_like(conflict)
+      and said.allows(each.part, each.seen)
   ) else return found
   part = decision.part else return :empty
   if conflict.options.has(part) { :fitted(part) } else { found }

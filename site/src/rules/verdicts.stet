@@ -229,6 +229,26 @@ pub fn Problem.text(self) -> Text {
   }
 }
 
+// Whether it has the same reasons and parts on offer. Their order is only that of the list's rows.
+pub fn Conflict.is_like(self, other: Conflict) -> Bool {
+  claim if self == other { result }
+  claim if result {
+    (every problem: Problem {
+      @problems.count(each => each == problem) == other.problems.count(each => each == problem)
+    })
+      and every part: Part {
+        @options.count(each => each == part) == other.options.count(each => each == part)
+      }
+  }
+
+  is_reordering(@problems, other.problems) and is_reordering(@options, other.options)
+}
+
+fn is_reordering<T: Equal>(first: [T], second: [T]) -> Bool {
+  first.all(item => first.count(each => each == item) == second.count(each => each == item))
+    and second.all(item => first.has(item))
+}
+
 pub fn Conflict.text(self) -> Text {
   var sentences = @problems.map(problem => problem.text())
   sentences.dedup()
