@@ -136,7 +136,7 @@ fn make_for(done: Outcome, form: Form, names: [Text]) -> Map<Target, Change> {
           position.label == target.label
             and form.scope.covers(names, build.variant.id, position)
             and change.basis == position.basis()
-            and change.seen == position.said()
+            and change.seen == position.said
         }
       }
     }
@@ -162,7 +162,7 @@ fn make_for(done: Outcome, form: Form, names: [Text]) -> Map<Target, Change> {
       (change.part is none) == form.is_empty and any one in all {
         one.target == target
           and change.basis == one.position.basis()
-          and change.seen == one.position.said()
+          and change.seen == one.position.said
       }
     }
 
@@ -227,7 +227,7 @@ fn change_at(position: Position, wanted: Part?, reason: Str) -> Change {
   // ratings.
   claim if succeeds {
     result.basis == position.basis()
-      and result.seen == position.said()
+      and result.seen == position.said
       and result.reason == reason
       and if wanted is some(asked) {
         result.part is some(part)
@@ -240,7 +240,7 @@ fn change_at(position: Position, wanted: Part?, reason: Str) -> Change {
   }
 
   basis = position.basis()
-  seen = position.said()
+  seen = position.said
   part = wanted else return Change { part: none, reason, basis, seen }
   if position.spots.size > 1 {
     fail Refusal { why: "The layout has {position.label} more than once." }

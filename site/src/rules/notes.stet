@@ -320,20 +320,32 @@ pub fn Note.values_for(self, label: Text) -> List<Text> {
   })
 }
 
-// What its instructions ask of a label in a variant, even if they contradict each other.
-pub fn Note.demands(self, label: Text, variant: Variant, unit: Unit?) -> List<Demand> {
-  claim @says_omit(label, variant) == (result.has(:omit_here) or result.has(:omit_everywhere))
-  claim @keeps_for_others(label, variant) == result.has(:only_elsewhere)
-  claim result.has(:fit_here)
-    == any each in @instructions { each.action is :only | :fit and each.names(label, variant) }
-
-  claim every written: Text {
-    if @says_use(written, label, variant)
-        and unit is some(own)
-        and amounts.read(written, own) is some(amount) {
-      result.has(:use(amount))
+pub spec fn Note.is_heard_in(
+  self,
+  demands: [Demand],
+  label: Text,
+  variant: Variant,
+  unit: Unit?,
+) -> Bool {
+  every each in @instructions {
+    if each.names(label, variant) {
+      match each.action {
+        :omit => demands.has(:omit_here)
+        :only | :fit => demands.has(:fit_here)
+        :use(written) => if unit is some(own) and amounts.read(written, own) is some(amount) {
+          demands.has(:use(amount))
+        }
+      }
+    } else if each.action == :omit and each.covers(label) and each.variant_ids.size == 0 {
+      demands.has(:omit_everywhere)
     }
   }
+}
+
+// What its instructions ask of a label in a variant, even if they contradict each other.
+pub fn Note.demands(self, label: Text, variant: Variant, unit: Unit?) -> List<Demand> {
+  claim @is_heard_in(result, label, variant, unit)
+  claim @keeps_for_others(label, variant) == result.has(:only_elsewhere)
 
   own = @instructions.filter(each => each.is_for(label))
   naming = own.filter(each => each.variant_ids.has(variant.id))

@@ -101,8 +101,19 @@ pub fn Outcome.new(job: Job) -> Outcome {
   list = parts_list.read(job.parts_text, job.variants, not_about_fitting: job.not_about_fitting)
   board = layout.read(job.positions_text)
   entries = part_numbers.with_doubts(list.rows.map(row => Entry(row, job.variants)))
+  prove every at in 0..list.rows.size {
+    entries[at].row.labels == list.rows[at].labels
+      and (list.rows[at].unclear.is_empty() or not entries[at].note.unclear.is_empty())
+  }
+
   objections = agreement.objections(board.spots, entries, job.variants)
   builds = job.variants.map(variant => build(variant, entries, board, objections, job))
+  prove every one in builds {
+    every other in builds { keep_numbers_apart(one, other) }
+  } by {
+    numbers_stay_apart(one, other, entries, job)
+  }
+
   Outcome { list, layout: board, entries, order: order.lines(builds, terms_of(job)), builds }
 }
 
@@ -162,7 +173,7 @@ spec fn is_justified(position: Position, variant: Variant, entries: [Entry], job
       }
     :conflict(conflict) => is_as_found or any decision in job.decisions {
       decision.variant_id == variant.id
-        and decision.is_for(label, conflict, position.said())
+        and decision.is_for(label, conflict, position.said)
         and position.verdict == decision.verdict()
     }
   }
@@ -186,7 +197,7 @@ spec fn misses_no_change(made: Build, entries: [Entry], board: Layout, job: Job)
             or (position.verdict == change.chosen()
               and (position.found == position.verdict
                 or (position.basis().is_unchanged_from(change.basis)
-                  and position.said().has_no_news(change.part, change.seen)))))
+                  and position.said.has_no_news(change.part, change.seen)))))
       }
     }
   }
@@ -195,7 +206,7 @@ spec fn misses_no_change(made: Build, entries: [Entry], board: Layout, job: Job)
 spec fn hears_every_row(position: Position, variant: Variant, entries: [Entry]) -> Bool {
   every entry in entries {
     if entry.row.labels.has(position.label) {
-      any request in position.requests { entry.is_heard_in(request, variant) }
+      entry.is_heard_in(position.said, position.label, variant)
     }
   }
 }
@@ -214,7 +225,16 @@ spec fn heeds_layout(position: Position, entries: [Entry], variants: [Variant]) 
   }
 }
 
+proof fn numbers_stay_apart(one: Build, other: Build, entries: [Entry], job: Job) {
+  require part_numbers.are_doubted(entries)
+  require every position in one.positions { is_justified(position, one.variant, entries, job) }
+  require every position in other.positions { is_justified(position, other.variant, entries, job) }
+  claim keep_numbers_apart(one, other)
+}
+
 spec fn keep_numbers_apart(one: Build, other: Build) -> Bool {
+  opaque
+
   every first in one.positions {
     every second in other.positions {
       if first.found is :fitted(a) and second.found is :fitted(b) { not a.clashes_with(b) }
@@ -272,6 +292,19 @@ fn build(
     }
   }
 
+  prove every position in judged {
+    every entry in entries {
+      every request in asked {
+        if request.label == position.label
+            and entry.is_heard_in(request.said, request.label, variant) {
+          entry.is_heard_in(position.said, position.label, variant)
+        }
+      }
+    }
+  } by {
+    requests.is_still_heard(entry, request.said, position.said, position.label, variant)
+  }
+
   Build { variant, positions: judged }
 }
 
@@ -304,7 +337,7 @@ pub fn Outcome.said_at(self, variant_ids: [Int], labels: [Text]) -> Map<Target, 
     if not variant_ids.has(build.variant.id) { continue }
     for position in build.positions {
       if wanted.has(position.label) {
-        found[Target { variant_id: build.variant.id, label: position.label }] = position.said()
+        found[Target { variant_id: build.variant.id, label: position.label }] = position.said
       }
     }
   }

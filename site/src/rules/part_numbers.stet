@@ -28,6 +28,8 @@ spec fn adds_only_doubts(now: Entry, was: Entry) -> Bool {
 
 // Whether each row is doubted whose part has the number of another value.
 pub spec fn are_doubted(entries: [Entry]) -> Bool {
+  opaque
+
   every entry in entries {
     every _, own in entry.readings {
       every other in entries {
@@ -40,14 +42,30 @@ pub spec fn are_doubted(entries: [Entry]) -> Bool {
 }
 
 fn values_by_number(entries: [Entry]) -> Map<Text, List<Use>> {
+  claim every entry in entries {
+    every _, reading in entry.readings { is_filed(reading.part, result) }
+  }
+
   Set.of(entries.flat_map(uses_in))
     .keys()
     .sorted_by(use => (Int(use.value.unit), use.value.steps))
     .group_by(use => use.number)
 }
 
+spec fn is_filed(part: Part, values: Map<Text, List<Use>>) -> Bool {
+  if part.number != "" and part.value is :amount(value) {
+    values.get(part.number) is some(uses) and uses.has(Use { number: part.number, value })
+  }
+}
+
 // A part's number is all of the row's joined, and a buyer may go by any one of them.
 fn uses_in(entry: Entry) -> List<Use> {
+  claim every _, reading in entry.readings {
+    if reading.part.number != "" and reading.part.value is :amount(value) {
+      result.has(Use { number: reading.part.number, value })
+    }
+  }
+
   entry.readings.values().flat_map(reading => uses_by(reading.part, entry.row.numbers))
 }
 
@@ -58,6 +76,15 @@ fn uses_by(part: Part, numbers: [Text]) -> List<Use> {
 }
 
 fn with_doubt(take entry: Entry, values: Map<Text, List<Use>>) -> Entry {
+  claim adds_only_doubts(result, old entry)
+  claim every _, reading in (old entry).readings {
+    every other: Part {
+      if is_filed(other, values) and reading.part.clashes_with(other) {
+        not result.row.doubts.is_empty()
+      }
+    }
+  }
+
   clash = uses_in(entry).first_where(use => not rivals(use, values).is_empty()) else return entry
   others = rivals(clash, values)
   names = others.first_items(most_named).map(other => other.value.text()).join(" and ")

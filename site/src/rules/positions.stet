@@ -31,6 +31,7 @@ pub data Position {
   found: Verdict,
   verdict: Verdict,
   change: Change? = none,
+  said: Said = Said {},
 }
 
 pub fn reconcile(
@@ -64,6 +65,12 @@ pub fn reconcile(
 
   claim every position in result { position.follows_from(requests, decisions) }
   claim every position in result { position.follows_change() }
+  claim every position in result {
+    every request in requests {
+      if request.label == position.label { position.said.includes(request.said) }
+    }
+  }
+
   claim every position in result {
     position.heeds(objections.get(position.label) else Objections {})
   }
@@ -103,9 +110,9 @@ spec fn Position.is_judged(self, objections: Objections, decisions: [Decision]) 
   @found == verdicts.judge(@spots, @requests, objections)
     and @verdict
       == if @change is some(change) {
-        change.verdict_on(@basis(), @said())
+        change.verdict_on(@basis(), @said)
       } else {
-        settle(@label, @found, @said(), decisions)
+        settle(@label, @found, @said, decisions)
       }
 }
 
@@ -123,7 +130,7 @@ pub spec fn Position.follows_from(self, requests: [Request], decisions: [Decisio
       and (any request in requests { request.label == @label })
       and every request in requests { request.label != @label or request.wish is not :fit(_) }
     :conflict(conflict) => is_as_found or any decision in decisions {
-      decision.is_for(@label, conflict, @said()) and @verdict == decision.verdict()
+      decision.is_for(@label, conflict, @said) and @verdict == decision.verdict()
     }
   }
 }
@@ -136,7 +143,7 @@ pub spec fn Position.heeds(self, objections: Objections) -> Bool {
 // And for a change, which leaves no say to any decision.
 pub spec fn Position.follows_change(self) -> Bool {
   if @change is some(change) {
-    change.gives(@verdict, @basis(), @said())
+    change.gives(@verdict, @basis(), @said)
       and if @verdict is :fitted(_) { @spots.is_empty() or @place() is not none }
   }
 }
@@ -166,15 +173,17 @@ fn Position.new(
   claim result.is_judged(objections, decisions)
   claim result.follows_from(requests, decisions) and result.heeds(objections)
   claim result.follows_change()
+  claim every request in requests { result.said.includes(request.said) }
 
   found = verdicts.judge(spots, requests, objections)
+  said = said_in(requests)
   verdict = if change is some(own) {
-    own.verdict_on(Basis(found, spots), said_in(requests))
+    own.verdict_on(Basis(found, spots), said)
   } else {
-    settle(label, found, said_in(requests), decisions)
+    settle(label, found, said, decisions)
   }
 
-  Position { label, spots, requests, found, verdict, change }
+  Position { label, spots, requests, found, verdict, change, said }
 }
 
 fn settle(label: Text, found: Verdict, said: Said, decisions: [Decision]) -> Verdict {
@@ -224,8 +233,6 @@ spec fn is_latest_answer(
 }
 
 pub fn Position.basis(self) -> Basis { Basis(@found, @spots) }
-
-pub fn Position.said(self) -> Said { said_in(@requests) }
 
 // The conflict that a person is shown here, even once it's settled. A change hides the sources'.
 pub fn Position.conflict(self) -> Conflict? {

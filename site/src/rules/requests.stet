@@ -6,7 +6,7 @@ import ./package_cells { Package }
 import ./part_reading { Reading }
 import ./parts { Kind, Part }
 import ./parts_list { ReelSize, Row }
-import ./statements { Demand, Said, Wording }
+import ./statements { Said, Wording }
 import ./variants { Variant }
 
 pub const no_package: Text = "Neither the list nor the layout gives its package."
@@ -90,6 +90,14 @@ pub fn for_variant(entries: [Entry], spots: [Spot], variant: Variant) -> List<Re
     }
   }
 
+  claim every entry in entries {
+    every label in entry.row.labels {
+      any request in result {
+        request.label == label and entry.is_heard_in(request.said, label, variant)
+      }
+    }
+  }
+
   footprints = footprints_of(spots)
   var requests = List<Request>()
   for entry in entries {
@@ -118,7 +126,7 @@ spec fn Entry.makes(self, request: Request, spots: [Spot], variant: Variant) -> 
     and request.line == @row.line
     and request.reel == @row.reel
     and request.wish == @wish(request.label, footprint, variant)
-    and request.said == @said(request.label, request.wish, variant)
+    and @is_heard_in(request.said, request.label, variant)
 }
 
 fn footprints_of(spots: [Spot]) -> Map<Text, Package> {
@@ -139,7 +147,7 @@ fn Entry.requests(self, footprints: Map<Text, Package>, variant: Variant) -> Lis
       and request.reel == @row.reel
       and request.wish
         == @wish(request.label, footprints.get(request.label) else Package {}, variant)
-      and request.said == @said(request.label, request.wish, variant)
+      and @is_heard_in(request.said, request.label, variant)
   }
 
   @row.labels.map(label => {
@@ -148,23 +156,19 @@ fn Entry.requests(self, footprints: Map<Text, Package>, variant: Variant) -> Lis
   })
 }
 
-// A missing package is no fault of the row's words, and may depend on the layout's order.
 fn Entry.said(self, label: Text, wish: Wish, variant: Variant) -> Said {
-  is_unclear = wish is :fit(offer) and offer.doubts.any(why => why != no_package)
-  Said {
-    unclear_rows: if is_unclear { [@wording()] } else { [] },
-    demands: @demands(label, variant),
-  }
+  claim @is_heard_in(result, label, variant)
+
+  // A missing package is no fault of the row's words, and may depend on the layout's order.
+  is_unclear = not @note.unclear.is_empty()
+    or (wish is :fit(offer) and offer.doubts.any(why => why != no_package))
+  reading = @readings[parts.kind_of(label)]
+  var demands = @note.demands(label, variant, reading.part.kind.unit)
+  if reading.is_struck_out { demands.push(:omit_everywhere) }
+  Said { unclear_rows: if is_unclear { [@wording()] } else { [] }, demands }
 }
 
-// Whether a request has the row's instructions, and its wording if that's in doubt.
-pub spec fn Entry.is_heard_in(self, request: Request, variant: Variant) -> Bool {
-  is_doubted = request.wish is :fit(offer) and any why in offer.doubts { why != no_package }
-  request.said.demands == @demands(request.label, variant)
-    and request.said.unclear_rows.has(@wording()) == is_doubted
-}
-
-pub fn Entry.wording(self) -> Wording {
+fn Entry.wording(self) -> Wording {
   cells = @row.cells
   Wording {
     note: @row.note,
@@ -174,24 +178,26 @@ pub fn Entry.wording(self) -> Wording {
   }
 }
 
-pub fn Entry.demands(self, label: Text, variant: Variant) -> List<Demand> {
-  reading = @readings[parts.kind_of(label)]
-  found = @note.demands(label, variant, reading.part.kind.unit)
-  if reading.is_struck_out { found + [:omit_everywhere] } else { found }
+// Whether what's said has all of the row's note if that's unclear, and each instruction in it that
+// omits the part here, fits it or gives its value.
+pub spec fn Entry.is_heard_in(self, said: Said, label: Text, variant: Variant) -> Bool {
+  opaque
+
+  @readings.get(parts.kind_of(label)) is some(listed)
+    and (@note.unclear.is_empty() or any row in said.unclear_rows { row.note == @row.note })
+    and (if listed.is_struck_out { said.demands.has(:omit_everywhere) })
+    and @note.is_heard_in(said.demands, label, variant, listed.part.kind.unit)
+}
+
+pub proof fn is_still_heard(entry: Entry, own: Said, all: Said, label: Text, variant: Variant) {
+  claim if entry.is_heard_in(own, label, variant) and all.includes(own) {
+    entry.is_heard_in(all, label, variant)
+  }
 }
 
 // What all of a position's rows say. One that's only for other variants leaves it to any other.
 pub fn said_in(requests: [Request]) -> Said {
-  claim every row: Wording {
-    result.unclear_rows.has(row) == any request in requests { request.said.unclear_rows.has(row) }
-  }
-
-  claim every demand: Demand {
-    result.demands.has(demand)
-      == ((any request in requests { request.said.demands.has(demand) })
-        and (demand != :only_elsewhere
-          or every request in requests { request.wish is :omit | :elsewhere }))
-  }
+  claim every request in requests { result.includes(request.said) }
 
   is_asked_for = requests.any(request => request.wish is :fit(_))
   Said {

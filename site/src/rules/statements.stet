@@ -18,6 +18,12 @@ Wording is Json
 Demand is Json
 Said is Json
 
+// A row that's only for other variants may have left the position to another, so that's left out.
+pub spec fn Said.includes(self, other: Said) -> Bool {
+  (every row in other.unclear_rows { @unclear_rows.has(row) })
+    and every demand in other.demands { demand == :only_elsewhere or @demands.has(demand) }
+}
+
 // Whether a part, or none for empty, does what it asks.
 pub fn Demand.is_met_by(self, choice: Part?) -> Bool {
   match self {
