@@ -167,8 +167,8 @@ fn next_word(rest: Str, names: [Word], row_labels: [Text]) -> Word {
   }
 
   // Any other range with some of the row's labels stays in one piece, so that they can be found.
-  if range.has('-')
-      and labels.expand(range.replace(".", " ")).labels.any(label => row_labels.has(label)) {
+  wider = labels.expand(if range.has('-') { range.replace(".", " ") } else { "" })
+  if wider.problems.is_empty() and wider.labels.any(label => row_labels.has(label)) {
     return Word { text: range, meaning: :unknown }
   }
 
