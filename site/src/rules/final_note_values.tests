@@ -26,6 +26,8 @@ test "a note isn't followed without a piece of its value, or without another val
   note = each(
     "4, 7k on pro",
     "4。7k on pro",
+    "4；7k on pro",
+    "pro: 4k,7",
     "22k on pro, 47k elsewhere",
     "22k, 47k on pro",
     "omit on basic; now 47 k",
@@ -38,6 +40,7 @@ test "but a remark may have the row's own value, or one of another kind" {
     ("10,000Ω pull-up; 22k on pro", "10 kΩ · 0402 | 22 kΩ · 0402"),
     ("100kHz filter; ECO 12; 22k on pro", "10 kΩ · 0402 | 22 kΩ · 0402"),
     ("4,7k on basic,22k on pro", "4.7 kΩ · 0402 | 22 kΩ · 0402"),
+    ("pro: 22k, 0402", "10 kΩ · 0402 | 22 kΩ · 0402"),
     ("NC, was 22k", "empty | empty"),
     ("was 22k", "10 kΩ · 0402 | 10 kΩ · 0402"),
   )

@@ -1,6 +1,7 @@
 // Reads notes such as "omit on basic model". A note that seems to be about fitting is either
 // understood to the last word or reported as unclear, since a guess would build the wrong board.
 import ./amounts { Unit }
+import ./cell_words { is_size }
 import ./marks
 import ./note_words { Meaning, Word }
 import ./statements { Demand }
@@ -164,15 +165,22 @@ fn has_loose_heading(sentence: [Word], row_labels: [Text]) -> Bool {
   }
 }
 
-// Whether a value may begin before a comma or a full stop, as in "2, 200pF".
+// Whether a number may be a piece of a value, as in "use 2, 200pF" and "4k,7".
 fn has_broken_value(words: [Word]) -> Bool {
+  if clauses(words).any(clause => clause is [word] and is_number(word) and not is_size(word.text)) {
+    return true
+  }
+
   kept = words.filter(word => word.meaning is not :comma | :stop or word.text is ";" | "\n")
   for at in 1..kept.size {
-    is_after_number = kept[at - 1].meaning == :unknown and kept[at - 1].text.to_float() is not none
-    if is_after_number and kept[at].meaning == :value { return true }
+    if is_number(kept[at - 1]) and kept[at].meaning == :value { return true }
   }
 
   false
+}
+
+fn is_number(word: Word) -> Bool {
+  word.meaning == :unknown and word.text.to_float() is not none
 }
 
 fn may_narrow_omit(words: [Word], verb: Meaning) -> Bool {
