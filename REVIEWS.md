@@ -1,5 +1,8 @@
 # Reviews
 
+Bugs 1, 2, 3, 5, 8 and 9 have since been fixed, and so have the first two cases under "A part number
+may not be its line's". The rest are open.
+
 ## 2027-01-09, of 745dc34
 
 I tried some 100 small lists and layouts: odd values and notes, English and Chinese headings, and
