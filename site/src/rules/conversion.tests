@@ -17,7 +17,7 @@ import ./plain_model {
   Wanted, all_labels,
 }
 import ./quantities { Quantity, TypedQuantity }
-import ./small_boards
+import ./small_boards { rows_of }
 import ./variants { Boards, Variant }
 import ./parts
 
@@ -163,11 +163,6 @@ fn Board.order_row(self, item: Item, uses: [(Label, Model)]) -> Text? {
 
   figures = "{placements}|{spares}|{reel}|{reels}|{reels * reel}"
   "{item.family.title}|{item.cells()}|{labels}|{per_board}|{figures}|{remark.trim()}"
-}
-
-// A file's rows below its headings, with a bar between the cells.
-fn rows_of(file: Export) -> List<Text> {
-  csv.rows(file.text, ',')[1..].map(cells => cells.join("|"))
 }
 
 fn expect_same_build(board: Board, model: Model, done: Outcome, build: Build) {

@@ -1,5 +1,4 @@
 // Takes boards with changes from their text to their files.
-import csv
 import json
 import ./change_form { Form }
 import ./changes { Target }
@@ -8,25 +7,12 @@ import ./job { Job, from_file }
 import ./outcome { Outcome }
 import ./part_reading { Cells }
 import ./placement
-import ./small_boards { all_drafts, decide, file_names, ordered, side_by_side, two_models }
+import ./small_boards {
+  all_drafts, change, decide, file_names, ordered, rows_of, side_by_side, two_models,
+}
 
 const basic = 1
 const pro = 2
-
-// With no cells, the positions are made empty.
-fn change(edit job: Job, labels: [Text], variant_ids: [Int], cells: Cells?) {
-  done = Outcome(job)
-  scope = Form(done, labels, variant_ids).scope
-  job.set_changes(change_form.make(done, Form {
-    scope,
-    cells: cells else Cells {},
-    is_empty: cells is none,
-  }))
-}
-
-fn rows_of(file: Export?) -> List<Text> {
-  csv.rows(file?.text else panic("there's a file"), ',')[1..].map(cells => cells.join("|"))
-}
 
 fn change_rows(job: Job) -> List<Text> { rows_of(exports.change_list(Outcome(job))) }
 

@@ -1,28 +1,5 @@
 // Checks that each variant is built as the list meant, or else that a person is asked.
-import ./job { Job }
-import ./outcome { Outcome }
-import ./variants { Variant }
-
-// A letter for each position in each variant: f for fitted, e for empty and c for a conflict. The
-// layout has the four labels that start with `letters`. It's "unread" if a line is reported.
-fn built(list: Str, names: List<Text> = ["Basic", "Pro"], letters: Str = "R") -> Text {
-  done = Outcome(Job {
-    parts_text: list,
-    positions_text: "Ref,X,Y\n" + [1, 2, 3, 4].map(number => "{letters}{number},0,0\n").join(""),
-    variants: List.filled_by(names.size, at => Variant { id: at, name: names[at], boards: 100 }),
-  })
-
-  if done.snag_count() > 0 { return "unread" }
-  done.builds
-    .map(
-      build => build.positions.map(each => Text(each.verdict.state().name.first_bytes(1))).join("")
-    )
-    .join(" ")
-}
-
-fn noted(note: Str, names: List<Text> = ["Basic", "Pro"]) -> Text {
-  built("Ref\tValue\tPackage\tNote\nR1-R4\t10k\t0402\t{note}", names: names)
-}
+import ./small_boards { built, noted }
 
 test "a range in a note isn't taken for just its two ends" {
   expect noted(each("omit R2 to R4 on basic", "omit R2 -R4 on basic")) == "cccc cccc"

@@ -1,8 +1,7 @@
 // Checks that a part is ordered under its own part number, or under none.
-import ./issues
 import ./outcome { Outcome }
 import ./small_boards {
-  all_drafts, decide, file_names, ordered, side_by_side, two_models, verdicts_of,
+  all_drafts, file_names, ordered, settle_all, side_by_side, two_models, verdicts_of,
 }
 
 test "a part number that only says there's none doesn't merge different parts" {
@@ -82,15 +81,7 @@ test "rows that give one number to different values are conflicts, until it's me
   if each(true, false) {
     job.parts_text = copied_row.replace("22k,0402,RC0402FR-0710KL", "22k,0402,RC0402FR-0722KL")
   } else {
-    for issue in issues.gather(done.builds) {
-      decide(
-        edit job,
-        issue.variant_ids(),
-        issue.labels(),
-        issue.conflict,
-        issue.conflict.options[0],
-      )
-    }
+    settle_all(edit job)
   }
 
   expect Outcome(job).is_order_final() and Outcome(job).order.size == 7

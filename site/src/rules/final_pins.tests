@@ -1,7 +1,6 @@
 // Checks that a part isn't left off for an NC that may be one of its pins.
-import ./issues
 import ./outcome { Outcome }
-import ./small_boards { all_drafts, decide, file_names, side_by_side, two_models }
+import ./small_boards { all_drafts, file_names, settle_all, side_by_side, two_models }
 
 test "a list of pins is a conflict, which can be settled as fitted" {
   var job = two_models("""
@@ -23,10 +22,7 @@ test "a list of pins is a conflict, which can be settled as fitted" {
   ]
   expect file_names(Outcome(job)) == all_drafts
 
-  for issue in issues.gather(Outcome(job).builds) {
-    decide(edit job, issue.variant_ids(), issue.labels(), issue.conflict, issue.conflict.options[0])
-  }
-
+  settle_all(edit job)
   done = Outcome(job)
   expect done.is_order_final()
   expect done.order.map(line => (line.part.name(), line.placements))

@@ -1,7 +1,6 @@
 // Checks that a final order is in the reels that the list gives, or that were typed.
-import ./issues
 import ./outcome { Outcome }
-import ./small_boards { decide, file_names, ordered, two_models }
+import ./small_boards { file_names, ordered, settle_all, two_models }
 
 test "two reel sizes for one line keep the order a draft, and only that, until one is typed" {
   var job = two_models("""
@@ -62,10 +61,7 @@ test "an order is final just when the rows that it buys for agree on a reel, or 
 
   var job = two_models("Ref,Value,Package,Note,Reel\n{lines.join("\n")}\nR9,1k,0402,,")
   if not is_pro_built { job.set_boards(2, 0) }
-  for issue in issues.gather(Outcome(job).builds) {
-    decide(edit job, issue.variant_ids(), issue.labels(), issue.conflict, none)
-  }
-
+  settle_all(edit job, is_fitted: false)
   if typed is some(count) { job.set_reel(Outcome(job).order[0].part, count * 1000) }
 
   done = Outcome(job)

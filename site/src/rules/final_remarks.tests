@@ -1,23 +1,5 @@
 // Checks that a note about fitting is followed whole, whatever remarks stand in it.
-import ./job { Job }
-import ./outcome { Outcome }
-import ./variants { Variant }
-
-// A letter for each of R1 to R4 in each variant: f for fitted, e for empty and c for a conflict.
-fn noted(note: Str, names: List<Text> = ["Basic", "Pro"], ticks: Str = "") -> Text {
-  headings = if ticks == "" { "" } else { names.join("|") }
-  done = Outcome(Job {
-    parts_text: "Ref|Value|Package|Note|{headings}\nR1-R4|10k 1% 1/4W|0402|{note}|{ticks}",
-    positions_text: "Ref,X,Y\nR1,0,0\nR2,0,0\nR3,0,0\nR4,0,0",
-    variants: List.filled_by(names.size, at => Variant { id: at, name: names[at], boards: 100 }),
-  })
-
-  done.builds
-    .map(
-      build => build.positions.map(each => Text(each.verdict.state().name.first_bytes(1))).join("")
-    )
-    .join(" ")
-}
+import ./small_boards { noted }
 
 test "a note isn't followed without a label that has another word beside it" {
   note = each(

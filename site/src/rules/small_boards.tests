@@ -1,9 +1,13 @@
 // Takes a small board from its text to its results, for the tests that go through every stage.
-import ./exports
+import csv
+import ./change_form { Form }
+import ./exports { Export }
+import ./issues
 import ./job { Job }
 import ./labels
 import ./order_sheet
 import ./outcome { Outcome }
+import ./part_reading { Cells }
 import ./parts { Part }
 import ./parts_list
 import ./placement
@@ -58,6 +62,25 @@ pub fn decide(edit job: Job, variant_ids: [Int], names: [Text], conflict: Confli
   job.decide(variant_ids, names, conflict, part, Outcome(job).said_at(variant_ids, names))
 }
 
+// Settles every conflict, with its first part or else as empty.
+pub fn settle_all(edit job: Job, is_fitted: Bool = true) {
+  for issue in issues.gather(Outcome(job).builds) {
+    part = if is_fitted { issue.conflict.options.first() } else { none }
+    decide(edit job, issue.variant_ids(), issue.labels(), issue.conflict, part)
+  }
+}
+
+// Changes positions as the form does. With no cells, they're made empty.
+pub fn change(edit job: Job, names: [Text], variant_ids: [Int], cells: Cells?) {
+  done = Outcome(job)
+  scope = Form(done, names, variant_ids).scope
+  job.set_changes(change_form.make(done, Form {
+    scope,
+    cells: cells else Cells {},
+    is_empty: cells is none,
+  }))
+}
+
 // Each label with its part, or else its state, in every variant.
 pub fn side_by_side(done: Outcome) -> List<Text> {
   List.filled_by(done.builds[0].positions.size, at => {
@@ -65,6 +88,35 @@ pub fn side_by_side(done: Outcome) -> List<Text> {
     found = across.map(each => each.part()?.text() else each.verdict.state().name)
     "{across[0].label}: {found.join(" | ")}"
   })
+}
+
+// A letter for each position in each variant: f for fitted, e for empty and c for a conflict. The
+// layout has the four labels that start with `letters`. It's "unread" if a line is reported.
+pub fn built(list: Str, names: List<Text> = ["Basic", "Pro"], letters: Str = "R") -> Text {
+  done = Outcome(Job {
+    parts_text: list,
+    positions_text: "Ref,X,Y\n" + [1, 2, 3, 4].map(number => "{letters}{number},0,0\n").join(""),
+    variants: List.filled_by(names.size, at => Variant { id: at, name: names[at], boards: 100 }),
+  })
+
+  if done.snag_count() > 0 { return "unread" }
+  done.builds
+    .map(
+      build => build.positions.map(each => Text(each.verdict.state().name.first_bytes(1))).join("")
+    )
+    .join(" ")
+}
+
+// The same letters for one row, R1-R4, with this note. `ticks` has a cell for each variant, with
+// bars between them.
+pub fn noted(note: Str, names: List<Text> = ["Basic", "Pro"], ticks: Str = "") -> Text {
+  headings = if ticks == "" { "" } else { names.join("|") }
+  built("Ref|Value|Package|Note|{headings}\nR1-R4|10k 1% 1/4W|0402|{note}|{ticks}", names: names)
+}
+
+// A file's rows below its headings, with a bar between the cells.
+pub fn rows_of(file: Export?) -> List<Text> {
+  csv.rows(file?.text else panic("there's a file"), ',')[1..].map(cells => cells.join("|"))
 }
 
 // The names of the files that can be downloaded.
