@@ -1,6 +1,6 @@
 // Checks that a final order is in the reels that the list gives, or that were typed.
-import ./outcome { Outcome }
-import ./small_boards { file_names, ordered, settle_all, two_models }
+import ../outcome { Outcome }
+import ../small_boards { file_names, ordered, settle_all, two_models }
 
 test "two reel sizes for one line keep the order a draft, and only that, until one is typed" {
   var job = two_models("""

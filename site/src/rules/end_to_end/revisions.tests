@@ -1,11 +1,11 @@
 // Checks that nothing a person chose outlasts an instruction that they never saw.
-import ./change_form
-import ./changes { Target }
-import ./issues
-import ./job { Job, from_file }
-import ./outcome { Outcome }
-import ./part_reading { Cells }
-import ./small_boards { all_drafts, change, file_names, settle_all, side_by_side, two_models }
+import ../change_form
+import ../changes { Target }
+import ../issues
+import ../job { Job, from_file }
+import ../outcome { Outcome }
+import ../part_reading { Cells }
+import ../small_boards { all_drafts, change, file_names, settle_all, side_by_side, two_models }
 
 const headings: Str = "Ref,Value,Package,Note"
 const both: List<Int> = [1, 2]

@@ -1,6 +1,6 @@
 // Checks that a part is ordered under its own part number, or under none.
-import ./outcome { Outcome }
-import ./small_boards {
+import ../outcome { Outcome }
+import ../small_boards {
   all_drafts, file_names, ordered, settle_all, side_by_side, two_models, verdicts_of,
 }
 

@@ -1,6 +1,6 @@
 // Checks that a value in a note is ordered whole, or else that a person is asked.
-import ./outcome { Outcome }
-import ./small_boards { ordered, side_by_side, two_models }
+import ../outcome { Outcome }
+import ../small_boards { ordered, side_by_side, two_models }
 
 fn with_rows(rows: Str) -> Outcome { Outcome(two_models("Ref|Value|Package|Note\n{rows}")) }
 

@@ -1,13 +1,13 @@
 // Takes boards with typed quantities from their text to their files.
 import csv
 import json
-import ./change_form { Form }
-import ./exports { Export }
-import ./job { Job, from_file }
-import ./outcome { Outcome }
-import ./quantities { Quantity, TypedQuantity }
-import ./small_boards { ordered, two_models }
-import ./parts_list
+import ../change_form { Form }
+import ../exports { Export }
+import ../job { Job, from_file }
+import ../outcome { Outcome }
+import ../quantities { Quantity, TypedQuantity }
+import ../small_boards { ordered, two_models }
+import ../parts_list
 
 const usual_list = "Ref,Value,Package\nR1-R2,10k,0402\nU1,NE555,SOIC-8"
 const resistor = 0

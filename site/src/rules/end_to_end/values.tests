@@ -1,6 +1,6 @@
 // Checks that a final order has the very part that the list asked for.
-import ./outcome { Outcome }
-import ./small_boards { board, ordered, side_by_side, two_models, verdicts_of }
+import ../outcome { Outcome }
+import ../small_boards { board, ordered, side_by_side, two_models, verdicts_of }
 
 // The order's parts, or the conflicts if it isn't final.
 fn bought(list: Str, positions: Str = "") -> List<Text> {

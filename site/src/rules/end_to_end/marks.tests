@@ -1,6 +1,6 @@
 // Checks that a part isn't left off for an NC that may be one of its pins.
-import ./outcome { Outcome }
-import ./small_boards { all_drafts, file_names, settle_all, side_by_side, two_models }
+import ../outcome { Outcome }
+import ../small_boards { all_drafts, file_names, settle_all, side_by_side, two_models }
 
 test "a list of pins is a conflict, which can be settled as fitted" {
   var job = two_models("""

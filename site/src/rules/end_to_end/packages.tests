@@ -1,8 +1,8 @@
 // Checks that no part is fitted in a package that its row leaves in doubt.
-import ./outcome { Outcome }
-import ./packages { Chip }
-import ./small_boards { board, side_by_side, two_models, verdicts_of }
-import ./verdicts { State }
+import ../outcome { Outcome }
+import ../packages { Chip }
+import ../small_boards { board, side_by_side, two_models, verdicts_of }
+import ../verdicts { State }
 
 test "NI or a second size beside a package is a conflict, but a metric name or NP0 isn't" {
   done = Outcome(two_models("""

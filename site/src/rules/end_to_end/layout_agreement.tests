@@ -1,7 +1,7 @@
 // Checks that a part is fitted just where the layout agrees with what the list gives its position.
-import ./issues
-import ./outcome { Outcome }
-import ./small_boards { decide, side_by_side, two_models, verdicts_of }
+import ../issues
+import ../outcome { Outcome }
+import ../small_boards { decide, side_by_side, two_models, verdicts_of }
 
 test "the layout has to have one of the values that the list gives, in any row or note" {
   done = Outcome(

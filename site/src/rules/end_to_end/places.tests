@@ -1,6 +1,6 @@
 // Checks that a machine file is only made from a table whose places were all understood.
-import ./outcome { Outcome }
-import ./small_boards { all_drafts, board, file_names, machine_rows, two_models }
+import ../outcome { Outcome }
+import ../small_boards { all_drafts, board, file_names, machine_rows, two_models }
 
 // R1's X, Y, rotation and side in the machine file, or else the first line that's reported.
 fn placed(positions: Str) -> Text {

@@ -1,6 +1,6 @@
 // Checks that a column of ticks isn't passed over because of its heading.
-import ./outcome { Outcome }
-import ./small_boards { all_drafts, file_names, ordered, side_by_side, two_models }
+import ../outcome { Outcome }
+import ../small_boards { all_drafts, file_names, ordered, side_by_side, two_models }
 
 // The first thing in quotes in each report.
 fn reported(done: Outcome) -> List<Text> {

@@ -1,10 +1,10 @@
 // Takes small boards from their text to the files that are sent out, to check that nothing which
 // the sources say is dropped on the way.
-import ./job { Job }
-import ./outcome { Outcome }
-import ./small_boards { board, machine_rows, ordered, verdicts_of }
-import ./variants { Variant }
-import ./verdicts { State }
+import ../job { Job }
+import ../outcome { Outcome }
+import ../small_boards { board, machine_rows, ordered, verdicts_of }
+import ../variants { Variant }
+import ../verdicts { State }
 
 test "a rating beside the package is ordered" {
   done = board("""

@@ -1,5 +1,5 @@
 // Checks that a note about fitting is followed whole, whatever remarks stand in it.
-import ./small_boards { noted }
+import ../small_boards { noted }
 
 test "a note isn't followed without a label that has another word beside it" {
   note = each(

@@ -1,5 +1,5 @@
 // Checks that each variant is built as the list meant, or else that a person is asked.
-import ./small_boards { built, noted }
+import ../small_boards { built, noted }
 
 test "a range in a note isn't taken for just its two ends" {
   expect noted(each("omit R2 to R4 on basic", "omit R2 -R4 on basic")) == "cccc cccc"

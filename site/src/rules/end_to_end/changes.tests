@@ -1,13 +1,13 @@
 // Takes boards with changes from their text to their files.
 import json
-import ./change_form { Form }
-import ./changes { Target }
-import ./exports { Export }
-import ./job { Job, from_file }
-import ./outcome { Outcome }
-import ./part_reading { Cells }
-import ./placement
-import ./small_boards {
+import ../change_form { Form }
+import ../changes { Target }
+import ../exports { Export }
+import ../job { Job, from_file }
+import ../outcome { Outcome }
+import ../part_reading { Cells }
+import ../placement
+import ../small_boards {
   all_drafts, change, decide, file_names, ordered, rows_of, side_by_side, two_models,
 }
 
