@@ -32,6 +32,12 @@ pub fn ordered(done: Outcome) -> List<Text> {
   })
 }
 
+// The order's parts, or the conflicts if it isn't final.
+pub fn bought(list: Str, positions: Str = "") -> List<Text> {
+  done = board(list, positions: positions)
+  if done.is_order_final() { done.order.map(line => line.part.text()) } else { verdicts_of(done) }
+}
+
 pub fn machine_rows(done: Outcome) -> List<Text> {
   placement.machine_csv(done.builds[0]).lines()[1..].map(line => Text(line))
 }
@@ -136,4 +142,11 @@ fn positions_for(list: Str, given: Str) -> Text {
   if given != "" { return given }
   listed = Set.of(parts_list.read(list, []).rows.flat_map(row => row.labels)).keys()
   "Ref,X,Y\n" + listed.map(label => "{label},0,0\n").join("")
+}
+
+// What may stand between the words of a generated cell.
+pub table Gap | text: Str {
+  space       | " "
+  slash       | "/"
+  comma       | ", "
 }

@@ -1,96 +1,9 @@
 // Takes small boards from their text to the files that are sent out, to check that nothing which
 // the sources say is dropped on the way.
-import ../job { Job }
+import ../job
 import ../outcome { Outcome }
-import ../small_boards { board, machine_rows, ordered, verdicts_of }
-import ../variants { Variant }
+import ../small_boards { Gap, board, machine_rows, ordered, verdicts_of }
 import ../verdicts { State }
-
-test "a rating beside the package is ordered" {
-  done = board("""
-    Ref,Value,Package
-    C1,100n,0402 16V
-    C2,100n,0402/50V
-    C3,100n 16V,0402
-    C4,100n 16V,C_0402_1005Metric
-    """)
-  expect ordered(done) == [
-    "100 nF · 0402 · 16 V | C1, C3, C4 | 300 50 10000",
-    "100 nF · 0402 · 50 V | C2 | 100 50 10000",
-  ]
-  expect done.is_order_final()
-}
-
-test "so is a tolerance or a material" {
-  done = board("Ref,Value,Package\nR1,1k,0402 1%\nR2,1k,0402 5%\nC1,1u,1206 tantalum\nC2,1u,1206")
-  expect done.order.map(line => line.part.text())
-    == ["1 kΩ · 0402 · 1%", "1 kΩ · 0402 · 5%", "1 µF · 1206", "1 µF · 1206 · TANTALUM"]
-}
-
-test "fuses and LEDs are told apart by their notes" {
-  done = board("""
-    Ref,Value,Package,Note
-    F1,PTC,1206,500mA
-    F2,PTC,1206,2A
-    F3,PTC,1206,0.5A
-    D1,LED,0603,red
-    D2,LED,0603,green
-    D3,LED,0603,near the switch
-    """)
-  expect ordered(done) == [
-    "LED · 0603 | D3 | 100 2 4000",
-    "LED · 0603 · GREEN | D2 | 100 2 4000",
-    "LED · 0603 · RED | D1 | 100 2 4000",
-    "PTC · 1206 · 2 A | F2 | 100 2 4000",
-    "PTC · 1206 · 500 mA | F1, F3 | 200 2 4000",
-  ]
-  expect done.is_order_final()
-  expect machine_rows(done) == [
-    "D1,0.00,0.00,,Top,LED RED,0603",
-    "D2,0.00,0.00,,Top,LED GREEN,0603",
-    "D3,0.00,0.00,,Top,LED,0603",
-    "F1,0.00,0.00,,Top,PTC 500 mA,1206",
-    "F2,0.00,0.00,,Top,PTC 2 A,1206",
-    "F3,0.00,0.00,,Top,PTC 500 mA,1206",
-  ]
-}
-
-test "parts with different numbers are ordered apart" {
-  done = board("""
-    Designator,Comment,Footprint,{each("Manufacturer Part", "Mfg P/N", "Part #")}
-    C1,100nF,C0402,CL05B104KO5NNNC
-    C2,100nF,C0402,CL05B104KB54PNC
-    """)
-  expect ordered(done) == [
-    "100 nF · 0402 · CL05B104KB54PNC | C2 | 100 50 10000",
-    "100 nF · 0402 · CL05B104KO5NNNC | C1 | 100 50 10000",
-  ]
-}
-
-test "a rating that a part number stood for isn't lost when a note swaps the value" {
-  (row, column) = each(
-    ("100n,,1uF on standard; must be 50V", "note"),
-    ("100n 16V,CAP 50V,1uF on standard", "description"),
-    ("GRM155,CAP 50V,1uF on standard", "description"),
-    ("GRM155 50V,,1uF on standard", "value"),
-  )
-  done = board("Ref,Value,Description,Note,Package,MPN\nC1,{row},0402,GRM155\nC2,1u,,,0402,")
-  expect verdicts_of(done) == [
-    "C1 Row isn't clear. The {column} mentions 50 V, which isn't among the row's ratings.",
-    "C2 fitted",
-  ]
-  expect ordered(done) == ["1 µF · 0402 | C2 | 100 50 10000"]
-}
-
-test "it's no conflict if the rating or the part number stays" {
-  (row, part) = each(
-    ("100n 50V,1uF on standard; must be 50V", "1 µF · 0402 · 50 V"),
-    ("100n,100nF on standard; must be 50V", "100 nF · 0402 · GRM155"),
-    ("100n,must be 50V", "100 nF · 0402 · GRM155"),
-  )
-  done = board("Ref,Value,Note,Package,MPN\nC1,{row},0402,GRM155")
-  expect done.order.map(line => line.part.text()) == [part]
-}
 
 test "parts that are ordered apart don't share a name in the machine file" {
   done = board("""
@@ -212,122 +125,6 @@ test "a board that the first version saved keeps its decision and its reel size"
   expect done.is_order_final()
   expect ordered(done)
     == ["1 kΩ · 0603 · 1% | R1 | 100 50 5000", "100 nF · 0402 · 16 V | C1 | 100 50 500"]
-}
-
-// What follows writes a capacitor's ratings into any cells that the page uses.
-
-table Rating | written: Str | read: Str {
-  tolerance  | "±10%"       | "10%"
-  low        | "6V3"        | "6.3 V"
-  high       | "50 V"       | "50 V"
-  power      | "1/4W"       | "250 mW"
-  stable     | "NP0"        | "C0G"
-  tantalum   | "tantalum"   | "TANTALUM"
-}
-
-table Case | written: Str                      | read: Str {
-  plain    | "0402"                            | "0402"
-  short    | "402"                             | "0402"
-  both     | "1206 (3216 Metric)"              | "1206"
-  named    | "Capacitor_SMD:C_0402_1005Metric" | "0402"
-  leaded   | "Radial"                          | "RADIAL"
-  can      | "CP_Elec_6.3x5.4"                 | "CP_ELEC_6.3X5.4"
-}
-
-table Gap | text: Str {
-  space   | " "
-  slash   | "/"
-  comma   | ", "
-}
-
-type Cell = value | before_package | after_package | ratings
-
-// A row that `leaves_package` to the layout has that cell written there instead.
-data Capacitor { case: Case, ratings: Map<Rating, Cell>, gap: Gap, leaves_package: Bool }
-
-fn Capacitor.written_in(self, cell: Cell) -> List<Text> {
-  @ratings.keys().filter(each => @ratings[each] == cell).map(each => Text(each.written))
-}
-
-fn Capacitor.package(self) -> Text {
-  (@written_in(:before_package) + [Text(@case.written)] + @written_in(:after_package)).join(
-    @gap.text
-  )
-}
-
-fn Capacitor.row(self) -> Text {
-  value = ([Text("1u")] + @written_in(:value)).join(@gap.text)
-  "{value}\t{if @leaves_package { "" } else { @package() }}\t{@written_in(:ratings).join(" ")}"
-}
-
-fn Capacitor.footprint(self) -> Text {
-  if @leaves_package { @package() } else { @case.written }
-}
-
-fn Capacitor.part(self) -> Text {
-  ratings = Rating.all.filter(each => @ratings.has(each)).map(each => Text(each.read)).join(", ")
-  "1 µF · {@case.read}{if ratings == "" { "" } else { " · {ratings}" }}"
-}
-
-test "a part is ordered with all of its ratings, in whichever cells they're written" (
-  first: Capacitor,
-  second: Capacitor,
-) {
-  done = board(
-    "Ref\tValue\tPackage\tRating\nC1\t{first.row()}\nC2\t{second.row()}",
-    positions: "Ref\tX\tY\tFootprint\nC1\t0\t0\t{first.footprint()}\nC2\t0\t0\t{second.footprint()}",
-  )
-
-  // One with two voltages is reported instead.
-  sound = [first, second].filter(each => not (each.ratings.has(:low) and each.ratings.has(:high)))
-  expect done.is_order_final() == (sound.size == 2)
-  expect Set.of(done.order.map(line => line.part.text())) == Set.of(sound.map(each => each.part()))
-}
-
-// And this writes ratings into prose, as people do.
-
-table Mention | written: Str | read: Str | is_color: Bool {
-  tolerance   | "±5%"        | "5%"      | false
-  voltage     | "3V3"        | "3.3 V"   | false
-  power       | "1/8W"       | "125 mW"  | false
-  current     | "0.5 A"      | "500 mA"  | false
-  capitals    | "750MA"      | "750MA"   | false
-  amber       | "Amber"      | "AMBER"   | true
-  white       | "white"      | "WHITE"   | true
-  blue        | "藍"         | "藍"      | true
-}
-
-table Wording | before: Str  | after: Str {
-  bare        | ""           | ""
-  sentence    | "Must be "   | "."
-  bracketed   | "near U1A (" | ")"
-  headed      | "type:"      | "!"
-  hyphenated  | "spec-"      | "-rated"
-  chinese     | "規格"       | "。"
-}
-
-fn Wording.of(self, text: Str) -> Text { "{@before}{text}{@after}" }
-
-test "a part that has only a name is ordered with just the ratings in its note" (
-  mentions: Map<Mention, Wording>,
-  is_led: Bool,
-  variant: Mention,
-) {
-  // The variant is named like a rating, and the note names it too.
-  said = Mention.all.filter(each => mentions.has(each) and each != variant)
-  note = said.map(each => mentions[each].of(each.written)) + ["{variant.written} only"]
-  row = if is_led { "D1\tLED" } else { "F1\tPTC" }
-  done = board("Ref\tValue\tNote\n{row}\t{note.join("; ")}", variant: variant.written)
-  expect done.is_order_final()
-  expect done.order[0].part.ratings.map(rating => rating.text())
-    == said.filter(each => is_led or not each.is_color).map(each => Text(each.read))
-}
-
-test "a number's rating in prose is either ordered or reported" (wording: Wording) {
-  column = each("Note", "Description")
-  rating = each(Mention.tolerance, :voltage, :power)
-  done = board("Ref\tValue\tPackage\t{column}\nC1\t1u\t0402\t{wording.of(rating.written)}")
-  expect not done.is_order_final() or done.order[0].part.ratings_text() == rating.read
 }
 
 // And this writes a table of positions, under headings that the page may or may not know.

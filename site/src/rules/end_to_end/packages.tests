@@ -1,7 +1,7 @@
 // Checks that no part is fitted in a package that its row leaves in doubt.
 import ../outcome { Outcome }
 import ../packages { Chip }
-import ../small_boards { board, side_by_side, two_models, verdicts_of }
+import ../small_boards { board, bought, side_by_side, two_models, verdicts_of }
 import ../verdicts { State }
 
 test "NI or a second size beside a package is a conflict, but a metric name or NP0 isn't" {
@@ -32,6 +32,11 @@ test "so are two sizes in a description that gives the package" {
   (package, is_final) = each(("", false), ("0402", true))
   done = board("Ref|Value|Package|Description\nR1|10k|{package}|RES 0402 or 0603")
   expect done.is_order_final() == is_final
+}
+
+test "a size that's said to be metric isn't taken for inches" {
+  package = each("0603 公制", "0603 (metric)", "Metric 0603", "0603 mm")
+  expect bought("Ref,Value,Package\nR1,10k,{package}") == ["10 kΩ · 0201"]
 }
 
 // What follows writes two things into a package's cell. They go in place of the star and the hash.

@@ -1,7 +1,45 @@
 // Checks that a part is ordered under its own part number, or under none.
+import ../job
 import ../outcome { Outcome }
 import ../small_boards {
-  all_drafts, file_names, ordered, settle_all, side_by_side, two_models, verdicts_of,
+  all_drafts, board, file_names, ordered, settle_all, side_by_side, two_models, verdicts_of,
+}
+
+test "parts with different numbers are ordered apart" {
+  done = board("""
+    Designator,Comment,Footprint,{each("Manufacturer Part", "Mfg P/N", "Part #")}
+    C1,100nF,C0402,CL05B104KO5NNNC
+    C2,100nF,C0402,CL05B104KB54PNC
+    """)
+  expect ordered(done) == [
+    "100 nF · 0402 · CL05B104KB54PNC | C2 | 100 50 10000",
+    "100 nF · 0402 · CL05B104KO5NNNC | C1 | 100 50 10000",
+  ]
+}
+
+test "a rating that a part number stood for isn't lost when a note swaps the value" {
+  (row, column) = each(
+    ("100n,,1uF on standard; must be 50V", "note"),
+    ("100n 16V,CAP 50V,1uF on standard", "description"),
+    ("GRM155,CAP 50V,1uF on standard", "description"),
+    ("GRM155 50V,,1uF on standard", "value"),
+  )
+  done = board("Ref,Value,Description,Note,Package,MPN\nC1,{row},0402,GRM155\nC2,1u,,,0402,")
+  expect verdicts_of(done) == [
+    "C1 Row isn't clear. The {column} mentions 50 V, which isn't among the row's ratings.",
+    "C2 fitted",
+  ]
+  expect ordered(done) == ["1 µF · 0402 | C2 | 100 50 10000"]
+}
+
+test "it's no conflict if the rating or the part number stays" {
+  (row, part) = each(
+    ("100n 50V,1uF on standard; must be 50V", "1 µF · 0402 · 50 V"),
+    ("100n,100nF on standard; must be 50V", "100 nF · 0402 · GRM155"),
+    ("100n,must be 50V", "100 nF · 0402 · GRM155"),
+  )
+  done = board("Ref,Value,Note,Package,MPN\nC1,{row},0402,GRM155")
+  expect done.order.map(line => line.part.text()) == [part]
 }
 
 test "a part number that only says there's none doesn't merge different parts" {

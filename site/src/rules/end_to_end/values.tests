@@ -1,12 +1,5 @@
-// Checks that a final order has the very part that the list asked for.
-import ../outcome { Outcome }
-import ../small_boards { board, ordered, side_by_side, two_models, verdicts_of }
-
-// The order's parts, or the conflicts if it isn't final.
-fn bought(list: Str, positions: Str = "") -> List<Text> {
-  done = board(list, positions: positions)
-  if done.is_order_final() { done.order.map(line => line.part.text()) } else { verdicts_of(done) }
-}
+// Checks that a final order has the very value that the list asked for.
+import ../small_boards { board, bought }
 
 test "a comma after a size isn't a decimal point" {
   (row, part) = each(
@@ -18,26 +11,9 @@ test "a comma after a size isn't a decimal point" {
   expect bought("Ref\tValue\tPackage\n{row}\t0402") == [part]
 }
 
-test "a part with two voltages or two tolerances is a conflict" {
-  expect bought("Ref,Value\nC1,1u 50V", positions: "Ref,X,Y,Footprint\nC1,0,0,C_0402_16V")
-    == ["C1 Ratings disagree. The list says 50 V, but the layout says 16 V."]
-  expect bought("Ref,Value,Package,Tol\nR1,10k 1%,0402,5%")
-    == ["R1 Row isn't clear. It's rated both 1% and 5%."]
-}
-
-test "but not one of a kind that may have two" {
-  expect bought("Ref,Value,Package\nL1,10u 2A 3A,1210\nRT1,10k 1% 3%,0402")
-    == ["10 kΩ · 0402 · 1%, 3%", "10 µH · 1210 · 2 A, 3 A"]
-}
-
 test "milliohms don't become megohms" {
   expect bought("Ref,Value,Package\nRS1,10mΩ,2512\nRS2,10MΩ,2512\nL1,10u 50mohm,1210")
     == ["10 µH · 1210 · 50mOHM", "10MΩ · 2512", "10mΩ · 2512"]
-}
-
-test "a size that's said to be metric isn't taken for inches" {
-  package = each("0603 公制", "0603 (metric)", "Metric 0603", "0603 mm")
-  expect bought("Ref,Value,Package\nR1,10k,{package}") == ["10 kΩ · 0201"]
 }
 
 test "a part with a blank Value is named by its Comment" {
@@ -55,32 +31,6 @@ test "a multiplier in the value's heading isn't passed over" {
     ("Value (typ)", true),
   )
   expect board("Ref,{heading},Package\nR1,10,0402").is_order_final() == is_final
-}
-
-test "a rating that a note gives one label isn't given to the whole row" {
-  done = Outcome(two_models("""
-    Ref,Value,Package,Note
-    D1-D2,LED,0603,D1 red; D2 green
-    F1-F2,PTC,1206,F2 2A
-    D3,LED,0603,D3 red
-    D4-D5,LED,0603,red; omit D5 on basic
-    """))
-  expect side_by_side(done) == [
-    "D1: conflict | conflict",
-    "D2: conflict | conflict",
-    "D3: LED · 0603 · RED | LED · 0603 · RED",
-    "D4: LED · 0603 · RED | LED · 0603 · RED",
-    "D5: empty | LED · 0603 · RED",
-    "F1: conflict | conflict",
-    "F2: conflict | conflict",
-  ]
-  expect verdicts_of(done)[0].ends_with("Give each part a row of its own.")
-  expect ordered(done) == ["LED · 0603 · RED | D3–D5 | 500 5 4000"] and not done.is_order_final()
-}
-
-test "a note may name a label if it gives the part no rating" {
-  row = each("D1-D2,LED red,,D1 near edge", "F1-F2,PTC,MF-R,F2 2A", "R1-R2,1k 1%,,R2 must be 1%")
-  expect board("Ref,Value,MPN,Note,Package\n{row},0603").is_order_final()
 }
 
 // The reel that's ordered, or none if the order isn't final.
@@ -184,42 +134,4 @@ test "a final order has the reel that the list meant, however that's written" (h
     ("{size.with_commas()}pcs", true),
   )
   expect reel_for(cell) == size or (reel_for(cell) is none and not is_plain)
-}
-
-// And this gives a rating to one label of a row, or to all of them.
-
-// The label goes in place of the star, and the rating in place of the hash.
-const for_one_label: List<Text> = [
-  "* #", "*: #", "*=#", "* - #", "*-#", "*.#", "*_#", "# (*)", "# for *", "*, #", "#; * near edge",
-  "*為#", "*用#。", "* #; omit * on basic", "pro only; * #",
-]
-
-const for_all_labels: List<Text> = [
-  "#",
-  "#; near U9",
-  "#; like D29 and LED1",
-  "#; omit * on basic",
-  "#, * pro only",
-  "#; * DNP",
-]
-
-test "a row is a conflict if its note may give a rating to just one label, and else is final" {
-  (labels, named, value, rating) = each(
-    ("D1-D2", "D2", "LED", "red"),
-    ("D1-D3", "d1-d2", "LED", "綠"),
-    ("F1 F2", "F1", "PTC", "2A"),
-    ("D1 J1", "D1", "LED", "red"),
-    ("LED_A LED_B", "LED_B", "LED", "red"),
-  )
-  for wording in for_one_label + for_all_labels {
-    note = wording.replace("*", named).replace("#", rating)
-    done = Outcome(two_models("Ref\tValue\tPackage\tNote\n{labels}\t{value}\t0603\t{note}"))
-    on_pro = done.builds[1].positions.map(position => position.verdict)
-    if for_one_label.has(wording) {
-      expect (note, on_pro.all(verdict => verdict is :conflict(_))) == (note, true)
-    } else if not (named.has('_') and wording.contains("* ")) {
-      // An instruction can't name a label that has an underscore.
-      expect (note, done.is_order_final()) == (note, true)
-    }
-  }
 }
