@@ -1,7 +1,7 @@
 // Checks that a part is fitted just where the layout agrees with what the list gives its position.
 import ../issues
 import ../outcome { Outcome }
-import ../small_boards { decide, side_by_side, two_models, verdicts_of }
+import ../small_boards { Gap, board, decide, side_by_side, two_models, verdicts_of }
 
 test "the layout has to have one of the values that the list gives, in any row or note" {
   done = Outcome(
@@ -144,6 +144,28 @@ test "nm after a number is an LED's color, and no mark" {
   expect Outcome(two_models(list, positions: "Ref,Val,X,Y\n{row},0,0")).is_order_final() == is_final
 }
 
+test "a cell that the layout repeats is read for each label's own kind of part" {
+  done = board(
+    "Ref,Value\nC1,10u\nD1,LED\nL1,10u",
+    positions: "Ref,X,Y,Value,Footprint\nC1,0,0,10u,LED_0603_Red\nD1,0,0,,LED_0603_Red\nL1,0,0,10u,0603",
+  )
+  expect done.order.map(line => line.part.text())
+    == ["10 µF · 0603", "10 µH · 0603", "LED · 0603 · RED"]
+}
+
+test "the layout's value is compared though it has a rating" {
+  done = board(
+    "Ref,Value,Package\nR1,10K/1%,0402\nR2,4k7 1%,0402\nC1-C2,0.1uF/16V,0402",
+    positions: "Ref,Val,X,Y\nR1,22K/1%,0,0\nR2,4.7K_1%,2,0\nC1,1uF/16V,4,0\nC2,100nF 16V,6,0",
+  )
+  expect verdicts_of(done) == [
+    "C1 Values disagree. The list says 100 nF, but the layout says 1 µF.",
+    "C2 fitted",
+    "R1 Values disagree. The list says 10 kΩ, but the layout says 22 kΩ.",
+    "R2 fitted",
+  ]
+}
+
 // What follows gives an inductor's ratings in both sources, in the ways that people write them.
 
 // Each pair is a low rating and a high one.
@@ -212,6 +234,66 @@ test "both variants get their own parts if the layout agrees with either, and el
     expect done.is_order_final() and side_by_side(done) == side_by_side(Outcome(two_models(list)))
   } else {
     expect side_by_side(done) == ["L1: conflict | conflict"]
+  }
+}
+
+// And this writes a resistor's value in both sources, with other words round it.
+
+table Resistance | written: Str | ohms: Int {
+  lettered       | "4k7"        | 4700
+  grouped        | "4,700 ohm"  | 4700
+  pointed        | "4.7K"       | 4700
+  bare           | "100"        | 100
+  large          | "1M"         | 1_000_000
+}
+
+table Extra | written: Str {
+  tolerance | "1%"
+  signed    | "±5 %"
+  power     | "1/16W"
+  size      | "0402"
+  idle      | "RES"
+  drift     | "50ppm"
+}
+
+data ValueCell { before: Extra?, value: Resistance, after: Set<Extra>, gap: Gap, is_joined: Bool }
+
+fn ValueCell.text(self) -> Text {
+  extras = @after.keys().map(extra => Text(extra.written))
+  lead: List<Text> = if @before is some(extra) { [extra.written] } else { [] }
+  (lead + [Text(@value.written)] + extras).join(if @is_joined { "_" } else { @gap.text })
+}
+
+fn ValueCell.tolerances(self) -> List<Extra> {
+  [Extra.tolerance, :signed].filter(extra => @before == extra or @after.has(extra))
+}
+
+test "a part is fitted just when both sources have the same value, and no other tolerance" (
+  listed: ValueCell,
+  laid_out: ValueCell,
+  is_hyphenated: Bool,
+) {
+  cell = if is_hyphenated {
+    ValueCell { ..laid_out, is_joined: true }.text().replace("_", "-")
+  } else {
+    laid_out.text()
+  }
+
+  done = board(
+    "Ref\tValue\tPackage\nR1\t{listed.text()}\t0402",
+    positions: "Ref\tX\tY\tValue\nR1\t0\t0\t{cell}",
+  )
+  verdict = verdicts_of(done)[0]
+  agrees = listed.value.ohms == laid_out.value.ohms
+  if listed.tolerances().size == 2 {
+    expect verdict.starts_with("R1 Row isn't clear. It's rated both 1% and 5%.")
+    expect verdict.contains("but the layout says") != agrees
+  } else if not agrees {
+    expect verdict.starts_with("R1 Values disagree.")
+  } else if listed.tolerances() is [own] and laid_out.tolerances().any(other => other != own) {
+    expect verdict.starts_with("R1 Ratings disagree.")
+  } else {
+    expect verdict == "R1 fitted"
   }
 }
 

@@ -1,12 +1,49 @@
 // Checks that a machine file is only made from a table whose places were all understood.
 import ../outcome { Outcome }
-import ../small_boards { all_drafts, board, file_names, machine_rows, two_models }
+import ../small_boards { all_drafts, board, file_names, machine_rows, two_models, verdicts_of }
 
 // R1's X, Y, rotation and side in the machine file, or else the first line that's reported.
 fn placed(positions: Str) -> Text {
   done = board("Ref,Value,Package\nR1,10k,0402", positions: positions)
   if done.layout.snags.first() is some(snag) { return "line {snag.line}" }
   machine_rows(done)[0].trim_prefix("R1,").trim_suffix(",10 kohm,0402")
+}
+
+test "a bottom part is placed on the bottom, where the table says" {
+  positions = each(
+    "位號,X座標（mil）,Y座標（mil）,旋轉角度,層別\nR1,1000,2000,90,Bottom",
+    "單位:mil\nRef,X,Y,Rotate,Top/Bottom\nR1,1000,2000,90,Bottom",
+    "Ref,X(mil),Y(mil),Orient.,Side\nR1,1000,2000,90,Bottom",
+  )
+  done = board("Ref,Value,Package\nR1,10k,0402", positions: positions)
+  expect done.is_order_final()
+  expect machine_rows(done) == ["R1,25.40,50.80,90,Bottom,10 kohm,0402"]
+}
+
+const two_resistors: Str = "Ref,Value,Package\nR1-R2,10k,0402"
+
+test "a side or a unit that wasn't read is reported" {
+  (positions, column) = each(
+    ("Ref,X,Y,Rot,Where\nR1,1,2,90,Top\nR2,3,4,0,Bottom", "“Where”"),
+    ("Ref,X(cm),Y(cm)\nR1,1,2\nR2,3,4", "“X(cm)”"),
+  )
+  done = board(two_resistors, positions: positions)
+  expect done.layout.snags.map(snag => (snag.line, snag.why.contains(column))) == [(1, true)]
+  expect not done.is_order_final() and not done.is_final(done.builds[0])
+}
+
+test "any other column that's not used isn't" {
+  done =
+    board(two_resistors, positions: "Ref,X,Y,Rot,Description\nR1,1,2,90,pull-up\nR2,3,4,0,pull-up")
+  expect done.is_order_final()
+  expect machine_rows(done)
+    == ["R1,1.00,2.00,90,Top,10 kohm,0402", "R2,3.00,4.00,0,Top,10 kohm,0402"]
+}
+
+test "a place isn't read from cells that have slid under other headings" {
+  positions = each("Ref,X,Y\nR1,1,5,2,5\nR2,3,4", "Ref Val X Y Height\nR1 1 2 3\nR2 10k 3 4 5")
+  expect verdicts_of(board(two_resistors, positions: positions)).map(each => Text(each.cut('.').0))
+    == ["R1 Position can't be read", "R2 fitted"]
 }
 
 test "mils aren't taken for millimeters, nor millimeters for inches" {
@@ -130,4 +167,76 @@ test "each line that says bottom is reported, unless a column gives the side" (
     .filter(line => heading == "" and titles[line - 1].says_bottom)
   expect done.layout.snags.map(snag => Int(snag.line)) == lines
   expect done.is_final(done.builds[0]) == lines.is_empty()
+}
+
+// And this writes a table of positions, under headings that the page may or may not know.
+
+// `two_inches` is that length in the unit.
+table NamedUnit | written: Str | two_inches: Str | is_known: Bool {
+  metric        | "mm"         | "50.8"          | true
+  thou          | "MIL"        | "2000"          | true
+  inch          | "inch"       | "2"             | true
+  centi         | "cm"         | "5.08"          | false
+  micro         | "µm"         | "50800"         | false
+  chinese       | "英吋"       | "2"             | false
+}
+
+table Above | before: Str {
+  english   | "## Unit = "
+  chinese   | "單位:"
+  wide      | "單位："
+  second    | "版本:A 單位:"
+}
+
+type Brackets = round | wide | square
+
+// Each axis may have a unit of its own.
+type Units = above(Above, NamedUnit) | headings(Brackets, x: NamedUnit, y: NamedUnit)
+
+table SideHeading | written: Str | is_known: Bool {
+  side            | "Side"       | true
+  both            | "Top/Bottom" | true
+  chinese         | "層別"       | true
+  other           | "Where"      | false
+  blank           | ""           | false
+}
+
+table Face | written: Str | read: Str {
+  top      | "Top"        | "Top"
+  front    | "正面"       | "Top"
+  bottom   | "B"          | "Bottom"
+  back     | "背面"       | "Bottom"
+}
+
+fn Brackets.holding(self, unit: NamedUnit) -> Text {
+  match self {
+    :round => "({unit.written})"
+    :wide => "（{unit.written}）"
+    :square => " [{unit.written}]"
+  }
+}
+
+test "a machine file has the table's places and sides, or else there's no such file" (
+  units: Units,
+  side: SideHeading,
+  first: Face,
+  second: Face,
+) {
+  (axes, x, y) = match units {
+    :above(line, unit) => ("{line.before}{unit.written}\nRef,X,Y", unit, unit)
+    :headings(brackets, x, y) => ("Ref,X{brackets.holding(x)},Y{brackets.holding(y)}", x, y)
+  }
+
+  place = "{x.two_inches},{y.two_inches}"
+  done = board(
+    two_resistors,
+    positions: "{axes},{side.written}\nR1,{place},{first.written}\nR2,{place},{second.written}",
+  )
+  is_all_on_top = first.read == "Top" and second.read == "Top"
+  expect done.is_final(done.builds[0])
+    == (x.is_known and y.is_known and (side.is_known or is_all_on_top))
+  if done.is_final(done.builds[0]) {
+    expect machine_rows(done)
+      == ["R1,50.80,50.80,,{first.read},10 kohm,0402", "R2,50.80,50.80,,{second.read},10 kohm,0402"]
+  }
 }
