@@ -1,5 +1,5 @@
 // Checks that each variant is built as the list meant, or else that a person is asked.
-import ../small_boards { built, noted }
+import ../small_boards { board, built, noted, verdicts_of }
 
 test "a range in a note isn't taken for just its two ends" {
   expect noted(each("omit R2 to R4 on basic", "omit R2 -R4 on basic")) == "cccc cccc"
@@ -42,63 +42,10 @@ test "a part that's only for other variants isn't fitted by a tick or another no
     == "ceee ffff"
 }
 
-test "a part isn't left off everywhere if a cell says more about where" {
-  value = each("10k (DNP on basic)", "10k (Basic: DNP)", "NC/22k on pro", "10k NC on por")
-  expect built("Ref\tValue\tPackage\nR1-R4\t{value}\t0402") == "cccc cccc"
-}
-
-test "nor if a comma pushed the end of its note out of the columns" {
-  note = each("DNP, except pro", "only on basic, pro")
-  expect built("Ref,Value,Package,Note\nR1-R4,10k,0402,{note}") == "cccc cccc"
-}
-
-test "nor by a word that may be about something else" {
-  list = each(
-    "Ref\tValue\tDescription\nK1-K4\tG5V\tRELAY, SPST, NC, 5V",
-    "Ref\tValue\tNote\nK1-K4\tG5V\tSPST, NC",
-    "Ref\tValue\tDescription\nK1-K4\tPYF08\tRelay socket, empty",
-    "Ref\tValue\tLite\nK1-K4\tG5V\tDNP",
-  )
-  expect built(list, letters: "K") == "cccc cccc"
-}
-
-test "but it's left off if every cell that speaks of it says so" {
-  row = each("DNP\tDNP\tDNP\tDNP\tDNP", "10k\t0402\t\tDNP\t", "10k/NC\t0402\tRC04-A\tchip\t")
-  expect built("Ref\tValue\tPackage\tMPN\tDescription\tNote\nR1-R4\t{row}") == "eeee eeee"
-}
-
-test "a mark or a variant's name beside a part number is a conflict, but not one inside it" {
-  (number, states) =
-    each(("DNP", "cccc cccc"), ("A1 (Basic) B2 (Pro)", "cccc cccc"), ("NC7-PRO", "ffff ffff"))
-  expect built("Ref,Value,Package,MPN\nR1-R4,10k,0402,{number}") == states
-}
-
-test "a column that says what's fitted isn't passed over, or taken for every variant" {
-  (headings, cells) = each(
-    ("Qty (Basic),Qty (Pro)", "4,0"),
-    ("Basic model,Pro model", "Y,N"),
-    ("Value (Pro)", "22k"),
-    ("DNP (Basic)", "Y"),
-    ("Not fitted", "Y"),
-    ("Install", "no"),
-  )
-  expect built("Ref,Value,Package,{headings}\nR1-R4,10k,0402,{cells}") == "unread"
-}
-
-test "variants whose names differ only in brackets or points each get their own column" {
-  (first, second) = each(("Pro (EU)", "Pro (US)"), ("V1.0", "V10"), ("Pro - EU", "Pro - US"))
-  list = "Ref,Value,Package,{first},{second}\nR1-R3,10k,0402,N,N\nR4,10k,0402,N,Y"
-  expect built(list, names: [first, second]) == "eeee eeef"
-}
-
-test "a blank isn't taken for yes among marks that aren't known" {
-  list = "Ref,Value,Package,Fitted\nR1,10k,0402,{each("X", "√")}\nR2-R4,10k,0402,"
-  expect built(list) == "cccc cccc"
-}
-
-test "a dash in a column headed DNP isn't a mark" {
-  expect built("Ref,Value,Package,DNP\nR1-R4,10k,0402,{each("-", "--", "—", "－", "/")}")
-    == "ffff ffff"
+test "a variant note in a cell that isn't for notes is a conflict" {
+  row = each("1k pro only,0402,", "1k,0402 pro only,", "1k,0402,pro only", "1k,0402,DNP")
+  done = board("Ref,Value,Package,Rating\nR1,{row}", variant: "Pro")
+  expect verdicts_of(done)[0].contains("may hold a variant note") and done.order.is_empty()
 }
 
 // What follows starts from what an engineer means, and writes it down in the ways that people do.
@@ -181,53 +128,4 @@ test "wherever a note is written, a variant that it spares isn't left without th
   cells[second].add(" {limit}")
   states = built("Ref\t{headings.join("\t")}\nR1-R4\t{cells.join("\t")}")
   expect (cells, states.ends_with("eeee")) == (cells, false)
-}
-
-// And this says with a column for each variant where two rows are fitted.
-
-// The variant's name goes in place of the star.
-table Heading | text: Str    | marks_omitted: Bool {
-  bare        | "*"          | false
-  model       | "* model"    | false
-  chinese     | "*版"        | false
-  quantity    | "Qty (*)"    | false
-  fitted      | "Fitted (*)" | false
-  omitted     | "DNP (*)"    | true
-  headed      | "* (DNP)"    | true
-}
-
-table Ticking | yes: Str | no: Str {
-  letters     | "Y"      | "N"
-  counts      | "2"      | "0"
-  only_yes    | "V"      | ""
-  only_no     | ""       | "DNP"
-  crosses     | "X"      | ""
-  dashes      | "Y"      | "—"
-}
-
-test "columns of ticks are followed in every variant that's final" (
-  heading: Heading,
-  ticking: Ticking,
-  first: Bool,
-  second: Bool,
-) {
-  names: List<Text> = each(["Basic", "Pro"], ["Pro (EU)", "Pro (US)"], ["V1.0", "V10"])
-
-  // Each column has both ticks, since a blank one says nothing.
-  cells = [first, second, not first, not second].map(
-    fits => Text(if fits != heading.marks_omitted { ticking.yes } else { ticking.no })
-  )
-  headings = names.map(name => heading.text.replace("*", name)).join(",")
-  rows = "R1-R2,10k,0402,{cells[..2].join(",")}\nR3-R4,10k,0402,{cells[2..].join(",")}"
-  states = built("Ref,Value,Package,{headings}\n{rows}", names: names)
-  if heading == :bare and ticking is not :crosses | :dashes {
-    expect not states.has('c') and states != "unread"
-  }
-
-  if states == "unread" { return }
-  for at, found in states.split(' ').list() {
-    if not found.has('c') {
-      expect found == if [first, second][at] { "ffee" } else { "eeff" }
-    }
-  }
 }

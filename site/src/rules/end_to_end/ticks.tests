@@ -1,6 +1,7 @@
-// Checks that a column of ticks isn't passed over because of its heading.
+// Checks that a column of ticks is followed as it was meant, or else is reported.
+import ../job
 import ../outcome { Outcome }
-import ../small_boards { all_drafts, file_names, ordered, side_by_side, two_models }
+import ../small_boards { all_drafts, built, file_names, ordered, side_by_side, two_models }
 
 // The first thing in quotes in each report.
 fn reported(done: Outcome) -> List<Text> {
@@ -60,6 +61,34 @@ test "nor does it keep a column from being read once it's a variant's" {
   expect side_by_side(Outcome(job)) == ["D1: LED | LED", "D2: empty | LED"]
 }
 
+test "a column that says what's fitted isn't passed over, or taken for every variant" {
+  (headings, cells) = each(
+    ("Qty (Basic),Qty (Pro)", "4,0"),
+    ("Basic model,Pro model", "Y,N"),
+    ("Value (Pro)", "22k"),
+    ("DNP (Basic)", "Y"),
+    ("Not fitted", "Y"),
+    ("Install", "no"),
+  )
+  expect built("Ref,Value,Package,{headings}\nR1-R4,10k,0402,{cells}") == "unread"
+}
+
+test "variants whose names differ only in brackets or points each get their own column" {
+  (first, second) = each(("Pro (EU)", "Pro (US)"), ("V1.0", "V10"), ("Pro - EU", "Pro - US"))
+  list = "Ref,Value,Package,{first},{second}\nR1-R3,10k,0402,N,N\nR4,10k,0402,N,Y"
+  expect built(list, names: [first, second]) == "eeee eeef"
+}
+
+test "a blank isn't taken for yes among marks that aren't known" {
+  list = "Ref,Value,Package,Fitted\nR1,10k,0402,{each("X", "√")}\nR2-R4,10k,0402,"
+  expect built(list) == "cccc cccc"
+}
+
+test "a dash in a column headed DNP isn't a mark" {
+  expect built("Ref,Value,Package,DNP\nR1-R4,10k,0402,{each("-", "--", "—", "－", "/")}")
+    == "ffff ffff"
+}
+
 // What follows fills a column that the page doesn't use with ticks, blanks and other things.
 
 type Meaning = yes | no | cross | hook | blank | other
@@ -94,5 +123,54 @@ test "an unused column is reported just when its rows differ, and are all ticks 
   for snag in done.list.snags {
     expect snag.why.contains(if heading == "" { "Column 2" } else { heading })
     expect file_names(done) == all_drafts
+  }
+}
+
+// And this says with a column for each variant where two rows are fitted.
+
+// The variant's name goes in place of the star.
+table Heading | text: Str    | marks_omitted: Bool {
+  bare        | "*"          | false
+  model       | "* model"    | false
+  chinese     | "*版"        | false
+  quantity    | "Qty (*)"    | false
+  fitted      | "Fitted (*)" | false
+  omitted     | "DNP (*)"    | true
+  headed      | "* (DNP)"    | true
+}
+
+table Ticking | yes: Str | no: Str {
+  letters     | "Y"      | "N"
+  counts      | "2"      | "0"
+  only_yes    | "V"      | ""
+  only_no     | ""       | "DNP"
+  crosses     | "X"      | ""
+  dashes      | "Y"      | "—"
+}
+
+test "columns of ticks are followed in every variant that's final" (
+  heading: Heading,
+  ticking: Ticking,
+  first: Bool,
+  second: Bool,
+) {
+  names: List<Text> = each(["Basic", "Pro"], ["Pro (EU)", "Pro (US)"], ["V1.0", "V10"])
+
+  // Each column has both ticks, since a blank one says nothing.
+  cells = [first, second, not first, not second].map(
+    fits => Text(if fits != heading.marks_omitted { ticking.yes } else { ticking.no })
+  )
+  headings = names.map(name => heading.text.replace("*", name)).join(",")
+  rows = "R1-R2,10k,0402,{cells[..2].join(",")}\nR3-R4,10k,0402,{cells[2..].join(",")}"
+  states = built("Ref,Value,Package,{headings}\n{rows}", names: names)
+  if heading == :bare and ticking is not :crosses | :dashes {
+    expect not states.has('c') and states != "unread"
+  }
+
+  if states == "unread" { return }
+  for at, found in states.split(' ').list() {
+    if not found.has('c') {
+      expect found == if [first, second][at] { "ffee" } else { "eeff" }
+    }
   }
 }
