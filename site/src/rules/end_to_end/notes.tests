@@ -1,4 +1,5 @@
-// Checks that each variant is built as the list meant, or else that a person is asked.
+// Checks that each variant is built as its notes meant, or else that a person is asked.
+// remarks.tests has the notes with a remark in them, and note_values.tests those with a value.
 import ../small_boards { board, built, noted, verdicts_of }
 
 test "a range in a note isn't taken for just its two ends" {
@@ -22,6 +23,14 @@ test "an instruction isn't followed without the piece that punctuation cut off i
     "R2: 22k; R3: 47k",
   )
   expect noted(note) == "cccc cccc"
+}
+
+test "nor as if its heading were for its first clause alone" {
+  expect noted(each("Basic: R2 DNP, R3 DNP", "R3: omit on basic, 22k on pro")) == "cccc cccc"
+}
+
+test "a range doesn't swallow the words that touch it" {
+  expect noted("R1-R2.Basic-DNP") == "cccc cccc"
 }
 
 test "known words aren't followed in an order that means something else" {

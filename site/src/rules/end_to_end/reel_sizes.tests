@@ -1,6 +1,20 @@
 // Checks that a final order is in the reels that the list gives, or that were typed.
+import ../job
 import ../outcome { Outcome }
-import ../small_boards { file_names, ordered, settle_all, two_models }
+import ../small_boards { board, file_names, ordered, settle_all, two_models }
+
+// The reel that's ordered, or none if the order isn't final.
+fn reel_for(cell: Str) -> Int? {
+  done = board("Ref\tValue\tPackage\tReel\nR1\t10k\t0402\t{cell}")
+  if done.is_order_final() { Int(done.order[0].reel) } else { none }
+}
+
+test "a reel size in the list is used, or else reported" {
+  expect reel_for(each("5k", "5K", "5,000")) == 5000
+  expect reel_for(each("5.000", "2,5", "0", "7 inch", "2,5K", "1.2345k", "-0.5k", "2.5pcs", "pcs"))
+    is none
+  expect reel_for(each("", "-", "N/A")) == 10_000
+}
 
 test "two reel sizes for one line keep the order a draft, and only that, until one is typed" {
   var job = two_models("""
@@ -71,4 +85,22 @@ test "an order is final just when the rows that it buys for agree on a reel, or 
   count = typed else sizes.max() else return
   expect done.order[0].reel == count * 1000
   expect done.is_order_final() == (typed is not none or sizes.size == 1)
+}
+
+// And this writes a reel size in the ways that people do.
+
+test "a final order has the reel that the list meant, however that's written" (hundreds: u8) {
+  size = (Int(hundreds) + 1) * 100
+  thousands = "{size / 1000}.{size % 1000 / 100}".trim_suffix(".0")
+  (cell, is_plain) = each(
+    ("{size}", true),
+    (size.with_commas(), true),
+    ("{thousands}k", true),
+    ("{thousands}K PCS", true),
+    ("{thousands.replace(".", ",")}K", false),
+    (size.with_commas().replace(",", "."), false),
+    ("{size} pcs", true),
+    ("{size.with_commas()}pcs", true),
+  )
+  expect reel_for(cell) == size or (reel_for(cell) is none and not is_plain)
 }

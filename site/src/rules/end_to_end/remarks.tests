@@ -18,14 +18,6 @@ test "nor without the rest of a list of variants" {
   expect noted(note, names: ["Model 1", "Model 2", "Model 3", "Model 4"]) == "cccc cccc cccc cccc"
 }
 
-test "nor as if its heading were for its first clause alone" {
-  expect noted(each("Basic: R2 DNP, R3 DNP", "R3: omit on basic, 22k on pro")) == "cccc cccc"
-}
-
-test "a range doesn't swallow the words that touch it" {
-  expect noted("R1-R2.Basic-DNP") == "cccc cccc"
-}
-
 test "but a plain note is followed" {
   (note, states) = each(
     ("Basic: omit R2, R3", "feef ffff"),

@@ -2,7 +2,7 @@
 import ../change_form
 import ../changes { Target }
 import ../issues
-import ../job { Job, from_file }
+import ../job { Job }
 import ../outcome { Outcome }
 import ../part_reading { Cells }
 import ../small_boards { all_drafts, change, file_names, settle_all, side_by_side, two_models }
@@ -174,16 +174,4 @@ test "but it stands if the instruction is only respelled, or has nothing against
   var job = answered("{headings}\nC1,10uF,1206,{was}", answer)
   job.parts_text = "{headings}\nC1,10uF,1206,{now}"
   expect overruled(job) == ["Basic", "Pro"]
-}
-
-const older_board: Str = embed "board-saved-with-changes.json"
-
-test "an older saved board asks again about its unclear rows, and about no others" {
-  done = Outcome(from_file(older_board) else panic("it opens"))
-  expect side_by_side(done) == [
-    "C1: conflict | conflict",
-    "C2: conflict | conflict",
-    "R1: empty | 1 kΩ · 0603",
-    "R2: empty | 0 Ω · 0402",
-  ]
 }

@@ -33,19 +33,6 @@ test "a multiplier in the value's heading isn't passed over" {
   expect board("Ref,{heading},Package\nR1,10,0402").is_order_final() == is_final
 }
 
-// The reel that's ordered, or none if the order isn't final.
-fn reel_for(cell: Str) -> Int? {
-  done = board("Ref\tValue\tPackage\tReel\nR1\t10k\t0402\t{cell}")
-  if done.is_order_final() { Int(done.order[0].reel) } else { none }
-}
-
-test "a reel size in the list is used, or else reported" {
-  expect reel_for(each("5k", "5K", "5,000")) == 5000
-  expect reel_for(each("5.000", "2,5", "0", "7 inch", "2,5K", "1.2345k", "-0.5k", "2.5pcs", "pcs"))
-    is none
-  expect reel_for(each("", "-", "N/A")) == 10_000
-}
-
 // What follows writes a part as a stock system does, with only commas between its words.
 
 table Field | resistor: Str | capacitor: Str {
@@ -118,20 +105,4 @@ test "a bare number under a unit is never ordered as another value" {
   if headed.is_order_final() {
     expect [headed.order[0].part.text()] == bought("Ref,Value,Package\nR1,10{unit},0402")
   }
-}
-
-test "a final order has the reel that the list meant, however that's written" (hundreds: u8) {
-  size = (Int(hundreds) + 1) * 100
-  thousands = "{size / 1000}.{size % 1000 / 100}".trim_suffix(".0")
-  (cell, is_plain) = each(
-    ("{size}", true),
-    (size.with_commas(), true),
-    ("{thousands}k", true),
-    ("{thousands}K PCS", true),
-    ("{thousands.replace(".", ",")}K", false),
-    (size.with_commas().replace(",", "."), false),
-    ("{size} pcs", true),
-    ("{size.with_commas()}pcs", true),
-  )
-  expect reel_for(cell) == size or (reel_for(cell) is none and not is_plain)
 }
