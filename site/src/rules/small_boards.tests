@@ -96,8 +96,17 @@ pub fn side_by_side(done: Outcome) -> List<Text> {
   })
 }
 
-// A letter for each position in each variant: f for fitted, e for empty and c for a conflict. The
-// layout has the four labels that start with `letters`. It's "unread" if a line is reported.
+// A letter for each position in each variant: f for fitted, e for empty and c for a conflict.
+pub fn states_in(done: Outcome) -> Text {
+  done.builds
+    .map(
+      build => build.positions.map(each => Text(each.verdict.state().name.first_bytes(1))).join("")
+    )
+    .join(" ")
+}
+
+// Those letters for a list, or "unread" if a line is reported. The layout has the four labels that
+// start with `letters`.
 pub fn built(list: Str, names: List<Text> = ["Basic", "Pro"], letters: Str = "R") -> Text {
   done = Outcome(Job {
     parts_text: list,
@@ -105,12 +114,7 @@ pub fn built(list: Str, names: List<Text> = ["Basic", "Pro"], letters: Str = "R"
     variants: List.filled_by(names.size, at => Variant { id: at, name: names[at], boards: 100 }),
   })
 
-  if done.snag_count() > 0 { return "unread" }
-  done.builds
-    .map(
-      build => build.positions.map(each => Text(each.verdict.state().name.first_bytes(1))).join("")
-    )
-    .join(" ")
+  if done.snag_count() > 0 { "unread" } else { states_in(done) }
 }
 
 // The same letters for one row, R1-R4, with this note. `ticks` has a cell for each variant, with

@@ -1,7 +1,8 @@
 // Checks that a mark such as DNP or NC leaves a part off, unless it may mean something else.
 import ../outcome { Outcome }
 import ../small_boards {
-  all_drafts, board, built, file_names, ordered, settle_all, side_by_side, two_models, verdicts_of,
+  all_drafts, board, built, file_names, ordered, settle_all, side_by_side, states_in, two_models,
+  verdicts_of,
 }
 import ../verdicts { State }
 
@@ -26,6 +27,23 @@ test "a part that's marked as not fitted is neither bought nor placed" {
     "R6 Row isn't clear. NP may mean that it isn't fitted, or may describe the part.",
   ]
   expect ordered(done) == ["22 pF · 0402 · C0G | C1 | 100 50 10000"] and not done.is_order_final()
+}
+
+test "a value has fewer marks than a note does" {
+  done = Outcome(two_models("""
+    Ref|Value|Package|Note
+    R1|10k DNF|0402|
+    R2|10k/空貼|0402|
+    R3|10k|0402|NM
+    R4|10k|0402|不裝
+    R5|10k NM|0402|
+    R6|10k 不裝|0402|
+    """))
+  expect states_in(done) == "eeeecc eeeecc"
+  expect verdicts_of(done)[4..] == [
+    "R5 Row isn't clear. “10k NM” may hold a variant note, which belongs in a Note column.",
+    "R6 Row isn't clear. “10k 不裝” may hold a variant note, which belongs in a Note column.",
+  ]
 }
 
 test "a part isn't left off everywhere if a cell says more about where" {
@@ -57,6 +75,32 @@ test "a mark or a variant's name beside a part number is a conflict, but not one
   (number, states) =
     each(("DNP", "cccc cccc"), ("A1 (Basic) B2 (Pro)", "cccc cccc"), ("NC7-PRO", "ffff ffff"))
   expect built("Ref,Value,Package,MPN\nR1-R4,10k,0402,{number}") == states
+}
+
+test "NC may be normally closed on other parts in a value than in a note or the layout" {
+  done = Outcome(
+    two_models(
+      """
+        Ref|Value|Package|Note
+        J1|Jack NC|SMD|
+        X1|Cutout NC|SMD|
+        J2|Jack|SMD|NC
+        X2|Cutout|SMD|NC
+        J3|Jack|SMD|
+        X3|Cutout|SMD|
+        """,
+      "Ref,Val,X,Y\nJ1,,0,0\nX1,,2,0\nJ2,,4,0\nX2,,6,0\nJ3,Jack NC,8,0\nX3,Cutout NC,10,0",
+    )
+  )
+  expect states_in(done) == "cefcec cefcec"
+  expect verdicts_of(done) == [
+    "J1 Row isn't clear. NC may mean that it isn't fitted, or is normally closed.",
+    "J2 empty",
+    "J3 fitted",
+    "X1 Row isn't clear. NC may mean that it isn't fitted, or is normally closed.",
+    "X2 empty",
+    "X3 Not fitted in the layout. The list fits it in every variant, but the layout says “Cutout NC”.",
+  ]
 }
 
 test "a list of pins is a conflict, which can be settled as fitted" {

@@ -1,5 +1,6 @@
 // Checks that a note about fitting is followed whole, whatever remarks stand in it.
-import ../small_boards { noted }
+import ../outcome { Outcome }
+import ../small_boards { noted, side_by_side, two_models }
 
 test "a note isn't followed without a label that has another word beside it" {
   note = each(
@@ -18,7 +19,17 @@ test "nor without the rest of a list of variants" {
   expect noted(note, names: ["Model 1", "Model 2", "Model 3", "Model 4"]) == "cccc cccc cccc cccc"
 }
 
-test "but a plain note is followed" {
+test "a row's columns of notes are read together" {
+  done = Outcome(two_models("""
+    Ref|Value|Package|Note|Remark
+    R1-R2|10k|0402|omit on basic|R2 sets the gain
+    R3|10k|0402|omit on basic|22k on pro
+    """))
+  expect side_by_side(done)
+    == ["R1: conflict | conflict", "R2: conflict | conflict", "R3: empty | 22 kΩ · 0402"]
+}
+
+test "a plain note is followed" {
   (note, states) = each(
     ("Basic: omit R2, R3", "feef ffff"),
     ("R3, R4: pro only", "ffee ffff"),

@@ -55,6 +55,15 @@ test "nor does a change stand against a new instruction that leaves a clear row'
   expect first_position(job) == "C1: conflict | 10 µF · 1206"
 }
 
+test "a repeated row lapses a decision, but not a change" {
+  var job = two_models("Ref,Value,Package\nR1,10k,0402\nR1,10k,0402")
+  settle_all(edit job)
+  change(edit job, ["R1"], [1], Cells { value: "22k", package: "0402" })
+  expect first_position(job) == "R1: 22 kΩ · 0402 | 10 kΩ · 0402"
+  job.parts_text.add("\nR1,10k,0402")
+  expect first_position(job) == "R1: 22 kΩ · 0402 | conflict"
+}
+
 // What follows has a person answer for a row, which is then revised.
 
 // The row's cells, with a star where an instruction may be written.

@@ -1,7 +1,9 @@
 // Checks that a column of ticks is followed as it was meant, or else is reported.
 import ../job
 import ../outcome { Outcome }
-import ../small_boards { all_drafts, built, file_names, ordered, side_by_side, two_models }
+import ../small_boards {
+  all_drafts, built, file_names, ordered, side_by_side, states_in, two_models,
+}
 
 // The first thing in quotes in each report.
 fn reported(done: Outcome) -> List<Text> {
@@ -77,6 +79,12 @@ test "variants whose names differ only in brackets or points each get their own 
   (first, second) = each(("Pro (EU)", "Pro (US)"), ("V1.0", "V10"), ("Pro - EU", "Pro - US"))
   list = "Ref,Value,Package,{first},{second}\nR1-R3,10k,0402,N,N\nR4,10k,0402,N,Y"
   expect built(list, names: [first, second]) == "eeee eeef"
+}
+
+test "Fitted and DNP each know ticks that the other doesn't" {
+  (heading, states) = each(("Fitted", "fffcc fffcc"), ("DNP", "cceec cceec"))
+  rows = "R1,10k,0402,✔\nR2,10k,0402,O\nR3,10k,0402,1\nR4,10k,0402,X\nR5,10k,0402,DNF"
+  expect states_in(Outcome(two_models("Ref,Value,Package,{heading}\n{rows}"))) == states
 }
 
 test "a blank isn't taken for yes among marks that aren't known" {
