@@ -2,6 +2,7 @@
 import unicode
 import ./cell_words
 import ./changes { Change, Target }
+import ./doubts { Doubt }
 import ./labels
 import ./outcome { Outcome }
 import ./package_cells { Package }
@@ -252,7 +253,7 @@ fn change_at(position: Position, wanted: Part?, reason: Str) -> Change {
 
   var offer = Offer { part }
   offer.complete(basis.footprints.first() else Package {})
-  if offer.doubts.has(requests.no_package) {
+  if offer.doubts.has(:no_package) {
     fail Refusal { why: "The layout has no footprint for {position.label}, so give a package." }
   }
 
@@ -260,9 +261,11 @@ fn change_at(position: Position, wanted: Part?, reason: Str) -> Change {
   Change { part: offer.part, reason, basis, seen }
 }
 
-fn refuse_if_doubted(doubts: [Text]) {
-  if not doubts.is_empty() {
-    fail Refusal { why: "As a row of the list, this would be a conflict. {doubts.join(" ")}" }
+fn refuse_if_doubted(found: [Doubt]) {
+  if not found.is_empty() {
+    fail Refusal {
+      why: "As a row of the list, this would be a conflict. {doubts.sentences(found)}",
+    }
   }
 }
 

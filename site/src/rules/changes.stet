@@ -1,10 +1,10 @@
 // A Change is a person's own choice for a position, in place of whatever the sources give. It
 // remembers those, so that it's never carried over unseen when they come to say something else.
 import json { Json }
+import ./doubts { Doubt }
 import ./layout { Spot }
 import ./package_cells { Package }
 import ./parts { Part }
-import ./requests
 import ./statements { Said }
 import ./verdicts { Conflict, Problem, Verdict }
 
@@ -83,7 +83,7 @@ pub spec fn Basis.is_unchanged_from(self, was: Basis) -> Bool {
       (every part: Part { now.options.has(part) == before.options.has(part) })
         and every problem: Problem {
           now.problems.has(problem) == before.problems.has(problem)
-            or (problem == :doubt(requests.no_package) and now.problems.has(:placed_twice))
+            or (problem == :doubt(Doubt.no_package.text()) and now.problems.has(:placed_twice))
         }
     } else {
       @found == was.found
@@ -109,7 +109,7 @@ fn Basis.is_like(self, other: Basis) -> Bool {
 // a package depends on their order.
 fn reasons(conflict: Conflict) -> List<Problem> {
   conflict.problems.filter(
-    problem => problem != :doubt(requests.no_package) or not conflict.problems.has(:placed_twice)
+    problem => not problem.is_missing_package() or not conflict.problems.has(:placed_twice)
   )
 }
 

@@ -2,6 +2,7 @@
 // understood to the last word or reported as unclear, since a guess would build the wrong board.
 import ./amounts { Unit }
 import ./cell_words { is_size }
+import ./doubts { Doubt }
 import ./marks
 import ./note_words { Meaning, Word }
 import ./statements { Demand }
@@ -12,8 +13,8 @@ pub type Action = omit | only | fit | use(value: Text)
 // With no `variant_ids` it's about every variant, and with no `labels` about the whole row.
 pub data Instruction { action: Action, variant_ids: List<Int>, labels: List<Text> }
 
-// `unclear` has a sentence for each thing that wasn't understood. Plain remarks leave no trace.
-pub data Note { instructions: List<Instruction> = [], unclear: List<Text> = [] }
+// `unclear` has a doubt for each thing that wasn't understood. Plain remarks leave no trace.
+pub data Note { instructions: List<Instruction> = [], unclear: List<Doubt> = [] }
 
 // What a note means for one label in one variant.
 pub type Effect =
@@ -21,7 +22,7 @@ pub type Effect =
   | fit_by_name(value: Text?)  // It names this variant, and perhaps another value to use there.
   | omit
   | elsewhere  // The row is only for other variants.
-  | unclear(why: Text)
+  | unclear(why: Doubt)
 
 // The other words for fitting are common in remarks, such as "place close to U1".
 const fit_words: List<Text> = ["fit", "fitted", "populate", "populated", "stuff", "上件"]
@@ -35,18 +36,16 @@ pub fn read(text: Str, variants: [Variant], row_labels: [Text]) -> Note {
   var note = Note { instructions: found.instructions }
   for clause in found.unclear {
     if clause.any(word => word.meaning == :unknown) {
-      note.unclear.push(
-        "The note “{text}” isn't clear: {unknown_words(clause)} isn't one of the variants named in Paste."
-      )
+      note.unclear.push(:unknown_variant(text, unknown_words(clause)))
     } else {
-      note.unclear.push("The note “{text}” doesn't clearly say where the part is fitted.")
+      note.unclear.push(:unclear_note(text))
     }
   }
 
   gives_value = note.instructions.any(each => each.action is :use(_))
   if (not note.instructions.is_empty() and has_loose_piece(words, row_labels))
       or (gives_value and has_broken_value(words)) {
-    note.unclear.push("The punctuation in “{text}” leaves unclear what goes with what.")
+    note.unclear.push(:loose_punctuation(text))
   }
 
   note.unclear.append(marks.doubts_in(note_words.without_variants(text, variants)))
@@ -201,7 +200,7 @@ fn has_any(words: [Word], meanings: [Meaning]) -> Bool {
 }
 
 fn unknown_words(clause: [Word]) -> Text {
-  "“{clause.filter(word => word.meaning == :unknown).map(word => word.text).join(" ")}”"
+  clause.filter(word => word.meaning == :unknown).map(word => word.text).join(" ")
 }
 
 fn clauses(words: [Word]) -> List<List<Word>> {
@@ -411,29 +410,19 @@ pub fn Note.effect(self, label: Text, variant: Variant) -> Effect {
   own = @instructions.filter(each => each.is_for(label))
   naming = own.filter(each => each.action != :omit and each.variant_ids.has(variant.id))
   if own.any(each => each.omits(variant)) {
-    return if naming.is_empty() {
-      :omit
-    } else {
-      :unclear("The note says both to fit it and to omit it.")
-    }
+    return if naming.is_empty() { :omit } else { :unclear(:fit_and_omit) }
   }
 
   if own.any(each => each.action == :only) and not naming.any(each => each.action == :only) {
-    return if naming.is_empty() {
-      :elsewhere
-    } else {
-      :unclear("The note says both to fit it and that it's only for another variant.")
-    }
+    return if naming.is_empty() { :elsewhere } else { :unclear(:fit_and_elsewhere) }
   }
 
   values = naming.filter_map(each => if each.action is :use(value) { value } else { none })
   prove values.size
     == @instructions.count(each => each.action is :use(_) and each.names(label, variant))
-  if values.size > 1 { return :unclear("The note gives it more than one value.") }
+  if values.size > 1 { return :unclear(:several_values) }
   if not naming.is_empty() { return :fit_by_name(values.first()) }
-  if own.any(each => each.action == :fit) {
-    return :unclear("The note says to fit it on another variant, but not “only” there.")
-  }
+  if own.any(each => each.action == :fit) { return :unclear(:fit_without_only) }
 
   :fit
 }

@@ -2,6 +2,7 @@
 import json { Json }
 import unicode
 import ./cell_words { is_size, tidy, words_of }
+import ./doubts { Doubt }
 import ./marks
 import ./packages { Chip }
 import ./parts { Figure, Kind }
@@ -42,11 +43,11 @@ pub fn read(cell: Str, kind: Kind) -> Package {
 }
 
 // The reasons to look at a package's cell before a part is fitted in it.
-pub fn doubts_in(cell: Str) -> List<Text> { marks.doubts_in(cell) + size_doubts_in(cell) }
+pub fn doubts_in(cell: Str) -> List<Doubt> { marks.doubts_in(cell) + size_doubts_in(cell) }
 
-pub fn size_doubts_in(cell: Str) -> List<Text> {
+pub fn size_doubts_in(cell: Str) -> List<Doubt> {
   [one, other, ..] = packages.chips_in(with_size_apart(cell)) else return []
-  ["The row gives both {one.inch} and {other.inch} as its package."]
+  [:two_packages(one.inch, other.inch)]
 }
 
 // What follows a size is another word, even in "0402,16V" or "0402-16V". A colon there doesn't end

@@ -87,9 +87,8 @@ fn with_doubt(take entry: Entry, values: Map<Text, List<Use>>) -> Entry {
 
   clash = uses_in(entry).first_where(use => not rivals(use, values).is_empty()) else return entry
   others = rivals(clash, values)
-  names = others.first_items(most_named).map(other => other.value.text()).join(" and ")
-  more = if others.size > most_named { " and others" } else { "" }
-  entry.row.doubts.push("Its part number, {clash.number}, is given to {names}{more} too.")
+  names = others.first_items(most_named).map(other => other.value.text())
+  entry.row.doubts.push(:shared_number(clash.number, names, others.size > most_named))
   entry
 }
 

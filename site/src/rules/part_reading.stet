@@ -1,12 +1,13 @@
 // Works out which Part a row's cells describe. Ratings turn up in any of them, as in "10k/1%".
 import ./amounts { Amount, Unit }
 import ./cell_words { is_empty, is_size, tidy, words_of }
+import ./doubts { Doubt }
 import ./marks
 import ./note_words { without_variants }
 import ./notes
 import ./package_cells
 import ./packages
-import ./parts { Figure, Kind, Part }
+import ./parts { Kind, Part }
 import ./ratings { is_idle, rating_of }
 import ./variants { Variant }
 
@@ -25,9 +26,9 @@ pub data Cells {
 // any of its ratings came from the note.
 pub data Reading {
   part: Part,
-  doubts: List<Text>,
+  doubts: List<Doubt>,
   is_struck_out: Bool,
-  doubts_without_number: List<Text> = [],
+  doubts_without_number: List<Doubt> = [],
   is_rated_by_note: Bool = false,
 }
 
@@ -54,16 +55,14 @@ pub fn read(cells: Cells, kind: Kind, note: Str = "", variants: [Variant] = []) 
     is_struck_out: words.size < all_words.size,
   }
 
-  if is_unsure {
-    reading.doubts.push("NC may mean that it isn't fitted, or is normally closed.")
-  }
+  if is_unsure { reading.doubts.push(:nc_may_be_closed) }
 
   if kind.unit is some(unit) { reading.take_amount(words, unit) }
   if value != cells.description { reading.take_description(cells.description, variants) }
   remarks = without_variants(note, variants)
   reading.take_note(remarks)
   reading.check_prose(cells, remarks, variants)
-  if not reading.part.is_named() { reading.doubts.push("The row has no value or part number.") }
+  if not reading.part.is_named() { reading.doubts.push(:no_value) }
   reading.part.tidy_ratings()
   reading
 }
@@ -84,9 +83,7 @@ fn Reading.take_amount(edit self, words: [Text], unit: Unit) {
   values = values_among(words, unit)
   [amount] = values else {
     if @part.is_named() and (values.size > 1 or @part.number == "") {
-      @doubts.push(
-        "“{words.join(" ")}” can't be read as one {@part.kind.title.lower_ascii()} value."
-      )
+      @doubts.push(:unreadable_value(words.join(" "), @part.kind))
     }
 
     return
@@ -124,9 +121,7 @@ pub fn value_in(cell: Str, kind: Kind) -> Amount? {
 
 fn Reading.take_package(edit self, package: Str) {
   if @part.package == "" { @part.package = package }
-  if @part.package != package {
-    @doubts.push("The row gives both {package} and {@part.package} as its package.")
-  }
+  if @part.package != package { @doubts.push(:two_packages(package, @part.package)) }
 }
 
 // A description is prose, such as "3.3V rail, X7R", so it only fills in what other cells left out.
@@ -183,8 +178,8 @@ fn Reading.check_prose(edit self, cells: Cells, remarks: Str, variants: [Variant
 }
 
 // A voltage or a current below the part's own is taken to be the circuit's.
-fn Reading.missed_in(self, column: Str, prose: Str) -> List<Text> {
-  var whys = List<Text>()
+fn Reading.missed_in(self, column: Str, prose: Str) -> List<Doubt> {
+  var whys = List<Doubt>()
   for rating in ratings.in_prose(prose, @part.kind) {
     if @part.ratings.has(rating) { continue }
     if rating is :amount(amount) and amount.unit is :volt | :amp {
@@ -197,7 +192,7 @@ fn Reading.missed_in(self, column: Str, prose: Str) -> List<Text> {
       }
     }
 
-    whys.push("The {column} mentions {rating.text()}, which isn't among the row's ratings.")
+    whys.push(:rating_in_prose(column, rating))
   }
 
   whys

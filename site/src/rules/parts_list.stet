@@ -1,5 +1,6 @@
 // Reads the parts list into rows, and expands each row's labels.
 import ./cell_words
+import ./doubts { Doubt }
 import ./labels
 import ./list_columns { Role }
 import ./notes
@@ -24,8 +25,8 @@ pub data Row {
   cells: Cells,
   note: Text,
   reel: ReelSize?,
-  doubts: List<Text>,
-  unclear: List<Text> = [],
+  doubts: List<Doubt>,
+  unclear: List<Doubt> = [],
   numbers: List<Text> = [],
   slipped: List<Text> = [],
 }
@@ -135,42 +136,30 @@ fn Reader.row(self, written: sheet.Row, row_labels: List<Text>) -> Row {
   quantity = @cell(written, :quantity)
   pieces = @note_pieces(written, row_labels.size)
   note = pieces.map(piece => piece.text).join("; ")
-  var doubts = List<Text>()
+  var doubts = List<Doubt>()
   if is_miscounted(quantity, row_labels.size) {
-    doubts.push(
-      "The row's quantity is {quantity}, but it has {row_labels.size.with_noun("label", "labels")}."
-    )
+    doubts.push(:miscounted(quantity, row_labels.size))
   }
 
   reel = @cell(written, :reel)
-  if reel != "" and read_reel(reel) is none {
-    doubts.push("The row's reel size is “{reel}”, which isn't a number such as 5000.")
-  }
+  if reel != "" and read_reel(reel) is none { doubts.push(:unreadable_reel(reel)) }
 
-  if @may_rate_apart(cells, note, row_labels) {
-    doubts.push(
-      "The note “{note}” may rate the row's parts differently. Give each part a row of its own."
-    )
-  }
+  if @may_rate_apart(cells, note, row_labels) { doubts.push(:rated_apart(note)) }
 
   misplaced = misplaced_notes(cells, @variants)
   doubts.append(misplaced.filter(notes.is_plain_omit).map(out_of_place))
 
   var unclear = misplaced.filter(cell => not notes.is_plain_omit(cell)).map(out_of_place)
   if note != "" { unclear.append(@stray_marks(written, row_labels)) }
-  if written.is_misaligned {
-    unclear.push("The row has more cells than there are headings.")
-  }
+  if written.is_misaligned { unclear.push(:too_many_cells) }
 
   has_mark = part_reading.has_strike(cells.value) or not misplaced.is_empty()
-  if has_mark and notes.has_exception(note, @variants) {
-    unclear.push("A cell says to omit it, and the note may make an exception.")
-  }
+  if has_mark and notes.has_exception(note, @variants) { unclear.push(:mark_with_exception) }
 
   // A tick for "yes" asks for nothing that a remark could limit.
   said = pieces.filter(piece => not piece.is_ticked_yes).map(piece => piece.text).join("; ")
   if remarks.passed_over(said, @variants, row_labels, cells) is some(mention) {
-    unclear.push("The note “{note}” may say more about {mention} than can be followed.")
+    unclear.push(:remark_may_say_more(note, mention))
   }
 
   Row {
@@ -226,25 +215,21 @@ pub fn misplaced_notes(cells: Cells, variants: [Variant]) -> List<Text> {
   )
 }
 
-fn out_of_place(cell: Str) -> Text {
-  "“{cell}” may hold a variant note, which belongs in a Note column."
-}
+fn out_of_place(cell: Str) -> Doubt { :misplaced_note(cell) }
 
 // Words that would leave a part off every variant, where they may mean something else.
-fn Reader.stray_marks(self, row: sheet.Row, row_labels: [Text]) -> List<Text> {
+fn Reader.stray_marks(self, row: sheet.Row, row_labels: [Text]) -> List<Doubt> {
   has_contacts = row_labels.any(label => parts.kind_of(label) == :switch)
-  var whys = List<Text>()
+  var whys = List<Doubt>()
   for at, role in @roles {
     cell = row.cell(at)
     if role is not :note | :description | :unused { continue }
     marks = notes.marks_for_all(cell, @variants, row_labels)
     if marks.is_empty() { continue }
     if role == :unused {
-      whys.push(
-        "“{cell}” is in the column “{@table.headings[at]}”, so it may not be for every variant."
-      )
+      whys.push(:mark_in_unused_column(cell, @table.headings[at]))
     } else if has_contacts and marks.has("nc") {
-      whys.push("NC may mean that it isn't fitted, or is normally closed.")
+      whys.push(:nc_may_be_closed)
     } else if role == :description and not notes.is_plain_omit(cell) {
       whys.push(out_of_place(cell))
     }
@@ -253,7 +238,7 @@ fn Reader.stray_marks(self, row: sheet.Row, row_labels: [Text]) -> List<Text> {
   may_list_pins = row_labels.any(label => not parts.kind_of(label).is_passive())
   if may_list_pins
       and notes.has_nc_among_others(@cells(row, :note).join("; "), @variants, row_labels) {
-    whys.push("NC may mean that it isn't fitted, or that a pin isn't connected.")
+    whys.push(:nc_may_be_pin)
   }
 
   whys

@@ -1,5 +1,6 @@
 // Applies each row's note, to find what the row asks for at each of its labels in one variant.
 import ./amounts
+import ./doubts { Doubt }
 import ./layout { Spot }
 import ./notes { Note }
 import ./package_cells { Package }
@@ -9,8 +10,6 @@ import ./parts_list { ReelSize, Row }
 import ./statements { Said, Wording }
 import ./variants { Variant }
 
-pub const no_package: Text = "Neither the list nor the layout gives its package."
-
 // A row with its value and note read. A row that mixes kinds of label has a Reading for each.
 pub data Entry { row: Row, note: Note, readings: Map<Kind, Reading> }
 
@@ -19,7 +18,7 @@ pub data Offer {
   part: Part,
   is_by_name: Bool = false,
   is_swapped: Bool = false,
-  doubts: List<Text> = [],
+  doubts: List<Doubt> = [],
 }
 
 // A row that's only for other variants says `elsewhere`, which leaves the position to another row.
@@ -161,7 +160,7 @@ fn Entry.said(self, label: Text, wish: Wish, variant: Variant) -> Said {
 
   // A missing package is no fault of the row's words, and may depend on the layout's order.
   is_unclear = not @note.unclear.is_empty()
-    or (wish is :fit(offer) and offer.doubts.any(why => why != no_package))
+    or (wish is :fit(offer) and offer.doubts.any(why => why != :no_package))
   reading = @readings[parts.kind_of(label)]
   var demands = @note.demands(label, variant, reading.part.kind.unit)
   if reading.is_struck_out { demands.push(:omit_everywhere) }
@@ -261,15 +260,13 @@ pub fn Entry.wish(self, label: Text, footprint: Package, variant: Variant) -> Wi
       offer.doubts.push(why)
 
       // None of an unclear note is followed, so whoever settles it has to see all of it.
-      if not @note.unclear.is_empty() and not why.contains(@row.note) {
-        offer.doubts.push("Its note is “{@row.note}”.")
+      if not @note.unclear.is_empty() and not why.text().contains(@row.note) {
+        offer.doubts.push(:unfollowed_note(@row.note))
       }
     }
     :fit_by_name(value) => {
       offer.is_by_name = true
-      if reading.is_struck_out {
-        offer.doubts.push("The value says to omit it, and the note to fit it.")
-      }
+      if reading.is_struck_out { offer.doubts.push(:mark_against_note) }
 
       if value is some(other) { offer.swap_value(other, reading) }
     }
@@ -332,7 +329,7 @@ spec fn is_made_from(part: Part, listed: Part, footprint: Package) -> Bool {
 fn Offer.swap_value(edit self, value: Str, reading: Reading) {
   found = if @part.kind.unit is some(unit) { amounts.read(value, unit) } else { none }
   amount = found else {
-    @doubts.push("The note's “{value}” isn't a value that this kind of part can have.")
+    @doubts.push(:value_of_other_kind(value))
     return
   }
 
@@ -348,9 +345,7 @@ fn Offer.swap_value(edit self, value: Str, reading: Reading) {
 pub fn Offer.complete(edit self, footprint: Package) {
   @fill_in_package(footprint)
   rivals = @part.rival_ratings()
-  if not rivals.is_empty() {
-    @doubts.push("It's rated both {rivals.map(rating => rating.text()).join(" and ")}.")
-  }
+  if not rivals.is_empty() { @doubts.push(:rival_ratings(rivals)) }
 }
 
 // Without a package, a 0402 and a 0805 of one value would be bought as one part.
@@ -365,6 +360,6 @@ fn Offer.fill_in_package(edit self, footprint: Package) {
   }
 
   if @part.package == "" and @part.number == "" and @part.value is :amount(_) {
-    @doubts.push(no_package)
+    @doubts.push(:no_package)
   }
 }

@@ -1,5 +1,6 @@
 // Some lists say what's fitted with a column of ticks, headed "Fitted", "DNP" or a variant's name.
-// Each cell of one is put into words here, and then read along with the row's note.
+// Each cell of one is put into words here, and then read along with the row's note. Those
+// words are saved as part of an unclear note, so rewording one reopens people's decisions.
 import unicode
 import ./cell_words
 import ./marks

@@ -2,12 +2,15 @@
 import fields
 import json { Json }
 import ./agreement { Objections }
+import ./doubts { Doubt }
 import ./layout { Spot }
 import ./packages
 import ./parts { Part }
 import ./ratings
 import ./requests { Offer, Request }
 
+// A Problem is saved with the answer to it, so any text in one has to stay as it's worded now. A
+// :doubt has the sentence of a doubts.Doubt.
 pub type Problem =
   | unlisted
   | off_board
@@ -164,7 +167,7 @@ fn list_problems(requests: [Request], offers: [Offer]) -> List<Problem> {
     problems.push(:fit_and_omit)
   }
 
-  problems + offers.flat_map(offer => offer.doubts.map(why => Problem.doubt(why)))
+  problems + offers.flat_map(offer => offer.doubts.map(why => Problem.doubt(why.text())))
 }
 
 fn mismatches(spot: Spot, part: Part, objections: Objections) -> List<Problem> {
@@ -194,6 +197,9 @@ fn difference(spot: Spot, part: Part) -> Problem {
     rivals.map(rival => rival.text()).join(" and "),
   )
 }
+
+// A saved conflict has only the words of its doubts, so this one has to be known by those.
+pub fn Problem.is_missing_package(self) -> Bool { self == :doubt(Doubt.no_package.text()) }
 
 pub fn Problem.title(self) -> Str {
   match self {

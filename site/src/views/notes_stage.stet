@@ -1,6 +1,7 @@
 // The fourth stage, which shows what each note was taken to mean in each variant.
 import fields
 import extra/data_table { Column, column }
+import ../rules/doubts
 import ../rules/labels
 import ../rules/package_cells { Package }
 import ../rules/requests { Entry }
@@ -94,7 +95,7 @@ fn row_of(entry: Entry, variants: [Variant]) -> Noted {
     line: entry.row.line,
     labels: entry.row.labels,
     note: if entry.row.note == "" { entry.row.cells.value } else { entry.row.note },
-    unclear: entry.note.unclear.join(" "),
+    unclear: doubts.sentences(entry.note.unclear),
     effects: variants.map(variant => effects_in(entry, variant)),
   }
 }

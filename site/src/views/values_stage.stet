@@ -1,6 +1,7 @@
 // The third stage, which shows the part that each row was read as.
 import fields
 import extra/data_table { column }
+import ../rules/doubts
 import ../rules/parts
 import ../rules/requests { Entry }
 import ../work
@@ -75,7 +76,7 @@ fn rows_of(entry: Entry) -> List<Read> {
       package: part.package,
       ratings: part.ratings_text(),
       number: part.number,
-      doubts: reading.doubts.join(" "),
+      doubts: doubts.sentences(reading.doubts),
     }
   })
 }
