@@ -43,8 +43,8 @@ pub fn rename_variant(id: Int, name: Text) {
 }
 
 pub fn decide(variant_ids: [Int], issue: Issue, part: Part?) {
-  seen = @outcome.said_at(variant_ids, issue.labels())
-  @saved.change(it => it.decide(variant_ids, issue.labels(), issue.conflict, part, seen))
+  snapshots = @outcome.snapshots_at(variant_ids, issue.labels())
+  @saved.change(it => it.decide(variant_ids, issue.labels(), issue.conflict, part, snapshots))
 }
 
 pub fn reopen(issue: Issue) {

@@ -137,7 +137,7 @@ fn make_for(done: Outcome, form: Form, names: [Text]) -> Map<Target, Change> {
           position.label == target.label
             and form.scope.covers(names, build.variant.id, position)
             and change.basis == position.basis()
-            and change.seen == position.said
+            and change.rows_then == position.rows_now
         }
       }
     }
@@ -163,7 +163,7 @@ fn make_for(done: Outcome, form: Form, names: [Text]) -> Map<Target, Change> {
       (change.part is none) == form.is_empty and any one in all {
         one.target == target
           and change.basis == one.position.basis()
-          and change.seen == one.position.said
+          and change.rows_then == one.position.rows_now
       }
     }
 
@@ -228,7 +228,7 @@ fn change_at(position: Position, wanted: Part?, reason: Str) -> Change {
   // ratings.
   claim if succeeds {
     result.basis == position.basis()
-      and result.seen == position.said
+      and result.rows_then == position.rows_now
       and result.reason == reason
       and if wanted is some(asked) {
         result.part is some(part)
@@ -241,8 +241,8 @@ fn change_at(position: Position, wanted: Part?, reason: Str) -> Change {
   }
 
   basis = position.basis()
-  seen = position.said
-  part = wanted else return Change { part: none, reason, basis, seen }
+  rows_then = position.rows_now
+  part = wanted else return Change { part: none, reason, basis, rows_then }
   if position.spots.size > 1 {
     fail Refusal { why: "The layout has {position.label} more than once." }
   }
@@ -258,7 +258,7 @@ fn change_at(position: Position, wanted: Part?, reason: Str) -> Change {
   }
 
   refuse_if_doubted(offer.doubts)
-  Change { part: offer.part, reason, basis, seen }
+  Change { part: offer.part, reason, basis, rows_then }
 }
 
 fn refuse_if_doubted(found: [Doubt]) {

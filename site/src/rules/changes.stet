@@ -1,11 +1,12 @@
 // A Change is a person's own choice for a position, in place of whatever the sources give. It
 // remembers those, so that it's never carried over unseen when they come to say something else.
+// What they gave is its Basis, and what the rows said is its RowSnapshot.
 import json { Json }
 import ./doubts { Doubt }
 import ./layout { Spot }
 import ./package_cells { Package }
 import ./parts { Part }
-import ./statements { Said }
+import ./row_snapshots { RowSnapshot }
 import ./verdicts { Conflict, Problem, Verdict }
 
 // One position in one variant.
@@ -15,15 +16,15 @@ pub data Target { variant_id: Int, label: Text }
 // `is_placed` if there's just one of those, with a place that can be read.
 pub data Basis { found: Verdict, footprints: List<Package>, is_placed: Bool }
 
-// `part` is none to leave the position empty. `basis` and `seen` are as they were when the change
-// was made.
-pub data Change { part: Part?, reason: Text, basis: Basis, seen: Said? = none }
+// `part` is none to leave the position empty. `basis` and `rows_then` are as they were when the
+// change was made.
+pub data Change { part: Part?, reason: Text, basis: Basis, rows_then: RowSnapshot? = none }
   // No part is chosen for a label that the layout has twice, or whose place can't be read.
   where part is none or basis.is_placed or basis.footprints.is_empty()
 
 Target is Json
 Basis is Json
-Change is Json
+Change is Json { rows_then as "seen" }
 
 pub fn Basis.new(found: Verdict, spots: [Spot]) -> Basis {
   claim result.found == found
@@ -47,15 +48,16 @@ pub fn Change.chosen(self) -> Verdict {
 }
 
 // What stands at the position, now that the sources give this.
-pub fn Change.verdict_on(self, now: Basis, said: Said) -> Verdict {
-  claim @gives(result, now, said)
+pub fn Change.verdict_on(self, now: Basis, rows_now: RowSnapshot) -> Verdict {
+  claim @gives(result, now, rows_now)
 
   // However the sources were revised, no part is left where the layout is unclear about its place.
   claim if result is :fitted(_) and result != now.found {
     now.is_placed or now.footprints.is_empty()
   }
 
-  if now.found == @chosen() or (@basis.is_like(now) and said.allows(@part, @seen)) {
+  if now.found == @chosen()
+      or (@basis.is_same_ignoring_repeats(now) and rows_now.allows(@part, @rows_then)) {
     return @chosen()
   }
 
@@ -64,8 +66,9 @@ pub fn Change.verdict_on(self, now: Basis, said: Said) -> Verdict {
 
 // It's followed just when the sources are as they were, or agree with it. Otherwise it's a
 // conflict, which offers no part to settle it with.
-pub spec fn Change.gives(self, verdict: Verdict, now: Basis, said: Said) -> Bool {
-  if now.found == @chosen() or (now.is_unchanged_from(@basis) and said.has_no_news(@part, @seen)) {
+pub spec fn Change.gives(self, verdict: Verdict, now: Basis, rows_now: RowSnapshot) -> Bool {
+  if now.found == @chosen()
+      or (now.is_unchanged_from(@basis) and rows_now.has_nothing_new_against(@part, @rows_then)) {
     verdict == @chosen()
   } else {
     verdict is :conflict(conflict)
@@ -90,7 +93,9 @@ pub spec fn Basis.is_unchanged_from(self, was: Basis) -> Bool {
     }
 }
 
-fn Basis.is_like(self, other: Basis) -> Bool {
+// A reason, a part or a footprint that's there once more makes no difference to a change. It does
+// to a decision, which goes by Conflict.is_same_counting_repeats.
+fn Basis.is_same_ignoring_repeats(self, other: Basis) -> Bool {
   claim result == other.is_unchanged_from(self)
 
   is_found_alike = if @found is :conflict(first) and other.found is :conflict(second) {
@@ -131,7 +136,7 @@ fn Change.whats_new(self, now: Basis) -> Text {
     text.add(" It {if now.is_placed { "now" } else { "no longer" }} has one readable place.")
   }
 
-  if @basis.is_like(now) {
+  if @basis.is_same_ignoring_repeats(now) {
     text.add(" But its row may have an instruction that this change wasn't made for.")
   }
 

@@ -14,7 +14,7 @@ fn changed(rows: Str, places: Str, value: Str?) -> Job {
   part =
     value.map(each => part_reading.read(Cells { value: each, package: "0402" }, :resistor).part)
   position = Outcome(job).builds[1].positions[0]
-  change = Change { part, reason: "too dim", basis: position.basis(), seen: position.said }
+  change = Change { part, reason: "too dim", basis: position.basis(), rows_then: position.rows_now }
   job.set_changes(Map.of_pairs([(pro_r1, change)]))
   job
 }

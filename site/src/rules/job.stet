@@ -6,7 +6,7 @@ import ./parts { Part }
 import ./parts_list { ReelSize }
 import ./positions { Decision }
 import ./quantities { TypedQuantity }
-import ./statements { Said }
+import ./row_snapshots { RowSnapshot }
 import ./variants { Variant }
 import ./verdicts
 
@@ -163,14 +163,14 @@ pub fn Job.reopen(edit self, variant_ids: [Int], labels: [Text]) {
   @decisions.retain(each => not (variant_ids.has(each.variant_id) and chosen.has(each.label)))
 }
 
-// `seen` has what the rows said about each position, as the person was shown them.
+// `snapshots` has what the rows said about each position, as the person was shown them.
 pub fn Job.decide(
   edit self,
   variant_ids: [Int],
   labels: [Text],
   conflict: verdicts.Conflict,
   part: Part?,
-  seen: Map<Target, Said>,
+  snapshots: Map<Target, RowSnapshot>,
 ) {
   // These labels have just this answer in these variants, and every other decision stays.
   claim every each: Decision {
@@ -178,7 +178,8 @@ pub fn Job.decide(
       == if is_about(each, variant_ids, labels) {
         each.conflict == conflict
           and each.part == part
-          and each.seen == seen.get(Target { variant_id: each.variant_id, label: each.label })
+          and each.rows_then
+            == snapshots.get(Target { variant_id: each.variant_id, label: each.label })
       } else {
         (old @decisions).has(each)
       }
@@ -191,7 +192,7 @@ pub fn Job.decide(
       label,
       conflict,
       part,
-      seen: seen.get(Target { variant_id, label }),
+      rows_then: snapshots.get(Target { variant_id, label }),
     }))
   }
 }

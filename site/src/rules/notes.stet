@@ -5,7 +5,7 @@ import ./cell_words { is_size }
 import ./doubts { Doubt }
 import ./marks
 import ./note_words { Meaning, Word }
-import ./statements { Demand }
+import ./row_snapshots { Demand }
 import ./variants { Variant }
 
 pub type Action = omit | only | fit | use(value: Text)
@@ -327,7 +327,8 @@ pub fn Note.values_for(self, label: Text) -> List<Text> {
   })
 }
 
-pub spec fn Note.is_heard_in(
+// Whether `demands` has each instruction that names this variant or omits the label everywhere.
+pub spec fn Note.is_recorded_in(
   self,
   demands: [Demand],
   label: Text,
@@ -351,7 +352,7 @@ pub spec fn Note.is_heard_in(
 
 // What its instructions ask of a label in a variant, even if they contradict each other.
 pub fn Note.demands(self, label: Text, variant: Variant, unit: Unit?) -> List<Demand> {
-  claim @is_heard_in(result, label, variant, unit)
+  claim @is_recorded_in(result, label, variant, unit)
   claim @keeps_for_others(label, variant) == result.has(:only_elsewhere)
 
   own = @instructions.filter(each => each.is_for(label))

@@ -7,11 +7,11 @@ import ./order { Build, Line, Terms }
 import ./part_numbers
 import ./parts { Part }
 import ./parts_list { PartsList, ReelSize }
-import ./positions { Decision, Position }
+import ./positions { Position }
 import ./quantities { TypedQuantity }
 import ./reel_sizes
 import ./requests { Entry }
-import ./statements { Said }
+import ./row_snapshots { RowSnapshot }
 import ./variants { Variant }
 
 // There's a Build for each variant, in the Job's order.
@@ -54,7 +54,7 @@ pub fn Outcome.new(job: Job) -> Outcome {
 
   // What a decision or a change is compared with has every unclear row and every instruction.
   claim every each in result.builds {
-    every position in each.positions { hears_every_row(position, each.variant, result.entries) }
+    every position in each.positions { records_every_row(position, each.variant, result.entries) }
   }
 
   // No part is fitted, unless a person decided so, where the layout agrees with none of the list's
@@ -173,7 +173,7 @@ spec fn is_justified(position: Position, variant: Variant, entries: [Entry], job
       }
     :conflict(conflict) => is_as_found or any decision in job.decisions {
       decision.variant_id == variant.id
-        and decision.is_for(label, conflict, position.said)
+        and decision.is_for(label, conflict, position.rows_now)
         and position.verdict == decision.verdict()
     }
   }
@@ -197,16 +197,16 @@ spec fn misses_no_change(made: Build, entries: [Entry], board: Layout, job: Job)
             or (position.verdict == change.chosen()
               and (position.found == position.verdict
                 or (position.basis().is_unchanged_from(change.basis)
-                  and position.said.has_no_news(change.part, change.seen)))))
+                  and position.rows_now.has_nothing_new_against(change.part, change.rows_then)))))
       }
     }
   }
 }
 
-spec fn hears_every_row(position: Position, variant: Variant, entries: [Entry]) -> Bool {
+spec fn records_every_row(position: Position, variant: Variant, entries: [Entry]) -> Bool {
   every entry in entries {
     if entry.row.labels.has(position.label) {
-      entry.is_heard_in(position.said, position.label, variant)
+      entry.is_recorded_in(position.rows_now, position.label, variant)
     }
   }
 }
@@ -263,7 +263,7 @@ fn build(
   claim every position in result.positions { is_justified(position, variant, entries, job) }
   claim every position in result.positions { has_own_change(position, variant, job) }
   claim misses_no_change(result, entries, board, job)
-  claim every position in result.positions { hears_every_row(position, variant, entries) }
+  claim every position in result.positions { records_every_row(position, variant, entries) }
   claim every position in result.positions { heeds_layout(position, entries, job.variants) }
 
   asked = requests.for_variant(entries, board.spots, variant)
@@ -296,13 +296,13 @@ fn build(
     every entry in entries {
       every request in asked {
         if request.label == position.label
-            and entry.is_heard_in(request.said, request.label, variant) {
-          entry.is_heard_in(position.said, position.label, variant)
+            and entry.is_recorded_in(request.snapshot, request.label, variant) {
+          entry.is_recorded_in(position.rows_now, position.label, variant)
         }
       }
     }
   } by {
-    requests.is_still_heard(entry, request.said, position.said, position.label, variant)
+    requests.is_still_recorded(entry, request.snapshot, position.rows_now, position.label, variant)
   }
 
   Build { variant, positions: judged }
@@ -330,14 +330,14 @@ pub fn tally(build: Build) -> Tally {
 }
 
 // What the rows say about these labels in these variants, for a decision to remember.
-pub fn Outcome.said_at(self, variant_ids: [Int], labels: [Text]) -> Map<Target, Said> {
+pub fn Outcome.snapshots_at(self, variant_ids: [Int], labels: [Text]) -> Map<Target, RowSnapshot> {
   wanted = Set.of(labels)
-  var found = Map<Target, Said>()
+  var found = Map<Target, RowSnapshot>()
   for build in @builds {
     if not variant_ids.has(build.variant.id) { continue }
     for position in build.positions {
       if wanted.has(position.label) {
-        found[Target { variant_id: build.variant.id, label: position.label }] = position.said
+        found[Target { variant_id: build.variant.id, label: position.label }] = position.rows_now
       }
     }
   }

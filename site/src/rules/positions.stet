@@ -5,8 +5,8 @@ import ./changes { Basis, Change }
 import ./labels
 import ./layout { Place, Spot }
 import ./parts { Part }
-import ./requests { Request, said_in }
-import ./statements { Said }
+import ./requests { Request, snapshot_of }
+import ./row_snapshots { RowSnapshot }
 import ./verdicts { Conflict, Verdict }
 
 // A person's answer to a conflict: the part to fit, or none to leave the position empty. It keeps
@@ -17,13 +17,13 @@ pub data Decision {
   label: Text,
   conflict: Conflict,
   part: Part?,
-  seen: Said? = none,
+  rows_then: RowSnapshot? = none,
 }
 
-Decision is Json
+Decision is Json { rows_then as "seen" }
 
 // `found` is the verdict from the sources alone, and `verdict` is what stands after any change or
-// decision.
+// decision. `rows_now` is what either of those is held against.
 pub data Position {
   key label: Text,
   spots: List<Spot>,
@@ -31,7 +31,7 @@ pub data Position {
   found: Verdict,
   verdict: Verdict,
   change: Change? = none,
-  said: Said = Said {},
+  rows_now: RowSnapshot = RowSnapshot {},
 }
 
 pub fn reconcile(
@@ -67,7 +67,7 @@ pub fn reconcile(
   claim every position in result { position.follows_change() }
   claim every position in result {
     every request in requests {
-      if request.label == position.label { position.said.includes(request.said) }
+      if request.label == position.label { position.rows_now.includes(request.snapshot) }
     }
   }
 
@@ -110,9 +110,9 @@ spec fn Position.is_judged(self, objections: Objections, decisions: [Decision]) 
   @found == verdicts.judge(@spots, @requests, objections)
     and @verdict
       == if @change is some(change) {
-        change.verdict_on(@basis(), @said)
+        change.verdict_on(@basis(), @rows_now)
       } else {
-        settle(@label, @found, @said, decisions)
+        settle(@label, @found, @rows_now, decisions)
       }
 }
 
@@ -130,7 +130,7 @@ pub spec fn Position.follows_from(self, requests: [Request], decisions: [Decisio
       and (any request in requests { request.label == @label })
       and every request in requests { request.label != @label or request.wish is not :fit(_) }
     :conflict(conflict) => is_as_found or any decision in decisions {
-      decision.is_for(@label, conflict, @said) and @verdict == decision.verdict()
+      decision.is_for(@label, conflict, @rows_now) and @verdict == decision.verdict()
     }
   }
 }
@@ -143,14 +143,16 @@ pub spec fn Position.heeds(self, objections: Objections) -> Bool {
 // And for a change, which leaves no say to any decision.
 pub spec fn Position.follows_change(self) -> Bool {
   if @change is some(change) {
-    change.gives(@verdict, @basis(), @said)
+    change.gives(@verdict, @basis(), @rows_now)
       and if @verdict is :fitted(_) { @spots.is_empty() or @place() is not none }
   }
 }
 
 // Whether it was made on this very conflict, and the rows have said nothing new since.
-pub spec fn Decision.is_for(self, label: Text, conflict: Conflict, said: Said) -> Bool {
-  @label == label and @conflict.is_like(conflict) and said.has_no_news(@part, @seen)
+pub spec fn Decision.is_for(self, label: Text, conflict: Conflict, rows_now: RowSnapshot) -> Bool {
+  @label == label
+    and @conflict.is_same_counting_repeats(conflict)
+    and rows_now.has_nothing_new_against(@part, @rows_then)
 }
 
 pub spec fn Decision.verdict(self) -> Verdict {
@@ -173,24 +175,24 @@ fn Position.new(
   claim result.is_judged(objections, decisions)
   claim result.follows_from(requests, decisions) and result.heeds(objections)
   claim result.follows_change()
-  claim every request in requests { result.said.includes(request.said) }
+  claim every request in requests { result.rows_now.includes(request.snapshot) }
 
   found = verdicts.judge(spots, requests, objections)
-  said = said_in(requests)
+  rows_now = snapshot_of(requests)
   verdict = if change is some(own) {
-    own.verdict_on(Basis(found, spots), said)
+    own.verdict_on(Basis(found, spots), rows_now)
   } else {
-    settle(label, found, said, decisions)
+    settle(label, found, rows_now, decisions)
   }
 
-  Position { label, spots, requests, found, verdict, change, said }
+  Position { label, spots, requests, found, verdict, change, rows_now }
 }
 
-fn settle(label: Text, found: Verdict, said: Said, decisions: [Decision]) -> Verdict {
+fn settle(label: Text, found: Verdict, rows_now: RowSnapshot, decisions: [Decision]) -> Verdict {
   // A verdict changes only by a decision on this very conflict, and only to one of its options.
   claim result == found
     or (found is :conflict(conflict) and any decision in decisions {
-      decision.is_for(label, conflict, said)
+      decision.is_for(label, conflict, rows_now)
         and if decision.part is some(part) {
           result == :fitted(part) and conflict.options.has(part)
         } else {
@@ -200,7 +202,7 @@ fn settle(label: Text, found: Verdict, said: Said, decisions: [Decision]) -> Ver
 
   // And the latest decision on it is followed, unless its part isn't on offer.
   claim every at in 0..decisions.size {
-    if found is :conflict(conflict) and is_latest_answer(decisions, at, label, conflict, said) {
+    if found is :conflict(conflict) and is_latest_answer(decisions, at, label, conflict, rows_now) {
       match decisions[at].part {
         some(part) => result == if conflict.options.has(part) { :fitted(part) } else { found }
         none => result == :empty
@@ -211,8 +213,8 @@ fn settle(label: Text, found: Verdict, said: Said, decisions: [Decision]) -> Ver
   :conflict(conflict) = found else return found
   decision = decisions.last_where(
     each => each.label == label
-      and each.conflict.is_like(conflict)
-      and said.allows(each.part, each.seen)
+      and each.conflict.is_same_counting_repeats(conflict)
+      and rows_now.allows(each.part, each.rows_then)
   ) else return found
   part = decision.part else return :empty
   if conflict.options.has(part) { :fitted(part) } else { found }
@@ -223,12 +225,12 @@ spec fn is_latest_answer(
   at: Int,
   label: Text,
   conflict: Conflict,
-  said: Said,
+  rows_now: RowSnapshot,
 ) -> Bool {
   require 0 <= at < decisions.size
 
   every later in at..decisions.size {
-    decisions[later].is_for(label, conflict, said) == (later == at)
+    decisions[later].is_for(label, conflict, rows_now) == (later == at)
   }
 }
 

@@ -7,7 +7,7 @@ import ./package_cells { Package }
 import ./part_reading { Reading }
 import ./parts { Kind, Part }
 import ./parts_list { ReelSize, Row }
-import ./statements { Said, Wording }
+import ./row_snapshots { RowSnapshot, Wording }
 import ./variants { Variant }
 
 // A row with its value and note read. A row that mixes kinds of label has a Reading for each.
@@ -24,8 +24,8 @@ pub data Offer {
 // A row that's only for other variants says `elsewhere`, which leaves the position to another row.
 pub type Wish = fit(Offer) | omit | elsewhere
 
-// `reel` is the size that the row gives, if any.
-pub data Request { label: Text, line: Size, reel: ReelSize?, wish: Wish, said: Said }
+// `reel` is the size that the row gives, if any, and `snapshot` is of this row alone.
+pub data Request { label: Text, line: Size, reel: ReelSize?, wish: Wish, snapshot: RowSnapshot }
 
 pub fn Request.offer(self) -> Offer? {
   claim if result is some(offer) { @wish == :fit(offer) } else { @wish is :omit | :elsewhere }
@@ -92,7 +92,7 @@ pub fn for_variant(entries: [Entry], spots: [Spot], variant: Variant) -> List<Re
   claim every entry in entries {
     every label in entry.row.labels {
       any request in result {
-        request.label == label and entry.is_heard_in(request.said, label, variant)
+        request.label == label and entry.is_recorded_in(request.snapshot, label, variant)
       }
     }
   }
@@ -125,7 +125,7 @@ spec fn Entry.makes(self, request: Request, spots: [Spot], variant: Variant) -> 
     and request.line == @row.line
     and request.reel == @row.reel
     and request.wish == @wish(request.label, footprint, variant)
-    and @is_heard_in(request.said, request.label, variant)
+    and @is_recorded_in(request.snapshot, request.label, variant)
 }
 
 fn footprints_of(spots: [Spot]) -> Map<Text, Package> {
@@ -146,17 +146,23 @@ fn Entry.requests(self, footprints: Map<Text, Package>, variant: Variant) -> Lis
       and request.reel == @row.reel
       and request.wish
         == @wish(request.label, footprints.get(request.label) else Package {}, variant)
-      and @is_heard_in(request.said, request.label, variant)
+      and @is_recorded_in(request.snapshot, request.label, variant)
   }
 
   @row.labels.map(label => {
     wish = @wish(label, footprints.get(label) else Package {}, variant)
-    Request { label, line: @row.line, reel: @row.reel, wish, said: @said(label, wish, variant) }
+    Request {
+      label,
+      line: @row.line,
+      reel: @row.reel,
+      wish,
+      snapshot: @snapshot(label, wish, variant),
+    }
   })
 }
 
-fn Entry.said(self, label: Text, wish: Wish, variant: Variant) -> Said {
-  claim @is_heard_in(result, label, variant)
+fn Entry.snapshot(self, label: Text, wish: Wish, variant: Variant) -> RowSnapshot {
+  claim @is_recorded_in(result, label, variant)
 
   // A missing package is no fault of the row's words, and may depend on the layout's order.
   is_unclear = not @note.unclear.is_empty()
@@ -164,7 +170,7 @@ fn Entry.said(self, label: Text, wish: Wish, variant: Variant) -> Said {
   reading = @readings[parts.kind_of(label)]
   var demands = @note.demands(label, variant, reading.part.kind.unit)
   if reading.is_struck_out { demands.push(:omit_everywhere) }
-  Said { unclear_rows: if is_unclear { [@wording()] } else { [] }, demands }
+  RowSnapshot { unclear_rows: if is_unclear { [@wording()] } else { [] }, demands }
 }
 
 fn Entry.wording(self) -> Wording {
@@ -177,32 +183,43 @@ fn Entry.wording(self) -> Wording {
   }
 }
 
-// Whether what's said has all of the row's note if that's unclear, and each instruction in it that
+// Whether a snapshot has all of the row's note if that's unclear, and each instruction in it that
 // omits the part here, fits it or gives its value.
-pub spec fn Entry.is_heard_in(self, said: Said, label: Text, variant: Variant) -> Bool {
+pub spec fn Entry.is_recorded_in(
+  self,
+  snapshot: RowSnapshot,
+  label: Text,
+  variant: Variant,
+) -> Bool {
   opaque
 
   @readings.get(parts.kind_of(label)) is some(listed)
-    and (@note.unclear.is_empty() or any row in said.unclear_rows { row.note == @row.note })
-    and (if listed.is_struck_out { said.demands.has(:omit_everywhere) })
-    and @note.is_heard_in(said.demands, label, variant, listed.part.kind.unit)
+    and (@note.unclear.is_empty() or any row in snapshot.unclear_rows { row.note == @row.note })
+    and (if listed.is_struck_out { snapshot.demands.has(:omit_everywhere) })
+    and @note.is_recorded_in(snapshot.demands, label, variant, listed.part.kind.unit)
 }
 
-pub proof fn is_still_heard(entry: Entry, own: Said, all: Said, label: Text, variant: Variant) {
-  claim if entry.is_heard_in(own, label, variant) and all.includes(own) {
-    entry.is_heard_in(all, label, variant)
+pub proof fn is_still_recorded(
+  entry: Entry,
+  own: RowSnapshot,
+  all: RowSnapshot,
+  label: Text,
+  variant: Variant,
+) {
+  claim if entry.is_recorded_in(own, label, variant) and all.includes(own) {
+    entry.is_recorded_in(all, label, variant)
   }
 }
 
 // What all of a position's rows say. One that's only for other variants leaves it to any other.
-pub fn said_in(requests: [Request]) -> Said {
-  claim every request in requests { result.includes(request.said) }
+pub fn snapshot_of(requests: [Request]) -> RowSnapshot {
+  claim every request in requests { result.includes(request.snapshot) }
 
   is_asked_for = requests.any(request => request.wish is :fit(_))
-  Said {
-    unclear_rows: requests.flat_map(request => request.said.unclear_rows),
+  RowSnapshot {
+    unclear_rows: requests.flat_map(request => request.snapshot.unclear_rows),
     demands: requests
-      .flat_map(request => request.said.demands)
+      .flat_map(request => request.snapshot.demands)
       .filter(demand => not (is_asked_for and demand == :only_elsewhere)),
   }
 }

@@ -65,7 +65,7 @@ pub fn two_models(list: Str, positions: Str = "") -> Job {
 
 // Settles a conflict as Compare does.
 pub fn decide(edit job: Job, variant_ids: [Int], names: [Text], conflict: Conflict, part: Part?) {
-  job.decide(variant_ids, names, conflict, part, Outcome(job).said_at(variant_ids, names))
+  job.decide(variant_ids, names, conflict, part, Outcome(job).snapshots_at(variant_ids, names))
 }
 
 // Settles every conflict, with its first part or else as empty.

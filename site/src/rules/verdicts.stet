@@ -235,8 +235,10 @@ pub fn Problem.text(self) -> Text {
   }
 }
 
-// Whether it has the same reasons and parts on offer. Their order is only that of the list's rows.
-pub fn Conflict.is_like(self, other: Conflict) -> Bool {
+// Whether it has the same reasons and parts on offer, each as often. Their order is only that of
+// the list's rows. So a row that's repeated once more lapses a decision, but not a change, which
+// goes by Basis.is_same_ignoring_repeats.
+pub fn Conflict.is_same_counting_repeats(self, other: Conflict) -> Bool {
   claim if self == other { result }
   claim if result {
     (every problem: Problem {
