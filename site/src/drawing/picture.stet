@@ -48,7 +48,8 @@ fn figure(position: Position, spot: Spot, seen_from: Side) -> Figure? {
   listed = position.change?.part?.package
     else position.requests.filter_map(request => request.offer()?.part.package).first()
     else ""
-  shape = shapes.shape_of(if spot.footprint == "" { listed } else { spot.footprint }, kind)
+  shape =
+    shapes.shape_of(if spot.footprint.name == "" { listed } else { spot.footprint.name }, kind)
   turn = -(place.rotation.map(degrees => to_float(degrees)) else 0.0)
   (across, down) = shape.reach(turn)
   Figure {

@@ -29,14 +29,11 @@ Change is Json { rows_then as "seen" }
 pub fn Basis.new(found: Verdict, spots: [Spot]) -> Basis {
   claim result.found == found
   claim result.is_placed == (spots.size == 1 and spots[0].place is not none)
-  claim result.footprints.size == spots.size and every at in 0..spots.size {
-    result.footprints[at].name == spots[at].footprint
-      and result.footprints[at].ratings == spots[at].ratings
-  }
+  claim result.footprints == spots.map(spot => spot.footprint)
 
   Basis {
     found,
-    footprints: spots.map(spot => Package { name: spot.footprint, ratings: spot.ratings }),
+    footprints: spots.map(spot => spot.footprint),
     is_placed: spots is [spot] and spot.place is not none,
   }
 }

@@ -4,7 +4,8 @@ import ./amounts { Amount }
 import ./labels
 import ./layout_values
 import ./length_units { LengthUnit }
-import ./parts { Figure }
+import ./package_cells { Package }
+import ./parts
 import ./sheet { Column, Sheet, Snag }
 
 pub type Millimeters = Decimal(4)
@@ -18,16 +19,15 @@ pub table Side | title: Str {
 // `rotation` is none if the table has no column for it.
 pub data Place { x: Millimeters, y: Millimeters, rotation: Degrees?, side: Side }
 
-// One row of the table. `place` is none if it couldn't be read. `footprint` is tidy, or is empty if
-// the table doesn't give it, and `ratings` are those beside it. `value` is only ever a number.
+// One row of the table. `place` is none if it couldn't be read. `footprint` has the known ratings
+// beside it, and has no name if the table doesn't give one. `value` is only ever a number.
 // `measures` are the voltages, currents, powers and tolerances in the value and the footprint.
 // `mark` is the value as it's written, if that says the part isn't fitted.
 pub data Spot {
   label: Text,
   line: Size,
   place: Place?,
-  footprint: Text = "",
-  ratings: List<Figure> = [],
+  footprint: Package = Package {},
   value: Amount? = none,
   measures: List<Amount> = [],
   mark: Text? = none,
@@ -74,7 +74,7 @@ pub fn read(text: Str) -> Layout {
   }
 
   // A board has thousands of rows, and far fewer footprints and values to read.
-  var footprints = Map<(Text, parts.Kind), layout_values.Footprint>()
+  var footprints = Map<(Text, parts.Kind), (Package, List<Amount>)>()
   var values = Map<(Text, parts.Kind), layout_values.Value>()
   for row in table.rows {
     label = labels.tidy(row.cell(columns.at(:label)))
@@ -85,7 +85,7 @@ pub fn read(text: Str) -> Layout {
 
     kind = parts.kind_of(label)
     (footprint_cell, value_cell) = (row.cell(columns.at(:footprint)), row.cell(columns.at(:value)))
-    footprint = footprints.get_or_insert_by(
+    (footprint, footprint_measures) = footprints.get_or_insert_by(
       (footprint_cell, kind),
       () => layout_values.read_footprint(footprint_cell, kind),
     )
@@ -94,10 +94,9 @@ pub fn read(text: Str) -> Layout {
       label,
       line: row.line,
       place: columns.place_in(row),
-      footprint: footprint.name,
-      ratings: footprint.ratings,
+      footprint,
       value: value.amount,
-      measures: value.measures + footprint.measures,
+      measures: value.measures + footprint_measures,
       mark: value.mark,
     })
   }

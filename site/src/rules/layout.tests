@@ -24,7 +24,8 @@ test "KiCad's report is read, in the unit that it names" {
     ## End
     """
   expect places(text) == ["C1 25.4000 -12.7000 180.00 top", "C2 unreadable"]
-  expect read(text).spots[0].footprint == "0402" and read(text).spots[0].value?.text() == "100 nF"
+  expect read(text).spots[0].footprint.name == "0402"
+    and read(text).spots[0].value?.text() == "100 nF"
 }
 
 test "Altium's is read in mils, unless a cell has its own unit" {

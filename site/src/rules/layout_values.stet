@@ -4,15 +4,14 @@ import ./amounts { Amount }
 import ./cell_words { is_size, words_of }
 import ./marks
 import ./note_words
-import ./package_cells
+import ./package_cells { Package }
 import ./part_reading
-import ./parts { Figure, Kind }
+import ./parts { Kind }
 import ./ratings { is_code, is_idle, is_measure, is_rating, measure_of, rating_of }
 
-// `measures` are the voltages, currents, powers and tolerances in each cell. `mark` is the whole
+// `measures` are the voltages, currents, powers and tolerances in the cell. `mark` is the whole
 // cell, if that has a mark for "not fitted".
 pub data Value { amount: Amount?, measures: List<Amount>, mark: Text? }
-pub data Footprint { name: Text, ratings: List<Figure>, measures: List<Amount> }
 
 pub fn read(cell: Str, kind: Kind) -> Value {
   mark: Text? = if has_mark(cell, kind) { cell } else { none }
@@ -63,14 +62,14 @@ fn is_aside(word: Str, kind: Kind) -> Bool {
     or part_reading.has_strike(word)
 }
 
-pub fn read_footprint(cell: Str, kind: Kind) -> Footprint {
-  package = package_cells.read(cell, kind)
+// The footprint, and the voltages, currents, powers and tolerances in its cell. Those are compared
+// with the list's even if they aren't among its ratings, as 500MA isn't.
+pub fn read_footprint(cell: Str, kind: Kind) -> (Package, List<Amount>) {
+  var footprint = package_cells.read(cell, kind)
 
   // Unless it's a chip's, a name keeps its ratings, as CP_ELEC_6.3X5.4_16V does.
-  in_name = words_of(package.name).filter(word => is_measure(word) and not is_code(word))
-  Footprint {
-    name: package.name,
-    ratings: package.ratings.filter(rating => is_rating(rating, kind)),
-    measures: (package.ratings + in_name.map(rating_of)).filter_map(measure_of),
-  }
+  in_name = words_of(footprint.name).filter(word => is_measure(word) and not is_code(word))
+  measures = (footprint.ratings + in_name.map(rating_of)).filter_map(measure_of)
+  footprint.ratings.retain(rating => is_rating(rating, kind))
+  (footprint, measures)
 }

@@ -8,7 +8,7 @@ import ./packages { Chip }
 import ./parts { Figure, Kind }
 import ./ratings { is_code, is_idle, is_measure, is_rating, rating_of }
 
-// `name` is tidy.
+// A part's package in the list, or a position's footprint in the layout. `name` is tidy.
 pub data Package { name: Text = "", ratings: List<Figure> = [] }
 Package is Json
 

@@ -130,13 +130,11 @@ spec fn Entry.makes(self, request: Request, spots: [Spot], variant: Variant) -> 
 
 fn footprints_of(spots: [Spot]) -> Map<Text, Package> {
   claim every spot in spots { result.has(spot.label) }
-  claim every label, package in result {
-    any spot in spots {
-      spot.label == label and spot.footprint == package.name and spot.ratings == package.ratings
-    }
+  claim every label, footprint in result {
+    any spot in spots { spot.label == label and spot.footprint == footprint }
   }
 
-  Map.of(spots, spot => (spot.label, Package { name: spot.footprint, ratings: spot.ratings }))
+  Map.of(spots, spot => (spot.label, spot.footprint))
 }
 
 fn Entry.requests(self, footprints: Map<Text, Package>, variant: Variant) -> List<Request> {

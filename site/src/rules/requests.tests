@@ -42,6 +42,6 @@ test "each label reads the value as its own kind of part" {
 }
 
 test "a missing package comes from the layout, or is doubted" {
-  spots = [Spot { label: "R1", line: 2, place: none, footprint: "0805" }]
+  spots = [Spot { label: "R1", line: 2, place: none, footprint: Package { name: "0805" } }]
   expect wishes("R1-R2;1k;;", spots: spots)[..2] == ["R1 1 kΩ · 0805", "R2 1 kΩ?"]
 }

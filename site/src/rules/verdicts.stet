@@ -76,7 +76,7 @@ pub fn judge(spots: [Spot], requests: [Request], objections: Objections) -> Verd
       and offers[0].part == part
       and offers[0].doubts.is_empty()
       and is_placed
-      and (spots[0].footprint == "" or packages.fits(part.package, spots[0].footprint))
+      and (spots[0].footprint.name == "" or packages.fits(part.package, spots[0].footprint.name))
   }
 
   // Nor is it fitted where the layout agrees with none of the position's parts, or alone says
@@ -114,7 +114,8 @@ pub fn judge(spots: [Spot], requests: [Request], objections: Objections) -> Verd
   claim if is_placed
       and offers is [offer]
       and offer.doubts.is_empty()
-      and (spots[0].footprint == "" or packages.fits(offer.part.package, spots[0].footprint))
+      and (spots[0].footprint.name == ""
+        or packages.fits(offer.part.package, spots[0].footprint.name))
       and is_unopposed(offer.part, objections)
       and (offer.is_by_name or every request in requests { request.wish != :omit }) {
     result == :fitted(offer.part)
@@ -172,8 +173,8 @@ fn list_problems(requests: [Request], offers: [Offer]) -> List<Problem> {
 
 fn mismatches(spot: Spot, part: Part, objections: Objections) -> List<Problem> {
   var problems = List<Problem>()
-  if spot.footprint != "" and not packages.fits(part.package, spot.footprint) {
-    problems.push(:wrong_footprint(part.package, spot.footprint))
+  if spot.footprint.name != "" and not packages.fits(part.package, spot.footprint.name) {
+    problems.push(:wrong_footprint(part.package, spot.footprint.name))
   }
 
   if objections.has_other_part and part.value is :amount(_) {

@@ -63,7 +63,7 @@ view Sources(position: Position) {
       <dd class="written">
         if spot.place is some(place) and placement.place_cells(place) is [x, y, rotation, side] {
           "{x}, {y} mm | {if rotation == "" { "" } else { "{rotation}° | " }}{side}"
-          if spot.footprint != "" { " | {spot.footprint}" }
+          if spot.footprint.name != "" { " | {spot.footprint.name}" }
         } else {
           "Its place can't be read."
         }
