@@ -28,8 +28,7 @@ fn has_mark(cell: Str, kind: Kind) -> Bool {
   for at, word in words {
     if word.meaning != :omit { continue }
     means_more = match marks.usual(word.text) {
-      // It may be normally closed, or not connected.
-      "nc" => kind is :switch | :connector
+      "nc" => marks.nc_may_be_closed(:layout_value, kind)
       // An LED's color may be given as 525 nm.
       "nm" => kind.unit is none and words.get(at - 1)?.text.to_int() is not none
       else => false

@@ -29,12 +29,7 @@ pub data Word { text: Text, meaning: Meaning, variant_id: Int = 0, labels: List<
 
 fn phrases_for(meaning: Meaning) -> List<Str> {
   match meaning {
-    :omit => [
-      "omit", "omitted", "dnp", "dni", "dnf", "dnm", "nc", "nm", "nopop", "no pop", "skip",
-      "remove", "removed", "exclude", "excluded", "empty", "leave off", "leave out", "leave empty",
-      "unpopulated", "unfitted", "depopulate", "不上件", "不上", "不焊", "不貼", "不打", "不裝",
-      "不插", "空貼", "省略", "不贴",
-    ]
+    :omit => marks.in_note
     :negation => ["not", "no", "don't", "don’t", "never", "不", "無"]
     :fit => [
       "fit", "fitted", "populate", "populated", "install", "installed", "mount", "mounted", "place",

@@ -2,7 +2,7 @@
 import ./amounts { Amount, Unit }
 import ./cell_words { is_empty, is_size, tidy, words_of }
 import ./doubts { Doubt }
-import ./marks
+import ./marks { strikes_out }
 import ./note_words { without_variants }
 import ./notes
 import ./package_cells
@@ -31,10 +31,6 @@ pub data Reading {
   doubts_without_number: List<Doubt> = [],
   is_rated_by_note: Bool = false,
 }
-
-const strike_words: List<Text> = [
-  "DNP", "DNI", "DNF", "NC", "NOPOP", "不上件", "不焊", "不貼", "空貼",
-]
 
 pub fn read(cells: Cells, kind: Kind, note: Str = "", variants: [Variant] = []) -> Reading {
   value = if is_empty(cells.value) { cells.description } else { cells.value }
@@ -198,11 +194,9 @@ fn Reading.missed_in(self, column: Str, prose: Str) -> List<Doubt> {
   whys
 }
 
-fn strikes_out(word: Str) -> Bool { strike_words.has(marks.usual(word).upper_ascii()) }
-
 // On a part with contacts, NC beside a name may mean normally closed.
 fn may_be_closed(words: [Text], kind: Kind) -> Bool {
-  kind is :switch | :connector | :other
+  marks.nc_may_be_closed(:list_value, kind)
     and words.size > 1
     and words.any(word => marks.usual(word) == "nc")
 }

@@ -3,6 +3,7 @@ import ./cell_words
 import ./doubts { Doubt }
 import ./labels
 import ./list_columns { Role }
+import ./marks
 import ./notes
 import ./part_reading { Cells }
 import ./parts
@@ -219,23 +220,23 @@ fn out_of_place(cell: Str) -> Doubt { :misplaced_note(cell) }
 
 // Words that would leave a part off every variant, where they may mean something else.
 fn Reader.stray_marks(self, row: sheet.Row, row_labels: [Text]) -> List<Doubt> {
-  has_contacts = row_labels.any(label => parts.kind_of(label) == :switch)
+  has_contacts = row_labels.any(label => marks.nc_may_be_closed(:note, parts.kind_of(label)))
   var whys = List<Doubt>()
   for at, role in @roles {
     cell = row.cell(at)
     if role is not :note | :description | :unused { continue }
-    marks = notes.marks_for_all(cell, @variants, row_labels)
-    if marks.is_empty() { continue }
+    found = notes.marks_for_all(cell, @variants, row_labels)
+    if found.is_empty() { continue }
     if role == :unused {
       whys.push(:mark_in_unused_column(cell, @table.headings[at]))
-    } else if has_contacts and marks.has("nc") {
+    } else if has_contacts and found.has("nc") {
       whys.push(:nc_may_be_closed)
     } else if role == :description and not notes.is_plain_omit(cell) {
       whys.push(out_of_place(cell))
     }
   }
 
-  may_list_pins = row_labels.any(label => not parts.kind_of(label).is_passive())
+  may_list_pins = row_labels.any(label => marks.nc_may_be_pin(parts.kind_of(label)))
   if may_list_pins
       and notes.has_nc_among_others(@cells(row, :note).join("; "), @variants, row_labels) {
     whys.push(:nc_may_be_pin)

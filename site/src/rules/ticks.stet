@@ -10,11 +10,11 @@ pub type Tick = yes | no | blank | unclear
 
 // An X means yes in some offices and no in others.
 pub fn read(cell: Str) -> Tick {
-  match marks.usual(unicode.nfkc(cell)) {
-    "" => :blank
-    "y" | "yes" | "true" | "fit" | "fitted" | "v" | "o" | "✓" | "✔" | "●" | "是" | "上件" => :yes
-    "n" | "no" | "false" | "0" | "-" | "dnp" | "nc" | "not fitted" | "否" | "不上件" => :no
-    else => if cell.to_int() is none { :unclear } else { :yes }
+  if cell == "" { return :blank }
+  match marks.under_fitted(marks.usual(unicode.nfkc(cell))) {
+    :fitted => :yes
+    :omitted => :no
+    :unknown => if cell.to_int() is none { :unclear } else { :yes }
   }
 }
 
@@ -49,7 +49,7 @@ fn sense_of(cell: Str) -> Text? {
   tick = read(mark)
   if tick != :unclear { return tick.name }
   if cell_words.is_empty(mark) { return Tick.blank.name }
-  is_tick = mark is "x" | "t" | "f" | "ok" | "ni" | "np" | "有"
+  is_tick = marks.is_tick(mark)
     or not mark.char_list().any(char => unicode.is_letter(char) or char.is_digit())
     or (note_words.split(mark, [], []) is [word] and word.meaning is :fit | :omit | :negation)
   if is_tick { mark } else { none }
@@ -71,12 +71,12 @@ pub fn note_for_fitted(tick: Tick, cell: Str) -> Text {
   }
 }
 
-// In a column headed "DNP", any mark but a plain no or a dash is one, and longer text is a note.
+// In a column headed "DNP", a dash is a blank, and anything that isn't known is read as a note.
 pub fn note_for_not_fitted(cell: Str) -> Text {
   if note_words.split(cell, [], []).all(word => word.meaning is :comma | :stop) { return "" }
-  match marks.usual(cell) {
-    "n" | "no" | "false" | "0" | "否" => ""
-    "y" | "yes" | "true" | "1" | "x" | "v" | "✓" | "是" | "dnp" | "nc" | "不上件" => "DNP"
-    else => "DNP {cell}"
+  match marks.under_dnp(marks.usual(cell)) {
+    :fitted => ""
+    :omitted => "DNP"
+    :unknown => "DNP {cell}"
   }
 }
