@@ -61,6 +61,15 @@ fn phrases_for(meaning: Meaning) -> List<Str> {
   }
 }
 
+// The other words for fitting are common in remarks, such as "place close to U1".
+pub const fit_words: List<Text> = ["fit", "fitted", "populate", "populated", "stuff", "上件"]
+
+// "Not used on basic" omits a part, but with one of these it doesn't, as in "no change on pro".
+pub const other_denials: List<Text> = ["change", "all", "改", "改用"]
+
+// These mean "the others", and don't say which.
+pub const the_others: List<Text> = ["其他", "其餘"]
+
 const phrases: List<Word> = known_phrases()
 const gaps = ascii_set(" \t\r:/&=()[]\"")
 const word_bytes = ascii_set_where(c => c is 'a'..='z' | '0'..='9')

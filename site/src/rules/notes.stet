@@ -4,6 +4,7 @@ import ./amounts { Unit }
 import ./cell_words { is_size }
 import ./doubts { Doubt }
 import ./marks
+import ./note_clauses { clauses, has_any, has_piece, instruction, is_just, parted_words }
 import ./note_words { Meaning, Word }
 import ./row_snapshots { Demand }
 import ./variants { Variant }
@@ -23,12 +24,6 @@ pub type Effect =
   | omit
   | elsewhere  // The row is only for other variants.
   | unclear(why: Doubt)
-
-// The other words for fitting are common in remarks, such as "place close to U1".
-const fit_words: List<Text> = ["fit", "fitted", "populate", "populated", "stuff", "上件"]
-
-// "Not used on basic" omits a part, but with one of these it doesn't, as in "no change on pro".
-const other_denials: List<Text> = ["change", "all", "改", "改用"]
 
 pub fn read(text: Str, variants: [Variant], row_labels: [Text]) -> Note {
   words = note_words.split(text, variants, row_labels)
@@ -84,52 +79,6 @@ fn marks_in(clause: [Word]) -> List<Text> {
 pub fn has_nc_among_others(text: Str, variants: [Variant], row_labels: [Text]) -> Bool {
   found = clauses(note_words.split(text, variants, row_labels)).map(marks_in)
   found.any(own => own.has("nc")) and found.any(own => own.is_empty())
-}
-
-// A note's clauses, by what becomes of them.
-pub data Parted {
-  instructions: List<Instruction> = [],
-  unclear: List<List<Word>> = [],
-  remarks: List<List<Word>> = [],
-}
-
-pub fn parted(text: Str, variants: [Variant], row_labels: [Text]) -> Parted {
-  parted_words(note_words.split(text, variants, row_labels))
-}
-
-fn parted_words(words: [Word]) -> Parted {
-  var found = Parted {}
-  for clause in clauses(words) {
-    if not is_about_fitting(clause) {
-      found.remarks.push(clause)
-    } else if instruction(clause) is some(understood) {
-      found.instructions.push(understood)
-    } else {
-      found.unclear.push(clause)
-    }
-  }
-
-  found
-}
-
-// "10k pull-up" is a remark, but "use 22k" is an instruction.
-fn is_about_fitting(clause: [Word]) -> Bool {
-  meanings = clause.map(word => word.meaning)
-  meanings.any(
-    meaning => meaning is :omit | :negation | :only | :except | :model | :condition | :variant
-  )
-    or (meanings.has(:value) and (meanings.has(:filler) or meanings.has(:label)))
-    or (has_word(clause, fit_words) and not is_just(clause, [:fit]))
-}
-
-fn has_word(clause: [Word], wanted: [Text]) -> Bool {
-  clause.any(word => wanted.has(word.text.lower_ascii()))
-}
-
-// Whether a clause has nothing that counts but these.
-fn is_just(clause: [Word], meanings: [Meaning]) -> Bool {
-  counted = clause.filter(word => word.meaning is not :filler | :model | :through)
-  counted.all(word => meanings.has(word.meaning))
 }
 
 // Whether a clause may be the rest of another, which would mean something else without it.
@@ -191,88 +140,8 @@ fn may_be_labels(clause: [Word]) -> Bool {
   is_just(clause.filter(word => word.text.to_int() is none), [:label])
 }
 
-fn has_piece(words: [Word], meaning: Meaning, allowed: [Meaning]) -> Bool {
-  clauses(words).any(clause => has_any(clause, [meaning]) and is_just(clause, allowed))
-}
-
-fn has_any(words: [Word], meanings: [Meaning]) -> Bool {
-  words.any(word => meanings.has(word.meaning))
-}
-
 fn unknown_words(clause: [Word]) -> Text {
   clause.filter(word => word.meaning == :unknown).map(word => word.text).join(" ")
-}
-
-fn clauses(words: [Word]) -> List<List<Word>> {
-  var found = List<List<Word>>()
-  for sentence in words.split_where(word => word.meaning == :stop) {
-    first = found.size
-    for piece in sentence.split_where(word => word.meaning == :comma) {
-      if piece.is_empty() { continue }
-      if found.size > first and continues(found[found.size - 1], piece) {
-        found[found.size - 1].extend(piece)
-      } else {
-        found.push(piece.list())
-      }
-    }
-  }
-
-  found
-}
-
-// Whether a comma is inside a list, as in "omit on basic, lite", and not between two clauses.
-fn continues(clause: [Word], piece: [Word]) -> Bool {
-  before = clause.last_where(word => word.meaning != :model)?.meaning
-  after = piece.first_where(word => word.meaning != :filler)?.meaning
-
-  // A lone word after a variant may be another that's misspelled.
-  if before == :variant and after == :unknown and piece.size == 1 { return true }
-  before == after
-    and before is some(:variant | :label)
-    and (is_bare_list(clause) or is_bare_list(piece))
-}
-
-fn is_bare_list(words: [Word]) -> Bool {
-  words.all(word => word.meaning is :variant | :label | :filler | :model)
-}
-
-fn instruction(clause: [Word]) -> Instruction? {
-  var order = clause.map(word => word.meaning).filter(meaning => meaning is not :filler | :model)
-  verbs = order.filter(meaning => meaning is not :variant | :label)
-  variant_ids = clause.filter(word => word.meaning == :variant).map(word => word.variant_id)
-  labels = clause.flat_map(word => word.labels)
-
-  // These mean "the others", and don't say which.
-  if has_word(clause, ["其他", "其餘"]) { return none }
-
-  // Two lists of a kind, as in "omit R1 on basic and R2 on pro", are two clauses run together.
-  order.dedup()
-  if order.count(each => each == :variant) > 1 or order.count(each => each == :label) > 1 {
-    return none
-  }
-
-  if variant_ids.is_empty() {
-    is_everywhere = verbs == [:omit] and not clause.any(word => word.meaning == :model)
-    return if is_everywhere { Instruction { action: :omit, variant_ids, labels } } else { none }
-  }
-
-  // In "omit on basic except R8" the exception isn't a variant.
-  if verbs.has(:except) and not labels.is_empty() { return none }
-  action: Action = match verbs {
-    [:omit] | [:except] | [:fit, :except] => :omit
-    [:negation] if not has_word(clause, other_denials) => :omit
-    // "Omit on basic only" is clear, but "DNP (pro only)" may mean that only Pro has it.
-    [:omit, :only] if variant_ids.size == 1 and has_any(clause, [:filler]) => :omit
-    // "R1 only on basic" is about R1, but "only R1 on basic" is about the row's other labels.
-    [:only] | [:only, :fit] | [:fit, :only]
-      if labels.is_empty() or order.first_where(each => each != :fit) == :label => :only
-    [:omit, :except] => :only
-    [:fit] => :fit
-    [:value] | [:fit, :value] => :use((try clause.first_where(word => word.meaning == :value)).text)
-    else => return none
-  }
-
-  Instruction { action, variant_ids, labels }
 }
 
 fn Instruction.is_for(self, label: Text) -> Bool { @labels.is_empty() or @labels.has(label) }

@@ -3,6 +3,7 @@
 import ./amounts
 import ./cell_words
 import ./labels
+import ./note_clauses
 import ./note_words { Word }
 import ./notes
 import ./part_reading { Cells }
@@ -13,7 +14,7 @@ const number_bytes = ascii_set("0123456789.")
 
 // What a note's remarks mention that its instructions may be about too.
 pub fn passed_over(note: Str, variants: [Variant], row_labels: [Text], cells: Cells) -> Text? {
-  parted = notes.parted(note, variants, row_labels)
+  parted = note_clauses.parted(note, variants, row_labels)
   if parted.instructions.is_empty() or parted.remarks.is_empty() { return none }
   words = parted.remarks.flatten()
   if own_label_in(words, row_labels) is some(label) { return label }
@@ -31,7 +32,7 @@ pub fn passed_over(note: Str, variants: [Variant], row_labels: [Text], cells: Ce
 
 // Whether a text names one of the row's labels outside any instruction to fit or omit.
 pub fn singles_out(text: Str, variants: [Variant], row_labels: [Text]) -> Bool {
-  parted = notes.parted(text, variants, row_labels)
+  parted = note_clauses.parted(text, variants, row_labels)
   own_label_in((parted.remarks + parted.unclear).flatten(), row_labels) is not none
 }
 
