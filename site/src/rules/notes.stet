@@ -1,11 +1,10 @@
-// Reads notes such as "omit on basic model". A note that seems to be about fitting is either
-// understood to the last word or reported as unclear, since a guess would build the wrong board.
+// A Note is what a row says about where its part is fitted, as note_reading.stet understood it.
+// This works out its effect on one position in one variant.
 import ./amounts { Unit }
-import ./cell_words { is_size }
 import ./doubts { Doubt }
 import ./marks
-import ./note_clauses { clauses, has_any, has_piece, instruction, is_just, parted_words }
-import ./note_words { Meaning, Word }
+import ./note_clauses { clauses, has_any, has_piece, instruction, is_just }
+import ./note_words { Word }
 import ./row_snapshots { Demand }
 import ./variants { Variant }
 
@@ -24,28 +23,6 @@ pub type Effect =
   | omit
   | elsewhere  // The row is only for other variants.
   | unclear(why: Doubt)
-
-pub fn read(text: Str, variants: [Variant], row_labels: [Text]) -> Note {
-  words = note_words.split(text, variants, row_labels)
-  found = parted_words(words)
-  var note = Note { instructions: found.instructions }
-  for clause in found.unclear {
-    if clause.any(word => word.meaning == :unknown) {
-      note.unclear.push(:unknown_variant(text, unknown_words(clause)))
-    } else {
-      note.unclear.push(:unclear_note(text))
-    }
-  }
-
-  gives_value = note.instructions.any(each => each.action is :use(_))
-  if (not note.instructions.is_empty() and has_loose_piece(words, row_labels))
-      or (gives_value and has_broken_value(words)) {
-    note.unclear.push(:loose_punctuation(text))
-  }
-
-  note.unclear.append(marks.doubts_in(note_words.without_variants(text, variants)))
-  note
-}
 
 // For a cell that isn't meant for notes, where a word such as "no" means nothing by itself.
 pub fn may_be_note(text: Str, variants: [Variant]) -> Bool {
@@ -81,70 +58,7 @@ pub fn has_nc_among_others(text: Str, variants: [Variant], row_labels: [Text]) -
   found.any(own => own.has("nc")) and found.any(own => own.is_empty())
 }
 
-// Whether a clause may be the rest of another, which would mean something else without it.
-fn has_loose_piece(words: [Word], row_labels: [Text]) -> Bool {
-  // "R3-R4, omit on basic" and "R3 DNP. Pro only"
-  if has_any(words, [:label])
-      and (clauses(words).any(may_be_labels) or may_narrow_omit(words, :only)) {
-    return true
-  }
-
-  // "DNP; except pro"
-  if may_narrow_omit(words, :except) { return true }
-
-  // "DNP, pro only" and "pro only, 22k"
-  words.split_where(word => word.meaning == :stop).any(sentence => {
-    may_narrow_omit(sentence, :only)
-      or (has_piece(sentence, :value, [:value]) and has_any(sentence, [:only, :fit]))
-      or has_loose_heading(sentence, row_labels)
-  })
-}
-
-// What a sentence begins with may go for all of it, as in "Basic: R2 DNP, R3 DNP".
-fn has_loose_heading(sentence: [Word], row_labels: [Text]) -> Bool {
-  instructions = parted_words(sentence).instructions
-  first = instructions.first() else return false
-  later = instructions[1..]
-  match sentence.first_where(word => word.meaning is not :filler | :model)?.meaning {
-    some(:variant) => later.any(each => each.variant_ids.is_empty())
-    some(:label) =>
-      later.any(each => each.labels.is_empty()) and not row_labels.all(label => first.is_for(label))
-    else => false
-  }
-}
-
-// Whether a number may be a piece of a value, as in "use 2, 200pF" and "4k,7".
-fn has_broken_value(words: [Word]) -> Bool {
-  if clauses(words).any(clause => clause is [word] and is_number(word) and not is_size(word.text)) {
-    return true
-  }
-
-  kept = words.filter(word => word.meaning is not :comma | :stop or word.text is ";" | "\n")
-  for at in 1..kept.size {
-    if is_number(kept[at - 1]) and kept[at].meaning == :value { return true }
-  }
-
-  false
-}
-
-fn is_number(word: Word) -> Bool {
-  word.meaning == :unknown and word.text.to_float() is not none
-}
-
-fn may_narrow_omit(words: [Word], verb: Meaning) -> Bool {
-  has_piece(words, verb, [verb, :variant]) and has_any(words, [:omit, :negation])
-}
-
-// A number may be a label too, as in "R2, 3".
-fn may_be_labels(clause: [Word]) -> Bool {
-  is_just(clause.filter(word => word.text.to_int() is none), [:label])
-}
-
-fn unknown_words(clause: [Word]) -> Text {
-  clause.filter(word => word.meaning == :unknown).map(word => word.text).join(" ")
-}
-
-fn Instruction.is_for(self, label: Text) -> Bool { @labels.is_empty() or @labels.has(label) }
+pub fn Instruction.is_for(self, label: Text) -> Bool { @labels.is_empty() or @labels.has(label) }
 
 fn Instruction.omits(self, variant: Variant) -> Bool {
   @action == :omit and (@variant_ids.is_empty() or @variant_ids.has(variant.id))

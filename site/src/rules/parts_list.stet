@@ -3,11 +3,11 @@ import ./cell_words
 import ./doubts { Doubt }
 import ./labels
 import ./list_columns { Role }
+import ./loose_ends
 import ./marks
 import ./notes
 import ./part_reading { Cells }
 import ./parts
-import ./remarks
 import ./sheet { Column, Sheet, Snag }
 import ./ticks
 import ./variants { Variant }
@@ -159,7 +159,7 @@ fn Reader.row(self, written: sheet.Row, row_labels: List<Text>) -> Row {
 
   // A tick for "yes" asks for nothing that a remark could limit.
   said = pieces.filter(piece => not piece.is_ticked_yes).map(piece => piece.text).join("; ")
-  if remarks.passed_over(said, @variants, row_labels, cells) is some(mention) {
+  if loose_ends.in_remarks(said, @variants, row_labels, cells) is some(mention) {
     unclear.push(:remark_may_say_more(note, mention))
   }
 
@@ -182,7 +182,7 @@ fn Reader.row(self, written: sheet.Row, row_labels: List<Text>) -> Row {
 fn Reader.may_rate_apart(self, cells: Cells, note: Str, row_labels: [Text]) -> Bool {
   row_labels.size > 1
     and note != ""
-    and remarks.singles_out(note, @variants, row_labels)
+    and loose_ends.singles_out(note, @variants, row_labels)
     and Set.of(row_labels.map(parts.kind_of))
       .keys()
       .any(kind => part_reading.read(cells, kind, note: note, variants: @variants).is_rated_by_note)

@@ -2,6 +2,7 @@
 import ./amounts
 import ./doubts { Doubt }
 import ./layout { Spot }
+import ./note_reading
 import ./notes { Note }
 import ./package_cells { Package }
 import ./part_reading { Reading }
@@ -34,7 +35,7 @@ pub fn Request.offer(self) -> Offer? {
 }
 
 pub fn Entry.new(row: Row, variants: [Variant]) -> Entry {
-  spec written = notes.read(row.note, variants, row.labels)
+  spec written = note_reading.read(row.note, variants, row.labels)
   claim result.row == row and result.note.instructions == written.instructions
 
   // A note that may not be whole is never followed, so it can't leave a position empty.
@@ -52,7 +53,7 @@ pub fn Entry.new(row: Row, variants: [Variant]) -> Entry {
     }
   }
 
-  note = notes.read(row.note, variants, row.labels)
+  note = note_reading.read(row.note, variants, row.labels)
   Entry { row, note: Note { ..note, unclear: row.unclear + note.unclear }, readings }
 }
 

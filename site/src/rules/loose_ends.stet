@@ -1,19 +1,86 @@
-// A remark is a clause that has no word about fitting, so it isn't followed. Beside an instruction
-// it may still be the rest of that, as in "omit on basic, but keep R3".
+// note_clauses.stet reads each clause by itself, which goes wrong if one is the rest of another.
+// These checks look for such loose ends, so that a note is followed whole or not at all.
 import ./amounts
-import ./cell_words
+import ./cell_words { is_size }
 import ./labels
-import ./note_clauses
-import ./note_words { Word }
-import ./notes
+import ./note_clauses { clauses, has_any, has_piece, is_just, parted_words }
+import ./note_words { Meaning, Word }
+import ./notes { Instruction }
 import ./part_reading { Cells }
 import ./parts
 import ./variants { Variant }
 
 const number_bytes = ascii_set("0123456789.")
 
-// What a note's remarks mention that its instructions may be about too.
-pub fn passed_over(note: Str, variants: [Variant], row_labels: [Text], cells: Cells) -> Text? {
+// Whether a comma or a full stop may have cut a piece off one of a note's instructions.
+pub fn in_punctuation(words: [Word], instructions: [Instruction], row_labels: [Text]) -> Bool {
+  gives_value = instructions.any(each => each.action is :use(_))
+  (not instructions.is_empty() and has_loose_piece(words, row_labels))
+    or (gives_value and has_broken_value(words))
+}
+
+// Whether a clause may be the rest of another, which would mean something else without it.
+fn has_loose_piece(words: [Word], row_labels: [Text]) -> Bool {
+  // "R3-R4, omit on basic" and "R3 DNP. Pro only"
+  if has_any(words, [:label])
+      and (clauses(words).any(may_be_labels) or may_narrow_omit(words, :only)) {
+    return true
+  }
+
+  // "DNP; except pro"
+  if may_narrow_omit(words, :except) { return true }
+
+  // "DNP, pro only" and "pro only, 22k"
+  words.split_where(word => word.meaning == :stop).any(sentence => {
+    may_narrow_omit(sentence, :only)
+      or (has_piece(sentence, :value, [:value]) and has_any(sentence, [:only, :fit]))
+      or has_loose_heading(sentence, row_labels)
+  })
+}
+
+// What a sentence begins with may go for all of it, as in "Basic: R2 DNP, R3 DNP".
+fn has_loose_heading(sentence: [Word], row_labels: [Text]) -> Bool {
+  instructions = parted_words(sentence).instructions
+  first = instructions.first() else return false
+  later = instructions[1..]
+  match sentence.first_where(word => word.meaning is not :filler | :model)?.meaning {
+    some(:variant) => later.any(each => each.variant_ids.is_empty())
+    some(:label) =>
+      later.any(each => each.labels.is_empty()) and not row_labels.all(label => first.is_for(label))
+    else => false
+  }
+}
+
+// Whether a number may be a piece of a value, as in "use 2, 200pF" and "4k,7".
+fn has_broken_value(words: [Word]) -> Bool {
+  if clauses(words).any(clause => clause is [word] and is_number(word) and not is_size(word.text)) {
+    return true
+  }
+
+  kept = words.filter(word => word.meaning is not :comma | :stop or word.text is ";" | "\n")
+  for at in 1..kept.size {
+    if is_number(kept[at - 1]) and kept[at].meaning == :value { return true }
+  }
+
+  false
+}
+
+fn is_number(word: Word) -> Bool {
+  word.meaning == :unknown and word.text.to_float() is not none
+}
+
+fn may_narrow_omit(words: [Word], verb: Meaning) -> Bool {
+  has_piece(words, verb, [verb, :variant]) and has_any(words, [:omit, :negation])
+}
+
+// A number may be a label too, as in "R2, 3".
+fn may_be_labels(clause: [Word]) -> Bool {
+  is_just(clause.filter(word => word.text.to_int() is none), [:label])
+}
+
+// What a note's remarks mention that its instructions may be about too. A remark isn't followed,
+// but it may be the rest of an instruction, as in "omit on basic, but keep R3".
+pub fn in_remarks(note: Str, variants: [Variant], row_labels: [Text], cells: Cells) -> Text? {
   parted = note_clauses.parted(note, variants, row_labels)
   if parted.instructions.is_empty() or parted.remarks.is_empty() { return none }
   words = parted.remarks.flatten()
@@ -63,7 +130,7 @@ fn other_value_in(words: [Word], row_labels: [Text], cells: Cells) -> Text? {
 
 // Each label and variant, with a way to write it for short beside those that are named.
 fn short_names(
-  instructions: [notes.Instruction],
+  instructions: [Instruction],
   variants: [Variant],
   row_labels: [Text],
 ) -> List<(Text, Text)> {

@@ -1,3 +1,5 @@
+import ./notes { Effect }
+
 const models: List<Variant> = [
   Variant { id: 1, name: "Basic", boards: 1 },
   Variant { id: 2, name: "Pro", boards: 1 },
