@@ -4,12 +4,12 @@ import ./cell_words
 import ./changes { Change, Target }
 import ./doubts { Doubt }
 import ./labels
+import ./misplaced_notes
 import ./outcome { Outcome }
 import ./package_cells { Package }
 import ./packages
 import ./part_reading { Cells }
 import ./parts { Part }
-import ./parts_list
 import ./positions { Position }
 import ./requests { Offer }
 
@@ -204,7 +204,7 @@ fn read_part(done: Outcome, written: Cells, all: [Covered]) -> Part {
     fail Refusal { why: "“{cells.value}” says that it isn't fitted. Choose empty for that." }
   }
 
-  if parts_list.misplaced_notes(cells, variants).first() is some(cell) {
+  if misplaced_notes.find(cells, variants).first() is some(cell) {
     fail Refusal {
       why: "“{cell}” may say where it's fitted. Choose the variants or empty for that.",
     }

@@ -105,6 +105,11 @@ pub fn split(note: Str, variants: [Variant], row_labels: [Text]) -> List<Word> {
   with_ranges(words)
 }
 
+// For a cell that isn't meant for notes, where a word such as "no" means nothing by itself.
+pub fn may_be_note(text: Str, variants: [Variant]) -> Bool {
+  split(text, variants, []).any(word => word.meaning is :variant | :omit)
+}
+
 fn with_hyphens(text: Str) -> Text {
   text.replace("–", "-").replace("—", "-").replace("~", "-").replace(" - ", "-")
 }

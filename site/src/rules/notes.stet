@@ -2,9 +2,6 @@
 // This works out its effect on one position in one variant.
 import ./amounts { Unit }
 import ./doubts { Doubt }
-import ./marks
-import ./note_clauses { clauses, has_any, has_piece, instruction, is_just }
-import ./note_words { Word }
 import ./row_snapshots { Demand }
 import ./variants { Variant }
 
@@ -23,40 +20,6 @@ pub type Effect =
   | omit
   | elsewhere  // The row is only for other variants.
   | unclear(why: Doubt)
-
-// For a cell that isn't meant for notes, where a word such as "no" means nothing by itself.
-pub fn may_be_note(text: Str, variants: [Variant]) -> Bool {
-  note_words.split(text, variants, []).any(word => word.meaning is :variant | :omit)
-}
-
-// Whether a cell says no more than DNP does.
-pub fn is_plain_omit(text: Str) -> Bool { is_just(note_words.split(text, [], []), [:omit]) }
-
-// Whether the words beside a mark such as DNP may say where it counts.
-pub fn may_limit(text: Str) -> Bool {
-  has_any(note_words.split(text, [], []), [:only, :except, :condition, :filler])
-}
-
-// By itself "except pro" omits a part there, but after a mark it does the opposite.
-pub fn has_exception(text: Str, variants: [Variant]) -> Bool {
-  has_piece(note_words.split(text, variants, []), :except, [:except, :variant])
-}
-
-// The words by which a text leaves a part off every variant, in their usual spelling.
-pub fn marks_for_all(text: Str, variants: [Variant], row_labels: [Text]) -> List<Text> {
-  clauses(note_words.split(text, variants, row_labels)).flat_map(marks_in)
-}
-
-fn marks_in(clause: [Word]) -> List<Text> {
-  if instruction(clause)?.variant_ids.is_empty() != true { return [] }
-  clause.filter(word => word.meaning == :omit).map(word => marks.usual(word.text))
-}
-
-// Whether an NC that's for every variant shares a text with anything but other such marks.
-pub fn has_nc_among_others(text: Str, variants: [Variant], row_labels: [Text]) -> Bool {
-  found = clauses(note_words.split(text, variants, row_labels)).map(marks_in)
-  found.any(own => own.has("nc")) and found.any(own => own.is_empty())
-}
 
 pub fn Instruction.is_for(self, label: Text) -> Bool { @labels.is_empty() or @labels.has(label) }
 

@@ -4,7 +4,6 @@ import ./cell_words { is_empty, is_size, tidy, words_of }
 import ./doubts { Doubt }
 import ./marks { strikes_out }
 import ./note_words { without_variants }
-import ./notes
 import ./package_cells
 import ./packages
 import ./parts { Kind, Part }
@@ -67,7 +66,7 @@ pub fn read(cells: Cells, kind: Kind, note: Str = "", variants: [Variant] = []) 
 // ratings.
 fn package_in(cell: Str, kind: Kind, variants: [Variant]) -> package_cells.Package {
   var package = package_cells.read(cell, kind)
-  if not package.ratings.is_empty() and notes.may_be_note(cell, variants) {
+  if not package.ratings.is_empty() and note_words.may_be_note(cell, variants) {
     package.ratings.retain(rating => ratings.is_rating(rating, kind))
   }
 

@@ -4,11 +4,12 @@ import ./doubts { Doubt }
 import ./labels
 import ./list_columns { Role }
 import ./loose_ends
-import ./marks
-import ./notes
+import ./misplaced_notes
+import ./note_words
 import ./part_reading { Cells }
 import ./parts
 import ./sheet { Column, Sheet, Snag }
+import ./stray_marks { Prose }
 import ./ticks
 import ./variants { Variant }
 
@@ -129,7 +130,7 @@ fn Reader.row(self, written: sheet.Row, row_labels: List<Text>) -> Row {
     package: @cell(written, :package),
     ratings: @cell(written, :ratings),
     number: @cells(written, :number)
-      .filter(cell => cell_words.is_part_number(cell) or notes.may_be_note(cell, @variants))
+      .filter(cell => cell_words.is_part_number(cell) or note_words.may_be_note(cell, @variants))
       .join(" "),
     description: @cell(written, :description),
   }
@@ -147,15 +148,20 @@ fn Reader.row(self, written: sheet.Row, row_labels: List<Text>) -> Row {
 
   if @may_rate_apart(cells, note, row_labels) { doubts.push(:rated_apart(note)) }
 
-  misplaced = misplaced_notes(cells, @variants)
-  doubts.append(misplaced.filter(notes.is_plain_omit).map(out_of_place))
+  misplaced = misplaced_notes.find(cells, @variants)
+  doubts.append(misplaced.filter(misplaced_notes.is_plain_omit).map(out_of_place))
 
-  var unclear = misplaced.filter(cell => not notes.is_plain_omit(cell)).map(out_of_place)
-  if note != "" { unclear.append(@stray_marks(written, row_labels)) }
+  var unclear = misplaced.filter(cell => not misplaced_notes.is_plain_omit(cell)).map(out_of_place)
+  if note != "" {
+    unclear.append(stray_marks.doubts_in(@prose(written), @variants, row_labels))
+  }
+
   if written.is_misaligned { unclear.push(:too_many_cells) }
 
   has_mark = part_reading.has_strike(cells.value) or not misplaced.is_empty()
-  if has_mark and notes.has_exception(note, @variants) { unclear.push(:mark_with_exception) }
+  if has_mark and misplaced_notes.has_exception(note, @variants) {
+    unclear.push(:mark_with_exception)
+  }
 
   // A tick for "yes" asks for nothing that a remark could limit.
   said = pieces.filter(piece => not piece.is_ticked_yes).map(piece => piece.text).join("; ")
@@ -199,51 +205,14 @@ fn Reader.value(self, row: sheet.Row) -> Text {
   value = @cell(row, :value)
   if value != "" or not @numbers(row).is_empty() { return value }
   comment = row.cell(@table.headings.find_where(heading => sheet.heading_key(heading) == "comment"))
-  if cell_words.is_empty(comment) or notes.may_be_note(comment, @variants) { "" } else { comment }
-}
-
-// The cells of a part that may say where it's fitted. A value's NC is read with it, unless other
-// words there may limit it.
-pub fn misplaced_notes(cells: Cells, variants: [Variant]) -> List<Text> {
-  value = part_reading.without_strikes(cells.value)
-  if part_reading.has_strike(cells.value) and notes.may_limit(value) { return [cells.value] }
-
-  // A part number's own words have digits, and may well have a variant's name in them too.
-  beside_number =
-    cell_words.words_of(cells.number).filter(word => not word.bytes.any(c => c.is_digit()))
-  [value, cells.package, cells.ratings, beside_number.join(" ")].filter(
-    cell => notes.may_be_note(cell, variants)
-  )
+  if cell_words.is_empty(comment) or note_words.may_be_note(comment, @variants) {
+    ""
+  } else {
+    comment
+  }
 }
 
 fn out_of_place(cell: Str) -> Doubt { :misplaced_note(cell) }
-
-// Words that would leave a part off every variant, where they may mean something else.
-fn Reader.stray_marks(self, row: sheet.Row, row_labels: [Text]) -> List<Doubt> {
-  has_contacts = row_labels.any(label => marks.nc_may_be_closed(:note, parts.kind_of(label)))
-  var whys = List<Doubt>()
-  for at, role in @roles {
-    cell = row.cell(at)
-    if role is not :note | :description | :unused { continue }
-    found = notes.marks_for_all(cell, @variants, row_labels)
-    if found.is_empty() { continue }
-    if role == :unused {
-      whys.push(:mark_in_unused_column(cell, @table.headings[at]))
-    } else if has_contacts and found.has("nc") {
-      whys.push(:nc_may_be_closed)
-    } else if role == :description and not notes.is_plain_omit(cell) {
-      whys.push(out_of_place(cell))
-    }
-  }
-
-  may_list_pins = row_labels.any(label => marks.nc_may_be_pin(parts.kind_of(label)))
-  if may_list_pins
-      and notes.has_nc_among_others(@cells(row, :note).join("; "), @variants, row_labels) {
-    whys.push(:nc_may_be_pin)
-  }
-
-  whys
-}
 
 // Reads 2500, 2,500 or 2.5k, with or without "pcs".
 fn read_reel(cell: Str) -> ReelSize? {
@@ -266,6 +235,17 @@ pub fn is_miscounted(quantity: Str, label_count: Size) -> Bool {
   quantity != "" and quantity.to_float() != F64(label_count)
 }
 
+fn Reader.prose(self, row: sheet.Row) -> List<Prose> {
+  var found = List<Prose>()
+  for at, role in @roles {
+    if role is :note | :description | :unused and not cell_words.is_empty(row.cell(at)) {
+      found.push(Prose { text: row.cell(at), role, heading: @table.headings[at] })
+    }
+  }
+
+  found
+}
+
 data NotePiece { text: Text, is_ticked_yes: Bool }
 
 // Everything that the row says about where it's fitted, whichever column that's in.
@@ -279,7 +259,7 @@ fn Reader.note_pieces(self, row: sheet.Row, label_count: Size) -> List<NotePiece
       :variant(name) => ticks.note_for_variant(name, tick, cell)
       :fitted => ticks.note_for_fitted(tick, cell)
       :not_fitted => ticks.note_for_not_fitted(cell)
-      :description | :unused if notes.may_be_note(cell, @variants) => cell
+      :description | :unused if note_words.may_be_note(cell, @variants) => cell
       else => ""
     }
 
