@@ -7,8 +7,8 @@ import ./rules/job { Job }
 import ./rules/order { Spares }
 import ./rules/outcome { Outcome }
 import ./rules/parts { Part }
-import ./rules/parts_list { ReelSize }
 import ./rules/quantities
+import ./rules/reel_cells { ReelSize }
 import ./rules/variants { Boards }
 import ./samples/samples
 

@@ -10,13 +10,13 @@ import ./job { Job }
 import ./order { Build, Spares }
 import ./outcome { Outcome }
 import ./part_reading { Cells }
-import ./parts_list { ReelSize }
 import ./placement
 import ./plain_model {
   Changed, Clash, Family, Finding, Flaw, Item, Label, Memory, Model, Pads, Remark, Row, Seen,
   Wanted, all_labels,
 }
 import ./quantities { Quantity, TypedQuantity }
+import ./reel_cells { ReelSize }
 import ./small_boards { rows_of }
 import ./variants { Boards, Variant }
 import ./parts

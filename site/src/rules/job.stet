@@ -3,9 +3,9 @@ import json { Json }
 import ./changes { Change, Target }
 import ./order { Spares }
 import ./parts { Part }
-import ./parts_list { ReelSize }
 import ./positions { Decision }
 import ./quantities { TypedQuantity }
+import ./reel_cells { ReelSize }
 import ./row_snapshots { RowSnapshot }
 import ./variants { Variant }
 import ./verdicts

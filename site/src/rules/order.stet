@@ -2,9 +2,9 @@
 import json { Json }
 import ./packages
 import ./parts { Part }
-import ./parts_list { ReelSize }
 import ./positions { Position }
 import ./quantities { TypedQuantity }
+import ./reel_cells { ReelSize }
 import ./reel_sizes
 import ./variants { Variant }
 

@@ -6,9 +6,10 @@ import ./layout { Layout }
 import ./order { Build, Line, Terms }
 import ./part_numbers
 import ./parts { Part }
-import ./parts_list { PartsList, ReelSize }
+import ./parts_list { PartsList }
 import ./positions { Position }
 import ./quantities { TypedQuantity }
+import ./reel_cells { ReelSize }
 import ./reel_sizes
 import ./requests { Entry }
 import ./row_snapshots { RowSnapshot }

@@ -8,12 +8,11 @@ import ./misplaced_notes
 import ./note_words
 import ./part_reading { Cells }
 import ./parts
+import ./reel_cells
 import ./sheet { Column, Sheet, Snag }
 import ./stray_marks { Prose }
 import ./ticks
 import ./variants { Variant }
-
-pub type ReelSize = Int where 1 <= it <= 1_000_000, "A reel holds from 1 to 1,000,000 parts."
 
 // `doubts` are reasons for a person to look before any of the row's labels is fitted, and `unclear`
 // before any is left off either, since `note` may not be all that the row says about that.
@@ -26,7 +25,7 @@ pub data Row {
   quantity: Text,
   cells: Cells,
   note: Text,
-  reel: ReelSize?,
+  reel: reel_cells.ReelSize?,
   doubts: List<Doubt>,
   unclear: List<Doubt> = [],
   numbers: List<Text> = [],
@@ -144,7 +143,7 @@ fn Reader.row(self, written: sheet.Row, row_labels: List<Text>) -> Row {
   }
 
   reel = @cell(written, :reel)
-  if reel != "" and read_reel(reel) is none { doubts.push(:unreadable_reel(reel)) }
+  if reel != "" and reel_cells.read(reel) is none { doubts.push(:unreadable_reel(reel)) }
 
   if @may_rate_apart(cells, note, row_labels) { doubts.push(:rated_apart(note)) }
 
@@ -176,7 +175,7 @@ fn Reader.row(self, written: sheet.Row, row_labels: List<Text>) -> Row {
     quantity,
     cells,
     note,
-    reel: read_reel(reel),
+    reel: reel_cells.read(reel),
     doubts,
     unclear,
     numbers: @numbers(written),
@@ -213,23 +212,6 @@ fn Reader.value(self, row: sheet.Row) -> Text {
 }
 
 fn out_of_place(cell: Str) -> Doubt { :misplaced_note(cell) }
-
-// Reads 2500, 2,500 or 2.5k, with or without "pcs".
-fn read_reel(cell: Str) -> ReelSize? {
-  lower = cell.lower_ascii()
-  written = lower.trim_suffix("pcs").trim()
-  thousands = written.strip_suffix("k") else return ReelSize.of(try read_count(written))
-  (whole, after_point) = thousands.cut('.')
-  fraction = after_point else ""
-  if fraction.size > 3 { return none }
-  ReelSize.of(try "{try read_count(whole)}{fraction.pad_end(3, '0')}".to_int())
-}
-
-// Any other comma than one between thousands may be a point.
-fn read_count(written: Str) -> Int? {
-  number = try written.replace(",", "").trim_prefix("+").parse_digits(10)
-  if written.has(',') and written != number.with_commas() { none } else { number }
-}
 
 pub fn is_miscounted(quantity: Str, label_count: Size) -> Bool {
   quantity != "" and quantity.to_float() != F64(label_count)

@@ -1,8 +1,8 @@
 // Finds the reel sizes that the list's own column gives each part.
 import ./order { Build }
 import ./parts { Part }
-import ./parts_list { ReelSize }
 import ./positions { Position }
+import ./reel_cells { ReelSize }
 
 // A row gives this size for a part that it asks for. `is_ordered` if a board that's built has it.
 data Mention { part: Part, size: ReelSize, is_ordered: Bool }

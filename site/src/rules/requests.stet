@@ -7,7 +7,8 @@ import ./notes { Note }
 import ./package_cells { Package }
 import ./part_reading { Reading }
 import ./parts { Kind, Part }
-import ./parts_list { ReelSize, Row }
+import ./parts_list { Row }
+import ./reel_cells { ReelSize }
 import ./row_snapshots { RowSnapshot, Wording }
 import ./variants { Variant }
 

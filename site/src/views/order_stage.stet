@@ -6,7 +6,7 @@ import ../rules/exports
 import ../rules/order { Line, Spares }
 import ../rules/order_sheet
 import ../rules/outcome { Outcome }
-import ../rules/parts_list { ReelSize }
+import ../rules/reel_cells { ReelSize }
 import ../work
 import ./change_dialog
 import ./common { DraftNotice, Labels, Listing, StageHeader }

@@ -7,7 +7,7 @@ import ../job { Job, from_file }
 import ../outcome { Outcome }
 import ../quantities { Quantity, TypedQuantity }
 import ../small_boards { ordered, two_models }
-import ../parts_list
+import ../reel_cells
 
 const usual_list = "Ref,Value,Package\nR1-R2,10k,0402\nU1,NE555,SOIC-8"
 const resistor = 0
@@ -18,7 +18,7 @@ fn type_quantity(edit job: Job, line: Size, pieces: Quantity) {
   job.set_quantity(Outcome(job).order[line].part, TypedQuantity { pieces })
 }
 
-fn type_reel(edit job: Job, line: Size, size: parts_list.ReelSize) {
+fn type_reel(edit job: Job, line: Size, size: reel_cells.ReelSize) {
   job.set_reel(Outcome(job).order[line].part, size)
 }
 
