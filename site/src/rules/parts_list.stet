@@ -3,19 +3,17 @@ import ./cell_words
 import ./doubts { Doubt }
 import ./labels
 import ./list_columns { Role }
-import ./loose_ends
-import ./misplaced_notes
 import ./note_words
 import ./part_reading { Cells }
-import ./parts
-import ./reel_cells
+import ./reel_cells { ReelSize }
+import ./row_checks { Draft, Faults }
 import ./sheet { Column, Sheet, Snag }
 import ./stray_marks { Prose }
 import ./ticks
 import ./variants { Variant }
 
 // `doubts` are reasons for a person to look before any of the row's labels is fitted, and `unclear`
-// before any is left off either, since `note` may not be all that the row says about that.
+// before any is left off either. row_checks.stet says which fault goes in which.
 // `numbers` has the part number in each column that gives one. `slipped` has all of the cells of a
 // row that has too many, since any of those may be a note.
 pub data Row {
@@ -25,7 +23,7 @@ pub data Row {
   quantity: Text,
   cells: Cells,
   note: Text,
-  reel: reel_cells.ReelSize?,
+  reel: ReelSize?,
   doubts: List<Doubt>,
   unclear: List<Doubt> = [],
   numbers: List<Text> = [],
@@ -123,59 +121,17 @@ fn Reader.unwrapped_rows(self) -> List<sheet.Row> {
   rows
 }
 
-fn Reader.row(self, written: sheet.Row, row_labels: List<Text>) -> Row {
-  cells = Cells {
-    value: @value(written),
-    package: @cell(written, :package),
-    ratings: @cell(written, :ratings),
-    number: @cells(written, :number)
-      .filter(cell => cell_words.is_part_number(cell) or note_words.may_be_note(cell, @variants))
-      .join(" "),
-    description: @cell(written, :description),
-  }
-
-  quantity = @cell(written, :quantity)
-  pieces = @note_pieces(written, row_labels.size)
-  note = pieces.map(piece => piece.text).join("; ")
-  var doubts = List<Doubt>()
-  if is_miscounted(quantity, row_labels.size) {
-    doubts.push(:miscounted(quantity, row_labels.size))
-  }
-
-  reel = @cell(written, :reel)
-  if reel != "" and reel_cells.read(reel) is none { doubts.push(:unreadable_reel(reel)) }
-
-  if @may_rate_apart(cells, note, row_labels) { doubts.push(:rated_apart(note)) }
-
-  misplaced = misplaced_notes.find(cells, @variants)
-  doubts.append(misplaced.filter(misplaced_notes.is_plain_omit).map(out_of_place))
-
-  var unclear = misplaced.filter(cell => not misplaced_notes.is_plain_omit(cell)).map(out_of_place)
-  if note != "" {
-    unclear.append(stray_marks.doubts_in(@prose(written), @variants, row_labels))
-  }
-
-  if written.is_misaligned { unclear.push(:too_many_cells) }
-
-  has_mark = part_reading.has_strike(cells.value) or not misplaced.is_empty()
-  if has_mark and misplaced_notes.has_exception(note, @variants) {
-    unclear.push(:mark_with_exception)
-  }
-
-  // A tick for "yes" asks for nothing that a remark could limit.
-  said = pieces.filter(piece => not piece.is_ticked_yes).map(piece => piece.text).join("; ")
-  if loose_ends.in_remarks(said, @variants, row_labels, cells) is some(mention) {
-    unclear.push(:remark_may_say_more(note, mention))
-  }
-
+fn Reader.row(self, written: sheet.Row, take row_labels: List<Text>) -> Row {
+  draft = @draft(written, row_labels)
+  Faults { doubts, unclear } = row_checks.check(draft, @variants)
   Row {
     line: written.line,
     labels_cell: @cell(written, :labels),
-    labels: row_labels,
-    quantity,
-    cells,
-    note,
-    reel: reel_cells.read(reel),
+    labels: draft.labels,
+    quantity: draft.quantity,
+    cells: draft.cells,
+    note: draft.note,
+    reel: reel_cells.read(draft.reel),
     doubts,
     unclear,
     numbers: @numbers(written),
@@ -183,14 +139,30 @@ fn Reader.row(self, written: sheet.Row, row_labels: List<Text>) -> Row {
   }
 }
 
-// A row has one part, so both labels would get both colors from "D1 red; D2 green".
-fn Reader.may_rate_apart(self, cells: Cells, note: Str, row_labels: [Text]) -> Bool {
-  row_labels.size > 1
-    and note != ""
-    and loose_ends.singles_out(note, @variants, row_labels)
-    and Set.of(row_labels.map(parts.kind_of))
-      .keys()
-      .any(kind => part_reading.read(cells, kind, note: note, variants: @variants).is_rated_by_note)
+fn Reader.draft(self, row: sheet.Row, take row_labels: List<Text>) -> Draft {
+  pieces = @note_pieces(row, row_labels.size)
+  Draft {
+    labels: row_labels,
+    quantity: @cell(row, :quantity),
+    reel: @cell(row, :reel),
+    cells: @part_cells(row),
+    note: joined(pieces),
+    note_without_yes_ticks: joined(pieces.filter(piece => not piece.is_ticked_yes)),
+    prose: @prose(row),
+    has_extra_cells: row.is_misaligned,
+  }
+}
+
+fn Reader.part_cells(self, row: sheet.Row) -> Cells {
+  Cells {
+    value: @value(row),
+    package: @cell(row, :package),
+    ratings: @cell(row, :ratings),
+    number: @cells(row, :number)
+      .filter(cell => cell_words.is_part_number(cell) or note_words.may_be_note(cell, @variants))
+      .join(" "),
+    description: @cell(row, :description),
+  }
 }
 
 fn Reader.numbers(self, row: sheet.Row) -> List<Text> {
@@ -211,12 +183,6 @@ fn Reader.value(self, row: sheet.Row) -> Text {
   }
 }
 
-fn out_of_place(cell: Str) -> Doubt { :misplaced_note(cell) }
-
-pub fn is_miscounted(quantity: Str, label_count: Size) -> Bool {
-  quantity != "" and quantity.to_float() != F64(label_count)
-}
-
 fn Reader.prose(self, row: sheet.Row) -> List<Prose> {
   var found = List<Prose>()
   for at, role in @roles {
@@ -229,6 +195,8 @@ fn Reader.prose(self, row: sheet.Row) -> List<Prose> {
 }
 
 data NotePiece { text: Text, is_ticked_yes: Bool }
+
+fn joined(pieces: [NotePiece]) -> Text { pieces.map(piece => piece.text).join("; ") }
 
 // Everything that the row says about where it's fitted, whichever column that's in.
 fn Reader.note_pieces(self, row: sheet.Row, label_count: Size) -> List<NotePiece> {

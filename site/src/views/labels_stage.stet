@@ -1,7 +1,7 @@
 // The second stage, which shows each row's labels with their ranges expanded.
 import fields
 import extra/data_table { column }
-import ../rules/parts_list
+import ../rules/row_checks
 import ../work
 import ./common { Labels, Listing, StageHeader }
 
@@ -26,7 +26,7 @@ pub view LabelsStage() {
     labels: row.labels,
     count: row.labels.size,
     quantity: row.quantity,
-    is_miscounted: parts_list.is_miscounted(row.quantity, row.labels.size),
+    is_miscounted: row_checks.is_miscounted(row.quantity, row.labels.size),
   })
 
   live columns = [
