@@ -253,7 +253,7 @@ fn change_at(position: Position, wanted: Part?, reason: Str) -> Change {
 
   var offer = Offer { part }
   offer.complete(basis.footprints.first() else Package {})
-  if offer.doubts.has(:no_package) {
+  if offer.doubts.any(why => why.is_missing_package) {
     fail Refusal { why: "The layout has no footprint for {position.label}, so give a package." }
   }
 

@@ -2,7 +2,7 @@
 // remembers those, so that it's never carried over unseen when they come to say something else.
 // What they gave is its Basis, and what the rows said is its RowSnapshot.
 import json { Json }
-import ./doubts { Doubt }
+import ./doubts
 import ./layout { Spot }
 import ./package_cells { Package }
 import ./parts { Part }
@@ -83,7 +83,7 @@ pub spec fn Basis.is_unchanged_from(self, was: Basis) -> Bool {
       (every part: Part { now.options.has(part) == before.options.has(part) })
         and every problem: Problem {
           now.problems.has(problem) == before.problems.has(problem)
-            or (problem == :doubt(Doubt.no_package.text()) and now.problems.has(:placed_twice))
+            or (problem == :doubt(doubts.missing_package.text) and now.problems.has(:placed_twice))
         }
     } else {
       @found == was.found

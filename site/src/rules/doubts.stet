@@ -5,7 +5,16 @@
 // That goes for what a sentence quotes too, such as a note, a value or a rating.
 import ./parts { Figure, Kind }
 
-pub type Doubt =
+// It's worded once, since a row's doubts go to each of its positions in each variant.
+pub type Doubt { pub readonly text: Text, pub readonly is_missing_package: Bool }
+
+pub fn Doubt.new(cause: Cause) -> Doubt {
+  Doubt { text: cause.text(), is_missing_package: cause is :no_package }
+}
+
+pub const missing_package = Doubt(:no_package)
+
+pub type Cause =
   // These are about the row's cells.
   | miscounted(quantity: Text, label_count: Size)
   | unreadable_reel(cell: Text)
@@ -45,7 +54,7 @@ pub type Doubt =
   | value_of_other_kind(value: Text)
 
 // These words are saved, as the top of this file says.
-pub fn Doubt.text(self) -> Text {
+fn Cause.text(self) -> Text {
   match self {
     :miscounted(quantity, label_count) =>
       "The row's quantity is {quantity}, but it has {label_count.with_noun("label", "labels")}."
@@ -94,4 +103,4 @@ pub fn Doubt.text(self) -> Text {
   }
 }
 
-pub fn sentences(doubts: [Doubt]) -> Text { doubts.map(doubt => doubt.text()).join(" ") }
+pub fn sentences(doubts: [Doubt]) -> Text { doubts.map(doubt => doubt.text).join(" ") }

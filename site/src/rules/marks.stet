@@ -83,5 +83,5 @@ pub fn doubts_in(text: Str) -> List<Doubt> {
   words = unicode.split_where(upper, char => char is not 'A'..='Z' | '0'..='9' | '-')
   ["NI", "NP"]
     .filter(mark => words.any(word => "-{word.trim_suffix("-")}".ends_with("-{mark}")))
-    .map(mark => Doubt.mark_may_describe(mark))
+    .map(mark => Doubt(:mark_may_describe(mark)))
 }

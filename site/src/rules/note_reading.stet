@@ -1,5 +1,6 @@
 // Reads notes such as "omit on basic model". A note that seems to be about fitting is either
 // understood to the last word or reported as unclear, since a guess would build the wrong board.
+import ./doubts { Doubt }
 import ./loose_ends
 import ./marks
 import ./note_clauses
@@ -13,14 +14,14 @@ pub fn read(text: Str, variants: [Variant], row_labels: [Text]) -> Note {
   var note = Note { instructions: found.instructions }
   for clause in found.unclear {
     if clause.any(word => word.meaning == :unknown) {
-      note.unclear.push(:unknown_variant(text, unknown_words(clause)))
+      note.unclear.push(Doubt(:unknown_variant(text, unknown_words(clause))))
     } else {
-      note.unclear.push(:unclear_note(text))
+      note.unclear.push(Doubt(:unclear_note(text)))
     }
   }
 
   if loose_ends.in_punctuation(words, found.instructions, row_labels) {
-    note.unclear.push(:loose_punctuation(text))
+    note.unclear.push(Doubt(:loose_punctuation(text)))
   }
 
   note.unclear.append(marks.doubts_in(note_words.without_variants(text, variants)))

@@ -132,7 +132,7 @@ test "a note that contradicts itself or is silent is unclear just there" {
   expect effects("omit on basic, fit on pro") == "omit named ?"
 }
 
-expect read("omit on lite", models, row).unclear.map(doubt => doubt.text())
+expect read("omit on lite", models, row).unclear.map(doubt => doubt.text)
   == ["The note “omit on lite” isn't clear: “lite” isn't one of the variants named in Paste."]
 
 test "no note makes it panic or hang" (text: Text, variants: List<Variant>) {

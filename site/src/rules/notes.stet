@@ -157,19 +157,19 @@ pub fn Note.effect(self, label: Text, variant: Variant) -> Effect {
   own = @instructions.filter(each => each.is_for(label))
   naming = own.filter(each => each.action != :omit and each.variant_ids.has(variant.id))
   if own.any(each => each.omits(variant)) {
-    return if naming.is_empty() { :omit } else { :unclear(:fit_and_omit) }
+    return if naming.is_empty() { :omit } else { :unclear(Doubt(:fit_and_omit)) }
   }
 
   if own.any(each => each.action == :only) and not naming.any(each => each.action == :only) {
-    return if naming.is_empty() { :elsewhere } else { :unclear(:fit_and_elsewhere) }
+    return if naming.is_empty() { :elsewhere } else { :unclear(Doubt(:fit_and_elsewhere)) }
   }
 
   values = naming.filter_map(each => if each.action is :use(value) { value } else { none })
   prove values.size
     == @instructions.count(each => each.action is :use(_) and each.names(label, variant))
-  if values.size > 1 { return :unclear(:several_values) }
+  if values.size > 1 { return :unclear(Doubt(:several_values)) }
   if not naming.is_empty() { return :fit_by_name(values.first()) }
-  if own.any(each => each.action == :fit) { return :unclear(:fit_without_only) }
+  if own.any(each => each.action == :fit) { return :unclear(Doubt(:fit_without_only)) }
 
   :fit
 }

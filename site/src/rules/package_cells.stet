@@ -47,7 +47,7 @@ pub fn doubts_in(cell: Str) -> List<Doubt> { marks.doubts_in(cell) + size_doubts
 
 pub fn size_doubts_in(cell: Str) -> List<Doubt> {
   [one, other, ..] = packages.chips_in(with_size_apart(cell)) else return []
-  [:two_packages(one.inch, other.inch)]
+  [Doubt(:two_packages(one.inch, other.inch))]
 }
 
 // What follows a size is another word, even in "0402,16V" or "0402-16V". A colon there doesn't end

@@ -1,6 +1,7 @@
 // A buyer orders by the part number, so rows that give one number to different values are doubted.
 // Only values that are numbers are compared, since one header may be called UART and SWD.
 import ./amounts { Amount }
+import ./doubts { Doubt }
 import ./parts { Part }
 import ./parts_list { Row }
 import ./requests { Entry }
@@ -88,7 +89,7 @@ fn with_doubt(take entry: Entry, values: Map<Text, List<Use>>) -> Entry {
   clash = uses_in(entry).first_where(use => not rivals(use, values).is_empty()) else return entry
   others = rivals(clash, values)
   names = others.first_items(most_named).map(other => other.value.text())
-  entry.row.doubts.push(:shared_number(clash.number, names, others.size > most_named))
+  entry.row.doubts.push(Doubt(:shared_number(clash.number, names, others.size > most_named)))
   entry
 }
 

@@ -50,14 +50,14 @@ pub fn read(cells: Cells, kind: Kind, note: Str = "", variants: [Variant] = []) 
     is_struck_out: words.size < all_words.size,
   }
 
-  if is_unsure { reading.doubts.push(:nc_may_be_closed) }
+  if is_unsure { reading.doubts.push(Doubt(:nc_may_be_closed)) }
 
   if kind.unit is some(unit) { reading.take_amount(words, unit) }
   if value != cells.description { reading.take_description(cells.description, variants) }
   remarks = without_variants(note, variants)
   reading.take_note(remarks)
   reading.check_prose(cells, remarks, variants)
-  if not reading.part.is_named() { reading.doubts.push(:no_value) }
+  if not reading.part.is_named() { reading.doubts.push(Doubt(:no_value)) }
   reading.part.tidy_ratings()
   reading
 }
@@ -78,7 +78,7 @@ fn Reading.take_amount(edit self, words: [Text], unit: Unit) {
   values = values_among(words, unit)
   [amount] = values else {
     if @part.is_named() and (values.size > 1 or @part.number == "") {
-      @doubts.push(:unreadable_value(words.join(" "), @part.kind))
+      @doubts.push(Doubt(:unreadable_value(words.join(" "), @part.kind)))
     }
 
     return
@@ -116,7 +116,7 @@ pub fn value_in(cell: Str, kind: Kind) -> Amount? {
 
 fn Reading.take_package(edit self, package: Str) {
   if @part.package == "" { @part.package = package }
-  if @part.package != package { @doubts.push(:two_packages(package, @part.package)) }
+  if @part.package != package { @doubts.push(Doubt(:two_packages(package, @part.package))) }
 }
 
 // A description is prose, such as "3.3V rail, X7R", so it only fills in what other cells left out.
@@ -187,7 +187,7 @@ fn Reading.missed_in(self, column: Str, prose: Str) -> List<Doubt> {
       }
     }
 
-    whys.push(:rating_in_prose(column, rating))
+    whys.push(Doubt(:rating_in_prose(column, rating)))
   }
 
   whys

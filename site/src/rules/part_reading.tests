@@ -40,13 +40,12 @@ test "a description tells two parts with one name apart" {
 }
 
 test "a value that can't be read is doubted" {
-  expect read(Cells { value: "104" }, :capacitor).doubts.map(doubt => doubt.text())
+  expect read(Cells { value: "104" }, :capacitor).doubts.map(doubt => doubt.text)
     == ["“104” can't be read as one capacitor value."]
-  expect resistor("10k/22k").doubts.map(doubt => doubt.text())
+  expect resistor("10k/22k").doubts.map(doubt => doubt.text)
     == ["“10k 22k” can't be read as one resistor value."]
-  expect resistor("TBD").doubts.map(doubt => doubt.text())
-    == ["The row has no value or part number."]
-  expect resistor("10k 0603").doubts.map(doubt => doubt.text())
+  expect resistor("TBD").doubts.map(doubt => doubt.text) == ["The row has no value or part number."]
+  expect resistor("10k 0603").doubts.map(doubt => doubt.text)
     == ["The row gives both 0603 and 0402 as its package."]
 }
 
@@ -75,8 +74,7 @@ test "a crystal's description may have its load and its stability" {
 }
 
 test "a rating in prose that the row doesn't have is doubted" {
-  expect read(Cells { value: "10k" }, :resistor, note: "must be 1%").doubts
-      .map(doubt => doubt.text())
+  expect read(Cells { value: "10k" }, :resistor, note: "must be 1%").doubts.map(doubt => doubt.text)
     == ["The note mentions 1%, which isn't among the row's ratings."]
   expect read(Cells { value: "10k 5%", description: "RES 1%" }, :resistor).doubts.size == 1
   expect read(Cells { value: "1u 16V" }, :capacitor, note: "needs 50V").doubts.size == 1

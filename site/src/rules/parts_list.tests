@@ -44,13 +44,13 @@ test "labels that wrap onto the next row stay with their part" {
 }
 
 test "a quantity that doesn't match the labels is doubted" {
-  expect rows("Ref,Qty,Value\nR1-R8,7,1k")[0].doubts.map(doubt => doubt.text())
+  expect rows("Ref,Qty,Value\nR1-R8,7,1k")[0].doubts.map(doubt => doubt.text)
     == ["The row's quantity is 7, but it has 8 labels."]
   expect rows("Ref,Qty,Value\nR1-R8,{each("8", "8.0", "")},1k")[0].doubts.is_empty()
 }
 
 test "so are cells that have slipped" {
-  expect rows("Ref,Value\nR1,R2,1k")[0].unclear.map(doubt => doubt.text())
+  expect rows("Ref,Value\nR1,R2,1k")[0].unclear.map(doubt => doubt.text)
     == ["The row has more cells than there are headings."]
 }
 

@@ -166,7 +166,7 @@ fn Entry.snapshot(self, label: Text, wish: Wish, variant: Variant) -> RowSnapsho
 
   // A missing package is no fault of the row's words, and may depend on the layout's order.
   is_unclear = not @note.unclear.is_empty()
-    or (wish is :fit(offer) and offer.doubts.any(why => why != :no_package))
+    or (wish is :fit(offer) and offer.doubts.any(why => not why.is_missing_package))
   reading = @readings[parts.kind_of(label)]
   var demands = @note.demands(label, variant, reading.part.kind.unit)
   if reading.is_struck_out { demands.push(:omit_everywhere) }
@@ -277,13 +277,13 @@ pub fn Entry.wish(self, label: Text, footprint: Package, variant: Variant) -> Wi
       offer.doubts.push(why)
 
       // None of an unclear note is followed, so whoever settles it has to see all of it.
-      if not @note.unclear.is_empty() and not why.text().contains(@row.note) {
-        offer.doubts.push(:unfollowed_note(@row.note))
+      if not @note.unclear.is_empty() and not why.text.contains(@row.note) {
+        offer.doubts.push(Doubt(:unfollowed_note(@row.note)))
       }
     }
     :fit_by_name(value) => {
       offer.is_by_name = true
-      if reading.is_struck_out { offer.doubts.push(:mark_against_note) }
+      if reading.is_struck_out { offer.doubts.push(Doubt(:mark_against_note)) }
 
       if value is some(other) { offer.swap_value(other, reading) }
     }
@@ -346,7 +346,7 @@ spec fn is_made_from(part: Part, listed: Part, footprint: Package) -> Bool {
 fn Offer.swap_value(edit self, value: Str, reading: Reading) {
   found = if @part.kind.unit is some(unit) { amounts.read(value, unit) } else { none }
   amount = found else {
-    @doubts.push(:value_of_other_kind(value))
+    @doubts.push(Doubt(:value_of_other_kind(value)))
     return
   }
 
@@ -362,7 +362,7 @@ fn Offer.swap_value(edit self, value: Str, reading: Reading) {
 pub fn Offer.complete(edit self, footprint: Package) {
   @fill_in_package(footprint)
   rivals = @part.rival_ratings()
-  if not rivals.is_empty() { @doubts.push(:rival_ratings(rivals)) }
+  if not rivals.is_empty() { @doubts.push(Doubt(:rival_ratings(rivals))) }
 }
 
 // Without a package, a 0402 and a 0805 of one value would be bought as one part.
@@ -377,6 +377,6 @@ fn Offer.fill_in_package(edit self, footprint: Package) {
   }
 
   if @part.package == "" and @part.number == "" and @part.value is :amount(_) {
-    @doubts.push(:no_package)
+    @doubts.push(doubts.missing_package)
   }
 }

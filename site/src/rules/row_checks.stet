@@ -37,15 +37,18 @@ pub fn check(row: Draft, variants: [Variant]) -> Faults {
 fn against_fitting(row: Draft, misplaced: [Text], variants: [Variant]) -> List<Doubt> {
   var whys = List<Doubt>()
   if is_miscounted(row.quantity, row.labels.size) {
-    whys.push(:miscounted(row.quantity, row.labels.size))
+    whys.push(Doubt(:miscounted(row.quantity, row.labels.size)))
   }
 
-  if row.reel != "" and reel_cells.read(row.reel) is none { whys.push(:unreadable_reel(row.reel)) }
-  if may_rate_apart(row, variants) { whys.push(:rated_apart(row.note)) }
+  if row.reel != "" and reel_cells.read(row.reel) is none {
+    whys.push(Doubt(:unreadable_reel(row.reel)))
+  }
+
+  if may_rate_apart(row, variants) { whys.push(Doubt(:rated_apart(row.note))) }
 
   // A bare DNP in the wrong cell agrees with any note that omits the part.
   for cell in misplaced {
-    if is_plain_omit(cell) { whys.push(:misplaced_note(cell)) }
+    if is_plain_omit(cell) { whys.push(Doubt(:misplaced_note(cell))) }
   }
 
   whys
@@ -56,23 +59,23 @@ fn against_fitting(row: Draft, misplaced: [Text], variants: [Variant]) -> List<D
 fn against_following_note(row: Draft, misplaced: [Text], variants: [Variant]) -> List<Doubt> {
   var whys = List<Doubt>()
   for cell in misplaced {
-    if not is_plain_omit(cell) { whys.push(:misplaced_note(cell)) }
+    if not is_plain_omit(cell) { whys.push(Doubt(:misplaced_note(cell))) }
   }
 
   if row.note != "" {
     whys.append(stray_marks.doubts_in(row.prose, variants, row.labels))
   }
 
-  if row.has_extra_cells { whys.push(:too_many_cells) }
+  if row.has_extra_cells { whys.push(Doubt(:too_many_cells)) }
 
   has_mark = part_reading.has_strike(row.cells.value) or not misplaced.is_empty()
   if has_mark and misplaced_notes.has_exception(row.note, variants) {
-    whys.push(:mark_with_exception)
+    whys.push(Doubt(:mark_with_exception))
   }
 
   // A tick for "yes" asks for nothing that a remark could limit.
   mention = loose_ends.in_remarks(row.note_without_yes_ticks, variants, row.labels, row.cells)
-  if mention is some(subject) { whys.push(:remark_may_say_more(row.note, subject)) }
+  if mention is some(subject) { whys.push(Doubt(:remark_may_say_more(row.note, subject))) }
   whys
 }
 

@@ -20,17 +20,17 @@ pub fn doubts_in(prose: [Prose], variants: [Variant], row_labels: [Text]) -> Lis
     found = marks_for_all(cell.text, variants, row_labels)
     if found.is_empty() { continue }
     if cell.role == :unused {
-      whys.push(:mark_in_unused_column(cell.text, cell.heading))
+      whys.push(Doubt(:mark_in_unused_column(cell.text, cell.heading)))
     } else if may_be_closed and found.has("nc") {
-      whys.push(:nc_may_be_closed)
+      whys.push(Doubt(:nc_may_be_closed))
     } else if cell.role == :description and not misplaced_notes.is_plain_omit(cell.text) {
-      whys.push(:misplaced_note(cell.text))
+      whys.push(Doubt(:misplaced_note(cell.text)))
     }
   }
 
   if kinds.any(marks.nc_may_be_pin) {
     notes = prose.filter(cell => cell.role == :note).map(cell => cell.text).join("; ")
-    if has_nc_among_others(notes, variants, row_labels) { whys.push(:nc_may_be_pin) }
+    if has_nc_among_others(notes, variants, row_labels) { whys.push(Doubt(:nc_may_be_pin)) }
   }
 
   whys

@@ -168,7 +168,7 @@ fn list_problems(requests: [Request], offers: [Offer]) -> List<Problem> {
     problems.push(:fit_and_omit)
   }
 
-  problems + offers.flat_map(offer => offer.doubts.map(why => Problem.doubt(why.text())))
+  problems + offers.flat_map(offer => offer.doubts.map(why => Problem.doubt(why.text)))
 }
 
 fn mismatches(spot: Spot, part: Part, objections: Objections) -> List<Problem> {
@@ -200,7 +200,9 @@ fn difference(spot: Spot, part: Part) -> Problem {
 }
 
 // A saved conflict has only the words of its doubts, so this one has to be known by those.
-pub fn Problem.is_missing_package(self) -> Bool { self == :doubt(Doubt.no_package.text()) }
+pub fn Problem.is_missing_package(self) -> Bool {
+  self is :doubt(why) and why == doubts.missing_package.text
+}
 
 pub fn Problem.title(self) -> Str {
   match self {
